@@ -1,0 +1,70 @@
+// The part of the telemetry that a picture shows, and how it maps to pixels.
+
+// What one lap adds to each column where it has data. Every number up to 12 divides it, so most
+// columns share it with nothing left over, and a pixel's share fits in 16 bits.
+pub const lap_weight = 55_440
+
+// A number of columns or rows. With more rows, a line could cross a pixel and leave it no weight.
+pub type Side = Int where 1 <= it <= lap_weight
+
+// The values from one edge of the picture to the other, including both ends.
+pub data Axis { from: F32, to: F32 }
+
+// Samples that are more than `max_gap` apart along x have a dropout between them.
+pub data View { width: Side, height: Side, x: Axis, y: Axis, max_gap: F32 }
+
+pub type BadView = x_axis | y_axis | max_gap
+
+BadView is Shown {
+  fn text(self) -> Text {
+    match self {
+      :x_axis => "the x axis has to run from a finite number to a larger one"
+      :y_axis => "the y axis has to run from a finite number to a larger one"
+      :max_gap => "max_gap has to be zero or more"
+    }
+  }
+}
+
+// A view that has been checked, with its columns worked out. Its arithmetic is in F64, where no
+// F32 can overflow.
+pub type Grid {
+  pub readonly view: View,
+  // Column c runs from edges[c] to edges[c + 1].
+  pub readonly edges: List<F64>,
+  // Column c holds the samples with starts[c] <= x < starts[c + 1].
+  pub readonly starts: List<F32>,
+}
+
+pub fn Grid.new(view: View) -> Grid fails BadView {
+  if not view.x.is_usable() { fail :x_axis }
+  if not view.y.is_usable() { fail :y_axis }
+  if view.max_gap.is_nan() or view.max_gap < 0.0 { fail :max_gap }
+
+  var edges = List.filled_by(view.width, column => {
+    F64(view.x.from) + view.x.length() * F64(column) / F64(view.width)
+  })
+
+  var starts = edges.map(edge => first_at_or_after(edge))
+
+  // The last column has its right edge too.
+  edges.push(view.x.to)
+  starts.push(view.x.to.nextafter(F32.infinity()))
+  Grid { view, edges, starts }
+}
+
+fn Axis.is_usable(self) -> Bool { @from.is_finite() and @to.is_finite() and @from < @to }
+fn Axis.length(self) -> F64 { F64(@to) - F64(@from) }
+
+fn first_at_or_after(x: F64) -> F32 {
+  nearest = F32(x)
+  if F64(nearest) < x { nearest.nextafter(F32.infinity()) } else { nearest }
+}
+
+// Returns -1 for an x that's left of the view, and the width for one that's right of it.
+pub fn Grid.column_of(self, x: F32) -> Int { @starts.partition_point(start => start <= x) - 1 }
+
+// Row 0 is at the bottom. A value that's off the scale is still data, so it gets the nearest row.
+pub fn View.row_of(self, y: F64) -> u16 {
+  row = (y - F64(@y.from)) * F64(@height) / @y.length()
+  u16(row.to_int_clamped(0, @height - 1))
+}
