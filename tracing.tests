@@ -1,0 +1,59 @@
+import ./model { Move, channel_of, small_view }
+import ./view { Axis, View }
+
+const ten = Axis { from: 0.0, to: 10.0 }
+const nan = F32.nan()
+
+// Traces a lap on ten columns and ten rows, and writes each span as "column:low-high".
+fn traced(xs: [F32], ys: [F32], max_gap: F32 = F32.infinity()) -> Text {
+  grid = Grid(View { width: 10, height: 10, x: ten, y: ten, max_gap })
+  spans_of(grid, Lap { id: 7, xs, ys }).map(s => "{s.column}:{s.low}-{s.high}").join(" ")
+}
+
+test "a line is followed through columns that have no sample" {
+  expect traced([0.5, 3.5], [0.5, 9.5]) == "0:0-2 1:2-5 2:5-8 3:8-9"
+}
+
+test "a spike inside one column is kept" {
+  expect traced([2.1, 2.2, 2.3], [1.0, 8.0, 1.0]) == "2:1-8"
+}
+
+test "a NaN breaks the line, even inside one column" {
+  expect traced([0.5, 2.0, 3.5], [1.0, nan, 8.0]) == "0:1-1 3:8-8"
+  expect traced([2.1, nan, 2.3], [1.0, 5.0, 8.0]) == "2:1-1 2:8-8"
+}
+
+test "a gap breaks the line only if it's longer than max_gap" {
+  expect traced([0.5, 2.5], [1.0, 1.0], max_gap: 2.0) == "0:1-1 1:1-1 2:1-1"
+  expect traced([0.5, 2.5], [1.0, 1.0], max_gap: 1.99) == "0:1-1 2:1-1"
+}
+
+test "only the part of a line that's between the view's sides is drawn" {
+  expect traced([-5.0, -1.0, 1.0], [9.0, 0.0, 4.0]) == "0:2-4 1:4-4"
+  expect traced([9.0, 11.0, 12.0], [4.0, 0.0, 9.0]) == "9:2-4"
+  expect traced([-2.0, -1.0, nan, 11.0, 12.0], [1.0, 1.0, nan, 1.0, 1.0]) == ""
+}
+
+test "a logger's huge placeholder doesn't drag the line past the next sample" {
+  expect traced([0.5, 1.0], [F32.max_value(), 5.0]) == "0:5-9 1:5-5"
+}
+
+test "a flawed lap is refused, with the sample that's at fault" {
+  expect traced([1.0], []) fails BadLap { id: 7, flaw: :sizes_differ }
+  expect traced([1.0, 2.0], [1.0, -F32.infinity()]) fails BadLap { id: 7, flaw: :infinite(1) }
+  expect traced([1.0, F32.infinity()], [1.0, 1.0]) fails BadLap { id: 7, flaw: :infinite(1) }
+  expect traced([2.0, 1.0], [1.0, 1.0]) fails BadLap { id: 7, flaw: :goes_backward(1) }
+  expect traced([2.0, nan, 1.0], [1.0, 1.0, 1.0]) fails BadLap { id: 7, flaw: :goes_backward(2) }
+}
+
+test "the spans cover just the pixels that the model crosses" (moves: List<Move>) {
+  channel = channel_of(moves)
+  spans = spans_of(Grid(small_view), Lap { id: 0, xs: channel.xs, ys: channel.ys })
+  expect spans.is_sorted_by(span => span.column)
+  for column in 0..model.columns {
+    crossed = channel.rows_crossed(column)
+    for row in 0..model.rows {
+      expect spans.any(s => s.column == column and s.low <= row <= s.high) == crossed.has(row)
+    }
+  }
+}
