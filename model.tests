@@ -77,3 +77,14 @@ fn segment_rows(a: Point, b: Point, column: Int) -> List<Int> {
 fn row_at(a: Point, b: Point, x: Int) -> Int {
   (a.y * (b.x - x) + b.y * (x - a.x)).floor_div((b.x - a.x) * pixel)
 }
+
+// Returns the weight that the lap gives each row of a column.
+pub fn Channel.weights(self, column: Int) -> List<Int> {
+  var weights = List.filled(rows, 0)
+  crossed = @rows_crossed(column)
+  for place, row in crossed {
+    weights[row] = 55_440 / crossed.size + Int(place < 55_440 % crossed.size)
+  }
+
+  weights
+}
