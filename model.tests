@@ -88,3 +88,16 @@ pub fn Channel.weights(self, column: Int) -> List<Int> {
 
   weights
 }
+
+pub fn Channel.unusualness(self, others: [Channel]) -> F64 {
+  var total = 0.0
+  for column in 0..columns {
+    theirs = others.map(other => other.weights(column))
+    for row, weight in @weights(column) {
+      visits = F64(theirs.sum(weights => weights[row])) / 55_440.0
+      total += F64(weight) / 55_440.0 / (1.0 + visits)
+    }
+  }
+
+  total
+}

@@ -1,0 +1,53 @@
+// The weight in each pixel.
+
+import ./footprint { Footprint }
+import ./view { Side, lap_weight }
+
+// This many laps can put all of their weight in one pixel without overflowing its counter.
+pub const max_laps = Int(u32.max_value()) / lap_weight
+
+// Each column's counters are together, so that a stroke is one run of memory.
+pub type Counters { pub readonly width: Side, pub readonly height: Side, counts: List<u32> }
+  where counts.size == width * height
+
+pub fn Counters.new(width: Side, height: Side) -> Counters {
+  Counters { width, height, counts: List.filled(width * height, u32(0)) }
+}
+
+// Returns a column's counters, from the bottom up.
+pub fn Counters.column(self, column: Int) -> [u32] {
+  require 0 <= column < @width
+
+  @counts.chunk(column, @height)
+}
+
+pub fn Counters.add(edit self, footprint: Footprint) {
+  for stroke in footprint.strokes {
+    start = stroke.column * @height + stroke.row
+    for edit count in @counts[start..start + stroke.size] { count += stroke.weight }
+  }
+}
+
+// The footprint has to be one that was added.
+pub fn Counters.remove(edit self, footprint: Footprint) {
+  for stroke in footprint.strokes {
+    start = stroke.column * @height + stroke.row
+    for edit count in @counts[start..start + stroke.size] { count -= stroke.weight }
+  }
+}
+
+// Measures how far a footprint travels through pixels that other laps seldom visit. Each pixel adds
+// the footprint's share of its column, divided by one more than the laps' worth of other weight
+// there. `is_added` says whether the counters include the footprint itself.
+pub fn Counters.unusualness(self, footprint: Footprint, is_added: Bool) -> F64 {
+  var total = 0.0
+  for stroke in footprint.strokes {
+    start = stroke.column * @height + stroke.row
+    own = if is_added { stroke.weight } else { 0 }
+    for count in @counts[start..start + stroke.size] {
+      total += F64(stroke.weight) / (F64(count - own) + F64(lap_weight))
+    }
+  }
+
+  total
+}

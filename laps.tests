@@ -1,0 +1,132 @@
+import ./model { Channel, Move, channel_of, small_view }
+
+fn lap_of(id: Int, channel: Channel) -> Lap { Lap { id, xs: channel.xs, ys: channel.ys } }
+
+// A level line right across the small view.
+fn level(y: F32) -> Channel { Channel { xs: [0.0, 6.0, 12.0, 18.0], ys: [y, y, y, y] } }
+
+// With so few ids, steps often name the same lap.
+type Id = Int where 0 <= it <= 4
+type Action = add(Id, List<Move>) | remove(Id)
+
+// Takes each action in an overlay and in a plain Map, and returns both.
+fn after(actions: [Action]) -> (Overlay, Map<Int, Channel>) {
+  var overlay = Overlay(small_view), kept = Map<Int, Channel>()
+  for action in actions {
+    match action {
+      :add(id, moves) => {
+        channel = channel_of(moves)
+        if kept.has(id) {
+          expect overlay.add(lap_of(id, channel)) fails DuplicateLap { .. }
+        } else {
+          overlay.add(lap_of(id, channel))
+          kept[id] = channel
+        }
+      }
+      :remove(id) => if kept.swap_remove(id) is none {
+        expect overlay.remove(id) fails UnknownLap { .. }
+      } else {
+        overlay.remove(id)
+      }
+    }
+  }
+
+  (overlay, kept)
+}
+
+test "the counters are the sum of the laps that are left" (actions: List<Action>) {
+  (overlay, kept) = after(actions)
+  expect overlay.size() == kept.size
+  for column in 0..model.columns {
+    weights = kept.map((_, channel) => channel.weights(column))
+    for row, count in overlay.column(column) { expect count == weights.sum(lap => lap[row]) }
+  }
+}
+
+test "any floats at all add one weight to each column with a sample, and come out again" (
+  samples: List<(F32, F32)>,
+  ends: (F32, F32),
+  width: u8,
+  height: u8,
+) {
+  axis = Axis { from: min(ends.0, ends.1), to: max(ends.0, ends.1) }
+  shown = View { width: 1 + Int(width), height: 1 + Int(height), x: axis, y: axis, max_gap: 9.0 }
+  var overlay = Overlay(shown) catch _ { return }
+  ordered = samples.sorted_by(sample => sample.0)
+  xs = ordered.map(sample => sample.0)
+  ys = ordered.map(sample => sample.1)
+  overlay.add(Lap { id: 0, xs, ys }) catch BadLap(bad) {
+    expect bad.flaw is :infinite(at) and not (xs[at].is_finite() and ys[at].is_finite())
+    return
+  }
+
+  totals = List.filled_by(shown.width, column => overlay.column(column).sum(n => Int(n)))
+  expect totals.all(total => total == 0 or total == lap_weight)
+  for (x, y) in ordered {
+    if axis.from <= x <= axis.to and not y.is_nan() {
+      expect totals[overlay.grid.column_of(x)] == lap_weight
+    }
+  }
+
+  overlay.remove(0)
+  for column in 0..shown.width { expect overlay.column(column).all(count => count == 0) }
+}
+
+test "a lap with a flaw at its very end leaves nothing behind" {
+  var overlay = Overlay(small_view)
+  overlay.add(lap_of(1, level(4.0)))
+  before = copy overlay
+  expect overlay.add(Lap { id: 2, xs: [1.0, 7.0, 6.0], ys: [1.0, 1.0, 1.0] }) fails BadLap { .. }
+  expect overlay == before
+}
+
+test "a full overlay refuses a lap before a counter can overflow" {
+  var overlay = Overlay(View { ..small_view, width: 1, height: 1 })
+  for id in 0..max_laps { overlay.add(Lap { id, xs: [1.0], ys: [1.0] }) }
+  expect overlay.add(lap_of(-1, level(1.0))) fails Full {}
+  expect overlay.column(0)[0] == 77_470 * 55_440
+
+  overlay.remove(0)
+  expect overlay.add(lap_of(-1, level(1.0))) succeeds
+}
+
+test "the lap that leaves the usual path ranks first, and ties go by id" {
+  var overlay = Overlay(small_view)
+  for id in [5, 3, 4, 6] { overlay.add(lap_of(id, level(4.0))) }
+  overlay.add(lap_of(9, level(40.0)))
+  ranking = overlay.ranking()
+  expect ranking.map(score => score.id) == [9, 3, 4, 5, 6]
+  expect ranking.map(score => score.unusualness) == [6.0, 1.5, 1.5, 1.5, 1.5]
+}
+
+test "a dropout doesn't make a lap unusual" {
+  var overlay = Overlay(small_view)
+  for id in 0..3 { overlay.add(lap_of(id, level(4.0))) }
+  overlay.add(lap_of(3, Channel { ..level(4.0), ys: [4.0, 4.0, F32.nan(), 4.0] }))
+  expect overlay.ranking().last()?.id == 3
+}
+
+test "each lap's score is the model's, which never looks at its own weight" (
+  actions: List<Action>,
+) {
+  (overlay, kept) = after(actions)
+  ranking = overlay.ranking()
+  expect ranking.map(score => score.id).sorted() == kept.keys().sorted()
+  expect ranking.is_sorted_by(score => -score.unusualness)
+  for score in ranking {
+    others = kept.filter((id, _) => id != score.id).values()
+    expect score.unusualness.is_near(kept[score.id].unusualness(others), 1e-5)
+  }
+}
+
+test "a lap scores exactly the same whether or not it has been added" (
+  actions: List<Action>,
+  moves: List<Move>,
+) {
+  var overlay = after(actions).0
+  channel = channel_of(moves)
+  before = overlay.judge(lap_of(9, channel))
+  overlay.add(lap_of(9, channel))
+  expect overlay.ranking().has(Score { id: 9, unusualness: before })
+  expect overlay.judge(lap_of(9, channel)) fails DuplicateLap { id: 9 }
+}
