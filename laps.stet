@@ -3,8 +3,11 @@
 
 pub module
 
+import colors { Color }
+
 import ./counters { Counters }
 import ./footprint { Footprint }
+import ./painting
 import ./tracing
 import ./view { Grid }
 
@@ -15,6 +18,7 @@ pub type BadView = view.BadView
 pub type Lap = tracing.Lap
 pub type Flaw = tracing.Flaw
 pub type BadLap = tracing.BadLap
+pub type Picture = painting.Picture
 
 // What one lap adds to each column where it has data.
 pub const lap_weight: Int = view.lap_weight
@@ -92,4 +96,18 @@ pub fn Overlay.ranking(self) -> List<Score> {
 pub fn Overlay.judge(self, lap: Lap) -> F64 fails BadLap | DuplicateLap {
   if @has(lap.id) { fail DuplicateLap { id: lap.id } }
   @counters.unusualness(Footprint.of(tracing.spans_of(@grid, lap)), is_added: false)
+}
+
+// A lap to draw on top of the picture. The default is a cyan, which no density is painted in.
+pub data Highlight { id: Int, color: Color = colors.rgb(64, 232, 255) }
+
+// Paints the counters from violet, for the faintest, to white. Later highlights cover earlier ones.
+pub fn Overlay.picture(self, highlights: [Highlight] = []) -> Picture fails UnknownLap {
+  var painted = painting.paint(@counters)
+  for highlight in highlights {
+    drawn = @footprints.get(highlight.id) else fail UnknownLap { id: highlight.id }
+    painting.highlight(edit painted, drawn, highlight.color)
+  }
+
+  painted
 }

@@ -130,3 +130,28 @@ test "a lap scores exactly the same whether or not it has been added" (
   expect overlay.ranking().has(Score { id: 9, unusualness: before })
   expect overlay.judge(lap_of(9, channel)) fails DuplicateLap { id: 9 }
 }
+
+const dark = colors.rgb(4, 4, 12)
+
+test "the picture is lit just where there's weight, with low values at the bottom" (
+  actions: List<Action>,
+) {
+  overlay = after(actions).0
+  picture = overlay.picture()
+  for column in 0..model.columns {
+    for row, count in overlay.column(column) {
+      expect (picture.color_at(column, model.rows - 1 - row) == dark) == (count == 0)
+    }
+  }
+}
+
+test "a highlight covers its own lap, and leaves its dropout open" {
+  var overlay = Overlay(small_view)
+  overlay.add(lap_of(1, level(1.0)))
+  overlay.add(lap_of(2, Channel { ..level(50.0), ys: [50.0, 50.0, F32.nan(), 50.0] }))
+  green = colors.rgb(0, 255, 0)
+  picture = overlay.picture([Highlight { id: 2, color: green }])
+  expect List.filled_by(6, x => picture.color_at(x, 0)) == [green, green, green, dark, dark, green]
+  expect picture.color_at(0, 16) == colors.rgb(255, 253, 226)
+  expect overlay.picture([Highlight { id: 3 }]) fails UnknownLap { id: 3 }
+}
