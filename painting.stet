@@ -4,6 +4,7 @@ import colors { Color }
 
 import ./counters { Counters }
 import ./footprint { Footprint }
+import ./png
 import ./view { Side, lap_weight }
 
 // Three bytes for each pixel (red, green and blue), a row at a time from the top left.
@@ -90,3 +91,6 @@ pub fn Picture.color_at(self, x: Int, y: Int) -> Color {
   at = (y * @width + x) * 3
   colors.rgb(@rgb[at], @rgb[at + 1], @rgb[at + 2])
 }
+
+// Returns the bytes of a PNG file. It isn't compressed, so it's about as large as `rgb`.
+pub fn Picture.png(self) -> List<u8> { png.encode(@width, @height, @rgb) }
