@@ -38,18 +38,23 @@ pub fn Counters.remove(edit self, footprint: Footprint) {
   }
 }
 
+// A pixel is half as rare as an empty one once other laps have left this much in it. It's well
+// under a lap's weight, since a busy slope gets only a little from each lap and mustn't pass for
+// rare.
+const half_rare = lap_weight / 16
+
 // Measures how far a footprint travels through pixels that other laps seldom visit. Each pixel adds
-// the footprint's share of its column, divided by one more than the laps' worth of other weight
-// there. `is_added` says whether the counters include the footprint itself.
+// the footprint's share of its column, times a rarity that falls from 1 as other laps' weight
+// grows. `is_added` says whether the counters include the footprint itself.
 pub fn Counters.unusualness(self, footprint: Footprint, is_added: Bool) -> F64 {
   var total = 0.0
   for stroke in footprint.strokes {
     start = stroke.column * @height + stroke.row
     own = if is_added { stroke.weight } else { 0 }
     for count in @counts[start..start + stroke.size] {
-      total += F64(stroke.weight) / (F64(count - own) + F64(lap_weight))
+      total += F64(stroke.weight) / (F64(count - own) + F64(half_rare))
     }
   }
 
-  total
+  total * F64(half_rare) / F64(lap_weight)
 }

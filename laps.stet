@@ -76,9 +76,9 @@ pub fn Overlay.remove(edit self, id: Int) fails UnknownLap {
   @counters.remove(drawn)
 }
 
-// `unusualness` is measured in columns. A column counts as 1 if no other lap shares the lap's
-// pixels there, as 1/2 if one other lap's whole weight is in each of them, as 1/3 for two, and so
-// on.
+// `unusualness` is about how many columns the lap spent where no other lap went. Each pixel adds
+// the lap's share of its column, divided by 1 + 16n, where other laps have left n laps' weight
+// there.
 pub data Score { id: Int, unusualness: F64 }
 
 // Judges each lap against all of the others, and lists the most unusual first. Ties go by id.

@@ -96,7 +96,20 @@ test "the lap that leaves the usual path ranks first, and ties go by id" {
   overlay.add(lap_of(9, level(40.0)))
   ranking = overlay.ranking()
   expect ranking.map(score => score.id) == [9, 3, 4, 5, 6]
-  expect ranking.map(score => score.unusualness) == [6.0, 1.5, 1.5, 1.5, 1.5]
+  expect ranking[0].unusualness.is_near(6.0, 1e-5)
+  expect ranking[1..].all(score => score.unusualness.is_near(6.0 / 49.0, 1e-5))
+}
+
+test "a short excursion outranks a steep path that other laps share" {
+  var overlay = Overlay(small_view)
+  zigzag = Channel {
+    xs: [0.0, 3.0, 6.0, 9.0, 12.0, 15.0, 18.0],
+    ys: [0.0, 44.0, 0.0, 44.0, 0.0, 44.0, 0.0],
+  }
+
+  for id in 0..10 { overlay.add(lap_of(id, zigzag)) }
+  overlay.add(Lap { id: 99, xs: [1.0, 2.0], ys: [50.0, 50.0] })
+  expect overlay.ranking()[0].id == 99
 }
 
 test "a dropout doesn't make a lap unusual" {

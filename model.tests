@@ -95,7 +95,7 @@ pub fn Channel.unusualness(self, others: [Channel]) -> F64 {
     theirs = others.map(other => other.weights(column))
     for row, weight in @weights(column) {
       visits = F64(theirs.sum(weights => weights[row])) / 55_440.0
-      total += F64(weight) / 55_440.0 / (1.0 + visits)
+      total += F64(weight) / 55_440.0 / (1.0 + 16.0 * visits)
     }
   }
 
