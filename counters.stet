@@ -21,8 +21,6 @@ pub fn Counters.column(self, column: Int) -> [u32] {
   @counts.chunk(column, @height)
 }
 
-pub fn Counters.peak(self) -> u32 { @counts.max() else panic("there's at least one pixel") }
-
 pub fn Counters.add(edit self, footprint: Footprint) {
   for stroke in footprint.strokes {
     start = stroke.column * @height + stroke.row

@@ -5,7 +5,7 @@ import colors { Color }
 import ./counters { Counters }
 import ./footprint { Footprint }
 import ./png
-import ./view { Side, lap_weight }
+import ./view { Side }
 
 // Three bytes for each pixel (red, green and blue), a row at a time from the top left.
 pub type Picture { pub readonly width: Side, pub readonly height: Side, pub readonly rgb: List<u8> }
@@ -17,8 +17,8 @@ const background: Rgb = [4, 4, 12]
 
 // The colors of a heated metal, from the faintest weight to the heaviest.
 const embers: [Rgb; 7] = [
-  [30, 16, 72],
-  [84, 20, 116],
+  [48, 28, 108],
+  [100, 30, 132],
   [156, 40, 106],
   [222, 76, 62],
   [250, 144, 24],
@@ -33,15 +33,20 @@ const shade_base: u32 = 126 << 23
 // A float's top bits are nearly its logarithm. Shade 0 is for an empty pixel alone.
 fn shade_of(count: u32) -> Int { Int(((F32(count) + 0.5).bits() - shade_base) >> shade_shift) }
 
-fn count_of(shade: Int) -> F64 { F32.from_bits((u32(shade) << shade_shift) + shade_base) }
+// Returns a color for each shade, given how many pixels have it. Half of a shade's heat is its
+// logarithm, so that one stray lap shows beside thousands. The other half is the part of the lit
+// pixels that it outshines, which brings out the detail inside a crowded band.
+fn palette(census: [Int]) -> List<Rgb> {
+  var shades: List<Rgb> = [background], covered = 0
+  lit = census[1..].sum()
+  peak = census.find_last_where(pixels => pixels > 0) else 0
+  for shade in 1..=peak {
+    covered += census[shade]
+    (level, rank) = (F64(shade) / F64(peak), F64(covered) / F64(lit))
+    shades.push(ember((level * level + rank * rank) / 2.0))
+  }
 
-// The scale is logarithmic, so that one stray lap shows beside thousands. It starts to climb at
-// `faint`, and is white at `peak`.
-fn palette(faint: F64, peak: u32) -> List<Rgb> {
-  top = (count_of(shade_of(peak)) / faint).log1p()
-  List.filled_by(shade_of(peak) + 1, shade => {
-    if shade == 0 { background } else { ember((count_of(shade) / faint).log1p() / top) }
-  })
+  shades
 }
 
 // `heat` is from 0 to 1.
@@ -59,10 +64,12 @@ fn ember(heat: F64) -> Rgb {
 
 pub fn paint(counters: Counters) -> Picture {
   (width, height) = (counters.width, counters.height)
+  var census = List.filled(shade_of(u32.max_value()) + 1, 0)
+  for column in 0..width {
+    for count in counters.column(column) { census[shade_of(count)] += 1 }
+  }
 
-  // This is what one lap leaves in each pixel when it climbs the whole picture in one column.
-  faint = F64(lap_weight) / F64(height)
-  shades = palette(faint, counters.peak())
+  shades = palette(census)
   var rgb = List.filled(width * height * 3, u8(0))
   for column in 0..width {
     for row, count in counters.column(column) {
