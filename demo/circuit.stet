@@ -60,7 +60,7 @@ fn varied(zone: Zone, edit rng: Rng) -> Zone {
   }
 }
 
-// A bell curve with no long tails, so that only an incident takes a lap far from the others.
+// A bell curve with no long tails, so that an ordinary lap stays close to the others.
 fn scatter(edit rng: Rng) -> F64 { 2.0 * (rng.float() + rng.float() + rng.float()) - 3.0 }
 
 fn pressure(driven: [Zone], incident: Incident?, at: F64) -> F64 {
