@@ -11,8 +11,24 @@ pub type Footprint { pub readonly strokes: List<Stroke> }
 
 // The spans have to be in order of their columns.
 pub fn Footprint.of(spans: [Span]) -> Footprint {
-  var strokes = List<Stroke>()
-  for group in spans.chunks_by(span => span.column) { spread(merged(group), edit strokes) }
+  var strokes = List<Stroke>(), at: Size = 0
+  strokes.reserve(2 * spans.size)
+  while at < spans.size {
+    decreases spans.size - at
+
+    var end = at + 1
+    while end < spans.size and spans[end].column == spans[at].column { end += 1 }
+    if end == at + 1 {
+      spread(spans[at..at + 1], edit strokes)
+    } else {
+      spread(merged(spans[at..end]), edit strokes)
+    }
+
+    at = end
+  }
+
+  // An overlay keeps this for as long as it has the lap.
+  strokes.shrink_to_fit()
   Footprint { strokes }
 }
 
@@ -34,7 +50,7 @@ fn size_of(span: Span) -> u16 { span.high - span.low + 1 }
 
 // Spreads a lap's weight over one column's spans. What doesn't divide evenly goes to the lowest
 // pixels, one unit each.
-fn spread(spans: [Span], edit strokes: List<Stroke>) {
+inline fn spread(spans: [Span], edit strokes: List<Stroke>) {
   pixels = spans.sum(span => Int(size_of(span)))
   weight = u16(lap_weight / pixels)
   var spare = u16(lap_weight % pixels)

@@ -29,6 +29,7 @@ pub fn spans_of(grid: Grid, lap: Lap) -> List<Span> fails BadLap {
   if xs.size != ys.size { fail BadLap { id, flaw: :sizes_differ } }
 
   var spans = List<Span>(), at: Size = 0, furthest = -F32.infinity()
+  spans.reserve(grid.view.width)
   while at < xs.size {
     decreases xs.size - at
 
@@ -50,52 +51,83 @@ pub fn spans_of(grid: Grid, lap: Lap) -> List<Span> fails BadLap {
 }
 
 // Counts the samples before the first dropout or flaw. The first sample has to be good.
-fn unbroken_size(xs: [F32], ys: [F32], max_gap: F32) -> Size {
+simd fn unbroken_size(xs: [F32], ys: [F32], max_gap: F32) -> Size {
   require xs.size == ys.size, xs.size > 0
   claim 1 <= result <= xs.size
 
   for at in 1..xs.size {
     step = xs[at] - xs[at - 1]
-    if not (0.0 <= step <= max_gap and xs[at].is_finite() and ys[at].is_finite()) { return at }
+    is_near = (0.0 <= step) & (step <= max_gap)
+    if not (is_near & xs[at].is_finite() & ys[at].is_finite()) { return at }
   }
 
   xs.size
 }
 
+// Columns are traced this many at a time: one pass walks their samples, and then two more do all of
+// their divisions in vectors.
+const batch = 64
+
 // Adds a span for each column that an unbroken line passes through.
-fn trace_line(grid: Grid, xs: [F32], ys: [F32], edit spans: List<Span>) {
+simd fn trace_line(grid: Grid, xs: [F32], ys: [F32], edit spans: List<Span>) {
   require xs.size == ys.size, xs.size > 0
 
   first = max(grid.column_of(xs[0]), 0)
-  last = min(grid.column_of(xs[xs.size - 1]), grid.view.width - 1)
-  if first > last { return }
+  end = min(grid.column_of(xs[xs.size - 1]) + 1, grid.view.width)
+  if first >= end { return }
 
+  // For each column of a batch: its samples' extremes, and the samples beside its right edge.
+  var lows = [F32(0); batch], highs = [F32(0); batch]
+  var x0 = [F32(0); batch], y0 = [F32(0); batch], x1 = [F32(0); batch], y1 = [F32(0); batch]
+
+  // The line's y at each edge of those columns.
+  var crossings = [0.0; batch + 1]
+  var low_rows = [u16(0); batch], high_rows = [u16(0); batch]
+
+  shown = grid.view
   var at = xs.partition_point(x => x < grid.starts[first])
-  var entry = if at == 0 { F64(ys[0]) } else { crossing(xs, ys, at, grid.edges[first]) }
-  for column in first..=last {
-    var low = entry, high = entry
-    while at < xs.size and xs[at] < grid.starts[column + 1] {
-      (low, high) = (min(low, F64(ys[at])), max(high, F64(ys[at])))
-      at += 1
+  outside = max(at - 1, 0)
+  crossings[0] = crossing(xs[outside], ys[outside], xs[at], ys[at], grid.edges[first])
+  for start in first..end by batch {
+    size = min(batch, end - start)
+    limits = grid.starts[start + 1..start + 1 + size]
+    edges = grid.edges[start + 1..start + 1 + size]
+    for k in 0..size {
+      var low = F32.infinity(), high = -F32.infinity()
+      while at < xs.size and xs[at] < limits[k] {
+        y = ys[at]
+        (low, high) = (if low < y { low } else { y }, if high > y { high } else { y })
+        at += 1
+      }
+
+      next = min(at, xs.size - 1)
+      (lows[k], highs[k]) = (low, high)
+      (x0[k], y0[k], x1[k], y1[k]) = (xs[at - 1], ys[at - 1], xs[next], ys[next])
     }
 
-    if at < xs.size {
-      entry = crossing(xs, ys, at, grid.edges[column + 1])
-      (low, high) = (min(low, entry), max(high, entry))
+    for k in 0..size {
+      crossings[k + 1] = crossing(x0[k], y0[k], x1[k], y1[k], edges[k])
     }
 
-    spans.push(Span {
-      column: u16(column),
-      low: grid.view.row_of(low),
-      high: grid.view.row_of(high),
-    })
+    for k in 0..size {
+      (left, right) = (crossings[k], crossings[k + 1])
+      low_rows[k] = shown.row_of(min(F64(lows[k]), min(left, right)))
+      high_rows[k] = shown.row_of(max(F64(highs[k]), max(left, right)))
+    }
+
+    for k in 0..size {
+      spans.push(Span { column: u16(start + k), low: low_rows[k], high: high_rows[k] })
+    }
+
+    crossings[0] = crossings[size]
   }
 }
 
-// Returns the line's y at a column's edge, which lies between sample `at` and the one before it.
-fn crossing(xs: [F32], ys: [F32], at: Int, edge: F64) -> F64 {
-  (x0, x1, y0, y1) = (F64(xs[at - 1]), F64(xs[at]), F64(ys[at - 1]), F64(ys[at]))
+// Returns the line's y at a column's edge that lies between two samples. At either end of the line,
+// both samples are the same one.
+inline fn crossing(x0: F64, y0: F64, x1: F64, y1: F64, edge: F64) -> F64 {
+  y = if x0 < x1 { y0 + (y1 - y0) * (edge - x0) / (x1 - x0) } else { y0 }
 
   // If one y is vastly larger than the other, rounding can carry the answer past the smaller.
-  (y0 + (y1 - y0) * (edge - x0) / (x1 - x0)).clamp(min(y0, y1), max(y0, y1))
+  min(max(y, min(y0, y1)), max(y0, y1))
 }
