@@ -32,6 +32,12 @@ pub fn Footprint.of(spans: [Span]) -> Footprint {
   Footprint { strokes }
 }
 
+// Returns the strokes in the columns `first..end`.
+pub fn Footprint.between(self, first: Int, end: Int) -> [Stroke] {
+  rest = @strokes[@strokes.partition_point(stroke => stroke.column < first)..]
+  rest[..rest.partition_point(stroke => stroke.column < end)]
+}
+
 // Joins the spans that overlap, so that a pixel that's crossed twice gets one share.
 fn merged(spans: [Span]) -> List<Span> {
   var apart = List<Span>()

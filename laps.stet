@@ -4,6 +4,7 @@
 pub module
 
 import colors { Color }
+import parallel
 
 import ./counters { Counters }
 import ./footprint { Footprint }
@@ -61,13 +62,31 @@ pub fn Overlay.column(self, column: Int) -> [u32] {
   @counters.column(column)
 }
 
+fn footprint_of(grid: Grid, lap: Lap) -> Footprint fails BadLap {
+  Footprint.of(tracing.spans_of(grid, lap))
+}
+
 // Draws a lap into the counters. If it's refused, nothing changes.
 pub fn Overlay.add(edit self, lap: Lap) fails BadLap | DuplicateLap | Full {
   if @has(lap.id) { fail DuplicateLap { id: lap.id } }
   if @size() >= max_laps { fail Full {} }
-  drawn = Footprint.of(tracing.spans_of(@grid, lap))
+  drawn = footprint_of(@grid, lap)
   @counters.add(drawn)
   @footprints[lap.id] = drawn
+}
+
+// Adds many laps, on all cores. If any of them is refused, none is added.
+pub fn Overlay.add_all(edit self, batch: [Lap]) fails BadLap | DuplicateLap | Full {
+  var ids = Set<Int>()
+  for lap in batch {
+    if @has(lap.id) or ids.has(lap.id) { fail DuplicateLap { id: lap.id } }
+    ids.add(lap.id)
+  }
+
+  if @size() + batch.size > max_laps { fail Full {} }
+  drawn = parallel.map(batch, lap => footprint_of(@grid, lap))
+  @counters.add_all(drawn)
+  for at, each in take drawn { @footprints[batch[at].id] = each }
 }
 
 // Leaves the counters exactly as if the lap had never been added.
@@ -83,8 +102,9 @@ pub data Score { id: Int, unusualness: F64 }
 
 // Judges each lap against all of the others, and lists the most unusual first. Ties go by id.
 pub fn Overlay.ranking(self) -> List<Score> {
-  var scores = @footprints.map((id, drawn) => {
-    Score { id, unusualness: @counters.unusualness(drawn, is_added: true) }
+  var scores = parallel.filled_by(@size(), at => {
+    unusualness = @counters.unusualness(@footprints.value_at(at), is_added: true)
+    Score { id: @footprints.key_at(at), unusualness }
   })
 
   scores.sort_by(score => (-score.unusualness, score.id))
@@ -95,7 +115,7 @@ pub fn Overlay.ranking(self) -> List<Score> {
 // refused, since it would be compared with itself.
 pub fn Overlay.judge(self, lap: Lap) -> F64 fails BadLap | DuplicateLap {
   if @has(lap.id) { fail DuplicateLap { id: lap.id } }
-  @counters.unusualness(Footprint.of(tracing.spans_of(@grid, lap)), is_added: false)
+  @counters.unusualness(footprint_of(@grid, lap), is_added: false)
 }
 
 // A lap to draw on top of the picture. The default is a cyan, which no density is painted in.

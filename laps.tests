@@ -84,6 +84,7 @@ test "a full overlay refuses a lap before a counter can overflow" {
   var overlay = Overlay(View { ..small_view, width: 1, height: 1 })
   for id in 0..max_laps { overlay.add(Lap { id, xs: [1.0], ys: [1.0] }) }
   expect overlay.add(lap_of(-1, level(1.0))) fails Full {}
+  expect overlay.add_all([lap_of(-1, level(1.0))]) fails Full {}
   expect overlay.column(0)[0] == 77_470 * 55_440
 
   overlay.remove(0)
@@ -167,4 +168,25 @@ test "a highlight covers its own lap, and leaves its dropout open" {
   expect List.filled_by(6, x => picture.color_at(x, 0)) == [green, green, green, dark, dark, green]
   expect picture.color_at(0, 16) == colors.rgb(255, 253, 226)
   expect overlay.picture([Highlight { id: 3 }]) fails UnknownLap { id: 3 }
+}
+
+test "a batch adds just what its laps do one at a time" (many: List<List<Move>>, width: u8) {
+  shown = View { ..small_view, width: 1 + 2 * Int(width) }  // That's up to four bands.
+  channels = many.map(moves => channel_of(moves))
+  batch = List.filled_by(channels.size, id => lap_of(id, channels[id]))
+  var singly = Overlay(shown), at_once = Overlay(shown)
+  for lap in batch { singly.add(lap) }
+  at_once.add_all(batch)
+  expect at_once == singly
+}
+
+test "a batch with one lap that's refused adds none" {
+  var overlay = Overlay(small_view)
+  good = level(4.0)
+  overlay.add(lap_of(1, good))
+  before = copy overlay
+  expect overlay.add_all([lap_of(2, good), lap_of(1, good)]) fails DuplicateLap { id: 1 }
+  expect overlay.add_all([lap_of(2, good), lap_of(2, good)]) fails DuplicateLap { id: 2 }
+  expect overlay.add_all([lap_of(2, good), Lap { id: 3, xs: [1.0], ys: [] }]) fails BadLap { .. }
+  expect overlay == before
 }

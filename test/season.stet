@@ -60,6 +60,12 @@ fn main() {
 
   check("each lap adds one weight where it has data", totals(overlay) == expected_totals(season))
 
+  var at_once = Overlay(shown)
+  timed("add_all", () => at_once.add_all(season))
+  for column in 0..shown.width {
+    check("a batch adds what its laps do singly", at_once.column(column) == overlay.column(column))
+  }
+
   // Three of these have an incident. Lap 4570 has none, but runs outside all the others in turn 4.
   oddest = timed("ranking", () => overlay.ranking()).first_items(4).map(score => score.id)
   check("the strays rank first", oddest == [888, 217, 4570, 640])
