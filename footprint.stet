@@ -57,10 +57,17 @@ fn size_of(span: Span) -> u16 { span.high - span.low + 1 }
 // Spreads a lap's weight over one column's spans. What doesn't divide evenly goes to the lowest
 // pixels, one unit each.
 inline fn spread(spans: [Span], edit strokes: List<Stroke>) {
+  // However steep or broken the line is, the column gets exactly one lap's weight.
+  claim total_weight(strokes) == total_weight(old strokes) + lap_weight
+
   pixels = spans.sum(span => Int(size_of(span)))
   weight = u16(lap_weight / pixels)
   var spare = u16(lap_weight % pixels)
-  for span in spans {
+  for at, span in spans {
+    invariant spare <= spans[at..].sum(each => Int(size_of(each)))
+    invariant total_weight(strokes) + weight * spans[at..].sum(each => Int(size_of(each))) + spare
+      == total_weight(old strokes) + lap_weight
+
     (column, row, size) = (span.column, span.low, size_of(span))
     heavy = min(spare, size)
     if heavy > 0 {
@@ -73,4 +80,8 @@ inline fn spread(spans: [Span], edit strokes: List<Stroke>) {
 
     spare -= heavy
   }
+}
+
+spec fn total_weight(strokes: [Stroke]) -> Int {
+  strokes.sum(stroke => Int(stroke.size) * stroke.weight)
 }

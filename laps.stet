@@ -68,6 +68,9 @@ fn footprint_of(grid: Grid, lap: Lap) -> Footprint fails BadLap {
 
 // Draws a lap into the counters. If it's refused, nothing changes.
 pub fn Overlay.add(edit self, lap: Lap) fails BadLap | DuplicateLap | Full {
+  claim if fails { identical(self, old self) }
+  claim if succeeds { @has(lap.id) and @size() == old @size() + 1 }
+
   if @has(lap.id) { fail DuplicateLap { id: lap.id } }
   if @size() >= max_laps { fail Full {} }
   drawn = footprint_of(@grid, lap)
@@ -77,6 +80,8 @@ pub fn Overlay.add(edit self, lap: Lap) fails BadLap | DuplicateLap | Full {
 
 // Adds many laps, on all cores. If any of them is refused, none is added.
 pub fn Overlay.add_all(edit self, batch: [Lap]) fails BadLap | DuplicateLap | Full {
+  claim if fails { identical(self, old self) }
+
   var ids = Set<Int>()
   for lap in batch {
     if @has(lap.id) or ids.has(lap.id) { fail DuplicateLap { id: lap.id } }
@@ -91,6 +96,10 @@ pub fn Overlay.add_all(edit self, batch: [Lap]) fails BadLap | DuplicateLap | Fu
 
 // Leaves the counters exactly as if the lap had never been added.
 pub fn Overlay.remove(edit self, id: Int) fails UnknownLap {
+  claim fails == not (old self).has(id)
+  claim if fails { identical(self, old self) }
+  claim not @has(id)
+
   drawn = @footprints.swap_remove(id) else fail UnknownLap { id }
   @counters.remove(drawn)
 }
