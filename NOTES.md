@@ -12,3 +12,14 @@
 4. A dropout is never bridged by a line, even when it's narrower than a column.
 5. A lap's own weight doesn't count when judging how unusual it is.
 6. A call that's refused changes nothing.
+
+## Other rules
+- In a column, a line crosses every row from its lowest point to its highest, counting where it meets both of the column's edges.
+- A sample on the edge between two pixels belongs to the one on the right, or above. The view includes its own right and top edges.
+- A line is cut off at the view's left and right sides. Samples beyond them are still checked, and still steer the line to the edge.
+- A sample with a dropout on each side is drawn as one pixel.
+- The pieces of line on each side of a dropout share one column's weight, and a pixel that's crossed twice gets one share.
+- Weight that doesn't divide evenly goes to the lowest of the pixels, one unit each.
+- A lap with no data in the view is accepted. It adds nothing, and its unusualness is 0.
+- Laps that are equally unusual are ranked by id, lowest first.
+- Colors are relative to the picture that they're in: its heaviest pixel is white, and any weight at all shows against the background. Nothing is blurred, since that would fill in dropouts.
