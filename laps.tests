@@ -190,3 +190,11 @@ test "a batch with one lap that's refused adds none" {
   expect overlay.add_all([lap_of(2, good), Lap { id: 3, xs: [1.0], ys: [] }]) fails BadLap { .. }
   expect overlay == before
 }
+
+test "a failure's message names the lap and the sample" {
+  expect "{BadLap { id: 4, flaw: :infinite(9) }}" == "sample 9 of lap 4 is infinite"
+  expect "{DuplicateLap { id: 4 }}" == "there's already a lap 4"
+  expect "{UnknownLap { id: 4 }}" == "there's no lap 4"
+  expect "{Full {}}" == "an overlay can't hold more than 77470 laps"
+  expect "{BadView.max_gap}" == "max_gap has to be zero or more"
+}

@@ -39,7 +39,7 @@ fn shade_of(count: u32) -> Int { Int(((F32(count) + 0.5).bits() - shade_base) >>
 fn palette(census: [Int]) -> List<Rgb> {
   var shades: List<Rgb> = [background], covered = 0
   lit = census[1..].sum()
-  peak = census.find_last_where(pixels => pixels > 0) else 0
+  peak = census.find_last_where(pixels => pixels > 0) else panic("a picture has a pixel")
   for shade in 1..=peak {
     covered += census[shade]
     (level, rank) = (F64(shade) / F64(peak), F64(covered) / F64(lit))
