@@ -19,25 +19,17 @@ pub fn Adler.value(self) -> u32 {
 
 const lanes = 64
 
-// A lane's sums fit 16 bits for this many bytes, and 32 bits for a whole call of `add`.
-const burst = 16
-
 pub simd fn Adler.add(edit self, bytes: [u8]) {
-  require bytes.size <= 65_535
+  require bytes.size <= 65_535  // With more, a lane's sums might not fit.
 
-  var lows = [u32(0); lanes], highs = [u32(0); lanes], at: Size = 0
-  while at + burst * lanes <= bytes.size {
-    decreases bytes.size - at
+  var lows = [u32(0); lanes], highs = [u32(0); lanes]
+  for step in 0..bytes.size / lanes {
+    invariant every k in 0..lanes { lows[k] <= 255 * step and highs[k] <= 255 * 1024 * step }
 
-    var low = [u16(0); lanes], high = [u16(0); lanes]
-    for step in 0..burst {
-      for k in 0..lanes { low[k] = low[k] +% u16(bytes[at + step * lanes + k]) }
-      for k in 0..lanes { high[k] = high[k] +% low[k] }
+    for k in 0..lanes {
+      lows[k] += u32(bytes[step * lanes + k])
+      highs[k] += lows[k]
     }
-
-    for k in 0..lanes { highs[k] = highs[k] +% lows[k] *% burst +% u32(high[k]) }
-    for k in 0..lanes { lows[k] = lows[k] +% u32(low[k]) }
-    at += burst * lanes
   }
 
   var sums = Adler { size: bytes.size }
@@ -46,7 +38,7 @@ pub simd fn Adler.add(edit self, bytes: [u8]) {
     sums.high += lanes * Int(highs[k]) - k * lows[k]
   }
 
-  for byte in bytes[at..] {
+  for byte in bytes.last_items(bytes.size % lanes) {
     sums.low += byte
     sums.high += sums.low
   }

@@ -137,6 +137,8 @@ fn write_lines(edit out: [u8], start: Int, width: Side, rgb: [u8]) {
 
 // Copies as many bytes as fit, and returns their number.
 fn copy_some(edit out: [u8], bytes: [u8]) -> Int {
+  claim result == min(out.size, bytes.size)
+
   size = min(out.size, bytes.size)
   out[..size].copy_from(bytes[..size])
   size

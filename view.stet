@@ -25,8 +25,11 @@ BadView is Shown {
   }
 }
 
+// Columns are traced, and counters are read, in vectors of this many.
+pub const lanes = 16
+
 // A view that has been checked, with its columns worked out. Its arithmetic is in F64, where no
-// F32 can overflow.
+// F32 can overflow. Both lists repeat their last item, for a vector to hang over.
 pub type Grid {
   pub readonly view: View,
   // Column c runs from edges[c] to edges[c + 1].
@@ -47,8 +50,8 @@ pub fn Grid.new(view: View) -> Grid fails BadView {
   var starts = edges.map(edge => first_at_or_after(edge))
 
   // The last column has its right edge too.
-  edges.push(view.x.to)
-  starts.push(view.x.to.nextafter(F32.infinity()))
+  edges.grow_by(lanes, view.x.to)
+  starts.grow_by(lanes, view.x.to.nextafter(F32.infinity()))
   Grid { view, edges, starts }
 }
 
@@ -61,10 +64,15 @@ fn first_at_or_after(x: F64) -> F32 {
 }
 
 // Returns -1 for an x that's left of the view, and the width for one that's right of it.
-pub fn Grid.column_of(self, x: F32) -> Int { @starts.partition_point(start => start <= x) - 1 }
+pub fn Grid.column_of(self, x: F32) -> Int {
+  @starts[..@view.width + 1].partition_point(start => start <= x) - 1
+}
 
 // Row 0 is at the bottom. A value that's off the scale is still data, so it gets the nearest row.
 pub fn View.row_of(self, y: F64) -> u16 {
   row = (y - F64(@y.from)) * F64(@height) / @y.length()
-  u16(row.to_int_clamped(0, @height - 1))
+
+  // Bounds that are constants take far fewer vector instructions.
+  top = F64(@height - 1)
+  u16((if row < top { row } else { top }).to_int_clamped(0, lap_weight))
 }
