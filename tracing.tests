@@ -1,6 +1,7 @@
 import random
 
-import ./model { Move, channel_of, small_view }
+import ./model { Channel, Move, channel_of, small_view }
+import ./plain
 import ./view { Axis, View }
 
 const ten = Axis { from: 0.0, to: 10.0 }
@@ -60,44 +61,6 @@ test "the spans cover just the pixels that the model crosses" (moves: List<Move>
   }
 }
 
-// The plain version of `trace_line`, which takes one column at a time.
-fn plain_trace_line(grid: Grid, xs: [F32], ys: [F32], edit spans: List<Span>) {
-  require xs.size == ys.size, xs.size > 0
-
-  first = max(grid.column_of(xs[0]), 0)
-  last = min(grid.column_of(xs[xs.size - 1]), grid.view.width - 1)
-  if first > last { return }
-
-  var at = xs.partition_point(x => x < grid.starts[first])
-  var entry = if at == 0 { F64(ys[0]) } else { plain_crossing(xs, ys, at, grid.edges[first]) }
-  for column in first..=last {
-    var low = entry, high = entry
-    while at < xs.size and xs[at] < grid.starts[column + 1] {
-      (low, high) = (min(low, F64(ys[at])), max(high, F64(ys[at])))
-      at += 1
-    }
-
-    if at < xs.size {
-      entry = plain_crossing(xs, ys, at, grid.edges[column + 1])
-      (low, high) = (min(low, entry), max(high, entry))
-    }
-
-    spans.push(Span {
-      column: u16(column),
-      low: grid.view.row_of(low),
-      high: grid.view.row_of(high),
-    })
-  }
-}
-
-// Returns the line's y at a column's edge, which lies between sample `at` and the one before it.
-fn plain_crossing(xs: [F32], ys: [F32], at: Int, edge: F64) -> F64 {
-  (x0, x1, y0, y1) = (F64(xs[at - 1]), F64(xs[at]), F64(ys[at - 1]), F64(ys[at]))
-
-  // If one y is vastly larger than the other, rounding can carry the answer past the smaller.
-  (y0 + (y1 - y0) * (edge - x0) / (x1 - x0)).clamp(min(y0, y1), max(y0, y1))
-}
-
 test "long lines are traced as the plain version traces them" (seed: u32, width: u8, reach: u8) {
   var rng = random.new(seed), xs = List<F32>(), ys = List<F32>(), x = 2.0 * rng.normal()
   for _ in 0..=rng.below(600) {
@@ -107,8 +70,10 @@ test "long lines are traced as the plain version traces them" (seed: u32, width:
   }
 
   grid = Grid(View { width: 60 + Int(width), height: 1000, x: ten, y: ten, max_gap: 1.0 })
-  var fast = List<Span>(), plain = List<Span>()
-  trace_line(grid, xs, ys, edit fast)
-  plain_trace_line(grid, xs, ys, edit plain)
-  expect fast == plain
+  var fast = List.filled(grid.view.width, List<Int>())
+  for span in spans_of(grid, Lap { id: 0, xs, ys }) {
+    for row in span.low..=span.high { fast[span.column].push(row) }
+  }
+
+  expect fast == plain.pixels_of(grid, Channel { xs, ys }).map(pixels => pixels.map(p => p.0))
 }

@@ -1,0 +1,113 @@
+// The plain version of an overlay, which takes one column and one pixel at a time. Unlike the
+// model, it works in floats, so it gives the exact answers for any view and any samples.
+
+import random { Rng }
+
+import ./model { Channel }
+import ./view { Grid, lap_weight }
+
+// Returns the `(row, weight)` of each pixel that a lap crosses, for each column.
+pub fn pixels_of(grid: Grid, lap: Channel) -> List<List<(Int, Int)>> {
+  var crossed = List.filled(grid.view.width, List<Int>()), start = 0
+  for at in 0..=lap.xs.size {
+    is_lost = at == lap.xs.size or lap.xs[at].is_nan() or lap.ys[at].is_nan()
+    if is_lost or (at > start and lap.xs[at] - lap.xs[at - 1] > grid.view.max_gap) {
+      if at > start {
+        trace_line(grid, lap.xs[start..at], lap.ys[start..at], edit crossed)
+      }
+
+      start = at + Int(is_lost)
+    }
+  }
+
+  crossed.map(with_repeats => {
+    var rows = with_repeats.sorted()
+    rows.dedup()
+    List.filled_by(rows.size, at => {
+      (rows[at], lap_weight / rows.size + Int(at < lap_weight % rows.size))
+    })
+  })
+}
+
+fn trace_line(grid: Grid, xs: [F32], ys: [F32], edit crossed: [List<Int>]) {
+  first = max(grid.column_of(xs[0]), 0)
+  last = min(grid.column_of(xs[xs.size - 1]), grid.view.width - 1)
+  if first > last { return }
+
+  var at = xs.partition_point(x => x < grid.starts[first])
+  var entry = if at == 0 { F64(ys[0]) } else { crossing(xs, ys, at, grid.edges[first]) }
+  for column in first..=last {
+    var low = entry, high = entry
+    while at < xs.size and xs[at] < grid.starts[column + 1] {
+      (low, high) = (min(low, F64(ys[at])), max(high, F64(ys[at])))
+      at += 1
+    }
+
+    if at < xs.size {
+      entry = crossing(xs, ys, at, grid.edges[column + 1])
+      (low, high) = (min(low, entry), max(high, entry))
+    }
+
+    for row in row_of(grid, low)..=row_of(grid, high) { crossed[column].push(row) }
+  }
+}
+
+// Returns the line's y at a column's edge, which lies between sample `at` and the one before it.
+fn crossing(xs: [F32], ys: [F32], at: Int, edge: F64) -> F64 {
+  (x0, x1, y0, y1) = (F64(xs[at - 1]), F64(xs[at]), F64(ys[at - 1]), F64(ys[at]))
+  (y0 + (y1 - y0) * (edge - x0) / (x1 - x0)).clamp(min(y0, y1), max(y0, y1))
+}
+
+fn row_of(grid: Grid, y: F64) -> Int {
+  (from, to, height) = (F64(grid.view.y.from), F64(grid.view.y.to), grid.view.height)
+  ((y - from) * F64(height) / (to - from)).to_int_clamped(0, height - 1)
+}
+
+pub type Overlay { grid: Grid, pub readonly columns: List<List<u32>> }
+
+pub fn Overlay.new(take grid: Grid) -> Overlay {
+  columns = List.filled(grid.view.width, List.filled(grid.view.height, u32(0)))
+  Overlay { grid, columns }
+}
+
+// Adds a lap if `times` is 1, and removes it if it's -1.
+pub fn Overlay.draw(edit self, lap: Channel, times: Int) {
+  for column, pixels in pixels_of(@grid, lap) {
+    for (row, weight) in pixels {
+      @columns[column][row] = u32(@columns[column][row] + times * weight)
+    }
+  }
+}
+
+pub fn Overlay.unusualness(self, lap: Channel, is_added: Bool) -> F64 {
+  var total = 0.0
+  for column, pixels in pixels_of(@grid, lap) {
+    for (row, weight) in pixels {
+      others = @columns[column][row] - if is_added { weight } else { 0 }
+      total += F64(F32(weight) / (F32(others) + 3465.0))
+    }
+  }
+
+  total * 3465.0 / F64(lap_weight)
+}
+
+// Makes up a lap that wanders over 0 to 10 each way. Its samples may be dense or sparse, its line
+// level or steep, and its dropouts absent or many. Some laps have only round numbers, which land on
+// the edges of pixels.
+pub fn any_lap(edit rng: Rng) -> Channel {
+  stride = 0.02 * (7.0 * rng.float()).exp2()
+  roughness = 0.005 * (9.0 * rng.float()).exp2()
+  loss = [0.0, 0.0, 0.01, 0.3][rng.below(4)]
+  steps_per_unit = if rng.chance(0.2) { 4.0 } else { 1e9 }
+  var lap = Channel { xs: [], ys: [] }, x = 2.0 * rng.normal(), y = 5.0 + 2.0 * rng.normal()
+  for _ in 0..rng.below(600) {
+    x += stride * rng.float() * rng.float()
+    y += roughness * rng.normal() + (5.0 - y) / 20.0
+    lap.xs.push(F32((x * steps_per_unit).round() / steps_per_unit))
+    lap.ys.push(
+      if rng.chance(loss) { F32.nan() } else { F32((y * steps_per_unit).round() / steps_per_unit) }
+    )
+  }
+
+  lap
+}
