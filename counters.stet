@@ -1,84 +1,95 @@
-// The weight in each pixel.
+// The weight in each pixel of one band, and what it costs a lap to travel through them.
 
 import ./footprint { Footprint, Stroke }
-import ./view { Side, lap_weight }
+import ./tracing { Outline }
+import ./view { Side, band_width, lanes, lap_weight }
 
 // This many laps can put all of their weight in one pixel without overflowing its counter.
 pub const max_laps = Int(u32.max_value()) / lap_weight
 
-// A stroke is drawn in whole vectors of this many counters, with no weight in the lanes past its
-// end. Most strokes take just one, so their varying sizes cost no branches.
-const lanes = 8
+// No span in a footprint's outline has more pixels than this.
+pub const max_outline_size = 64
 
-// Each column's counters are together, so that a stroke is one run of memory. After them come
-// `lanes` zeros, for a stroke's last vector to hang over.
-pub type Counters { pub readonly width: Side, pub readonly height: Side, counts: List<u32> }
-  where counts.size == width * (height + lanes)
+type Vector = [u32; lanes]
+type Columns = Int where 1 <= it <= band_width
+type Stride = Int where 1 <= it <= 1 << 16
 
-pub fn Counters.new(width: Side, height: Side) -> Counters {
-  Counters { width, height, counts: List.filled(width * (height + lanes), u32(0)) }
+// Each column's counters are together, so that a span is one run of memory. It's drawn in whole
+// vectors, with no weight in the lanes past its end, so each column is followed by some zeros.
+pub type Counters {
+  pub readonly width: Columns,
+  pub readonly height: Side,
+  stride: Stride,
+  counts: List<u32>,
+} where counts.size == width * stride
+
+pub fn Counters.new(width: Columns, height: Side) -> Counters {
+  // With an odd number of cache lines to a column, a level lap doesn't crowd a few of the cache's
+  // sets.
+  stride = ((height.ceil_div(lanes) + 1) | 1) * lanes
+  Counters { width, height, stride, counts: List.filled(width * stride, u32(0)) }
 }
 
 // Returns a column's counters, from the bottom up.
 pub fn Counters.column(self, column: Int) -> [u32] {
   require 0 <= column < @width
 
-  @counts.chunk(column, @height + lanes)[..@height]
+  @counts.chunk(column, @stride)[..@height]
 }
 
-pub fn Counters.add(edit self, footprint: Footprint) {
-  deposit(edit @counts, @height, 0, footprint.strokes)
-}
-
-// A band is narrow enough to stay in a core's cache while every lap is drawn in it.
-const band_columns = 128
-
-// Gives each core its own bands of columns.
-pub fn Counters.add_all(edit self, footprints: [Footprint]) {
-  height = @height
-  @counts.parallel_chunks(band_columns * (height + lanes), (start, edit band) => {
-    first = start / (height + lanes)
-    for footprint in footprints {
-      deposit(edit band, height, u16(first), footprint.between(first, first + band_columns))
-    }
+pub simd fn Counters.add(edit self, footprint: Footprint) {
+  edit counts = @counts[..]
+  each_vector(footprint, @stride, (at, weights) => {
+    edit vector = counts[at..at + lanes]
+    for k in 0..lanes { vector[k] += weights[k] }
   })
-}
-
-// `band` holds the counters from `first_column` on.
-simd fn deposit(edit band: [u32], height: Side, first_column: u16, strokes: [Stroke]) {
-  for stroke in strokes {
-    start = (Int(stroke.column) - first_column) * (height + lanes) + stroke.row
-    for done in 0..Int(stroke.size) by lanes {
-      edit vector = band[start + done..start + done + lanes]
-      weights = lane_weights(stroke, done)
-      for k in 0..lanes { vector[k] += weights[k] }
-    }
-  }
 }
 
 // The footprint has to be one that was added.
 pub simd fn Counters.remove(edit self, footprint: Footprint) {
-  for stroke in footprint.strokes {
-    start = stroke.column * (@height + lanes) + stroke.row
-    for done in 0..Int(stroke.size) by lanes {
-      edit vector = @counts[start + done..start + done + lanes]
-      weights = lane_weights(stroke, done)
-      for k in 0..lanes { vector[k] -= weights[k] }
-    }
+  edit counts = @counts[..]
+  each_vector(footprint, @stride, (at, weights) => {
+    edit vector = counts[at..at + lanes]
+    for k in 0..lanes { vector[k] -= weights[k] }
+  })
+}
+
+// Calls `visit` with the place and the weights of each vector of counters that a footprint touches.
+inline fn each_vector(footprint: Footprint, stride: Stride, visit: fn(Size, Vector)) {
+  for column in 0..band_width { each_span_vector(footprint.outline, column, stride, visit) }
+  for stroke in footprint.strokes { each_stroke_vector(stroke, stride, visit) }
+}
+
+// The weight of each pixel of a span that has a column to itself, for each size.
+const span_weights = List.filled_by((max_outline_size + 1) * max_outline_size, at => {
+  (size, pixel) = (at / max_outline_size, at % max_outline_size)
+  u32(if pixel < size { lap_weight / size + Int(pixel < lap_weight % size) } else { 0 })
+})
+
+inline fn each_span_vector(outline: Outline, column: Int, stride: Stride, visit: fn(Size, Vector)) {
+  require 0 <= column < band_width
+
+  (start, size) = (column * stride + outline.rows[column], Int(outline.sizes[column]))
+  for done in 0..size by lanes {
+    listed = span_weights[size * max_outline_size + done..][..lanes]
+    var weights: Vector = [0; lanes]
+    for k in 0..lanes { weights[k] = listed[k] }
+    visit(start + done, weights)
   }
 }
 
-// Returns the weights of the vector that starts `done` pixels into a stroke.
-inline fn lane_weights(stroke: Stroke, done: Int) -> [u32; lanes] {
-  require 0 <= done < stroke.size
+inline fn each_stroke_vector(stroke: Stroke, stride: Stride, visit: fn(Size, Vector)) {
+  start = stroke.column * stride + stroke.row
+  (size, light, heavy) = (u32(stroke.size), u32(stroke.weight), u32(stroke.heavy))
+  for done in 0..Int(size) by lanes {
+    var weights: Vector = [0; lanes]
+    for k in 0..lanes {
+      pixel = u32(done) + u32(k)
+      weights[k] = if pixel >= size { 0 } else if pixel < heavy { light + 1 } else { light }
+    }
 
-  left = i32(stroke.size - done)
-  var weights = [u32(0); lanes]
-  for k in 0..lanes {
-    weights[k] = if i32(k) < left { stroke.weight } else { 0 }
+    visit(start + done, weights)
   }
-
-  weights
 }
 
 // A pixel is half as rare as an empty one once other laps have left this much in it. It's well
@@ -86,22 +97,54 @@ inline fn lane_weights(stroke: Stroke, done: Int) -> [u32; lanes] {
 // rare.
 const half_rare = lap_weight / 16
 
-// Measures how far a footprint travels through pixels that other laps seldom visit. Each pixel adds
-// the footprint's share of its column, times a rarity that falls from 1 as other laps' weight
-// grows. `is_added` says whether the counters include the footprint itself.
-pub simd fn Counters.unusualness(self, footprint: Footprint, is_added: Bool) -> F64 {
-  var totals = [0.0; lanes]
-  for stroke in footprint.strokes {
-    start = stroke.column * (@height + lanes) + stroke.row
-    for done in 0..Int(stroke.size) by lanes {
-      vector = @counts[start + done..start + done + lanes]
-      weights = lane_weights(stroke, done)
+// What a pixel costs a lap that has `weight` there. It falls as the `others`' weight grows.
+pub inline fn pixel_cost(weight: u32, others: u32) -> F32 {
+  F32(weight) / (F32(others) + F32(half_rare))
+}
+
+// Scales the total cost of a lap's pixels, so that a column where no other lap went counts as 1.
+pub fn unusualness(cost: F64) -> F64 { cost * F64(half_rare) / F64(lap_weight) }
+
+// Returns the cost of each column of an outline.
+pub simd fn Counters.column_costs(self, outline: Outline, is_added: Bool) -> [F64; band_width] {
+  var costs = [0.0; band_width]
+  for column in 0..band_width {
+    var totals = [0.0; lanes]
+    each_span_vector(outline, column, @stride, (at, weights) => {
+      vector = @counts[at..at + lanes]
       for k in 0..lanes {
         others = vector[k] - if is_added { weights[k] } else { 0 }
-        totals[k] += F64(F32(weights[k]) / (F32(others) + F32(half_rare)))
+        totals[k] += F64(pixel_cost(weights[k], others))
       }
-    }
+    })
+
+    costs[column] = sum_of(totals)
   }
 
-  totals.sum() * F64(half_rare) / F64(lap_weight)
+  costs
+}
+
+// `is_added` says whether the counters include the strokes themselves.
+pub simd fn Counters.cost_of(self, strokes: [Stroke], is_added: Bool) -> F64 {
+  var totals = [0.0; lanes]
+  for stroke in strokes {
+    each_stroke_vector(stroke, @stride, (at, weights) => {
+      vector = @counts[at..at + lanes]
+      for k in 0..lanes {
+        others = vector[k] - if is_added { weights[k] } else { 0 }
+        totals[k] += F64(pixel_cost(weights[k], others))
+      }
+    })
+  }
+
+  sum_of(totals)
+}
+
+// Adds by halves, where `sum` would wait for each lane in turn.
+inline fn sum_of(totals: [F64; lanes]) -> F64 {
+  var eight = [0.0; 8], four = [0.0; 4], two = [0.0; 2]
+  for k in 0..8 { eight[k] = totals[k] + totals[k + 8] }
+  for k in 0..4 { four[k] = eight[k] + eight[k + 4] }
+  for k in 0..2 { two[k] = four[k] + four[k + 2] }
+  two[0] + two[1]
 }

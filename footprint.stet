@@ -1,41 +1,52 @@
 // Shares a lap's weight among the pixels that it crosses in each column.
 
-import ./tracing { Span }
-import ./view { lap_weight }
+import masks
 
-// Gives `weight` to each of `size` pixels in a column, from `row` upward.
-pub data Stroke { column: u16, row: u16, size: u16, weight: u16 }
+import ./tracing { Outline, Span }
+import ./view { band_width, lap_weight }
 
-// All that one lap adds to the counters, from left to right. No pixel is in two strokes.
-pub type Footprint { pub readonly strokes: List<Stroke> }
+// Gives `weight` to each of `size` pixels in one of a band's columns, from `row` upward, and one
+// unit more to the lowest `heavy` of them.
+pub data Stroke { column: u16, row: u16, size: u16, weight: u16, heavy: u16 }
 
-// The spans have to be in order of their columns.
-pub fn Footprint.of(spans: [Span]) -> Footprint {
-  var strokes = List<Stroke>(), at: Size = 0
-  strokes.reserve(2 * spans.size)
-  while at < spans.size {
-    decreases spans.size - at
+// All that one lap adds to a band's counters. A column with just one short span is in the outline,
+// and any other is in the strokes. No pixel is there twice.
+pub data Footprint { outline: Outline = Outline {}, strokes: List<Stroke> = [] }
 
-    var end = at + 1
-    while end < spans.size and spans[end].column == spans[at].column { end += 1 }
-    if end == at + 1 {
-      spread(spans[at..at + 1], edit strokes)
-    } else {
-      spread(merged(spans[at..end]), edit strokes)
-    }
-
-    at = end
+// Turns each column that has `earlier` spans into strokes. They have to be in order of their
+// columns.
+pub fn Footprint.share_with(edit self, earlier: [Span]) {
+  if earlier.is_empty() { return }
+  for spans in earlier.chunks_by(span => span.column) {
+    column = spans[0].column
+    spread(merged(spans + [@outline.span(column)]), edit @strokes)
+    @outline.sizes[column] = 0
   }
-
-  // An overlay keeps this for as long as it has the lap.
-  strokes.shrink_to_fit()
-  Footprint { strokes }
 }
 
-// Returns the strokes in the columns `first..end`.
-pub fn Footprint.between(self, first: Int, end: Int) -> [Stroke] {
-  rest = @strokes[@strokes.partition_point(stroke => stroke.column < first)..]
-  rest[..rest.partition_point(stroke => stroke.column < end)]
+// Turns each span of more than `tallest` pixels into a stroke.
+pub simd fn Footprint.limit_outline(edit self, tallest: u16) {
+  for first in 0..band_width by 32 {
+    var tall: u64 = masks.bitmask_x32(k => @outline.sizes[first + k] > tallest)
+    @strokes.reserve_exact(tall.count_ones())
+    for _ in 0..tall.count_ones() {
+      column = first + masks.first_set_bit(tall)
+      spread([@outline.span(column)], edit @strokes)
+      @outline.sizes[column] = 0
+      tall = masks.clear_first_set_bit(tall)
+    }
+  }
+}
+
+// Calls `visit` with the column and row of each pixel.
+pub inline fn Footprint.each_pixel(self, visit: fn(Int, Int)) {
+  for column in 0..band_width {
+    for above in 0..Int(@outline.sizes[column]) { visit(column, @outline.rows[column] + above) }
+  }
+
+  for stroke in @strokes {
+    for above in 0..Int(stroke.size) { visit(stroke.column, stroke.row + above) }
+  }
 }
 
 // Joins the spans that overlap, so that a pixel that's crossed twice gets one share.
@@ -58,7 +69,7 @@ fn size_of(span: Span) -> u16 { span.high - span.low + 1 }
 // pixels, one unit each.
 inline fn spread(spans: [Span], edit strokes: List<Stroke>) {
   // However steep or broken the line is, the column gets exactly one lap's weight.
-  claim total_weight(strokes) == total_weight(old strokes) + lap_weight
+  tested claim total_weight(strokes) == total_weight(old strokes) + lap_weight
 
   pixels = spans.sum(span => Int(size_of(span)))
   weight = u16(lap_weight / pixels)
@@ -68,20 +79,13 @@ inline fn spread(spans: [Span], edit strokes: List<Stroke>) {
     invariant total_weight(strokes) + weight * spans[at..].sum(each => Int(size_of(each))) + spare
       == total_weight(old strokes) + lap_weight
 
-    (column, row, size) = (span.column, span.low, size_of(span))
+    size = size_of(span)
     heavy = min(spare, size)
-    if heavy > 0 {
-      strokes.push(Stroke { column, row, size: heavy, weight: weight + 1 })
-    }
-
-    if heavy < size {
-      strokes.push(Stroke { column, row: row + heavy, size: size - heavy, weight })
-    }
-
+    strokes.push(Stroke { column: span.column, row: span.low, size, weight, heavy })
     spare -= heavy
   }
 }
 
 spec fn total_weight(strokes: [Stroke]) -> Int {
-  strokes.sum(stroke => Int(stroke.size) * stroke.weight)
+  strokes.sum(stroke => Int(stroke.size) * stroke.weight + stroke.heavy)
 }

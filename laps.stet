@@ -6,19 +6,19 @@ pub module
 import colors { Color }
 import parallel
 
-import ./counters { Counters }
-import ./footprint { Footprint }
+import ./band { Band, Seat }
+import ./counters
+import ./line { Line }
 import ./painting
-import ./tracing
-import ./view { Grid }
+import ./view { Grid, band_width }
 
 pub type Side = view.Side
 pub type Axis = view.Axis
 pub type View = view.View
 pub type BadView = view.BadView
-pub type Lap = tracing.Lap
-pub type Flaw = tracing.Flaw
-pub type BadLap = tracing.BadLap
+pub type Lap = line.Lap
+pub type Flaw = line.Flaw
+pub type BadLap = line.BadLap
 pub type Picture = painting.Picture
 
 // What one lap adds to each column where it has data.
@@ -43,44 +43,49 @@ Full is Shown {
   fn text(self) -> Text { "an overlay can't hold more than {max_laps} laps" }
 }
 
-// Each lap's footprint is kept, so that removing it takes away just what it added.
-pub type Overlay { grid: Grid, counters: Counters, footprints: Map<Int, Footprint> }
+// Each lap has a seat, which is a small number by which the bands know it. A seat that's vacated
+// goes to a later lap.
+pub type Overlay { grid: Grid, bands: List<Band>, seats: Map<Int, Seat>, vacant: List<Seat> }
 
 pub fn Overlay.new(shown: View) -> Overlay fails BadView {
-  Overlay { grid: Grid(shown), counters: Counters(shown.width, shown.height), footprints: Map() }
+  grid = Grid(shown)
+  bands = List.filled_by(shown.width.ceil_div(band_width), number => Band(shown, number))
+  Overlay { grid, bands, seats: Map(), vacant: [] }
 }
 
 // The number of laps.
-pub fn Overlay.size(self) -> Size { @footprints.size }
+pub fn Overlay.size(self) -> Size { @seats.size }
 
-pub fn Overlay.has(self, id: Int) -> Bool { @footprints.has(id) }
+pub fn Overlay.has(self, id: Int) -> Bool { @seats.has(id) }
 
 // Returns a column's counters, from the bottom row up.
 pub fn Overlay.column(self, column: Int) -> [u32] {
-  require 0 <= column < @counters.width
+  require 0 <= column < @grid.view.width
 
-  @counters.column(column)
+  @bands[column / band_width].counters.column(column % band_width)
 }
 
-fn footprint_of(grid: Grid, lap: Lap) -> Footprint fails BadLap {
-  Footprint.of(tracing.spans_of(grid, lap))
+fn Overlay.give_seat(edit self, id: Int) -> Seat {
+  seat = @vacant.pop() else u32(@seats.size)
+  @seats[id] = seat
+  seat
 }
 
 // Draws a lap into the counters. If it's refused, nothing changes.
 pub fn Overlay.add(edit self, lap: Lap) fails BadLap | DuplicateLap | Full {
-  claim if fails { identical(self, old self) }
-  claim if succeeds { @has(lap.id) and @size() == old @size() + 1 }
+  tested claim if fails { identical(self, old self) }
+  tested claim if succeeds { @has(lap.id) and @size() == old @size() + 1 }
 
   if @has(lap.id) { fail DuplicateLap { id: lap.id } }
   if @size() >= max_laps { fail Full {} }
-  drawn = footprint_of(@grid, lap)
-  @counters.add(drawn)
-  @footprints[lap.id] = drawn
+  checked = Line(@grid, lap)
+  seat = @give_seat(lap.id)
+  draw(@grid, edit @bands, [checked], [seat])
 }
 
 // Adds many laps, on all cores. If any of them is refused, none is added.
 pub fn Overlay.add_all(edit self, batch: [Lap]) fails BadLap | DuplicateLap | Full {
-  claim if fails { identical(self, old self) }
+  tested claim if fails { identical(self, old self) }
 
   var ids = Set<Int>()
   for lap in batch {
@@ -89,19 +94,24 @@ pub fn Overlay.add_all(edit self, batch: [Lap]) fails BadLap | DuplicateLap | Fu
   }
 
   if @size() + batch.size > max_laps { fail Full {} }
-  drawn = parallel.map(batch, lap => footprint_of(@grid, lap))
-  @counters.add_all(drawn)
-  for at, each in take drawn { @footprints[batch[at].id] = each }
+  lines = parallel.map(batch, lap => Line(@grid, lap))
+  seats = batch.map(lap => @give_seat(lap.id))
+  draw(@grid, edit @bands, lines, seats)
+}
+
+fn draw(grid: Grid, edit bands: [Band], lines: [Line], seats: [Seat]) {
+  bands.parallel_each((_, edit each) => each.add_all(grid, lines, seats))
 }
 
 // Leaves the counters exactly as if the lap had never been added.
 pub fn Overlay.remove(edit self, id: Int) fails UnknownLap {
-  claim fails == not (old self).has(id)
-  claim if fails { identical(self, old self) }
-  claim not @has(id)
+  tested claim fails == not (old self).has(id)
+  tested claim if fails { identical(self, old self) }
+  tested claim not @has(id)
 
-  drawn = @footprints.swap_remove(id) else fail UnknownLap { id }
-  @counters.remove(drawn)
+  seat = @seats.swap_remove(id) else fail UnknownLap { id }
+  @vacant.push(seat)
+  @bands.parallel_each((_, edit each) => each.remove(seat))
 }
 
 // `unusualness` is about how many columns the lap spent where no other lap went. Each pixel adds
@@ -111,11 +121,13 @@ pub data Score { id: Int, unusualness: F64 }
 
 // Judges each lap against all of the others, and lists the most unusual first. Ties go by id.
 pub fn Overlay.ranking(self) -> List<Score> {
-  var scores = parallel.filled_by(@size(), at => {
-    unusualness = @counters.unusualness(@footprints.value_at(at), is_added: true)
-    Score { id: @footprints.key_at(at), unusualness }
-  })
+  var totals = List.filled(@seats.size + @vacant.size, 0.0)
+  for number, costs in parallel.map(@bands, each => each.costs()) {
+    for place, cost in costs { totals[@bands[number].seat_at(place)] += cost }
+  }
 
+  var scores =
+    @seats.map((id, seat) => Score { id, unusualness: counters.unusualness(totals[seat]) })
   scores.sort_by(score => (-score.unusualness, score.id))
   scores
 }
@@ -124,7 +136,8 @@ pub fn Overlay.ranking(self) -> List<Score> {
 // refused, since it would be compared with itself.
 pub fn Overlay.judge(self, lap: Lap) -> F64 fails BadLap | DuplicateLap {
   if @has(lap.id) { fail DuplicateLap { id: lap.id } }
-  @counters.unusualness(footprint_of(@grid, lap), is_added: false)
+  checked = Line(@grid, lap)
+  counters.unusualness(parallel.map(@bands, each => each.cost_of(@grid, checked)).sum())
 }
 
 // A lap to draw on top of the picture. The default is a cyan, which no density is painted in.
@@ -132,10 +145,10 @@ pub data Highlight { id: Int, color: Color = colors.rgb(64, 232, 255) }
 
 // Paints the counters from violet, for the faintest, to white. Later highlights cover earlier ones.
 pub fn Overlay.picture(self, highlights: [Highlight] = []) -> Picture fails UnknownLap {
-  var painted = painting.paint(@counters)
+  var painted = painting.paint(@grid.view, @bands)
   for highlight in highlights {
-    drawn = @footprints.get(highlight.id) else fail UnknownLap { id: highlight.id }
-    painting.highlight(edit painted, drawn, highlight.color)
+    seat = @seats.get(highlight.id) else fail UnknownLap { id: highlight.id }
+    painting.highlight(edit painted, @bands, seat, highlight.color)
   }
 
   painted

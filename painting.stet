@@ -2,10 +2,9 @@
 
 import colors { Color }
 
-import ./counters { Counters }
-import ./footprint { Footprint }
+import ./band { Band, Seat }
 import ./png
-import ./view { Side }
+import ./view { Side, View, band_width }
 
 // Three bytes for each pixel (red, green and blue), a row at a time from the top left.
 pub type Picture { pub readonly width: Side, pub readonly height: Side, pub readonly rgb: List<u8> }
@@ -62,17 +61,19 @@ fn ember(heat: F64) -> Rgb {
   color
 }
 
-pub fn paint(counters: Counters) -> Picture {
-  (width, height) = (counters.width, counters.height)
+pub fn paint(shown: View, bands: [Band]) -> Picture {
+  (width, height) = (shown.width, shown.height)
   var census = List.filled(shade_of(u32.max_value()) + 1, 0)
   for column in 0..width {
-    for count in counters.column(column) { census[shade_of(count)] += 1 }
+    for count in bands[column / band_width].counters.column(column % band_width) {
+      census[shade_of(count)] += 1
+    }
   }
 
   shades = palette(census)
   var rgb = List.filled(width * height * 3, u8(0))
   for column in 0..width {
-    for row, count in counters.column(column) {
+    for row, count in bands[column / band_width].counters.column(column % band_width) {
       at = ((height - 1 - row) * width + column) * 3
       rgb[at..at + 3].copy_from(shades[shade_of(count)])
     }
@@ -82,12 +83,13 @@ pub fn paint(counters: Counters) -> Picture {
 }
 
 // Paints just the pixels that a lap crosses, so its dropouts stay open here too.
-pub fn highlight(edit picture: Picture, footprint: Footprint, color: Color) {
-  for stroke in footprint.strokes {
-    for row in stroke.row..stroke.row + stroke.size {
-      at = ((picture.height - 1 - row) * picture.width + stroke.column) * 3
+pub fn highlight(edit picture: Picture, bands: [Band], seat: Seat, color: Color) {
+  for number, band in bands {
+    footprint = band.footprint_of(seat) else continue
+    footprint.each_pixel((column, row) => {
+      at = ((picture.height - 1 - row) * picture.width + number * band_width + column) * 3
       picture.rgb[at..at + 3].copy_from([color.red(), color.green(), color.blue()])
-    }
+    })
   }
 }
 

@@ -1,92 +1,45 @@
-// Finds the pixels that a lap's line crosses.
+// Finds the pixels that a lap's line crosses in one band of columns.
 
 import masks
 
-import ./view { Grid, lanes }
+import ./line { Section }
+import ./view { Grid, band_width, lanes }
 
-// One channel of one lap, such as the brake pressure `ys[i]` at each distance `xs[i]`. A sample
-// with a NaN in it is a dropout. `id` is any number by which the caller knows the lap.
-pub data Lap { id: Int, xs: [F32], ys: [F32] }
-
-// Two of these hold the index of the first sample that's at fault.
-pub type Flaw = sizes_differ | infinite(Int) | goes_backward(Int)
-pub data BadLap { id: Int, flaw: Flaw }
-
-BadLap is Shown {
-  fn text(self) -> Text {
-    match @flaw {
-      :sizes_differ => "lap {@id} doesn't have one y for each x"
-      :infinite(at) => "sample {at} of lap {@id} is infinite"
-      :goes_backward(at) => "sample {at} of lap {@id} has a smaller x than an earlier one"
-    }
-  }
-}
-
-// The rows, from `low` to `high`, that an unbroken piece of line crosses in one column.
+// The rows, from `low` to `high`, that an unbroken piece of line crosses in one of a band's
+// columns.
 pub data Span { column: u16, low: u16, high: u16 }
 
-// Returns the spans from left to right. A column has several if there's a dropout inside it.
-pub fn spans_of(grid: Grid, lap: Lap) -> List<Span> fails BadLap {
-  Lap { id, xs, ys } = lap
-  if xs.size != ys.size { fail BadLap { id, flaw: :sizes_differ } }
-
-  var spans = List<Span>(), at: Size = 0, furthest = -F32.infinity()
-  spans.reserve(grid.view.width)
-  while at < xs.size {
-    decreases xs.size - at
-
-    (x, y) = (xs[at], ys[at])
-    if x.is_nan() or y.is_nan() {
-      at += 1
-      continue
-    }
-
-    if not x.is_finite() or not y.is_finite() { fail BadLap { id, flaw: :infinite(at) } }
-    if x < furthest { fail BadLap { id, flaw: :goes_backward(at) } }
-
-    end = at + unbroken_size(xs[at..], ys[at..], grid.view.max_gap)
-    trace_line(grid, xs[at..end], ys[at..end], edit spans)
-    (at, furthest) = (end, xs[end - 1])
-  }
-
-  spans
+// One span for each of a band's columns, as its lowest row and its size. A size of 0 means none.
+// There's room after the last column for a vector to hang over.
+pub data Outline {
+  rows: [u16; band_width + lanes] = [0; band_width + lanes],
+  sizes: [u16; band_width + lanes] = [0; band_width + lanes],
 }
 
-// Samples are checked this many at a time.
-const stretch = 64
+pub fn Outline.span(self, column: Int) -> Span {
+  Span { column: u16(column), low: @rows[column], high: @rows[column] + @sizes[column] - 1 }
+}
 
-// Counts the samples before the first dropout or flaw. The first sample has to be good.
-simd fn unbroken_size(xs: [F32], ys: [F32], max_gap: F32) -> Size {
-  require xs.size == ys.size, xs.size > 0
-  claim 1 <= result <= xs.size
+// Draws a section into an empty outline. A column has several spans if there's a dropout inside it.
+// The outline then gets the last, and the earlier ones are returned, from left to right.
+pub fn trace_section(
+  grid: Grid,
+  band: Size,
+  section: Section,
+  edit outline: Outline,
+) -> List<Span> {
+  left = band * band_width
+  right = min(left + band_width, grid.view.width)
+  var earlier = List<Span>()
+  section.each_piece(grid.view.max_gap, (xs, ys) => {
+    (from, to) = (xs[0], xs[xs.size - 1])
+    first = if from < grid.starts[left] { left } else { grid.column_of(from) }
+    end = if to >= grid.starts[right] { right } else { grid.column_of(to) + 1 }
+    if outline.sizes[first - left] > 0 { earlier.push(outline.span(first - left)) }
+    trace_piece(grid, xs, ys, first, end, edit outline)
+  })
 
-  // After a finite step, x is finite too. A stretch with any other step is left to the second loop.
-  finite_gap = min(max_gap, F32.max_value())
-  var good: Size = 1
-  while good + stretch <= xs.size {
-    invariant good >= 1
-
-    var doubts = [u32(0); lanes]
-    for part in 0..stretch / lanes {
-      at = good + part * lanes
-      for k in 0..lanes {
-        step = xs[at + k] - xs[at + k - 1]
-        is_good = (0.0 <= step) & (step <= finite_gap) & ys[at + k].is_finite()
-        doubts[k] = if is_good { doubts[k] } else { 1 }
-      }
-    }
-
-    if masks.bitmask_x16(k => doubts[k] != 0) != 0 { break }
-    good += stretch
-  }
-
-  for at in good..xs.size {
-    step = xs[at] - xs[at - 1]
-    is_near = (0.0 <= step) & (step <= max_gap)
-    if not (is_near & xs[at].is_finite() & ys[at].is_finite()) { return at }
-  }
-
-  xs.size
+  earlier
 }
 
 // Samples are held in registers this many at a time, where each column can pick out its own. The
@@ -95,29 +48,32 @@ const window = 32
 
 type Window = [F32; window]
 
-// Adds a span for each column that an unbroken line passes through.
-simd fn trace_line(grid: Grid, xs: [F32], ys: [F32], edit spans: List<Span>) {
+// Draws an unbroken piece in the columns `first..end`, which are all in one band. Only its first
+// sample may be left of them.
+simd fn trace_piece(
+  grid: Grid,
+  xs: [F32],
+  ys: [F32],
+  first: Size,
+  end: Size,
+  edit outline: Outline,
+) {
   require xs.size == ys.size, xs.size > 0
 
-  first = max(grid.column_of(xs[0]), 0)
-  end = min(grid.column_of(xs[xs.size - 1]) + 1, grid.view.width)
-  if first >= end { return }
-
   shown = grid.view
-  inside = xs.partition_point(x => x < grid.starts[first])
-  var at: Size = max(inside - 1, 0)
-  entry = if inside == 0 {
-    F64(ys[0])
+  comes_in = xs[0] < grid.starts[first]
+  entry = if comes_in {
+    crossing(xs[0], ys[0], xs[1], ys[1], grid.edges[first])
   } else {
-    crossing(xs[at], ys[at], xs[inside], ys[inside], grid.edges[first])
+    F64(ys[0])
   }
 
   // The line's y at each column's right edge, and how many of the window's samples are left of it.
   // The last lane of each carries over to the next group of columns.
   var rights = [entry; lanes]
-  var ends = [u32(inside - at); lanes]
+  var ends = [u32(comes_in); lanes], at: Size = 0
   for column in first..end by lanes {
-    limits = row_of<lanes>(grid.starts, column + 1)
+    limits = loaded<lanes>(grid.starts, column + 1)
     var lows = [F32.infinity(); lanes], highs = [-F32.infinity(); lanes]
 
     // The samples on each side of each column's right edge.
@@ -146,7 +102,7 @@ simd fn trace_line(grid: Grid, xs: [F32], ys: [F32], edit spans: List<Span>) {
     }
 
     edges = grid.edges[column + 1..column + 1 + lanes]
-    var new_rights = [0.0; lanes], low_rows = [u16(0); lanes], high_rows = [u16(0); lanes]
+    var new_rights = [0.0; lanes]
     for k in 0..lanes {
       new_rights[k] = crossing(x0[k], y0[k], x1[k], y1[k], edges[k])
     }
@@ -154,17 +110,17 @@ simd fn trace_line(grid: Grid, xs: [F32], ys: [F32], edit spans: List<Span>) {
     lefts = shifted(rights, new_rights)
     rights = new_rights
     for k in 0..lanes {
-      low_rows[k] = shown.row_of(lesser(F64(lows[k]), lesser(lefts[k], rights[k])))
-      high_rows[k] = shown.row_of(greater(F64(highs[k]), greater(lefts[k], rights[k])))
-    }
-
-    for k in 0..min(lanes, end - column) {
-      spans.push(Span { column: u16(column + k), low: low_rows[k], high: high_rows[k] })
+      low = shown.row_of(lesser(F64(lows[k]), lesser(lefts[k], rights[k])))
+      high = shown.row_of(greater(F64(highs[k]), greater(lefts[k], rights[k])))
+      outline.rows[column % band_width + k] = low
+      outline.sizes[column % band_width + k] = high + 1 - low
     }
   }
+
+  outline.sizes[(end - 1) % band_width + 1..][..lanes].fill(0)
 }
 
-inline fn row_of<n>(values: [F32], at: Int) -> [F32; n] {
+inline fn loaded<n>(values: [F32], at: Int) -> [F32; n] {
   part = values[at..at + n]
   var row = [F32(0); n]
   for k in 0..n { row[k] = part[k] }
@@ -172,11 +128,11 @@ inline fn row_of<n>(values: [F32], at: Int) -> [F32; n] {
 }
 
 inline fn window_of(samples: [F32], at: Size, padding: F32) -> Window {
-  if at + window <= samples.size { return row_of<window>(samples, at) }
+  if at + window <= samples.size { return loaded<window>(samples, at) }
 
   var padded = [padding; window]
   padded[..samples.size - at].copy_from(samples[at..])
-  row_of<window>(padded, 0)
+  loaded<window>(padded, 0)
 }
 
 // Counts the xs that are below each limit, by a binary search in every lane. It leaves out the

@@ -1,11 +1,30 @@
 import random
 
+import ./line { BadLap, Lap, Line }
 import ./model { Channel, Move, channel_of, small_view }
 import ./plain
 import ./view { Axis, View }
 
 const ten = Axis { from: 0.0, to: 10.0 }
 const nan = F32.nan()
+
+// Returns the spans of every band from left to right, with their columns in the whole view.
+fn spans_of(grid: Grid, lap: Lap) -> List<Span> {
+  checked = Line(grid, lap)
+  var all = List<Span>()
+  for band in 0..grid.view.width.ceil_div(band_width) {
+    var outline = Outline {}
+    var spans = trace_section(grid, band, checked.section(band) else continue, edit outline)
+    expect spans.is_sorted_by(span => span.column)
+    for column, size in outline.sizes {
+      if size > 0 { spans.push(outline.span(column)) }
+    }
+
+    all.append(spans.map(span => Span { ..span, column: u16(band * band_width + span.column) }))
+  }
+
+  all.sorted_by(span => span.column)
+}
 
 // Traces a lap on ten columns and ten rows, and writes each span as "column:low-high".
 fn traced(xs: [F32], ys: [F32], max_gap: F32 = F32.infinity()) -> Text {
@@ -52,7 +71,6 @@ test "a flawed lap is refused, with the sample that's at fault" {
 test "the spans cover just the pixels that the model crosses" (moves: List<Move>) {
   channel = channel_of(moves)
   spans = spans_of(Grid(small_view), Lap { id: 0, xs: channel.xs, ys: channel.ys })
-  expect spans.is_sorted_by(span => span.column)
   for column in 0..model.columns {
     crossed = channel.rows_crossed(column)
     for row in 0..model.rows {

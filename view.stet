@@ -28,6 +28,9 @@ BadView is Shown {
 // Columns are traced, and counters are read, in vectors of this many.
 pub const lanes = 16
 
+// The columns are divided into bands of this many, and only one core works on a band at a time.
+pub const band_width = 128
+
 // A view that has been checked, with its columns worked out. Its arithmetic is in F64, where no
 // F32 can overflow. Both lists repeat their last item, for a vector to hang over.
 pub type Grid {

@@ -1,0 +1,145 @@
+// Checks a lap's samples, and finds those that each band of columns needs.
+
+import masks
+
+import ./view { Grid, band_width, lanes }
+
+// One channel of one lap, such as the brake pressure `ys[i]` at each distance `xs[i]`. A sample
+// with a NaN in it is a dropout. `id` is any number by which the caller knows the lap.
+pub data Lap { id: Int, xs: [F32], ys: [F32] }
+
+// Two of these hold the index of the first sample that's at fault.
+pub type Flaw = sizes_differ | infinite(Int) | goes_backward(Int)
+pub data BadLap { id: Int, flaw: Flaw }
+
+BadLap is Shown {
+  fn text(self) -> Text {
+    match @flaw {
+      :sizes_differ => "lap {@id} doesn't have one y for each x"
+      :infinite(at) => "sample {at} of lap {@id} is infinite"
+      :goes_backward(at) => "sample {at} of lap {@id} has a smaller x than an earlier one"
+    }
+  }
+}
+
+// The samples `start..end` hold every piece of line that passes through a band. A piece runs from
+// one dropout to the next, and the first is trimmed to leave at most one sample before the band.
+data Extent { start: Size, end: Size, band: u16, is_broken: Bool }
+
+// A lap that has been checked, so that drawing it can't fail.
+pub type Line { xs: [F32], ys: [F32], extents: List<Extent> }
+
+pub data Section { xs: [F32], ys: [F32], is_broken: Bool }
+
+pub fn Line.new(grid: Grid, lap: Lap) -> Line fails BadLap {
+  from lap
+
+  Lap { id, xs, ys } = lap
+  if xs.size != ys.size { fail BadLap { id, flaw: :sizes_differ } }
+
+  var extents = List<Extent>(), at: Size = 0, furthest = -F32.infinity()
+  while at < xs.size {
+    decreases xs.size - at
+
+    (x, y) = (xs[at], ys[at])
+    if is_dropout(x, y) {
+      at += 1
+      continue
+    }
+
+    if not x.is_finite() or not y.is_finite() { fail BadLap { id, flaw: :infinite(at) } }
+    if x < furthest { fail BadLap { id, flaw: :goes_backward(at) } }
+
+    end = at + unbroken_size(xs[at..], ys[at..], grid.view.max_gap)
+    note_piece(grid, xs[at..end], at, edit extents)
+    (at, furthest) = (end, xs[end - 1])
+  }
+
+  Line { xs, ys, extents }
+}
+
+// `xs` is an unbroken piece, which begins at sample `start` of its lap.
+fn note_piece(grid: Grid, xs: [F32], start: Size, edit extents: List<Extent>) {
+  require xs.size > 0
+
+  first = max(grid.column_of(xs[0]), 0)
+  last = min(grid.column_of(xs[xs.size - 1]), grid.view.width - 1)
+  if first > last { return }
+
+  end = start + xs.size
+  extents.reserve(last / band_width - first / band_width + 1)
+  for band in first / band_width..=last / band_width {
+    if edit extents.last() is some(extent) and extent.band == band {
+      (extent.end, extent.is_broken) = (end, true)
+    } else {
+      left_edge = grid.starts[band * band_width]
+      skipped = max(xs.partition_point(x => x < left_edge) - 1, 0)
+      extents.push(Extent { start: start + skipped, end, band: u16(band), is_broken: false })
+    }
+  }
+}
+
+// Returns none if the lap has no data in the band.
+pub fn Line.section(self, band: Int) -> Section? {
+  extent = try @extents.get(@extents.partition_point(each => each.band < band))
+  if extent.band != band { return none }
+
+  Extent { start, end, is_broken, .. } = extent
+  Section { xs: @xs[start..end], ys: @ys[start..end], is_broken }
+}
+
+// Calls `visit` with the xs and ys of each unbroken piece, from left to right.
+pub inline fn Section.each_piece(self, max_gap: F32, visit: fn([F32], [F32])) {
+  var at: Size = 0
+  while at < @xs.size {
+    decreases @xs.size - at
+
+    if is_dropout(@xs[at], @ys[at]) {
+      at += 1
+      continue
+    }
+
+    end = if @is_broken { at + unbroken_size(@xs[at..], @ys[at..], max_gap) } else { @xs.size }
+    visit(@xs[at..end], @ys[at..end])
+    at = end
+  }
+}
+
+fn is_dropout(x: F32, y: F32) -> Bool { x.is_nan() or y.is_nan() }
+
+// Samples are checked this many at a time.
+const stretch = 64
+
+// Counts the samples before the first dropout or flaw. The first sample has to be good.
+simd fn unbroken_size(xs: [F32], ys: [F32], max_gap: F32) -> Size {
+  require xs.size == ys.size, xs.size > 0
+  claim 1 <= result <= xs.size
+
+  // After a finite step, x is finite too. A stretch with any other step is left to the second loop.
+  finite_gap = min(max_gap, F32.max_value())
+  var good: Size = 1
+  while good + stretch <= xs.size {
+    invariant good >= 1
+
+    var doubts = [u32(0); lanes]
+    for part in 0..stretch / lanes {
+      at = good + part * lanes
+      for k in 0..lanes {
+        step = xs[at + k] - xs[at + k - 1]
+        is_good = (0.0 <= step) & (step <= finite_gap) & ys[at + k].is_finite()
+        doubts[k] = if is_good { doubts[k] } else { 1 }
+      }
+    }
+
+    if masks.bitmask_x16(k => doubts[k] != 0) != 0 { break }
+    good += stretch
+  }
+
+  for at in good..xs.size {
+    step = xs[at] - xs[at - 1]
+    is_near = (0.0 <= step) & (step <= max_gap)
+    if not (is_near & xs[at].is_finite() & ys[at].is_finite()) { return at }
+  }
+
+  xs.size
+}
