@@ -148,3 +148,79 @@ inline fn sum_of(totals: [F64; lanes]) -> F64 {
   for k in 0..2 { two[k] = four[k] + four[k + 2] }
   two[0] + two[1]
 }
+
+// A cost is an F32, and those for one weight are within a factor of 2^20.3 of each other. So an F64
+// holds the sum of up to 400 exactly, and the difference of two running sums loses nothing.
+pub const max_priced_rows = 256
+
+// Item `lanes + n` is the cost of pixels 0 to n, and the items before those are zeros.
+type Sums = [F64; lanes + max_priced_rows + max_outline_size]
+
+// Scratch space for `price_spans`, with sums for each of the two weights that a span has.
+pub type RunningSums { light: Sums, heavy: Sums }
+
+pub fn RunningSums.new() -> RunningSums {
+  zeros: Sums = [0.0; lanes + max_priced_rows + max_outline_size]
+  RunningSums { light: zeros, heavy: zeros }
+}
+
+// Sets `prices[n]` to the cost of a span of `size` pixels from row `first_row + n` up, for a lap
+// that has been added. The price of a span that no lap has means nothing.
+pub inline fn Counters.price_spans(
+  self,
+  column: Size,
+  size: Size,
+  first_row: Size,
+  edit sums: RunningSums,
+  edit prices: [F64],
+) {
+  require 1 <= size <= max_outline_size, prices.size <= max_priced_rows
+
+  counts = @counts.chunk(column, @stride)[first_row..]
+  (weight, heavy) = (u32(lap_weight) / u32(size), Int(u32(lap_weight) % u32(size)))
+  add_up(counts, prices.size + size - 1, weight, edit sums.light)
+  if heavy > 0 {
+    add_up(counts, prices.size + heavy - 1, weight + 1, edit sums.heavy)
+  }
+
+  for number in 0..prices.size / lanes {
+    for k in 0..lanes {
+      below = number * lanes + k + lanes - 1
+      prices[number * lanes + k] = (sums.heavy[below + heavy] - sums.heavy[below])
+        + (sums.light[below + size] - sums.light[below + heavy])
+    }
+  }
+}
+
+// Writes the running costs of at least `pixels` pixels, or as many as the column has left.
+inline fn add_up(counts: [u32], pixels: Int, weight: u32, edit sums: Sums) {
+  require 0 <= pixels <= max_priced_rows + max_outline_size
+
+  var before = [0.0; 8]
+  for number in 0..min(pixels.ceil_div(lanes), counts.size / lanes) {
+    var costs = [F32(0); lanes]
+    for k in 0..lanes {
+      // A pixel with less than this weight isn't in any lap's span of this size.
+      costs[k] = pixel_cost(weight, counts[number * lanes + k].saturating_sub(weight))
+    }
+
+    for half in 0..2 {
+      var a = [0.0; 8], b = [0.0; 8]
+      for k in 0..8 { a[k] = F64(costs[half * 8 + k]) }
+      for k in 0..8 {
+        b[k] = a[k] + if k >= 1 { a[k - 1] } else { 0.0 }
+      }
+
+      for k in 0..8 {
+        a[k] = b[k] + if k >= 2 { b[k - 2] } else { 0.0 }
+      }
+
+      for k in 0..8 {
+        b[k] = a[k] + (if k >= 4 { a[k - 4] } else { 0.0 }) + before[k]
+      }
+
+      for k in 0..8 { sums[(number + 1) * lanes + half * 8 + k] = b[k] }
+      for k in 0..8 { before[k] = b[7] }
+    }
+  }
+}

@@ -252,3 +252,11 @@ test "so do braking traces, on the whole lap and zoomed in" {
   traces = List.filled_by(12, id => track.drive(id))
   compare_with_plain(shown, traces.map(trace => Channel { xs: trace.meters, ys: trace.bar }))
 }
+
+test "and so does a crowd, which is ranked by price lists" {
+  set_time_limit(120s)
+  var rng = random.new(1)
+  ten = Axis { from: 0.0, to: 10.0 }
+  channels = List.filled_by(500, _ => plain.any_lap(edit rng))
+  compare_with_plain(View { width: 141, height: 300, x: ten, y: ten, max_gap: 1.0 }, channels)
+}

@@ -1,0 +1,35 @@
+import ./footprint { Footprint }
+
+fn outline_of(row: Int, size: Int) -> Outline {
+  var outline = Outline {}
+  (outline.rows[0], outline.sizes[0]) = (u16(row), u16(size))
+  outline
+}
+
+test "the lowest and highest span of each size come back from their codes" (height: Side) {
+  var roster = Roster(1, height)
+  for size in 1..=min(Int(roster.tallest), height) {
+    for row in [0, height - size] {
+      roster.push(outline_of(row, size))
+      expect roster.outline_at(0).span(0) == outline_of(row, size).span(0)
+      expect roster.outline_at(0).sizes == outline_of(row, size).sizes
+      roster.swap_remove(0)
+    }
+  }
+}
+
+test "spans are priced in runs of pages that cross from one size, or one word, to the next" {
+  height = each(48, 600)
+  var roster = Roster(1, height), counters = Counters(1, height), outlines = List<Outline>()
+  for size in [1, 2, 13, 47, 48] {
+    for row in 0..=height - size by 5 { outlines.push(outline_of(row, size)) }
+  }
+
+  for outline in outlines {
+    roster.push(outline)
+    counters.add(Footprint { outline })
+  }
+
+  expect roster.costs(counters)
+    == outlines.map(outline => counters.column_costs(outline, is_added: true)[0])
+}
