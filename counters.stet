@@ -21,6 +21,9 @@ pub type Counters {
   pub readonly height: Side,
   stride: Stride,
   counts: List<u32>,
+  // No lap has ever left column c's rows `bottoms[c]..tops[c]`.
+  pub readonly bottoms: [u16; band_width] = [u16.max_value(); band_width],
+  pub readonly tops: [u16; band_width] = [0; band_width],
 } where counts.size == width * stride
 
 pub fn Counters.new(width: Columns, height: Side) -> Counters {
@@ -37,12 +40,29 @@ pub fn Counters.column(self, column: Int) -> [u32] {
   @counts.chunk(column, @stride)[..@height]
 }
 
+// Returns the counters from `row` up, with zeros past the column's top.
+pub inline fn Counters.vector_at(self, column: Int, row: Int) -> [u32] {
+  claim result.size == lanes
+
+  @counts[column * @stride + row..][..lanes]
+}
+
 pub simd fn Counters.add(edit self, footprint: Footprint) {
+  for column in 0..band_width {
+    @take_in(column, footprint.outline.rows[column], footprint.outline.sizes[column])
+  }
+
+  for stroke in footprint.strokes { @take_in(stroke.column, stroke.row, stroke.size) }
   edit counts = @counts[..]
   each_vector(footprint, @stride, (at, weights) => {
     edit vector = counts[at..at + lanes]
     for k in 0..lanes { vector[k] += weights[k] }
   })
+}
+
+inline fn Counters.take_in(edit self, column: Int, row: u16, size: u16) {
+  @bottoms[column] = min(@bottoms[column], if size > 0 { row } else { u16.max_value() })
+  @tops[column] = max(@tops[column], if size > 0 { row + size } else { 0 })
 }
 
 // The footprint has to be one that was added.

@@ -1,10 +1,13 @@
 // Turns counters into colors.
 
 import colors { Color }
+import masks
+import parallel
 
 import ./band { Band, Seat }
+import ./counters { Counters }
 import ./png
-import ./view { Side, View, band_width }
+import ./view { Side, View, band_width, lanes }
 
 // Three bytes for each pixel (red, green and blue), a row at a time from the top left.
 pub type Picture { pub readonly width: Side, pub readonly height: Side, pub readonly rgb: List<u8> }
@@ -30,7 +33,10 @@ const shade_shift = 18
 const shade_base: u32 = 126 << 23
 
 // A float's top bits are nearly its logarithm. Shade 0 is for an empty pixel alone.
-fn shade_of(count: u32) -> Int { Int(((F32(count) + 0.5).bits() - shade_base) >> shade_shift) }
+fn shade_of(count: u32) -> u32 { ((F32(count) + 0.5).bits() - shade_base) >> shade_shift }
+
+// There are 33 doublings from a half to the largest count.
+const shade_count = 33 * 32 + 1
 
 // Returns a color for each shade, given how many pixels have it. Half of a shade's heat is its
 // logarithm, so that one stray lap shows beside thousands. The other half is the part of the lit
@@ -38,7 +44,7 @@ fn shade_of(count: u32) -> Int { Int(((F32(count) + 0.5).bits() - shade_base) >>
 fn palette(census: [Int]) -> List<Rgb> {
   var shades: List<Rgb> = [background], covered = 0
   lit = census[1..].sum()
-  peak = census.find_last_where(pixels => pixels > 0) else panic("a picture has a pixel")
+  peak = census.find_last_where(pixels => pixels > 0) else return shades
   for shade in 1..=peak {
     covered += census[shade]
     (level, rank) = (F64(shade) / F64(peak), F64(covered) / F64(lit))
@@ -63,23 +69,79 @@ fn ember(heat: F64) -> Rgb {
 
 pub fn paint(shown: View, bands: [Band]) -> Picture {
   (width, height) = (shown.width, shown.height)
-  var census = List.filled(shade_of(u32.max_value()) + 1, 0)
-  for column in 0..width {
-    for count in bands[column / band_width].counters.column(column % band_width) {
-      census[shade_of(count)] += 1
-    }
-  }
+  var (rgb, shades) = parallel.both_complete(
+    () => background.repeat(width).repeat(height),
+    () => palette(census_of(bands)),
+  )
 
-  shades = palette(census)
-  var rgb = List.filled(width * height * 3, u8(0))
-  for column in 0..width {
-    for row, count in bands[column / band_width].counters.column(column % band_width) {
-      at = ((height - 1 - row) * width + column) * 3
-      rgb[at..at + 3].copy_from(shades[shade_of(count)])
+  // A strip is as tall as a vector of counters, so only the one at the top can be short.
+  strips = height.ceil_div(lanes)
+  bounds =
+    List.filled_by(strips + 1, number => max(height - (strips - number) * lanes, 0) * width * 3)
+  parallel.parts(edit rgb, bounds, (number, edit strip) => {
+    for place, band in bands {
+      bottom = (strips - 1 - number) * lanes
+      paint_strip(edit strip, width, place * band_width, band.counters, bottom, shades)
     }
-  }
+  })
 
   Picture { width, height, rgb }
+}
+
+// Counts the pixels that have each shade, leaving out most of the empty ones.
+fn census_of(bands: [Band]) -> List<Int> {
+  var census = List.filled(shade_count, 0)
+  for part in parallel.map(bands, band => band_census(band.counters)) {
+    for shade, pixels in part { census[shade] += pixels }
+  }
+
+  census
+}
+
+simd fn band_census(counters: Counters) -> [u32; shade_count] {
+  var census = [u32(0); shade_count]
+  for column in 0..counters.width {
+    for row in Int(counters.bottoms[column])..Int(counters.tops[column]) by lanes {
+      for shade in shades_at(counters, column, row) { census[shade] += 1 }
+    }
+  }
+
+  census
+}
+
+inline fn shades_at(counters: Counters, column: Int, row: Int) -> [u32; lanes] {
+  counts = counters.vector_at(column, row)
+  var shades = [u32(0); lanes]
+  for k in 0..lanes { shades[k] = shade_of(counts[k]) }
+  shades
+}
+
+// Paints one band's part of the rows from `bottom` up. The band's first column is `left`.
+simd fn paint_strip(
+  edit strip: [u8],
+  width: Side,
+  left: Size,
+  counters: Counters,
+  bottom: Size,
+  shades: [Rgb],
+) {
+  rows = min(lanes, counters.height - bottom)
+  (low, high) = (u16(bottom), u16(bottom + rows))
+  for first in 0..band_width by 32 {
+    var lit: u64 = masks.bitmask_x32(k => {
+      (counters.bottoms[first + k] < high) & (low < counters.tops[first + k])
+    })
+
+    for _ in 0..lit.count_ones() {
+      column = first + masks.first_set_bit(lit)
+      lit = masks.clear_first_set_bit(lit)
+      found = shades_at(counters, column, bottom)
+      for above in 0..rows {
+        at = ((rows - 1 - above) * width + left + column) * 3
+        strip[at..at + 3].copy_from(shades[found[above]])
+      }
+    }
+  }
 }
 
 // Paints just the pixels that a lap crosses, so its dropouts stay open here too.
