@@ -2,7 +2,7 @@
 
 import ./counters { Counters }
 import ./footprint { Footprint, Stroke }
-import ./line { Line, Section }
+import ./line { Line, Section, lookahead, prefetch }
 import ./roster { Roster }
 import ./tracing
 import ./view { Grid, View, band_width }
@@ -38,11 +38,13 @@ fn Band.traced(self, grid: Grid, section: Section) -> Footprint {
 }
 
 pub fn Band.add_all(edit self, grid: Grid, lines: [Line], seats: [Seat]) {
-  arrivals = lines.count(line => line.section(@number) is not none)
-  @outlines.reserve(arrivals)
-  @strokes.reserve(arrivals)
-  for at, line in lines {
-    footprint = @traced(grid, line.section(@number) else continue)
+  arrivals = List.filled_by(lines.size, at => lines[at].section(@number))
+  count = arrivals.count(section => section is not none)
+  @outlines.reserve(count)
+  @strokes.reserve(count)
+  for at, section in arrivals {
+    if arrivals.get(at + 1) is some(some(next)) { prefetch(next.xs, next.ys, 0, lookahead) }
+    footprint = @traced(grid, section else continue)
     @counters.add(footprint)
     @outlines.push(footprint.outline)
     @strokes[seats[at]] = footprint.strokes

@@ -24,12 +24,12 @@ BadLap is Shown {
 
 // The samples `start..end` hold every piece of line that passes through a band. A piece runs from
 // one dropout to the next, and the first is trimmed to leave at most one sample before the band.
-data Extent { start: Size, end: Size, band: u16, is_broken: Bool }
+data Extent { start: Size, end: Size, last_x: F32, band: u16, is_broken: Bool }
 
 // A lap that has been checked, so that drawing it can't fail.
 pub type Line { xs: [F32], ys: [F32], extents: List<Extent> }
 
-pub data Section { xs: [F32], ys: [F32], is_broken: Bool }
+pub data Section { xs: [F32], ys: [F32], last_x: F32, is_broken: Bool }
 
 pub fn Line.new(grid: Grid, lap: Lap) -> Line fails BadLap {
   from lap
@@ -62,19 +62,26 @@ pub fn Line.new(grid: Grid, lap: Lap) -> Line fails BadLap {
 fn note_piece(grid: Grid, xs: [F32], start: Size, edit extents: List<Extent>) {
   require xs.size > 0
 
+  last_x = xs[xs.size - 1]
   first = max(grid.column_of(xs[0]), 0)
-  last = min(grid.column_of(xs[xs.size - 1]), grid.view.width - 1)
+  last = min(grid.column_of(last_x), grid.view.width - 1)
   if first > last { return }
 
   end = start + xs.size
   extents.reserve(last / band_width - first / band_width + 1)
   for band in first / band_width..=last / band_width {
     if edit extents.last() is some(extent) and extent.band == band {
-      (extent.end, extent.is_broken) = (end, true)
+      (extent.end, extent.last_x, extent.is_broken) = (end, last_x, true)
     } else {
       left_edge = grid.starts[band * band_width]
       skipped = max(xs.partition_point(x => x < left_edge) - 1, 0)
-      extents.push(Extent { start: start + skipped, end, band: u16(band), is_broken: false })
+      extents.push(Extent {
+        start: start + skipped,
+        end,
+        last_x,
+        band: u16(band),
+        is_broken: false,
+      })
     }
   }
 }
@@ -84,8 +91,8 @@ pub fn Line.section(self, band: Int) -> Section? {
   extent = try @extents.get(@extents.partition_point(each => each.band < band))
   if extent.band != band { return none }
 
-  Extent { start, end, is_broken, .. } = extent
-  Section { xs: @xs[start..end], ys: @ys[start..end], is_broken }
+  Extent { start, end, last_x, is_broken, .. } = extent
+  Section { xs: @xs[start..end], ys: @ys[start..end], last_x, is_broken }
 }
 
 // Calls `visit` with the xs and ys of each unbroken piece, from left to right.
@@ -102,6 +109,17 @@ pub inline fn Section.each_piece(self, max_gap: F32, visit: fn([F32], [F32])) {
     end = if @is_broken { at + unbroken_size(@xs[at..], @ys[at..], max_gap) } else { @xs.size }
     visit(@xs[at..end], @ys[at..end])
     at = end
+  }
+}
+
+// A section is too short for the processor to learn to fetch it, so it's told this many samples
+// early.
+pub const lookahead = 128
+
+pub inline fn prefetch(xs: [F32], ys: [F32], start: Size, count: Size) {
+  for ahead in 0..count by lanes {
+    xs.prefetch(start + ahead)
+    ys.prefetch(start + ahead)
   }
 }
 

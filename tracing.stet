@@ -2,7 +2,7 @@
 
 import masks
 
-import ./line { Section }
+import ./line { Section, lookahead, prefetch }
 import ./view { Grid, band_width, lanes }
 
 // The rows, from `low` to `high`, that an unbroken piece of line crosses in one of a band's
@@ -32,7 +32,7 @@ pub fn trace_section(
   right = min(left + band_width, grid.view.width)
   var earlier = List<Span>()
   section.each_piece(grid.view.max_gap, (xs, ys) => {
-    (from, to) = (xs[0], xs[xs.size - 1])
+    (from, to) = (xs[0], if section.is_broken { xs[xs.size - 1] } else { section.last_x })
     first = if from < grid.starts[left] { left } else { grid.column_of(from) }
     end = if to >= grid.starts[right] { right } else { grid.column_of(to) + 1 }
     if outline.sizes[first - left] > 0 { earlier.push(outline.span(first - left)) }
@@ -81,9 +81,11 @@ simd fn trace_piece(
     loop {
       decreases xs.size - at
 
+      prefetch(xs, ys, at + lookahead, window)
+
       // Past its last sample, the line is level and never reaches another column.
-      window_xs = window_of(xs, at, F32.infinity())
-      window_ys = window_of(ys, at, ys[ys.size - 1])
+      window_xs = window_of(xs, at, () => F32.infinity())
+      window_ys = window_of(ys, at, () => ys[ys.size - 1])
       new_ends = counts_below(window_xs, limits)
       starts = shifted(ends, new_ends)
       ends = new_ends
@@ -109,12 +111,15 @@ simd fn trace_piece(
 
     lefts = shifted(rights, new_rights)
     rights = new_rights
+    var low_rows = [u16(0); lanes], high_rows = [u16(0); lanes]
     for k in 0..lanes {
-      low = shown.row_of(lesser(F64(lows[k]), lesser(lefts[k], rights[k])))
-      high = shown.row_of(greater(F64(highs[k]), greater(lefts[k], rights[k])))
-      outline.rows[column % band_width + k] = low
-      outline.sizes[column % band_width + k] = high + 1 - low
+      low_rows[k] = shown.row_of(lesser(F64(lows[k]), lesser(lefts[k], rights[k])))
+      high_rows[k] = shown.row_of(greater(F64(highs[k]), greater(lefts[k], rights[k])))
     }
+
+    place = column % band_width
+    for k in 0..lanes { outline.rows[place + k] = low_rows[k] }
+    for k in 0..lanes { outline.sizes[place + k] = high_rows[k] - low_rows[k] + 1 }
   }
 
   outline.sizes[(end - 1) % band_width + 1..][..lanes].fill(0)
@@ -127,10 +132,10 @@ inline fn loaded<n>(values: [F32], at: Int) -> [F32; n] {
   row
 }
 
-inline fn window_of(samples: [F32], at: Size, padding: F32) -> Window {
+inline fn window_of(samples: [F32], at: Size, padding: fn() -> F32) -> Window {
   if at + window <= samples.size { return loaded<window>(samples, at) }
 
-  var padded = [padding; window]
+  var padded = [padding(); window]
   padded[..samples.size - at].copy_from(samples[at..])
   loaded<window>(padded, 0)
 }
@@ -202,9 +207,9 @@ inline fn greater<T: Ordered + Plain>(a: T, b: T) -> T {
 }
 
 // Returns the line's y at a column's edge that lies between two samples.
-inline fn crossing(x0: F32, y0: F32, x1: F32, y1: F32, edge: F64) -> F64 {
-  y = F64(y0) + (F64(y1) - F64(y0)) * (edge - F64(x0)) / (F64(x1) - F64(x0))
+inline fn crossing(x0: F64, y0: F64, x1: F64, y1: F64, edge: F64) -> F64 {
+  y = y0 + (y1 - y0) * (edge - x0) / (x1 - x0)
 
   // If one y is vastly larger than the other, rounding can carry the answer past the smaller.
-  lesser(greater(y, F64(lesser(y0, y1))), F64(greater(y0, y1)))
+  lesser(greater(y, min(y0, y1)), max(y0, y1))
 }
