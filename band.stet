@@ -14,19 +14,17 @@ pub type Seat = u32
 pub type Band {
   number: Size,
   pub readonly counters: Counters,
-  // A lap has the same place in both of these.
+  // A lap has the same place in all three of these.
+  pub readonly seats: List<Seat> = [],
   outlines: Roster,
-  strokes: Map<Seat, List<Stroke>>,
+  strokes: List<List<Stroke>> = [],
+  // The place of each seat's lap. It means nothing unless `seats` agrees.
+  places: List<u32> = [],
 }
 
 pub fn Band.new(shown: View, number: Size) -> Band {
   width = min(band_width, shown.width - number * band_width)
-  Band {
-    number,
-    counters: Counters(width, shown.height),
-    outlines: Roster(width, shown.height),
-    strokes: Map(),
-  }
+  Band { number, counters: Counters(width, shown.height), outlines: Roster(width, shown.height) }
 }
 
 fn Band.traced(self, grid: Grid, section: Section) -> Footprint {
@@ -37,30 +35,45 @@ fn Band.traced(self, grid: Grid, section: Section) -> Footprint {
   footprint
 }
 
+pub fn Band.add(edit self, grid: Grid, line: Line, seat: Seat) {
+  @keep(@traced(grid, line.section(@number) else return), seat)
+}
+
 pub fn Band.add_all(edit self, grid: Grid, lines: [Line], seats: [Seat]) {
-  arrivals = List.filled_by(lines.size, at => lines[at].section(@number))
-  count = arrivals.count(section => section is not none)
-  @outlines.reserve(count)
-  @strokes.reserve(count)
-  for at, section in arrivals {
-    if arrivals.get(at + 1) is some(some(next)) { prefetch(next.xs, next.ys, 0, lookahead) }
-    footprint = @traced(grid, section else continue)
-    @counters.add(footprint)
-    @outlines.push(footprint.outline)
-    @strokes[seats[at]] = footprint.strokes
+  sections = lines.map(line => line.section(@number))
+  @outlines.reserve(sections.count(section => section is not none))
+  for at, section in sections {
+    if sections.get(at + 1) is some(some(next)) { prefetch(next.xs, next.ys, 0, lookahead) }
+    @keep(@traced(grid, section else continue), seats[at])
   }
 }
 
+fn Band.keep(edit self, take footprint: Footprint, seat: Seat) {
+  @counters.add(footprint)
+  @outlines.push(footprint.outline)
+  @strokes.push(footprint.strokes)
+  @places.grow_to(seat + 1, 0)
+  @places[seat] = u32(@seats.size)
+  @seats.push(seat)
+}
+
+fn Band.place_of(self, seat: Seat) -> Size? {
+  place = Int(try @places.get(seat))
+  if @seats.get(place) == seat { place } else { none }
+}
+
 pub fn Band.remove(edit self, seat: Seat) {
-  place = @strokes.position(seat) else return
-  strokes = @strokes.swap_remove(seat) else panic("it has a place")
+  place = @place_of(seat) else return
+  @places[@seats[@seats.size - 1]] = u32(place)
+  @seats.swap_remove(place)
+  strokes = @strokes.swap_remove(place)
   @counters.remove(Footprint { outline: @outlines.outline_at(place), strokes })
   @outlines.swap_remove(place)
 }
 
 pub fn Band.footprint_of(self, seat: Seat) -> Footprint? {
-  place = try @strokes.position(seat)
-  Footprint { outline: @outlines.outline_at(place), strokes: @strokes.value_at(place) }
+  place = try @place_of(seat)
+  Footprint { outline: @outlines.outline_at(place), strokes: @strokes[place] }
 }
 
 // Returns the cost here of a lap that hasn't been added.
@@ -73,7 +86,7 @@ pub fn Band.cost_of(self, grid: Grid, line: Line) -> F64 {
 // With fewer laps than this, it's quicker to visit their pixels than to make price lists.
 const crowd = 64
 
-// Returns the cost of each lap that has data here. `seat_at` says which is which.
+// Returns the cost of each lap that has data here. `seats` says which is which.
 pub fn Band.costs(self) -> List<F64> {
   var totals = if @strokes.size >= crowd {
     @outlines.costs(@counters)
@@ -84,7 +97,11 @@ pub fn Band.costs(self) -> List<F64> {
   // Strokes gather in a few bands, so idle cores help with them.
   totals.parallel_chunks(128, (start, edit part) => {
     for at, edit total in part {
-      strokes = @strokes.value_at(start + at)
+      if @strokes.get(start + at + 4) is some(later) {
+        for ahead in 0..later.size by 4 { later.prefetch(ahead) }
+      }
+
+      strokes = @strokes[start + at]
       if not strokes.is_empty() { total += @counters.cost_of(strokes, is_added: true) }
     }
   })
@@ -97,5 +114,3 @@ fn Band.plain_outline_costs(self) -> List<F64> {
     roster.total_of(@counters.column_costs(@outlines.outline_at(place), is_added: true))
   })
 }
-
-pub fn Band.seat_at(self, place: Int) -> Seat { @strokes.key_at(place) }

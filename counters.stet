@@ -47,6 +47,13 @@ pub inline fn Counters.vector_at(self, column: Int, row: Int) -> [u32] {
   @counts[column * @stride + row..][..lanes]
 }
 
+pub fn Counters.prefetch(self, column: Size) {
+  if column >= @width { return }
+  for row in Int(@bottoms[column])..Int(@tops[column]) + lanes by lanes {
+    @counts.prefetch(column * @stride + row)
+  }
+}
+
 pub simd fn Counters.add(edit self, footprint: Footprint) {
   for column in 0..band_width {
     @take_in(column, footprint.outline.rows[column], footprint.outline.sizes[column])
@@ -131,11 +138,7 @@ pub simd fn Counters.column_costs(self, outline: Outline, is_added: Bool) -> [F6
   for column in 0..band_width {
     var totals = [0.0; lanes]
     each_span_vector(outline, column, @stride, (at, weights) => {
-      vector = @counts[at..at + lanes]
-      for k in 0..lanes {
-        others = vector[k] - if is_added { weights[k] } else { 0 }
-        totals[k] += F64(pixel_cost(weights[k], others))
-      }
+      add_costs(edit totals, @counts[at..at + lanes], weights, is_added)
     })
 
     costs[column] = sum_of(totals)
@@ -149,15 +152,24 @@ pub simd fn Counters.cost_of(self, strokes: [Stroke], is_added: Bool) -> F64 {
   var totals = [0.0; lanes]
   for stroke in strokes {
     each_stroke_vector(stroke, @stride, (at, weights) => {
-      vector = @counts[at..at + lanes]
-      for k in 0..lanes {
-        others = vector[k] - if is_added { weights[k] } else { 0 }
-        totals[k] += F64(pixel_cost(weights[k], others))
-      }
+      add_costs(edit totals, @counts[at..at + lanes], weights, is_added)
     })
   }
 
   sum_of(totals)
+}
+
+inline fn add_costs(edit totals: [F64; lanes], counts: [u32], weights: Vector, is_added: Bool) {
+  require counts.size == lanes
+
+  var others: Vector = [0; lanes], costs = [F32(0); lanes]
+  for k in 0..lanes { others[k] = counts[k] }
+  if is_added {
+    for k in 0..lanes { others[k] -= weights[k] }
+  }
+
+  for k in 0..lanes { costs[k] = pixel_cost(weights[k], others[k]) }
+  for k in 0..lanes { totals[k] += F64(costs[k]) }
 }
 
 // Adds by halves, where `sum` would wait for each lane in turn.
@@ -199,17 +211,27 @@ pub inline fn Counters.price_spans(
   counts = @counts.chunk(column, @stride)[first_row..]
   (weight, heavy) = (u32(lap_weight) / u32(size), Int(u32(lap_weight) % u32(size)))
   add_up(counts, prices.size + size - 1, weight, edit sums.light)
-  if heavy > 0 {
-    add_up(counts, prices.size + heavy - 1, weight + 1, edit sums.heavy)
+  if heavy == 0 {
+    each_lane(prices.size, n => { prices[n] = between(sums.light, n, n + size) })
+    return
   }
 
-  for number in 0..prices.size / lanes {
-    for k in 0..lanes {
-      below = number * lanes + k + lanes - 1
-      prices[number * lanes + k] = (sums.heavy[below + heavy] - sums.heavy[below])
-        + (sums.light[below + size] - sums.light[below + heavy])
-    }
+  add_up(counts, prices.size + heavy - 1, weight + 1, edit sums.heavy)
+  each_lane(prices.size, n => {
+    prices[n] = between(sums.heavy, n, n + heavy) + between(sums.light, n + heavy, n + size)
+  })
+}
+
+// Loops over whole vectors, with none of the code that a `for` has for leftover items.
+inline fn each_lane(size: Size, visit: fn(Int)) {
+  for number in 0..size / lanes {
+    for k in 0..lanes { visit(number * lanes + k) }
   }
+}
+
+// Returns the cost of pixels `start..end`.
+inline fn between(sums: Sums, start: Int, end: Int) -> F64 {
+  sums[lanes - 1 + end] - sums[lanes - 1 + start]
 }
 
 // Writes the running costs of at least `pixels` pixels, or as many as the column has left.
@@ -225,22 +247,25 @@ inline fn add_up(counts: [u32], pixels: Int, weight: u32, edit sums: Sums) {
     }
 
     for half in 0..2 {
-      var a = [0.0; 8], b = [0.0; 8]
-      for k in 0..8 { a[k] = F64(costs[half * 8 + k]) }
+      var own = [0.0; 8]
+      for k in 0..8 { own[k] = F64(costs[half * 8 + k]) }
+      running = plus_shifted(plus_shifted(plus_shifted(own, 1), 2), 4)
       for k in 0..8 {
-        b[k] = a[k] + if k >= 1 { a[k - 1] } else { 0.0 }
+        sums[(number + 1) * lanes + half * 8 + k] = before[k] + running[k]
       }
 
-      for k in 0..8 {
-        a[k] = b[k] + if k >= 2 { b[k - 2] } else { 0.0 }
-      }
-
-      for k in 0..8 {
-        b[k] = a[k] + (if k >= 4 { a[k - 4] } else { 0.0 }) + before[k]
-      }
-
-      for k in 0..8 { sums[(number + 1) * lanes + half * 8 + k] = b[k] }
-      for k in 0..8 { before[k] = b[7] }
+      for k in 0..8 { before[k] += running[7] }
     }
   }
+}
+
+inline fn plus_shifted(row: [F64; 8], shift: Int) -> [F64; 8] {
+  require 0 < shift < 8
+
+  var sum = [0.0; 8]
+  for k in 0..8 {
+    sum[k] = row[k] + if k >= shift { row[k - shift] } else { 0.0 }
+  }
+
+  sum
 }

@@ -80,7 +80,7 @@ pub fn Overlay.add(edit self, lap: Lap) fails BadLap | DuplicateLap | Full {
   if @size() >= max_laps { fail Full {} }
   checked = Line(@grid, lap)
   seat = @give_seat(lap.id)
-  draw(@grid, edit @bands, [checked], [seat])
+  @bands.parallel_each((_, edit each) => each.add(@grid, checked, seat))
 }
 
 // Adds many laps, on all cores. If any of them is refused, none is added.
@@ -96,11 +96,7 @@ pub fn Overlay.add_all(edit self, batch: [Lap]) fails BadLap | DuplicateLap | Fu
   if @size() + batch.size > max_laps { fail Full {} }
   lines = parallel.map(batch, lap => Line(@grid, lap))
   seats = batch.map(lap => @give_seat(lap.id))
-  draw(@grid, edit @bands, lines, seats)
-}
-
-fn draw(grid: Grid, edit bands: [Band], lines: [Line], seats: [Seat]) {
-  bands.parallel_each((_, edit each) => each.add_all(grid, lines, seats))
+  @bands.parallel_each((_, edit each) => each.add_all(@grid, lines, seats))
 }
 
 // Leaves the counters exactly as if the lap had never been added.
@@ -123,11 +119,14 @@ pub data Score { id: Int, unusualness: F64 }
 pub fn Overlay.ranking(self) -> List<Score> {
   var totals = List.filled(@seats.size + @vacant.size, 0.0)
   for number, costs in parallel.map(@bands, each => each.costs()) {
-    for place, cost in costs { totals[@bands[number].seat_at(place)] += cost }
+    for place, seat in @bands[number].seats { totals[seat] += costs[place] }
   }
 
   var scores =
     @seats.map((id, seat) => Score { id, unusualness: counters.unusualness(totals[seat]) })
+
+  // A quick sort by a rough key leaves the exact one little to do.
+  scores.sort_by_int(score => ~F32(score.unusualness).bits())
   scores.sort_by(score => (-score.unusualness, score.id))
   scores
 }
@@ -137,7 +136,9 @@ pub fn Overlay.ranking(self) -> List<Score> {
 pub fn Overlay.judge(self, lap: Lap) -> F64 fails BadLap | DuplicateLap {
   if @has(lap.id) { fail DuplicateLap { id: lap.id } }
   checked = Line(@grid, lap)
-  counters.unusualness(parallel.map(@bands, each => each.cost_of(@grid, checked)).sum())
+  var costs = List.filled(@bands.size, 0.0)
+  costs.parallel_each((number, edit cost) => { cost = @bands[number].cost_of(@grid, checked) })
+  counters.unusualness(costs.sum())
 }
 
 // A lap to draw on top of the picture. The default is a cyan, which no density is painted in.

@@ -139,6 +139,7 @@ simd fn unbroken_size(xs: [F32], ys: [F32], max_gap: F32) -> Size {
   while good + stretch <= xs.size {
     invariant good >= 1
 
+    prefetch(xs, ys, good + 4 * lookahead, stretch)
     var doubts = [u32(0); lanes]
     for part in 0..stretch / lanes {
       at = good + part * lanes

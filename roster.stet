@@ -20,8 +20,6 @@ const page_count = code_count / lanes
 // The extra word keeps the columns' first words from all falling in a few of the cache's sets.
 const mark_words = page_count / 64 + 1
 
-type Marks = [u64; mark_words]
-
 pub type Roster {
   pages_per_size: Int where 1 <= it < page_count,
   // The largest size that has codes.
@@ -29,7 +27,7 @@ pub type Roster {
   // For each two columns, the codes of every lap, with the left one in the low half.
   pairs: List<List<u32>>,
   // For each column, a bit for each page that's in use, or was used by a lap that has gone.
-  marks: List<Marks>,
+  marks: List<u64>,
   gone_since_marking: Size = 0,
 }
 
@@ -39,7 +37,7 @@ pub fn Roster.new(width: Size, height: Side) -> Roster {
     pages_per_size,
     tallest: u16(min((page_count - 1) / pages_per_size, max_outline_size)),
     pairs: List.filled(width.ceil_div(2), List<u32>()),
-    marks: List.filled(width.round_up(2), [u64(0); mark_words]),
+    marks: List.filled(width.round_up(2) * mark_words, u64(0)),
   }
 }
 
@@ -68,13 +66,14 @@ pub simd fn Roster.push(edit self, outline: Outline) {
     pair.push(u32(codes[2 * at]) | (u32(codes[2 * at + 1]) << 16))
   }
 
-  for column, edit marks in @marks { mark(edit marks, codes[column]) }
+  for column in 0..2 * @pairs.size { mark(edit @marks.chunk(column, mark_words), codes[column]) }
 }
 
-inline fn mark(edit marks: Marks, code: Code) {
-  page = Int(code) / lanes
+inline fn mark(edit marks: [u64], code: Code) {
+  require marks.size == mark_words
 
   // It's nearly always set already, and a write would take the line from other cores' caches.
+  page = Int(code) / lanes
   if (marks[page / 64] >> (page % 64)) & 1 == 0 { marks[page / 64] |= u64(1) << (page % 64) }
 }
 
@@ -110,8 +109,9 @@ pub fn Roster.swap_remove(edit self, place: Size) {
   @gone_since_marking += 1
   if @gone_since_marking <= max(@size(), mark_words) { return }
   @gone_since_marking = 0
-  for column, edit marks in @marks {
-    marks.fill(0)
+  @marks.fill(0)
+  for column in 0..2 * @pairs.size {
+    edit marks = @marks.chunk(column, mark_words)
     for pair in @pairs[column / 2] { mark(edit marks, code_in(pair, column % 2)) }
   }
 }
@@ -121,8 +121,12 @@ pub fn Roster.costs(self, counters: Counters) -> List<F64> {
   var totals = List.filled(@size(), 0.0), prices = List.filled(2 * code_count, 0.0)
   var sums = RunningSums()
   for at, codes in @pairs {
+    for ahead in 0..lookahead by lanes { codes.prefetch(ahead) }
     for side in 0..2 {
-      @price(counters, 2 * at + side, edit sums, edit prices.chunk(side, code_count))
+      column = 2 * at + side
+      counters.prefetch(column + 1)
+      for word in 0..mark_words by 8 { @marks.prefetch((column + 1) * mark_words + word) }
+      @price(counters, column, edit sums, edit prices.chunk(side, code_count))
     }
 
     charge(codes, prices, edit totals)
@@ -146,7 +150,7 @@ simd fn Roster.price(
   edit sums: RunningSums,
   edit prices: [F64],
 ) {
-  for word, marked in @marks[column] {
+  for word, marked in @marks.chunk_up_to(column, mark_words) {
     var left = if word == 0 { marked & ~u64(1) } else { marked }  // Having no span is free.
     while left != 0 {
       decreases left
@@ -163,10 +167,25 @@ simd fn Roster.price(
   }
 }
 
+// The codes come from main memory, so they're asked for this many laps early.
+const lookahead = 512
+
 fn charge(pairs: [u32], prices: [F64], edit totals: [F64]) {
   require prices.size == 2 * code_count, totals.size == pairs.size
 
-  for at, pair in pairs {
-    totals[at] += prices[code_in(pair, 0)] + prices[code_count + Int(code_in(pair, 1))]
+  whole = pairs.size / lanes
+  for line in 0..whole {
+    pairs.prefetch(line * lanes + lookahead)
+    for k in 0..lanes {
+      totals[line * lanes + k] += price_of(pairs[line * lanes + k], prices)
+    }
   }
+
+  for at in whole * lanes..pairs.size { totals[at] += price_of(pairs[at], prices) }
+}
+
+inline fn price_of(pair: u32, prices: [F64]) -> F64 {
+  require prices.size == 2 * code_count
+
+  prices[code_in(pair, 0)] + prices[code_count + Int(code_in(pair, 1))]
 }

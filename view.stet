@@ -29,7 +29,7 @@ BadView is Shown {
 pub const lanes = 16
 
 // The columns are divided into bands of this many, and only one core works on a band at a time.
-pub const band_width = 128
+pub const band_width = 160
 
 // A view that has been checked, with its columns worked out. Its arithmetic is in F64, where no
 // F32 can overflow. Both lists repeat their last item, for a vector to hang over.
