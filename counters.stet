@@ -50,8 +50,12 @@ pub inline fn Counters.vector_at(self, column: Int, row: Int) -> [u32] {
 pub fn Counters.prefetch(self, column: Size) {
   if column >= @width { return }
   for row in Int(@bottoms[column])..Int(@tops[column]) + lanes by lanes {
-    @counts.prefetch(column * @stride + row)
+    @prefetch_vector(column, row)
   }
+}
+
+pub fn Counters.prefetch_vector(self, column: Size, row: Int) {
+  @counts.prefetch(column * @stride + row)
 }
 
 pub simd fn Counters.add(edit self, footprint: Footprint) {

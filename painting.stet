@@ -30,13 +30,15 @@ const embers: [Rgb; 7] = [
 
 // Counts are sorted into 32 shades for each doubling, so that no pixel needs a logarithm.
 const shade_shift = 18
-const shade_base: u32 = 126 << 23
+const shade_count = 64 * 32
 
-// A float's top bits are nearly its logarithm. Shade 0 is for an empty pixel alone.
-fn shade_of(count: u32) -> u32 { ((F32(count) + 0.5).bits() - shade_base) >> shade_shift }
+type Shade = u16 where it < shade_count
 
-// There are 33 doublings from a half to the largest count.
-const shade_count = 33 * 32 + 1
+// A float's top bits are nearly its logarithm, and for 2.0 the ones that are taken here are zeros.
+// So shade 0 is for an empty pixel alone.
+fn shade_of(count: u32) -> Shade {
+  u16((((F32(count) + 0.5) * 4.0).bits() >> shade_shift) % shade_count)
+}
 
 // Returns a color for each shade, given how many pixels have it. Half of a shade's heat is its
 // logarithm, so that one stray lap shows beside thousands. The other half is the part of the lit
@@ -69,16 +71,19 @@ fn ember(heat: F64) -> Rgb {
 
 pub fn paint(shown: View, bands: [Band]) -> Picture {
   (width, height) = (shown.width, shown.height)
-  var (rgb, shades) = parallel.both_complete(
-    () => background.repeat(width).repeat(height),
-    () => palette(census_of(bands)),
-  )
+  var shades = palette(census_of(bands)), rgb = List.filled(width * height * 3, u8(0))
+  shades.grow_to(shade_count, background)
+  empty_line = background.repeat(width)
 
   // A strip is as tall as a vector of counters, so only the one at the top can be short.
   strips = height.ceil_div(lanes)
   bounds =
     List.filled_by(strips + 1, number => max(height - (strips - number) * lanes, 0) * width * 3)
   parallel.parts(edit rgb, bounds, (number, edit strip) => {
+    for line in 0..strip.size / empty_line.size {
+      strip.chunk(line, empty_line.size).copy_from(empty_line)
+    }
+
     for place, band in bands {
       bottom = (strips - 1 - number) * lanes
       paint_strip(edit strip, width, place * band_width, band.counters, bottom, shades)
@@ -89,7 +94,7 @@ pub fn paint(shown: View, bands: [Band]) -> Picture {
 }
 
 // Counts the pixels that have each shade, leaving out most of the empty ones.
-fn census_of(bands: [Band]) -> List<Int> {
+simd fn census_of(bands: [Band]) -> List<Int> {
   var census = List.filled(shade_count, 0)
   for part in parallel.map(bands, band => band_census(band.counters)) {
     for shade, pixels in part { census[shade] += pixels }
@@ -99,22 +104,29 @@ fn census_of(bands: [Band]) -> List<Int> {
 }
 
 simd fn band_census(counters: Counters) -> [u32; shade_count] {
-  var census = [u32(0); shade_count]
+  var census = [u32(0); shade_count], found = List<Shade>.filled(counters.height + lanes, 0)
   for column in 0..counters.width {
-    for row in Int(counters.bottoms[column])..Int(counters.tops[column]) by lanes {
-      for shade in shades_at(counters, column, row) { census[shade] += 1 }
+    counters.prefetch(column + 2)
+    (bottom, top) = (Int(counters.bottoms[column]), Int(counters.tops[column]))
+    if bottom >= top { continue }
+    for row in bottom..top by lanes {
+      find_shades(counters.vector_at(column, row), edit found[row - bottom..][..lanes])
     }
+
+    for shade in found[..top - bottom] { census[shade] += 1 }
   }
 
   census
 }
 
-inline fn shades_at(counters: Counters, column: Int, row: Int) -> [u32; lanes] {
-  counts = counters.vector_at(column, row)
-  var shades = [u32(0); lanes]
+inline fn find_shades(counts: [u32], edit shades: [Shade]) {
+  require counts.size == lanes, shades.size == lanes
+
   for k in 0..lanes { shades[k] = shade_of(counts[k]) }
-  shades
 }
+
+// Columns are painted this many at a time, and skipped if no lap has reached any of them.
+const tile = 16
 
 // Paints one band's part of the rows from `bottom` up. The band's first column is `left`.
 simd fn paint_strip(
@@ -125,20 +137,29 @@ simd fn paint_strip(
   bottom: Size,
   shades: [Rgb],
 ) {
+  require shades.size == shade_count
+
   rows = min(lanes, counters.height - bottom)
   (low, high) = (u16(bottom), u16(bottom + rows))
-  for first in 0..band_width by 32 {
-    var lit: u64 = masks.bitmask_x32(k => {
+  var found: [Shade; tile * lanes] = [0; tile * lanes]
+  for first in 0..band_width by tile {
+    lit = masks.bitmask_x16(k => {
       (counters.bottoms[first + k] < high) & (low < counters.tops[first + k])
     })
 
-    for _ in 0..lit.count_ones() {
-      column = first + masks.first_set_bit(lit)
-      lit = masks.clear_first_set_bit(lit)
-      found = shades_at(counters, column, bottom)
-      for above in 0..rows {
-        at = ((rows - 1 - above) * width + left + column) * 3
-        strip[at..at + 3].copy_from(shades[found[above]])
+    if lit == 0 { continue }
+
+    // The counters are read by columns, and the picture is written by rows.
+    columns = min(tile, counters.width - first)
+    for column in 0..columns {
+      counters.prefetch_vector(first + column, bottom - lanes)
+      find_shades(counters.vector_at(first + column, bottom), edit found.chunk(column, lanes))
+    }
+
+    for above in 0..rows {
+      edit line = strip[((rows - 1 - above) * width + left + first) * 3..][..columns * 3]
+      for column in 0..columns {
+        line[column * 3..column * 3 + 3].copy_from(shades[found[column * lanes + above]])
       }
     }
   }
