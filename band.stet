@@ -36,22 +36,37 @@ fn Band.traced(self, grid: Grid, section: Section) -> Footprint {
 }
 
 pub fn Band.add(edit self, grid: Grid, line: Line, seat: Seat) {
-  @keep(@traced(grid, line.section(@number) else return), seat)
+  footprint = @traced(grid, line.section(@number) else return)
+  @counters.add(footprint)
+  @outlines.push(footprint.outline)
+  @give_place(seat, footprint.strokes)
 }
+
+// With fewer laps than this, it's quicker to draw each one than to tally their spans.
+const large_batch = 200
 
 pub fn Band.add_all(edit self, grid: Grid, lines: [Line], seats: [Seat]) {
   sections = lines.map(line => line.section(@number))
-  @outlines.reserve(sections.count(section => section is not none))
+  count = sections.count(section => section is not none)
+  @outlines.reserve(count)
+  if count < large_batch {
+    for at, line in lines { @add(grid, line, seats[at]) }
+    return
+  }
+
   for at, section in sections {
     if sections.get(at + 1) is some(some(next)) { prefetch(next.xs, next.ys, 0, lookahead) }
-    @keep(@traced(grid, section else continue), seats[at])
+    footprint = @traced(grid, section else continue)
+    @counters.add_strokes(footprint.strokes)
+    @outlines.push_undrawn(footprint.outline)
+    @give_place(seats[at], footprint.strokes)
   }
+
+  @outlines.draw_last(count, edit @counters)
 }
 
-fn Band.keep(edit self, take footprint: Footprint, seat: Seat) {
-  @counters.add(footprint)
-  @outlines.push(footprint.outline)
-  @strokes.push(footprint.strokes)
+fn Band.give_place(edit self, seat: Seat, take strokes: List<Stroke>) {
+  @strokes.push(strokes)
   @places.grow_to(seat + 1, 0)
   @places[seat] = u32(@seats.size)
   @seats.push(seat)

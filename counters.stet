@@ -63,12 +63,67 @@ pub simd fn Counters.add(edit self, footprint: Footprint) {
     @take_in(column, footprint.outline.rows[column], footprint.outline.sizes[column])
   }
 
-  for stroke in footprint.strokes { @take_in(stroke.column, stroke.row, stroke.size) }
   edit counts = @counts[..]
-  each_vector(footprint, @stride, (at, weights) => {
-    edit vector = counts[at..at + lanes]
-    for k in 0..lanes { vector[k] += weights[k] }
-  })
+  for column in 0..band_width {
+    each_span_vector(footprint.outline, column, @stride, (at, weights) => {
+      add_vector(edit counts[at..at + lanes], weights)
+    })
+  }
+
+  @add_strokes(footprint.strokes)
+}
+
+pub simd fn Counters.add_strokes(edit self, strokes: [Stroke]) {
+  for stroke in strokes {
+    @take_in(stroke.column, stroke.row, stroke.size)
+    edit counts = @counts[..]
+    each_stroke_vector(stroke, @stride, (at, weights) => {
+      add_vector(edit counts[at..at + lanes], weights)
+    })
+  }
+}
+
+inline fn add_vector(edit counts: [u32], weights: Vector) {
+  require counts.size == lanes
+
+  var sums: Vector = [0; lanes]
+  for k in 0..lanes { sums[k] = counts[k] }
+  for k in 0..lanes { sums[k] += weights[k] }
+  for k in 0..lanes { counts[k] = sums[k] }
+}
+
+// The weight that many spans put in one column, as each row's difference from the row below. A span
+// changes just three of those, whatever its size. They're all zero outside `start..end`.
+pub type Steps { rises: List<Int>, start: Size, end: Size = 0 }
+
+pub fn Steps.new(height: Side) -> Steps {
+  Steps { rises: List.filled(height + lanes + max_outline_size, 0), start: height }
+}
+
+// Adds `copies[n]` spans of `size` pixels from row `first_row + n` up.
+pub inline fn Steps.add_spans(edit self, size: Size, first_row: Size, copies: [u32]) {
+  require 1 <= size <= max_outline_size
+
+  (weight, heavy) = (lap_weight / size, lap_weight % size)
+  for (above, rise) in [(0, weight + 1), (heavy, -1), (size, -weight)] {
+    edit rises = @rises[first_row + above..][..copies.size]
+    each_lane(copies.size, n => { rises[n] += Int(copies[n]) * i32(rise) })
+  }
+
+  (@start, @end) = (min(@start, first_row), max(@end, first_row + copies.size + size))
+}
+
+// Leaves the steps empty, for the next column.
+pub fn Counters.add_steps(edit self, column: Size, edit steps: Steps) {
+  var weight = 0
+  for row in steps.start..steps.end {
+    weight += replace(edit steps.rises[row], 0)
+    if weight == 0 { continue }
+    @counts[column * @stride + row] += u32(weight)
+    @take_in(column, u16(row), 1)
+  }
+
+  (steps.start, steps.end) = (@height, 0)
 }
 
 inline fn Counters.take_in(edit self, column: Int, row: u16, size: u16) {

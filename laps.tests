@@ -258,5 +258,19 @@ test "and so does a crowd, which is ranked by price lists" {
   var rng = random.new(1)
   ten = Axis { from: 0.0, to: 10.0 }
   channels = List.filled_by(500, _ => plain.any_lap(edit rng))
-  compare_with_plain(View { width: 141, height: 300, x: ten, y: ten, max_gap: 1.0 }, channels)
+  compare_with_plain(View { width: 171, height: 300, x: ten, y: ten, max_gap: 1.0 }, channels)
+}
+
+test "a batch that's large enough to be tallied adds just what its laps do one at a time" {
+  set_time_limit(120s)
+  var rng = random.new(2)
+  ten = Axis { from: 0.0, to: 10.0 }
+  (width, height) = each((171, 1), (171, 1080), (7, 48), (3, 5000))
+  shown = View { width, height, x: ten, y: ten, max_gap: 1.0 }
+  channels = List.filled_by(600, _ => plain.any_lap(edit rng))
+  batch = List.filled_by(channels.size, id => lap_of(id, channels[id]))
+  var singly = Overlay(shown), at_once = Overlay(shown)
+  for lap in batch { singly.add(lap) }
+  for half in batch.chunks(300) { at_once.add_all(half) }
+  expect at_once == singly
 }

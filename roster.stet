@@ -6,7 +6,7 @@
 
 import masks
 
-import ./counters { Counters, RunningSums, max_outline_size, max_priced_rows }
+import ./counters { Counters, RunningSums, Steps, max_outline_size, max_priced_rows }
 import ./tracing { Outline }
 import ./view { Side, band_width, lanes }
 
@@ -53,7 +53,13 @@ pub fn Roster.reserve(edit self, more: Size) {
 fn room_for(laps: Size) -> Int { laps.round_up(1 << max(laps.bit_width() - 4, 4)) }
 
 // No span may be taller than `tallest`.
-pub simd fn Roster.push(edit self, outline: Outline) {
+pub fn Roster.push(edit self, outline: Outline) {
+  codes = @push_undrawn(outline)
+  for column in 0..2 * @pairs.size { mark(edit @marks.chunk(column, mark_words), codes[column]) }
+}
+
+// Adds an outline that's left for `draw_last` to mark and draw, and returns its codes.
+pub simd fn Roster.push_undrawn(edit self, outline: Outline) -> ignorable [Code; band_width] {
   var codes: [Code; band_width] = [0; band_width]
   codes_per_size = u32(@pages_per_size * lanes)
   for column in 0..band_width {
@@ -66,7 +72,40 @@ pub simd fn Roster.push(edit self, outline: Outline) {
     pair.push(u32(codes[2 * at]) | (u32(codes[2 * at + 1]) << 16))
   }
 
-  for column in 0..2 * @pairs.size { mark(edit @marks.chunk(column, mark_words), codes[column]) }
+  codes
+}
+
+// Marks the last `count` outlines, and adds them to the counters. It tallies each column's codes,
+// so that a span is drawn once however many laps have it.
+pub simd fn Roster.draw_last(edit self, count: Size, edit counters: Counters) {
+  var tallies = List.filled(code_count, u32(0)), steps = Steps(counters.height)
+  var fresh = List.filled(page_count / 64, u64(0))
+  for column in 0..2 * @pairs.size {
+    tally(@pairs[column / 2].last_items(count), column % 2, edit tallies, edit fresh)
+    for word, marked in fresh { @marks[column * mark_words + word] |= marked }
+    each_run(fresh, @pages_per_size, run => {
+      edit copies = tallies[run.first_code..][..run.codes]
+      steps.add_spans(run.size, run.first_row, copies)
+      copies.fill(0)
+    })
+
+    tallies[0] = 0
+    counters.add_steps(column, edit steps)
+  }
+}
+
+// Counts one side's codes, and sets `marks` to just their pages.
+inline fn tally(pairs: [u32], side: Int, edit tallies: [u32], edit marks: [u64]) {
+  require tallies.size == code_count, marks.size == page_count / 64
+
+  var is_used = [u8(0); page_count]
+  for pair in pairs {
+    code = code_in(pair, side)
+    tallies[code] += 1
+    is_used[code / lanes] = 1
+  }
+
+  for word, edit marked in marks { marked = masks.bitmask_x64(k => is_used[word * 64 + k] != 0) }
 }
 
 inline fn mark(edit marks: [u64], code: Code) {
@@ -150,18 +189,35 @@ simd fn Roster.price(
   edit sums: RunningSums,
   edit prices: [F64],
 ) {
-  for word, marked in @marks.chunk_up_to(column, mark_words) {
-    var left = if word == 0 { marked & ~u64(1) } else { marked }  // Having no span is free.
+  each_run(@marks.chunk_up_to(column, mark_words), @pages_per_size, run => {
+    edit part = prices[run.first_code..][..run.codes]
+    counters.price_spans(column, run.size, run.first_row, edit sums, edit part)
+  })
+}
+
+// Codes in a row, for spans of one size from `first_row` up.
+data Run { first_code: Size, codes: Size, size: Size, first_row: Size }
+
+inline fn each_run(marks: [u64], pages_per_size: Int, visit: fn(Run)) {
+  require pages_per_size > 0
+
+  for word, marked in marks {
+    var left = if word == 0 { marked & ~u64(1) } else { marked }  // The first page has no spans.
     while left != 0 {
       decreases left
 
       bit = masks.first_set_bit(left)
       page = word * 64 + bit
-      (size, in_size) = (1 + (page - 1) / @pages_per_size, (page - 1) % @pages_per_size)
+      (size, in_size) = (1 + (page - 1) / pages_per_size, (page - 1) % pages_per_size)
       in_a_row = masks.first_set_bit(~(left >> bit))
-      pages = min(in_a_row, min(@pages_per_size - in_size, max_priced_rows / lanes))
-      edit run = prices[page * lanes..(page + pages) * lanes]
-      counters.price_spans(column, size, in_size * lanes, edit sums, edit run)
+      pages = min(in_a_row, min(pages_per_size - in_size, max_priced_rows / lanes))
+      visit(Run {
+        first_code: page * lanes,
+        codes: pages * lanes,
+        size,
+        first_row: in_size * lanes,
+      })
+
       left -= ((u64(1) << pages) - 1) << bit
     }
   }
