@@ -101,6 +101,20 @@ simd fn trace_piece(
       next = at + window - 1
       if next >= xs.size or xs[next] >= grid.starts[column + lanes] { break }
       (at, ends) = (next, [u32(0); lanes])
+
+      // A column with many windows of samples needs only their extremes.
+      x = xs[at]
+      lane = masks.bitmask_x16(k => limits[k] <= x).count_ones()
+      limit = grid.starts[column + 1 + lane]
+      if at + 2 * window < xs.size and xs[at + 2 * window] < limit {
+        (low, high, passed) = extremes_before(limit, xs[at..], ys[at..])
+        for k in 0..lanes {
+          lows[k] = if u32(k) == u32(lane) { lesser(lows[k], low) } else { lows[k] }
+          highs[k] = if u32(k) == u32(lane) { greater(highs[k], high) } else { highs[k] }
+        }
+
+        at += passed
+      }
     }
 
     edges = grid.edges[column + 1..column + 1 + lanes]
@@ -123,6 +137,29 @@ simd fn trace_piece(
   }
 
   outline.sizes[(end - 1) % band_width + 1..][..lanes].fill(0)
+}
+
+// Returns the lowest and highest y of some of the first samples, and how many those were. It stops
+// while the next x is still below `limit`.
+inline fn extremes_before(limit: F32, xs: [F32], ys: [F32]) -> (F32, F32, Size) {
+  require xs.size == ys.size, xs.size > 0
+  claim result.2 < xs.size
+
+  var lows = [F32.infinity(); lanes], highs = [-F32.infinity(); lanes], at: Size = 0
+  while at + lanes < xs.size and xs[at + lanes] < limit {
+    for k in 0..lanes {
+      (lows[k], highs[k]) = (lesser(lows[k], ys[at + k]), greater(highs[k], ys[at + k]))
+    }
+
+    at += lanes
+  }
+
+  var low = lows[0], high = highs[0]
+  for k in 1..lanes {
+    (low, high) = (lesser(low, lows[k]), greater(high, highs[k]))
+  }
+
+  (low, high, at)
 }
 
 inline fn loaded<n>(values: [F32], at: Int) -> [F32; n] {

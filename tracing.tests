@@ -1,6 +1,6 @@
 import random
 
-import ./line { BadLap, Lap, Line }
+import ./line { BadLap, Flaw, Lap, Line }
 import ./model { Channel, Move, channel_of, small_view }
 import ./plain
 import ./view { Axis, View }
@@ -94,4 +94,30 @@ test "long lines are traced as the plain version traces them" (seed: u32, width:
   }
 
   expect fast == plain.pixels_of(grid, Channel { xs, ys }).map(pixels => pixels.map(p => p.0))
+}
+
+test "and so are lines with hundreds of samples in a column" (seed: u32) {
+  var rng = random.new(seed)
+  count = 1 + rng.below(4000)
+  xs = List.filled_by(count, at => F32(11 * at) / F32(count) - 0.5)
+  ys = List.filled_by(count, _ => F32(5.0 + rng.normal()))
+  grid = Grid(View { width: 1 + rng.below(40), height: 1000, x: ten, y: ten, max_gap: 20.0 })
+  expect spans_of(grid, Lap { id: 0, xs, ys }).map(span => (Int(span.low), Int(span.high)))
+    == plain.pixels_of(grid, Channel { xs, ys })
+      .filter_map(pixels => { ((try pixels.first()).0, (try pixels.last()).0) })
+}
+
+fn flaw_in(xs: [F32], ys: [F32]) -> Flaw? {
+  _ = traced(xs, ys) catch BadLap(bad) { return bad.flaw }
+  none
+}
+
+test "a flaw is found wherever it is in a long lap, even outside the view" {
+  at = each(1..200)
+  xs = List.filled_by(200, sample => F32(sample))
+  var flawed = copy xs
+  flawed[at] = F32.infinity()
+  expect flaw_in(flawed, xs) == :infinite(at) and flaw_in(xs, flawed) == :infinite(at)
+  flawed[at] = -1.0
+  expect flaw_in(flawed, xs) == :goes_backward(at)
 }
