@@ -69,7 +69,7 @@ fn size_of(span: Span) -> u16 { span.high - span.low + 1 }
 // pixels, one unit each.
 inline fn spread(spans: [Span], edit strokes: List<Stroke>) {
   // However steep or broken the line is, the column gets exactly one lap's weight.
-  tested claim total_weight(strokes) == total_weight(old strokes) + lap_weight
+  claim total_weight(strokes) == total_weight(old strokes) + lap_weight
 
   pixels = spans.sum(span => Int(size_of(span)))
   weight = u16(lap_weight / pixels)

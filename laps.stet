@@ -73,8 +73,8 @@ fn Overlay.give_seat(edit self, id: Int) -> Seat {
 
 // Draws a lap into the counters. If it's refused, nothing changes.
 pub fn Overlay.add(edit self, lap: Lap) fails BadLap | DuplicateLap | Full {
-  tested claim if fails { identical(self, old self) }
-  tested claim if succeeds { @has(lap.id) and @size() == old @size() + 1 }
+  claim if fails { identical(self, old self) }
+  claim if succeeds { @has(lap.id) and @size() == old @size() + 1 }
 
   if @has(lap.id) { fail DuplicateLap { id: lap.id } }
   if @size() >= max_laps { fail Full {} }
@@ -85,7 +85,7 @@ pub fn Overlay.add(edit self, lap: Lap) fails BadLap | DuplicateLap | Full {
 
 // Adds many laps, on all cores. If any of them is refused, none is added.
 pub fn Overlay.add_all(edit self, batch: [Lap]) fails BadLap | DuplicateLap | Full {
-  tested claim if fails { identical(self, old self) }
+  claim if fails { identical(self, old self) }
 
   var ids = Set<Int>()
   for lap in batch {
@@ -101,9 +101,9 @@ pub fn Overlay.add_all(edit self, batch: [Lap]) fails BadLap | DuplicateLap | Fu
 
 // Leaves the counters exactly as if the lap had never been added.
 pub fn Overlay.remove(edit self, id: Int) fails UnknownLap {
-  tested claim fails == not (old self).has(id)
-  tested claim if fails { identical(self, old self) }
-  tested claim not @has(id)
+  claim fails == not (old self).has(id)
+  claim if fails { identical(self, old self) }
+  claim not @has(id)
 
   seat = @seats.swap_remove(id) else fail UnknownLap { id }
   @vacant.push(seat)
