@@ -1,4 +1,6 @@
-// The weight in each pixel of one band, and what it costs a lap to travel through them.
+// The weight in each pixel of one band.
+
+part costs
 
 import ./footprint { Footprint, Stroke }
 import ./tracing { Outline }
@@ -21,7 +23,7 @@ pub type Counters {
   pub readonly height: Side,
   stride: Stride,
   counts: List<u32>,
-  // No lap has ever left column c's rows `bottoms[c]..tops[c]`.
+  // Column c has never had weight outside the rows `bottoms[c]..tops[c]`.
   pub readonly bottoms: [u16; band_width] = [u16.max_value(); band_width],
   pub readonly tops: [u16; band_width] = [0; band_width],
 } where counts.size == width * stride
@@ -60,7 +62,7 @@ pub fn Counters.prefetch_vector(self, column: Size, row: Int) {
 
 pub simd fn Counters.add(edit self, footprint: Footprint) {
   for column in 0..band_width {
-    @take_in(column, footprint.outline.rows[column], footprint.outline.sizes[column])
+    @note_reach(column, footprint.outline.rows[column], footprint.outline.sizes[column])
   }
 
   edit counts = @counts[..]
@@ -75,7 +77,7 @@ pub simd fn Counters.add(edit self, footprint: Footprint) {
 
 pub simd fn Counters.add_strokes(edit self, strokes: [Stroke]) {
   for stroke in strokes {
-    @take_in(stroke.column, stroke.row, stroke.size)
+    @note_reach(stroke.column, stroke.row, stroke.size)
     edit counts = @counts[..]
     each_stroke_vector(stroke, @stride, (at, weights) => {
       add_vector(edit counts[at..at + lanes], weights)
@@ -104,7 +106,7 @@ pub fn Steps.new(height: Side) -> Steps {
 pub inline fn Steps.add_spans(edit self, size: Size, first_row: Size, copies: [u32]) {
   require 1 <= size <= max_outline_size
 
-  (weight, heavy) = (lap_weight / size, lap_weight % size)
+  (weight, heavy) = shares(size)
   for (above, rise) in [(0, weight + 1), (heavy, -1), (size, -weight)] {
     edit rises = @rises[first_row + above..][..copies.size]
     each_lane(copies.size, n => { rises[n] += Int(copies[n]) * i32(rise) })
@@ -120,13 +122,13 @@ pub fn Counters.add_steps(edit self, column: Size, edit steps: Steps) {
     weight += replace(edit steps.rises[row], 0)
     if weight == 0 { continue }
     @counts[column * @stride + row] += u32(weight)
-    @take_in(column, u16(row), 1)
+    @note_reach(column, u16(row), 1)
   }
 
   (steps.start, steps.end) = (@height, 0)
 }
 
-inline fn Counters.take_in(edit self, column: Int, row: u16, size: u16) {
+inline fn Counters.note_reach(edit self, column: Int, row: u16, size: u16) {
   @bottoms[column] = min(@bottoms[column], if size > 0 { row } else { u16.max_value() })
   @tops[column] = max(@tops[column], if size > 0 { row + size } else { 0 })
 }
@@ -146,10 +148,20 @@ inline fn each_vector(footprint: Footprint, stride: Stride, visit: fn(Size, Vect
   for stroke in footprint.strokes { each_stroke_vector(stroke, stride, visit) }
 }
 
-// The weight of each pixel of a span that has a column to itself, for each size.
+// A span that has a column to itself gives each pixel the first number, and one unit more to as
+// many of its lowest pixels as the second says.
+fn shares(size: Side) -> (Size, Size) {
+  claim result.0 * size + result.1 == lap_weight and result.1 < size
+
+  (lap_weight / size, lap_weight % size)
+}
+
+// The weight of each pixel of such a span, for each size.
 const span_weights = List.filled_by((max_outline_size + 1) * max_outline_size, at => {
   (size, pixel) = (at / max_outline_size, at % max_outline_size)
-  u32(if pixel < size { lap_weight / size + Int(pixel < lap_weight % size) } else { 0 })
+  if pixel >= size { return u32(0) }
+  (weight, heavy) = shares(size)
+  u32(weight + Int(pixel < heavy))
 })
 
 inline fn each_span_vector(outline: Outline, column: Int, stride: Stride, visit: fn(Size, Vector)) {
@@ -178,153 +190,9 @@ inline fn each_stroke_vector(stroke: Stroke, stride: Stride, visit: fn(Size, Vec
   }
 }
 
-// A pixel is half as rare as an empty one once other laps have left this much in it. It's well
-// under a lap's weight, since a busy slope gets only a little from each lap and mustn't pass for
-// rare.
-const half_rare = lap_weight / 16
-
-// What a pixel costs a lap that has `weight` there. It falls as the `others`' weight grows.
-pub inline fn pixel_cost(weight: u32, others: u32) -> F32 {
-  F32(weight) / (F32(others) + F32(half_rare))
-}
-
-// Scales the total cost of a lap's pixels, so that a column where no other lap went counts as 1.
-pub fn unusualness(cost: F64) -> F64 { cost * F64(half_rare) / F64(lap_weight) }
-
-// Returns the cost of each column of an outline.
-pub simd fn Counters.column_costs(self, outline: Outline, is_added: Bool) -> [F64; band_width] {
-  var costs = [0.0; band_width]
-  for column in 0..band_width {
-    var totals = [0.0; lanes]
-    each_span_vector(outline, column, @stride, (at, weights) => {
-      add_costs(edit totals, @counts[at..at + lanes], weights, is_added)
-    })
-
-    costs[column] = sum_of(totals)
-  }
-
-  costs
-}
-
-// `is_added` says whether the counters include the strokes themselves.
-pub simd fn Counters.cost_of(self, strokes: [Stroke], is_added: Bool) -> F64 {
-  var totals = [0.0; lanes]
-  for stroke in strokes {
-    each_stroke_vector(stroke, @stride, (at, weights) => {
-      add_costs(edit totals, @counts[at..at + lanes], weights, is_added)
-    })
-  }
-
-  sum_of(totals)
-}
-
-inline fn add_costs(edit totals: [F64; lanes], counts: [u32], weights: Vector, is_added: Bool) {
-  require counts.size == lanes
-
-  var others: Vector = [0; lanes], costs = [F32(0); lanes]
-  for k in 0..lanes { others[k] = counts[k] }
-  if is_added {
-    for k in 0..lanes { others[k] -= weights[k] }
-  }
-
-  for k in 0..lanes { costs[k] = pixel_cost(weights[k], others[k]) }
-  for k in 0..lanes { totals[k] += F64(costs[k]) }
-}
-
-// Adds by halves, where `sum` would wait for each lane in turn.
-inline fn sum_of(totals: [F64; lanes]) -> F64 {
-  var eight = [0.0; 8], four = [0.0; 4], two = [0.0; 2]
-  for k in 0..8 { eight[k] = totals[k] + totals[k + 8] }
-  for k in 0..4 { four[k] = eight[k] + eight[k + 4] }
-  for k in 0..2 { two[k] = four[k] + four[k + 2] }
-  two[0] + two[1]
-}
-
-// A cost is an F32, and those for one weight are within a factor of 2^20.3 of each other. So an F64
-// holds the sum of up to 400 exactly, and the difference of two running sums loses nothing.
-pub const max_priced_rows = 256
-
-// Item `lanes + n` is the cost of pixels 0 to n, and the items before those are zeros.
-type Sums = [F64; lanes + max_priced_rows + max_outline_size]
-
-// Scratch space for `price_spans`, with sums for each of the two weights that a span has.
-pub type RunningSums { light: Sums, heavy: Sums }
-
-pub fn RunningSums.new() -> RunningSums {
-  zeros: Sums = [0.0; lanes + max_priced_rows + max_outline_size]
-  RunningSums { light: zeros, heavy: zeros }
-}
-
-// Sets `prices[n]` to the cost of a span of `size` pixels from row `first_row + n` up, for a lap
-// that has been added. The price of a span that no lap has means nothing.
-pub inline fn Counters.price_spans(
-  self,
-  column: Size,
-  size: Size,
-  first_row: Size,
-  edit sums: RunningSums,
-  edit prices: [F64],
-) {
-  require 1 <= size <= max_outline_size, prices.size <= max_priced_rows
-
-  counts = @counts.chunk(column, @stride)[first_row..]
-  (weight, heavy) = (u32(lap_weight) / u32(size), Int(u32(lap_weight) % u32(size)))
-  add_up(counts, prices.size + size - 1, weight, edit sums.light)
-  if heavy == 0 {
-    each_lane(prices.size, n => { prices[n] = between(sums.light, n, n + size) })
-    return
-  }
-
-  add_up(counts, prices.size + heavy - 1, weight + 1, edit sums.heavy)
-  each_lane(prices.size, n => {
-    prices[n] = between(sums.heavy, n, n + heavy) + between(sums.light, n + heavy, n + size)
-  })
-}
-
 // Loops over whole vectors, with none of the code that a `for` has for leftover items.
 inline fn each_lane(size: Size, visit: fn(Int)) {
   for number in 0..size / lanes {
     for k in 0..lanes { visit(number * lanes + k) }
   }
-}
-
-// Returns the cost of pixels `start..end`.
-inline fn between(sums: Sums, start: Int, end: Int) -> F64 {
-  sums[lanes - 1 + end] - sums[lanes - 1 + start]
-}
-
-// Writes the running costs of at least `pixels` pixels, or as many as the column has left.
-inline fn add_up(counts: [u32], pixels: Int, weight: u32, edit sums: Sums) {
-  require 0 <= pixels <= max_priced_rows + max_outline_size
-
-  var before = [0.0; 8]
-  for number in 0..min(pixels.ceil_div(lanes), counts.size / lanes) {
-    var costs = [F32(0); lanes]
-    for k in 0..lanes {
-      // A pixel with less than this weight isn't in any lap's span of this size.
-      costs[k] = pixel_cost(weight, counts[number * lanes + k].saturating_sub(weight))
-    }
-
-    for half in 0..2 {
-      var own = [0.0; 8]
-      for k in 0..8 { own[k] = F64(costs[half * 8 + k]) }
-      running = plus_shifted(plus_shifted(plus_shifted(own, 1), 2), 4)
-      for k in 0..8 {
-        sums[(number + 1) * lanes + half * 8 + k] = before[k] + running[k]
-      }
-
-      for k in 0..8 { before[k] += running[7] }
-    }
-  }
-}
-
-inline fn plus_shifted(row: [F64; 8], shift: Int) -> [F64; 8] {
-  require 0 < shift < 8
-
-  var sum = [0.0; 8]
-  for k in 0..8 {
-    sum[k] = row[k] + if k >= shift { row[k - shift] } else { 0.0 }
-  }
-
-  sum
 }

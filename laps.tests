@@ -274,3 +274,16 @@ test "a batch that's large enough to be tallied adds just what its laps do one a
   for half in batch.chunks(300) { at_once.add_all(half) }
   expect at_once == singly
 }
+
+test "any finite floats are drawn as the plain version draws them" (
+  samples: List<(F32, F32)>,
+  ends: (F32, F32),
+  width: u8,
+) {
+  axis = Axis { from: min(ends.0, ends.1), to: max(ends.0, ends.1) }
+  shown = View { width: 1 + Int(width), height: 70, x: axis, y: axis, max_gap: F32.infinity() }
+  _ = Grid(shown) catch _ { return }
+  finite = samples.filter(((x, y)) => x.is_finite() and y.is_finite()).sorted_by(sample => sample.0)
+  channel = Channel { xs: finite.map(sample => sample.0), ys: finite.map(sample => sample.1) }
+  compare_with_plain(shown, [channel, channel])
+}

@@ -29,6 +29,8 @@ data Extent { start: Size, end: Size, last_x: F32, band: u16, is_broken: Bool }
 // A lap that has been checked, so that drawing it can't fail.
 pub type Line { xs: [F32], ys: [F32], extents: List<Extent> }
 
+// A band's samples. `is_broken` says whether they have a dropout. `last_x` is the last of `xs`,
+// which may be far past the band and so out of the cache.
 pub data Section { xs: [F32], ys: [F32], last_x: F32, is_broken: Bool }
 
 pub fn Line.new(grid: Grid, lap: Lap) -> Line fails BadLap {

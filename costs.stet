@@ -1,0 +1,147 @@
+// What it costs a lap to travel through a band's pixels.
+
+part of counters
+
+// A pixel is half as rare as an empty one once other laps have left this much in it. It's well
+// under a lap's weight, since a busy slope gets only a little from each lap and mustn't pass for
+// rare.
+const half_rare = lap_weight / 16
+
+// What a pixel costs a lap that has `weight` there. It falls as the `others`' weight grows.
+pub inline fn pixel_cost(weight: u32, others: u32) -> F32 {
+  F32(weight) / (F32(others) + F32(half_rare))
+}
+
+// Scales the total cost of a lap's pixels, so that a column where no other lap went counts as 1.
+pub fn unusualness(cost: F64) -> F64 { cost * F64(half_rare) / F64(lap_weight) }
+
+// Returns the cost of each column of an outline.
+pub simd fn Counters.column_costs(self, outline: Outline, is_added: Bool) -> [F64; band_width] {
+  var costs = [0.0; band_width]
+  for column in 0..band_width {
+    var totals = [0.0; lanes]
+    each_span_vector(outline, column, @stride, (at, weights) => {
+      add_costs(edit totals, @counts[at..at + lanes], weights, is_added)
+    })
+
+    costs[column] = sum_of(totals)
+  }
+
+  costs
+}
+
+// `is_added` says whether the counters include the strokes themselves.
+pub simd fn Counters.cost_of(self, strokes: [Stroke], is_added: Bool) -> F64 {
+  var totals = [0.0; lanes]
+  for stroke in strokes {
+    each_stroke_vector(stroke, @stride, (at, weights) => {
+      add_costs(edit totals, @counts[at..at + lanes], weights, is_added)
+    })
+  }
+
+  sum_of(totals)
+}
+
+inline fn add_costs(edit totals: [F64; lanes], counts: [u32], weights: Vector, is_added: Bool) {
+  require counts.size == lanes
+
+  var others: Vector = [0; lanes], costs = [F32(0); lanes]
+  for k in 0..lanes { others[k] = counts[k] }
+  if is_added {
+    for k in 0..lanes { others[k] -= weights[k] }
+  }
+
+  for k in 0..lanes { costs[k] = pixel_cost(weights[k], others[k]) }
+  for k in 0..lanes { totals[k] += F64(costs[k]) }
+}
+
+// Adds by halves, where `sum` would wait for each lane in turn.
+inline fn sum_of(totals: [F64; lanes]) -> F64 {
+  var eight = [0.0; 8], four = [0.0; 4], two = [0.0; 2]
+  for k in 0..8 { eight[k] = totals[k] + totals[k + 8] }
+  for k in 0..4 { four[k] = eight[k] + eight[k + 4] }
+  for k in 0..2 { two[k] = four[k] + four[k + 2] }
+  two[0] + two[1]
+}
+
+// A cost is an F32, and those for one weight are within a factor of 2^20.3 of each other. So an F64
+// holds the sum of up to 400 exactly, and the difference of two running sums loses nothing.
+pub const max_priced_rows = 256
+
+// Item `lanes + n` is the cost of pixels 0 to n, and the items before those are zeros.
+type Sums = [F64; lanes + max_priced_rows + max_outline_size]
+
+// Scratch space for `price_spans`, with sums for each of the two weights that a span has.
+pub type RunningSums { light: Sums, heavy: Sums }
+
+pub fn RunningSums.new() -> RunningSums {
+  zeros: Sums = [0.0; lanes + max_priced_rows + max_outline_size]
+  RunningSums { light: zeros, heavy: zeros }
+}
+
+// Sets `prices[n]` to the cost of a span of `size` pixels from row `first_row + n` up, for a lap
+// that has been added. The price of a span that no lap has means nothing.
+pub inline fn Counters.price_spans(
+  self,
+  column: Size,
+  size: Size,
+  first_row: Size,
+  edit sums: RunningSums,
+  edit prices: [F64],
+) {
+  require 1 <= size <= max_outline_size, prices.size <= max_priced_rows
+
+  counts = @counts.chunk(column, @stride)[first_row..]
+  (weight, heavy) = shares(size)
+  add_up(counts, prices.size + size - 1, u32(weight), edit sums.light)
+  if heavy == 0 {
+    each_lane(prices.size, n => { prices[n] = between(sums.light, n, n + size) })
+    return
+  }
+
+  add_up(counts, prices.size + heavy - 1, u32(weight + 1), edit sums.heavy)
+  each_lane(prices.size, n => {
+    prices[n] = between(sums.heavy, n, n + heavy) + between(sums.light, n + heavy, n + size)
+  })
+}
+
+// Returns the cost of pixels `start..end`.
+inline fn between(sums: Sums, start: Int, end: Int) -> F64 {
+  sums[lanes - 1 + end] - sums[lanes - 1 + start]
+}
+
+// Writes the running costs of at least `pixels` pixels, or as many as the column has left.
+inline fn add_up(counts: [u32], pixels: Int, weight: u32, edit sums: Sums) {
+  require 0 <= pixels <= max_priced_rows + max_outline_size
+
+  var before = [0.0; 8]
+  for number in 0..min(pixels.ceil_div(lanes), counts.size / lanes) {
+    var costs = [F32(0); lanes]
+    for k in 0..lanes {
+      // A pixel with less than this weight isn't in any lap's span of this size.
+      costs[k] = pixel_cost(weight, counts[number * lanes + k].saturating_sub(weight))
+    }
+
+    for half in 0..2 {
+      var own = [0.0; 8]
+      for k in 0..8 { own[k] = F64(costs[half * 8 + k]) }
+      running = plus_shifted(plus_shifted(plus_shifted(own, 1), 2), 4)
+      for k in 0..8 {
+        sums[(number + 1) * lanes + half * 8 + k] = before[k] + running[k]
+      }
+
+      for k in 0..8 { before[k] += running[7] }
+    }
+  }
+}
+
+inline fn plus_shifted(row: [F64; 8], shift: Int) -> [F64; 8] {
+  require 0 < shift < 8
+
+  var sum = [0.0; 8]
+  for k in 0..8 {
+    sum[k] = row[k] + if k >= shift { row[k - shift] } else { 0.0 }
+  }
+
+  sum
+}

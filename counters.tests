@@ -1,0 +1,5 @@
+test "a short span of each size adds exactly one lap's weight" {
+  for size in 1..=max_outline_size {
+    expect span_weights.chunk(size, max_outline_size).sum() == lap_weight
+  }
+}
