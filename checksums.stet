@@ -24,6 +24,7 @@ pub simd fn Adler.add(edit self, bytes: [u8]) {
 
   var lows = [u32(0); lanes], highs = [u32(0); lanes]
   for step in 0..bytes.size / lanes {
+    // This is why the sums fit, and so need no overflow checks.
     invariant every k in 0..lanes { lows[k] <= 255 * step and highs[k] <= 255 * 1024 * step }
 
     for k in 0..lanes {

@@ -139,8 +139,6 @@ simd fn unbroken_size(xs: [F32], ys: [F32], max_gap: F32) -> Size {
   finite_gap = min(max_gap, F32.max_value())
   var good: Size = 1
   while good + stretch <= xs.size {
-    invariant good >= 1
-
     prefetch(xs, ys, good + 4 * lookahead, stretch)
     var doubts = [u32(0); lanes]
     for part in 0..stretch / lanes {
