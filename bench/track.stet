@@ -4,7 +4,7 @@ import random { Rng }
 
 pub const length: F32 = 5000.0
 
-// Brake pressure in bar, by distance in meters, sampled about 100 times a second.
+// Brake pressure in bar, by distance in meters, sampled about 110 times a second.
 pub data Trace { meters: List<F32>, bar: List<F32> }
 
 data Zone { start: F64, rise: F64, length: F64, peak: F64 }
@@ -34,7 +34,7 @@ pub fn drive(lap: Int) -> Trace {
     trace.meters.push(F32(at))
     trace.bar.push(if is_lost { F32.nan() } else { F32(bar) })
 
-    at += speed * (0.008 + 0.004 * rng.float())
+    at += speed * (0.007 + 0.004 * rng.float())
     speed += if pedal > 0.0 { -pedal * speed / 16_000.0 } else { (88.0 - speed) / 430.0 }
     speed = max(speed, 24.0)
   }
