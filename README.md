@@ -38,7 +38,7 @@ The demo draws a thousand made-up laps to laps.png, and finds the three that had
 |-|-|
 | `Overlay(view)` | Makes an empty overlay. Fails with `BadView` if an axis isn't finite and rising, or `max_gap` is negative or NaN. |
 | `add(lap)` | Draws a lap. Fails with `BadLap`, `DuplicateLap` or `Full`. |
-| `add_all(laps)` | Draws many, on all cores, or none if one is refused. |
+| `add_all(laps)` | Draws many, much faster, or none if one is refused. |
 | `remove(id)` | Takes away exactly what that lap added. Fails with `UnknownLap`. |
 | `ranking()` | Lists each lap's `id` and `unusualness`, most unusual first. |
 | `judge(lap)` | Returns the unusualness of a lap that hasn't been added. |
@@ -50,14 +50,21 @@ The demo draws a thousand made-up laps to laps.png, and finds the three that had
 
 **Unusualness** is about how many columns a lap spent where no other lap went. Each pixel adds the lap's share of its column, divided by 1 + 16n, where the *other* laps have left n laps' weight there. It doesn't measure how far a lap strayed, so a long run just outside the pack can outrank a short, wild one.
 
-**Limits.** The 32-bit counters hold 77,470 laps (`max_laps`), and a view can be up to 55,440 pixels each way. An overlay takes 4 bytes for each pixel, and about 8 to 16 for each column of each lap.
+**Limits.** The 32-bit counters hold 77,470 laps (`max_laps`), and a view can be up to 55,440 pixels each way. An overlay takes 4 bytes for each pixel, and a little over 2 for each column of each lap. A column where the lap is very steep, or has a dropout, takes 10 more for each piece of line.
 
 ## Speed
-These times are from test/season.stet on a four-core Xeon, for 5,000 laps (47 million samples) at 1920 by 1080.
+bench/main.stet adds 5,000 laps of some 9,000 samples to a 1920 by 1080 overlay, and then replaces 1,000 of them one at a time, with a ranking and a PNG after every twenty.
 
-| `add_all` | `add`, each lap | `ranking` | `picture` | `png` | `remove`, each lap |
-|-|-|-|-|-|-|
-| 120 ms | 60 µs | 25 ms | 10 ms | 10 ms | 15 µs |
+    stet build bench/main.stet -o tmp/bench && tmp/bench
+
+These times are for one call, on a shared four-core Xeon with AVX-512, where they vary by up to half. With only AVX2, the run takes up to twice as long. It needs about 65 MB on top of the samples.
+
+| View | `add_all` | `ranking` | `picture` | `png` | `judge` | `add` | `remove` |
+|-|-|-|-|-|-|-|-|
+| The whole 5 km | 71 ms | 6.3 ms | 1.2 ms | 0.7 ms | 32 µs | 25 µs | 17 µs |
+| 300 m of it | 51 ms | 3.3 ms | 1.1 ms | 0.6 ms | 30 µs | 22 µs | 17 µs |
+
+Each of those calls uses all cores, and gives the same answer on any number of them. The columns are split into bands that share nothing (band.stet). Many laps cross the same run of pixels in a column, so a ranking prices each short run once, and the laps look theirs up (roster.stet).
 
 ## What's proved, and what's tested
 **Proved:**
@@ -71,4 +78,6 @@ These times are from test/season.stet on a four-core Xeon, for 5,000 laps (47 mi
 - No dropout is bridged, even inside one column.
 - A lap's own weight doesn't count toward its unusualness.
 
-The colors and the PNG are tested too, and the programs in test/ run the sizes above. Indexes and the counters' overflow are checked at run time.
+The fast code is also tested against plain versions that take one pixel or byte at a time (plain.tests, painting.tests and png.tests), but isn't proved to agree with them. Counters, pictures and files have to match exactly. Scores have to match to 14 digits, since their parts are added in another order.
+
+The programs in test/ run a season and the limits above. Indexes and the counters' overflow are checked at run time.
