@@ -68,7 +68,7 @@ test "any floats at all add one weight to each column with a sample, and come ou
   expect totals.all(total => total == 0 or total == lap_weight)
   for (x, y) in ordered {
     if axis.from <= x <= axis.to and not y.is_nan() {
-      expect totals[overlay.grid.column_of(x)] == lap_weight
+      expect totals[plain.column_of(shown, x)] == lap_weight
     }
   }
 
@@ -209,7 +209,7 @@ fn is_same_score(fast: F64, slow: F64) -> Bool { fast.is_near(slow, slow * 1e-14
 
 // Adds half of the laps in a batch, and then replaces the oldest with each of the others.
 fn compare_with_plain(shown: View, channels: [Channel]) {
-  var fast = Overlay(shown), slow = plain.Overlay(Grid(shown))
+  var fast = Overlay(shown), slow = plain.Overlay(shown)
   half = channels.size / 2
   fast.add_all(List.filled_by(half, id => lap_of(id, channels[id])))
   for channel in channels[..half] { slow.draw(channel, 1) }

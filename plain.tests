@@ -1,19 +1,22 @@
 // The plain version of an overlay, which takes one column and one pixel at a time. Unlike the
-// model, it works in floats, so it gives the exact answers for any view and any samples.
+// model, it works in floats, so it gives the exact answers for any view and any samples. It calls
+// none of the package's code.
 
 import random { Rng }
 
 import ./model { Channel }
-import ./view { Grid, lap_weight }
+import ./view { View }
+
+const lap_weight = 55_440
 
 // Returns the `(row, weight)` of each pixel that a lap crosses, for each column.
-pub fn pixels_of(grid: Grid, lap: Channel) -> List<List<(Int, Int)>> {
-  var crossed = List.filled(grid.view.width, List<Int>()), start = 0
+pub fn pixels_of(shown: View, lap: Channel) -> List<List<(Int, Int)>> {
+  var crossed = List.filled(shown.width, List<Int>()), start = 0
   for at in 0..=lap.xs.size {
     is_lost = at == lap.xs.size or lap.xs[at].is_nan() or lap.ys[at].is_nan()
-    if is_lost or (at > start and lap.xs[at] - lap.xs[at - 1] > grid.view.max_gap) {
+    if is_lost or (at > start and lap.xs[at] - lap.xs[at - 1] > shown.max_gap) {
       if at > start {
-        trace_line(grid, lap.xs[start..at], lap.ys[start..at], edit crossed)
+        trace_line(shown, lap.xs[start..at], lap.ys[start..at], edit crossed)
       }
 
       start = at + Int(is_lost)
@@ -29,26 +32,46 @@ pub fn pixels_of(grid: Grid, lap: Channel) -> List<List<(Int, Int)>> {
   })
 }
 
-fn trace_line(grid: Grid, xs: [F32], ys: [F32], edit crossed: [List<Int>]) {
-  first = max(grid.column_of(xs[0]), 0)
-  last = min(grid.column_of(xs[xs.size - 1]), grid.view.width - 1)
+// Returns a column's left edge.
+fn edge_of(shown: View, column: Int) -> F64 {
+  (from, to) = (F64(shown.x.from), F64(shown.x.to))
+  if column == shown.width { to } else { from + (to - from) * F64(column) / F64(shown.width) }
+}
+
+// A column has its left edge, and the last has its right edge too.
+fn is_left_of(shown: View, x: F64, column: Int) -> Bool {
+  if column == shown.width { x <= edge_of(shown, column) } else { x < edge_of(shown, column) }
+}
+
+// Returns -1 for an x that's left of the view, and the width for one that's right of it.
+pub fn column_of(shown: View, x: F32) -> Int {
+  for column in 0..=shown.width {
+    if is_left_of(shown, x, column) { return column - 1 }
+  }
+
+  shown.width
+}
+
+fn trace_line(shown: View, xs: [F32], ys: [F32], edit crossed: [List<Int>]) {
+  first = max(column_of(shown, xs[0]), 0)
+  last = min(column_of(shown, xs[xs.size - 1]), shown.width - 1)
   if first > last { return }
 
-  var at = xs.partition_point(x => x < grid.starts[first])
-  var entry = if at == 0 { F64(ys[0]) } else { crossing(xs, ys, at, grid.edges[first]) }
+  var at = xs.count(x => is_left_of(shown, x, first))
+  var entry = if at == 0 { F64(ys[0]) } else { crossing(xs, ys, at, edge_of(shown, first)) }
   for column in first..=last {
     var low = entry, high = entry
-    while at < xs.size and xs[at] < grid.starts[column + 1] {
+    while at < xs.size and is_left_of(shown, xs[at], column + 1) {
       (low, high) = (min(low, F64(ys[at])), max(high, F64(ys[at])))
       at += 1
     }
 
     if at < xs.size {
-      entry = crossing(xs, ys, at, grid.edges[column + 1])
+      entry = crossing(xs, ys, at, edge_of(shown, column + 1))
       (low, high) = (min(low, entry), max(high, entry))
     }
 
-    for row in row_of(grid, low)..=row_of(grid, high) { crossed[column].push(row) }
+    for row in row_of(shown, low)..=row_of(shown, high) { crossed[column].push(row) }
   }
 }
 
@@ -58,21 +81,21 @@ fn crossing(xs: [F32], ys: [F32], at: Int, edge: F64) -> F64 {
   (y0 + (y1 - y0) * (edge - x0) / (x1 - x0)).clamp(min(y0, y1), max(y0, y1))
 }
 
-fn row_of(grid: Grid, y: F64) -> Int {
-  (from, to, height) = (F64(grid.view.y.from), F64(grid.view.y.to), grid.view.height)
+fn row_of(shown: View, y: F64) -> Int {
+  (from, to, height) = (F64(shown.y.from), F64(shown.y.to), shown.height)
   ((y - from) * F64(height) / (to - from)).to_int_clamped(0, height - 1)
 }
 
-pub type Overlay { grid: Grid, pub readonly columns: List<List<u32>> }
+pub type Overlay { shown: View, pub readonly columns: List<List<u32>> }
 
-pub fn Overlay.new(take grid: Grid) -> Overlay {
-  columns = List.filled(grid.view.width, List.filled(grid.view.height, u32(0)))
-  Overlay { grid, columns }
+pub fn Overlay.new(shown: View) -> Overlay {
+  columns = List.filled(shown.width, List.filled(shown.height, u32(0)))
+  Overlay { shown, columns }
 }
 
 // Adds a lap if `times` is 1, and removes it if it's -1.
 pub fn Overlay.draw(edit self, lap: Channel, times: Int) {
-  for column, pixels in pixels_of(@grid, lap) {
+  for column, pixels in pixels_of(@shown, lap) {
     for (row, weight) in pixels {
       @columns[column][row] = u32(@columns[column][row] + times * weight)
     }
@@ -81,7 +104,7 @@ pub fn Overlay.draw(edit self, lap: Channel, times: Int) {
 
 pub fn Overlay.unusualness(self, lap: Channel, is_added: Bool) -> F64 {
   var total = 0.0
-  for column, pixels in pixels_of(@grid, lap) {
+  for column, pixels in pixels_of(@shown, lap) {
     for (row, weight) in pixels {
       others = @columns[column][row] - if is_added { weight } else { 0 }
       total += F64(F32(weight) / (F32(others) + 3465.0))

@@ -93,7 +93,7 @@ test "long lines are traced as the plain version traces them" (seed: u32, width:
     for row in span.low..=span.high { fast[span.column].push(row) }
   }
 
-  expect fast == plain.pixels_of(grid, Channel { xs, ys }).map(pixels => pixels.map(p => p.0))
+  expect fast == plain.pixels_of(grid.view, Channel { xs, ys }).map(pixels => pixels.map(p => p.0))
 }
 
 test "and so are lines with hundreds of samples in a column" (seed: u32) {
@@ -103,7 +103,7 @@ test "and so are lines with hundreds of samples in a column" (seed: u32) {
   ys = List.filled_by(count, _ => F32(5.0 + rng.normal()))
   grid = Grid(View { width: 1 + rng.below(40), height: 1000, x: ten, y: ten, max_gap: 20.0 })
   expect spans_of(grid, Lap { id: 0, xs, ys }).map(span => (Int(span.low), Int(span.high)))
-    == plain.pixels_of(grid, Channel { xs, ys })
+    == plain.pixels_of(grid.view, Channel { xs, ys })
       .filter_map(pixels => { ((try pixels.first()).0, (try pixels.last()).0) })
 }
 

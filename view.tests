@@ -1,3 +1,5 @@
+import ./plain
+
 const unit = Axis { from: 0.0, to: 1.0 }
 const square = View { width: 4, height: 4, x: unit, y: unit, max_gap: 1.0 }
 
@@ -13,6 +15,34 @@ test "one sample for each pixel skips no column and no row" (size: u8) {
   grid = Grid(View { width: side, height: side, x: axis, y: axis, max_gap: 1.0 })
   for at in 0..side {
     expect grid.column_of(F32(at)) == at and grid.view.row_of(F64(at)) == at
+  }
+}
+
+test "a whole number gets the column and the row that integers give it" (
+  from: i16,
+  length: u8,
+  size: u16,
+) {
+  (units, side) = (Int(length) + 1, Int(size) % lap_weight + 1)
+  axis = Axis { from: F32(from), to: F32(from + units) }
+  grid = Grid(View { width: side, height: side, x: axis, y: axis, max_gap: 1.0 })
+  for at in 0..=units {
+    exact = min(at * side / units, side - 1)
+    expect grid.column_of(F32(from + at)) == exact and grid.view.row_of(F64(from + at)) == exact
+  }
+}
+
+test "the floats on each side of an edge get the plain version's columns" (
+  ends: (F32, F32),
+  width: u8,
+) {
+  x = Axis { from: min(ends.0, ends.1), to: max(ends.0, ends.1) }
+  grid = Grid(View { ..square, width: 1 + Int(width), x }) catch :x_axis { return }
+  for edge in grid.edges {
+    near = F32(edge)
+    for sample in [near.nextafter(-F32.infinity()), near, near.nextafter(F32.infinity())] {
+      expect grid.column_of(sample) == plain.column_of(grid.view, sample)
+    }
   }
 }
 
