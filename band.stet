@@ -43,7 +43,7 @@ pub fn Band.add(edit self, grid: Grid, line: Line, seat: Seat) {
 }
 
 // With fewer laps than this, it's quicker to draw each one than to tally their spans.
-const large_batch = 200
+pub const large_batch = 200
 
 pub fn Band.add_all(edit self, grid: Grid, lines: [Line], seats: [Seat]) {
   sections = lines.map(line => line.section(@number))
@@ -99,7 +99,7 @@ pub fn Band.cost_of(self, grid: Grid, line: Line) -> F64 {
 }
 
 // With fewer laps than this, it's quicker to visit their pixels than to make price lists.
-const crowd = 64
+pub const crowd = 64
 
 // Returns the cost of each lap that has data here. `seats` says which is which.
 pub fn Band.costs(self) -> List<F64> {

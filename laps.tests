@@ -1,4 +1,4 @@
-import random
+import random { Rng }
 
 import ./bench/track
 import ./model { Channel, Move, channel_of, small_view }
@@ -201,6 +201,88 @@ test "a failure's message names the lap and the sample" {
   expect "{UnknownLap { id: 4 }}" == "there's no lap 4"
   expect "{Full {}}" == "an overlay can't hold more than 77470 laps"
   expect "{BadView.max_gap}" == "max_gap has to be zero or more"
+}
+
+// An overlay beside the exact model of it, on a view of any size.
+type Twins { real: Overlay, exact: model.Overlay, ids: List<Int> = [], next_id: Int = 0, rng: Rng }
+
+fn Twins.new(width: Side, height: Side, seed: u32) -> Twins {
+  shown = model.view_of(width, height)
+  Twins { real: Overlay(shown), exact: model.Overlay(shown), rng: random.new(seed) }
+}
+
+// Adds laps that start just left of a column. If there are several, they go in as a batch.
+fn Twins.add(edit self, count: Size, column: Int, samples: Int) {
+  channels = List.filled_by(count, _ => model.any_lap(edit @rng, @real.grid.view, column, samples))
+  batch = List.filled_by(count, at => lap_of(@next_id + at, channels[at]))
+  if count == 1 { @real.add(batch[0]) } else { @real.add_all(batch) }
+  for channel in channels {
+    @exact.add(@next_id, channel)
+    @ids.push(@next_id)
+    @next_id += 1
+  }
+}
+
+fn Twins.remove_any(edit self, count: Size) {
+  for _ in 0..count {
+    id = @ids.remove(@rng.below(@ids.size))
+    @real.remove(id)
+    @exact.remove(id)
+  }
+}
+
+// Laps of all lengths come and go, so a seat often passes to a lap that's in other bands.
+fn Twins.churn(edit self, steps: Int) {
+  for _ in 0..steps {
+    column = @rng.below(@real.bands.size) * band_width
+    @add(1 + @rng.below(2), column, samples: [3, 12, 150][@rng.below(3)])
+    @remove_any(min(@rng.below(3), @ids.size))
+  }
+}
+
+fn Twins.compare(self) {
+  for column, weights in @exact.weights() { expect @real.column(column) == weights }
+  (ranking, scores) = (@real.ranking(), @exact.scores())
+  expect ranking.map(score => score.id).sorted() == @ids
+  expect ranking.is_sorted_by(score => (-score.unusualness, score.id))
+  for Score { id, unusualness } in ranking {
+    exact = scores.get(id) else 0.0
+    expect unusualness.is_near(exact, exact * 1e-6)  // Each pixel's cost is an F32.
+  }
+}
+
+test "laps that cross the edges of bands get the model's counters and scores" (seed: u32) {
+  set_time_limit(120s)
+  var rng = random.new(seed)
+  width = (1 + rng.below(2)) * band_width + [-1, 0, 1, 2, 17][rng.below(5)]
+  var twins = Twins(width, [1, 16, 17, 70][rng.below(4)], seed)
+  for _ in 0..3 {
+    twins.churn(3)
+    twins.compare()
+  }
+}
+
+test "so does a crowd that's tallied and priced, as it thins out and its seats are filled again" {
+  set_time_limit(120s)
+
+  // In the tallest of these, only spans of up to 31 pixels have codes.
+  var twins = Twins(band_width + 3, each(1, 70, 2100), seed: 1)
+  for _ in 0..2 {
+    before = twins.real.bands.map(each => each.seats.size)
+    twins.add(band.large_batch * 3 / 2, band_width, samples: 10)
+    for number, each in twins.real.bands {
+      expect each.seats.size - before[number] >= band.large_batch
+    }
+
+    twins.compare()
+    twins.remove_any(twins.ids.size - band.crowd * 3 / 2)
+    twins.add(1, band_width, samples: 10)
+    expect twins.real.bands.all(each => each.seats.size >= band.crowd)
+    twins.compare()
+  }
+
+  twins.remove_any(twins.ids.size)
+  twins.compare()
 }
 
 // Each pixel's part of a score is exactly the plain version's. They're added up in another order,

@@ -1,7 +1,9 @@
 // A slow, plain version of the drawing rules, in exact integers. It calls none of the package's
 // code.
 
-import ./view { Axis, View }
+import random { Rng }
+
+import ./view { Axis, Side, View }
 
 pub const columns = 6
 pub const rows = 17
@@ -10,12 +12,17 @@ pub const rows = 17
 const pixel = 3
 const max_gap = 7
 
-pub const small_view = View {
-  width: columns,
-  height: rows,
-  x: Axis { from: 0.0, to: F32(columns * pixel) },
-  y: Axis { from: 0.0, to: F32(rows * pixel) },
-  max_gap: F32(max_gap),
+pub const small_view = view_of(columns, rows)
+
+// The model is exact on any view that this makes.
+pub fn view_of(width: Side, height: Side) -> View {
+  View {
+    width,
+    height,
+    x: Axis { from: 0.0, to: F32(width * pixel) },
+    y: Axis { from: 0.0, to: F32(height * pixel) },
+    max_gap: F32(max_gap),
+  }
 }
 
 // A generated lap starts left of the view, and can leave it on any side.
@@ -41,6 +48,23 @@ pub fn channel_of(moves: [Move]) -> Channel {
   Channel { xs, ys }
 }
 
+// Makes up a lap in whole numbers, which starts a little left of a column. Its line may be level or
+// steep, and its dropouts absent or many.
+pub fn any_lap(edit rng: Rng, shown: View, column: Int, samples: Int) -> Channel {
+  climb = [1, 6, 60, shown.height * pixel][rng.below(4)]
+  loss = [0.0, 0.0, 0.05, 0.3][rng.below(4)]
+  var lap = Channel { xs: [], ys: [] }
+  var x = column * pixel - rng.below(24), y = rng.below(shown.height * pixel)
+  for _ in 0..samples {
+    x += if rng.chance(loss) { max_gap + 1 } else { rng.below(max_gap + 1) }
+    y = (y + rng.below(2 * climb + 1) - climb).clamp(-pixel, (shown.height + 1) * pixel)
+    lap.xs.push(if rng.chance(loss / 4.0) { F32.nan() } else { F32(x) })
+    lap.ys.push(if rng.chance(loss) { F32.nan() } else { F32(y) })
+  }
+
+  lap
+}
+
 data Point { x: Int, y: Int }
 
 fn Channel.point(self, at: Int) -> Point? {
@@ -48,20 +72,20 @@ fn Channel.point(self, at: Int) -> Point? {
 }
 
 // Returns the rows that the lap crosses in a column, from the bottom up.
-pub fn Channel.rows_crossed(self, column: Int) -> List<Int> {
+pub fn Channel.rows_crossed(self, column: Int, shown: View = small_view) -> List<Int> {
   var crossed = Set<Int>()
   for at in 0..@xs.size {
     a = @point(at) else continue
     b = if @point(at + 1) is some(next) and next.x - a.x <= max_gap { next } else { a }
-    crossed.extend(segment_rows(a, b, column))
+    crossed.extend(segment_rows(a, b, column, shown))
   }
 
   crossed.keys().sorted()
 }
 
-fn segment_rows(a: Point, b: Point, column: Int) -> List<Int> {
+fn segment_rows(a: Point, b: Point, column: Int, shown: View) -> List<Int> {
   (left, right) = (column * pixel, (column + 1) * pixel)
-  if b.x < left or a.x > right or (a.x == right and column < columns - 1) { return [] }
+  if b.x < left or a.x > right or (a.x == right and column < shown.width - 1) { return [] }
 
   ends = if a.x == b.x {
     [a.y.floor_div(pixel), b.y.floor_div(pixel)]
@@ -69,8 +93,8 @@ fn segment_rows(a: Point, b: Point, column: Int) -> List<Int> {
     [row_at(a, b, max(a.x, left)), row_at(a, b, min(b.x, right))]
   }
 
-  low = min(ends[0], ends[1]).clamp(0, rows - 1)
-  high = max(ends[0], ends[1]).clamp(0, rows - 1)
+  low = min(ends[0], ends[1]).clamp(0, shown.height - 1)
+  high = max(ends[0], ends[1]).clamp(0, shown.height - 1)
   List.filled_by(high - low + 1, above => low + above)
 }
 
@@ -78,14 +102,14 @@ fn row_at(a: Point, b: Point, x: Int) -> Int {
   (a.y * (b.x - x) + b.y * (x - a.x)).floor_div((b.x - a.x) * pixel)
 }
 
-// Returns the weight that the lap gives each row of a column.
+// The weight of one of the pixels that a lap crosses in a column, counting from the lowest.
+fn share(place: Int, pixels: Int) -> Int { 55_440 / pixels + Int(place < 55_440 % pixels) }
+
+// Returns the weight that the lap gives each row of one of the small view's columns.
 pub fn Channel.weights(self, column: Int) -> List<Int> {
   var weights = List.filled(rows, 0)
   crossed = @rows_crossed(column)
-  for place, row in crossed {
-    weights[row] = 55_440 / crossed.size + Int(place < 55_440 % crossed.size)
-  }
-
+  for place, row in crossed { weights[row] = share(place, crossed.size) }
   weights
 }
 
@@ -100,4 +124,52 @@ pub fn Channel.unusualness(self, others: [Channel]) -> F64 {
   }
 
   total
+}
+
+data Visit { id: Int, weight: Int }
+
+// A whole overlay, which has no counters. It lists the laps that visit each `(column, row)`.
+pub type Overlay { shown: View, visits: Map<(Int, Int), List<Visit>> = Map() }
+
+pub fn Overlay.new(shown: View) -> Overlay { Overlay { shown } }
+
+pub fn Overlay.add(edit self, id: Int, lap: Channel) {
+  for column in 0..@shown.width {
+    crossed = lap.rows_crossed(column, @shown)
+    for place, row in crossed {
+      @visits.get_or_insert((column, row), [])
+        .push(Visit { id, weight: share(place, crossed.size) })
+    }
+  }
+}
+
+pub fn Overlay.remove(edit self, id: Int) {
+  for _, edit visits in @visits { visits.retain(visit => visit.id != id) }
+}
+
+// Returns the weight in each row of each column.
+pub fn Overlay.weights(self) -> List<List<u32>> {
+  var weights = List.filled(@shown.width, List.filled(@shown.height, u32(0)))
+  for (column, row), visits in @visits {
+    weights[column][row] = u32(visits.sum(visit => visit.weight))
+  }
+
+  weights
+}
+
+pub fn Overlay.pixels_of(self, id: Int) -> List<(Int, Int)> {
+  @visits.filter((_, visits) => visits.any(visit => visit.id == id)).keys()
+}
+
+// Returns the unusualness of each lap that has data in the view.
+pub fn Overlay.scores(self) -> Map<Int, F64> {
+  var scores = Map<Int, F64>()
+  for _, visits in @visits {
+    for own in visits {
+      others = F64(visits.sum(visit => if visit.id == own.id { 0 } else { visit.weight }))
+      scores.get_or_insert(own.id, 0.0) += F64(own.weight) / (55_440.0 + 16.0 * others)
+    }
+  }
+
+  scores
 }
