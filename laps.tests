@@ -197,6 +197,9 @@ test "a batch with one lap that's refused adds none" {
 
 test "a failure's message names the lap and the sample" {
   expect "{BadLap { id: 4, flaw: :infinite(9) }}" == "sample 9 of lap 4 is infinite"
+  expect "{BadLap { id: 4, flaw: :sizes_differ }}" == "lap 4 doesn't have one y for each x"
+  expect "{BadLap { id: 4, flaw: :goes_backward(9) }}"
+    == "sample 9 of lap 4 has a smaller x than an earlier one"
   expect "{DuplicateLap { id: 4 }}" == "there's already a lap 4"
   expect "{UnknownLap { id: 4 }}" == "there's no lap 4"
   expect "{Full {}}" == "an overlay can't hold more than 77470 laps"
@@ -283,6 +286,47 @@ test "so does a crowd that's tallied and priced, as it thins out and its seats a
 
   twins.remove_any(twins.ids.size)
   twins.compare()
+}
+
+test "highlights cover just the model's pixels, across bands and as seats are reused" (seed: u32) {
+  set_time_limit(120s)
+  (width, height) = (2 * band_width + 5, 70)
+  var twins = Twins(width, height, seed)
+  twins.churn(8)
+  twins.add(1, 0, samples: 300)
+
+  // The newest lap goes underneath, so that the order isn't that of the ids.
+  highlights = twins.ids.reversed().map(id => Highlight { id, color: colors.rgb(1, 255, u8(id)) })
+  var expected = copy twins.real.picture().rgb
+  for Highlight { id, .. } in highlights {
+    for (column, row) in twins.exact.pixels_of(id) {
+      expected.chunk((height - 1 - row) * width + column, 3).copy_from([1, 255, u8(id)])
+    }
+  }
+
+  expect twins.real.picture(highlights).rgb == expected
+}
+
+test "a lap that takes over a seat gets nothing of the last one's, even in a band that it misses" {
+  shown = model.view_of(2 * band_width, 4)
+  (end, low, high) = (shown.x.to, F32(1), F32(10))
+  stayer = Lap { id: 2, xs: [1.0, end], ys: [high, high] }
+  newcomer = Lap { id: 3, xs: [4.0], ys: [low] }
+  var reused = Overlay(shown), fresh = Overlay(shown)
+  reused.add_all([Lap { id: 1, xs: [1.0, end], ys: [low, low] }, stayer])
+  seat = reused.seats[1]
+  reused.remove(1)
+  reused.add(newcomer)
+  expect reused.seats[3] == seat
+  expect reused.picture([Highlight { id: 1 }]) fails UnknownLap { id: 1 }
+
+  fresh.add_all([stayer, newcomer])
+  highlights = [Highlight { id: each(2, 3) }]
+  expect reused.picture(highlights) == fresh.picture(highlights)
+  expect reused.ranking() == fresh.ranking()
+
+  reused.remove(3)
+  expect reused.column(1) == [0, 0, 0, 0] and reused.column(shown.width - 1) == [0, 0, 0, 55_440]
 }
 
 // Each pixel's part of a score is exactly the plain version's. They're added up in another order,
