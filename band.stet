@@ -4,10 +4,9 @@ import ./counters { Counters }
 import ./footprint { Footprint, Stroke }
 import ./line { Line, Section, lookahead, prefetch }
 import ./roster { Roster }
+import ./seating { Seat, Seating }
 import ./tracing
 import ./view { Grid, View, band_width }
-
-pub type Seat = u32
 
 // The footprint of each lap that has data here is kept, so that removing the lap takes away just
 // what it added.
@@ -15,85 +14,96 @@ pub type Band {
   number: Size,
   pub readonly counters: Counters,
   // A lap has the same place in all three of these.
-  pub readonly seats: List<Seat> = [],
+  pub readonly seating: Seating = Seating(),
   outlines: Roster,
   strokes: List<List<Stroke>> = [],
-  // The place of each seat's lap. It means nothing unless `seats` agrees.
-  places: List<u32> = [],
 }
 
 pub fn Band.new(shown: View, number: Size) -> Band {
+  claim result.seating.seats.is_empty()
+
   width = min(band_width, shown.width - number * band_width)
   Band { number, counters: Counters(width, shown.height), outlines: Roster(width, shown.height) }
 }
 
-fn Band.traced(self, grid: Grid, section: Section) -> Footprint {
+pub spec fn Band.has(self, seat: Seat) -> Bool { @seating.seats.has(seat) }
+
+fn traced(grid: Grid, band: Size, section: Section, tallest: u16) -> Footprint {
   var footprint = Footprint {}
-  earlier = tracing.trace_section(grid, @number, section, edit footprint.outline)
+  earlier = tracing.trace_section(grid, band, section, edit footprint.outline)
   footprint.share_with(earlier)
-  footprint.limit_outline(@outlines.tallest)
+  footprint.limit_outline(tallest)
   footprint
 }
 
 pub fn Band.add(edit self, grid: Grid, line: Line, seat: Seat) {
-  footprint = @traced(grid, line.section(@number) else return)
+  proved require not @has(seat)
+  claim every other: Seat { other == seat or @has(other) == (old self).has(other) }
+
+  footprint = traced(grid, @number, line.section(@number) else return, @outlines.tallest)
   @counters.add(footprint)
   @outlines.push(footprint.outline)
-  @give_place(seat, footprint.strokes)
+  @strokes.push(footprint.strokes)
+  @seating.push(seat)
 }
 
 // With fewer laps than this, it's quicker to draw each one than to tally their spans.
 pub const large_batch = 200
 
 pub fn Band.add_all(edit self, grid: Grid, lines: [Line], seats: [Seat]) {
+  proved require seats.size == lines.size
+  proved require seats.all_distinct(seat => seat), every seat in seats { not @has(seat) }
+  claim every other: Seat { seats.has(other) or @has(other) == (old self).has(other) }
+
   sections = lines.map(line => line.section(@number))
   count = sections.count(section => section is not none)
   @outlines.reserve(count)
   if count < large_batch {
-    for at, line in lines { @add(grid, line, seats[at]) }
+    for at, line in lines {
+      invariant every other: Seat {
+        seats[..at].has(other) or @has(other) == (old self).has(other)
+      }
+
+      @add(grid, line, seats[at])
+    }
+
     return
   }
 
   for at, section in sections {
+    invariant every other: Seat {
+      seats[..at].has(other) or @has(other) == (old self).has(other)
+    }
+
     if sections.get(at + 1) is some(some(next)) { prefetch(next.xs, next.ys, 0, lookahead) }
-    footprint = @traced(grid, section else continue)
+    footprint = traced(grid, @number, section else continue, @outlines.tallest)
     @counters.add_strokes(footprint.strokes)
     @outlines.push_undrawn(footprint.outline)
-    @give_place(seats[at], footprint.strokes)
+    @strokes.push(footprint.strokes)
+    @seating.push(seats[at])
   }
 
   @outlines.draw_last(count, edit @counters)
 }
 
-fn Band.give_place(edit self, seat: Seat, take strokes: List<Stroke>) {
-  @strokes.push(strokes)
-  @places.grow_to(seat + 1, 0)
-  @places[seat] = u32(@seats.size)
-  @seats.push(seat)
-}
-
-fn Band.place_of(self, seat: Seat) -> Size? {
-  place = Int(try @places.get(seat))
-  if @seats.get(place) == seat { place } else { none }
-}
-
 pub fn Band.remove(edit self, seat: Seat) {
-  place = @place_of(seat) else return
-  @places[@seats[@seats.size - 1]] = u32(place)
-  @seats.swap_remove(place)
+  claim every other: Seat { @has(other) == (other != seat and (old self).has(other)) }
+
+  place = @seating.place_of(seat) else return
+  @seating.swap_remove(place)
   strokes = @strokes.swap_remove(place)
   @counters.remove(Footprint { outline: @outlines.outline_at(place), strokes })
   @outlines.swap_remove(place)
 }
 
 pub fn Band.footprint_of(self, seat: Seat) -> Footprint? {
-  place = try @place_of(seat)
+  place = try @seating.place_of(seat)
   Footprint { outline: @outlines.outline_at(place), strokes: @strokes[place] }
 }
 
 // Returns the cost here of a lap that hasn't been added.
 pub fn Band.cost_of(self, grid: Grid, line: Line) -> F64 {
-  footprint = @traced(grid, line.section(@number) else return 0.0)
+  footprint = traced(grid, @number, line.section(@number) else return 0.0, @outlines.tallest)
   roster.total_of(@counters.column_costs(footprint.outline, is_added: false))
     + @counters.cost_of(footprint.strokes, is_added: false)
 }

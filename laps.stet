@@ -6,10 +6,12 @@ pub module
 import colors { Color }
 import parallel
 
-import ./band { Band, Seat }
+import ./band { Band }
 import ./counters
 import ./line { Line }
 import ./painting
+import ./register { Register }
+import ./seating { Seat }
 import ./view { Grid, band_width }
 
 pub type Side = view.Side
@@ -43,20 +45,24 @@ Full is Shown {
   fn text(self) -> Text { "an overlay can't hold more than {max_laps} laps" }
 }
 
-// Each lap has a seat, which is a small number by which the bands know it. A seat that's vacated
-// goes to a later lap.
-pub type Overlay { grid: Grid, bands: List<Band>, seats: Map<Int, Seat>, vacant: List<Seat> }
+pub type Overlay { grid: Grid, bands: List<Band>, register: Register }
+  // A vacant seat is in no band.
+  claim every each in @bands {
+    every seat: Seat {
+      if each.has(seat) { @register.seats.values().has(seat) }
+    }
+  }
 
 pub fn Overlay.new(shown: View) -> Overlay fails BadView {
   grid = Grid(shown)
   bands = List.filled_by(shown.width.ceil_div(band_width), number => Band(shown, number))
-  Overlay { grid, bands, seats: Map(), vacant: [] }
+  Overlay { grid, bands, register: Register() }
 }
 
 // The number of laps.
-pub fn Overlay.size(self) -> Size { @seats.size }
+pub fn Overlay.size(self) -> Size { @register.seats.size }
 
-pub fn Overlay.has(self, id: Int) -> Bool { @seats.has(id) }
+pub fn Overlay.has(self, id: Int) -> Bool { @register.seats.has(id) }
 
 // Returns a column's counters, from the bottom row up.
 pub fn Overlay.column(self, column: Int) -> [u32] {
@@ -65,37 +71,44 @@ pub fn Overlay.column(self, column: Int) -> [u32] {
   @bands[column / band_width].counters.column(column % band_width)
 }
 
-fn Overlay.give_seat(edit self, id: Int) -> Seat {
-  seat = @vacant.pop() else u32(@seats.size)
-  @seats[id] = seat
-  seat
-}
-
 // Draws a lap into the counters. If it's refused, nothing changes.
 pub fn Overlay.add(edit self, lap: Lap) fails BadLap | DuplicateLap | Full {
   claim if fails { identical(self, old self) }
   claim if succeeds { @has(lap.id) and @size() == old @size() + 1 }
+  claim every id: Int { id == lap.id or @has(id) == (old self).has(id) }
 
   if @has(lap.id) { fail DuplicateLap { id: lap.id } }
   if @size() >= max_laps { fail Full {} }
   checked = Line(@grid, lap)
-  seat = @give_seat(lap.id)
+  seat = @register.give_seat(lap.id)
   @bands.parallel_each((_, edit each) => each.add(@grid, checked, seat))
 }
 
 // Adds many laps, on all cores. If any of them is refused, none is added.
 pub fn Overlay.add_all(edit self, batch: [Lap]) fails BadLap | DuplicateLap | Full {
   claim if fails { identical(self, old self) }
+  claim if succeeds { @size() == old @size() + batch.size }
+  claim if succeeds {
+    every id: Int {
+      @has(id) == ((old self).has(id) or batch.any(lap => lap.id == id))
+    }
+  }
 
   var ids = Set<Int>()
-  for lap in batch {
+  for done, lap in batch {
+    invariant every id: Int {
+      ids.has(id) == batch[..done].any(earlier => earlier.id == id)
+    }
+
+    invariant batch[..done].all_distinct(earlier => earlier.id)
+
     if @has(lap.id) or ids.has(lap.id) { fail DuplicateLap { id: lap.id } }
     ids.add(lap.id)
   }
 
   if @size() + batch.size > max_laps { fail Full {} }
   lines = parallel.map(batch, lap => Line(@grid, lap))
-  seats = batch.map(lap => @give_seat(lap.id))
+  seats = @register.give_seats(batch.map(lap => lap.id))
   @bands.parallel_each((_, edit each) => each.add_all(@grid, lines, seats))
 }
 
@@ -104,9 +117,10 @@ pub fn Overlay.remove(edit self, id: Int) fails UnknownLap {
   claim fails == not (old self).has(id)
   claim if fails { identical(self, old self) }
   claim not @has(id)
+  claim if succeeds { @size() == old @size() - 1 }
+  claim every other: Int { other == id or @has(other) == (old self).has(other) }
 
-  seat = @seats.swap_remove(id) else fail UnknownLap { id }
-  @vacant.push(seat)
+  seat = @register.vacate(id) else fail UnknownLap { id }
   @bands.parallel_each((_, edit each) => each.remove(seat))
 }
 
@@ -117,13 +131,13 @@ pub data Score { id: Int, unusualness: F64 }
 
 // Judges each lap against all of the others, and lists the most unusual first. Ties go by id.
 pub fn Overlay.ranking(self) -> List<Score> {
-  var totals = List.filled(@seats.size + @vacant.size, 0.0)
+  var totals = List.filled(@register.seat_count(), 0.0)
   for number, costs in parallel.map(@bands, each => each.costs()) {
-    for place, seat in @bands[number].seats { totals[seat] += costs[place] }
+    for place, seat in @bands[number].seating.seats { totals[seat] += costs[place] }
   }
 
   var scores =
-    @seats.map((id, seat) => Score { id, unusualness: counters.unusualness(totals[seat]) })
+    @register.seats.map((id, seat) => Score { id, unusualness: counters.unusualness(totals[seat]) })
 
   // A quick sort by a rough key leaves the exact one little to do.
   scores.sort_by_int(score => ~F32(score.unusualness).bits())
@@ -148,7 +162,7 @@ pub data Highlight { id: Int, color: Color = colors.rgb(64, 232, 255) }
 pub fn Overlay.picture(self, highlights: [Highlight] = []) -> Picture fails UnknownLap {
   var painted = painting.paint(@grid.view, @bands)
   for highlight in highlights {
-    seat = @seats.get(highlight.id) else fail UnknownLap { id: highlight.id }
+    seat = @register.seats.get(highlight.id) else fail UnknownLap { id: highlight.id }
     painting.highlight(edit painted, @bands, seat, highlight.color)
   }
 

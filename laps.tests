@@ -271,16 +271,16 @@ test "so does a crowd that's tallied and priced, as it thins out and its seats a
   // In the tallest of these, only spans of up to 31 pixels have codes.
   var twins = Twins(band_width + 3, each(1, 70, 2100), seed: 1)
   for _ in 0..2 {
-    before = twins.real.bands.map(each => each.seats.size)
+    before = twins.real.bands.map(each => each.seating.seats.size)
     twins.add(band.large_batch * 3 / 2, band_width, samples: 10)
     for number, each in twins.real.bands {
-      expect each.seats.size - before[number] >= band.large_batch
+      expect each.seating.seats.size - before[number] >= band.large_batch
     }
 
     twins.compare()
     twins.remove_any(twins.ids.size - band.crowd * 3 / 2)
     twins.add(1, band_width, samples: 10)
-    expect twins.real.bands.all(each => each.seats.size >= band.crowd)
+    expect twins.real.bands.all(each => each.seating.seats.size >= band.crowd)
     twins.compare()
   }
 
@@ -314,10 +314,10 @@ test "a lap that takes over a seat gets nothing of the last one's, even in a ban
   newcomer = Lap { id: 3, xs: [4.0], ys: [low] }
   var reused = Overlay(shown), fresh = Overlay(shown)
   reused.add_all([Lap { id: 1, xs: [1.0, end], ys: [low, low] }, stayer])
-  seat = reused.seats[1]
+  seat = reused.register.seats[1]
   reused.remove(1)
   reused.add(newcomer)
-  expect reused.seats[3] == seat
+  expect reused.register.seats[3] == seat
   expect reused.picture([Highlight { id: 1 }]) fails UnknownLap { id: 1 }
 
   fresh.add_all([stayer, newcomer])

@@ -4,9 +4,10 @@ import colors { Color }
 import masks
 import parallel
 
-import ./band { Band, Seat }
+import ./band { Band }
 import ./counters { Counters }
 import ./png
+import ./seating { Seat }
 import ./view { Side, View, band_width, lanes }
 
 // Three bytes for each pixel (red, green and blue), a row at a time from the top left.
