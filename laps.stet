@@ -46,6 +46,7 @@ Full is Shown {
 }
 
 pub type Overlay { grid: Grid, bands: List<Band>, register: Register }
+  claim @register.seats.size <= max_laps
   // A vacant seat is in no band.
   claim every each in @bands {
     every seat: Seat {
@@ -73,6 +74,7 @@ pub fn Overlay.column(self, column: Int) -> [u32] {
 
 // Draws a lap into the counters. If it's refused, nothing changes.
 pub fn Overlay.add(edit self, lap: Lap) fails BadLap | DuplicateLap | Full {
+  claim succeeds == (lap.is_valid() and not (old self).has(lap.id) and old @size() < max_laps)
   claim if fails { identical(self, old self) }
   claim if succeeds { @has(lap.id) and @size() == old @size() + 1 }
   claim every id: Int { id == lap.id or @has(id) == (old self).has(id) }
@@ -86,6 +88,11 @@ pub fn Overlay.add(edit self, lap: Lap) fails BadLap | DuplicateLap | Full {
 
 // Adds many laps, on all cores. If any of them is refused, none is added.
 pub fn Overlay.add_all(edit self, batch: [Lap]) fails BadLap | DuplicateLap | Full {
+  spec are_new = batch.all_distinct(lap => lap.id)
+    and every lap in batch { not (old self).has(lap.id) }
+  spec are_valid = every lap in batch { lap.is_valid() }
+
+  claim succeeds == (are_valid and are_new and old @size() + batch.size <= max_laps)
   claim if fails { identical(self, old self) }
   claim if succeeds { @size() == old @size() + batch.size }
   claim if succeeds {
@@ -100,6 +107,7 @@ pub fn Overlay.add_all(edit self, batch: [Lap]) fails BadLap | DuplicateLap | Fu
       ids.has(id) == batch[..done].any(earlier => earlier.id == id)
     }
 
+    invariant every earlier in batch[..done] { not @has(earlier.id) }
     invariant batch[..done].all_distinct(earlier => earlier.id)
 
     if @has(lap.id) or ids.has(lap.id) { fail DuplicateLap { id: lap.id } }
@@ -131,6 +139,9 @@ pub data Score { id: Int, unusualness: F64 }
 
 // Judges each lap against all of the others, and lists the most unusual first. Ties go by id.
 pub fn Overlay.ranking(self) -> List<Score> {
+  // Each lap is listed once.
+  claim is_permutation(result.map(score => score.id), @register.seats.keys())
+
   var totals = List.filled(@register.seat_count(), 0.0)
   for number, costs in parallel.map(@bands, each => each.costs()) {
     for place, seat in @bands[number].seating.seats { totals[seat] += costs[place] }
@@ -148,6 +159,8 @@ pub fn Overlay.ranking(self) -> List<Score> {
 // Returns the unusualness that a lap would have if it were added now. A lap that's already there is
 // refused, since it would be compared with itself.
 pub fn Overlay.judge(self, lap: Lap) -> F64 fails BadLap | DuplicateLap {
+  claim succeeds == (lap.is_valid() and not @has(lap.id))
+
   if @has(lap.id) { fail DuplicateLap { id: lap.id } }
   checked = Line(@grid, lap)
   var costs = List.filled(@bands.size, 0.0)
@@ -160,6 +173,8 @@ pub data Highlight { id: Int, color: Color = colors.rgb(64, 232, 255) }
 
 // Paints the counters from violet, for the faintest, to white. Later highlights cover earlier ones.
 pub fn Overlay.picture(self, highlights: [Highlight] = []) -> Picture fails UnknownLap {
+  claim succeeds == every highlight in highlights { @has(highlight.id) }
+
   var painted = painting.paint(@grid.view, @bands)
   for highlight in highlights {
     seat = @register.seats.get(highlight.id) else fail UnknownLap { id: highlight.id }

@@ -1,5 +1,7 @@
 // Checks a lap's samples, and finds those that each band of columns needs.
 
+part proofs/line
+
 import masks
 
 import ./view { Grid, band_width, lanes }
@@ -7,6 +9,35 @@ import ./view { Grid, band_width, lanes }
 // One channel of one lap, such as the brake pressure `ys[i]` at each distance `xs[i]`. A sample
 // with a NaN in it is a dropout. `id` is any number by which the caller knows the lap.
 pub data Lap { id: Int, xs: [F32], ys: [F32] }
+
+// Leaving out its dropouts, the lap's samples are finite, and x never goes backward.
+pub spec fn Lap.is_valid(self) -> Bool { @xs.size == @ys.size and are_valid(@xs, @ys, @xs.size) }
+
+spec fn are_valid(xs: [F32], ys: [F32], end: Int) -> Bool {
+  require end <= xs.size, end <= ys.size
+
+  every at in 0..end {
+    is_lost(xs, ys, at)
+      or (is_sample(xs, ys, at)
+        and every earlier in 0..at { is_lost(xs, ys, earlier) or xs[earlier] <= xs[at] })
+  }
+}
+
+spec fn is_lost(xs: [F32], ys: [F32], at: Int) -> Bool {
+  0 <= at < min(xs.size, ys.size) and (xs[at].is_nan() or ys[at].is_nan())
+}
+
+spec fn is_sample(xs: [F32], ys: [F32], at: Int) -> Bool {
+  0 <= at < min(xs.size, ys.size) and xs[at].is_finite() and ys[at].is_finite()
+}
+
+// A line runs to sample `at` from the one before it.
+spec fn is_joined(xs: [F32], ys: [F32], at: Int, max_gap: F32) -> Bool {
+  is_sample(xs, ys, at - 1)
+    and is_sample(xs, ys, at)
+    and xs[at - 1] <= xs[at]
+    and xs[at] - xs[at - 1] <= max_gap
+}
 
 // Two of these hold the index of the first sample that's at fault.
 pub type Flaw = sizes_differ | infinite(Int) | goes_backward(Int)
@@ -35,12 +66,18 @@ pub data Section { xs: [F32], ys: [F32], last_x: F32, is_broken: Bool }
 
 pub fn Line.new(grid: Grid, lap: Lap) -> Line fails BadLap {
   from lap
+  claim succeeds == lap.is_valid()
 
   Lap { id, xs, ys } = lap
   if xs.size != ys.size { fail BadLap { id, flaw: :sizes_differ } }
 
   var extents = List<Extent>(), at: Size = 0, furthest = -F32.infinity()
   while at < xs.size {
+    invariant are_valid(xs, ys, at)
+    invariant every earlier in 0..at { is_lost(xs, ys, earlier) or xs[earlier] <= furthest }
+
+    invariant furthest == -F32.infinity()
+      or any earlier in 0..at { is_sample(xs, ys, earlier) and xs[earlier] == furthest }
     decreases xs.size - at
 
     (x, y) = (xs[at], ys[at])
@@ -53,6 +90,9 @@ pub fn Line.new(grid: Grid, lap: Lap) -> Line fails BadLap {
     if x < furthest { fail BadLap { id, flaw: :goes_backward(at) } }
 
     end = at + unbroken_size(xs[at..], ys[at..], grid.view.max_gap)
+    prove every next in at + 1..end { is_joined(xs[at..], ys[at..], next - at, grid.view.max_gap) }
+    prove every next in at + 1..end { is_joined(xs, ys, next, grid.view.max_gap) }
+    proof joined_samples_rise(xs, ys, at, end, grid.view.max_gap)
     note_piece(grid, xs[at..end], at, edit extents)
     (at, furthest) = (end, xs[end - 1])
   }
@@ -134,16 +174,33 @@ const stretch = 64
 simd fn unbroken_size(xs: [F32], ys: [F32], max_gap: F32) -> Size {
   require xs.size == ys.size, xs.size > 0
   claim 1 <= result <= xs.size
+  claim if is_sample(xs, ys, 0) {
+    every at in 1..result { is_joined(xs, ys, at, max_gap) }
+  }
+
+  claim not is_joined(xs, ys, result, max_gap)
 
   // After a finite step, x is finite too. A stretch with any other step is left to the second loop.
   finite_gap = min(max_gap, F32.max_value())
   var good: Size = 1
   while good + stretch <= xs.size {
+    invariant if is_sample(xs, ys, 0) {
+      every at in 1..good { is_joined(xs, ys, at, max_gap) }
+    }
+
     prefetch(xs, ys, good + 4 * lookahead, stretch)
     var doubts = [u32(0); lanes]
     for part in 0..stretch / lanes {
+      invariant every n in good..good + part * lanes {
+        doubts[(n - good) % lanes] != 0 or is_short_step(xs, ys, n, finite_gap)
+      }
+
       at = good + part * lanes
       for k in 0..lanes {
+        invariant every n in good..at + k {
+          doubts[(n - good) % lanes] != 0 or is_short_step(xs, ys, n, finite_gap)
+        }
+
         step = xs[at + k] - xs[at + k - 1]
         is_good = (0.0 <= step) & (step <= finite_gap) & ys[at + k].is_finite()
         doubts[k] = if is_good { doubts[k] } else { 1 }
@@ -151,10 +208,21 @@ simd fn unbroken_size(xs: [F32], ys: [F32], max_gap: F32) -> Size {
     }
 
     if masks.bitmask_x16(k => doubts[k] != 0) != 0 { break }
+    prove every k in 0..lanes { doubts[k] == 0 }
+    prove every at in good..good + stretch { is_short_step(xs, ys, at, finite_gap) }
+    proof if is_sample(xs, ys, 0) {
+      short_steps_are_joined(xs, ys, good, good + stretch, max_gap)
+    }
+
     good += stretch
   }
 
   for at in good..xs.size {
+    invariant if is_sample(xs, ys, 0) {
+      every n in 1..at { is_joined(xs, ys, n, max_gap) }
+    }
+
+    proof step_has_its_sign(xs[at - 1], xs[at])
     step = xs[at] - xs[at - 1]
     is_near = (0.0 <= step) & (step <= max_gap)
     if not (is_near & xs[at].is_finite() & ys[at].is_finite()) { return at }
