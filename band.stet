@@ -29,6 +29,8 @@ pub fn Band.new(shown: View, number: Size) -> Band {
 pub spec fn Band.has(self, seat: Seat) -> Bool { @seating.seats.has(seat) }
 
 fn traced(grid: Grid, band: Size, section: Section, tallest: u16) -> Footprint {
+  proved require section.suits(grid, band)
+
   var footprint = Footprint {}
   earlier = tracing.trace_section(grid, band, section, edit footprint.outline)
   footprint.share_with(earlier)
@@ -37,10 +39,10 @@ fn traced(grid: Grid, band: Size, section: Section, tallest: u16) -> Footprint {
 }
 
 pub fn Band.add(edit self, grid: Grid, line: Line, seat: Seat) {
-  proved require not @has(seat)
+  proved require line.suits(grid), not @has(seat)
   claim every other: Seat { other == seat or @has(other) == (old self).has(other) }
 
-  footprint = traced(grid, @number, line.section(@number) else return, @outlines.tallest)
+  footprint = traced(grid, @number, line.section(grid, @number) else return, @outlines.tallest)
   @counters.add(footprint)
   @outlines.push(footprint.outline)
   @strokes.push(footprint.strokes)
@@ -51,11 +53,11 @@ pub fn Band.add(edit self, grid: Grid, line: Line, seat: Seat) {
 pub const large_batch = 200
 
 pub fn Band.add_all(edit self, grid: Grid, lines: [Line], seats: [Seat]) {
-  proved require seats.size == lines.size
+  proved require seats.size == lines.size, every line in lines { line.suits(grid) }
   proved require seats.all_distinct(seat => seat), every seat in seats { not @has(seat) }
   claim every other: Seat { seats.has(other) or @has(other) == (old self).has(other) }
 
-  sections = lines.map(line => line.section(@number))
+  sections = lines.map(line => line.section(grid, @number))
   count = sections.count(section => section is not none)
   @outlines.reserve(count)
   if count < large_batch {
@@ -103,7 +105,9 @@ pub fn Band.footprint_of(self, seat: Seat) -> Footprint? {
 
 // Returns the cost here of a lap that hasn't been added.
 pub fn Band.cost_of(self, grid: Grid, line: Line) -> F64 {
-  footprint = traced(grid, @number, line.section(@number) else return 0.0, @outlines.tallest)
+  proved require line.suits(grid)
+
+  footprint = traced(grid, @number, line.section(grid, @number) else return 0.0, @outlines.tallest)
   roster.total_of(@counters.column_costs(footprint.outline, is_added: false))
     + @counters.cost_of(footprint.strokes, is_added: false)
 }

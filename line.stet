@@ -13,7 +13,7 @@ pub data Lap { id: Int, xs: [F32], ys: [F32] }
 // Leaving out its dropouts, the lap's samples are finite, and x never goes backward.
 pub spec fn Lap.is_valid(self) -> Bool { @xs.size == @ys.size and are_valid(@xs, @ys, @xs.size) }
 
-spec fn are_valid(xs: [F32], ys: [F32], end: Int) -> Bool {
+pub spec fn are_valid(xs: [F32], ys: [F32], end: Int) -> Bool {
   require end <= xs.size, end <= ys.size
 
   every at in 0..end {
@@ -23,20 +23,41 @@ spec fn are_valid(xs: [F32], ys: [F32], end: Int) -> Bool {
   }
 }
 
-spec fn is_lost(xs: [F32], ys: [F32], at: Int) -> Bool {
+pub spec fn is_lost(xs: [F32], ys: [F32], at: Int) -> Bool {
   0 <= at < min(xs.size, ys.size) and (xs[at].is_nan() or ys[at].is_nan())
 }
 
-spec fn is_sample(xs: [F32], ys: [F32], at: Int) -> Bool {
+pub spec fn is_sample(xs: [F32], ys: [F32], at: Int) -> Bool {
   0 <= at < min(xs.size, ys.size) and xs[at].is_finite() and ys[at].is_finite()
 }
 
 // A line runs to sample `at` from the one before it.
-spec fn is_joined(xs: [F32], ys: [F32], at: Int, max_gap: F32) -> Bool {
+pub spec fn is_joined(xs: [F32], ys: [F32], at: Int, max_gap: F32) -> Bool {
   is_sample(xs, ys, at - 1)
     and is_sample(xs, ys, at)
     and xs[at - 1] <= xs[at]
     and xs[at] - xs[at - 1] <= max_gap
+}
+
+// None of the samples `start..end` is lost, and no gap comes between them.
+pub spec fn is_unbroken(xs: [F32], ys: [F32], start: Int, end: Int, max_gap: F32) -> Bool {
+  start < end
+    and is_sample(xs, ys, start)
+    and is_sample(xs, ys, end - 1)
+    and every at in start + 1..end { is_joined(xs, ys, at, max_gap) }
+}
+
+// A sample is in the column, or it's joined to the next by a line that passes through the column.
+pub spec fn touches(grid: Grid, xs: [F32], ys: [F32], at: Int, column: Int) -> Bool {
+  last = if is_joined(xs, ys, at + 1, grid.view.max_gap) { at + 1 } else { at }
+  0 <= column < grid.view.width
+    and is_sample(xs, ys, at)
+    and xs[at] < grid.starts[column + 1]
+    and grid.starts[column] <= xs[last]
+}
+
+pub spec fn has_data(grid: Grid, xs: [F32], ys: [F32], column: Int) -> Bool {
+  any at in 0..xs.size { touches(grid, xs, ys, at, column) }
 }
 
 // Two of these hold the index of the first sample that's at fault.
@@ -58,22 +79,54 @@ BadLap is Shown {
 data Extent { start: Size, end: Size, last_x: F32, band: u16, is_broken: Bool }
 
 // A lap that has been checked, so that drawing it can't fail.
-pub type Line { xs: [F32], ys: [F32], extents: List<Extent> }
+pub type Line { pub readonly xs: [F32], pub readonly ys: [F32], extents: List<Extent> }
+
+// Its extents are right for this grid.
+pub spec fn Line.suits(self, grid: Grid) -> Bool {
+  opaque
+  @xs.size == @ys.size
+    and are_valid(@xs, @ys, @xs.size)
+    and are_noted(grid, @xs, @ys, @xs.size, @extents)
+}
 
 // A band's samples. `is_broken` says whether they have a dropout. `last_x` is the last of `xs`,
 // which may be far past the band and so out of the cache.
 pub data Section { xs: [F32], ys: [F32], last_x: F32, is_broken: Bool }
 
+// Each piece of the section reaches the band, and its fields agree with its samples.
+pub spec fn Section.suits(self, grid: Grid, band: Int) -> Bool {
+  @xs.size == @ys.size
+    and are_valid(@xs, @ys, @xs.size)
+    and pieces_reach(grid, @xs, @ys, 0, @xs.size, band)
+    and (@is_broken
+      or (is_unbroken(@xs, @ys, 0, @xs.size, grid.view.max_gap) and @last_x == @xs[@xs.size - 1]))
+}
+
+// Among the samples `start..end`, no piece begins right of the band, or ends left of it.
+spec fn pieces_reach(grid: Grid, xs: [F32], ys: [F32], start: Int, end: Int, band: Int) -> Bool {
+  (left, max_gap) = (band * band_width, grid.view.max_gap)
+  0 <= left < grid.view.width and every at in start..end {
+    if is_sample(xs, ys, at) {
+      (xs[at] < grid.starts[left + grid.view.width_of(band)]
+          or (at > start and is_joined(xs, ys, at, max_gap)))
+        and (grid.starts[left] <= xs[at] or (at + 1 < end and is_joined(xs, ys, at + 1, max_gap)))
+    }
+  }
+}
+
 pub fn Line.new(grid: Grid, lap: Lap) -> Line fails BadLap {
   from lap
   claim succeeds == lap.is_valid()
+  claim if succeeds {
+    result.suits(grid) and identical(result.xs, lap.xs) and identical(result.ys, lap.ys)
+  }
 
   Lap { id, xs, ys } = lap
   if xs.size != ys.size { fail BadLap { id, flaw: :sizes_differ } }
 
   var extents = List<Extent>(), at: Size = 0, furthest = -F32.infinity()
   while at < xs.size {
-    invariant are_valid(xs, ys, at)
+    invariant are_valid(xs, ys, at) and are_noted(grid, xs, ys, at, extents)
     invariant every earlier in 0..at { is_lost(xs, ys, earlier) or xs[earlier] <= furthest }
 
     invariant furthest == -F32.infinity()
@@ -89,34 +142,70 @@ pub fn Line.new(grid: Grid, lap: Lap) -> Line fails BadLap {
     if not x.is_finite() or not y.is_finite() { fail BadLap { id, flaw: :infinite(at) } }
     if x < furthest { fail BadLap { id, flaw: :goes_backward(at) } }
 
-    end = at + unbroken_size(xs[at..], ys[at..], grid.view.max_gap)
-    prove every next in at + 1..end { is_joined(xs[at..], ys[at..], next - at, grid.view.max_gap) }
-    prove every next in at + 1..end { is_joined(xs, ys, next, grid.view.max_gap) }
+    end = unbroken_end(xs, ys, at, grid.view.max_gap)
     proof joined_samples_rise(xs, ys, at, end, grid.view.max_gap)
-    note_piece(grid, xs[at..end], at, edit extents)
+    note_piece(grid, xs, ys, at, end, edit extents)
     (at, furthest) = (end, xs[end - 1])
   }
 
   Line { xs, ys, extents }
 }
 
-// `xs` is an unbroken piece, which begins at sample `start` of its lap.
-fn note_piece(grid: Grid, xs: [F32], start: Size, edit extents: List<Extent>) {
-  require xs.size > 0
+// Adds the unbroken piece `start..end` to the extent of each band that it reaches.
+fn note_piece(
+  grid: Grid,
+  xs: [F32],
+  ys: [F32],
+  start: Size,
+  end: Size,
+  edit extents: List<Extent>,
+) {
+  require start < end <= xs.size, xs.size == ys.size
+  proved require is_piece(grid, xs, ys, start, end), are_noted(grid, xs, ys, start, extents)
+  claim are_noted(grid, xs, ys, end, extents)
 
-  last_x = xs[xs.size - 1]
-  first = max(grid.column_of(xs[0]), 0)
+  last_x = xs[end - 1]
+  first = max(grid.column_of(xs[start]), 0)
   last = min(grid.column_of(last_x), grid.view.width - 1)
+  prove every column in 0..grid.view.width {
+    every at in start..end {
+      if touches(grid, xs, ys, at, column) { first <= column <= last }
+    }
+  } by {
+    piece_touches(grid, xs, ys, start, end, column)
+  }
+
   if first > last { return }
 
-  end = start + xs.size
   extents.reserve(last / band_width - first / band_width + 1)
-  for band in first / band_width..=last / band_width {
+  prove every extent in extents { extent.band <= first / band_width } by {
+    prove xs[extent.end - 1] <= xs[start]
+  }
+
+  for band in first / band_width..last / band_width + 1 {
+    invariant are_in_order(grid, xs, ys, end, extents)
+    invariant every extent in extents {
+      extent.band < band or (extent.band == band and extent.end <= start)
+    }
+
+    invariant every at in 0..end {
+      every column in 0..grid.view.width {
+        if touches(grid, xs, ys, at, column) and (at < start or column / band_width < band) {
+          is_held(extents, column / band_width, at)
+        }
+      }
+    }
+
+    spec before = extents
+    prove grid.starts[band * band_width] <= last_x
+      and xs[start] < grid.starts[band * band_width + grid.view.width_of(band)]
     if edit extents.last() is some(extent) and extent.band == band {
+      proof extent_grows(grid, xs, ys, start, end, extent)
       (extent.end, extent.last_x, extent.is_broken) = (end, last_x, true)
     } else {
       left_edge = grid.starts[band * band_width]
-      skipped = max(xs.partition_point(x => x < left_edge) - 1, 0)
+      skipped = max(xs[start..end].partition_point(x => x < left_edge) - 1, 0)
+      proof extent_begins(grid, xs, ys, start, end, band, start + skipped)
       extents.push(Extent {
         start: start + skipped,
         end,
@@ -125,33 +214,58 @@ fn note_piece(grid: Grid, xs: [F32], start: Size, edit extents: List<Extent>) {
         is_broken: false,
       })
     }
+
+    spec newest = extents[extents.size - 1]
+    prove newest.suits(grid, xs, ys)
+    prove every at in 0..end {
+      every other: Int {
+        if is_held(before, other, at) or (other == band and newest.start <= at) {
+          is_held(extents, other, at)
+        }
+      }
+    }
   }
 }
 
 // Returns none if the lap has no data in the band.
-pub fn Line.section(self, band: Int) -> Section? {
+pub fn Line.section(self, grid: Grid, band: Int) -> Section? {
+  spec left = band * band_width
+
+  proved require @suits(grid)
+  claim if result is some(section) { section.suits(grid, band) }
+  claim every column in left..left + band_width {
+    has_data(grid, @xs, @ys, column)
+      == (result is some(section) and has_data(grid, section.xs, section.ys, column))
+  }
+
+  proof unfold @suits(grid)
   extent = try @extents.get(@extents.partition_point(each => each.band < band))
   if extent.band != band { return none }
 
   Extent { start, end, last_x, is_broken, .. } = extent
+  proof extent_is_a_section(grid, @xs, @ys, extent)
   Section { xs: @xs[start..end], ys: @ys[start..end], last_x, is_broken }
 }
 
-// Calls `visit` with the xs and ys of each unbroken piece, from left to right.
-pub inline fn Section.each_piece(self, max_gap: F32, visit: fn([F32], [F32])) {
-  var at: Size = 0
-  while at < @xs.size {
-    decreases @xs.size - at
+// Returns where the unbroken piece that begins at sample `start` ends.
+pub inline fn Section.piece_end(self, start: Size, max_gap: F32) -> Size {
+  proved require @xs.size == @ys.size, is_sample(@xs, @ys, start)
+  proved require @is_broken or is_unbroken(@xs, @ys, 0, @xs.size, max_gap)
+  claim result <= @xs.size and is_unbroken(@xs, @ys, start, result, max_gap)
+  claim not is_joined(@xs, @ys, result, max_gap)
 
-    if is_dropout(@xs[at], @ys[at]) {
-      at += 1
-      continue
-    }
+  if @is_broken { unbroken_end(@xs, @ys, start, max_gap) } else { @xs.size }
+}
 
-    end = if @is_broken { at + unbroken_size(@xs[at..], @ys[at..], max_gap) } else { @xs.size }
-    visit(@xs[at..end], @ys[at..end])
-    at = end
-  }
+inline fn unbroken_end(xs: [F32], ys: [F32], start: Size, max_gap: F32) -> Size {
+  proved require xs.size == ys.size, is_sample(xs, ys, start)
+  claim result <= xs.size and is_unbroken(xs, ys, start, result, max_gap)
+  claim not is_joined(xs, ys, result, max_gap)
+
+  end = start + unbroken_size(xs[start..], ys[start..], max_gap)
+  prove every at in start + 1..end { is_joined(xs[start..], ys[start..], at - start, max_gap) }
+  prove every at in start + 1..end { is_joined(xs, ys, at, max_gap) }
+  end
 }
 
 // A section is too short for the processor to learn to fetch it, so it's told this many samples
@@ -165,7 +279,7 @@ pub inline fn prefetch(xs: [F32], ys: [F32], start: Size, count: Size) {
   }
 }
 
-fn is_dropout(x: F32, y: F32) -> Bool { x.is_nan() or y.is_nan() }
+pub fn is_dropout(x: F32, y: F32) -> Bool { x.is_nan() or y.is_nan() }
 
 // Samples are checked this many at a time.
 const stretch = 64

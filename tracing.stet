@@ -20,6 +20,22 @@ pub fn Outline.span(self, column: Int) -> Span {
   Span { column: u16(column), low: @rows[column], high: @rows[column] + @sizes[column] - 1 }
 }
 
+pub spec fn Outline.fits(self, width: Int, height: Int) -> Bool {
+  every column in 0..band_width {
+    @sizes[column] == 0 or (column < width and @rows[column] + @sizes[column] <= height)
+  }
+}
+
+// The spans are in order of their columns, and the outline has one more in each of those.
+pub spec fn Outline.follows(self, spans: [Span], height: Int) -> Bool {
+  every at, span in spans {
+    span.column < band_width
+      and @sizes[span.column] > 0
+      and span.low <= span.high < height
+      and every before in 0..at { spans[before].column <= span.column }
+  }
+}
+
 // Draws a section into an empty outline. A column has several spans if there's a dropout inside it.
 // The outline then gets the last, and the earlier ones are returned, from left to right.
 pub fn trace_section(
@@ -28,16 +44,64 @@ pub fn trace_section(
   section: Section,
   edit outline: Outline,
 ) -> List<Span> {
+  spec width = grid.view.width_of(band)
+
+  proved require section.suits(grid, band), every size in outline.sizes { size == 0 }
+  claim outline.fits(width, grid.view.height) and outline.follows(result, grid.view.height)
+
+  // No column is skipped, and none inside a dropout is drawn.
+  claim every column in 0..width {
+    (outline.sizes[column] > 0)
+      == line.has_data(grid, section.xs, section.ys, band * band_width + column)
+  }
+
+  Section { xs, ys, .. } = section
   left = band * band_width
   right = min(left + band_width, grid.view.width)
-  var earlier = List<Span>()
-  section.each_piece(grid.view.max_gap, (xs, ys) => {
-    (from, to) = (xs[0], if section.is_broken { xs[xs.size - 1] } else { section.last_x })
+  var earlier = List<Span>(), at: Size = 0
+  spec var reached = 0
+  while at < xs.size {
+    invariant at <= xs.size and 0 <= reached < width
+    invariant outline.fits(reached + 1, grid.view.height)
+      and outline.follows(earlier, grid.view.height)
+    invariant reached == 0 or every later in at..xs.size {
+      line.is_lost(xs, ys, later) or grid.starts[left + reached] <= xs[later]
+    }
+
+    invariant every column in 0..width {
+      (outline.sizes[column] > 0)
+        == any done in 0..at { line.touches(grid, xs, ys, done, left + column) }
+    }
+
+    invariant not line.is_joined(xs, ys, at, grid.view.max_gap)
+    decreases xs.size - at
+
+    if line.is_dropout(xs[at], ys[at]) {
+      at += 1
+      continue
+    }
+
+    next = section.piece_end(at, grid.view.max_gap)
+    (from, to) = (xs[at], if section.is_broken { xs[next - 1] } else { section.last_x })
+    prove from <= to
+      and to == xs[next - 1]
+      and from < grid.starts[right]
+      and grid.starts[left] <= to
     first = if from < grid.starts[left] { left } else { grid.column_of(from) }
     end = if to >= grid.starts[right] { right } else { grid.column_of(to) + 1 }
+    prove left + reached <= first < end <= right
+    prove every column in left..right {
+      (first <= column < end) == any own in at..next { line.touches(grid, xs, ys, own, column) }
+    } by {
+      line.piece_touches(grid, xs, ys, at, next, column)
+    }
+
     if outline.sizes[first - left] > 0 { earlier.push(outline.span(first - left)) }
-    trace_piece(grid, xs, ys, first, end, edit outline)
-  })
+    prove every own in 1..next - at { line.is_joined(xs, ys, at + own, grid.view.max_gap) }
+    trace_piece(grid, xs[at..next], ys[at..next], first, end, edit outline)
+    spec reached = end - 1 - left
+    at = next
+  }
 
   earlier
 }
@@ -58,7 +122,20 @@ simd fn trace_piece(
   end: Size,
   edit outline: Outline,
 ) {
+  spec start = first % band_width
+  spec stop = start + end - first
+
   require xs.size == ys.size, xs.size > 0
+
+  // This is the only code that joins samples with a line, and it's never given a dropout.
+  proved require line.is_unbroken(xs, ys, 0, xs.size, grid.view.max_gap)
+  proved require start < stop <= band_width, outline.fits(stop, grid.view.height)
+  claim outline.fits(stop, grid.view.height)
+  claim every column in start..stop { outline.sizes[column] > 0 }
+  claim every column in 0..start {
+    outline.sizes[column] == old outline.sizes[column]
+      and outline.rows[column] == old outline.rows[column]
+  }
 
   shown = grid.view
   comes_in = xs[0] < grid.starts[first]
@@ -73,6 +150,16 @@ simd fn trace_piece(
   var rights = [entry; lanes]
   var ends = [u32(comes_in); lanes], at: Size = 0
   for column in first..end by lanes {
+    invariant every done in start..start + column - first {
+      outline.sizes[done] > 0 and outline.rows[done] + outline.sizes[done] <= shown.height
+    }
+
+    invariant every other in 0..band_width {
+      start <= other < start + column - first
+        or (outline.sizes[other] == old outline.sizes[other]
+          and outline.rows[other] == old outline.rows[other])
+    }
+
     limits = loaded<lanes>(grid.starts, column + 1)
     var lows = [F32.infinity(); lanes], highs = [-F32.infinity(); lanes]
 

@@ -14,7 +14,7 @@ fn spans_of(grid: Grid, lap: Lap) -> List<Span> {
   var all = List<Span>()
   for band in 0..grid.view.width.ceil_div(band_width) {
     var outline = Outline {}
-    var spans = trace_section(grid, band, checked.section(band) else continue, edit outline)
+    var spans = trace_section(grid, band, checked.section(grid, band) else continue, edit outline)
     expect spans.is_sorted_by(span => span.column)
     for column, size in outline.sizes {
       if size > 0 { spans.push(outline.span(column)) }

@@ -40,8 +40,17 @@ pub type Grid {
   // Column c holds the samples with starts[c] <= x < starts[c + 1].
   pub readonly starts: List<F32>,
 }
+  where starts.size == view.width + lanes,
+    every at in 1..=view.width { starts[at - 1] <= starts[at] }
+  // The prover can't follow `nextafter`, so this rests on the `where`, which is checked once.
+  claim every right in 0..=@view.width {
+    every left in 0..=right { @starts[left] <= @starts[right] }
+  }
 
 pub fn Grid.new(view: View) -> Grid fails BadView {
+  claim succeeds == (view.x.is_usable() and view.y.is_usable() and view.max_gap >= 0.0)
+  claim if succeeds { identical(result.view, view) }
+
   if not view.x.is_usable() { fail :x_axis }
   if not view.y.is_usable() { fail :y_axis }
   if view.max_gap.is_nan() or view.max_gap < 0.0 { fail :max_gap }
@@ -66,13 +75,21 @@ fn first_at_or_after(x: F64) -> F32 {
   if F64(nearest) < x { nearest.nextafter(F32.infinity()) } else { nearest }
 }
 
+// The number of columns in a band, of which only the last can be narrow.
+pub spec fn View.width_of(self, band: Int) -> Int { min(band_width, @width - band * band_width) }
+
 // Returns -1 for an x that's left of the view, and the width for one that's right of it.
 pub fn Grid.column_of(self, x: F32) -> Int {
+  claim -1 <= result <= @view.width
+  claim every column in 0..=@view.width { (column <= result) == (@starts[column] <= x) }
+
   @starts[..@view.width + 1].partition_point(start => start <= x) - 1
 }
 
 // Row 0 is at the bottom. A value that's off the scale is still data, so it gets the nearest row.
 pub fn View.row_of(self, y: F64) -> u16 {
+  claim result < @height
+
   row = (y - F64(@y.from)) * F64(@height) / @y.length()
 
   // Bounds that are constants take far fewer vector instructions.
