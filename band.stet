@@ -1,8 +1,8 @@
 // One band of an overlay's columns. Bands share nothing, so each can go to its own core.
 
 import ./counters { Counters }
-import ./footprint { Footprint, Stroke }
-import ./line { Line, Section, lookahead, prefetch }
+import ./footprint { Footprint, Stroke, fits_by_its_pixels }
+import ./line { Line, Section, has_data, lookahead, prefetch }
 import ./roster { Roster }
 import ./seating { Seat, Seating }
 import ./tracing
@@ -29,12 +29,28 @@ pub fn Band.new(shown: View, number: Size) -> Band {
 pub spec fn Band.has(self, seat: Seat) -> Bool { @seating.seats.has(seat) }
 
 fn traced(grid: Grid, band: Size, section: Section, tallest: u16) -> Footprint {
+  spec width = grid.view.width_of(band)
+
   proved require section.suits(grid, band)
+  claim result.is_fair() and result.fits(width, grid.view.height)
+  claim every column in 0..band_width { result.outline.sizes[column] <= tallest }
+  claim every column in 0..width {
+    result.has_column(column) == has_data(grid, section.xs, section.ys, band * band_width + column)
+  }
 
   var footprint = Footprint {}
   earlier = tracing.trace_section(grid, band, section, edit footprint.outline)
+  spec last = footprint.outline
   footprint.share_with(earlier)
   footprint.limit_outline(tallest)
+
+  // It has just the pixels that were traced.
+  prove every column: Int, row: Int {
+    footprint.covers(column, row)
+      == (last.covers(column, row) or tracing.cover(earlier, column, row))
+  }
+
+  proof fits_by_its_pixels(footprint, width, grid.view.height)
   footprint
 }
 

@@ -1,5 +1,7 @@
 // Shares a lap's weight among the pixels that it crosses in each column.
 
+part proofs/footprint
+
 import masks
 
 import ./tracing { Outline, Span }
@@ -7,35 +9,191 @@ import ./view { band_width, lap_weight }
 
 // Gives `weight` to each of `size` pixels in one of a band's columns, from `row` upward, and one
 // unit more to the lowest `heavy` of them.
-pub data Stroke { column: u16, row: u16, size: u16, weight: u16, heavy: u16 }
+pub data Stroke { column: u16, row: u16, size: u16, weight: u16, heavy: u16 } where heavy <= size
+
+pub spec fn Stroke.covers(self, column: Int, row: Int) -> Bool {
+  column == @column and @row <= row < @row + @size
+}
+
+// `pixel` is counted from the stroke's lowest.
+pub spec fn Stroke.share(self, pixel: Int) -> Int {
+  if 0 <= pixel < @size { Int(@weight) + Int(pixel < @heavy) } else { 0 }
+}
+
+pub spec fn Stroke.weight_at(self, column: Int, row: Int) -> Int {
+  if column == @column { @share(row - @row) } else { 0 }
+}
+
+pub spec fn strokes_weight(strokes: [Stroke], column: Int, row: Int) -> Int {
+  strokes.sum(stroke => stroke.weight_at(column, row))
+}
+
+pub spec fn strokes_fit(strokes: [Stroke], width: Int, height: Int) -> Bool {
+  every stroke in strokes { stroke.column < width and stroke.row + stroke.size <= height }
+}
+
+// The weight of a pixel in a span that has its column to itself.
+pub spec fn span_share(size: Int, pixel: Int) -> Int {
+  opaque
+
+  claim result >= 0
+  claim if pixel < 0 or pixel >= size { result == 0 }
+
+  if 0 <= pixel < size { lap_weight / size + Int(pixel < lap_weight % size) } else { 0 }
+}
+
+pub spec fn outline_weight(outline: Outline, column: Int, row: Int) -> Int {
+  if 0 <= column < band_width {
+    span_share(outline.sizes[column], row - outline.rows[column])
+  } else {
+    0
+  }
+}
 
 // All that one lap adds to a band's counters. A column with just one short span is in the outline,
-// and any other is in the strokes. No pixel is there twice.
+// and any other is in the strokes.
 pub data Footprint { outline: Outline = Outline {}, strokes: List<Stroke> = [] }
 
-// Turns each column that has `earlier` spans into strokes. They have to be in order of their
-// columns.
+pub spec fn Footprint.weight_at(self, column: Int, row: Int) -> Int {
+  outline_weight(@outline, column, row) + strokes_weight(@strokes, column, row)
+}
+
+pub spec fn Footprint.covers(self, column: Int, row: Int) -> Bool {
+  @outline.covers(column, row) or any stroke in @strokes { stroke.covers(column, row) }
+}
+
+pub spec fn Footprint.has_column(self, column: Int) -> Bool {
+  (0 <= column < band_width and @outline.sizes[column] > 0)
+    or any stroke in @strokes { stroke.column == column }
+}
+
+pub spec fn Footprint.fits(self, width: Int, height: Int) -> Bool {
+  @outline.fits(width, height) and strokes_fit(@strokes, width, height)
+}
+
+// No pixel is there twice, and a column's strokes share one lap's weight evenly.
+pub spec fn Footprint.is_fair(self) -> Bool {
+  @outline.fits(band_width, lap_weight) and are_apart(@strokes) and every stroke in @strokes {
+    stroke.column < band_width
+      and @outline.sizes[stroke.column] == 0
+      and total_weight(@strokes, stroke.column) == lap_weight
+  }
+}
+
+spec fn are_apart(strokes: [Stroke]) -> Bool {
+  every at, stroke in strokes {
+    stroke.size > 0 and stroke.weight > 0 and every before in 0..at {
+      below = strokes[before]
+      below.column != stroke.column
+        or (below.row + below.size <= stroke.row and below.weight == stroke.weight)
+    }
+  }
+}
+
+spec fn total_weight(strokes: [Stroke], column: Int) -> Int {
+  strokes.sum(stroke => if stroke.column == column {
+    Int(stroke.size) * stroke.weight + stroke.heavy
+  } else {
+    0
+  })
+}
+
+// Turns each column that has `earlier` spans into strokes.
 pub fn Footprint.share_with(edit self, earlier: [Span]) {
-  if earlier.is_empty() { return }
-  for spans in earlier.chunks_by(span => span.column) {
-    column = spans[0].column
-    spread(merged(spans + [@outline.span(column)]), edit @strokes)
-    @outline.sizes[column] = 0
+  proved require @is_fair(), @outline.follows(earlier, lap_weight)
+  claim @is_fair()
+  claim every column: Int { @has_column(column) == (old self).has_column(column) }
+
+  // The pixels between two spans stay empty.
+  claim every column: Int, row: Int {
+    @covers(column, row) == ((old self).covers(column, row) or tracing.cover(earlier, column, row))
+  }
+
+  var start: Size = 0
+  while start < earlier.size {
+    invariant start <= earlier.size and @is_fair()
+    invariant every at in start..earlier.size { @outline.sizes[earlier[at].column] > 0 }
+    invariant every each: Int { @has_column(each) == (old self).has_column(each) }
+    invariant every each: Int, row: Int {
+      @covers(each, row)
+        == ((old self).covers(each, row) or tracing.cover(earlier[..start], each, row))
+    }
+
+    decreases earlier.size - start
+
+    (column, rest) = (earlier[start].column, earlier[start..])
+    end = start + (rest.find_where(span => span.column != column) else rest.size)
+    prove every at in end..earlier.size { earlier[at].column > column }
+    spans = earlier[start..end] + [@outline.span(column)]
+    prove every each: Int, row: Int {
+      tracing.cover(spans, each, row)
+        == (tracing.cover(earlier[start..end], each, row)
+          or (each == column and @outline.covers(each, row)))
+    }
+
+    prove every each: Int, row: Int {
+      tracing.cover(earlier[..end], each, row)
+        == (tracing.cover(earlier[..start], each, row)
+          or tracing.cover(earlier[start..end], each, row))
+    }
+
+    @replace_span(column, merged(spans))
+    start = end
   }
 }
 
 // Turns each span of more than `tallest` pixels into a stroke.
 pub simd fn Footprint.limit_outline(edit self, tallest: u16) {
-  for first in 0..band_width by 32 {
+  proved require @is_fair()
+  claim @is_fair() and @has_pixels_of(old self)
+  claim every column in 0..band_width { @outline.sizes[column] <= tallest }
+
+  for group in 0..band_width / 32 {
+    invariant @is_fair() and @has_pixels_of(old self)
+    invariant every done in 0..group * 32 { @outline.sizes[done] <= tallest }
+
+    first = group * 32
     var tall: u64 = masks.bitmask_x32(k => @outline.sizes[first + k] > tallest)
     @strokes.reserve_exact(tall.count_ones())
-    for _ in 0..tall.count_ones() {
+    while tall != 0 {
+      invariant @is_fair() and @has_pixels_of(old self)
+      invariant every k in 32..64 { not has_bit(tall, k) }
+      invariant every each in 0..first + 32 {
+        (@outline.sizes[each] > tallest) == has_bit(tall, each - first)
+      }
+
+      decreases tall
+
       column = first + masks.first_set_bit(tall)
-      spread([@outline.span(column)], edit @strokes)
-      @outline.sizes[column] = 0
+      @replace_span(column, [@outline.span(column)])
       tall = masks.clear_first_set_bit(tall)
     }
   }
+}
+
+pub spec fn Footprint.has_pixels_of(self, other: Footprint) -> Bool {
+  every column: Int {
+    @has_column(column) == other.has_column(column)
+      and every row: Int { @covers(column, row) == other.covers(column, row) }
+  }
+}
+
+// Takes a column out of the outline, and gives it a stroke for each of the spans.
+inline fn Footprint.replace_span(edit self, column: Int, spans: [Span]) {
+  proved require @is_fair(), are_stacked(spans, column), spans.size > 0
+  proved require 0 <= column < band_width, @outline.sizes[column] > 0
+  claim @is_fair()
+  claim @outline.rows == old @outline.rows
+    and @outline.sizes == (old @outline.sizes).with_item_at(column, 0)
+  claim every each: Int { @has_column(each) == (old self).has_column(each) }
+  claim every each: Int, row: Int {
+    @covers(each, row)
+      == if each == column { tracing.cover(spans, each, row) } else { (old self).covers(each, row) }
+  }
+
+  spread(spans, edit @strokes)
+  @outline.sizes[column] = 0
+  proof strokes_cover_spans(old @strokes, @strokes, spans, column)
 }
 
 // Calls `visit` with the column and row of each pixel.
@@ -49,15 +207,48 @@ pub inline fn Footprint.each_pixel(self, visit: fn(Int, Int)) {
   }
 }
 
+// The spans are all in one column, each above those before it.
+spec fn are_stacked(spans: [Span], column: Int) -> Bool {
+  every at, span in spans {
+    span.column == column
+      and span.low <= span.high < lap_weight
+      and every below in 0..at { spans[below].high < span.low }
+  }
+}
+
 // Joins the spans that overlap, so that a pixel that's crossed twice gets one share.
 fn merged(spans: [Span]) -> List<Span> {
+  proved require spans.size > 0
+  proved require every span in spans {
+    span.column == spans[0].column and span.low <= span.high < lap_weight
+  }
+
+  claim result.size > 0 and are_stacked(result, spans[0].column)
+  claim every column: Int, row: Int {
+    tracing.cover(result, column, row) == tracing.cover(spans, column, row)
+  }
+
+  rising = spans.sorted_by(each => each.low)
   var apart = List<Span>()
-  for span in spans.sorted_by(each => each.low) {
+  for at, span in rising {
+    invariant (apart.size > 0) == (at > 0) and are_stacked(apart, spans[0].column)
+    invariant at == 0 or apart[apart.size - 1].low <= rising[at - 1].low
+    invariant every column: Int, row: Int {
+      tracing.cover(apart, column, row) == tracing.cover(rising[..at], column, row)
+    }
+
+    proof {
+      cover_by_last(apart)
+      cover_by_last(rising[..at + 1])
+    }
+
     if edit apart.last() is some(below) and span.low <= below.high {
       below.high = max(below.high, span.high)
     } else {
       apart.push(span)
     }
+
+    proof cover_by_last(apart)
   }
 
   apart
@@ -68,24 +259,35 @@ fn size_of(span: Span) -> u16 { span.high - span.low + 1 }
 // Spreads a lap's weight over one column's spans. What doesn't divide evenly goes to the lowest
 // pixels, one unit each.
 inline fn spread(spans: [Span], edit strokes: List<Stroke>) {
-  // However steep or broken the line is, the column gets exactly one lap's weight.
-  claim total_weight(strokes) == total_weight(old strokes) + lap_weight
+  proved require spans.size > 0, are_stacked(spans, spans[0].column)
+  proved require are_apart(strokes), every stroke in strokes { stroke.column != spans[0].column }
+  claim are_apart(strokes) and has_stroke_for_each(old strokes, strokes, spans)
 
+  // However steep or broken the line is, the column gets exactly one lap's weight.
+  claim every column: Int {
+    total_weight(strokes, column)
+      == if column == spans[0].column { lap_weight } else { total_weight(old strokes, column) }
+  }
+
+  proof stack_fits(spans, spans[0].column)
   pixels = spans.sum(span => Int(size_of(span)))
+  prove pixels == pixel_count(spans) and total_weight(strokes, spans[0].column) == 0
   weight = u16(lap_weight / pixels)
   var spare = u16(lap_weight % pixels)
   for at, span in spans {
-    invariant spare <= spans[at..].sum(each => Int(size_of(each)))
-    invariant total_weight(strokes) + weight * spans[at..].sum(each => Int(size_of(each))) + spare
-      == total_weight(old strokes) + lap_weight
+    invariant spare <= pixel_count(spans[at..])
+    invariant total_weight(strokes, spans[0].column) + weight * pixel_count(spans[at..]) + spare
+      == lap_weight
+    invariant every other: Int {
+      other == spans[0].column or total_weight(strokes, other) == total_weight(old strokes, other)
+    }
+
+    invariant are_apart(strokes) and has_stroke_for_each(old strokes, strokes, spans[..at])
+    invariant every new in old strokes.size..strokes.size { strokes[new].weight == weight }
 
     size = size_of(span)
     heavy = min(spare, size)
     strokes.push(Stroke { column: span.column, row: span.low, size, weight, heavy })
     spare -= heavy
   }
-}
-
-spec fn total_weight(strokes: [Stroke]) -> Int {
-  strokes.sum(stroke => Int(stroke.size) * stroke.weight + stroke.heavy)
 }

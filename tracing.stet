@@ -9,6 +9,14 @@ import ./view { Grid, band_width, lanes }
 // columns.
 pub data Span { column: u16, low: u16, high: u16 }
 
+pub spec fn Span.covers(self, column: Int, row: Int) -> Bool {
+  column == @column and @low <= row <= @high
+}
+
+pub spec fn cover(spans: [Span], column: Int, row: Int) -> Bool {
+  any span in spans { span.covers(column, row) }
+}
+
 // One span for each of a band's columns, as its lowest row and its size. A size of 0 means none.
 // There's room after the last column for a vector to hang over.
 pub data Outline {
@@ -18,6 +26,10 @@ pub data Outline {
 
 pub fn Outline.span(self, column: Int) -> Span {
   Span { column: u16(column), low: @rows[column], high: @rows[column] + @sizes[column] - 1 }
+}
+
+pub spec fn Outline.covers(self, column: Int, row: Int) -> Bool {
+  0 <= column < band_width and @rows[column] <= row < @rows[column] + @sizes[column]
 }
 
 pub spec fn Outline.fits(self, width: Int, height: Int) -> Bool {

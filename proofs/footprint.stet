@@ -1,0 +1,186 @@
+// Lemmas about spans, strokes and their weight.
+
+part of footprint
+
+spec fn pixel_count(spans: [Span]) -> Int { spans.sum(span => Int(span.high) - span.low + 1) }
+
+// So no column has more pixels than there are units of weight to share.
+proof fn stack_fits(spans: [Span], column: Int) {
+  require spans.size > 0, are_stacked(spans, column)
+  claim 0 < pixel_count(spans) <= spans[spans.size - 1].high + 1
+
+  if spans.size > 1 { stack_fits(spans[..spans.size - 1], column) }
+}
+
+proof fn cover_by_last(spans: [Span]) {
+  claim every column: Int, row: Int {
+    tracing.cover(spans, column, row)
+      == (spans.size > 0
+        and (tracing.cover(spans[..spans.size - 1], column, row)
+          or spans[spans.size - 1].covers(column, row)))
+  }
+}
+
+// `after` is `before`, followed by a stroke in the place of each span.
+spec fn has_stroke_for_each(before: [Stroke], after: [Stroke], spans: [Span]) -> Bool {
+  after.size == before.size + spans.size and every at, stroke in after {
+    if at < before.size {
+      stroke == before[at]
+    } else {
+      span = spans[at - before.size]
+      stroke.column == span.column
+        and stroke.row == span.low
+        and stroke.row + stroke.size == span.high + 1
+    }
+  }
+}
+
+proof fn strokes_cover_spans(before: [Stroke], after: [Stroke], spans: [Span], column: Int) {
+  require has_stroke_for_each(before, after, spans), spans.size > 0, are_stacked(spans, column)
+  claim every each: Int {
+    (any stroke in after { stroke.column == each })
+      == (each == column or any stroke in before { stroke.column == each })
+  }
+
+  claim every each: Int, row: Int {
+    (any stroke in after { stroke.covers(each, row) })
+      == (tracing.cover(spans, each, row) or any stroke in before { stroke.covers(each, row) })
+  }
+
+  prove after[before.size].column == column
+  prove every at, stroke in before { after[at] == stroke }
+  prove every at, span in spans { after[before.size + at].row == span.low }
+}
+
+pub proof fn fits_by_its_pixels(footprint: Footprint, width: Int, height: Int) {
+  require footprint.is_fair()
+  require every column: Int, row: Int {
+    if footprint.covers(column, row) { column < width and row < height }
+  }
+
+  claim footprint.fits(width, height)
+
+  Outline { rows, sizes } = footprint.outline
+  prove every column in 0..band_width {
+    sizes[column] == 0 or footprint.covers(column, rows[column] + sizes[column] - 1)
+  }
+
+  prove every stroke in footprint.strokes {
+    footprint.covers(stroke.column, stroke.row + stroke.size - 1)
+  }
+}
+
+// A column's pixels get one lap's weight between them, or else nothing.
+pub proof fn column_has_one_weight(footprint: Footprint, width: Int, height: Int, column: Int) {
+  require footprint.is_fair(), footprint.fits(width, height), 0 <= column < band_width, height >= 0
+  claim range_list(0, height).sum(row => footprint.weight_at(column, row))
+    == if footprint.has_column(column) { lap_weight } else { 0 }
+
+  strokes_add_up(footprint.strokes, width, height, column)
+  span_adds_up(footprint.outline.sizes[column], footprint.outline.rows[column], height)
+  prove range_list(0, height).sum(row => footprint.weight_at(column, row))
+    == range_list(0, height).sum(
+      row => span_share(footprint.outline.sizes[column], row - footprint.outline.rows[column])
+    ) + range_list(0, height).sum(row => strokes_weight(footprint.strokes, column, row))
+}
+
+spec fn run_share(size: Int, weight: Int, heavy: Int, pixel: Int) -> Int {
+  if 0 <= pixel < size { weight + Int(pixel < heavy) } else { 0 }
+}
+
+proof fn run_adds_up(size: Int, weight: Int, heavy: Int, low: Int, end: Int) {
+  spec pixels = min(max(end - low, 0), size)
+
+  require 0 <= heavy <= size, low >= 0, end >= 0
+  decreases end
+
+  claim range_list(0, end).sum(row => run_share(size, weight, heavy, row - low))
+    == pixels * weight + min(pixels, heavy)
+
+  if end > 0 { run_adds_up(size, weight, heavy, low, end - 1) }
+}
+
+proof fn span_adds_up(size: Int, low: Int, height: Int) {
+  require size >= 0, low >= 0, size == 0 or low + size <= height
+  claim range_list(0, height).sum(row => span_share(size, row - low))
+    == if size > 0 { lap_weight } else { 0 }
+
+  if size > 0 {
+    (weight, heavy) = (lap_weight / size, lap_weight % size)
+    run_adds_up(size, weight, heavy, low, height)
+    sum_same(
+      range_list(0, height),
+      row => span_share(size, row - low),
+      row => run_share(size, weight, heavy, row - low),
+    )
+  }
+}
+
+proof fn strokes_add_up(strokes: [Stroke], width: Int, height: Int, column: Int) {
+  require strokes_fit(strokes, width, height), height >= 0
+  claim range_list(0, height).sum(row => strokes_weight(strokes, column, row))
+    == total_weight(strokes, column)
+
+  prove every stroke in strokes {
+    range_list(0, height).sum(row => stroke.weight_at(column, row))
+      == if stroke.column == column { Int(stroke.size) * stroke.weight + stroke.heavy } else { 0 }
+  } by {
+    run_adds_up(stroke.size, stroke.weight, stroke.heavy, stroke.row, height)
+  }
+
+  sum_by_rows_or_columns(
+    range_list(0, height),
+    strokes,
+    (row, stroke) => stroke.weight_at(column, row),
+    row => strokes_weight(strokes, column, row),
+    stroke => if stroke.column == column {
+      Int(stroke.size) * stroke.weight + stroke.heavy
+    } else {
+      0
+    },
+  )
+}
+
+// A pixel's weight all comes from the one span or stroke that covers it.
+pub proof fn pixel_has_one_share(footprint: Footprint, column: Int, row: Int) {
+  spec weight = footprint.weight_at(column, row)
+
+  require footprint.is_fair()
+
+  claim every stroke in footprint.strokes {
+    if stroke.covers(column, row) { weight == stroke.weight_at(column, row) }
+  }
+
+  claim if footprint.outline.covers(column, row) {
+    weight == outline_weight(footprint.outline, column, row)
+  }
+
+  claim if footprint.covers(column, row) { weight > 0 } else { weight == 0 }
+
+  one_stroke_counts(footprint.strokes, column, row)
+}
+
+proof fn one_stroke_counts(strokes: [Stroke], column: Int, row: Int) {
+  require are_apart(strokes)
+  claim every stroke in strokes {
+    if stroke.covers(column, row) {
+      strokes_weight(strokes, column, row) == stroke.weight_at(column, row)
+    }
+  }
+
+  claim strokes_weight(strokes, column, row) == 0
+    or any stroke in strokes { stroke.covers(column, row) }
+
+  if strokes.size > 0 { one_stroke_counts(strokes[..strokes.size - 1], column, row) }
+}
+
+// The pixels that a lap crosses in a column differ by one unit at most.
+pub proof fn shares_are_even(footprint: Footprint, column: Int, row: Int, other: Int) {
+  require footprint.is_fair()
+  claim if footprint.weight_at(column, other) > 0 {
+    footprint.weight_at(column, row) <= footprint.weight_at(column, other) + 1
+  }
+
+  pixel_has_one_share(footprint, column, row)
+  pixel_has_one_share(footprint, column, other)
+}
