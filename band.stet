@@ -33,7 +33,7 @@ fn traced(grid: Grid, band: Size, section: Section, tallest: u16) -> Footprint {
 
   proved require section.suits(grid, band)
   claim result.is_fair() and result.fits(width, grid.view.height)
-  claim every column in 0..band_width { result.outline.sizes[column] <= tallest }
+  claim result.outline.is_within(tallest)
   claim every column in 0..width {
     result.has_column(column) == has_data(grid, section.xs, section.ys, band * band_width + column)
   }

@@ -17,12 +17,15 @@ pub fn unusualness(cost: F64) -> F64 { cost * F64(half_rare) / F64(lap_weight) }
 
 // Returns the cost of each column of an outline.
 pub simd fn Counters.column_costs(self, outline: Outline, is_added: Bool) -> [F64; band_width] {
+  proved require outline.is_within(max_outline_size)
+
   var costs = [0.0; band_width]
   for column in 0..band_width {
     var totals = [0.0; lanes]
-    each_span_vector(outline, column, @stride, (at, weights) => {
-      add_costs(edit totals, @counts[at..at + lanes], weights, is_added)
-    })
+    (row, size) = (Int(outline.rows[column]), Int(outline.sizes[column]))
+    for done in 0..size by lanes {
+      add_costs(edit totals, @vector_at(column, row + done), span_vector(size, done), is_added)
+    }
 
     costs[column] = sum_of(totals)
   }
@@ -34,9 +37,10 @@ pub simd fn Counters.column_costs(self, outline: Outline, is_added: Bool) -> [F6
 pub simd fn Counters.cost_of(self, strokes: [Stroke], is_added: Bool) -> F64 {
   var totals = [0.0; lanes]
   for stroke in strokes {
-    each_stroke_vector(stroke, @stride, (at, weights) => {
-      add_costs(edit totals, @counts[at..at + lanes], weights, is_added)
-    })
+    for done in 0..Int(stroke.size) by lanes {
+      counts = @vector_at(stroke.column, stroke.row + done)
+      add_costs(edit totals, counts, stroke_vector(stroke, done), is_added)
+    }
   }
 
   sum_of(totals)

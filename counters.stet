@@ -1,8 +1,8 @@
 // The weight in each pixel of one band.
 
-part costs
+part costs, steps, proofs/counters
 
-import ./footprint { Footprint, Stroke }
+import ./footprint { Footprint, Stroke, outline_weight, span_share, strokes_fit, strokes_weight }
 import ./tracing { Outline }
 import ./view { Side, band_width, lanes, lap_weight }
 
@@ -27,8 +27,25 @@ pub type Counters {
   pub readonly bottoms: [u16; band_width] = [u16.max_value(); band_width],
   pub readonly tops: [u16; band_width] = [0; band_width],
 } where counts.size == width * stride
+  claim @stride >= @height + lanes
+  claim every method {
+    @width == old @width and @height == old @height and @stride == old @stride
+  }
+
+// The weight in a pixel.
+pub spec fn Counters.count(self, column: Int, row: Int) -> Int {
+  count_in(@counts, @stride, column, row)
+}
+
+spec fn count_in(counts: [u32], stride: Int, column: Int, row: Int) -> Int {
+  opaque
+  if column >= 0 and 0 <= row < stride { counts.get(column * stride + row) else 0 } else { 0 }
+}
 
 pub fn Counters.new(width: Columns, height: Side) -> Counters {
+  claim result.width == width and result.height == height
+  claim every column: Int, row: Int { result.count(column, row) == 0 }
+
   // With an odd number of cache lines to a column, a level lap doesn't crowd a few of the cache's
   // sets.
   stride = ((height.ceil_div(lanes) + 1) | 1) * lanes
@@ -38,6 +55,7 @@ pub fn Counters.new(width: Columns, height: Side) -> Counters {
 // Returns a column's counters, from the bottom up.
 pub fn Counters.column(self, column: Int) -> [u32] {
   require 0 <= column < @width
+  claim result.size == @height and every row, count in result { count == @count(column, row) }
 
   @counts.chunk(column, @stride)[..@height]
 }
@@ -61,71 +79,35 @@ pub fn Counters.prefetch_vector(self, column: Size, row: Int) {
 }
 
 pub simd fn Counters.add(edit self, footprint: Footprint) {
+  proved require footprint.fits(@width, @height), footprint.outline.is_within(max_outline_size)
+  claim every column: Int, row: Int {
+    @count(column, row) == (old self).count(column, row) + footprint.weight_at(column, row)
+  }
+
   for column in 0..band_width {
     @note_reach(column, footprint.outline.rows[column], footprint.outline.sizes[column])
   }
 
-  edit counts = @counts[..]
-  for column in 0..band_width {
-    each_span_vector(footprint.outline, column, @stride, (at, weights) => {
-      add_vector(edit counts[at..at + lanes], weights)
-    })
-  }
-
+  draw_outline(edit @counts, @stride, footprint.outline, :add)
   @add_strokes(footprint.strokes)
 }
 
 pub simd fn Counters.add_strokes(edit self, strokes: [Stroke]) {
-  for stroke in strokes {
+  proved require strokes_fit(strokes, @width, @height)
+  claim every column: Int, row: Int {
+    @count(column, row) == (old self).count(column, row) + strokes_weight(strokes, column, row)
+  }
+
+  for done, stroke in strokes {
+    invariant @width == old @width and @height == old @height and @stride == old @stride
+    invariant every column: Int, row: Int {
+      @count(column, row)
+        == (old self).count(column, row) + strokes_weight(strokes[..done], column, row)
+    }
+
     @note_reach(stroke.column, stroke.row, stroke.size)
-    edit counts = @counts[..]
-    each_stroke_vector(stroke, @stride, (at, weights) => {
-      add_vector(edit counts[at..at + lanes], weights)
-    })
+    draw_stroke(edit @counts, @stride, stroke, :add)
   }
-}
-
-inline fn add_vector(edit counts: [u32], weights: Vector) {
-  require counts.size == lanes
-
-  var sums: Vector = [0; lanes]
-  for k in 0..lanes { sums[k] = counts[k] }
-  for k in 0..lanes { sums[k] += weights[k] }
-  for k in 0..lanes { counts[k] = sums[k] }
-}
-
-// The weight that many spans put in one column, as each row's difference from the row below. A span
-// changes just three of those, whatever its size. They're all zero outside `start..end`.
-pub type Steps { rises: List<Int>, start: Size, end: Size = 0 }
-
-pub fn Steps.new(height: Side) -> Steps {
-  Steps { rises: List.filled(height + lanes + max_outline_size, 0), start: height }
-}
-
-// Adds `copies[n]` spans of `size` pixels from row `first_row + n` up.
-pub inline fn Steps.add_spans(edit self, size: Size, first_row: Size, copies: [u32]) {
-  require 1 <= size <= max_outline_size
-
-  (weight, heavy) = shares(size)
-  for (above, rise) in [(0, weight + 1), (heavy, -1), (size, -weight)] {
-    edit rises = @rises[first_row + above..][..copies.size]
-    each_lane(copies.size, n => { rises[n] += Int(copies[n]) * i32(rise) })
-  }
-
-  (@start, @end) = (min(@start, first_row), max(@end, first_row + copies.size + size))
-}
-
-// Leaves the steps empty, for the next column.
-pub fn Counters.add_steps(edit self, column: Size, edit steps: Steps) {
-  var weight = 0
-  for row in steps.start..steps.end {
-    weight += replace(edit steps.rises[row], 0)
-    if weight == 0 { continue }
-    @counts[column * @stride + row] += u32(weight)
-    @note_reach(column, u16(row), 1)
-  }
-
-  (steps.start, steps.end) = (@height, 0)
 }
 
 inline fn Counters.note_reach(edit self, column: Int, row: u16, size: u16) {
@@ -135,17 +117,115 @@ inline fn Counters.note_reach(edit self, column: Int, row: u16, size: u16) {
 
 // The footprint has to be one that was added.
 pub simd fn Counters.remove(edit self, footprint: Footprint) {
-  edit counts = @counts[..]
-  each_vector(footprint, @stride, (at, weights) => {
-    edit vector = counts[at..at + lanes]
-    for k in 0..lanes { vector[k] -= weights[k] }
-  })
+  proved require footprint.fits(@width, @height), footprint.outline.is_within(max_outline_size)
+  claim every column: Int, row: Int {
+    @count(column, row) == (old self).count(column, row) - footprint.weight_at(column, row)
+  }
+
+  draw_outline(edit @counts, @stride, footprint.outline, :erase)
+  spec before = self
+  for done, stroke in footprint.strokes {
+    invariant every column: Int, row: Int {
+      @count(column, row)
+        == before.count(column, row) - strokes_weight(footprint.strokes[..done], column, row)
+    }
+
+    draw_stroke(edit @counts, @stride, stroke, :erase)
+  }
 }
 
-// Calls `visit` with the place and the weights of each vector of counters that a footprint touches.
-inline fn each_vector(footprint: Footprint, stride: Stride, visit: fn(Size, Vector)) {
-  for column in 0..band_width { each_span_vector(footprint.outline, column, stride, visit) }
-  for stroke in footprint.strokes { each_stroke_vector(stroke, stride, visit) }
+type Ink = add | erase
+
+spec fn Ink.signed(self, weight: Int) -> Int {
+  if self is :add { weight } else { -weight }
+}
+
+inline fn draw_outline(edit counts: [u32], stride: Stride, outline: Outline, ink: Ink) {
+  proved require outline.fits(band_width, stride - lanes), outline.is_within(max_outline_size)
+  claim every x: Int, y: Int {
+    count_in(counts, stride, x, y)
+      == count_in(old counts, stride, x, y) + ink.signed(outline_weight(outline, x, y))
+  }
+
+  for column in 0..band_width {
+    invariant every x: Int, y: Int {
+      drawn = if x < column { outline_weight(outline, x, y) } else { 0 }
+      count_in(counts, stride, x, y) == count_in(old counts, stride, x, y) + ink.signed(drawn)
+    }
+
+    (row, size) = (Int(outline.rows[column]), Int(outline.sizes[column]))
+    spec before = counts
+    var done: Size = 0
+    while done < size {
+      invariant done % lanes == 0
+      invariant every x: Int, y: Int {
+        drawn = if x == column and y < row + done { span_share(size, y - row) } else { 0 }
+        count_in(counts, stride, x, y) == count_in(before, stride, x, y) + ink.signed(drawn)
+      }
+
+      draw_vector(edit counts, stride, column, row + done, span_vector(size, done), ink)
+      done += lanes
+    }
+  }
+}
+
+inline fn draw_stroke(edit counts: [u32], stride: Stride, stroke: Stroke, ink: Ink) {
+  proved require stroke.row + stroke.size <= stride - lanes
+  claim every x: Int, y: Int {
+    count_in(counts, stride, x, y)
+      == count_in(old counts, stride, x, y) + ink.signed(stroke.weight_at(x, y))
+  }
+
+  var done: Size = 0
+  while done < stroke.size {
+    invariant every x: Int, y: Int {
+      drawn = if y < stroke.row + done { stroke.weight_at(x, y) } else { 0 }
+      count_in(counts, stride, x, y) == count_in(old counts, stride, x, y) + ink.signed(drawn)
+    }
+
+    draw_vector(
+      edit counts,
+      stride,
+      stroke.column,
+      stroke.row + done,
+      stroke_vector(stroke, done),
+      ink,
+    )
+    done += lanes
+  }
+}
+
+inline fn draw_vector(
+  edit counts: [u32],
+  stride: Stride,
+  column: Size,
+  row: Size,
+  weights: Vector,
+  ink: Ink,
+) {
+  proved require row + lanes <= stride
+  claim every x: Int, y: Int {
+    drawn = if x == column and row <= y < row + lanes { weights[y - row] } else { 0 }
+    count_in(counts, stride, x, y) == count_in(old counts, stride, x, y) + ink.signed(drawn)
+  }
+
+  at = column * stride + row
+  change_vector(edit counts[at..at + lanes], weights, ink)
+  proof columns_are_apart(stride, column)
+}
+
+inline fn change_vector(edit counts: [u32], weights: Vector, ink: Ink) {
+  require counts.size == lanes
+  claim every k in 0..lanes { counts[k] == (old counts)[k] + ink.signed(weights[k]) }
+
+  var sums: Vector = [0; lanes]
+  for k in 0..lanes { sums[k] = counts[k] }
+  match ink {
+    :add => for k in 0..lanes { sums[k] += weights[k] }
+    :erase => for k in 0..lanes { sums[k] -= weights[k] }
+  }
+
+  for k in 0..lanes { counts[k] = sums[k] }
 }
 
 // A span that has a column to itself gives each pixel the first number, and one unit more to as
@@ -157,37 +237,47 @@ fn shares(size: Side) -> (Size, Size) {
 }
 
 // The weight of each pixel of such a span, for each size.
-const span_weights = List.filled_by((max_outline_size + 1) * max_outline_size, at => {
-  (size, pixel) = (at / max_outline_size, at % max_outline_size)
-  if pixel >= size { return u32(0) }
-  (weight, heavy) = shares(size)
-  u32(weight + Int(pixel < heavy))
-})
-
-inline fn each_span_vector(outline: Outline, column: Int, stride: Stride, visit: fn(Size, Vector)) {
-  require 0 <= column < band_width
-
-  (start, size) = (column * stride + outline.rows[column], Int(outline.sizes[column]))
-  for done in 0..size by lanes {
-    listed = span_weights[size * max_outline_size + done..][..lanes]
-    var weights: Vector = [0; lanes]
-    for k in 0..lanes { weights[k] = listed[k] }
-    visit(start + done, weights)
+type SpanWeights { listed: List<u32> }
+  claim @listed.size == (max_outline_size + 1) * max_outline_size
+  claim every at, weight in @listed {
+    weight == span_share(at / max_outline_size, at % max_outline_size)
   }
+
+const span_weights = SpanWeights()
+
+fn SpanWeights.new() -> SpanWeights {
+  listed = List.filled_by((max_outline_size + 1) * max_outline_size, at => {
+    (size, pixel) = (at / max_outline_size, at % max_outline_size)
+    if pixel >= size { return u32(0) }
+    (weight, heavy) = shares(size)
+    u32(weight + Int(pixel < heavy))
+  })
+
+  SpanWeights { listed }
 }
 
-inline fn each_stroke_vector(stroke: Stroke, stride: Stride, visit: fn(Size, Vector)) {
-  start = stroke.column * stride + stroke.row
-  (size, light, heavy) = (u32(stroke.size), u32(stroke.weight), u32(stroke.heavy))
-  for done in 0..Int(size) by lanes {
-    var weights: Vector = [0; lanes]
-    for k in 0..lanes {
-      pixel = u32(done) + u32(k)
-      weights[k] = if pixel >= size { 0 } else if pixel < heavy { light + 1 } else { light }
-    }
+// Returns the weights of a span's pixels from `first` up, with zeros past its end.
+inline fn span_vector(size: Size, first: Size) -> Vector {
+  proved require size <= max_outline_size, first + lanes <= max_outline_size
+  claim every k in 0..lanes { result[k] == span_share(size, first + k) }
 
-    visit(start + done, weights)
+  listed = span_weights.listed[size * max_outline_size + first..][..lanes]
+  var weights: Vector = [0; lanes]
+  for k in 0..lanes { weights[k] = listed[k] }
+  weights
+}
+
+inline fn stroke_vector(stroke: Stroke, first: Size) -> Vector {
+  claim every k in 0..lanes { result[k] == stroke.share(first + k) }
+
+  (size, light, heavy) = (u32(stroke.size), u32(stroke.weight), u32(stroke.heavy))
+  var weights: Vector = [0; lanes]
+  for k in 0..lanes {
+    pixel = u32(first) + u32(k)
+    weights[k] = if pixel >= size { 0 } else if pixel < heavy { light + 1 } else { light }
   }
+
+  weights
 }
 
 // Loops over whole vectors, with none of the code that a `for` has for leftover items.

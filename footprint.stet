@@ -146,7 +146,7 @@ pub fn Footprint.share_with(edit self, earlier: [Span]) {
 pub simd fn Footprint.limit_outline(edit self, tallest: u16) {
   proved require @is_fair()
   claim @is_fair() and @has_pixels_of(old self)
-  claim every column in 0..band_width { @outline.sizes[column] <= tallest }
+  claim @outline.is_within(tallest)
 
   for group in 0..band_width / 32 {
     invariant @is_fair() and @has_pixels_of(old self)

@@ -38,6 +38,10 @@ pub spec fn Outline.fits(self, width: Int, height: Int) -> Bool {
   }
 }
 
+pub spec fn Outline.is_within(self, tallest: Int) -> Bool {
+  every column in 0..band_width { @sizes[column] <= tallest }
+}
+
 // The spans are in order of their columns, and the outline has one more in each of those.
 pub spec fn Outline.follows(self, spans: [Span], height: Int) -> Bool {
   every at, span in spans {
