@@ -149,3 +149,10 @@ inline fn plus_shifted(row: [F64; 8], shift: Int) -> [F64; 8] {
 
   sum
 }
+
+// Loops over whole vectors, with none of the code that a `for` has for leftover items.
+inline fn each_lane(size: Size, visit: fn(Int)) {
+  for number in 0..size / lanes {
+    for k in 0..lanes { visit(number * lanes + k) }
+  }
+}

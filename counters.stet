@@ -279,10 +279,3 @@ inline fn stroke_vector(stroke: Stroke, first: Size) -> Vector {
 
   weights
 }
-
-// Loops over whole vectors, with none of the code that a `for` has for leftover items.
-inline fn each_lane(size: Size, visit: fn(Int)) {
-  for number in 0..size / lanes {
-    for k in 0..lanes { visit(number * lanes + k) }
-  }
-}
