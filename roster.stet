@@ -4,9 +4,12 @@
 // fewer spans. So to rank them, the roster prices the spans that are in use, and then each lap
 // only has to look its own up.
 
+part proofs/roster
+
 import masks
 
-import ./counters { Counters, RunningSums, Steps, max_outline_size, max_priced_rows }
+import ./counters { Counters, RunningSums, Steps, copies_weight, max_outline_size, max_priced_rows }
+import ./footprint { span_share }
 import ./tracing { Outline }
 import ./view { Side, band_width, lanes }
 
@@ -30,8 +33,87 @@ pub type Roster {
   marks: List<u64>,
   gone_since_marking: Size = 0,
 }
+  claim 0 < @pairs.size <= band_width / 2 and every codes in @pairs { codes.size == @pairs[0].size }
+  claim @tallest <= max_outline_size
+  claim every codes in @pairs, pair in codes, side in 0..2 {
+    size_of(code_in(pair, side), @pages_per_size) <= @tallest
+  }
+  claim every method {
+    @pages_per_size == old @pages_per_size
+      and @tallest == old @tallest
+      and @pairs.size == old @pairs.size
+  }
+
+spec fn size_of(code: Int, pages_per_size: Int) -> Int {
+  opaque
+
+  claim result >= 0
+  claim if code < lanes { result == 0 }
+
+  if code < lanes or pages_per_size < 1 { 0 } else { (code - lanes) / (pages_per_size * lanes) + 1 }
+}
+
+spec fn row_of(code: Int, pages_per_size: Int) -> Int {
+  opaque
+
+  claim result >= 0
+
+  if code < lanes or pages_per_size < 1 { 0 } else { (code - lanes) % (pages_per_size * lanes) }
+}
+
+pub spec fn Roster.columns(self) -> Int { 2 * @pairs.size }
+pub spec fn Roster.rows(self) -> Int { @pages_per_size * lanes }
+
+pub spec fn Roster.has_codes_for(self, outline: Outline) -> Bool {
+  outline.fits(@columns(), @rows()) and outline.is_within(@tallest)
+}
+
+spec fn Roster.code_at(self, place: Int, column: Int) -> Int {
+  if 0 <= column < @columns() and 0 <= place < @size() {
+    code_in(@pairs[column / 2][place], column % 2)
+  } else {
+    0
+  }
+}
+
+// The size and the lowest row of one outline's span in one column.
+pub spec fn Roster.size_at(self, place: Int, column: Int) -> Int {
+  size_of(@code_at(place, column), @pages_per_size)
+}
+
+pub spec fn Roster.row_at(self, place: Int, column: Int) -> Int {
+  row_of(@code_at(place, column), @pages_per_size)
+}
+
+pub spec fn Roster.weight_at(self, place: Int, column: Int, row: Int) -> Int {
+  span_share(@size_at(place, column), row - @row_at(place, column))
+}
+
+pub spec fn Roster.holds(self, place: Int, outline: Outline) -> Bool {
+  every column in 0..band_width {
+    outline.sizes[column] == @size_at(place, column)
+      and (outline.sizes[column] == 0 or outline.rows[column] == @row_at(place, column))
+  }
+}
+
+// The outline at `place` is the one that `earlier` has at `its_place`.
+pub spec fn Roster.keeps(self, place: Int, earlier: Roster, its_place: Int) -> Bool {
+  @pages_per_size == earlier.pages_per_size and every column: Int {
+    @code_at(place, column) == earlier.code_at(its_place, column)
+  }
+}
+
+pub spec fn Roster.fits(self, place: Int, width: Int, height: Int) -> Bool {
+  every column in 0..band_width {
+    @size_at(place, column) == 0
+      or (column < width and @row_at(place, column) + @size_at(place, column) <= height)
+  }
+}
 
 pub fn Roster.new(width: Size, height: Side) -> Roster {
+  require 1 <= width <= band_width
+  claim result.size() == 0 and result.columns() >= width and result.rows() >= height
+
   pages_per_size = height.ceil_div(lanes)
   Roster {
     pages_per_size,
@@ -41,9 +123,11 @@ pub fn Roster.new(width: Size, height: Side) -> Roster {
   }
 }
 
-fn Roster.size(self) -> Size { @pairs[0].size }
+pub fn Roster.size(self) -> Size { @pairs[0].size }
 
 pub fn Roster.reserve(edit self, more: Size) {
+  claim self == old self
+
   room = room_for(@size() + more)
   if room == room_for(@size()) { return }
   for edit codes in @pairs { codes.reserve_exact(room - codes.size) }
@@ -52,25 +136,35 @@ pub fn Roster.reserve(edit self, more: Size) {
 // The pairs are most of an overlay's memory, so they grow by an eighth at most, and don't double.
 fn room_for(laps: Size) -> Int { laps.round_up(1 << max(laps.bit_width() - 4, 4)) }
 
-// No span may be taller than `tallest`.
 pub fn Roster.push(edit self, outline: Outline) {
+  proved require @has_codes_for(outline)
+  claim @size() == old @size() + 1 and @holds(old @size(), outline)
+  claim every place in 0..old @size() { @keeps(place, old self, place) }
+
   codes = @push_undrawn(outline)
   for column in 0..2 * @pairs.size { mark(edit @marks.chunk(column, mark_words), codes[column]) }
 }
 
 // Adds an outline that's left for `draw_last` to mark and draw, and returns its codes.
 pub simd fn Roster.push_undrawn(edit self, outline: Outline) -> ignorable [Code; band_width] {
+  proved require @has_codes_for(outline)
+  claim @size() == old @size() + 1 and @holds(old @size(), outline)
+  claim every place in 0..old @size() { @keeps(place, old self, place) }
+
   var codes: [Code; band_width] = [0; band_width]
   codes_per_size = u32(@pages_per_size * lanes)
   for column in 0..band_width {
+    invariant every done in 0..column {
+      is_code_for(codes[done], @pages_per_size, outline.sizes[done], outline.rows[done])
+    }
+
+    proof code_reads_back(outline.sizes[column], outline.rows[column], @pages_per_size)
     (size, row) = (u32(outline.sizes[column]), u32(outline.rows[column]))
     codes[column] = u16(if size == 0 { 0 } else { lanes + (size - 1) * codes_per_size + row })
   }
 
   @reserve(1)
-  for at, edit pair in @pairs {
-    pair.push(u32(codes[2 * at]) | (u32(codes[2 * at + 1]) << 16))
-  }
+  for at, edit pair in @pairs { pair.push(pair_of(codes[2 * at], codes[2 * at + 1])) }
 
   codes
 }
@@ -116,32 +210,64 @@ inline fn mark(edit marks: [u64], code: Code) {
   if (marks[page / 64] >> (page % 64)) & 1 == 0 { marks[page / 64] |= u64(1) << (page % 64) }
 }
 
+inline fn pair_of(left: Code, right: Code) -> u32 {
+  claim code_in(result, 0) == left and code_in(result, 1) == right
+
+  u32(left) | (u32(right) << 16)
+}
+
 inline fn code_in(pair: u32, side: Int) -> Code {
   u16(if side == 0 { pair & 0xffff } else { pair >> 16 })
 }
 
 pub simd fn Roster.outline_at(self, place: Size) -> Outline {
+  require place < @size()
+  claim @holds(place, result) and result.is_within(max_outline_size)
+
   var pairs = [u32(0); band_width / 2], codes: [Code; band_width] = [0; band_width]
   for at, pair in @pairs { pairs[at] = pair[place] }
   for at, pair in pairs {
     (codes[2 * at], codes[2 * at + 1]) = (code_in(pair, 0), code_in(pair, 1))
   }
 
-  // Vectors can't divide integers. These are small enough that a float's quotient rounds down
-  // right.
-  codes_per_size = i32(@pages_per_size * lanes)
+  prove every column in 0..band_width { codes[column] == @code_at(place, column) }
+
+  codes_per_size = u32(@pages_per_size * lanes)
   var rows = [u16(0); band_width + lanes], sizes = [u16(0); band_width + lanes]
   for column in 0..band_width {
-    number = i32(codes[column]) + codes_per_size - lanes
-    size = i32((F32(number) / F32(codes_per_size)).to_int_clamped(0, max_outline_size))
+    invariant every done in 0..column {
+      is_code_for(codes[done], @pages_per_size, sizes[done], rows[done])
+    }
+
+    proof code_divides(codes[column], @pages_per_size)
+    number = u32(codes[column]) + codes_per_size - lanes
+    size = quotient(number / lanes, u32(@pages_per_size))
+    prove size == number / codes_per_size
     (rows[column], sizes[column]) = (u16(number - size * codes_per_size), u16(size))
   }
 
   Outline { rows, sizes }
 }
 
+// Vectors can't divide integers, so this multiplies by a reciprocal, which a loop works out once.
+inline fn quotient(number: u32, divisor: u32) -> u32 {
+  require number < 2 * page_count, 1 <= divisor < page_count
+  claim result == number / divisor
+
+  reciprocal = u32(1 << 25) / divisor + 1
+  prove 1 << 25 < reciprocal * divisor <= (1 << 25) + divisor
+  prove number * (1 << 25) <= number * reciprocal * divisor < (number + 1) * (1 << 25)
+  u32((u64(number) * reciprocal) >> 25)
+}
+
 // Moves the last outline into the gap.
 pub fn Roster.swap_remove(edit self, place: Size) {
+  require place < @size()
+  claim @size() == old @size() - 1
+  claim every other in 0..@size() {
+    @keeps(other, old self, if other == place { @size() } else { other })
+  }
+
   for edit pair in @pairs { pair.swap_remove(place) }
 
   // A stale mark only wastes time. Clearing them this seldom costs little for each lap.
