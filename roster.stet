@@ -89,6 +89,11 @@ pub spec fn Roster.weight_at(self, place: Int, column: Int, row: Int) -> Int {
   span_share(@size_at(place, column), row - @row_at(place, column))
 }
 
+// The weight of all of the outlines from a place on.
+pub spec fn Roster.weight_from(self, first: Int, column: Int, row: Int) -> Int {
+  range_list(first, @size()).sum(place => @weight_at(place, column, row))
+}
+
 pub spec fn Roster.holds(self, place: Int, outline: Outline) -> Bool {
   every column in 0..band_width {
     outline.sizes[column] == @size_at(place, column)
@@ -172,34 +177,140 @@ pub simd fn Roster.push_undrawn(edit self, outline: Outline) -> ignorable [Code;
 // Marks the last `count` outlines, and adds them to the counters. It tallies each column's codes,
 // so that a span is drawn once however many laps have it.
 pub simd fn Roster.draw_last(edit self, count: Size, edit counters: Counters) {
+  spec first = old @size() - count
+
+  proved require first >= 0
+  proved require every place in first..@size() { @fits(place, counters.width, counters.height) }
+  claim @size() == old @size() and every place in 0..@size() { @keeps(place, old self, place) }
+  claim counters.width == old counters.width and counters.height == old counters.height
+  claim every x: Int, y: Int {
+    counters.count(x, y) == (old counters).count(x, y) + @weight_from(first, x, y)
+  }
+
   var tallies = List.filled(code_count, u32(0)), steps = Steps(counters.height)
   var fresh = List.filled(page_count / 64, u64(0))
   for column in 0..2 * @pairs.size {
-    tally(@pairs[column / 2].last_items(count), column % 2, edit tallies, edit fresh)
-    for word, marked in fresh { @marks[column * mark_words + word] |= marked }
-    each_run(fresh, @pages_per_size, run => {
-      edit copies = tallies[run.first_code..][..run.codes]
-      steps.add_spans(run.size, run.first_row, copies)
-      copies.fill(0)
-    })
+    invariant is_clear(tallies) and every y: Int { steps.weight_at(y) == 0 }
+    invariant counters.width == old counters.width and counters.height == old counters.height
+    invariant every x: Int, y: Int {
+      counters.count(x, y)
+        == (old counters).count(x, y)
+          + if 0 <= x < column { (old self).weight_from(first, x, y) } else { 0 }
+    }
 
-    tallies[0] = 0
+    latest = @pairs[column / 2].last_items(count)
+    tally(latest, column % 2, edit tallies, edit fresh)
+    for word, marked in fresh { @marks[column * mark_words + word] |= marked }
+    drain(edit tallies, fresh, @pages_per_size, edit steps, proof_only(side_of(latest, column % 2)))
+    prove every y: Int {
+      steps.weight_at(y) == (old self).weight_from(first, column, y)
+    } by {
+      side_has_the_weight(old self, first, column, y)
+    }
+
+    prove every y: Int {
+      y < counters.height or (old self).weight_from(first, column, y) == 0
+    } by {
+      weight_stays_inside(old self, first, counters.width, counters.height, column, y)
+    }
+
     counters.add_steps(column, edit steps)
+  }
+
+  prove every x: Int, y: Int {
+    0 <= x < @columns() or (old self).weight_from(first, x, y) == 0
+  }
+
+  prove every x: Int, y: Int {
+    @weight_from(first, x, y) == (old self).weight_from(first, x, y)
   }
 }
 
 // Counts one side's codes, and sets `marks` to just their pages.
 inline fn tally(pairs: [u32], side: Int, edit tallies: [u32], edit marks: [u64]) {
+  spec codes = side_of(pairs, side)
+
   require tallies.size == code_count, marks.size == page_count / 64
+  proved require is_clear(tallies)
+  claim is_tally(tallies, codes, lanes) and are_marked(marks, codes)
 
   var is_used = [u8(0); page_count]
-  for pair in pairs {
+  for done, pair in pairs {
+    invariant is_tally(tallies, codes[..done], lanes)
+    invariant every at in 0..done { is_used[codes[at] / lanes] != 0 }
+
     code = code_in(pair, side)
     tallies[code] += 1
     is_used[code / lanes] = 1
   }
 
-  for word, edit marked in marks { marked = masks.bitmask_x64(k => is_used[word * 64 + k] != 0) }
+  for word in 0..marks.size {
+    invariant every page in 0..word * 64 {
+      is_used[page] == 0 or has_bit(marks[page / 64], page % 64)
+    }
+
+    marks[word] = masks.bitmask_x64(k => is_used[word * 64 + k] != 0)
+  }
+}
+
+// Moves the tallies of some codes into the steps.
+inline fn drain(
+  edit tallies: [u32],
+  marks: [u64],
+  pages_per_size: Int,
+  edit steps: Steps,
+  codes: ProofOnly<List<Code>>,
+) {
+  require tallies.size == code_count, marks.size == page_count / 64, pages_per_size > 0
+  proved require is_tally(tallies, codes, lanes), are_marked(marks, codes)
+  proved require every row: Int { steps.weight_at(row) == 0 }
+  claim is_clear(tallies)
+  claim every row: Int {
+    steps.weight_at(row) == weight_below(codes, code_count, pages_per_size, row)
+  }
+
+  spec var next = lanes
+  for word in 0..marks.size {
+    invariant lanes <= next <= max(word * 64, 1) * lanes and is_tally(tallies, codes, next)
+    invariant every code in codes { code < next or code >= word * 64 * lanes }
+    invariant every row: Int {
+      steps.weight_at(row) == weight_below(codes, next, pages_per_size, row)
+    }
+
+    var left = pages_with_spans(marks, word)
+    while left != 0 {
+      invariant lanes <= next <= (word + 1) * 64 * lanes and is_tally(tallies, codes, next)
+      invariant every bit in 0..64 {
+        if has_bit(left, bit) { next <= (word * 64 + bit) * lanes }
+      }
+
+      invariant every code in codes {
+        code < next or code >= (word + 1) * 64 * lanes or has_bit(left, code / lanes - word * 64)
+      }
+
+      invariant every row: Int {
+        steps.weight_at(row) == weight_below(codes, next, pages_per_size, row)
+      }
+
+      run = take_run(edit left, word, pages_per_size)
+      spec end = run.first_code + run.codes
+      prove every code in codes { code < next or code >= run.first_code }
+      prove every row: Int {
+        weight_below(codes, end, pages_per_size, row)
+          == weight_below(codes, next, pages_per_size, row)
+            + copies_weight(tallies[run.first_code..end], run.size, row - run.first_row)
+      } by {
+        run_has_the_weight(codes, next, run, tallies[run.first_code..end], pages_per_size, row)
+      }
+
+      edit copies = tallies[run.first_code..run.first_code + run.codes]
+      steps.add_spans(run.size, run.first_row, copies)
+      copies.fill(0)
+      spec next = end
+    }
+  }
+
+  tallies[0] = 0
 }
 
 inline fn mark(edit marks: [u64], code: Code) {
@@ -315,38 +426,62 @@ simd fn Roster.price(
   edit sums: RunningSums,
   edit prices: [F64],
 ) {
-  each_run(@marks.chunk_up_to(column, mark_words), @pages_per_size, run => {
-    edit part = prices[run.first_code..][..run.codes]
-    counters.price_spans(column, run.size, run.first_row, edit sums, edit part)
-  })
+  marks = @marks.chunk_up_to(column, mark_words)
+  for word in 0..marks.size {
+    var left = pages_with_spans(marks, word)
+    while left != 0 {
+      run = take_run(edit left, word, @pages_per_size)
+      edit part = prices[run.first_code..][..run.codes]
+      counters.price_spans(column, run.size, run.first_row, edit sums, edit part)
+    }
+  }
+}
+
+// The first page has no spans.
+inline fn pages_with_spans(marks: [u64], word: Size) -> u64 {
+  require word < marks.size
+  claim every bit in 0..64 {
+    has_bit(result, bit) == (has_bit(marks[word], bit) and word + bit > 0)
+  }
+
+  if word == 0 { marks[word] & ~u64(1) } else { marks[word] }
 }
 
 // Codes in a row, for spans of one size from `first_row` up.
 data Run { first_code: Size, codes: Size, size: Size, first_row: Size }
 
-inline fn each_run(marks: [u64], pages_per_size: Int, visit: fn(Run)) {
+// Takes the first run out of what's left of a word of marks.
+inline fn take_run(edit left: u64, word: Size, pages_per_size: Int) -> Run {
   require pages_per_size > 0
+  proved require left != 0, word > 0 or not has_bit(left, 0)
+  claim result.first_code % lanes == 0 and result.codes % lanes == 0 and result.codes > 0
+  claim result.has_its_codes(result.codes, pages_per_size)
+  claim lost_first_bits(old left, left, result.first_code / lanes - word * 64, result.codes / lanes)
 
-  for word, marked in marks {
-    var left = if word == 0 { marked & ~u64(1) } else { marked }  // The first page has no spans.
-    while left != 0 {
-      decreases left
-
-      bit = masks.first_set_bit(left)
-      page = word * 64 + bit
-      (size, in_size) = (1 + (page - 1) / pages_per_size, (page - 1) % pages_per_size)
-      in_a_row = masks.first_set_bit(~(left >> bit))
-      pages = min(in_a_row, min(pages_per_size - in_size, max_priced_rows / lanes))
-      visit(Run {
-        first_code: page * lanes,
-        codes: pages * lanes,
-        size,
-        first_row: in_size * lanes,
-      })
-
-      left -= ((u64(1) << pages) - 1) << bit
-    }
+  bit = masks.first_set_bit(left)
+  page = word * 64 + bit
+  (size, in_size) = (1 + (page - 1) / pages_per_size, (page - 1) % pages_per_size)
+  in_a_row = masks.first_set_bit(~(left >> bit))
+  pages = min(in_a_row, min(pages_per_size - in_size, max_priced_rows / lanes))
+  proof ones_are_counted(left, bit)
+  prove pages > 0 and bit + pages <= 64 and every k in 0..pages { has_bit(left, bit + k) }
+  prove every n in 0..pages * lanes {
+    is_code_for(page * lanes + n, pages_per_size, size, in_size * lanes + n)
+  } by {
+    code_reads_back(size, in_size * lanes + n, pages_per_size)
   }
+
+  left = without_bits(left, bit, pages)
+  Run { first_code: page * lanes, codes: pages * lanes, size, first_row: in_size * lanes }
+}
+
+inline fn without_bits(word: u64, first: Size, count: Size) -> u64 {
+  require first < 64, count < 64
+  claim every bit in 0..64 {
+    has_bit(result, bit) == (has_bit(word, bit) and not first <= bit < first + count)
+  }
+
+  word & ~(((u64(1) << count) - 1) <<% first)
 }
 
 // The codes come from main memory, so they're asked for this many laps early.
