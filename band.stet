@@ -1,32 +1,38 @@
 // One band of an overlay's columns. Bands share nothing, so each can go to its own core.
 
+import ./archive { Archive }
 import ./counters { Counters }
-import ./footprint { Footprint, Stroke, fits_by_its_pixels }
+import ./footprint { Footprint, fits_by_its_pixels }
 import ./line { Line, Section, has_data, lookahead, prefetch }
-import ./roster { Roster }
-import ./seating { Seat, Seating }
+import ./roster
+import ./seating { Seat }
 import ./tracing
 import ./view { Grid, View, band_width }
 
-// The footprint of each lap that has data here is kept, so that removing the lap takes away just
-// what it added.
 pub type Band {
-  number: Size,
+  pub readonly number: Size,
   pub readonly counters: Counters,
-  // A lap has the same place in all three of these.
-  pub readonly seating: Seating = Seating(),
-  outlines: Roster,
-  strokes: List<List<Stroke>> = [],
+  pub readonly laps: Archive,
+}
+  claim @counters.width == @laps.width and @counters.height == @laps.height
+  // The counters hold the weight of the laps that are here, and nothing else.
+  claim every column: Int, row: Int { @counters.count(column, row) == @laps.total(column, row) }
+  claim every method {
+    @number == old @number and @laps.width == old @laps.width and @laps.height == old @laps.height
+  }
+
+pub spec fn Band.is_part_of(self, shown: View) -> Bool {
+  @laps.width == shown.width_of(@number) and @laps.height == shown.height
 }
 
 pub fn Band.new(shown: View, number: Size) -> Band {
-  claim result.seating.seats.is_empty()
+  claim result.number == number
+    and result.is_part_of(shown)
+    and result.laps.seating.seats.is_empty()
 
   width = min(band_width, shown.width - number * band_width)
-  Band { number, counters: Counters(width, shown.height), outlines: Roster(width, shown.height) }
+  Band { number, counters: Counters(width, shown.height), laps: Archive(width, shown.height) }
 }
-
-pub spec fn Band.has(self, seat: Seat) -> Bool { @seating.seats.has(seat) }
 
 fn traced(grid: Grid, band: Size, section: Section, tallest: u16) -> Footprint {
   spec width = grid.view.width_of(band)
@@ -55,32 +61,30 @@ fn traced(grid: Grid, band: Size, section: Section, tallest: u16) -> Footprint {
 }
 
 pub fn Band.add(edit self, grid: Grid, line: Line, seat: Seat) {
-  proved require line.suits(grid), not @has(seat)
-  claim every other: Seat { other == seat or @has(other) == (old self).has(other) }
+  proved require @is_part_of(grid.view), line.suits(grid), not @laps.has(seat)
+  claim every other: Seat { other == seat or @laps.keeps(other, old @laps) }
 
-  footprint = traced(grid, @number, line.section(grid, @number) else return, @outlines.tallest)
+  footprint = traced(grid, @number, line.section(grid, @number) else return, @laps.outlines.tallest)
   @counters.add(footprint)
-  @outlines.push(footprint.outline)
-  @strokes.push(footprint.strokes)
-  @seating.push(seat)
+  @laps.push(seat, footprint, is_drawn: true)
 }
 
 // With fewer laps than this, it's quicker to draw each one than to tally their spans.
 pub const large_batch = 200
 
 pub fn Band.add_all(edit self, grid: Grid, lines: [Line], seats: [Seat]) {
-  proved require seats.size == lines.size, every line in lines { line.suits(grid) }
-  proved require seats.all_distinct(seat => seat), every seat in seats { not @has(seat) }
-  claim every other: Seat { seats.has(other) or @has(other) == (old self).has(other) }
+  proved require @is_part_of(grid.view), every line in lines { line.suits(grid) }
+  proved require seats.size == lines.size, seats.all_distinct(seat => seat)
+  proved require every seat in seats { not @laps.has(seat) }
+  claim every other: Seat { seats.has(other) or @laps.keeps(other, old @laps) }
 
   sections = lines.map(line => line.section(grid, @number))
   count = sections.count(section => section is not none)
-  @outlines.reserve(count)
+  @laps.reserve(count)
   if count < large_batch {
     for at, line in lines {
-      invariant every other: Seat {
-        seats[..at].has(other) or @has(other) == (old self).has(other)
-      }
+      invariant @number == old @number and @is_part_of(grid.view)
+      invariant every other: Seat { seats[..at].has(other) or @laps.keeps(other, old @laps) }
 
       @add(grid, line, seats[at])
     }
@@ -88,42 +92,40 @@ pub fn Band.add_all(edit self, grid: Grid, lines: [Line], seats: [Seat]) {
     return
   }
 
+  spec first = @laps.strokes.size
   for at, section in sections {
-    invariant every other: Seat {
-      seats[..at].has(other) or @has(other) == (old self).has(other)
+    invariant @laps.width == old @laps.width and @laps.height == old @laps.height
+    invariant @counters.width == @laps.width and @counters.height == @laps.height
+    invariant every other: Seat { seats[..at].has(other) or @laps.keeps(other, old @laps) }
+    invariant @laps.strokes.size == first + sections[..at].count(each => each is not none)
+
+    // The counters lack just the new outlines.
+    invariant every x: Int, y: Int {
+      @counters.count(x, y) + @laps.outlines.weight_from(first, x, y) == @laps.total(x, y)
     }
 
     if sections.get(at + 1) is some(some(next)) { prefetch(next.xs, next.ys, 0, lookahead) }
-    footprint = traced(grid, @number, section else continue, @outlines.tallest)
+    footprint = traced(grid, @number, section else continue, @laps.outlines.tallest)
     @counters.add_strokes(footprint.strokes)
-    @outlines.push_undrawn(footprint.outline)
-    @strokes.push(footprint.strokes)
-    @seating.push(seats[at])
+    @laps.push(seats[at], footprint, is_drawn: false)
   }
 
-  @outlines.draw_last(count, edit @counters)
+  @laps.draw_last(count, edit @counters)
 }
 
 pub fn Band.remove(edit self, seat: Seat) {
-  claim every other: Seat { @has(other) == (other != seat and (old self).has(other)) }
+  claim not @laps.has(seat)
+  claim every other: Seat { other == seat or @laps.keeps(other, old @laps) }
 
-  place = @seating.place_of(seat) else return
-  @seating.swap_remove(place)
-  strokes = @strokes.swap_remove(place)
-  @counters.remove(Footprint { outline: @outlines.outline_at(place), strokes })
-  @outlines.swap_remove(place)
-}
-
-pub fn Band.footprint_of(self, seat: Seat) -> Footprint? {
-  place = try @seating.place_of(seat)
-  Footprint { outline: @outlines.outline_at(place), strokes: @strokes[place] }
+  @counters.remove(@laps.remove(seat) else return)
 }
 
 // Returns the cost here of a lap that hasn't been added.
 pub fn Band.cost_of(self, grid: Grid, line: Line) -> F64 {
   proved require line.suits(grid)
 
-  footprint = traced(grid, @number, line.section(grid, @number) else return 0.0, @outlines.tallest)
+  footprint =
+    traced(grid, @number, line.section(grid, @number) else return 0.0, @laps.outlines.tallest)
   roster.total_of(@counters.column_costs(footprint.outline, is_added: false))
     + @counters.cost_of(footprint.strokes, is_added: false)
 }
@@ -131,10 +133,10 @@ pub fn Band.cost_of(self, grid: Grid, line: Line) -> F64 {
 // With fewer laps than this, it's quicker to visit their pixels than to make price lists.
 pub const crowd = 64
 
-// Returns the cost of each lap that has data here. `seats` says which is which.
+// Returns the cost of each lap that has data here. They're in the order of its seating.
 pub fn Band.costs(self) -> List<F64> {
-  var totals = if @strokes.size >= crowd {
-    @outlines.costs(@counters)
+  var totals = if @laps.strokes.size >= crowd {
+    @laps.outlines.costs(@counters)
   } else {
     @plain_outline_costs()
   }
@@ -142,11 +144,11 @@ pub fn Band.costs(self) -> List<F64> {
   // Strokes gather in a few bands, so idle cores help with them.
   totals.parallel_chunks(128, (start, edit part) => {
     for at, edit total in part {
-      if @strokes.get(start + at + 4) is some(later) {
+      if @laps.strokes.get(start + at + 4) is some(later) {
         for ahead in 0..later.size by 4 { later.prefetch(ahead) }
       }
 
-      strokes = @strokes[start + at]
+      strokes = @laps.strokes[start + at]
       if not strokes.is_empty() { total += @counters.cost_of(strokes, is_added: true) }
     }
   })
@@ -155,7 +157,7 @@ pub fn Band.costs(self) -> List<F64> {
 }
 
 fn Band.plain_outline_costs(self) -> List<F64> {
-  List.filled_by(@strokes.size, place => {
-    roster.total_of(@counters.column_costs(@outlines.outline_at(place), is_added: true))
+  List.filled_by(@laps.strokes.size, place => {
+    roster.total_of(@counters.column_costs(@laps.outlines.outline_at(place), is_added: true))
   })
 }

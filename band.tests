@@ -9,7 +9,9 @@ test "each pixel gets the model's weight" (moves: List<Move>) {
   (channel, grid) = (channel_of(moves), Grid(small_view))
   var band = Band(small_view, 0), pixels = List<(Int, Int)>()
   band.add_all(grid, [Line(grid, Lap { id: 0, xs: channel.xs, ys: channel.ys })], [7])
-  (band.footprint_of(7) else Footprint {}).each_pixel((column, row) => pixels.push((column, row)))
+  (band.laps.footprint_of(7) else Footprint {}).each_pixel(
+    (column, row) => pixels.push((column, row))
+  )
   for column in 0..model.columns {
     for row, weight in channel.weights(column) {
       expect band.counters.column(column)[row] == weight
@@ -31,7 +33,7 @@ test "price lists give each lap exactly the cost of its pixels, as laps come and
     band.add_all(grid, [Line(grid, Lap { id: 0, xs: channel.xs, ys: channel.ys })], [u32(seat)])
     if seat >= kept { band.remove(u32(seat - kept)) }
     if seat % 50 == 49 {
-      expect band.outlines.costs(band.counters) == band.plain_outline_costs()
+      expect band.laps.outlines.costs(band.counters) == band.plain_outline_costs()
     }
   }
 }

@@ -71,15 +71,20 @@ pub spec fn Footprint.fits(self, width: Int, height: Int) -> Bool {
   @outline.fits(width, height) and strokes_fit(@strokes, width, height)
 }
 
-// No pixel is there twice, and a column's strokes share one lap's weight evenly.
+// No pixel is there twice, and each column has one lap's weight.
 pub spec fn Footprint.is_fair(self) -> Bool {
-  @outline.fits(band_width, lap_weight) and are_apart(@strokes) and every stroke in @strokes {
-    stroke.column < band_width
-      and @outline.sizes[stroke.column] == 0
-      and total_weight(@strokes, stroke.column) == lap_weight
+  @outline.fits(band_width, lap_weight)
+    and are_fair(@strokes)
+    and every stroke in @strokes { @outline.sizes[stroke.column] == 0 }
+}
+
+pub spec fn are_fair(strokes: [Stroke]) -> Bool {
+  are_apart(strokes) and every stroke in strokes {
+    stroke.column < band_width and total_weight(strokes, stroke.column) == lap_weight
   }
 }
 
+// A column's strokes have the same weight, and each is above those before it.
 spec fn are_apart(strokes: [Stroke]) -> Bool {
   every at, stroke in strokes {
     stroke.size > 0 and stroke.weight > 0 and every before in 0..at {

@@ -7,6 +7,7 @@ import colors { Color }
 import parallel
 
 import ./band { Band }
+import ./bands
 import ./counters
 import ./line { Line }
 import ./painting
@@ -46,18 +47,18 @@ Full is Shown {
 }
 
 pub type Overlay { grid: Grid, bands: List<Band>, register: Register }
+  claim @bands.size == @grid.view.width.ceil_div(band_width)
+  claim every number, each in @bands { each.number == number and each.is_part_of(@grid.view) }
   claim @register.seats.size <= max_laps
   // A vacant seat is in no band.
-  claim every each in @bands {
-    every seat: Seat {
-      if each.has(seat) { @register.seats.values().has(seat) }
-    }
+  claim every seat: Seat {
+    if bands.have(@bands, seat) { @register.seats.values().has(seat) }
   }
 
 pub fn Overlay.new(shown: View) -> Overlay fails BadView {
   grid = Grid(shown)
-  bands = List.filled_by(shown.width.ceil_div(band_width), number => Band(shown, number))
-  Overlay { grid, bands, register: Register() }
+  empty = List.filled_by(shown.width.ceil_div(band_width), number => Band(shown, number))
+  Overlay { grid, bands: empty, register: Register() }
 }
 
 // The number of laps.
@@ -83,7 +84,7 @@ pub fn Overlay.add(edit self, lap: Lap) fails BadLap | DuplicateLap | Full {
   if @size() >= max_laps { fail Full {} }
   checked = Line(@grid, lap)
   seat = @register.give_seat(lap.id)
-  @bands.parallel_each((_, edit each) => each.add(@grid, checked, seat))
+  bands.add(edit @bands, @grid, checked, seat)
 }
 
 // Adds many laps, on all cores. If any of them is refused, none is added.
@@ -115,9 +116,9 @@ pub fn Overlay.add_all(edit self, batch: [Lap]) fails BadLap | DuplicateLap | Fu
   }
 
   if @size() + batch.size > max_laps { fail Full {} }
-  lines = parallel.map(batch, lap => Line(@grid, lap))
+  lines = line.check_all(@grid, batch)
   seats = @register.give_seats(batch.map(lap => lap.id))
-  @bands.parallel_each((_, edit each) => each.add_all(@grid, lines, seats))
+  bands.add_all(edit @bands, @grid, lines, seats)
 }
 
 // Leaves the counters exactly as if the lap had never been added.
@@ -129,7 +130,7 @@ pub fn Overlay.remove(edit self, id: Int) fails UnknownLap {
   claim every other: Int { other == id or @has(other) == (old self).has(other) }
 
   seat = @register.vacate(id) else fail UnknownLap { id }
-  @bands.parallel_each((_, edit each) => each.remove(seat))
+  bands.remove(edit @bands, seat)
 }
 
 // `unusualness` is about how many columns the lap spent where no other lap went. Each pixel adds
@@ -144,7 +145,7 @@ pub fn Overlay.ranking(self) -> List<Score> {
 
   var totals = List.filled(@register.seat_count(), 0.0)
   for number, costs in parallel.map(@bands, each => each.costs()) {
-    for place, seat in @bands[number].seating.seats { totals[seat] += costs[place] }
+    for place, seat in @bands[number].laps.seating.seats { totals[seat] += costs[place] }
   }
 
   var scores =

@@ -271,16 +271,16 @@ test "so does a crowd that's tallied and priced, as it thins out and its seats a
   // In the tallest of these, only spans of up to 31 pixels have codes.
   var twins = Twins(band_width + 3, each(1, 70, 2100), seed: 1)
   for _ in 0..2 {
-    before = twins.real.bands.map(each => each.seating.seats.size)
+    before = twins.real.bands.map(each => each.laps.seating.seats.size)
     twins.add(band.large_batch * 3 / 2, band_width, samples: 10)
     for number, each in twins.real.bands {
-      expect each.seating.seats.size - before[number] >= band.large_batch
+      expect each.laps.seating.seats.size - before[number] >= band.large_batch
     }
 
     twins.compare()
     twins.remove_any(twins.ids.size - band.crowd * 3 / 2)
     twins.add(1, band_width, samples: 10)
-    expect twins.real.bands.all(each => each.seating.seats.size >= band.crowd)
+    expect twins.real.bands.all(each => each.laps.seating.seats.size >= band.crowd)
     twins.compare()
   }
 

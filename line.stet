@@ -3,6 +3,7 @@
 part proofs/line
 
 import masks
+import parallel
 
 import ./view { Grid, band_width, lanes }
 
@@ -89,6 +90,10 @@ pub spec fn Line.suits(self, grid: Grid) -> Bool {
     and are_noted(grid, @xs, @ys, @xs.size, @extents)
 }
 
+pub spec fn Line.is_of(self, grid: Grid, lap: Lap) -> Bool {
+  @suits(grid) and identical(@xs, lap.xs) and identical(@ys, lap.ys)
+}
+
 // A band's samples. `is_broken` says whether they have a dropout. `last_x` is the last of `xs`,
 // which may be far past the band and so out of the cache.
 pub data Section { xs: [F32], ys: [F32], last_x: F32, is_broken: Bool }
@@ -117,9 +122,7 @@ spec fn pieces_reach(grid: Grid, xs: [F32], ys: [F32], start: Int, end: Int, ban
 pub fn Line.new(grid: Grid, lap: Lap) -> Line fails BadLap {
   from lap
   claim succeeds == lap.is_valid()
-  claim if succeeds {
-    result.suits(grid) and identical(result.xs, lap.xs) and identical(result.ys, lap.ys)
-  }
+  claim if succeeds { result.is_of(grid, lap) }
 
   Lap { id, xs, ys } = lap
   if xs.size != ys.size { fail BadLap { id, flaw: :sizes_differ } }
@@ -149,6 +152,17 @@ pub fn Line.new(grid: Grid, lap: Lap) -> Line fails BadLap {
   }
 
   Line { xs, ys, extents }
+}
+
+// Checks many laps, on all cores. It fails with the first that's refused.
+pub fn check_all(grid: Grid, laps: [Lap]) -> List<Line> fails BadLap {
+  from laps
+  claim succeeds == every lap in laps { lap.is_valid() }
+  claim if succeeds {
+    result.size == laps.size and every at, line in result { line.is_of(grid, laps[at]) }
+  }
+
+  parallel.map(laps, lap => Line(grid, lap))
 }
 
 // Adds the unbroken piece `start..end` to the extent of each band that it reaches.

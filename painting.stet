@@ -169,7 +169,7 @@ simd fn paint_strip(
 // Paints just the pixels that a lap crosses, so its dropouts stay open here too.
 pub fn highlight(edit picture: Picture, bands: [Band], seat: Seat, color: Color) {
   for number, band in bands {
-    footprint = band.footprint_of(seat) else continue
+    footprint = band.laps.footprint_of(seat) else continue
     footprint.each_pixel((column, row) => {
       at = ((picture.height - 1 - row) * picture.width + number * band_width + column) * 3
       picture.rgb[at..at + 3].copy_from([color.red(), color.green(), color.blue()])

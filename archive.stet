@@ -1,0 +1,176 @@
+// The footprint of each lap that has data in a band. It's kept so that removing the lap takes away
+// just what it added.
+
+part proofs/archive
+
+import ./counters { Counters, max_outline_size }
+import ./footprint { Footprint, Stroke, are_fair, outline_weight, strokes_fit, strokes_weight }
+import ./roster { Roster }
+import ./seating { Seat, Seating }
+import ./view { Side }
+
+pub type Archive {
+  pub readonly width: Size,
+  pub readonly height: Side,
+  // A lap has the same place in all three of these.
+  pub readonly seating: Seating = Seating(),
+  pub readonly outlines: Roster,
+  pub readonly strokes: List<List<Stroke>> = [],
+}
+  claim @seating.seats.size == @strokes.size and @outlines.size() == @strokes.size
+  claim @outlines.columns() >= @width and @outlines.rows() >= @height
+  claim every place, strokes in @strokes { is_sound(@outlines, place, strokes, @width, @height) }
+  claim every method {
+    @width == old @width and @height == old @height and @outlines.tallest == old @outlines.tallest
+  }
+
+pub spec fn Archive.has(self, seat: Seat) -> Bool { @seating.seats.has(seat) }
+
+// The weight that a seat's lap has in a pixel.
+pub spec fn Archive.weight_of(self, seat: Seat, column: Int, row: Int) -> Int {
+  opaque
+
+  claim @has(seat) or result == 0
+
+  if @seating.seats.find(seat) is some(place) { @weight_at(place, column, row) } else { 0 }
+}
+
+spec fn Archive.weight_at(self, place: Int, column: Int, row: Int) -> Int {
+  strokes = @strokes.get(place) else return 0
+  @outlines.weight_at(place, column, row) + strokes_weight(strokes, column, row)
+}
+
+// The weight that all of the laps have in a pixel.
+pub spec fn Archive.total(self, column: Int, row: Int) -> Int {
+  opaque
+  @seating.seats.sum(seat => @weight_of(seat, column, row))
+}
+
+// The seat's lap, if it has one here, is just as it was.
+pub spec fn Archive.keeps(self, seat: Seat, earlier: Archive) -> Bool {
+  opaque
+
+  claim if result { @has(seat) == earlier.has(seat) }
+
+  @has(seat) == earlier.has(seat) and every column: Int, row: Int {
+    @weight_of(seat, column, row) == earlier.weight_of(seat, column, row)
+  }
+}
+
+pub spec fn Archive.holds(self, seat: Seat, footprint: Footprint) -> Bool {
+  footprint.is_fair()
+    and footprint.fits(@width, @height)
+    and footprint.outline.is_within(max_outline_size)
+    and every column: Int, row: Int {
+      @weight_of(seat, column, row) == footprint.weight_at(column, row)
+    }
+}
+
+pub fn Archive.new(width: Size, height: Side) -> Archive {
+  claim result.width == width and result.height == height and result.seating.seats.is_empty()
+
+  Archive { width, height, outlines: Roster(width, height) }
+}
+
+pub fn Archive.reserve(edit self, more: Size) {
+  claim self == old self
+
+  @outlines.reserve(more)
+}
+
+// Unless the footprint's outline has been drawn, `draw_last` has to follow.
+pub fn Archive.push(edit self, seat: Seat, take footprint: Footprint, is_drawn: Bool) {
+  proved require not @has(seat), footprint.is_fair(), footprint.fits(@width, @height)
+  proved require footprint.outline.is_within(@outlines.tallest)
+  claim @holds(seat, footprint) and @strokes.size == old @strokes.size + 1
+  claim every other: Seat { other == seat or @keeps(other, old self) }
+  claim every x: Int, y: Int {
+    @total(x, y) == (old self).total(x, y) + footprint.weight_at(x, y)
+  }
+
+  claim every first in 0..@strokes.size, x: Int, y: Int {
+    @outlines.weight_from(first, x, y)
+      == (old @outlines).weight_from(first, x, y) + outline_weight(footprint.outline, x, y)
+  }
+
+  spec given = footprint
+  if is_drawn {
+    @outlines.push(footprint.outline)
+  } else {
+    @outlines.push_undrawn(footprint.outline)
+  }
+
+  @strokes.push(footprint.strokes)
+  @seating.push(seat)
+  prove every place in 0..old @strokes.size {
+    is_sound(@outlines, place, @strokes[place], @width, @height)
+  }
+
+  prove is_sound(@outlines, old @strokes.size, given.strokes, @width, @height)
+  proof pushing_keeps_the_rest(old self, self, seat, given)
+}
+
+// Adds the last `count` outlines to the counters.
+pub fn Archive.draw_last(edit self, count: Size, edit counters: Counters) {
+  proved require count <= @strokes.size, counters.width == @width, counters.height == @height
+  claim counters.width == @width and counters.height == @height
+  claim every seat: Seat { @keeps(seat, old self) }
+  claim every x: Int, y: Int { @total(x, y) == (old self).total(x, y) }
+  claim every x: Int, y: Int {
+    counters.count(x, y)
+      == (old counters).count(x, y) + (old @outlines).weight_from(@strokes.size - count, x, y)
+  }
+
+  prove every place in 0..@strokes.size {
+    is_sound(@outlines, place, @strokes[place], @width, @height)
+  }
+
+  @outlines.draw_last(count, edit counters)
+  prove every place in 0..@strokes.size {
+    is_sound(@outlines, place, @strokes[place], @width, @height)
+  }
+
+  prove every place, seat in @seating.seats { @keeps(seat, old self) } by {
+    lap_moves(old self, place, self, place)
+  }
+}
+
+// Returns the footprint that the lap had, if it had data here.
+pub fn Archive.remove(edit self, seat: Seat) -> Footprint? {
+  claim if result is some(footprint) {
+    (old self).holds(seat, footprint)
+  } else {
+    not (old self).has(seat)
+  }
+
+  claim not @has(seat)
+  claim every other: Seat { other == seat or @keeps(other, old self) }
+  claim every x: Int, y: Int {
+    @total(x, y) == (old self).total(x, y) - (old self).weight_of(seat, x, y)
+  }
+
+  place = try @seating.place_of(seat)
+  footprint = Footprint {
+    outline: @outlines.outline_at(place),
+    strokes: @strokes.swap_remove(place),
+  }
+
+  @outlines.swap_remove(place)
+  @seating.swap_remove(place)
+  prove every other in 0..@strokes.size {
+    is_sound(@outlines, other, @strokes[other], @width, @height)
+  }
+
+  proof place_has_the_footprint(old self, place, footprint)
+  proof removal_keeps_the_rest(old self, self, place)
+  footprint
+}
+
+pub fn Archive.footprint_of(self, seat: Seat) -> Footprint? {
+  claim if result is some(footprint) { @holds(seat, footprint) } else { not @has(seat) }
+
+  place = try @seating.place_of(seat)
+  footprint = Footprint { outline: @outlines.outline_at(place), strokes: @strokes[place] }
+  proof place_has_the_footprint(self, place, footprint)
+  footprint
+}
