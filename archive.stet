@@ -35,6 +35,10 @@ pub spec fn Archive.weight_of(self, seat: Seat, column: Int, row: Int) -> Int {
   if @seating.seats.find(seat) is some(place) { @weight_at(place, column, row) } else { 0 }
 }
 
+pub spec fn Archive.column_of(self, seat: Seat, column: Int) -> List<Int> {
+  range_list(0, @height).map(row => @weight_of(seat, column, row))
+}
+
 spec fn Archive.weight_at(self, place: Int, column: Int, row: Int) -> Int {
   strokes = @strokes.get(place) else return 0
   @outlines.weight_at(place, column, row) + strokes_weight(strokes, column, row)

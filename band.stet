@@ -1,8 +1,10 @@
 // One band of an overlay's columns. Bands share nothing, so each can go to its own core.
 
+part proofs/band
+
 import ./archive { Archive }
 import ./counters { Counters }
-import ./footprint { Footprint, fits_by_its_pixels }
+import ./footprint { Footprint, column_is_shared, fits_by_its_pixels, is_shared }
 import ./line { Line, Section, has_data, lookahead, prefetch }
 import ./roster
 import ./seating { Seat }
@@ -23,6 +25,28 @@ pub type Band {
 
 pub spec fn Band.is_part_of(self, shown: View) -> Bool {
   @laps.width == shown.width_of(@number) and @laps.height == shown.height
+}
+
+// The seat's lap has one weight in each column where the line has data, and none in any other.
+pub spec fn has_drawn(laps: Archive, band: Int, grid: Grid, line: Line, seat: Seat) -> Bool {
+  opaque
+  every column in 0..laps.width {
+    is_shared(
+      laps.column_of(seat, column),
+      has_data(grid, line.xs, line.ys, band * band_width + column),
+    )
+  }
+}
+
+pub spec fn has_drawn_all(
+  laps: Archive,
+  band: Int,
+  grid: Grid,
+  lines: [Line],
+  seats: [Seat],
+) -> Bool {
+  lines.size <= seats.size
+    and every at, line in lines { has_drawn(laps, band, grid, line, seats[at]) }
 }
 
 pub fn Band.new(shown: View, number: Size) -> Band {
@@ -62,11 +86,15 @@ fn traced(grid: Grid, band: Size, section: Section, tallest: u16) -> Footprint {
 
 pub fn Band.add(edit self, grid: Grid, line: Line, seat: Seat) {
   proved require @is_part_of(grid.view), line.suits(grid), not @laps.has(seat)
+  claim has_drawn(@laps, @number, grid, line, seat)
   claim every other: Seat { other == seat or @laps.keeps(other, old @laps) }
 
+  proof nothing_is_drawn(@laps, @number, grid, line, seat)
   footprint = traced(grid, @number, line.section(grid, @number) else return, @laps.outlines.tallest)
+  spec drawn = footprint
   @counters.add(footprint)
   @laps.push(seat, footprint, is_drawn: true)
+  proof footprint_is_drawn(@laps, @number, grid, line, seat, drawn)
 }
 
 // With fewer laps than this, it's quicker to draw each one than to tally their spans.
@@ -76,6 +104,7 @@ pub fn Band.add_all(edit self, grid: Grid, lines: [Line], seats: [Seat]) {
   proved require @is_part_of(grid.view), every line in lines { line.suits(grid) }
   proved require seats.size == lines.size, seats.all_distinct(seat => seat)
   proved require every seat in seats { not @laps.has(seat) }
+  claim has_drawn_all(@laps, @number, grid, lines, seats)
   claim every other: Seat { seats.has(other) or @laps.keeps(other, old @laps) }
 
   sections = lines.map(line => line.section(grid, @number))
@@ -85,8 +114,11 @@ pub fn Band.add_all(edit self, grid: Grid, lines: [Line], seats: [Seat]) {
     for at, line in lines {
       invariant @number == old @number and @is_part_of(grid.view)
       invariant every other: Seat { seats[..at].has(other) or @laps.keeps(other, old @laps) }
+      invariant has_drawn_all(@laps, @number, grid, lines[..at], seats)
 
+      spec before = @laps
       @add(grid, line, seats[at])
+      proof kept_laps_stay_drawn(before, @laps, @number, grid, lines[..at], seats)
     }
 
     return
@@ -99,6 +131,8 @@ pub fn Band.add_all(edit self, grid: Grid, lines: [Line], seats: [Seat]) {
     invariant every other: Seat { seats[..at].has(other) or @laps.keeps(other, old @laps) }
     invariant @laps.strokes.size == first + sections[..at].count(each => each is not none)
 
+    invariant has_drawn_all(@laps, @number, grid, lines[..at], seats)
+
     // The counters lack just the new outlines.
     invariant every x: Int, y: Int {
       @counters.count(x, y) + @laps.outlines.weight_from(first, x, y) == @laps.total(x, y)
@@ -106,11 +140,16 @@ pub fn Band.add_all(edit self, grid: Grid, lines: [Line], seats: [Seat]) {
 
     if sections.get(at + 1) is some(some(next)) { prefetch(next.xs, next.ys, 0, lookahead) }
     footprint = traced(grid, @number, section else continue, @laps.outlines.tallest)
+    spec (drawn, before) = (footprint, @laps)
     @counters.add_strokes(footprint.strokes)
     @laps.push(seats[at], footprint, is_drawn: false)
+    proof footprint_is_drawn(@laps, @number, grid, lines[at], seats[at], drawn)
+    proof kept_laps_stay_drawn(before, @laps, @number, grid, lines[..at], seats)
   }
 
+  spec undrawn = @laps
   @laps.draw_last(count, edit @counters)
+  proof kept_laps_stay_drawn(undrawn, @laps, @number, grid, lines, seats)
 }
 
 pub fn Band.remove(edit self, seat: Seat) {

@@ -2,7 +2,7 @@
 //
 // Each change has a loop of its own. When `add` shared one with `add_all`, it ran on one core.
 
-import ./band { Band }
+import ./band { Band, has_drawn, has_drawn_all }
 import ./line { Line }
 import ./seating { Seat }
 import ./view { Grid, View }
@@ -25,6 +25,7 @@ pub spec fn keep(bands: [Band], seat: Seat, earlier: [Band]) -> Bool {
 pub fn add(edit bands: [Band], grid: Grid, line: Line, seat: Seat) {
   proved require divide(bands, grid.view), line.suits(grid), not have(bands, seat)
   claim divide(bands, grid.view)
+  claim every number, each in bands { has_drawn(each.laps, number, grid, line, seat) }
   claim every other: Seat { other == seat or keep(bands, other, old bands) }
 
   bands.parallel_each((_, edit each) => each.add(grid, line, seat))
@@ -35,6 +36,7 @@ pub fn add_all(edit bands: [Band], grid: Grid, lines: [Line], seats: [Seat]) {
   proved require seats.size == lines.size, seats.all_distinct(seat => seat)
   proved require every seat in seats { not have(bands, seat) }
   claim divide(bands, grid.view)
+  claim every number, each in bands { has_drawn_all(each.laps, number, grid, lines, seats) }
   claim every other: Seat { seats.has(other) or keep(bands, other, old bands) }
 
   bands.parallel_each((_, edit each) => each.add_all(grid, lines, seats))

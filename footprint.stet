@@ -103,6 +103,16 @@ spec fn total_weight(strokes: [Stroke], column: Int) -> Int {
   })
 }
 
+// The rule for one lap's weight in each pixel of a column. If it has data there, they add up to
+// `lap_weight`, and those that it crosses differ by one unit at most. Otherwise they're all zero.
+pub spec fn is_shared(weights: [Int], has_data: Bool) -> Bool {
+  opaque
+  weights.sum() == (if has_data { lap_weight } else { 0 })
+    and every weight in weights, other in weights {
+      weight >= 0 and (other == 0 or weight <= other + 1)
+    }
+}
+
 // Turns each column that has `earlier` spans into strokes.
 pub fn Footprint.share_with(edit self, earlier: [Span]) {
   proved require @is_fair(), @outline.follows(earlier, lap_weight)

@@ -3,13 +3,16 @@
 
 pub module
 
+part proofs/laps
+
 import colors { Color }
 import parallel
 
 import ./band { Band }
 import ./bands
 import ./counters
-import ./line { Line }
+import ./footprint { is_shared }
+import ./line { Line, has_data }
 import ./painting
 import ./register { Register }
 import ./seating { Seat }
@@ -50,12 +53,51 @@ pub type Overlay { grid: Grid, bands: List<Band>, register: Register }
   claim @bands.size == @grid.view.width.ceil_div(band_width)
   claim every number, each in @bands { each.number == number and each.is_part_of(@grid.view) }
   claim @register.seats.size <= max_laps
+  claim every method { identical(@grid, old @grid) }
   // A vacant seat is in no band.
   claim every seat: Seat {
     if bands.have(@bands, seat) { @register.seats.values().has(seat) }
   }
 
+pub spec fn Overlay.shown(self) -> View { @grid.view }
+
+// A sample is in the column, or two that are joined by a line are on each side of it.
+pub spec fn Overlay.has_data(self, lap: Lap, column: Int) -> Bool {
+  has_data(@grid, lap.xs, lap.ys, column)
+}
+
+// The weight that a lap has in a pixel.
+pub spec fn Overlay.weight_of(self, id: Int, column: Int, row: Int) -> Int {
+  opaque
+  seat = @register.seats.get(id) else return 0
+  own = @bands.get(column / band_width) else return 0
+  own.laps.weight_of(seat, column % band_width, row)
+}
+
+// The weight that all of the laps have in a pixel.
+pub spec fn Overlay.total(self, column: Int, row: Int) -> Int {
+  @register.seats.keys().sum(id => @weight_of(id, column, row))
+}
+
+// The lap has one weight in each column where it has data, and none in any other.
+pub spec fn Overlay.has_drawn(self, lap: Lap) -> Bool {
+  opaque
+  every column in 0..@grid.view.width {
+    weights = range_list(0, @grid.view.height).map(row => @weight_of(lap.id, column, row))
+    is_shared(weights, @has_data(lap, column))
+  }
+}
+
+// The lap is just as it was, or is still absent.
+pub spec fn Overlay.keeps(self, id: Int, earlier: Overlay) -> Bool {
+  @has(id) == earlier.has(id) and every column: Int, row: Int {
+    @weight_of(id, column, row) == earlier.weight_of(id, column, row)
+  }
+}
+
 pub fn Overlay.new(shown: View) -> Overlay fails BadView {
+  claim if succeeds { result.size() == 0 and identical(result.grid.view, shown) }
+
   grid = Grid(shown)
   empty = List.filled_by(shown.width.ceil_div(band_width), number => Band(shown, number))
   Overlay { grid, bands: empty, register: Register() }
@@ -70,6 +112,16 @@ pub fn Overlay.has(self, id: Int) -> Bool { @register.seats.has(id) }
 pub fn Overlay.column(self, column: Int) -> [u32] {
   require 0 <= column < @grid.view.width
 
+  // The counters hold the weight of the laps that are there now, and nothing else.
+  claim result.size == @grid.view.height
+    and every row, count in result { count == @total(column, row) }
+
+  prove every row in 0..@grid.view.height {
+    @total(column, row) == @bands[column / band_width].laps.total(column % band_width, row)
+  } by {
+    band_has_the_total(self, column, row)
+  }
+
   @bands[column / band_width].counters.column(column % band_width)
 }
 
@@ -78,13 +130,16 @@ pub fn Overlay.add(edit self, lap: Lap) fails BadLap | DuplicateLap | Full {
   claim succeeds == (lap.is_valid() and not (old self).has(lap.id) and old @size() < max_laps)
   claim if fails { identical(self, old self) }
   claim if succeeds { @has(lap.id) and @size() == old @size() + 1 }
-  claim every id: Int { id == lap.id or @has(id) == (old self).has(id) }
+  claim if succeeds { @has_drawn(lap) }
+  claim every id: Int { id == lap.id or @keeps(id, old self) }
 
   if @has(lap.id) { fail DuplicateLap { id: lap.id } }
   if @size() >= max_laps { fail Full {} }
   checked = Line(@grid, lap)
   seat = @register.give_seat(lap.id)
   bands.add(edit @bands, @grid, checked, seat)
+  proof bands_draw_the_lap(self, lap, checked, seat)
+  proof bands_keep_laps(old self, self)
 }
 
 // Adds many laps, on all cores. If any of them is refused, none is added.
@@ -101,6 +156,12 @@ pub fn Overlay.add_all(edit self, batch: [Lap]) fails BadLap | DuplicateLap | Fu
       @has(id) == ((old self).has(id) or batch.any(lap => lap.id == id))
     }
   }
+
+  claim if succeeds {
+    every lap in batch { @has_drawn(lap) }
+  }
+
+  claim every id: Int { batch.any(lap => lap.id == id) or @keeps(id, old self) }
 
   var ids = Set<Int>()
   for done, lap in batch {
@@ -119,6 +180,11 @@ pub fn Overlay.add_all(edit self, batch: [Lap]) fails BadLap | DuplicateLap | Fu
   lines = line.check_all(@grid, batch)
   seats = @register.give_seats(batch.map(lap => lap.id))
   bands.add_all(edit @bands, @grid, lines, seats)
+  prove every at, lap in batch { @has_drawn(lap) } by {
+    bands_draw_the_lap(self, lap, lines[at], seats[at])
+  }
+
+  proof bands_keep_laps(old self, self)
 }
 
 // Leaves the counters exactly as if the lap had never been added.
@@ -127,10 +193,11 @@ pub fn Overlay.remove(edit self, id: Int) fails UnknownLap {
   claim if fails { identical(self, old self) }
   claim not @has(id)
   claim if succeeds { @size() == old @size() - 1 }
-  claim every other: Int { other == id or @has(other) == (old self).has(other) }
+  claim every other: Int { other == id or @keeps(other, old self) }
 
   seat = @register.vacate(id) else fail UnknownLap { id }
   bands.remove(edit @bands, seat)
+  proof bands_keep_laps(old self, self)
 }
 
 // `unusualness` is about how many columns the lap spent where no other lap went. Each pixel adds

@@ -70,8 +70,25 @@ pub proof fn fits_by_its_pixels(footprint: Footprint, width: Int, height: Int) {
   }
 }
 
+pub proof fn column_is_shared(footprint: Footprint, width: Int, column: Int, weights: [Int]) {
+  require footprint.is_fair(), footprint.fits(width, weights.size), 0 <= column < band_width
+  require every row, weight in weights { weight == footprint.weight_at(column, row) }
+  claim is_shared(weights, footprint.has_column(column))
+
+  column_has_one_weight(footprint, width, weights.size, column)
+  prove every row, weight in weights { weight >= 0 } by {
+    pixel_has_one_share(footprint, column, row)
+  }
+
+  prove every row in 0..weights.size, other in 0..weights.size {
+    weights[other] == 0 or weights[row] <= weights[other] + 1
+  } by {
+    shares_are_even(footprint, column, row, other)
+  }
+}
+
 // A column's pixels get one lap's weight between them, or else nothing.
-pub proof fn column_has_one_weight(footprint: Footprint, width: Int, height: Int, column: Int) {
+proof fn column_has_one_weight(footprint: Footprint, width: Int, height: Int, column: Int) {
   require footprint.is_fair(), footprint.fits(width, height), 0 <= column < band_width, height >= 0
   claim range_list(0, height).sum(row => footprint.weight_at(column, row))
     == if footprint.has_column(column) { lap_weight } else { 0 }
@@ -175,7 +192,7 @@ proof fn one_stroke_counts(strokes: [Stroke], column: Int, row: Int) {
 }
 
 // The pixels that a lap crosses in a column differ by one unit at most.
-pub proof fn shares_are_even(footprint: Footprint, column: Int, row: Int, other: Int) {
+proof fn shares_are_even(footprint: Footprint, column: Int, row: Int, other: Int) {
   require footprint.is_fair()
   claim if footprint.weight_at(column, other) > 0 {
     footprint.weight_at(column, row) <= footprint.weight_at(column, other) + 1

@@ -1,0 +1,165 @@
+// Lemmas that carry each band's claims over to the whole overlay.
+
+part of laps
+
+import /archive { Archive }
+
+proof fn bands_draw_the_lap(overlay: Overlay, lap: Lap, checked: Line, seat: Seat) {
+  require checked.is_of(overlay.grid, lap), overlay.register.seats.get(lap.id) == seat
+  require every number, each in overlay.bands {
+    band.has_drawn(each.laps, number, overlay.grid, checked, seat)
+  }
+
+  claim overlay.has_drawn(lap)
+
+  prove every column in 0..overlay.grid.view.width {
+    weights = overlay.bands[column / band_width].laps.column_of(seat, column % band_width)
+    weights == range_list(0, overlay.grid.view.height)
+        .map(row => overlay.weight_of(lap.id, column, row))
+      and is_shared(weights, has_data(overlay.grid, lap.xs, lap.ys, column))
+  }
+}
+
+proof fn bands_keep_laps(before: Overlay, after: Overlay) {
+  claim every id: Int {
+    had = before.register.seats.get(id)
+    is_kept = if had is some(seat) { bands.keep(after.bands, seat, before.bands) } else { true }
+    if after.register.seats.get(id) == had and is_kept { after.keeps(id, before) }
+  }
+}
+
+proof fn band_has_the_total(overlay: Overlay, column: Int, row: Int) {
+  spec own = overlay.bands[column / band_width].laps
+
+  require 0 <= column < overlay.grid.view.width
+
+  claim overlay.total(column, row) == own.total(column % band_width, row)
+
+  all = overlay.register.seats.values()
+  prove overlay.total(column, row) == all.sum(seat => own.weight_of(seat, column % band_width, row))
+  absent_seats_add_nothing(own, own.seating.seats, all, column % band_width, row)
+}
+
+proof fn absent_seats_add_nothing(
+  own: Archive,
+  present: [Seat],
+  all: [Seat],
+  column: Int,
+  row: Int,
+) {
+  require present.all_distinct(seat => seat), all.all_distinct(seat => seat)
+  require every seat in present { all.has(seat) }
+  require every seat in all { present.has(seat) or own.weight_of(seat, column, row) == 0 }
+  decreases all.size
+  claim present.sum(seat => own.weight_of(seat, column, row))
+    == all.sum(seat => own.weight_of(seat, column, row))
+
+  if all.last() is some(last) {
+    rest = all[..all.size - 1]
+    if present.find(last) is some(at) {
+      absent_seats_add_nothing(own, present.without(at), rest, column, row)
+      sum_without(present, at, seat => own.weight_of(seat, column, row))
+    } else {
+      absent_seats_add_nothing(own, present, rest, column, row)
+    }
+  } else {
+    prove present.size == 0 or all.has(present[0])
+  }
+}
+
+// The order in which laps came makes no difference.
+pub proof fn same_laps_have_the_same_total(before: Overlay, after: Overlay) {
+  require every id: Int { after.keeps(id, before) }
+  claim every column: Int, row: Int { after.total(column, row) == before.total(column, row) } by {
+    one_lap_makes_the_difference(before, after, 0, column, row)
+  }
+}
+
+pub proof fn one_lap_makes_the_difference(
+  before: Overlay,
+  after: Overlay,
+  id: Int,
+  column: Int,
+  row: Int,
+) {
+  require every other: Int { other == id or after.keeps(other, before) }
+  claim after.total(column, row) - after.weight_of(id, column, row)
+    == before.total(column, row) - before.weight_of(id, column, row)
+
+  earlier = before.register.seats.keys().filter(other => other != id)
+  later = after.register.seats.keys().filter(other => other != id)
+  others_have_the_rest(before, id, column, row)
+  others_have_the_rest(after, id, column, row)
+  prove every other: Int { earlier.has(other) == later.has(other) }
+  same_ids_are_a_permutation(earlier, later)
+  permutation_sum(earlier, later, other => before.weight_of(other, column, row))
+  sum_same(
+    later,
+    other => before.weight_of(other, column, row),
+    other => after.weight_of(other, column, row),
+  )
+}
+
+proof fn same_ids_are_a_permutation(a: [Int], b: [Int]) {
+  require a.all_distinct(id => id), b.all_distinct(id => id)
+  require every id in a { b.has(id) }, every id in b { a.has(id) }
+  claim is_permutation(a, b)
+
+  prove every id in a + b { a.count_of(id) == b.count_of(id) } by {
+    id_counts_once(a, id)
+    id_counts_once(b, id)
+  }
+}
+
+proof fn id_counts_once(ids: [Int], id: Int) {
+  require ids.all_distinct(each => each)
+  claim ids.count_of(id) == Int(ids.has(id))
+}
+
+proof fn others_have_the_rest(overlay: Overlay, id: Int, column: Int, row: Int) {
+  spec ids = overlay.register.seats.keys()
+
+  claim overlay.total(column, row) - overlay.weight_of(id, column, row)
+    == ids.filter(other => other != id).sum(other => overlay.weight_of(other, column, row))
+
+  if ids.find(id) is some(at) {
+    sum_differs_at(
+      ids,
+      at,
+      other => overlay.weight_of(other, column, row),
+      other => if other != id { overlay.weight_of(other, column, row) } else { 0 },
+    )
+  }
+}
+
+pub proof fn column_gains_the_lap(before: Overlay, after: Overlay, lap: Lap, column: Int) {
+  require identical(after.grid, before.grid), 0 <= column < before.grid.view.width
+  require after.has_drawn(lap), not before.has(lap.id)
+  require every id: Int { id == lap.id or after.keeps(id, before) }
+  claim if before.has_data(lap, column) {
+    after.column(column).sum() == before.column(column).sum() + lap_weight
+  } else {
+    after.column(column) == before.column(column)
+  }
+
+  weights = range_list(0, after.grid.view.height).map(row => after.weight_of(lap.id, column, row))
+  prove is_shared(weights, before.has_data(lap, column))
+  prove every row, weight in weights {
+    after.total(column, row) == before.total(column, row) + weight
+  } by {
+    one_lap_makes_the_difference(before, after, lap.id, column, row)
+  }
+
+  shares_are_gained(
+    before.column(column),
+    after.column(column),
+    weights,
+    before.has_data(lap, column),
+  )
+}
+
+proof fn shares_are_gained(before: [u32], after: [u32], weights: [Int], is_crossed: Bool) {
+  require is_shared(weights, is_crossed), before.size == weights.size, after.size == weights.size
+  require every row, weight in weights { after[row] == before[row] + weight }
+  claim if is_crossed { after.sum() == before.sum() + lap_weight } else { after == before }
+}

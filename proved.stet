@@ -1,0 +1,46 @@
+// SPEC.md's rules about the counters, in terms of only what a caller can see. Nothing calls these.
+// They're proved for any overlay and any lap, and so check that the claims in laps.stet say enough.
+
+import ./laps { Lap, Overlay }
+
+// A lap adds the same weight to each column where it has data, and changes no other.
+pub fn adds_one_weight(before: Overlay, lap: Lap) -> Overlay {
+  claim if succeeds {
+    every x in 0..before.shown().width {
+      if before.has_data(lap, x) {
+        result.column(x).sum() == before.column(x).sum() + 55_440
+      } else {
+        result.column(x) == before.column(x)
+      }
+    }
+  }
+
+  var after = copy before
+  after.add(lap)
+  prove every x in 0..before.shown().width {
+    if before.has_data(lap, x) {
+      after.column(x).sum() == before.column(x).sum() + 55_440
+    } else {
+      after.column(x) == before.column(x)
+    }
+  } by {
+    laps.column_gains_the_lap(before, after, lap, x)
+  }
+
+  after
+}
+
+// Removing a lap restores the counters, even if others have come and gone in another order.
+pub fn removal_is_exact(before: Overlay, first: Lap, second: Lap) -> Overlay {
+  claim if succeeds {
+    every x in 0..before.shown().width { result.column(x) == before.column(x) }
+  }
+
+  var after = copy before
+  after.add(first)
+  after.add_all([second])
+  after.remove(first.id)
+  after.remove(second.id)
+  proof laps.same_laps_have_the_same_total(before, after)
+  after
+}
