@@ -3,12 +3,12 @@
 part proofs/band
 
 import ./archive { Archive }
-import ./counters { Counters }
-import ./footprint { Footprint, column_is_shared, fits_by_its_pixels, is_shared }
+import ./counters { Counters, max_outline_size }
+import ./footprint { Footprint, Stroke, column_is_shared, fits_by_its_pixels, is_shared }
 import ./line { Line, Section, has_data, lookahead, prefetch }
 import ./roster
 import ./seating { Seat }
-import ./tracing
+import ./tracing { Outline }
 import ./view { Grid, View, band_width }
 
 pub type Band {
@@ -161,7 +161,7 @@ pub fn Band.remove(edit self, seat: Seat) {
 
 // Returns the cost here of a lap that hasn't been added.
 pub fn Band.cost_of(self, grid: Grid, line: Line) -> F64 {
-  proved require line.suits(grid)
+  proved require @is_part_of(grid.view), line.suits(grid)
 
   footprint =
     traced(grid, @number, line.section(grid, @number) else return 0.0, @laps.outlines.tallest)
@@ -174,29 +174,105 @@ pub const crowd = 64
 
 // Returns the cost of each lap that has data here. They're in the order of its seating.
 pub fn Band.costs(self) -> List<F64> {
+  claim result.size == @laps.strokes.size
+
+  // A lap's own weight doesn't count. A crowd's price lists are only tested.
+  claim every place, seat in @laps.seating.seats, others: Counters {
+    if result.size < crowd
+        and @lacks(others, seat)
+        and @laps.outlines.outline_at(place) returns outline {
+      identical(result[place], cost_among(others, outline, @laps.strokes[place]))
+    }
+  }
+
   var totals = if @laps.strokes.size >= crowd {
     @laps.outlines.costs(@counters)
   } else {
     @plain_outline_costs()
   }
 
-  // Strokes gather in a few bands, so idle cores help with them.
-  totals.parallel_chunks(128, (start, edit part) => {
-    for at, edit total in part {
-      if @laps.strokes.get(start + at + 4) is some(later) {
-        for ahead in 0..later.size by 4 { later.prefetch(ahead) }
-      }
-
-      strokes = @laps.strokes[start + at]
-      if not strokes.is_empty() { total += @counters.cost_of(strokes, is_added: true) }
+  @add_stroke_costs(edit totals)
+  prove every place, seat in @laps.seating.seats, others: Counters, outline: Outline {
+    if @lacks(others, seat)
+        and @laps.outlines.holds(place, outline)
+        and outline.is_within(max_outline_size) {
+      identical(@counters.outline_costs(outline, true), others.outline_costs(outline, false))
+        and identical(
+          @counters.strokes_cost(@laps.strokes[place], true),
+          others.strokes_cost(@laps.strokes[place], false),
+        )
     }
-  })
+  } by {
+    footprint = Footprint { outline, strokes: @laps.strokes[place] }
+    archive.place_has_the_footprint(@laps, place, footprint)
+    counters.own_weight_is_ignored(@counters, others, footprint)
+  }
 
   totals
 }
 
+// `others` has the weight of all of the band's laps but this one.
+pub spec fn Band.lacks(self, others: Counters, seat: Seat) -> Bool {
+  every column: Int, row: Int {
+    others.count(column, row) == @laps.total(column, row) - @laps.weight_of(seat, column, row)
+  }
+}
+
+// The cost of a lap that isn't in the counters.
+pub spec fn cost_among(others: Counters, outline: Outline, strokes: [Stroke]) -> F64 {
+  spans = roster.total_of_pairs(others.outline_costs(outline, is_added: false), band_width / 2)
+  if strokes.is_empty() { spans } else { spans + others.strokes_cost(strokes, is_added: false) }
+}
+
 fn Band.plain_outline_costs(self) -> List<F64> {
+  claim result.size == @laps.strokes.size
+  claim every place, cost in result {
+    if @laps.outlines.outline_at(place) returns outline {
+      identical(cost, roster.total_of_pairs(@counters.outline_costs(outline, true), band_width / 2))
+    }
+  }
+
   List.filled_by(@laps.strokes.size, place => {
     roster.total_of(@counters.column_costs(@laps.outlines.outline_at(place), is_added: true))
   })
+}
+
+// `after` is `before` plus the cost of the strokes at a place.
+spec fn Band.has_charged(self, place: Int, before: F64, after: F64) -> Bool {
+  opaque
+  strokes = @laps.strokes.get(place) else return false
+  identical(
+    after,
+    if strokes.is_empty() { before } else { before + @counters.strokes_cost(strokes, true) },
+  )
+}
+
+// Strokes gather in a few bands, so idle cores help with them.
+fn Band.add_stroke_costs(self, edit totals: [F64]) {
+  claim every place, total in totals { @has_charged(place, (old totals)[place], total) }
+
+  totals.parallel_chunks(128, (start, edit part) => {
+    invariant every place, total in totals {
+      if place < start {
+        @has_charged(place, (old totals)[place], total)
+      } else {
+        identical(total, (old totals)[place])
+      }
+    }
+
+    @charge_strokes(start, edit part)
+  })
+}
+
+fn Band.charge_strokes(self, start: Size, edit totals: [F64]) {
+  claim every at, total in totals { @has_charged(start + at, (old totals)[at], total) }
+
+  for at, edit total in totals {
+    if @laps.strokes.get(start + at + 4) is some(later) {
+      for ahead in 0..later.size by 4 { later.prefetch(ahead) }
+    }
+
+    strokes = @laps.strokes[start + at]
+    if not strokes.is_empty() { total += @counters.cost_of(strokes, is_added: true) }
+  }
 }

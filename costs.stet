@@ -15,18 +15,70 @@ pub inline fn pixel_cost(weight: u32, others: u32) -> F32 {
 // Scales the total cost of a lap's pixels, so that a column where no other lap went counts as 1.
 pub fn unusualness(cost: F64) -> F64 { cost * F64(half_rare) / F64(lap_weight) }
 
+// These counters are `others` with one more lap.
+pub spec fn Counters.exceed(self, others: Counters, footprint: Footprint) -> Bool {
+  every column: Int, row: Int {
+    @count(column, row) == others.count(column, row) + footprint.weight_at(column, row)
+  }
+}
+
+// What `column_costs` and `cost_of` return.
+pub spec fn Counters.outline_costs(self, outline: Outline, is_added: Bool) -> List<F64> {
+  range_list(0, band_width)
+    .map(column => cost_of_pixels(span_pixels(self, outline, column, is_added)))
+}
+
+pub spec fn Counters.strokes_cost(self, strokes: [Stroke], is_added: Bool) -> F64 {
+  cost_of_pixels(strokes_pixels(self, strokes, is_added))
+}
+
+// Costing a lap pixel by pixel gives the very same answer with the lap in the counters as without.
+pub proof fn own_weight_is_ignored(all: Counters, others: Counters, footprint: Footprint) {
+  spec outline = footprint.outline
+  spec strokes = footprint.strokes
+
+  require all.exceed(others, footprint), footprint.is_fair()
+
+  claim identical(all.outline_costs(outline, true), others.outline_costs(outline, false))
+  claim identical(all.strokes_cost(strokes, true), others.strokes_cost(strokes, false))
+
+  prove every column in 0..band_width {
+    span_pixels(all, outline, column, true) == span_pixels(others, outline, column, false)
+  } by {
+    span_meets_the_same(all, others, footprint, column)
+  }
+
+  strokes_meet_the_same(all, others, footprint, strokes.size)
+}
+
 // Returns the cost of each column of an outline.
 pub simd fn Counters.column_costs(self, outline: Outline, is_added: Bool) -> [F64; band_width] {
-  proved require outline.is_within(max_outline_size)
+  proved require outline.fits(@width, @height), outline.is_within(max_outline_size)
+  claim identical(result, @outline_costs(outline, is_added))
 
   var costs = [0.0; band_width]
   for column in 0..band_width {
-    var totals = [0.0; lanes]
-    (row, size) = (Int(outline.rows[column]), Int(outline.sizes[column]))
-    for done in 0..size by lanes {
-      add_costs(edit totals, @vector_at(column, row + done), span_vector(size, done), is_added)
+    invariant every done in 0..column {
+      identical(costs[done], cost_of_pixels(span_pixels(self, outline, done, is_added)))
     }
 
+    spec pixels = span_pixels(self, outline, column, is_added)
+    (row, size) = (Int(outline.rows[column]), Int(outline.sizes[column]))
+    var totals = [0.0; lanes], done: Size = 0
+    while done < size {
+      invariant done % lanes == 0 and done <= pixels.size and have_costs(totals, pixels[..done])
+
+      add_costs(
+        edit totals,
+        @vector_at(column, row + done),
+        span_vector(size, done),
+        is_added,
+        proof_only(pixels[..done + lanes]),
+      )
+      done += lanes
+    }
+
+    proof lanes_add_up(totals, pixels)
     costs[column] = sum_of(totals)
   }
 
@@ -35,19 +87,52 @@ pub simd fn Counters.column_costs(self, outline: Outline, is_added: Bool) -> [F6
 
 // `is_added` says whether the counters include the strokes themselves.
 pub simd fn Counters.cost_of(self, strokes: [Stroke], is_added: Bool) -> F64 {
+  proved require strokes_fit(strokes, @width, @height)
+  claim identical(result, @strokes_cost(strokes, is_added))
+
   var totals = [0.0; lanes]
-  for stroke in strokes {
-    for done in 0..Int(stroke.size) by lanes {
+  for at, stroke in strokes {
+    invariant have_costs(totals, strokes_pixels(self, strokes[..at], is_added))
+
+    spec earlier = strokes_pixels(self, strokes[..at], is_added)
+    spec pixels = stroke_pixels(self, stroke, is_added)
+    var done: Size = 0
+    while done < stroke.size {
+      invariant done % lanes == 0
+        and done <= pixels.size
+        and have_costs(totals, earlier + pixels[..done])
+
       counts = @vector_at(stroke.column, stroke.row + done)
-      add_costs(edit totals, counts, stroke_vector(stroke, done), is_added)
+      add_costs(
+        edit totals,
+        counts,
+        stroke_vector(stroke, done),
+        is_added,
+        proof_only(earlier + pixels[..done + lanes]),
+      )
+      done += lanes
     }
   }
 
+  proof lanes_add_up(totals, strokes_pixels(self, strokes, is_added))
   sum_of(totals)
 }
 
-inline fn add_costs(edit totals: [F64; lanes], counts: [u32], weights: Vector, is_added: Bool) {
+// The counts and weights are those of the last vector of `pixels`.
+inline fn add_costs(
+  edit totals: [F64; lanes],
+  counts: [u32],
+  weights: Vector,
+  is_added: Bool,
+  pixels: ProofOnly<List<Pixel>>,
+) {
   require counts.size == lanes
+  proved require pixels.size >= lanes, have_costs(totals, pixels[..pixels.size - lanes])
+  proved require every k in 0..lanes {
+    pixels[pixels.size - lanes + k] == pixel_of(weights[k], counts[k], is_added)
+  }
+
+  claim have_costs(totals, pixels)
 
   var others: Vector = [0; lanes], costs = [F32(0); lanes]
   for k in 0..lanes { others[k] = counts[k] }
@@ -56,6 +141,10 @@ inline fn add_costs(edit totals: [F64; lanes], counts: [u32], weights: Vector, i
   }
 
   for k in 0..lanes { costs[k] = pixel_cost(weights[k], others[k]) }
+  prove every k in 0..lanes { identical(costs[k], pixels[pixels.size - lanes + k].cost()) } by {
+    no_weight_costs_nothing(others[k])
+  }
+
   for k in 0..lanes { totals[k] += F64(costs[k]) }
 }
 

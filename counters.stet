@@ -1,8 +1,10 @@
 // The weight in each pixel of one band.
 
-part costs, steps, proofs/counters
+part costs, steps, proofs/costs, proofs/counters
 
-import ./footprint { Footprint, Stroke, outline_weight, span_share, strokes_fit, strokes_weight }
+import ./footprint {
+  Footprint, Stroke, outline_weight, pixel_has_one_share, span_share, strokes_fit, strokes_weight,
+}
 import ./tracing { Outline }
 import ./view { Side, band_width, lanes, lap_weight }
 
@@ -63,6 +65,9 @@ pub fn Counters.column(self, column: Int) -> [u32] {
 // Returns the counters from `row` up, with zeros past the column's top.
 pub inline fn Counters.vector_at(self, column: Int, row: Int) -> [u32] {
   claim result.size == lanes
+  claim if column >= 0 and 0 <= row < @height {
+    every k, count in result { count == @count(column, row + k) }
+  }
 
   @counts[column * @stride + row..][..lanes]
 }

@@ -394,6 +394,8 @@ pub fn Roster.swap_remove(edit self, place: Size) {
 
 // Returns the cost of each outline, given counters that include them all.
 pub fn Roster.costs(self, counters: Counters) -> List<F64> {
+  claim result.size == @size()
+
   var totals = List.filled(@size(), 0.0), prices = List.filled(2 * code_count, 0.0)
   var sums = RunningSums()
   for at, codes in @pairs {
@@ -413,9 +415,22 @@ pub fn Roster.costs(self, counters: Counters) -> List<F64> {
 
 // Adds up columns in the order that `costs` does, so that a lap costs exactly the same either way.
 pub fn total_of(column_costs: [F64; band_width]) -> F64 {
+  claim identical(result, total_of_pairs(column_costs, band_width / 2))
+
   var total = 0.0
-  for left in 0..band_width by 2 { total += column_costs[left] + column_costs[left + 1] }
+  for pair in 0..band_width / 2 {
+    invariant identical(total, total_of_pairs(column_costs, pair))
+
+    total += column_costs[2 * pair] + column_costs[2 * pair + 1]
+  }
+
   total
+}
+
+pub spec fn total_of_pairs(costs: [F64], pairs: Int) -> F64 {
+  opaque
+  if not 0 < 2 * pairs <= costs.size { return 0.0 }
+  total_of_pairs(costs, pairs - 1) + (costs[2 * pairs - 2] + costs[2 * pairs - 1])
 }
 
 // Sets the price of every code in a column's marked pages.

@@ -34,7 +34,7 @@ proof fn lap_moves(before: Archive, from: Int, after: Archive, to: Int) {
   seat_has_its_place(after, to)
 }
 
-proof fn place_has_the_footprint(archive: Archive, place: Int, footprint: Footprint) {
+pub proof fn place_has_the_footprint(archive: Archive, place: Int, footprint: Footprint) {
   require 0 <= place < archive.strokes.size
   require archive.outlines.holds(place, footprint.outline),
     archive.strokes[place] == footprint.strokes
