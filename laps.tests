@@ -288,6 +288,28 @@ test "so does a crowd that's tallied and priced, as it thins out and its seats a
   twins.compare()
 }
 
+test "each lap in a crowd scores exactly what it's judged once it has been removed" {
+  set_time_limit(120s)
+  var rng = random.new(3)
+  shown = model.view_of(band_width + 9, 70)
+
+  // The short laps stay in the first band, so the second may have too few for price lists.
+  (long, are_priced) = each((band.crowd - 1, [true, false]), (2 * band.crowd, [true, true]))
+  count = 3 * band.crowd
+  channels = List.filled_by(
+    count,
+    id => model.any_lap(edit rng, shown, band_width - 10, if id < long { 24 } else { 3 }),
+  )
+  var overlay = Overlay(shown)
+  overlay.add_all(List.filled_by(count, id => lap_of(id, channels[id])))
+  expect overlay.bands.map(each => each.laps.strokes.size >= band.crowd) == are_priced
+  for Score { id, unusualness } in overlay.ranking() {
+    overlay.remove(id)
+    expect overlay.judge(lap_of(id, channels[id])) == unusualness
+    overlay.add(lap_of(id, channels[id]))
+  }
+}
+
 test "highlights cover just the model's pixels, across bands and as seats are reused" (seed: u32) {
   set_time_limit(120s)
   (width, height) = (2 * band_width + 5, 70)

@@ -1,4 +1,6 @@
-import ./footprint { Footprint }
+import ./counters { max_laps }
+import ./footprint { Footprint, Stroke }
+import ./view { lap_weight }
 
 fn outline_of(row: Int, size: Int) -> Outline {
   var outline = Outline {}
@@ -30,6 +32,22 @@ test "spans are priced in runs of pages that cross from one size, or one word, t
     counters.add(Footprint { outline })
   }
 
+  expect roster.costs(counters)
+    == outlines.map(outline => counters.column_costs(outline, is_added: true)[0])
+}
+
+// A price is the difference of two running sums. Here those are as large as they can be, and the
+// last price is as small as it can be.
+test "a nearly full pixel is priced exactly at the end of a run of lonely ones" {
+  var roster = Roster(1, max_priced_rows), counters = Counters(1, max_priced_rows)
+  outlines = List.filled_by(max_priced_rows, row => outline_of(row, 1))
+  for outline in outlines {
+    roster.push(outline)
+    counters.add(Footprint { outline })
+  }
+
+  top = Stroke { column: 0, row: max_priced_rows - 1, size: 1, weight: lap_weight, heavy: 0 }
+  counters.add_strokes(List.filled(max_laps - max_priced_rows, top))
   expect roster.costs(counters)
     == outlines.map(outline => counters.column_costs(outline, is_added: true)[0])
 }
