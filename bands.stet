@@ -1,6 +1,7 @@
 // Makes a change to all of an overlay's bands, on all cores.
 //
-// Each change has a loop of its own. When `add` shared one with `add_all`, it ran on one core.
+// Each change has a loop of its own. When `add` shared one with `add_all`, it was three times
+// slower.
 
 import ./band { Band, has_drawn, has_drawn_all }
 import ./line { Line }
