@@ -106,11 +106,7 @@ pub fn Archive.push(edit self, seat: Seat, take footprint: Footprint, is_drawn: 
 
   @strokes.push(footprint.strokes)
   @seating.push(seat)
-  prove every place in 0..old @strokes.size {
-    is_sound(@outlines, place, @strokes[place], @width, @height)
-  }
 
-  prove is_sound(@outlines, old @strokes.size, given.strokes, @width, @height)
   proof pushing_keeps_the_rest(old self, self, seat, given)
 }
 
@@ -125,18 +121,7 @@ pub fn Archive.draw_last(edit self, count: Size, edit counters: Counters) {
       == (old counters).count(x, y) + (old @outlines).weight_from(@strokes.size - count, x, y)
   }
 
-  prove every place in 0..@strokes.size {
-    is_sound(@outlines, place, @strokes[place], @width, @height)
-  }
-
   @outlines.draw_last(count, edit counters)
-  prove every place in 0..@strokes.size {
-    is_sound(@outlines, place, @strokes[place], @width, @height)
-  }
-
-  prove every place, seat in @seating.seats { @keeps(seat, old self) } by {
-    lap_moves(old self, place, self, place)
-  }
 }
 
 // Returns the footprint that the lap had, if it had data here.
@@ -175,6 +160,5 @@ pub fn Archive.footprint_of(self, seat: Seat) -> Footprint? {
 
   place = try @seating.place_of(seat)
   footprint = Footprint { outline: @outlines.outline_at(place), strokes: @strokes[place] }
-  proof place_has_the_footprint(self, place, footprint)
   footprint
 }

@@ -89,7 +89,6 @@ pub fn Band.add(edit self, grid: Grid, line: Line, seat: Seat) {
   claim has_drawn(@laps, @number, grid, line, seat)
   claim every other: Seat { other == seat or @laps.keeps(other, old @laps) }
 
-  proof nothing_is_drawn(@laps, @number, grid, line, seat)
   footprint = traced(grid, @number, line.section(grid, @number) else return, @laps.outlines.tallest)
   spec drawn = footprint
   @counters.add(footprint)
@@ -126,7 +125,6 @@ pub fn Band.add_all(edit self, grid: Grid, lines: [Line], seats: [Seat]) {
 
   spec first = @laps.strokes.size
   for at, section in sections {
-    invariant @laps.width == old @laps.width and @laps.height == old @laps.height
     invariant @counters.width == @laps.width and @counters.height == @laps.height
     invariant every other: Seat { seats[..at].has(other) or @laps.keeps(other, old @laps) }
     invariant @laps.strokes.size == first + sections[..at].count(each => each is not none)

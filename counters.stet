@@ -103,13 +103,7 @@ pub simd fn Counters.add_strokes(edit self, strokes: [Stroke]) {
     @count(column, row) == (old self).count(column, row) + strokes_weight(strokes, column, row)
   }
 
-  for done, stroke in strokes {
-    invariant @width == old @width and @height == old @height and @stride == old @stride
-    invariant every column: Int, row: Int {
-      @count(column, row)
-        == (old self).count(column, row) + strokes_weight(strokes[..done], column, row)
-    }
-
+  for stroke in strokes {
     @note_reach(stroke.column, stroke.row, stroke.size)
     draw_stroke(edit @counts, @stride, stroke, :add)
   }
@@ -216,7 +210,6 @@ inline fn draw_vector(
 
   at = column * stride + row
   change_vector(edit counts[at..at + lanes], weights, ink)
-  proof columns_are_apart(stride, column)
 }
 
 inline fn change_vector(edit counts: [u32], weights: Vector, ink: Ink) {

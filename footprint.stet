@@ -128,29 +128,12 @@ pub fn Footprint.share_with(edit self, earlier: [Span]) {
   while start < earlier.size {
     invariant start <= earlier.size and @is_fair()
     invariant every at in start..earlier.size { @outline.sizes[earlier[at].column] > 0 }
-    invariant every each: Int { @has_column(each) == (old self).has_column(each) }
-    invariant every each: Int, row: Int {
-      @covers(each, row)
-        == ((old self).covers(each, row) or tracing.cover(earlier[..start], each, row))
-    }
 
     decreases earlier.size - start
 
     (column, rest) = (earlier[start].column, earlier[start..])
     end = start + (rest.find_where(span => span.column != column) else rest.size)
-    prove every at in end..earlier.size { earlier[at].column > column }
     spans = earlier[start..end] + [@outline.span(column)]
-    prove every each: Int, row: Int {
-      tracing.cover(spans, each, row)
-        == (tracing.cover(earlier[start..end], each, row)
-          or (each == column and @outline.covers(each, row)))
-    }
-
-    prove every each: Int, row: Int {
-      tracing.cover(earlier[..end], each, row)
-        == (tracing.cover(earlier[..start], each, row)
-          or tracing.cover(earlier[start..end], each, row))
-    }
 
     @replace_span(column, merged(spans))
     start = end
@@ -164,7 +147,6 @@ pub simd fn Footprint.limit_outline(edit self, tallest: u16) {
   claim @outline.is_within(tallest)
 
   for group in 0..band_width / 32 {
-    invariant @is_fair() and @has_pixels_of(old self)
     invariant every done in 0..group * 32 { @outline.sizes[done] <= tallest }
 
     first = group * 32
@@ -208,7 +190,6 @@ inline fn Footprint.replace_span(edit self, column: Int, spans: [Span]) {
 
   spread(spans, edit @strokes)
   @outline.sizes[column] = 0
-  proof strokes_cover_spans(old @strokes, @strokes, spans, column)
 }
 
 // Calls `visit` with the column and row of each pixel.
@@ -252,18 +233,11 @@ fn merged(spans: [Span]) -> List<Span> {
       tracing.cover(apart, column, row) == tracing.cover(rising[..at], column, row)
     }
 
-    proof {
-      cover_by_last(apart)
-      cover_by_last(rising[..at + 1])
-    }
-
     if edit apart.last() is some(below) and span.low <= below.high {
       below.high = max(below.high, span.high)
     } else {
       apart.push(span)
     }
-
-    proof cover_by_last(apart)
   }
 
   apart
@@ -286,7 +260,6 @@ inline fn spread(spans: [Span], edit strokes: List<Stroke>) {
 
   proof stack_fits(spans, spans[0].column)
   pixels = spans.sum(span => Int(size_of(span)))
-  prove pixels == pixel_count(spans) and total_weight(strokes, spans[0].column) == 0
   weight = u16(lap_weight / pixels)
   var spare = u16(lap_weight % pixels)
   for at, span in spans {

@@ -169,7 +169,6 @@ pub fn Overlay.add_all(edit self, batch: [Lap]) fails BadLap | DuplicateLap | Fu
       ids.has(id) == batch[..done].any(earlier => earlier.id == id)
     }
 
-    invariant every earlier in batch[..done] { not @has(earlier.id) }
     invariant batch[..done].all_distinct(earlier => earlier.id)
 
     if @has(lap.id) or ids.has(lap.id) { fail DuplicateLap { id: lap.id } }

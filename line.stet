@@ -192,9 +192,6 @@ fn note_piece(
   if first > last { return }
 
   extents.reserve(last / band_width - first / band_width + 1)
-  prove every extent in extents { extent.band <= first / band_width } by {
-    prove xs[extent.end - 1] <= xs[start]
-  }
 
   for band in first / band_width..last / band_width + 1 {
     invariant are_in_order(grid, xs, ys, end, extents)
@@ -210,9 +207,6 @@ fn note_piece(
       }
     }
 
-    spec before = extents
-    prove grid.starts[band * band_width] <= last_x
-      and xs[start] < grid.starts[band * band_width + grid.view.width_of(band)]
     if edit extents.last() is some(extent) and extent.band == band {
       proof extent_grows(grid, xs, ys, start, end, extent)
       (extent.end, extent.last_x, extent.is_broken) = (end, last_x, true)
@@ -227,16 +221,6 @@ fn note_piece(
         band: u16(band),
         is_broken: false,
       })
-    }
-
-    spec newest = extents[extents.size - 1]
-    prove newest.suits(grid, xs, ys)
-    prove every at in 0..end {
-      every other: Int {
-        if is_held(before, other, at) or (other == band and newest.start <= at) {
-          is_held(extents, other, at)
-        }
-      }
     }
   }
 }
@@ -277,8 +261,6 @@ inline fn unbroken_end(xs: [F32], ys: [F32], start: Size, max_gap: F32) -> Size 
   claim not is_joined(xs, ys, result, max_gap)
 
   end = start + unbroken_size(xs[start..], ys[start..], max_gap)
-  prove every at in start + 1..end { is_joined(xs[start..], ys[start..], at - start, max_gap) }
-  prove every at in start + 1..end { is_joined(xs, ys, at, max_gap) }
   end
 }
 
@@ -325,10 +307,6 @@ simd fn unbroken_size(xs: [F32], ys: [F32], max_gap: F32) -> Size {
 
       at = good + part * lanes
       for k in 0..lanes {
-        invariant every n in good..at + k {
-          doubts[(n - good) % lanes] != 0 or is_short_step(xs, ys, n, finite_gap)
-        }
-
         step = xs[at + k] - xs[at + k - 1]
         is_good = (0.0 <= step) & (step <= finite_gap) & ys[at + k].is_finite()
         doubts[k] = if is_good { doubts[k] } else { 1 }
@@ -336,8 +314,6 @@ simd fn unbroken_size(xs: [F32], ys: [F32], max_gap: F32) -> Size {
     }
 
     if masks.bitmask_x16(k => doubts[k] != 0) != 0 { break }
-    prove every k in 0..lanes { doubts[k] == 0 }
-    prove every at in good..good + stretch { is_short_step(xs, ys, at, finite_gap) }
     proof if is_sample(xs, ys, 0) {
       short_steps_are_joined(xs, ys, good, good + stretch, max_gap)
     }
@@ -350,7 +326,6 @@ simd fn unbroken_size(xs: [F32], ys: [F32], max_gap: F32) -> Size {
       every n in 1..at { is_joined(xs, ys, n, max_gap) }
     }
 
-    proof step_has_its_sign(xs[at - 1], xs[at])
     step = xs[at] - xs[at - 1]
     is_near = (0.0 <= step) & (step <= max_gap)
     if not (is_near & xs[at].is_finite() & ys[at].is_finite()) { return at }

@@ -51,8 +51,6 @@ pub fn Register.give_seats(edit self, ids: [Int]) -> List<Seat> {
   for done, id in ids {
     invariant given.size == done and given.all_distinct(seat => seat)
     invariant @seats.values() == (old @seats).values() + given
-    invariant every seat in given { not (old @seats).values().has(seat) }
-    invariant every at in 0..done { @seats.get(ids[at]) == given[at] }
     invariant every other: Int {
       ids[..done].has(other) or @seats.get(other) == (old @seats).get(other)
     }

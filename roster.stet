@@ -190,8 +190,6 @@ pub simd fn Roster.draw_last(edit self, count: Size, edit counters: Counters) {
   var tallies = List.filled(code_count, u32(0)), steps = Steps(counters.height)
   var fresh = List.filled(page_count / 64, u64(0))
   for column in 0..2 * @pairs.size {
-    invariant is_clear(tallies) and every y: Int { steps.weight_at(y) == 0 }
-    invariant counters.width == old counters.width and counters.height == old counters.height
     invariant every x: Int, y: Int {
       counters.count(x, y)
         == (old counters).count(x, y)
@@ -220,10 +218,6 @@ pub simd fn Roster.draw_last(edit self, count: Size, edit counters: Counters) {
   prove every x: Int, y: Int {
     0 <= x < @columns() or (old self).weight_from(first, x, y) == 0
   }
-
-  prove every x: Int, y: Int {
-    @weight_from(first, x, y) == (old self).weight_from(first, x, y)
-  }
 }
 
 // Counts one side's codes, and sets `marks` to just their pages.
@@ -236,7 +230,6 @@ inline fn tally(pairs: [u32], side: Int, edit tallies: [u32], edit marks: [u64])
 
   var is_used = [u8(0); page_count]
   for done, pair in pairs {
-    invariant is_tally(tallies, codes[..done], lanes)
     invariant every at in 0..done { is_used[codes[at] / lanes] != 0 }
 
     code = code_in(pair, side)
@@ -288,13 +281,13 @@ inline fn drain(
         code < next or code >= (word + 1) * 64 * lanes or has_bit(left, code / lanes - word * 64)
       }
 
+      // Runs come in the order of their codes, so the steps have all of those below `next`.
       invariant every row: Int {
         steps.weight_at(row) == weight_below(codes, next, pages_per_size, row)
       }
 
       run = take_run(edit left, word, pages_per_size)
       spec end = run.first_code + run.codes
-      prove every code in codes { code < next or code >= run.first_code }
       prove every row: Int {
         weight_below(codes, end, pages_per_size, row)
           == weight_below(codes, next, pages_per_size, row)
@@ -353,7 +346,6 @@ pub simd fn Roster.outline_at(self, place: Size) -> Outline {
     proof code_divides(codes[column], @pages_per_size)
     number = u32(codes[column]) + codes_per_size - lanes
     size = quotient(number / lanes, u32(@pages_per_size))
-    prove size == number / codes_per_size
     (rows[column], sizes[column]) = (u16(number - size * codes_per_size), u16(size))
   }
 
@@ -366,7 +358,6 @@ inline fn quotient(number: u32, divisor: u32) -> u32 {
   claim result == number / divisor
 
   reciprocal = u32(1 << 25) / divisor + 1
-  prove 1 << 25 < reciprocal * divisor <= (1 << 25) + divisor
   prove number * (1 << 25) <= number * reciprocal * divisor < (number + 1) * (1 << 25)
   u32((u64(number) * reciprocal) >> 25)
 }
@@ -418,11 +409,7 @@ pub fn total_of(column_costs: [F64; band_width]) -> F64 {
   claim identical(result, total_of_pairs(column_costs, band_width / 2))
 
   var total = 0.0
-  for pair in 0..band_width / 2 {
-    invariant identical(total, total_of_pairs(column_costs, pair))
-
-    total += column_costs[2 * pair] + column_costs[2 * pair + 1]
-  }
+  for pair in 0..band_width / 2 { total += column_costs[2 * pair] + column_costs[2 * pair + 1] }
 
   total
 }
@@ -480,11 +467,6 @@ inline fn take_run(edit left: u64, word: Size, pages_per_size: Int) -> Run {
   pages = min(in_a_row, min(pages_per_size - in_size, max_priced_rows / lanes))
   proof ones_are_counted(left, bit)
   prove pages > 0 and bit + pages <= 64 and every k in 0..pages { has_bit(left, bit + k) }
-  prove every n in 0..pages * lanes {
-    is_code_for(page * lanes + n, pages_per_size, size, in_size * lanes + n)
-  } by {
-    code_reads_back(size, in_size * lanes + n, pages_per_size)
-  }
 
   left = without_bits(left, bit, pages)
   Run { first_code: page * lanes, codes: pages * lanes, size, first_row: in_size * lanes }

@@ -41,9 +41,6 @@ pub inline fn Steps.add_spans(edit self, size: Size, first_row: Size, copies: [u
   add_rises(edit @rises, first_row, copies, i32(weight + 1))
   add_rises(edit @rises, first_row + heavy, copies, -1)
   add_rises(edit @rises, first_row + size, copies, i32(-weight))
-  prove every row, rise in @rises {
-    rise == (old @rises)[row] + copies_rise(copies, size, row - first_row)
-  }
 
   prove every row: Int {
     level(@rises, row) == level(old @rises, row) + copies_weight(copies, size, row - first_row)
@@ -69,18 +66,7 @@ inline fn add_rises(edit rises: [Int], first_row: Size, copies: [u32], rise: i32
 
   edit part = rises[first_row..][..copies.size]
   for number in 0..copies.size / lanes {
-    invariant every n in 0..copies.size {
-      part[n]
-        == (old rises)[first_row + n] + if n < number * lanes { times(copies, n, rise) } else { 0 }
-    }
-
     for k in 0..lanes {
-      invariant every n in 0..copies.size {
-        part[n]
-          == (old rises)[first_row + n]
-            + if n < number * lanes + k { times(copies, n, rise) } else { 0 }
-      }
-
       part[number * lanes + k] += Int(copies[number * lanes + k]) * rise
     }
   }
@@ -96,11 +82,7 @@ pub fn Counters.add_steps(edit self, column: Size, edit steps: Steps) {
 
   var weight = 0
   for row in steps.start..steps.end {
-    invariant @width == old @width and @height == old @height and @stride == old @stride
     invariant weight == level(old steps.rises, row - 1)
-    invariant every y, rise in steps.rises {
-      rise == if y < row { 0 } else { (old steps.rises)[y] }
-    }
 
     invariant every x: Int, y: Int {
       @count(x, y)
@@ -114,7 +96,7 @@ pub fn Counters.add_steps(edit self, column: Size, edit steps: Steps) {
     @note_reach(column, u16(row), 1)
   }
 
-  prove every row: Int { level(steps.rises, row) == 0 } by { zeros_are_level(steps.rises, row) }
+  prove every row: Int { level(steps.rises, row) == 0 }
   (steps.start, steps.end) = (@height, 0)
 }
 
@@ -126,5 +108,4 @@ inline fn draw_pixel(edit counts: [u32], stride: Stride, column: Size, row: Size
   }
 
   counts[column * stride + row] += weight
-  proof columns_are_apart(stride, column)
 }

@@ -105,7 +105,6 @@ pub fn trace_section(
       and grid.starts[left] <= to
     first = if from < grid.starts[left] { left } else { grid.column_of(from) }
     end = if to >= grid.starts[right] { right } else { grid.column_of(to) + 1 }
-    prove left + reached <= first < end <= right
     prove every column in left..right {
       (first <= column < end) == any own in at..next { line.touches(grid, xs, ys, own, column) }
     } by {
@@ -113,7 +112,6 @@ pub fn trace_section(
     }
 
     if outline.sizes[first - left] > 0 { earlier.push(outline.span(first - left)) }
-    prove every own in 1..next - at { line.is_joined(xs, ys, at + own, grid.view.max_gap) }
     trace_piece(grid, xs[at..next], ys[at..next], first, end, edit outline)
     spec reached = end - 1 - left
     at = next

@@ -19,19 +19,9 @@ spec fn Archive.has_moved(self, place: Int, earlier: Archive, its_place: Int) ->
     and @outlines.keeps(place, earlier.outlines, its_place)
 }
 
-proof fn seat_has_its_place(archive: Archive, place: Int) {
-  require 0 <= place < archive.strokes.size
-  claim every x: Int, y: Int {
-    archive.weight_of(archive.seating.seats[place], x, y) == archive.weight_at(place, x, y)
-  }
-}
-
 proof fn lap_moves(before: Archive, from: Int, after: Archive, to: Int) {
   require after.has_moved(to, before, from)
   claim after.keeps(after.seating.seats[to], before)
-
-  seat_has_its_place(before, from)
-  seat_has_its_place(after, to)
 }
 
 pub proof fn place_has_the_footprint(archive: Archive, place: Int, footprint: Footprint) {
@@ -40,8 +30,6 @@ pub proof fn place_has_the_footprint(archive: Archive, place: Int, footprint: Fo
     archive.strokes[place] == footprint.strokes
   require footprint.outline.is_within(max_outline_size)
   claim archive.holds(archive.seating.seats[place], footprint)
-
-  seat_has_its_place(archive, place)
 }
 
 proof fn pushing_keeps_the_rest(before: Archive, after: Archive, seat: Seat, footprint: Footprint) {
@@ -87,10 +75,5 @@ proof fn removal_keeps_the_rest(before: Archive, after: Archive, gap: Int) {
       seat => after.weight_of(seat, x, y),
       seat => before.weight_of(seat, x, y),
     )
-    sum_swapped_out(before.seating.seats, gap, seat => before.weight_of(seat, x, y))
-  }
-
-  prove every place, seat in after.seating.seats { after.keeps(seat, before) } by {
-    lap_moves(before, if place == gap { last } else { place }, after, place)
   }
 }

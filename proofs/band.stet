@@ -2,14 +2,6 @@
 
 part of band
 
-proof fn nothing_is_drawn(laps: Archive, band: Int, grid: Grid, line: Line, seat: Seat) {
-  require not laps.has(seat)
-  claim has_drawn(laps, band, grid, line, seat)
-    or any column in 0..laps.width { has_data(grid, line.xs, line.ys, band * band_width + column) }
-
-  prove every column in 0..laps.width { is_shared(laps.column_of(seat, column), false) }
-}
-
 proof fn footprint_is_drawn(
   laps: Archive,
   band: Int,
@@ -44,8 +36,4 @@ proof fn kept_laps_stay_drawn(
   require after.width == before.width, after.height == before.height
   require every at in 0..lines.size { after.keeps(seats[at], before) }
   claim has_drawn_all(after, band, grid, lines, seats)
-
-  prove every at in 0..lines.size, column in 0..after.width {
-    after.column_of(seats[at], column) == before.column_of(seats[at], column)
-  }
 }

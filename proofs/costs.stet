@@ -72,7 +72,7 @@ spec fn cost_of_pixels(pixels: [Pixel]) -> F64 {
 
 proof fn lanes_add_up(totals: [F64; lanes], pixels: [Pixel]) {
   require have_costs(totals, pixels)
-  claim identical(sum_of(totals), cost_of_pixels(pixels)) by { unfold lanes_cost(pixels, 0, 1) 5 }
+  claim identical(sum_of(totals), cost_of_pixels(pixels))
 }
 
 proof fn span_meets_the_same(all: Counters, others: Counters, footprint: Footprint, column: Int) {
@@ -84,8 +84,6 @@ proof fn span_meets_the_same(all: Counters, others: Counters, footprint: Footpri
     if footprint.outline.covers(column, row) {
       footprint.weight_at(column, row) == outline_weight(footprint.outline, column, row)
     }
-  } by {
-    pixel_has_one_share(footprint, column, row)
   }
 }
 
@@ -102,8 +100,6 @@ proof fn strokes_meet_the_same(all: Counters, others: Counters, footprint: Footp
       if stroke.covers(stroke.column, row) {
         footprint.weight_at(stroke.column, row) == stroke.share(row - stroke.row)
       }
-    } by {
-      pixel_has_one_share(footprint, stroke.column, row)
     }
 
     prove stroke_pixels(all, stroke, true) == stroke_pixels(others, stroke, false)

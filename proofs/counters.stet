@@ -2,17 +2,6 @@
 
 part of counters
 
-proof fn columns_are_apart(stride: Int, column: Int) {
-  require stride > 0
-  claim every other: Int {
-    other <= column or other * stride >= column * stride + stride
-  }
-
-  claim every other: Int {
-    other >= column or other * stride + stride <= column * stride
-  }
-}
-
 proof fn zeros_are_level(rises: [Int], row: Int) {
   require every rise in rises { rise == 0 }
   decreases max(row + 1, 0)
@@ -82,7 +71,6 @@ proof fn rises_add_up(
   decreases max(row + 1, 0)
   claim level(after, row) == level(before, row) + copies_weight(copies, size, row - first_row)
 
-  copies_stay_in_reach(copies, size, row - first_row)
   if row >= 0 {
     rises_add_up(before, after, copies, size, first_row, row - 1)
     copies_rise_thrice(copies, size, row - first_row)

@@ -12,15 +12,6 @@ proof fn stack_fits(spans: [Span], column: Int) {
   if spans.size > 1 { stack_fits(spans[..spans.size - 1], column) }
 }
 
-proof fn cover_by_last(spans: [Span]) {
-  claim every column: Int, row: Int {
-    tracing.cover(spans, column, row)
-      == (spans.size > 0
-        and (tracing.cover(spans[..spans.size - 1], column, row)
-          or spans[spans.size - 1].covers(column, row)))
-  }
-}
-
 // `after` is `before`, followed by a stroke in the place of each span.
 spec fn has_stroke_for_each(before: [Stroke], after: [Stroke], spans: [Span]) -> Bool {
   after.size == before.size + spans.size and every at, stroke in after {
@@ -33,23 +24,6 @@ spec fn has_stroke_for_each(before: [Stroke], after: [Stroke], spans: [Span]) ->
         and stroke.row + stroke.size == span.high + 1
     }
   }
-}
-
-proof fn strokes_cover_spans(before: [Stroke], after: [Stroke], spans: [Span], column: Int) {
-  require has_stroke_for_each(before, after, spans), spans.size > 0, are_stacked(spans, column)
-  claim every each: Int {
-    (any stroke in after { stroke.column == each })
-      == (each == column or any stroke in before { stroke.column == each })
-  }
-
-  claim every each: Int, row: Int {
-    (any stroke in after { stroke.covers(each, row) })
-      == (tracing.cover(spans, each, row) or any stroke in before { stroke.covers(each, row) })
-  }
-
-  prove after[before.size].column == column
-  prove every at, stroke in before { after[at] == stroke }
-  prove every at, span in spans { after[before.size + at].row == span.low }
 }
 
 pub proof fn fits_by_its_pixels(footprint: Footprint, width: Int, height: Int) {
@@ -76,9 +50,6 @@ pub proof fn column_is_shared(footprint: Footprint, width: Int, column: Int, wei
   claim is_shared(weights, footprint.has_column(column))
 
   column_has_one_weight(footprint, width, weights.size, column)
-  prove every row, weight in weights { weight >= 0 } by {
-    pixel_has_one_share(footprint, column, row)
-  }
 
   prove every row in 0..weights.size, other in 0..weights.size {
     weights[other] == 0 or weights[row] <= weights[other] + 1
@@ -173,22 +144,6 @@ pub proof fn pixel_has_one_share(footprint: Footprint, column: Int, row: Int) {
   }
 
   claim if footprint.covers(column, row) { weight > 0 } else { weight == 0 }
-
-  one_stroke_counts(footprint.strokes, column, row)
-}
-
-proof fn one_stroke_counts(strokes: [Stroke], column: Int, row: Int) {
-  require are_apart(strokes)
-  claim every stroke in strokes {
-    if stroke.covers(column, row) {
-      strokes_weight(strokes, column, row) == stroke.weight_at(column, row)
-    }
-  }
-
-  claim strokes_weight(strokes, column, row) == 0
-    or any stroke in strokes { stroke.covers(column, row) }
-
-  if strokes.size > 0 { one_stroke_counts(strokes[..strokes.size - 1], column, row) }
 }
 
 // The pixels that a lap crosses in a column differ by one unit at most.

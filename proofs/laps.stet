@@ -36,7 +36,6 @@ proof fn band_has_the_total(overlay: Overlay, column: Int, row: Int) {
   claim overlay.total(column, row) == own.total(column % band_width, row)
 
   all = overlay.register.seats.values()
-  prove overlay.total(column, row) == all.sum(seat => own.weight_of(seat, column % band_width, row))
   absent_seats_add_nothing(own, own.seating.seats, all, column % band_width, row)
 }
 
@@ -58,12 +57,9 @@ proof fn absent_seats_add_nothing(
     rest = all[..all.size - 1]
     if present.find(last) is some(at) {
       absent_seats_add_nothing(own, present.without(at), rest, column, row)
-      sum_without(present, at, seat => own.weight_of(seat, column, row))
     } else {
       absent_seats_add_nothing(own, present, rest, column, row)
     }
-  } else {
-    prove present.size == 0 or all.has(present[0])
   }
 }
 
@@ -104,16 +100,6 @@ proof fn same_ids_are_a_permutation(a: [Int], b: [Int]) {
   require a.all_distinct(id => id), b.all_distinct(id => id)
   require every id in a { b.has(id) }, every id in b { a.has(id) }
   claim is_permutation(a, b)
-
-  prove every id in a + b { a.count_of(id) == b.count_of(id) } by {
-    id_counts_once(a, id)
-    id_counts_once(b, id)
-  }
-}
-
-proof fn id_counts_once(ids: [Int], id: Int) {
-  require ids.all_distinct(each => each)
-  claim ids.count_of(id) == Int(ids.has(id))
 }
 
 proof fn others_have_the_rest(overlay: Overlay, id: Int, column: Int, row: Int) {
@@ -143,7 +129,6 @@ pub proof fn column_gains_the_lap(before: Overlay, after: Overlay, lap: Lap, col
   }
 
   weights = range_list(0, after.grid.view.height).map(row => after.weight_of(lap.id, column, row))
-  prove is_shared(weights, before.has_data(lap, column))
   prove every row, weight in weights {
     after.total(column, row) == before.total(column, row) + weight
   } by {

@@ -7,17 +7,10 @@ spec fn is_short_step(xs: [F32], ys: [F32], at: Int, finite_gap: F32) -> Bool {
   0 < at < min(xs.size, ys.size) and 0.0 <= xs[at] - xs[at - 1] <= finite_gap and ys[at].is_finite()
 }
 
-proof fn step_has_its_sign(from: F32, to: F32) {
-  claim if from.is_finite() and to.is_finite() { (0.0 <= to - from) == (from <= to) }
-  claim if 0.0 <= to - from <= F32.max_value() { from.is_finite() and to.is_finite() }
-}
-
 proof fn short_steps_are_joined(xs: [F32], ys: [F32], start: Int, end: Int, max_gap: F32) {
   require every at in start..end { is_short_step(xs, ys, at, min(max_gap, F32.max_value())) }
   require is_sample(xs, ys, start - 1)
-  claim every at in start..end { is_joined(xs, ys, at, max_gap) } by {
-    step_has_its_sign(xs[at - 1], xs[at])
-  }
+  claim every at in start..end { is_joined(xs, ys, at, max_gap) }
 }
 
 pub proof fn joined_samples_rise(xs: [F32], ys: [F32], start: Int, end: Int, max_gap: F32) {
@@ -42,7 +35,6 @@ pub proof fn piece_touches(grid: Grid, xs: [F32], ys: [F32], start: Int, end: In
 
   joined_samples_rise(xs, ys, start, end, grid.view.max_gap)
   if start + 1 < end { piece_touches(grid, xs, ys, start + 1, end, column) }
-  cases touches(grid, xs, ys, start, column)
 }
 
 // The samples `start..end` run up to a dropout or the lap's end, and the lap is valid so far.
@@ -89,10 +81,6 @@ proof fn extent_grows(grid: Grid, xs: [F32], ys: [F32], start: Int, end: Int, ex
   require xs[start] < grid.starts[extent.band * band_width + grid.view.width_of(extent.band)]
   claim pieces_reach(grid, xs, ys, extent.start, end, extent.band)
 
-  prove every at in extent.end..end {
-    if is_sample(xs, ys, at) { xs[extent.end - 1] <= xs[at] }
-  }
-
   prove every at in extent.end..start {
     if is_sample(xs, ys, at) { xs[at] <= xs[start] }
   }
@@ -136,13 +124,5 @@ proof fn extent_is_a_section(grid: Grid, xs: [F32], ys: [F32], extent: Extent) {
   claim every column: Int {
     has_data(grid, own_xs, own_ys, column)
       == any at in extent.start..extent.end { touches(grid, xs, ys, at, column) }
-  } by {
-    prove every at in 0..own_xs.size {
-      touches(grid, own_xs, own_ys, at, column) == touches(grid, xs, ys, extent.start + at, column)
-    }
-
-    prove every at in extent.start..extent.end {
-      touches(grid, own_xs, own_ys, at - extent.start, column) == touches(grid, xs, ys, at, column)
-    }
   }
 }

@@ -95,8 +95,6 @@ proof fn run_has_the_weight(
     last = copies.size - 1
     run_has_the_weight(codes, next, run, copies[..last], pages_per_size, row)
     one_more_code(codes, run.first_code + last, pages_per_size, row)
-    prove code_weight(run.first_code + last, pages_per_size, row)
-      == span_share(run.size, row - run.first_row - last)
     prove copies_weight(copies, run.size, row - run.first_row)
       == copies_weight(copies[..last], run.size, row - run.first_row)
         + copies[last] * span_share(run.size, row - run.first_row - last)
