@@ -17,6 +17,7 @@
 - In a column, a line crosses every row from its lowest point to its highest, counting where it meets both of the column's edges.
 - A sample on the edge between two pixels belongs to the one on the right, or above. The view includes its own right and top edges.
 - A line is cut off at the view's left and right sides. Samples beyond them are still checked, and still steer the line to the edge.
+- The step between two samples is rounded to an F32 before it's compared with `max_gap`. A step of exactly `max_gap` is joined.
 - A sample with a dropout on each side is drawn as one pixel.
 - The pieces of line on each side of a dropout share one column's weight, and a pixel that's crossed twice gets one share.
 - Weight that doesn't divide evenly goes to the lowest of the pixels, one unit each.

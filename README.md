@@ -67,17 +67,24 @@ These times are for one call, on a shared four-core Xeon with AVX-512, where the
 Each of those calls uses all cores, and gives the same answer on any number of them. The columns are split into bands that share nothing (band.stet). Many laps cross the same run of pixels in a column, so a ranking prices each short run once, and the laps look theirs up (roster.stet).
 
 ## What's proved, and what's tested
-**Proved:**
-- The shares into which a column's weight is divided add up to exactly one lap's weight. Finding the pixels, and adding the shares to the counters, are only tested.
-- An `add`, `add_all` or `remove` that's refused changes nothing.
-- `remove` is refused just when the overlay doesn't have that lap.
+**Proved,** of the fast code itself, for every view and every lap:
+- Each lap adds exactly one lap's weight to each column where it has data, and nothing to any other, whether it comes by `add` or `add_all`. The pixels that get any of it differ by one unit at most.
+- The counters are always the sum of the laps that are there. Adding or removing a lap leaves every other lap and its weight alone, so removing one restores the counters exactly.
+- A column that lies inside a dropout gets nothing. A lap has data in a column only if a sample is there, or two neighbors with no dropout between them are on each side of it.
+- `add` and `add_all` succeed just when the laps are valid, their ids are new and different, and there's room. `judge` succeeds just when the lap is valid and new, and `remove` and `picture` just when the overlay has the laps that they name. A call that's refused changes nothing.
+- A ranking lists each lap once.
 
-**Tested,** on generated laps against a slow model (model.tests), with the drawing rules in exact integers:
-- Each lap adds the same weight to each column where it has data, and only to pixels that it crosses.
-- Removing a lap restores the counters exactly.
-- No dropout is bridged, even inside one column.
-- A lap's own weight doesn't count toward its unusualness.
+Those claims are in laps.stet, and proved.stet restates the first two by what `column` returns. They rest on proofs that two laps never share a seat (register.stet), that a vacant seat is in no band, and that a band's seats, outlines and strokes stay in step (archive.stet). The lemmas are in proofs/.
 
-The fast code is also tested against plain versions that take one pixel or byte at a time (plain.tests, painting.tests and png.tests), but isn't proved to agree with them. Counters, pictures and files have to match exactly. Scores have to match to 14 digits, since their parts are added in another order.
+**Where the proofs stop:**
+- **Columns.** The proofs take the columns' edges as given. That they're in order is checked when an overlay is made. That they're in the right places is only tested.
+- **Rows.** Which rows a line crosses is only tested, and so is the rule that a dropout narrower than a column stays open. Two parts of that are proved: the code that joins samples is never given a dropout, and merging a column's pieces adds no pixel between them.
+- **Scores.** It's proved that a lap's cost in a band is the same, bit for bit, as it would be with only the other laps in the counters, if fewer than 64 laps have data in that band. A busier band uses price lists, which are only tested. So for a real season, the rule that a lap's own weight doesn't count is only tested. So are the formula, `judge`'s answer, adding up the bands, and the ranking's order.
+- **Pictures.** Colors, highlights and PNGs are only tested.
+- **Panics.** The proofs cover calls that return. Indexes and the counters' overflow are checked at run time.
 
-The programs in test/ run a season and the limits above. Indexes and the counters' overflow are checked at run time.
+**Tested** against two slow overlays that call none of the package's code:
+- The model (model.tests) has the drawing rules in exact integers. It checks counters and scores on views of up to three bands, and with crowds that are tallied and priced. It checks every pixel of a highlight, across bands and after seats have been reused.
+- The plain version (plain.tests) works in floats, so it takes any view and any samples. Counters have to match exactly. Scores have to match to 14 digits, since their parts are added in another order.
+
+Each lap in a crowd also has to score exactly what `judge` gives it once it has been removed. Pictures and files have to match plain versions that take one pixel or byte at a time (painting.tests and png.tests). The programs in test/ run a season and the limits above.

@@ -1,4 +1,4 @@
-// SPEC.md's rules about the counters, in terms of only what a caller can see. Nothing calls these.
+// SPEC.md's rules about the counters, in terms of what `column` returns. Nothing calls these.
 // They're proved for any overlay and any lap, and so check that the claims in laps.stet say enough.
 
 import ./laps { Lap, Overlay }
