@@ -87,4 +87,4 @@ Those claims are in laps.stet, and proved.stet restates the first two by what `c
 - The model (model.tests) has the drawing rules in exact integers. It checks counters and scores on views of up to three bands, and with crowds that are tallied and priced. It checks every pixel of a highlight, across bands and after seats have been reused.
 - The plain version (plain.tests) works in floats, so it takes any view and any samples. Counters have to match exactly. Scores have to match to 14 digits, since their parts are added in another order.
 
-Each lap in a crowd also has to score exactly what `judge` gives it once it has been removed. Pictures and files have to match plain versions that take one pixel or byte at a time (painting.tests and png.tests). The programs in test/ run a season and the limits above.
+Each lap in a crowd also has to score exactly what `judge` gives it once it has been removed. Pictures and files have to match plain versions that take one pixel or byte at a time (painting.tests and png.tests). The scripts in test/ run a season, the limits above, and this page's example in a program of its own.

@@ -8,6 +8,7 @@ part proofs/laps
 import colors { Color }
 import parallel
 
+import ./archive { Archive }
 import ./band { Band }
 import ./bands
 import ./counters

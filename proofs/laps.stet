@@ -2,8 +2,6 @@
 
 part of laps
 
-import /archive { Archive }
-
 proof fn bands_draw_the_lap(overlay: Overlay, lap: Lap, checked: Line, seat: Seat) {
   require checked.is_of(overlay.grid, lap), overlay.register.seats.get(lap.id) == seat
   require every number, each in overlay.bands {
