@@ -257,6 +257,7 @@ inline fn drain(
   require tallies.size == code_count, marks.size == page_count / 64, pages_per_size > 0
   proved require is_tally(tallies, codes, lanes), are_marked(marks, codes)
   proved require every row: Int { steps.weight_at(row) == 0 }
+  claim terminates
   claim is_clear(tallies)
   claim every row: Int {
     steps.weight_at(row) == weight_below(codes, code_count, pages_per_size, row)
@@ -285,6 +286,8 @@ inline fn drain(
       invariant every row: Int {
         steps.weight_at(row) == weight_below(codes, next, pages_per_size, row)
       }
+
+      decreases left
 
       run = take_run(edit left, word, pages_per_size)
       spec end = run.first_code + run.codes
@@ -346,7 +349,10 @@ pub simd fn Roster.outline_at(self, place: Size) -> Outline {
     proof code_divides(codes[column], @pages_per_size)
     number = u32(codes[column]) + codes_per_size - lanes
     size = quotient(number / lanes, u32(@pages_per_size))
-    (rows[column], sizes[column]) = (u16(number - size * codes_per_size), u16(size))
+
+    // As in `quotient`, nothing wraps.
+    prove 0 <= number - size * codes_per_size < codes_per_size
+    (rows[column], sizes[column]) = (u16.wrap(number -% size *% codes_per_size), u16(size))
   }
 
   Outline { rows, sizes }
@@ -354,12 +360,16 @@ pub simd fn Roster.outline_at(self, place: Size) -> Outline {
 
 // Vectors can't divide integers, so this multiplies by a reciprocal, which a loop works out once.
 inline fn quotient(number: u32, divisor: u32) -> u32 {
-  require number < 2 * page_count, 1 <= divisor < page_count
+  proved require number < 2 * page_count, 1 <= divisor < page_count
+  proved require number / divisor <= max_outline_size
   claim result == number / divisor
 
   reciprocal = u32(1 << 25) / divisor + 1
   prove number * (1 << 25) <= number * reciprocal * divisor < (number + 1) * (1 << 25)
-  u32((u64(number) * reciprocal) >> 25)
+
+  // It never wraps, but a guard would keep the loop out of vectors.
+  prove number * reciprocal < (max_outline_size + 1) << 25
+  (number *% reciprocal) >> 25
 }
 
 // Moves the last outline into the gap.
@@ -428,10 +438,14 @@ simd fn Roster.price(
   edit sums: RunningSums,
   edit prices: [F64],
 ) {
+  claim terminates
+
   marks = @marks.chunk_up_to(column, mark_words)
   for word in 0..marks.size {
     var left = pages_with_spans(marks, word)
     while left != 0 {
+      decreases left
+
       run = take_run(edit left, word, @pages_per_size)
       edit part = prices[run.first_code..][..run.codes]
       counters.price_spans(column, run.size, run.first_row, edit sums, edit part)
@@ -457,6 +471,7 @@ inline fn take_run(edit left: u64, word: Size, pages_per_size: Int) -> Run {
   require pages_per_size > 0
   proved require left != 0, word > 0 or not has_bit(left, 0)
   claim result.first_code % lanes == 0 and result.codes % lanes == 0 and result.codes > 0
+  claim left < old left
   claim result.has_its_codes(result.codes, pages_per_size)
   claim lost_first_bits(old left, left, result.first_code / lanes - word * 64, result.codes / lanes)
 
