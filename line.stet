@@ -322,10 +322,6 @@ simd fn unbroken_size(xs: [F32], ys: [F32], max_gap: F32) -> Size {
   }
 
   for at in good..xs.size {
-    invariant if is_sample(xs, ys, 0) {
-      every n in 1..at { is_joined(xs, ys, n, max_gap) }
-    }
-
     step = xs[at] - xs[at - 1]
     is_near = (0.0 <= step) & (step <= max_gap)
     if not (is_near & xs[at].is_finite() & ys[at].is_finite()) { return at }

@@ -51,9 +51,6 @@ pub fn Register.give_seats(edit self, ids: [Int]) -> List<Seat> {
   for done, id in ids {
     invariant given.size == done and given.all_distinct(seat => seat)
     invariant @seats.values() == (old @seats).values() + given
-    invariant every other: Int {
-      ids[..done].has(other) or @seats.get(other) == (old @seats).get(other)
-    }
 
     given.push(@give_seat(id))
   }

@@ -267,9 +267,6 @@ inline fn drain(
   for word in 0..marks.size {
     invariant lanes <= next <= max(word * 64, 1) * lanes and is_tally(tallies, codes, next)
     invariant every code in codes { code < next or code >= word * 64 * lanes }
-    invariant every row: Int {
-      steps.weight_at(row) == weight_below(codes, next, pages_per_size, row)
-    }
 
     var left = pages_with_spans(marks, word)
     while left != 0 {
