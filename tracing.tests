@@ -60,6 +60,15 @@ test "a logger's huge placeholder doesn't drag the line past the next sample" {
   expect traced([0.5, 1.0], [F32.max_value(), 5.0]) == "0:5-9 1:5-5"
 }
 
+test "nor does a negative one keep the line from reaching it" {
+  expect traced([0.5, 1.0, 1.5], [-F32.max_value(), 5.0, 5.0]) == "0:0-5 1:5-5"
+  expect traced([-1.0, 0.0, 0.5], [-F32.max_value(), 5.0, 5.0]) == "0:5-5"
+}
+
+test "a line from far outside the view keeps its slope" {
+  expect traced([-1e30, 2.5], [-1e30, 8.0]) == "0:5-6 1:6-7 2:7-8"
+}
+
 test "a flawed lap is refused, with the sample that's at fault" {
   expect traced([1.0], []) fails BadLap { id: 7, flaw: :sizes_differ }
   expect traced([1.0, 2.0], [1.0, -F32.infinity()]) fails BadLap { id: 7, flaw: :infinite(1) }
