@@ -1,6 +1,7 @@
 // A slow, plain version of the drawing rules, in exact integers. It calls none of the package's
 // code.
 
+import big
 import random { Rng }
 
 import ./view { Axis, Side, View }
@@ -28,7 +29,12 @@ pub fn view_of(width: Side, height: Side) -> View {
 // A generated lap starts left of the view, and can leave it on any side.
 pub type Step = Int where 0 <= it <= 9
 pub type Level = Int where -6 <= it <= 57
-pub type Move = to(Step, Level) | stay(Level) | lose_y | lose_x
+
+// A spike goes to 2^n or -2^n, like a logger's placeholder. These powers leave room in an i128.
+pub type Power = Int where 0 <= it <= 120
+pub type Sign = plus | minus
+
+pub type Move = to(Step, Level) | stay(Level) | spike(Step, Sign, Power) | lose_y | lose_x
 
 // A channel holds its own samples, where a Lap borrows them.
 pub data Channel { xs: List<F32>, ys: List<F32> }
@@ -36,10 +42,12 @@ pub data Channel { xs: List<F32>, ys: List<F32> }
 pub fn channel_of(moves: [Move]) -> Channel {
   var xs = List<F32>(), ys = List<F32>(), x = -4
   for move in moves {
-    if move is :to(step, _) { x += step }
+    if move is :to(step, _) | :spike(step, _, _) { x += step }
     xs.push(if move is :lose_x { F32.nan() } else { F32(x) })
     ys.push(match move {
       :to(_, y) | :stay(y) => F32(y)
+      :spike(_, :plus, power) => F32(2).powi(power)
+      :spike(_, :minus, power) => -F32(2).powi(power)
       :lose_x => 0.0
       :lose_y => F32.nan()
     })
@@ -65,10 +73,11 @@ pub fn any_lap(edit rng: Rng, shown: View, column: Int, samples: Int) -> Channel
   lap
 }
 
-data Point { x: Int, y: Int }
+data Point { x: Int, y: i128 }
 
 fn Channel.point(self, at: Int) -> Point? {
-  Point { x: try (try @xs.get(at)).to_int(), y: try (try @ys.get(at)).to_int() }
+  y = try big.Integer.from_float(try @ys.get(at))
+  Point { x: try (try @xs.get(at)).to_int(), y: try y.to_i128() }
 }
 
 // Returns the rows that the lap crosses in a column, from the bottom up.
@@ -93,12 +102,12 @@ fn segment_rows(a: Point, b: Point, column: Int, shown: View) -> List<Int> {
     [row_at(a, b, max(a.x, left)), row_at(a, b, min(b.x, right))]
   }
 
-  low = min(ends[0], ends[1]).clamp(0, shown.height - 1)
-  high = max(ends[0], ends[1]).clamp(0, shown.height - 1)
+  low = Int(min(ends[0], ends[1]).clamp(0, shown.height - 1))
+  high = Int(max(ends[0], ends[1]).clamp(0, shown.height - 1))
   List.filled_by(high - low + 1, above => low + above)
 }
 
-fn row_at(a: Point, b: Point, x: Int) -> Int {
+fn row_at(a: Point, b: Point, x: Int) -> i128 {
   (a.y * (b.x - x) + b.y * (x - a.x)).floor_div((b.x - a.x) * pixel)
 }
 

@@ -1,7 +1,7 @@
 import random
 
 import ./line { BadLap, Flaw, Lap, Line }
-import ./model { Channel, Move, channel_of, small_view }
+import ./model { Channel, Move, Power, channel_of, small_view }
 import ./plain
 import ./view { Axis, View }
 
@@ -86,6 +86,20 @@ test "the spans cover just the pixels that the model crosses" (moves: List<Move>
       expect spans.any(s => s.column == column and s.low <= row <= s.high) == crossed.has(row)
     }
   }
+}
+
+test "a straight line looks the same however far away one of its ends is" (
+  slope: i8,
+  power: Power,
+) {
+  // The line goes through the origin, and so meets each column's edge in the middle of a row.
+  (x, y) = (Axis { from: -5.0, to: 5.0 }, Axis { from: -100.5, to: 99.5 })
+  grid = Grid(View { width: 10, height: 200, x, y, max_gap: F32.infinity() })
+  reach = max(F32(2).powi(power), 8.0)
+  near: [F32; 2] = [-8.0, 8.0]
+  far: [F32; 2] = each([-reach, 8.0], [-8.0, reach])
+  expect spans_of(grid, Lap { id: 0, xs: far, ys: far.map(at => at * F32(slope)) })
+    == spans_of(grid, Lap { id: 0, xs: near, ys: near.map(at => at * F32(slope)) })
 }
 
 test "long lines are traced as the plain version traces them" (seed: u32, width: u8, reach: u8) {
