@@ -16,6 +16,7 @@
 ## Other rules
 - In a column, a line crosses every row from its lowest point to its highest, counting where it meets both of the column's edges.
 - A sample on the edge between two pixels belongs to the one on the right, or above. The view includes its own right and top edges.
+- Where a line meets a column's edge is worked out in F64, from the nearer sample. So a huge value, such as a logger's placeholder, doesn't move its neighbors. But between samples, a line through the very corner of a pixel may be rounded into the row below.
 - A line is cut off at the view's left and right sides. Samples beyond them are still checked, and still steer the line to the edge.
 - The step between two samples is rounded to an F32 before it's compared with `max_gap`. A step of exactly `max_gap` is joined.
 - A sample with a dropout on each side is drawn as one pixel.

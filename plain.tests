@@ -1,6 +1,6 @@
 // The plain version of an overlay, which takes one column and one pixel at a time. Unlike the
-// model, it works in floats, so it gives the exact answers for any view and any samples. It calls
-// none of the package's code.
+// model, it works in floats, so it takes any view and any samples. It calls none of the package's
+// code, but it rounds in the same way, so only the model can show that rounding has gone wrong.
 
 import random { Rng }
 
@@ -78,7 +78,11 @@ fn trace_line(shown: View, xs: [F32], ys: [F32], edit crossed: [List<Int>]) {
 // Returns the line's y at a column's edge, which lies between sample `at` and the one before it.
 fn crossing(xs: [F32], ys: [F32], at: Int, edge: F64) -> F64 {
   (x0, x1, y0, y1) = (F64(xs[at - 1]), F64(xs[at]), F64(ys[at - 1]), F64(ys[at]))
-  (y0 + (y1 - y0) * (edge - x0) / (x1 - x0)).clamp(min(y0, y1), max(y0, y1))
+  if edge - x0 <= x1 - edge {
+    y0 + (y1 - y0) * (edge - x0) / (x1 - x0)
+  } else {
+    y1 - (y1 - y0) * (x1 - edge) / (x1 - x0)
+  }
 }
 
 fn row_of(shown: View, y: F64) -> Int {

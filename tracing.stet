@@ -346,15 +346,14 @@ inline fn greater<T: Ordered + Plain>(a: T, b: T) -> T {
 
 // Returns the line's y at a column's edge that lies between two samples.
 inline fn crossing(x0: F64, y0: F64, x1: F64, y1: F64, edge: F64) -> F64 {
-  // This is true of any two finite F32 samples, of which the second is further right.
+  // Any two finite F32 samples meet this, if the second is further right.
   spec are_samples = x1 - x0 >= 1e-45 and [x0, y0, x1, y1].all(part => part.abs() <= 1e39)
 
   // The line goes through both samples, however large the other is.
   claim if are_samples and edge == x0 { result == y0 }
   claim if are_samples and edge == x1 { result == y1 }
 
-  y = y0 + (y1 - y0) * (edge - x0) / (x1 - x0)
-
-  // If one y is vastly larger than the other, rounding can carry the answer past the smaller.
-  lesser(greater(y, min(y0, y1)), max(y0, y1))
+  // It starts from the nearer sample, since starting from a huge one would round the other away.
+  (x, y) = if edge - x0 <= x1 - edge { (x0, y0) } else { (x1, y1) }
+  y + (y1 - y0) * (edge - x) / (x1 - x0)
 }

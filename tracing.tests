@@ -69,6 +69,13 @@ test "a line from far outside the view keeps its slope" {
   expect traced([-1e30, 2.5], [-1e30, 8.0]) == "0:5-6 1:6-7 2:7-8"
 }
 
+test "a line never overshoots its samples" (xs: [F32; 3], y0: F32, y1: F32) {
+  [x0, edge, x1] = xs.sorted() else panic("sorting keeps the size")
+  if x0 < x1 and [x0, edge, x1, y0, y1].all(part => part.is_finite()) {
+    expect min(y0, y1) <= crossing(x0, y0, x1, y1, edge) <= max(y0, y1)
+  }
+}
+
 test "a flawed lap is refused, with the sample that's at fault" {
   expect traced([1.0], []) fails BadLap { id: 7, flaw: :sizes_differ }
   expect traced([1.0, 2.0], [1.0, -F32.infinity()]) fails BadLap { id: 7, flaw: :infinite(1) }
