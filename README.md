@@ -71,15 +71,15 @@ Each of those calls uses all cores, and gives the same answer on any number of t
 - Each lap adds exactly one lap's weight to each column where it has data, and nothing to any other, whether it comes by `add` or `add_all`. The pixels that get any of it differ by one unit at most.
 - The counters are always the sum of the laps that are there. Adding or removing a lap leaves every other lap and its weight alone, so removing one restores the counters exactly.
 - A column that lies inside a dropout gets nothing. A lap has data in a column only if a sample is there, or two neighbors with no dropout between them are on each side of it.
-- `add` and `add_all` succeed just when the laps are valid, their ids are new and different, and there's room. `judge` succeeds just when the lap is valid and new, and `remove` and `picture` just when the overlay has the laps that they name. A call that's refused changes nothing.
-- A ranking lists each lap once.
+- `Overlay` succeeds just when the view is valid. `add` and `add_all` succeed just when the laps are valid, their ids are new and different, and there's room. `judge` succeeds just when the lap is valid and new, and `remove` and `picture` just when the overlay has the laps that they name. A call that's refused changes nothing.
+- A ranking lists each lap once. None comes after a lap with a lower score, or with the same score and a higher id.
 
 Those claims are in laps.stet, and proved.stet restates the first two by what `column` returns. They rest on proofs that two laps never share a seat (register.stet), that a vacant seat is in no band, and that a band's seats, outlines and strokes stay in step (archive.stet). The lemmas are in proofs/.
 
 **Where the proofs stop:**
 - **Columns.** The proofs take the columns' edges as given. That they're in order is checked when an overlay is made. That they're in the right places is only tested.
 - **Rows.** Which rows a line crosses is only tested, and so is the rule that a dropout narrower than a column stays open. Two parts of that are proved: the code that joins samples is never given a dropout, and merging a column's pieces adds no pixel between them.
-- **Scores.** It's proved that a lap's cost in a band is the same, bit for bit, as it would be with only the other laps in the counters, if fewer than 64 laps have data in that band. A busier band uses price lists, which are only tested. So for a real season, the rule that a lap's own weight doesn't count is only tested. So are the formula, `judge`'s answer, adding up the bands, and the ranking's order.
+- **Scores.** It's proved that a lap's cost in a band is the same, bit for bit, as it would be with only the other laps in the counters, if fewer than 64 laps have data in that band. A busier band uses price lists, which are only tested. So for a real season, the rule that a lap's own weight doesn't count is only tested. So are the formula, `judge`'s answer, and adding up the bands.
 - **Pictures.** Colors, highlights and PNGs are only tested.
 - **Panics.** The proofs cover calls that return. Indexes and the counters' overflow are checked at run time.
 

@@ -97,6 +97,7 @@ pub spec fn Overlay.keeps(self, id: Int, earlier: Overlay) -> Bool {
 }
 
 pub fn Overlay.new(shown: View) -> Overlay fails BadView {
+  claim succeeds == shown.is_valid()
   claim if succeeds { result.size() == 0 and identical(result.grid.view, shown) }
 
   grid = Grid(shown)
@@ -205,10 +206,19 @@ pub fn Overlay.remove(edit self, id: Int) fails UnknownLap {
 // there.
 pub data Score { id: Int, unusualness: F64 }
 
+pub spec fn Score.outranks(self, other: Score) -> Bool {
+  @unusualness > other.unusualness or (@unusualness == other.unusualness and @id < other.id)
+}
+
 // Judges each lap against all of the others, and lists the most unusual first. Ties go by id.
 pub fn Overlay.ranking(self) -> List<Score> {
   // Each lap is listed once.
   claim is_permutation(result.map(score => score.id), @register.seats.keys())
+
+  // No lap comes after one that it should be ahead of.
+  claim every at, score in result {
+    every earlier in result[..at] { not score.outranks(earlier) }
+  }
 
   var totals = List.filled(@register.seat_count(), 0.0)
   for number, costs in parallel.map(@bands, each => each.costs()) {

@@ -13,6 +13,11 @@ pub data Axis { from: F32, to: F32 }
 // Samples that are more than `max_gap` apart along x have a dropout between them.
 pub data View { width: Side, height: Side, x: Axis, y: Axis, max_gap: F32 }
 
+pub spec fn View.is_valid(self) -> Bool {
+  @max_gap >= 0.0
+    and every axis in [@x, @y] { -F32.max_value() <= axis.from < axis.to <= F32.max_value() }
+}
+
 pub type BadView = x_axis | y_axis | max_gap
 
 BadView is Shown {
@@ -48,7 +53,7 @@ pub type Grid {
   }
 
 pub fn Grid.new(view: View) -> Grid fails BadView {
-  claim succeeds == (view.x.is_usable() and view.y.is_usable() and view.max_gap >= 0.0)
+  claim succeeds == view.is_valid()
   claim if succeeds { identical(result.view, view) }
 
   if not view.x.is_usable() { fail :x_axis }
