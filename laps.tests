@@ -174,6 +174,14 @@ test "a highlight covers its own lap, and leaves its dropout open" {
   expect overlay.picture([Highlight { id: 3 }]) fails UnknownLap { id: 3 }
 }
 
+test "a picture's file has its width, its height and its pixels, and a highlight is cyan" {
+  var overlay = Overlay(model.view_of(2, 1))
+  overlay.add(Lap { id: 1, xs: [4.0], ys: [1.0] })
+  file = overlay.picture([Highlight { id: 1 }]).png()
+  expect file.be32(16) == 2 and file.be32(20) == 1
+  expect file.contains([0, 4, 4, 12, 64, 232, 255])
+}
+
 test "a batch adds just what its laps do one at a time" (many: List<List<Move>>, width: u8) {
   shown = View { ..small_view, width: 1 + 2 * Int(width) }  // That's up to four bands.
   channels = many.map(moves => channel_of(moves))
