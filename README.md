@@ -43,12 +43,12 @@ The demo draws a thousand made-up laps to laps.png, and finds the three that had
 | `ranking()` | Lists each lap's `id` and `unusualness`, most unusual first. |
 | `judge(lap)` | Returns the unusualness of a lap that hasn't been added. |
 | `picture(highlights)` | Returns a `Picture`, with `rgb` bytes, `color_at(x, y)` and an uncompressed `png()`. Highlights are optional, and each may have its own `color`. Fails with `UnknownLap`. |
-| `column(x)` | Returns a column's counters, from the bottom up. One lap is `lap_weight`, or 55,440. |
+| `column(x)` | Returns a column's counters, from the bottom up. One lap is `lap_weight`, or 55,440. Like `color_at`, it panics outside the view. |
 | `size()`, `has(id)` | Say which laps are there. |
 
 **Samples** are F32s, so give distance or time from the start of the lap. They needn't be evenly spaced, but x can't go backward, and neither number can be infinite. A NaN is a dropout, and so is a step in x of more than `max_gap`. Set that well above your usual step. The overlay keeps what it drew, so you needn't keep the samples.
 
-**Unusualness** is about how many columns a lap spent where no other lap went. Each pixel adds the lap's share of its column, divided by 1 + 16n, where the *other* laps have left n laps' weight there. It doesn't measure how far a lap strayed, so a long run just outside the pack can outrank a short, wild one.
+**Unusualness** is about how many columns a lap spent where no other lap went. Each pixel adds the lap's share of its column, divided by 1 + 16n, where the *other* laps have left n laps' weight there. It doesn't measure how far a lap strayed, so a long run just outside the pack can outrank a short, wild one. And steep lines leave little weight in each pixel, so a steep path that only a few laps share still scores high, the more so in a taller picture. Leave room on the y axis beyond the usual values, since a value that's off the scale counts as being in the top or bottom row.
 
 **Limits.** The 32-bit counters hold 77,470 laps (`max_laps`), and a view can be up to 55,440 pixels each way. An overlay takes 4 bytes for each pixel, and a little over 2 for each column of each lap. A column where the lap is very steep, or has a dropout, takes 10 more for each piece of line.
 
@@ -78,13 +78,14 @@ Those claims are in laps.stet, and proved.stet restates the first two by what `c
 
 **Where the proofs stop:**
 - **Columns.** The proofs take the columns' edges as given. That they're in order is checked when an overlay is made. That they're in the right places is only tested.
-- **Rows.** Which rows a line crosses is only tested, and so is the rule that a dropout narrower than a column stays open. Two parts of that are proved: the code that joins samples is never given a dropout, and merging a column's pieces adds no pixel between them.
+- **Rows.** Which rows a line crosses is only tested, and so is the rule that a dropout narrower than a column stays open. Three parts of that are proved: the code that joins samples is never given a dropout, the formula for a line gives exactly each sample's value at that sample, and merging a column's pieces adds no pixel between them.
 - **Scores.** It's proved that a lap's cost in a band is the same, bit for bit, as it would be with only the other laps in the counters, if fewer than 64 laps have data in that band. A busier band uses price lists, which are only tested. So for a real season, the rule that a lap's own weight doesn't count is only tested. So are the formula, `judge`'s answer, and adding up the bands.
 - **Pictures.** Colors, highlights and PNGs are only tested.
+- **Refusals.** Which failure a refused call gives, and which lap and sample it names, are only tested.
 - **Panics.** The proofs cover calls that return. Indexes and the counters' overflow are checked at run time.
 
 **Tested** against two slow overlays that call none of the package's code:
-- The model (model.tests) has the drawing rules in exact integers. It checks counters and scores on views of up to three bands, and with crowds that are tallied and priced. It checks every pixel of a highlight, across bands and after seats have been reused.
-- The plain version (plain.tests) works in floats, so it takes any view and any samples. Counters have to match exactly. Scores have to match to 14 digits, since their parts are added in another order.
+- The model (model.tests) has the drawing rules in exact integers, for values up to 2^120 either way. It checks counters and scores on views of up to three bands, and with crowds that are tallied and priced. It checks every pixel of a highlight, across bands and after seats have been reused.
+- The plain version (plain.tests) works in floats, so it takes any view and any samples, but it shares the fast code's rounding. Counters have to match exactly. Scores have to match to 14 digits, since their parts are added in another order.
 
 Each lap in a crowd also has to score exactly what `judge` gives it once it has been removed. Pictures and files have to match plain versions that take one pixel or byte at a time (painting.tests and png.tests). The scripts in test/ run a season, the limits above, and this page's example in a program of its own.
