@@ -1,10 +1,7 @@
 # Notes
 
 ## Open questions
-- **What is a dropout?** The spec doesn't say how one looks. Here it's a sample with a NaN in it, or two neighboring samples further apart than the view's `max_gap`. That has no default, since a wrong guess would bridge real dropouts.
-- **Is a value off the scale still data?** Here it is. It's drawn in the top or bottom row, so that its column still gets the lap's whole weight. But if the pack runs in that row, the ranking can't see a lap leave it: on an axis from 0, a lap at -50 scores just what those at 0 do. The alternative is a hidden row above and below, for scoring.
-- **Is "how much a lap travels" a total or an average?** Here it's a total, so a scrap of a lap doesn't outrank a long excursion. A lap that's mostly missing therefore ranks low.
-- **Is a pixel "rarely visited" if it has little weight, or if few laps cross it?** Here it goes by weight, as the picture does. Steep lines leave little in each pixel, so a steep path scores high until many laps share it, and the picture's height can change the ranking. Ten identical laps that zigzag over most of a view 600 columns wide each score 57 with 17 rows, and 517 with 1,080. A lap that's alone in 201 columns scores 201 in both. The alternative is to count laps in each pixel too, which takes a second set of counters.
+None.
 
 ## Rules that must always hold
 1. Every lap adds exactly the same weight to each column where it has data, however steep it is there, and nothing to any other column.
@@ -12,9 +9,12 @@
 3. Removing a lap leaves the counters exactly as if it had never been added.
 4. A dropout is never bridged by a line, even when it's narrower than a column.
 5. A lap's own weight doesn't count when judging how unusual it is.
-6. A call that's refused changes nothing.
+6. A call that's refused changes nothing, and neither does a search.
+7. Every searched column where a lap strays is in exactly one of its departures on that side, and no other column is in any.
+8. A lap never shapes the path that it's measured against: its departures are exactly what it would be given if removed and then checked.
 
 ## Other rules
+- Unusualness is a total, and not an average, so a lap that's mostly missing ranks low.
 - In a column, a line crosses every row from its lowest point to its highest, counting where it meets both of the column's edges.
 - A sample on the edge between two pixels belongs to the one on the right, or above. The view includes its own right and top edges.
 - Where a line meets a column's edge is worked out in F64, from the nearer sample. So a huge value, such as a logger's placeholder, doesn't move its neighbors. But between samples, a line through the very corner of a pixel may be rounded into the row below, and one whose ends are both some 10^15 pixels away can be off by whole rows.
@@ -28,3 +28,9 @@
 - Laps with the same score are ranked by id, lowest first. A score is good to about 7 digits, so laps on different paths that should tie may be ordered by rounding.
 - Colors are relative to the picture that they're in: its heaviest pixel is white, and any weight at all shows against the background. Nothing is blurred, since that would fill in dropouts.
 - A highlight is opaque, whatever its color's alpha.
+- In a column, a lap's top and bottom are the highest and lowest rows where it has weight. Of the n other laps with data there, n × trim / 100 (rounded down) of the highest tops are set aside, and the highest left is the ceiling. The floor is the same, from the bottoms. Where n is 0, the lap doesn't stray.
+- A lap strays where its top is above the ceiling, or its bottom below the floor, by more than the tolerance. A departure is a whole run of columns where it strays the same way. A column where it has no data ends the run, and so does the end of the stretch.
+- A search is refused if its tolerance is negative or not finite, or its stretch isn't finite and rising. If both are bad, it names the tolerance. A trim outside 0 to 49 is ruled out by its type, as a view's width is.
+- Departures are listed by start, above before below. Laps are ranked by their largest departure's area, then by id. Areas are added up in whole pixels, so equal ones always tie.
+- A tolerance, a stretch and a departure's numbers are F64s. The distance that's compared with the tolerance is just the one that's reported, so a tolerance of a departure's own peak hides it. Its start and end, used as a stretch, select just its columns.
+- With a search, a highlight shows all of the lap's pixels in its departures' columns, including those that are inside the usual path.
