@@ -16,6 +16,7 @@ import ./footprint { is_shared }
 import ./line { Line, has_data }
 import ./painting
 import ./register { Register }
+import ./searching
 import ./seating { Seat }
 import ./view { Grid, band_width }
 
@@ -27,6 +28,10 @@ pub type Lap = line.Lap
 pub type Flaw = line.Flaw
 pub type BadLap = line.BadLap
 pub type Picture = painting.Picture
+pub type Trim = searching.Trim
+pub type Stretch = searching.Stretch
+pub type Search = searching.Search
+pub type BadSearch = searching.BadSearch
 
 // What one lap adds to each column where it has data.
 pub const lap_weight: Int = view.lap_weight
