@@ -5,9 +5,11 @@ part proofs/archive
 
 import ./counters { Counters, max_outline_size }
 import ./footprint { Footprint, Stroke, are_fair, outline_weight, strokes_fit, strokes_weight }
+import ./reach { Reach, usual_reach }
 import ./roster { Roster }
+import ./searching { Trim }
 import ./seating { Seat, Seating }
-import ./view { Side }
+import ./view { Side, band_width }
 
 pub type Archive {
   pub readonly width: Size,
@@ -161,4 +163,15 @@ pub fn Archive.footprint_of(self, seat: Seat) -> Footprint? {
   place = try @seating.place_of(seat)
   footprint = Footprint { outline: @outlines.outline_at(place), strokes: @strokes[place] }
   footprint
+}
+
+// Returns a lap's reach in each column.
+pub fn Archive.reaches_of(self, seat: Seat) -> [Reach; band_width] {
+  reach.reaches_of(@footprint_of(seat) else return [Reach {}; band_width], @height)
+}
+
+// Returns each column's ceiling and floor.
+pub fn Archive.usual_reaches(self, trim: Trim, is_added: Bool) -> List<Reach> {
+  laps = @seating.seats.map(seat => @reaches_of(seat))
+  List.filled_by(@width, column => usual_reach(laps.map(lap => lap[column]), trim, is_added))
 }

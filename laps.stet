@@ -15,9 +15,11 @@ import ./counters
 import ./footprint { is_shared }
 import ./line { Line, has_data }
 import ./painting
+import ./reach { Reach }
 import ./register { Register }
 import ./searching
 import ./seating { Seat }
+import ./usual_path { UsualPath }
 import ./view { Grid, band_width }
 
 pub type Side = view.Side
@@ -32,6 +34,8 @@ pub type Trim = searching.Trim
 pub type Stretch = searching.Stretch
 pub type Search = searching.Search
 pub type BadSearch = searching.BadSearch
+pub type Direction = reach.Direction
+pub type Departure = usual_path.Departure
 
 // What one lap adds to each column where it has data.
 pub const lap_weight: Int = view.lap_weight
@@ -249,6 +253,17 @@ pub fn Overlay.judge(self, lap: Lap) -> F64 fails BadLap | DuplicateLap {
   var costs = List.filled(@bands.size, 0.0)
   costs.parallel_each((number, edit cost) => { cost = @bands[number].cost_of(@grid, checked) })
   counters.unusualness(costs.sum())
+}
+
+// Lists where a lap leaves the path that the others take, by start, and above before below.
+pub fn Overlay.departures(self, id: Int, search: Search) -> List<Departure> fails UnknownLap {
+  seat = @register.seats.get(id) else fail UnknownLap { id }
+  UsualPath(@grid, @bands, search, is_added: true).departures(@grid, @reaches_of(seat))
+}
+
+// Returns a lap's reach in each column.
+fn Overlay.reaches_of(self, seat: Seat) -> List<Reach> {
+  reach.joined(@bands.map(each => each.laps.reaches_of(seat)), @grid.view.width)
 }
 
 // A lap to draw on top of the picture. The default is a cyan, which no density is painted in.

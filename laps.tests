@@ -359,6 +359,42 @@ test "a lap that takes over a seat gets nothing of the last one's, even in a ban
   expect reused.column(1) == [0, 0, 0, 0] and reused.column(shown.width - 1) == [0, 0, 0, 55_440]
 }
 
+// Its tolerance is often a whole number of rows, and its stretch often ends on a column's edge.
+fn Twins.any_search(edit self) -> Search {
+  length = 3 * @real.grid.view.width
+  from = @rng.below(length + 12) - 6
+  stretch = Stretch { from: F64(from), to: F64(from + 1 + @rng.below(length)) }
+  tolerance = [0.0, 0.0, 2.9, 3.0, F64(@rng.below(30))][@rng.below(5)]
+  trim = [0, 49, @rng.below(50)][@rng.below(3)]
+  Search(tolerance, trim, if @rng.chance(0.3) { stretch } else { none })
+}
+
+fn Twins.compare_departures(self, search: Search) {
+  for at, expected in @exact.departures(@ids, search) {
+    expect @real.departures(@ids[at], search) == expected
+  }
+}
+
+test "laps get the model's departures, across bands and as seats are reused" (seed: u32) {
+  set_time_limit(120s)
+  var rng = random.new(seed)
+  width = (1 + rng.below(2)) * band_width + [-1, 0, 1, 2, 17][rng.below(5)]
+  var twins = Twins(width, [1, 17, 70][rng.below(3)], seed)
+  twins.add(rng.below(6), band_width, samples: 20)
+  twins.add(rng.below(3), 0, samples: 300)
+  twins.churn(3)
+  search = twins.any_search()
+  twins.compare_departures(search)
+}
+
+test "so does a crowd, with any trim" {
+  set_time_limit(120s)
+  var twins = Twins(5, 70, seed: 1)
+  twins.add(band.large_batch * 3 / 2, 4, samples: 10)
+  twins.remove_any(twins.ids.size - 110)
+  for trim in [0, 1, 2, 10, 25, 49] { twins.compare_departures(Search(0.0, trim)) }
+}
+
 // Each pixel's part of a score is exactly the plain version's. They're added up in another order,
 // so the last bits of the F64 could differ, but one F32 that was rounded differently would show.
 fn is_same_score(fast: F64, slow: F64) -> Bool { fast.is_near(slow, slow * 1e-14) }

@@ -1,9 +1,12 @@
-// A slow, plain version of the drawing rules, in exact integers. It calls none of the package's
-// code.
+// A slow, plain version of the rules for drawing and searching, in exact integers. It calls none of
+// the package's code.
 
 import big
 import random { Rng }
 
+import ./reach { Direction }
+import ./searching { Search }
+import ./usual_path { Departure }
 import ./view { Axis, Side, View }
 
 pub const columns = 6
@@ -181,4 +184,73 @@ pub fn Overlay.scores(self) -> Map<Int, F64> {
   }
 
   scores
+}
+
+data Extent { bottom: Int, top: Int }
+
+// Returns the lowest and highest row of each lap that has weight in a column.
+fn Overlay.extents(self, column: Int) -> Map<Int, Extent> {
+  var extents = Map<Int, Extent>()
+  for row in 0..@shown.height {
+    for visit in @visits.get((column, row)) else continue {
+      extents.get_or_insert(visit.id, Extent { bottom: row, top: row }).top = row
+    }
+  }
+
+  extents
+}
+
+// Returns how far a lap strays in a column, in y's units, if it does.
+fn distance_of(id: Int, extents: Map<Int, Extent>, side: Direction, search: Search) -> Int? {
+  own = try extents.get(id)
+  others = extents.filter_map((other, extent) => if other == id { none } else { some(extent) })
+  if others.is_empty() { return none }
+
+  set_aside = others.size * search.trim / 100
+  distance = pixel * match side {
+    :above => own.top - others.map(other => other.top).sorted().reversed()[set_aside]
+    :below => others.map(other => other.bottom).sorted()[set_aside] - own.bottom
+  }
+
+  if F64(distance) > search.tolerance { distance } else { none }
+}
+
+fn overlaps(search: Search, column: Int) -> Bool {
+  stretch = search.stretch else return true
+  min(stretch.to, F64((column + 1) * pixel)) > max(stretch.from, F64(column * pixel))
+}
+
+// Returns the departures of each of the laps.
+pub fn Overlay.departures(self, ids: [Int], search: Search) -> List<List<Departure>> {
+  extents = List.filled_by(@shown.width, column => @extents(column))
+  ids.map(id => {
+    found = Direction.all.flat_map(side => {
+      departures_in(side, List.filled_by(@shown.width, column => {
+        if overlaps(search, column) { distance_of(id, extents[column], side, search) } else { none }
+      }))
+    })
+
+    found.sorted_by(departure => (departure.start, departure.side is :below))
+  })
+}
+
+fn departures_in(side: Direction, distances: [Int?]) -> List<Departure> {
+  var found = List<Departure>(), first = 0
+  for part in distances.split_where(distance => distance is none) {
+    run = part.filter_map(distance => distance)
+    if run.find_max_by(distance => distance) is some(highest) {
+      found.push(Departure {
+        side,
+        start: F64(first * pixel),
+        end: F64((first + run.size) * pixel),
+        peak: F64(run[highest]),
+        peak_x: (F64(first + highest) + 0.5) * F64(pixel),
+        area: F64(run.sum() * pixel),
+      })
+    }
+
+    first += part.size + 1
+  }
+
+  found
 }

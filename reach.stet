@@ -41,6 +41,11 @@ inline fn Reach.widen(edit self, row: u16, size: u16, height: Side) {
   @below = max(@below, u16(height) - row)
 }
 
+// Puts a lap's reaches in each band side by side.
+pub fn joined(bands: [[Reach; band_width]], width: Side) -> List<Reach> {
+  List.filled_by(width, column => bands[column / band_width][column % band_width])
+}
+
 // Returns the ceiling and the floor that a lap is measured against, given one column's laps.
 // `is_added` says whether it's one of them.
 //

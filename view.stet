@@ -101,3 +101,11 @@ pub fn View.row_of(self, y: F64) -> u16 {
   top = F64(@height - 1)
   u16((if row < top { row } else { top }).to_int_clamped(0, lap_weight))
 }
+
+// In y's units. Dividing last rounds only once, so that three rows of a tenth are 0.3, and no more.
+pub fn View.height_of(self, rows: Int) -> F64 { F64(rows) * @y.length() / F64(@height) }
+
+// In x's units times y's.
+pub fn View.area_of(self, pixels: Int) -> F64 {
+  F64(pixels) * @x.length() * @y.length() / F64(@width * @height)
+}

@@ -1,0 +1,159 @@
+// Worked examples of searches, on a view whose columns are 10 wide and whose rows are 2 tall.
+
+import ./laps { Axis, Departure, Lap, Overlay, Search, Stretch, UnknownLap, View }
+
+const shown = View {
+  width: 10,
+  height: 20,
+  x: Axis { from: 0.0, to: 100.0 },
+  y: Axis { from: 0.0, to: 40.0 },
+  max_gap: 100.0,
+}
+
+type Sample = (F32, F32)
+
+fn level(y: F32) -> List<Sample> { [(0.0, y), (100.0, y)] }
+
+const bump: List<Sample> = [
+  (0.0, 11.0),
+  (32.0, 11.0),
+  (32.0, 21.0),
+  (45.0, 21.0),
+  (45.0, 25.0),
+  (58.0, 25.0),
+  (58.0, 11.0),
+  (100.0, 11.0),
+]
+
+// Numbers the laps from 1.
+fn overlay_of(all: [List<Sample>], view: View = shown) -> Overlay {
+  var overlay = Overlay(view)
+  for at, samples in all {
+    (xs, ys) = (samples.map(sample => sample.0), samples.map(sample => sample.1))
+    overlay.add(Lap { id: at + 1, xs, ys })
+  }
+
+  overlay
+}
+
+// Laps 1 to 3 are level, and the others follow.
+fn pack_with(others: [List<Sample>]) -> Overlay {
+  overlay_of([level(9.0), level(11.0), level(13.0)] + others)
+}
+
+fn above(start: F64, end: F64, peak: F64, at: F64, area: F64) -> Departure {
+  Departure { side: :above, start, end, peak, peak_x: at, area }
+}
+
+fn below(start: F64, end: F64, peak: F64, at: F64, area: F64) -> Departure {
+  Departure { side: :below, start, end, peak, peak_x: at, area }
+}
+
+const whole_bump = above(30.0, 60.0, peak: 12.0, at: 45.0, area: 320.0)
+const top_of_bump = above(40.0, 60.0, peak: 12.0, at: 45.0, area: 240.0)
+
+test "a lap strays where it's more than the tolerance outside the others" {
+  overlay = pack_with([bump])
+  (tolerance, expected) = each((2.0, whole_bump), (8.0, top_of_bump))
+  search = Search(tolerance, 0)
+  expect overlay.departures(4, search) == [expected]
+  for id in 1..=3 { expect overlay.departures(id, search).is_empty() }
+  expect overlay.departures(5, search) fails UnknownLap { id: 5 }
+}
+
+test "with no tolerance, the edges of the pack stray too" {
+  (overlay, search) = (pack_with([bump]), Search(0.0, 0))
+  under = below(0.0, 100.0, peak: 2.0, at: 5.0, area: 200.0)
+  before = above(0.0, 30.0, peak: 2.0, at: 5.0, area: 60.0)
+  after = above(60.0, 100.0, peak: 2.0, at: 65.0, area: 80.0)
+  expect overlay.departures(4, search) == [whole_bump]
+  expect overlay.departures(1, search) == [under]
+  expect overlay.departures(3, search) == [before, after]
+}
+
+test "two laps hide each other, until the trim sets one aside" {
+  var overlay = pack_with([bump, bump])
+  for id in 1..=5 {
+    for trim in [0, 24] { expect overlay.departures(id, Search(2.0, trim)).is_empty() }
+  }
+
+  (trimmed, under) = (Search(2.0, 25), below(40.0, 50.0, peak: 4.0, at: 45.0, area: 40.0))
+  for id in [4, 5] { expect overlay.departures(id, trimmed) == [whole_bump] }
+  expect overlay.departures(1, trimmed) == [under]
+
+  overlay.remove(5)
+  expect overlay.departures(4, Search(2.0, 0)) == [whole_bump]
+  expect overlay.departures(4, Search(8.0, 0)) == [top_of_bump]
+}
+
+test "an empty column ends a departure, and a dropout inside a column doesn't" {
+  lost = (F32.nan(), F32.nan())
+  broken: List<Sample> = [
+    (0.0, 25.0),
+    (28.0, 25.0),
+    lost,
+    (52.0, 25.0),
+    (63.0, 25.0),
+    lost,
+    (67.0, 25.0),
+    (100.0, 25.0),
+  ]
+  expect pack_with([broken]).departures(4, Search(2.0, 0)) == [
+    above(0.0, 30.0, peak: 12.0, at: 5.0, area: 360.0),
+    above(50.0, 100.0, peak: 12.0, at: 55.0, area: 600.0),
+  ]
+}
+
+test "a lap can stray both ways in one column, as far as the scale's ends" {
+  spike: List<Sample> = [
+    (0.0, 11.0),
+    (45.0, 11.0),
+    (45.0, 500.0),
+    (45.0, -500.0),
+    (45.0, 11.0),
+    (100.0, 11.0),
+  ]
+  expect pack_with([spike]).departures(4, Search(2.0, 0)) == [
+    above(40.0, 50.0, peak: 26.0, at: 45.0, area: 260.0),
+    below(40.0, 50.0, peak: 8.0, at: 45.0, area: 80.0),
+  ]
+}
+
+fn between(from: F64, to: F64) -> Search { Search(2.0, 0, Stretch { from, to }) }
+
+test "a stretch cuts departures at the columns that it overlaps" {
+  overlay = pack_with([bump])
+  expect overlay.departures(4, between(40.0, 55.0)) == [top_of_bump]
+  expect overlay.departures(4, between(35.0, 40.0))
+    == [above(30.0, 40.0, peak: 8.0, at: 35.0, area: 80.0)]
+  expect overlay.departures(4, between(60.0, 100.0)).is_empty()
+  expect overlay.departures(4, between(200.0, 300.0)).is_empty()
+}
+
+test "a distance of just the tolerance isn't more than it, even in tenths" {
+  rows = each(1..10)
+  tenths = View { ..shown, height: 10, y: Axis { from: 0.0, to: 1.0 } }
+  overlay = overlay_of([level(0.05), level(0.05 + F32(rows) / 10.0)], tenths)
+  distance = F64(rows) / 10.0
+  expect overlay.departures(2, Search(distance, 0)).is_empty()
+  expect overlay.departures(2, Search(distance.nextafter(0.0), 0)).map(found => found.peak)
+    == [distance]
+}
+
+test "on any axes, a departure is finite, and a stretch of its ends finds it again" (
+  ends: (F32, F32),
+) {
+  (from, to) = (min(ends.0, ends.1), max(ends.0, ends.1))
+  view = View { ..shown, x: Axis { from, to }, y: Axis { from, to }, max_gap: F32.infinity() }
+  overlay = overlay_of([[(from, from), (to, from)], [(from, to), (to, to)]], view) catch :x_axis {
+    return
+  }
+
+  found = overlay.departures(2, Search(0.0, 0))
+  expect found.size == 1
+  Departure { start, end, peak, peak_x, area, .. } = found[0]
+  length = F64(to) - F64(from)
+  expect start == from and end == to and start < peak_x < end
+  expect (peak / length).is_near(0.95, 1e-12) and (area / length / length).is_near(0.95, 1e-12)
+  expect overlay.departures(2, Search(0.0, 0, Stretch { from: start, to: end })) == found
+}
