@@ -6,6 +6,7 @@ import ./archive { Archive }
 import ./counters { Counters, max_outline_size }
 import ./footprint { Footprint, Stroke, column_is_shared, fits_by_its_pixels, is_shared }
 import ./line { Line, Section, has_data, lookahead, prefetch }
+import ./reach { Reach }
 import ./roster
 import ./seating { Seat }
 import ./tracing { Outline }
@@ -165,6 +166,14 @@ pub fn Band.cost_of(self, grid: Grid, line: Line) -> F64 {
     traced(grid, @number, line.section(grid, @number) else return 0.0, @laps.outlines.tallest)
   roster.total_of(@counters.column_costs(footprint.outline, is_added: false))
     + @counters.cost_of(footprint.strokes, is_added: false)
+}
+
+// Returns the reach, in each column, of a lap that hasn't been added.
+pub fn Band.reaches_of(self, grid: Grid, line: Line) -> [Reach; band_width] {
+  proved require @is_part_of(grid.view), line.suits(grid)
+
+  section = line.section(grid, @number) else return [Reach {}; band_width]
+  reach.reaches_of(traced(grid, @number, section, @laps.outlines.tallest), @laps.height)
 }
 
 // With fewer laps than this, it's quicker to visit their pixels than to make price lists.

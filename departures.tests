@@ -41,6 +41,11 @@ fn pack_with(others: [List<Sample>]) -> Overlay {
   overlay_of([level(9.0), level(11.0), level(13.0)] + others)
 }
 
+fn checked(overlay: Overlay, samples: [Sample], search: Search) -> List<Departure> {
+  (xs, ys) = (samples.map(sample => sample.0), samples.map(sample => sample.1))
+  overlay.check(Lap { id: 0, xs, ys }, search)
+}
+
 fn above(start: F64, end: F64, peak: F64, at: F64, area: F64) -> Departure {
   Departure { side: :above, start, end, peak, peak_x: at, area }
 }
@@ -57,6 +62,7 @@ test "a lap strays where it's more than the tolerance outside the others" {
   (tolerance, expected) = each((2.0, whole_bump), (8.0, top_of_bump))
   search = Search(tolerance, 0)
   expect overlay.departures(4, search) == [expected]
+  expect checked(pack_with([]), bump, search) == [expected]
   for id in 1..=3 { expect overlay.departures(id, search).is_empty() }
   expect overlay.departures(5, search) fails UnknownLap { id: 5 }
 }

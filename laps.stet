@@ -261,6 +261,15 @@ pub fn Overlay.departures(self, id: Int, search: Search) -> List<Departure> fail
   UsualPath(@grid, @bands, search, is_added: true).departures(@grid, @reaches_of(seat))
 }
 
+// Lists the departures that a lap would have if it were added now. It's refused just as by `judge`.
+pub fn Overlay.check(self, lap: Lap, search: Search) -> List<Departure>
+    fails BadLap | DuplicateLap {
+  if @has(lap.id) { fail DuplicateLap { id: lap.id } }
+  checked = Line(@grid, lap)
+  own = reach.joined(@bands.map(each => each.reaches_of(@grid, checked)), @grid.view.width)
+  UsualPath(@grid, @bands, search, is_added: false).departures(@grid, own)
+}
+
 // Returns a lap's reach in each column.
 fn Overlay.reaches_of(self, seat: Seat) -> List<Reach> {
   reach.joined(@bands.map(each => each.laps.reaches_of(seat)), @grid.view.width)

@@ -395,6 +395,40 @@ test "so does a crowd, with any trim" {
   for trim in [0, 1, 2, 10, 25, 49] { twins.compare_departures(Search(0.0, trim)) }
 }
 
+test "each lap's departures are what it's given once it has been removed" (seed: u32, trim: Trim) {
+  set_time_limit(120s)
+  var rng = random.new(seed)
+  ten = Axis { from: 0.0, to: 10.0 }
+  (width, height) = [(1 + rng.below(400), 1 + rng.below(300)), (3, 55_440)][rng.below(2)]
+  var overlay = Overlay(View { width, height, x: ten, y: ten, max_gap: 1.0 })
+  channels = List.filled_by(1 + rng.below(8), _ => plain.any_lap(edit rng))
+  overlay.add_all(List.filled_by(channels.size, id => lap_of(id, channels[id])))
+  search = Search([0.0, rng.float()][rng.below(2)], trim)
+  for id, channel in channels {
+    listed = overlay.departures(id, search)
+    overlay.remove(id)
+    expect overlay.check(lap_of(id, channel), search) == listed
+    overlay.add(lap_of(id, channel))
+  }
+}
+
+test "a check is refused just as judging is" {
+  var overlay = Overlay(small_view)
+  overlay.add(lap_of(1, level(4.0)))
+  search = Search(0.0, 0)
+  (channel, flaw) = each(
+    (Channel { xs: [1.0], ys: [] }, Flaw.sizes_differ),
+    (Channel { xs: [1.0], ys: [F32.infinity()] }, Flaw.infinite(0)),
+    (Channel { xs: [2.0, 1.0], ys: [1.0, 1.0] }, Flaw.goes_backward(1)),
+  )
+
+  expect overlay.check(lap_of(2, channel), search) fails BadLap(bad)
+    and bad == BadLap { id: 2, flaw }
+  expect overlay.check(lap_of(1, level(4.0)), search) fails DuplicateLap { id: 1 }
+  expect overlay.check(lap_of(1, channel), search) fails DuplicateLap { id: 1 }
+  expect overlay.judge(lap_of(1, channel)) fails DuplicateLap { id: 1 }
+}
+
 // Each pixel's part of a score is exactly the plain version's. They're added up in another order,
 // so the last bits of the F64 could differ, but one F32 that was rounded differently would show.
 fn is_same_score(fast: F64, slow: F64) -> Bool { fast.is_near(slow, slow * 1e-14) }
