@@ -1,6 +1,6 @@
 // Worked examples of searches, on a view whose columns are 10 wide and whose rows are 2 tall.
 
-import ./laps { Axis, Departure, Lap, Overlay, Search, Stretch, UnknownLap, View }
+import ./laps { Axis, Departure, Lap, Overlay, Search, Stray, Stretch, UnknownLap, View }
 
 const shown = View {
   width: 10,
@@ -54,6 +54,8 @@ fn below(start: F64, end: F64, peak: F64, at: F64, area: F64) -> Departure {
   Departure { side: :below, start, end, peak, peak_x: at, area }
 }
 
+fn once(id: Int, largest: Departure) -> Stray { Stray { id, count: 1, largest } }
+
 const whole_bump = above(30.0, 60.0, peak: 12.0, at: 45.0, area: 320.0)
 const top_of_bump = above(40.0, 60.0, peak: 12.0, at: 45.0, area: 240.0)
 
@@ -63,6 +65,7 @@ test "a lap strays where it's more than the tolerance outside the others" {
   search = Search(tolerance, 0)
   expect overlay.departures(4, search) == [expected]
   expect checked(pack_with([]), bump, search) == [expected]
+  expect overlay.strays(search) == [once(4, expected)]
   for id in 1..=3 { expect overlay.departures(id, search).is_empty() }
   expect overlay.departures(5, search) fails UnknownLap { id: 5 }
 }
@@ -75,6 +78,8 @@ test "with no tolerance, the edges of the pack stray too" {
   expect overlay.departures(4, search) == [whole_bump]
   expect overlay.departures(1, search) == [under]
   expect overlay.departures(3, search) == [before, after]
+  expect overlay.strays(search)
+    == [once(4, whole_bump), once(1, under), Stray { id: 3, count: 2, largest: after }]
 }
 
 test "two laps hide each other, until the trim sets one aside" {
@@ -83,13 +88,17 @@ test "two laps hide each other, until the trim sets one aside" {
     for trim in [0, 24] { expect overlay.departures(id, Search(2.0, trim)).is_empty() }
   }
 
+  for trim in [0, 24] { expect overlay.strays(Search(2.0, trim)).is_empty() }
+
   (trimmed, under) = (Search(2.0, 25), below(40.0, 50.0, peak: 4.0, at: 45.0, area: 40.0))
   for id in [4, 5] { expect overlay.departures(id, trimmed) == [whole_bump] }
   expect overlay.departures(1, trimmed) == [under]
+  expect overlay.strays(trimmed) == [once(4, whole_bump), once(5, whole_bump), once(1, under)]
 
   overlay.remove(5)
   expect overlay.departures(4, Search(2.0, 0)) == [whole_bump]
   expect overlay.departures(4, Search(8.0, 0)) == [top_of_bump]
+  expect overlay.strays(Search(2.0, 0)) == [once(4, whole_bump)]
 }
 
 test "an empty column ends a departure, and a dropout inside a column doesn't" {
@@ -134,6 +143,30 @@ test "a stretch cuts departures at the columns that it overlaps" {
     == [above(30.0, 40.0, peak: 8.0, at: 35.0, area: 80.0)]
   expect overlay.departures(4, between(60.0, 100.0)).is_empty()
   expect overlay.departures(4, between(200.0, 300.0)).is_empty()
+  expect overlay.strays(each(between(60.0, 100.0), between(200.0, 300.0))).is_empty()
+}
+
+test "nothing strays without another lap to differ from" {
+  zigzag = List.filled_by(21, at => (F32(5 * at), F32(3 + at % 2 * 34)))
+  search = Search(0.0, 0)
+  expect overlay_of([]).strays(search).is_empty()
+  expect overlay_of([bump]).strays(search).is_empty()
+  expect overlay_of(List.filled(10, zigzag)).strays(search).is_empty()
+  expect checked(overlay_of([]), bump, search).is_empty()
+}
+
+test "two laps stray from each other just where both have data, and the tie goes by id" {
+  overlay = overlay_of([[(0.0, 9.0), (48.0, 9.0)], level(25.0)])
+  expect overlay.strays(Search(0.0, 0)) == [
+    once(1, below(0.0, 50.0, peak: 16.0, at: 5.0, area: 800.0)),
+    once(2, above(0.0, 50.0, peak: 16.0, at: 5.0, area: 800.0)),
+  ]
+}
+
+test "of departures with the same area, a lap's largest is the first listed" {
+  spikes: List<Sample> = [(5.0, 3.0), (5.0, 19.0), (5.0, 11.0), (95.0, 11.0), (95.0, 19.0)]
+  first = above(0.0, 10.0, peak: 6.0, at: 5.0, area: 60.0)
+  expect pack_with([spikes]).strays(Search(2.0, 0)) == [Stray { id: 4, count: 3, largest: first }]
 }
 
 test "a distance of just the tolerance isn't more than it, even in tenths" {

@@ -270,6 +270,25 @@ pub fn Overlay.check(self, lap: Lap, search: Search) -> List<Departure>
   UsualPath(@grid, @bands, search, is_added: false).departures(@grid, own)
 }
 
+// A lap that has `count` departures. `largest` is the first of those with the most area.
+pub data Stray { id: Int, count: Int, largest: Departure }
+
+// Lists the laps that have departures, by their largest one's area, most first. Ties go by id.
+pub fn Overlay.strays(self, search: Search) -> List<Stray> {
+  path = UsualPath(@grid, @bands, search, is_added: true)
+  found = parallel.map(@register.seats.keys(), id => {
+    stray_of(id, path.departures(@grid, @reaches_of(@register.seats[id])))
+  })
+
+  var strays = found.filter_map(stray => stray)
+  strays.sort_by(stray => (-stray.largest.area, stray.id))
+  strays
+}
+
+fn stray_of(id: Int, departures: [Departure]) -> Stray? {
+  Stray { id, count: departures.size, largest: try departures.max_by(departure => departure.area) }
+}
+
 // Returns a lap's reach in each column.
 fn Overlay.reaches_of(self, seat: Seat) -> List<Reach> {
   reach.joined(@bands.map(each => each.laps.reaches_of(seat)), @grid.view.width)

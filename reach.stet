@@ -21,7 +21,7 @@ pub fn Reach.on(self, side: Direction) -> u16 {
 }
 
 // Returns a lap's reach in each of a band's columns.
-pub simd fn reaches_of(footprint: Footprint, height: Side) -> [Reach; band_width] {
+pub fn reaches_of(footprint: Footprint, height: Side) -> [Reach; band_width] {
   var reaches = [Reach {}; band_width]
   for column in 0..band_width {
     reaches[column].widen(footprint.outline.rows[column], footprint.outline.sizes[column], height)

@@ -1,7 +1,7 @@
 // Runs 5,000 laps of some 9,000 samples through a 1920 by 1080 overlay, checks its counters, and
 // prints how long each stage took.
 
-import laps { Axis, Lap, Overlay, View, lap_weight }
+import laps { Axis, Lap, Overlay, Search, View, lap_weight }
 
 import ../demo/circuit
 
@@ -69,6 +69,17 @@ fn main() {
   // Three of these have an incident. Lap 4570 has none, but runs outside all the others in turn 4.
   oddest = timed("ranking", () => overlay.ranking()).first_items(4).map(score => score.id)
   check("the strays rank first", oddest == [888, 217, 4570, 640])
+
+  search = Search(3.0, 1)
+  strays = timed("strays", () => overlay.strays(search))
+  largest = strays.first_items(3).map(stray => stray.id)
+  check("the incidents are the largest departures", largest == [217, 640, 888])
+  early = timed("departures", () => overlay.departures(217, search))
+  check("a lap's list has its largest departure", early.has(strays[0].largest))
+
+  // This search finds the most departures that any can.
+  everything = timed("all strays", () => overlay.strays(Search(0.0, 49)))
+  check("every lap leaves the middle of the pack", everything.size == lap_count)
 
   picture = timed("picture", () => overlay.picture())
   check("the file holds every pixel", timed("png", () => picture.png()).size > picture.rgb.size)
