@@ -1,6 +1,8 @@
 // Worked examples of searches, on a view whose columns are 10 wide and whose rows are 2 tall.
 
-import ./laps { Axis, Departure, Lap, Overlay, Search, Stray, Stretch, UnknownLap, View }
+import colors
+
+import ./laps { Axis, Departure, Highlight, Lap, Overlay, Search, Stray, Stretch, UnknownLap, View }
 
 const shown = View {
   width: 10,
@@ -195,4 +197,19 @@ test "on any axes, a departure is finite, and a stretch of its ends finds it aga
   expect start == from and end == to and start < peak_x < end
   expect (peak / length).is_near(0.95, 1e-12) and (area / length / length).is_near(0.95, 1e-12)
   expect overlay.departures(2, Search(0.0, 0, Stretch { from: start, to: end })) == found
+}
+
+test "with a search, a highlight covers its lap only in its departures' columns" {
+  (overlay, search) = (pack_with([bump]), Search(2.0, 0))
+  unlit = overlay.picture()
+  picture = overlay.picture([Highlight { id: 4 }, Highlight { id: 2 }], search)
+  for column in 0..10 {
+    for row in 0..20 {
+      is_lit = (column, row) is (3, 5..=10) | (4, 10..=12) | (5, 5..=12)
+      expected = if is_lit { colors.rgb(64, 232, 255) } else { unlit.color_at(column, 19 - row) }
+      expect picture.color_at(column, 19 - row) == expected
+    }
+  }
+
+  expect overlay.picture([Highlight { id: 5 }], search) fails UnknownLap { id: 5 }
 }

@@ -298,13 +298,22 @@ fn Overlay.reaches_of(self, seat: Seat) -> List<Reach> {
 pub data Highlight { id: Int, color: Color = colors.rgb(64, 232, 255) }
 
 // Paints the counters from violet, for the faintest, to white. Later highlights cover earlier ones.
-pub fn Overlay.picture(self, highlights: [Highlight] = []) -> Picture fails UnknownLap {
+// With a search, each shows its lap only in the columns of its departures.
+pub fn Overlay.picture(self, highlights: [Highlight] = [], search: Search? = none) -> Picture
+    fails UnknownLap {
   claim succeeds == every highlight in highlights { @has(highlight.id) }
 
+  usual = search.map(given => UsualPath(@grid, @bands, given, is_added: true))
   var painted = painting.paint(@grid.view, @bands)
   for highlight in highlights {
     seat = @register.seats.get(highlight.id) else fail UnknownLap { id: highlight.id }
-    painting.highlight(edit painted, @bands, seat, highlight.color)
+    is_shown = if usual is some(path) {
+      path.strayed_columns(@grid.view, @reaches_of(seat))
+    } else {
+      List.filled(@grid.view.width, true)
+    }
+
+    painting.highlight(edit painted, @bands, seat, highlight.color, is_shown)
   }
 
   painted

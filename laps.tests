@@ -401,6 +401,28 @@ test "so does a crowd, with any trim" {
   for trim in [0, 1, 2, 10, 25, 49] { twins.compare_departures(Search(0.0, trim)) }
 }
 
+test "a search's highlights cover just the model's pixels in the model's departures" (seed: u32) {
+  set_time_limit(120s)
+  (width, height) = (band_width + 25, 70)
+  var twins = Twins(width, height, seed)
+  twins.add(3, 0, samples: 200)
+  twins.churn(2)
+  search = twins.any_search()
+
+  ids = twins.ids.reversed()
+  var expected = copy twins.real.picture().rgb
+  for at, departures in twins.exact.departures(ids, search) {
+    for (column, row) in twins.exact.pixels_of(ids[at]) {
+      if departures.any(departure => departure.start <= F64(3 * column) < departure.end) {
+        expected.chunk((height - 1 - row) * width + column, 3).copy_from([1, 255, u8(ids[at])])
+      }
+    }
+  }
+
+  highlights = ids.map(id => Highlight { id, color: colors.rgb(1, 255, u8(id)) })
+  expect twins.real.picture(highlights, search).rgb == expected
+}
+
 test "each lap's departures are what it's given once it has been removed" (seed: u32, trim: Trim) {
   set_time_limit(120s)
   var rng = random.new(seed)

@@ -166,12 +166,15 @@ simd fn paint_strip(
   }
 }
 
-// Paints just the pixels that a lap crosses, so its dropouts stay open here too.
-pub fn highlight(edit picture: Picture, bands: [Band], seat: Seat, color: Color) {
+// Paints just the pixels that a lap crosses, so its dropouts stay open here too. `is_shown` says
+// whether to paint each column.
+pub fn highlight(edit picture: Picture, bands: [Band], seat: Seat, color: Color, is_shown: [Bool]) {
   for number, band in bands {
     footprint = band.laps.footprint_of(seat) else continue
     footprint.each_pixel((column, row) => {
-      at = ((picture.height - 1 - row) * picture.width + number * band_width + column) * 3
+      x = number * band_width + column
+      if not is_shown[x] { return }
+      at = ((picture.height - 1 - row) * picture.width + x) * 3
       picture.rgb[at..at + 3].copy_from([color.red(), color.green(), color.blue()])
     })
   }

@@ -32,6 +32,12 @@ pub fn UsualPath.departures(self, grid: Grid, own: [Reach]) -> List<Departure> {
   found.map(run => departure_of(run, grid))
 }
 
+// Says whether each column is in any of a lap's departures.
+pub fn UsualPath.strayed_columns(self, shown: View, own: [Reach]) -> List<Bool> {
+  (above, below) = (@rows_strayed(shown, own, :above), @rows_strayed(shown, own, :below))
+  List.filled_by(@limits.size, column => above[column] > 0 or below[column] > 0)
+}
+
 fn UsualPath.rows_strayed(self, shown: View, own: [Reach], side: Direction) -> List<Int> {
   List.filled_by(@limits.size, column => {
     rows = own[column].rows_beyond(@limits[column], side)
