@@ -1,8 +1,9 @@
-// Overlays 1,000 made-up braking traces, names the oddest laps, and draws them in laps.png.
+// Overlays 1,000 made-up braking traces, names the oddest laps, and draws them in laps.png. Then it
+// says where laps strayed the most.
 
 import colors
 import io
-import laps { Axis, Highlight, Lap, Overlay, View }
+import laps { Axis, Departure, Highlight, Lap, Overlay, Search, View }
 
 import ./circuit { Incident }
 
@@ -34,4 +35,19 @@ fn main() {
   oddest = List.filled_by(inks.size, at => Highlight { id: ranking[at].id, color: inks[at] })
   io.save("laps.png", overlay.picture(oddest).png())
   Console.print("Wrote laps.png, with the first three in cyan, green and blue.")
+
+  // The sensor's noise stays within a few bar, and the trim sets nine laps aside each way.
+  search = Search(tolerance: 3.0, trim: 1)
+  Console.print("\nThe largest departures from the usual path:")
+  for stray in overlay.strays(search).first_items(5) {
+    Console.print("lap {stray.id.zero_pad(4)}")
+    for departure in overlay.departures(stray.id, search) {
+      Console.print("  {described(departure)}")
+    }
+  }
+}
+
+fn described(departure: Departure) -> Text {
+  Departure { side, start, end, peak, peak_x, .. } = departure
+  "{side} from {start.to_fixed(0)} to {end.to_fixed(0)} m, by {peak.to_fixed(1)} bar at {peak_x.to_fixed(0)} m"
 }
