@@ -257,6 +257,8 @@ pub fn Overlay.judge(self, lap: Lap) -> F64 fails BadLap | DuplicateLap {
 
 // Lists where a lap leaves the path that the others take, by start, and above before below.
 pub fn Overlay.departures(self, id: Int, search: Search) -> List<Departure> fails UnknownLap {
+  claim succeeds == @has(id)
+
   seat = @register.seats.get(id) else fail UnknownLap { id }
   UsualPath(@grid, @bands, search, is_added: true).departures(@grid, @reaches_of(seat))
 }
@@ -264,6 +266,8 @@ pub fn Overlay.departures(self, id: Int, search: Search) -> List<Departure> fail
 // Lists the departures that a lap would have if it were added now. It's refused just as by `judge`.
 pub fn Overlay.check(self, lap: Lap, search: Search) -> List<Departure>
     fails BadLap | DuplicateLap {
+  claim succeeds == (lap.is_valid() and not @has(lap.id))
+
   if @has(lap.id) { fail DuplicateLap { id: lap.id } }
   checked = Line(@grid, lap)
   own = reach.joined(@bands.map(each => each.reaches_of(@grid, checked)), @grid.view.width)
@@ -273,8 +277,19 @@ pub fn Overlay.check(self, lap: Lap, search: Search) -> List<Departure>
 // A lap that has `count` departures. `largest` is the first of those with the most area.
 pub data Stray { id: Int, count: Int, largest: Departure }
 
+pub spec fn Stray.outranks(self, other: Stray) -> Bool {
+  @largest.area > other.largest.area or (@largest.area == other.largest.area and @id < other.id)
+}
+
 // Lists the laps that have departures, by their largest one's area, most first. Ties go by id.
 pub fn Overlay.strays(self, search: Search) -> List<Stray> {
+  claim result.all_distinct(stray => stray.id) and every stray in result { @has(stray.id) }
+
+  // No lap comes after one that it should be ahead of.
+  claim every at, stray in result {
+    every earlier in result[..at] { not stray.outranks(earlier) }
+  }
+
   path = UsualPath(@grid, @bands, search, is_added: true)
   found = parallel.map(@register.seats.keys(), id => {
     stray_of(id, path.departures(@grid, @reaches_of(@register.seats[id])))

@@ -29,6 +29,23 @@ pub type Search {
 
 // Without a stretch, it searches the whole view.
 pub fn Search.new(tolerance: F64, trim: Trim, stretch: Stretch? = none) -> Search fails BadSearch {
+  spec has_tolerance = 0.0 <= tolerance <= F64.max_value()
+  spec has_stretch = if stretch is some(given) {
+    -F64.max_value() <= given.from < given.to <= F64.max_value()
+  } else {
+    true
+  }
+
+  claim if not has_tolerance {
+    fails :tolerance
+  } else if has_stretch {
+    succeeds
+  } else {
+    fails :stretch
+  }
+
+  claim if succeeds { identical(result, Search { tolerance, trim, stretch }) }
+
   if not tolerance.is_finite() or tolerance < 0.0 { fail :tolerance }
   if stretch is some(given) and not given.is_usable() { fail :stretch }
   Search { tolerance, trim, stretch }
