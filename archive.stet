@@ -5,7 +5,7 @@ part proofs/archive
 
 import ./counters { Counters, max_outline_size }
 import ./footprint { Footprint, Stroke, are_fair, outline_weight, strokes_fit, strokes_weight }
-import ./reach { Reach, usual_reach }
+import ./reach { Direction, Reach, is_limit, reach_in, usual_reach }
 import ./roster { Roster }
 import ./searching { Trim }
 import ./seating { Seat, Seating }
@@ -39,6 +39,19 @@ pub spec fn Archive.weight_of(self, seat: Seat, column: Int, row: Int) -> Int {
 
 pub spec fn Archive.column_of(self, seat: Seat, column: Int) -> List<Int> {
   range_list(0, @height).map(row => @weight_of(seat, column, row))
+}
+
+pub spec fn Archive.reach_of(self, seat: Seat, column: Int, side: Direction) -> Int {
+  opaque
+
+  claim result >= 0 and (@has(seat) or result == 0)
+
+  reach_in(@column_of(seat, column), side)
+}
+
+// The reach of each lap in a column.
+pub spec fn Archive.reaches_in(self, column: Int, side: Direction) -> List<Int> {
+  @seating.seats.map(seat => @reach_of(seat, column, side))
 }
 
 spec fn Archive.weight_at(self, place: Int, column: Int, row: Int) -> Int {
@@ -167,11 +180,27 @@ pub fn Archive.footprint_of(self, seat: Seat) -> Footprint? {
 
 // Returns a lap's reach in each column.
 pub fn Archive.reaches_of(self, seat: Seat) -> [Reach; band_width] {
-  reach.reaches_of(@footprint_of(seat) else return [Reach {}; band_width], @height)
+  claim every column in 0..band_width, side: Direction {
+    result[column].on(side) == @reach_of(seat, column, side)
+  }
+
+  footprint = @footprint_of(seat) else return [Reach {}; band_width]
+  reaches = reach.reaches_of(footprint, @height)
+  prove every column in 0..band_width, side: Direction {
+    reaches[column].on(side) == @reach_of(seat, column, side)
+  } by {
+    reach.bounds_give_the_reach(reaches[column], footprint, column, @column_of(seat, column))
+  }
+
+  reaches
 }
 
 // Returns each column's ceiling and floor.
 pub fn Archive.usual_reaches(self, trim: Trim, is_added: Bool) -> List<Reach> {
+  claim result.size == @width and every column, usual in result, side: Direction {
+    is_limit(usual.on(side), @reaches_in(column, side), trim, is_added)
+  }
+
   laps = @seating.seats.map(seat => @reaches_of(seat))
   List.filled_by(@width, column => usual_reach(laps.map(lap => lap[column]), trim, is_added))
 }

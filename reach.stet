@@ -1,6 +1,8 @@
 // How far up and down a lap goes in a column, and how far laps usually go there.
 
-import ./footprint { Footprint }
+part proofs/reach
+
+import ./footprint { Footprint, pixel_has_one_share }
 import ./searching { Trim }
 import ./view { Side, band_width }
 
@@ -20,14 +22,66 @@ pub fn Reach.on(self, side: Direction) -> u16 {
   }
 }
 
+// It has just the footprint's highest and lowest pixels in a column.
+pub spec fn Reach.bounds(self, footprint: Footprint, column: Int, height: Int) -> Bool {
+  (top, bottom) = (Int(@above) - 1, height - @below)
+  (self == Reach {} or (footprint.covers(column, top) and footprint.covers(column, bottom)))
+    and every row: Int {
+      if footprint.covers(column, row) { bottom <= row <= top }
+    }
+}
+
+// A lap's reach, given its weight in each row of a column.
+pub spec fn reach_in(weights: [Int], side: Direction) -> Int {
+  opaque
+
+  claim 0 <= result <= weights.size
+
+  top = weights.find_last_where(weight => weight > 0) else return 0
+  bottom = weights.find_where(weight => weight > 0) else return 0
+  match side {
+    :above => top + 1
+    :below => weights.size - bottom
+  }
+}
+
+// The rule for the usual path, given the reach of a lap and of each of the others in one column.
+pub spec fn rows_outside(own: Int, others: [Int], trim: Trim) -> Int {
+  opaque
+
+  claim 0 <= result <= max(own, 0)
+
+  rising = others.filter(reach => reach > 0).sorted()
+  set_aside = rising.size * trim / 100
+  furthest_left = rising.get(rising.size - 1 - set_aside) else return 0
+  max(own - furthest_left, 0)
+}
+
+// `limit` is the furthest of the reaches that's left, once the trim is set aside.
+pub spec fn is_limit(limit: Int, reaches: [Int], trim: Trim, is_added: Bool) -> Bool {
+  opaque
+  others = laps_beyond(reaches, 0) - Int(is_added)
+  if others <= 0 { return limit == u16.max_value() }
+  set_aside = others * trim / 100 + Int(is_added)
+  limit > 0 and laps_beyond(reaches, limit) <= set_aside < laps_beyond(reaches, limit - 1)
+}
+
+pub spec fn laps_beyond(reaches: [Int], limit: Int) -> Int { reaches.count(reach => reach > limit) }
+
 // Returns a lap's reach in each of a band's columns.
 pub fn reaches_of(footprint: Footprint, height: Side) -> [Reach; band_width] {
+  claim every column, reach in result { reach.bounds(footprint, column, height) }
+
   var reaches = [Reach {}; band_width]
   for column in 0..band_width {
     reaches[column].widen(footprint.outline.rows[column], footprint.outline.sizes[column], height)
   }
 
-  for stroke in footprint.strokes {
+  for done, stroke in footprint.strokes {
+    invariant every column, reach in reaches {
+      reach.bounds(Footprint { ..footprint, strokes: footprint.strokes[..done] }, column, height)
+    }
+
     reaches[stroke.column].widen(stroke.row, stroke.size, height)
   }
 
@@ -53,6 +107,10 @@ pub fn joined(bands: [[Reach; band_width]], width: Side) -> List<Reach> {
 // beyond it is among those set aside, so it's just what the others would give. Any other lap is
 // inside the others' path too.
 pub fn usual_reach(reaches: [Reach], trim: Trim, is_added: Bool) -> Reach {
+  claim every side: Direction {
+    is_limit(result.on(side), reaches.map(reach => Int(reach.on(side))), trim, is_added)
+  }
+
   Reach {
     above: limit_of(reaches.map(reach => reach.above), trim, is_added),
     below: limit_of(reaches.map(reach => reach.below), trim, is_added),
@@ -62,12 +120,16 @@ pub fn usual_reach(reaches: [Reach], trim: Trim, is_added: Bool) -> Reach {
 // Bisects the rows for the furthest that's left once some laps are set aside. Unlike sorting,
 // counting runs in vectors.
 simd fn limit_of(reaches: [u16], trim: Trim, is_added: Bool) -> u16 {
+  claim is_limit(result, reaches.map(reach => Int(reach)), trim, is_added)
+
   others = count_beyond(reaches, 0) - Int(is_added)
   if others <= 0 { return u16.max_value() }
 
   set_aside = others * trim / 100 + Int(is_added)
   var low: u16 = 0, high = u16.max_value()
   while low < high {
+    invariant low <= high and reaches.count(reach => reach > high) <= set_aside
+    invariant low == 0 or reaches.count(reach => reach > low - 1) > set_aside
     decreases high - low
 
     middle = low + (high - low) / 2
