@@ -15,11 +15,11 @@ import ./counters
 import ./footprint { is_shared }
 import ./line { Line, has_data }
 import ./painting
-import ./reach { Reach }
+import ./reach { Reach, laps_beyond, reach_in, rows_outside }
 import ./register { Register }
-import ./searching
+import ./searching { is_searched }
 import ./seating { Seat }
-import ./usual_path { UsualPath }
+import ./usual_path { UsualPath, departures_of }
 import ./view { Grid, band_width }
 
 pub type Side = view.Side
@@ -255,12 +255,52 @@ pub fn Overlay.judge(self, lap: Lap) -> F64 fails BadLap | DuplicateLap {
   counters.unusualness(costs.sum())
 }
 
+// A lap's top and bottom in a column are the highest and lowest rows where it has weight.
+spec fn Overlay.reach_of(self, id: Int, column: Int) -> Reach {
+  opaque
+  weights = range_list(0, @grid.view.height).map(row => @weight_of(id, column, row))
+  Reach { above: u16(reach_in(weights, :above)), below: u16(reach_in(weights, :below)) }
+}
+
+spec fn Overlay.reaches(self, id: Int) -> List<Reach> {
+  range_list(0, @grid.view.width).map(column => @reach_of(id, column))
+}
+
+// The reaches in a column of all of the laps but one.
+spec fn Overlay.others(self, id: Int, column: Int, side: Direction) -> List<Int> {
+  @register.seats.keys()
+    .filter(other => other != id)
+    .map(other => Int(@reach_of(other, column).on(side)))
+}
+
+// The rows by which a lap with these reaches strays in each column, or 0 where it doesn't.
+spec fn Overlay.strayed(self, id: Int, own: [Reach], search: Search, side: Direction) -> List<Int> {
+  opaque
+  range_list(0, min(own.size, @grid.view.width)).map(column => {
+    rows = rows_outside(own[column].on(side), @others(id, column, side), search.trim)
+    is_far = @grid.view.height_of(rows) > search.tolerance
+    if is_far and is_searched(search, @grid, column) { rows } else { 0 }
+  })
+}
+
 // Lists where a lap leaves the path that the others take, by start, and above before below.
 pub fn Overlay.departures(self, id: Int, search: Search) -> List<Departure> fails UnknownLap {
   claim succeeds == @has(id)
+  claim if succeeds {
+    identical(
+      result,
+      departures_of(
+        @grid,
+        @strayed(id, @reaches(id), search, :above),
+        @strayed(id, @reaches(id), search, :below),
+      ),
+    )
+  }
 
   seat = @register.seats.get(id) else fail UnknownLap { id }
-  UsualPath(@grid, @bands, search, is_added: true).departures(@grid, @reaches_of(seat))
+  path = UsualPath(@grid, @bands, search, is_added: true)
+  proof path_leaves_the_lap_out(self, id, @reaches(id), search, path)
+  path.departures(@grid, @reaches_of(seat))
 }
 
 // Lists the departures that a lap would have if it were added now. It's refused just as by `judge`.
@@ -306,6 +346,11 @@ fn stray_of(id: Int, departures: [Departure]) -> Stray? {
 
 // Returns a lap's reach in each column.
 fn Overlay.reaches_of(self, seat: Seat) -> List<Reach> {
+  claim every id, its_seat in @register.seats {
+    if its_seat == seat { result == @reaches(id) }
+  }
+
+  proof bands_have_the_reaches(self)
   reach.joined(@bands.map(each => each.laps.reaches_of(seat)), @grid.view.width)
 }
 

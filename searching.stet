@@ -55,6 +55,8 @@ fn Stretch.is_usable(self) -> Bool { @from.is_finite() and @to.is_finite() and @
 
 // A column is searched if it overlaps the stretch by more than a point.
 pub fn is_searched(search: Search, grid: Grid, column: Int) -> Bool {
+  require 0 <= column < grid.view.width
+
   stretch = search.stretch else return true
   grid.edges[column] < stretch.to and stretch.from < grid.edges[column + 1]
 }

@@ -47,6 +47,7 @@ pub type Grid {
 }
   where starts.size == view.width + lanes,
     every at in 1..=view.width { starts[at - 1] <= starts[at] }
+  claim @edges.size == @starts.size
   // The prover can't follow `nextafter`, so this rests on the `where`, which is checked once.
   claim every right in 0..=@view.width {
     every left in 0..=right { @starts[left] <= @starts[right] }

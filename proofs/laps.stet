@@ -146,3 +146,105 @@ proof fn shares_are_gained(before: [u32], after: [u32], weights: [Int], is_cross
   require every row, weight in weights { after[row] == before[row] + weight }
   claim if is_crossed { after.sum() == before.sum() + lap_weight } else { after == before }
 }
+
+proof fn bands_have_the_reaches(overlay: Overlay) {
+  claim every id, seat in overlay.register.seats, column in 0..overlay.grid.view.width, side: Direction {
+    overlay.reach_of(id, column).on(side)
+      == overlay.bands[column / band_width].laps.reach_of(seat, column % band_width, side)
+  } by {
+    prove overlay.bands[column / band_width].laps.column_of(seat, column % band_width)
+      == range_list(0, overlay.grid.view.height).map(row => overlay.weight_of(id, column, row))
+  }
+}
+
+proof fn path_leaves_the_lap_out(
+  overlay: Overlay,
+  id: Int,
+  own: [Reach],
+  search: Search,
+  path: UsualPath,
+) {
+  require path.is_of(overlay.grid, overlay.bands, search, is_added: overlay.has(id))
+  require own.size == overlay.grid.view.width, not overlay.has(id) or own == overlay.reaches(id)
+  claim every side: Direction {
+    path.strayed(overlay.grid.view, own, side) == overlay.strayed(id, own, search, side)
+  }
+
+  prove every column, its in own, side: Direction {
+    if is_searched(search, overlay.grid, column) {
+      its.rows_beyond(path.limits[column], side)
+        == rows_outside(its.on(side), overlay.others(id, column, side), search.trim)
+    }
+  } by {
+    all = overlay.bands[column / band_width].laps.reaches_in(column % band_width, side)
+    prove every row in 0..=u16.max_value() {
+      laps_beyond(all, row)
+        == laps_beyond(overlay.others(id, column, side), row)
+          + Int(overlay.has(id) and its.on(side) > row)
+    } by {
+      band_has_the_others(overlay, id, column, side, row)
+    }
+
+    reach.own_reach_is_ignored(
+      its.on(side),
+      overlay.others(id, column, side),
+      all,
+      path.limits[column].on(side),
+      search.trim,
+      overlay.has(id),
+    )
+  }
+}
+
+proof fn band_has_the_others(overlay: Overlay, id: Int, column: Int, side: Direction, row: Int) {
+  spec own = overlay.bands[column / band_width].laps
+
+  require 0 <= column < overlay.grid.view.width, row >= 0
+
+  claim laps_beyond(own.reaches_in(column % band_width, side), row)
+    == laps_beyond(overlay.others(id, column, side), row)
+      + Int(overlay.has(id) and overlay.reach_of(id, column).on(side) > row)
+
+  (ids, all) = (overlay.register.seats.keys(), overlay.register.seats.values())
+  bands_have_the_reaches(overlay)
+  absent_seats_reach_nowhere(own, own.seating.seats, all, column % band_width, side, row)
+  prove all.map(seat => own.reach_of(seat, column % band_width, side))
+    == ids.map(each => Int(overlay.reach_of(each, column).on(side)))
+  prove laps_beyond(own.reaches_in(column % band_width, side), row)
+    == ids.count(each => overlay.reach_of(each, column).on(side) > row)
+  prove laps_beyond(overlay.others(id, column, side), row)
+    == ids.count(each => each != id and overlay.reach_of(each, column).on(side) > row)
+  if ids.find(id) is some(at) {
+    count_differs_at(
+      ids,
+      at,
+      each => overlay.reach_of(each, column).on(side) > row,
+      each => each != id and overlay.reach_of(each, column).on(side) > row,
+    )
+  }
+}
+
+proof fn absent_seats_reach_nowhere(
+  own: Archive,
+  present: [Seat],
+  all: [Seat],
+  column: Int,
+  side: Direction,
+  row: Int,
+) {
+  require present.all_distinct(seat => seat), all.all_distinct(seat => seat)
+  require every seat in present { all.has(seat) }
+  require every seat in all { present.has(seat) or own.reach_of(seat, column, side) <= row }
+  decreases all.size
+  claim present.count(seat => own.reach_of(seat, column, side) > row)
+    == all.count(seat => own.reach_of(seat, column, side) > row)
+
+  if all.last() is some(last) {
+    rest = all[..all.size - 1]
+    if present.find(last) is some(at) {
+      absent_seats_reach_nowhere(own, present.without(at), rest, column, side, row)
+    } else {
+      absent_seats_reach_nowhere(own, present, rest, column, side, row)
+    }
+  }
+}
