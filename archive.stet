@@ -21,6 +21,7 @@ pub type Archive {
 }
   claim @seating.seats.size == @strokes.size and @outlines.size() == @strokes.size
   claim @outlines.columns() >= @width and @outlines.rows() >= @height
+  claim @outlines.tallest == roster.tallest_for(@height)
   claim every place, strokes in @strokes { is_sound(@outlines, place, strokes, @width, @height) }
   claim every method {
     @width == old @width and @height == old @height and @outlines.tallest == old @outlines.tallest

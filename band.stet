@@ -6,7 +6,7 @@ import ./archive { Archive }
 import ./counters { Counters, max_outline_size }
 import ./footprint { Footprint, Stroke, column_is_shared, fits_by_its_pixels, is_shared }
 import ./line { Line, Section, has_data, lookahead, prefetch }
-import ./reach { Reach }
+import ./reach { Direction, Reach }
 import ./roster
 import ./seating { Seat }
 import ./tracing { Outline }
@@ -31,12 +31,24 @@ pub spec fn Band.is_part_of(self, shown: View) -> Bool {
 // The seat's lap has one weight in each column where the line has data, and none in any other.
 pub spec fn has_drawn(laps: Archive, band: Int, grid: Grid, line: Line, seat: Seat) -> Bool {
   opaque
-  every column in 0..laps.width {
+  has_traced(laps, band, grid, line, seat) and every column in 0..laps.width {
     is_shared(
       laps.column_of(seat, column),
       has_data(grid, line.xs, line.ys, band * band_width + column),
     )
   }
+}
+
+// The seat's lap has the tops and bottoms that tracing the line again would give.
+pub spec fn has_traced(laps: Archive, band: Int, grid: Grid, line: Line, seat: Seat) -> Bool {
+  opaque
+  number = Size.of(band) else return false
+  line.suits(grid)
+    and if traced_reaches(grid, number, line) returns reaches {
+      every column, its in reaches, side: Direction {
+        its.on(side) == laps.reach_of(seat, column, side)
+      }
+    }
 }
 
 pub spec fn has_drawn_all(
@@ -169,11 +181,12 @@ pub fn Band.cost_of(self, grid: Grid, line: Line) -> F64 {
 }
 
 // Returns the reach, in each column, of a lap that hasn't been added.
-pub fn Band.reaches_of(self, grid: Grid, line: Line) -> [Reach; band_width] {
-  proved require @is_part_of(grid.view), line.suits(grid)
+pub fn traced_reaches(grid: Grid, band: Size, line: Line) -> [Reach; band_width] {
+  proved require line.suits(grid)
 
-  section = line.section(grid, @number) else return [Reach {}; band_width]
-  reach.reaches_of(traced(grid, @number, section, @laps.outlines.tallest), @laps.height)
+  height = grid.view.height
+  section = line.section(grid, band) else return [Reach {}; band_width]
+  reach.reaches_of(traced(grid, band, section, roster.tallest_for(height)), height)
 }
 
 // With fewer laps than this, it's quicker to visit their pixels than to make price lists.

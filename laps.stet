@@ -92,10 +92,16 @@ pub spec fn Overlay.total(self, column: Int, row: Int) -> Int {
 // The lap has one weight in each column where it has data, and none in any other.
 pub spec fn Overlay.has_drawn(self, lap: Lap) -> Bool {
   opaque
-  every column in 0..@grid.view.width {
+  @has_traced(lap) and every column in 0..@grid.view.width {
     weights = range_list(0, @grid.view.height).map(row => @weight_of(lap.id, column, row))
     is_shared(weights, @has_data(lap, column))
   }
+}
+
+// The lap has the tops and bottoms that `check` would give it.
+spec fn Overlay.has_traced(self, lap: Lap) -> Bool {
+  opaque
+  if traced_reaches(@grid, lap) returns own { own == @reaches(lap.id) }
 }
 
 // The lap is just as it was, or is still absent.
@@ -287,14 +293,9 @@ spec fn Overlay.strayed(self, id: Int, own: [Reach], search: Search, side: Direc
 pub fn Overlay.departures(self, id: Int, search: Search) -> List<Departure> fails UnknownLap {
   claim succeeds == @has(id)
   claim if succeeds {
-    identical(
-      result,
-      departures_of(
-        @grid,
-        @strayed(id, @reaches(id), search, :above),
-        @strayed(id, @reaches(id), search, :below),
-      ),
-    )
+    own = @reaches(id)
+    (above, below) = (@strayed(id, own, search, :above), @strayed(id, own, search, :below))
+    identical(result, departures_of(@grid, above, below))
   }
 
   seat = @register.seats.get(id) else fail UnknownLap { id }
@@ -307,11 +308,25 @@ pub fn Overlay.departures(self, id: Int, search: Search) -> List<Departure> fail
 pub fn Overlay.check(self, lap: Lap, search: Search) -> List<Departure>
     fails BadLap | DuplicateLap {
   claim succeeds == (lap.is_valid() and not @has(lap.id))
+  claim if succeeds {
+    own = traced_reaches(@grid, lap)
+    (above, below) = (@strayed(lap.id, own, search, :above), @strayed(lap.id, own, search, :below))
+    identical(result, departures_of(@grid, above, below))
+  }
 
   if @has(lap.id) { fail DuplicateLap { id: lap.id } }
-  checked = Line(@grid, lap)
-  own = reach.joined(@bands.map(each => each.reaches_of(@grid, checked)), @grid.view.width)
-  UsualPath(@grid, @bands, search, is_added: false).departures(@grid, own)
+  own = traced_reaches(@grid, lap)
+  path = UsualPath(@grid, @bands, search, is_added: false)
+  proof path_leaves_the_lap_out(self, lap.id, own, search, path)
+  path.departures(@grid, own)
+}
+
+// Returns the reach, in each column, of a lap that hasn't been added.
+fn traced_reaches(grid: Grid, lap: Lap) -> List<Reach> fails BadLap {
+  (checked, width) = (Line(grid, lap), grid.view.width)
+  parts =
+    List.filled_by(width.ceil_div(band_width), number => band.traced_reaches(grid, number, checked))
+  reach.joined(parts, width)
 }
 
 // A lap that has `count` departures. `largest` is the first of those with the most area.

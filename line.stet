@@ -94,6 +94,12 @@ pub spec fn Line.is_of(self, grid: Grid, lap: Lap) -> Bool {
   @suits(grid) and identical(@xs, lap.xs) and identical(@ys, lap.ys)
 }
 
+// Checking the lap again gives the same line.
+pub spec fn Line.is_repeatable(self, grid: Grid, lap: Lap) -> Bool {
+  opaque
+  if Line(grid, lap) returns again { identical(again, self) }
+}
+
 // A band's samples. `is_broken` says whether they have a dropout. `last_x` is the last of `xs`,
 // which may be far past the band and so out of the cache.
 pub data Section { xs: [F32], ys: [F32], last_x: F32, is_broken: Bool }
@@ -160,6 +166,10 @@ pub fn check_all(grid: Grid, laps: [Lap]) -> List<Line> fails BadLap {
   claim succeeds == every lap in laps { lap.is_valid() }
   claim if succeeds {
     result.size == laps.size and every at, line in result { line.is_of(grid, laps[at]) }
+  }
+
+  claim if succeeds {
+    every at, line in result { line.is_repeatable(grid, laps[at]) }
   }
 
   parallel.map(laps, lap => Line(grid, lap))

@@ -1,7 +1,7 @@
-// SPEC.md's rules about the counters, in terms of what `column` returns. Nothing calls these.
+// The rules about counters and departures, in terms of what callers see. Nothing calls these.
 // They're proved for any overlay and any lap, and so check that the claims in laps.stet say enough.
 
-import ./laps { Lap, Overlay }
+import ./laps { Departure, Lap, Overlay, Search }
 
 // A lap adds the same weight to each column where it has data, and changes no other.
 pub fn adds_one_weight(before: Overlay, lap: Lap) -> Overlay {
@@ -43,4 +43,29 @@ pub fn removal_is_exact(before: Overlay, first: Lap, second: Lap) -> Overlay {
   after.remove(second.id)
   proof laps.same_laps_have_the_same_total(before, after)
   after
+}
+
+// A lap never shapes the path that it's measured against. Whether it came by `add` or `add_all`,
+// its departures are just what it's given once it has been removed.
+pub fn departures_ignore_the_lap(
+  before: Overlay,
+  first: Lap,
+  batch: [Lap],
+  at: Int,
+  search: Search,
+) -> (List<Departure>, List<Departure>) {
+  claim if succeeds { identical(result.0, result.1) }
+
+  var after = copy before
+  after.add(first)
+  spec between = after
+  after.add_all(batch)
+  proof laps.kept_lap_keeps_its_reach(between, after, first.id)
+
+  lap = batch.get(at) else first
+  listed = after.departures(lap.id, search)
+  spec whole = after
+  after.remove(lap.id)
+  proof laps.removal_changes_no_straying(whole, after, lap, search)
+  (listed, after.check(lap, search))
 }

@@ -115,14 +115,18 @@ pub spec fn Roster.fits(self, place: Int, width: Int, height: Int) -> Bool {
   }
 }
 
+// The largest size that has codes, in a view of this height.
+pub fn tallest_for(height: Side) -> u16 {
+  u16(min((page_count - 1) / height.ceil_div(lanes), max_outline_size))
+}
+
 pub fn Roster.new(width: Size, height: Side) -> Roster {
   require 1 <= width <= band_width
   claim result.size() == 0 and result.columns() >= width and result.rows() >= height
 
-  pages_per_size = height.ceil_div(lanes)
   Roster {
-    pages_per_size,
-    tallest: u16(min((page_count - 1) / pages_per_size, max_outline_size)),
+    pages_per_size: height.ceil_div(lanes),
+    tallest: tallest_for(height),
     pairs: List.filled(width.ceil_div(2), List<u32>()),
     marks: List.filled(width.round_up(2) * mark_words, u64(0)),
   }

@@ -4,7 +4,7 @@ part of band
 
 proof fn footprint_is_drawn(
   laps: Archive,
-  band: Int,
+  band: Size,
   grid: Grid,
   line: Line,
   seat: Seat,
@@ -15,7 +15,23 @@ proof fn footprint_is_drawn(
     drawn.has_column(column) == has_data(grid, line.xs, line.ys, band * band_width + column)
   }
 
+  require line.suits(grid), laps.height == grid.view.height
+  require line.section(grid, band) is some(section)
+    and traced(grid, band, section, laps.outlines.tallest) == drawn
+
   claim has_drawn(laps, band, grid, line, seat)
+
+  prove if traced_reaches(grid, band, line) returns reaches {
+    every column, its in reaches { its.bounds(drawn, column, laps.height) }
+  }
+
+  prove every column in 0..band_width, its: Reach, side: Direction {
+    if its.bounds(drawn, column, laps.height) { its.on(side) == laps.reach_of(seat, column, side) }
+  } by {
+    reach.bounds_give_the_reach(its, drawn, column, laps.column_of(seat, column))
+  }
+
+  prove has_traced(laps, band, grid, line, seat)
 
   prove every column in 0..laps.width {
     is_shared(laps.column_of(seat, column), drawn.has_column(column))
@@ -36,4 +52,14 @@ proof fn kept_laps_stay_drawn(
   require after.width == before.width, after.height == before.height
   require every at in 0..lines.size { after.keeps(seats[at], before) }
   claim has_drawn_all(after, band, grid, lines, seats)
+
+  prove every at in 0..lines.size, column in 0..band_width {
+    after.column_of(seats[at], column) == before.column_of(seats[at], column)
+  }
+
+  prove every at in 0..lines.size, column in 0..band_width, side: Direction {
+    after.reach_of(seats[at], column, side) == before.reach_of(seats[at], column, side)
+  }
+
+  prove every at, line in lines { has_traced(after, band, grid, line, seats[at]) }
 }

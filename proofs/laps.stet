@@ -3,12 +3,20 @@
 part of laps
 
 proof fn bands_draw_the_lap(overlay: Overlay, lap: Lap, checked: Line, seat: Seat) {
+  require checked.is_repeatable(overlay.grid, lap)
   require checked.is_of(overlay.grid, lap), overlay.register.seats.get(lap.id) == seat
   require every number, each in overlay.bands {
     band.has_drawn(each.laps, number, overlay.grid, checked, seat)
   }
 
   claim overlay.has_drawn(lap)
+
+  bands_have_the_reaches(overlay)
+  prove every number, each in overlay.bands {
+    band.has_traced(each.laps, number, overlay.grid, checked, seat)
+  }
+
+  prove overlay.has_traced(lap)
 
   prove every column in 0..overlay.grid.view.width {
     weights = overlay.bands[column / band_width].laps.column_of(seat, column % band_width)
@@ -247,4 +255,48 @@ proof fn absent_seats_reach_nowhere(
       absent_seats_reach_nowhere(own, present, rest, column, side, row)
     }
   }
+}
+
+pub proof fn removal_changes_no_straying(
+  before: Overlay,
+  after: Overlay,
+  lap: Lap,
+  search: Search,
+) {
+  require identical(after.grid, before.grid)
+  require every other: Int { other == lap.id or after.keeps(other, before) }
+  claim every side: Direction {
+    own = before.reaches(lap.id)
+    after.strayed(lap.id, own, search, side) == before.strayed(lap.id, own, search, side)
+  }
+
+  earlier = before.register.seats.keys().filter(other => other != lap.id)
+  later = after.register.seats.keys().filter(other => other != lap.id)
+  prove every other: Int { earlier.has(other) == later.has(other) }
+  same_ids_are_a_permutation(earlier, later)
+  prove every column: Int, side: Direction, own: u16 {
+    rows_outside(own, after.others(lap.id, column, side), search.trim)
+      == rows_outside(own, before.others(lap.id, column, side), search.trim)
+  } by {
+    prove every other in later {
+      after.reach_of(other, column) == before.reach_of(other, column)
+    } by {
+      kept_lap_keeps_its_reach(before, after, other)
+    }
+
+    prove after.others(lap.id, column, side)
+      == later.map(other => Int(before.reach_of(other, column).on(side)))
+    reach.order_is_ignored(
+      own,
+      after.others(lap.id, column, side),
+      before.others(lap.id, column, side),
+      search.trim,
+    )
+  }
+}
+
+pub proof fn kept_lap_keeps_its_reach(before: Overlay, after: Overlay, id: Int) {
+  require identical(after.grid, before.grid), after.keeps(id, before)
+  claim every column: Int { after.reach_of(id, column) == before.reach_of(id, column) }
+  claim after.reaches(id) == before.reaches(id)
 }

@@ -75,3 +75,11 @@ proof fn counting_finds_the_place(rising: [Int], set_aside: Int, row: Int) {
       == laps_beyond(rising[..place + 1], row) + laps_beyond(rising[place + 1..], row)
   }
 }
+
+pub proof fn order_is_ignored(own: Int, a: [Int], b: [Int], trim: Trim) {
+  require is_permutation(a, b)
+  claim rows_outside(own, a, trim) == rows_outside(own, b, trim)
+
+  prove is_permutation(a.filter(reach => reach > 0), b.filter(reach => reach > 0))
+  prove a.filter(reach => reach > 0).sorted() == b.filter(reach => reach > 0).sorted()
+}
