@@ -332,6 +332,14 @@ fn traced_reaches(grid: Grid, lap: Lap) -> List<Reach> fails BadLap {
 // A lap that has `count` departures. `largest` is the first of those with the most area.
 pub data Stray { id: Int, count: Int, largest: Departure }
 
+pub spec fn Stray.sums_up(self, listed: [Departure]) -> Bool {
+  @count == listed.size and any at, departure in listed {
+    identical(@largest, departure) and every place, other in listed {
+      not (other.area > departure.area or (other.area == departure.area and place < at))
+    }
+  }
+}
+
 pub spec fn Stray.outranks(self, other: Stray) -> Bool {
   @largest.area > other.largest.area or (@largest.area == other.largest.area and @id < other.id)
 }
@@ -339,6 +347,14 @@ pub spec fn Stray.outranks(self, other: Stray) -> Bool {
 // Lists the laps that have departures, by their largest one's area, most first. Ties go by id.
 pub fn Overlay.strays(self, search: Search) -> List<Stray> {
   claim result.all_distinct(stray => stray.id) and every stray in result { @has(stray.id) }
+
+  // A lap is listed just if it has departures, and its entry sums those up.
+  claim every id, _ in @register.seats {
+    if @departures(id, search) returns listed {
+      result.any(stray => stray.id == id) == not listed.is_empty()
+        and every stray in result { stray.id != id or stray.sums_up(listed) }
+    }
+  }
 
   // No lap comes after one that it should be ahead of.
   claim every at, stray in result {
@@ -356,6 +372,12 @@ pub fn Overlay.strays(self, search: Search) -> List<Stray> {
 }
 
 fn stray_of(id: Int, departures: [Departure]) -> Stray? {
+  claim if result is some(stray) {
+    stray.id == id and stray.sums_up(departures)
+  } else {
+    departures.is_empty()
+  }
+
   Stray { id, count: departures.size, largest: try departures.max_by(departure => departure.area) }
 }
 

@@ -51,6 +51,15 @@ pub spec fn rows_outside(own: Int, others: [Int], trim: Trim) -> Int {
 
   claim 0 <= result <= max(own, 0)
 
+  // No trim blames a lap that's beyond none of the others, or excuses one that's beyond them all.
+  claim if result > 0 {
+    any other in others { 0 < other < own }
+  }
+
+  claim if others.any(other => other > 0) {
+    any other in others { result >= own - other }
+  }
+
   rising = others.filter(reach => reach > 0).sorted()
   set_aside = rising.size * trim / 100
   furthest_left = rising.get(rising.size - 1 - set_aside) else return 0
