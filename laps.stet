@@ -366,6 +366,7 @@ pub fn Overlay.strays(self, search: Search) -> List<Stray> {
     stray_of(id, path.departures(@grid, @reaches_of(@register.seats[id])))
   })
 
+  proof strays_are_distinct(@register.seats.keys(), found)
   var strays = found.filter_map(stray => stray)
   strays.sort_by(stray => (-stray.largest.area, stray.id))
   strays

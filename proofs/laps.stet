@@ -300,3 +300,15 @@ pub proof fn kept_lap_keeps_its_reach(before: Overlay, after: Overlay, id: Int) 
   claim every column: Int { after.reach_of(id, column) == before.reach_of(id, column) }
   claim after.reaches(id) == before.reaches(id)
 }
+
+proof fn strays_are_distinct(ids: [Int], found: [Stray?]) {
+  require ids.all_distinct(id => id), found.size <= ids.size
+  require every at, each in found {
+    if each is some(stray) { stray.id == ids[at] }
+  }
+
+  claim found.filter_map(stray => stray).all_distinct(stray => stray.id)
+  claim every stray in found.filter_map(each => each) { ids[..found.size].has(stray.id) }
+
+  if not found.is_empty() { strays_are_distinct(ids, found[..found.size - 1]) }
+}
