@@ -2,7 +2,7 @@
 
 part proofs/reach
 
-import ./footprint { Footprint, pixel_has_one_share }
+import ./footprint { Footprint }
 import ./searching { Trim }
 import ./view { Side, band_width }
 

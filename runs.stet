@@ -69,15 +69,11 @@ fn runs_on(side: Direction, strayed: [Int]) -> List<Run> {
 
   var runs = List<Run>(), column: Size = 0
   while column < strayed.size {
-    invariant column <= strayed.size
+    // It never stops in the middle of a run.
     invariant column == 0
-      or column == strayed.size
+      or column >= strayed.size
       or strayed[column - 1] <= 0
       or strayed[column] <= 0
-    invariant every run in runs {
-      run.side == side and run.is_whole(strayed) and run.measures(strayed)
-    }
-
     invariant every at, rows in strayed {
       runs.count(run => run.covers(side, at)) == Int(at < column and rows > 0)
     }
@@ -103,12 +99,6 @@ fn run_from(first: Size, side: Direction, strayed: [Int]) -> Run {
 
   var end = first + 1, peak_column = first, pixels = strayed[first]
   while end < strayed.size and strayed[end] > 0 {
-    invariant first <= peak_column < end <= strayed.size and pixels == strayed[first..end].sum()
-    invariant every column in first..end {
-      0 < strayed[column] <= strayed[peak_column]
-        and (column >= peak_column or strayed[column] < strayed[peak_column])
-    }
-
     if strayed[end] > strayed[peak_column] { peak_column = end }
     pixels += strayed[end]
     end += 1

@@ -21,17 +21,11 @@ proof fn footprint_is_drawn(
 
   claim has_drawn(laps, band, grid, line, seat)
 
-  prove if traced_reaches(grid, band, line) returns reaches {
-    every column, its in reaches { its.bounds(drawn, column, laps.height) }
-  }
-
   prove every column in 0..band_width, its: Reach, side: Direction {
     if its.bounds(drawn, column, laps.height) { its.on(side) == laps.reach_of(seat, column, side) }
   } by {
     reach.bounds_give_the_reach(its, drawn, column, laps.column_of(seat, column))
   }
-
-  prove has_traced(laps, band, grid, line, seat)
 
   prove every column in 0..laps.width {
     is_shared(laps.column_of(seat, column), drawn.has_column(column))
@@ -52,10 +46,6 @@ proof fn kept_laps_stay_drawn(
   require after.width == before.width, after.height == before.height
   require every at in 0..lines.size { after.keeps(seats[at], before) }
   claim has_drawn_all(after, band, grid, lines, seats)
-
-  prove every at in 0..lines.size, column in 0..band_width {
-    after.column_of(seats[at], column) == before.column_of(seats[at], column)
-  }
 
   prove every at in 0..lines.size, column in 0..band_width, side: Direction {
     after.reach_of(seats[at], column, side) == before.reach_of(seats[at], column, side)

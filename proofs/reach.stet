@@ -13,9 +13,7 @@ pub proof fn bounds_give_the_reach(
   require every row, weight in weights { weight == footprint.weight_at(column, row) }
   claim every side: Direction { reach.on(side) == reach_in(weights, side) }
 
-  prove every row, weight in weights { (weight > 0) == footprint.covers(column, row) } by {
-    pixel_has_one_share(footprint, column, row)
-  }
+  prove every row, weight in weights { (weight > 0) == footprint.covers(column, row) }
 }
 
 // `all` has the others' reaches, and the lap's own if it has been added.
@@ -37,10 +35,7 @@ pub proof fn own_reach_is_ignored(
 
   rising = others.filter(reach => reach > 0).sorted()
   set_aside = rising.size * trim / 100
-  prove rising.size == laps_beyond(others, 0)
-  prove laps_beyond(all, 0) == rising.size + Int(is_added and own > 0)
   if own > 0 and rising.size > 0 {
-    prove 0 <= set_aside < rising.size
     prove limit > 0
       and laps_beyond(all, limit) <= set_aside + Int(is_added) < laps_beyond(all, limit - 1)
     sorting_keeps_the_count(others, limit)
@@ -65,21 +60,12 @@ proof fn counting_finds_the_place(rising: [Int], set_aside: Int, row: Int) {
 
   claim (rising[place] > row) == (laps_beyond(rising, row) > set_aside)
 
-  if rising[place] > row {
-    prove laps_beyond(rising[place..], row) == set_aside + 1
-    prove laps_beyond(rising, row)
-      == laps_beyond(rising[..place], row) + laps_beyond(rising[place..], row)
-  } else {
-    prove laps_beyond(rising[..place + 1], row) == 0
-    prove laps_beyond(rising, row)
-      == laps_beyond(rising[..place + 1], row) + laps_beyond(rising[place + 1..], row)
-  }
+  if rising[place] <= row { prove laps_beyond(rising[..place + 1], row) == 0 }
 }
 
 pub proof fn order_is_ignored(own: Int, a: [Int], b: [Int], trim: Trim) {
   require is_permutation(a, b)
   claim rows_outside(own, a, trim) == rows_outside(own, b, trim)
 
-  prove is_permutation(a.filter(reach => reach > 0), b.filter(reach => reach > 0))
   prove a.filter(reach => reach > 0).sorted() == b.filter(reach => reach > 0).sorted()
 }
