@@ -14,6 +14,9 @@ None.
 8. A lap never shapes the path that it's measured against: its departures are exactly what it would be given if removed and then checked.
 
 ## Other rules
+- A dropout is a sample with a NaN in it, or a step of more than `max_gap`. That has no default, since a wrong guess would bridge real dropouts.
+- A value off the scale counts in the edge row. So if the pack runs in that row, neither a score nor a search sees a lap leave the scale there.
+- Unusualness goes by weight, and not by how many laps cross a pixel, so the picture's height can change the ranking.
 - Unusualness is a total, and not an average, so a lap that's mostly missing ranks low.
 - In a column, a line crosses every row from its lowest point to its highest, counting where it meets both of the column's edges.
 - A sample on the edge between two pixels belongs to the one on the right, or above. The view includes its own right and top edges.

@@ -1,5 +1,5 @@
 # laps
-A Stet package that overlays thousands of telemetry traces as a glowing density picture, and finds the laps that leave the usual path.
+A Stet package that overlays thousands of telemetry traces as a glowing density picture, finds the laps that leave the usual path, and says where, which way and how far.
 
 Each lap adds one fixed weight to each column where it has data, shared evenly among the pixels that it crosses there. So a steep line leaves no more ink than a flat one, and the picture shows where laps really go.
 
@@ -8,7 +8,7 @@ Add it to a program with `stet add PATH/TO/laps race/laps`. This example saves a
 
 ```stet
 import io
-import race/laps { Axis, Highlight, Lap, Overlay, View }
+import race/laps { Axis, Highlight, Lap, Overlay, Search, View }
 
 fn main() {
   var overlay = Overlay(View {
@@ -27,10 +27,16 @@ fn main() {
   oddest = overlay.ranking()[0]
   Console.print("lap {oddest.id} is the most unusual")  // It's lap 3.
   io.save("laps.png", overlay.picture([Highlight { id: oddest.id }]).png())
+
+  // Lap 3 braked early, so the first of these is "above from 3 to 105 m, by 70 bar".
+  for found in overlay.departures(3, Search(tolerance: 3.0, trim: 0)) {
+    (start, end, peak) = (found.start.round(), found.end.round(), found.peak.round())
+    Console.print("{found.side} from {start} to {end} m, by {peak} bar")
+  }
 }
 ```
 
-The demo draws a thousand made-up laps to laps.png, and finds the three that had an incident:
+The demo draws a thousand made-up laps to laps.png, finds the three that had an incident, and says where they strayed:
 
     stet build demo/main.stet -o tmp/demo && tmp/demo
 
@@ -42,15 +48,38 @@ The demo draws a thousand made-up laps to laps.png, and finds the three that had
 | `remove(id)` | Takes away exactly what that lap added. Fails with `UnknownLap`. |
 | `ranking()` | Lists each lap's `id` and `unusualness`, most unusual first. |
 | `judge(lap)` | Returns the unusualness of a lap that hasn't been added. |
-| `picture(highlights)` | Returns a `Picture`, with `rgb` bytes, `color_at(x, y)` and an uncompressed `png()`. Highlights are optional, and each may have its own `color`. Fails with `UnknownLap`. |
+| `Search(tolerance, trim, stretch)` | Says what counts as a departure. The `Stretch { from, to }` of x is optional. Fails with `BadSearch`, which is `tolerance` if that's negative or not finite, or `stretch` if that isn't finite and rising. A trim outside 0 to 49 panics, so check a user's with `Trim.of`. |
+| `departures(id, search)` | Lists a lap's departures by start, above before below. Fails with `UnknownLap`. |
+| `check(lap, search)` | Lists them for a lap that hasn't been added. Like `judge`, it fails with `BadLap` or `DuplicateLap`. |
+| `strays(search)` | Lists each lap that has departures, with its `id`, their `count` and its `largest` by area (the first, on a tie). The largest area comes first, and ties go to the lowest id. |
+| `picture(highlights, search)` | Returns a `Picture`, with `rgb` bytes, `color_at(x, y)` and an uncompressed `png()`. Highlights are optional, and each may have its own `color`. With a search, each shows its lap only in its departures' columns. Fails with `UnknownLap`. |
 | `column(x)` | Returns a column's counters, from the bottom up. One lap is `lap_weight`, or 55,440. Like `color_at`, it panics outside the view. |
 | `size()`, `has(id)` | Say which laps are there. |
 
 **Samples** are F32s, so give distance or time from the start of the lap. They needn't be evenly spaced, but x can't go backward, and neither number can be infinite. A NaN is a dropout, and so is a step in x of more than `max_gap`. Set that well above your usual step. The overlay keeps what it drew, so you needn't keep the samples.
 
-**Unusualness** is about how many columns a lap spent where no other lap went. Each pixel adds the lap's share of its column, divided by 1 + 16n, where the *other* laps have left n laps' weight there. It doesn't measure how far a lap strayed, so a long run just outside the pack can outrank a short, wild one. And steep lines leave little weight in each pixel, so a steep path that only a few laps share still scores high, the more so in a taller picture. Leave room on the y axis beyond the usual values, since a value that's off the scale counts as being in the top or bottom row.
+**Unusualness** is about how many columns a lap spent where no other lap went. Each pixel adds the lap's share of its column, divided by 1 + 16n, where the *other* laps have left n laps' weight there. It doesn't measure how far a lap strayed, as a search does, so a long run just outside the pack can outrank a short, wild one. And steep lines leave little weight in each pixel, so a steep path that only a few laps share still scores high, the more so in a taller picture. Leave room on the y axis beyond the usual values, since a value that's off the scale counts as being in the top or bottom row.
 
 **Limits.** The 32-bit counters hold 77,470 laps (`max_laps`), and a view can be up to 55,440 pixels each way. An overlay takes 4 bytes for each pixel, and a little over 2 for each column of each lap. A column where the lap is very steep, or has a dropout, takes 10 more for each piece of line.
+
+## Finding departures
+In each column, the **usual path** runs from the lowest row that the *other* laps reach there to the highest, once `trim` percent of them have been set aside on each side. A lap strays where it goes above or below that by more than the tolerance, and it can do both in one column. Where no other lap has data, it doesn't stray.
+
+A `Departure` is a whole run of columns where a lap strays the same way. A column where it has no data ends the run.
+
+| Field | What it is |
+|-|-|
+| `side` | `above` or `below`. |
+| `start`, `end` | The x of its columns' outer edges. |
+| `peak`, `peak_x` | Its greatest distance from the usual path, in y's units, and the middle of the first column with that distance. |
+| `area` | Its distances added up, times a column's width. The tolerance isn't taken off them. |
+
+**Choosing a search:**
+- **Tolerance.** Set it a little above the noise and sensor offsets that you don't care about, and to at least one row's height. The demo uses 3 bar. On a steep slope, a small shift in x is a large distance in y, so ordinary laps will still have some short departures. Ranking by area keeps those low.
+- **Trim.** At 0, two laps with the same incident hide each other. So choose one that sets aside as many other laps as might share an incident. It's rounded down: among 60 laps, 1 sets none aside, 2 sets one aside and 6 sets three. Among thousands, start with 1. A larger trim narrows the path, so more ordinary laps stray.
+- **Stretch.** Use one to rank the laps on a single corner. Only the columns that overlap it by more than a point are searched, so departures are cut at those columns' edges. One that's outside the view finds nothing.
+
+**Distances are good to about a row,** since they're measured between pixels, and places to about a column. For finer answers, use a larger view or narrower axes. **They stop at the scale's ends,** since a value that's off the scale counts in the top or bottom row. So leave room on the y axis: if the pack runs in the bottom row, no lap can be below it.
 
 ## Speed
 bench/main.stet adds 5,000 laps of some 9,000 samples to a 1920 by 1080 overlay, and then replaces 1,000 of them one at a time, with a ranking and a PNG after every twenty.
@@ -66,26 +95,32 @@ These times are for one call, on a shared four-core Xeon with AVX-512, where the
 
 Each of those calls uses all cores, and gives the same answer on any number of them. The columns are split into bands that share nothing (band.stet). Many laps cross the same run of pixels in a column, so a ranking prices each short run once, and the laps look theirs up (roster.stet).
 
+On the whole 5 km, `strays` takes about 60 ms, or 90 if the search finds millions of departures. `departures`, `check` and a picture with a search take about 25 ms, since each works out the usual path afresh from all of the laps, whatever the stretch. That takes 640 bytes for each lap on each core. test/season.stet times a search on the demo's track.
+
 ## What's proved, and what's tested
 **Proved,** of the fast code itself, for every view and every lap:
 - Each lap adds exactly one lap's weight to each column where it has data, and nothing to any other, whether it comes by `add` or `add_all`. The pixels that get any of it differ by one unit at most.
 - The counters are always the sum of the laps that are there. Adding or removing a lap leaves every other lap and its weight alone, so removing one restores the counters exactly.
 - A column that lies inside a dropout gets nothing. A lap has data in a column only if a sample is there, or two neighbors with no dropout between them are on each side of it.
-- `Overlay` succeeds just when the view is valid. `add` and `add_all` succeed just when the laps are valid, their ids are new and different, and there's room. `judge` succeeds just when the lap is valid and new, and `remove` and `picture` just when the overlay has the laps that they name. A call that's refused changes nothing.
+- `Overlay` succeeds just when the view is valid. `add` and `add_all` succeed just when the laps are valid, their ids are new and different, and there's room. `judge` and `check` succeed just when the lap is valid and new, `Search` just when its tolerance and stretch are valid, and `remove`, `departures` and `picture` just when the overlay has the laps that they name. A call that's refused changes nothing.
 - A ranking lists each lap once. None comes after a lap with a lower score, or with the same score and a higher id.
+- A lap never shapes the path that it's measured against. Its ceiling and floor are those that sorting the other laps gives, and its departures are exactly what `check` gives it once it has been removed.
+- Every searched column where a lap strays is in exactly one of its departures on that side, and no other column is in any. Counted in pixels, each departure is whole, has the right peak and area, and is listed in order.
+- `strays` lists just the laps that have departures, each once and in order, with its count and its largest.
 
-Those claims are in laps.stet, and proved.stet restates the first two by what `column` returns. They rest on proofs that two laps never share a seat (register.stet), that a vacant seat is in no band, and that a band's seats, outlines and strokes stay in step (archive.stet). The lemmas are in proofs/.
+Those claims are in laps.stet, searching.stet, usual_path.stet and runs.stet. proved.stet restates the first two by what `column` returns, and compares `departures` with `check`. They rest on proofs that two laps never share a seat (register.stet), that a vacant seat is in no band, and that a band's seats, outlines and strokes stay in step (archive.stet). The lemmas are in proofs/.
 
 **Where the proofs stop:**
 - **Columns.** The proofs take the columns' edges as given. That they're in order is checked when an overlay is made. That they're in the right places is only tested.
 - **Rows.** Which rows a line crosses is only tested, and so is the rule that a dropout narrower than a column stays open. Three parts of that are proved: the code that joins samples is never given a dropout, the formula for a line gives exactly each sample's value at that sample, and merging a column's pieces adds no pixel between them.
 - **Scores.** It's proved that a lap's cost in a band is the same, bit for bit, as it would be with only the other laps in the counters, if fewer than 64 laps have data in that band. A busier band uses price lists, which are only tested. So for a real season, the rule that a lap's own weight doesn't count is only tested. So are the formula, `judge`'s answer, and adding up the bands.
-- **Pictures.** Colors, highlights and PNGs are only tested.
-- **Refusals.** Which failure a refused call gives, and which lap and sample it names, are only tested.
+- **Units.** Turning a departure's pixels into x's and y's units is only tested. So is the distance in y's units that's compared with the tolerance, and which columns a stretch overlaps.
+- **Pictures.** Colors, highlights (with a search or without) and PNGs are only tested.
+- **Refusals.** Which failure an overlay's refused call gives, and which lap and sample it names, are only tested.
 - **Panics.** The proofs cover calls that return. Indexes and the counters' overflow are checked at run time.
 
 **Tested** against two slow overlays that call none of the package's code:
-- The model (model.tests) has the drawing rules in exact integers, for values up to 2^120 either way. It checks counters and scores on views of up to three bands, and with crowds that are tallied and priced. It checks every pixel of a highlight, across bands and after seats have been reused.
+- The model (model.tests) has the rules for drawing and searching in exact integers, for values up to 2^120 either way. It checks counters, scores and departures on views of up to three bands, and with crowds that are tallied and priced. It checks every pixel of a highlight, across bands and after seats have been reused.
 - The plain version (plain.tests) works in floats, so it takes any view and any samples, but it shares the fast code's rounding. Counters have to match exactly. Scores have to match to 14 digits, since their parts are added in another order.
 
-Each lap in a crowd also has to score exactly what `judge` gives it once it has been removed. Pictures and files have to match plain versions that take one pixel or byte at a time (painting.tests and png.tests). The scripts in test/ run a season, the limits above, and this page's example in a program of its own.
+Each lap in a crowd also has to score exactly what `judge` gives it once it has been removed. Pictures and files have to match plain versions that take one pixel or byte at a time (painting.tests and png.tests). departures.tests has worked examples of searches. The scripts in test/ run a season, the limits above, and this page's example in a program of its own.

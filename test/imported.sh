@@ -15,5 +15,8 @@ awk '/^```/ { is_example = /stet/; next } is_example' "$package/README.md" > src
 awk '{ print } /^limits/ { print "  may edit laps.png" }' package.stet > limited
 mv limited package.stet
 
-test "$(stet run src/main.stet)" = "lap 3 is the most unusual"
+test "$(stet run src/main.stet)" = "lap 3 is the most unusual
+above from 3 to 105 m, by 70 bar
+below from 109 to 205 m, by 20 bar
+above from 215 to 290 m, by 20 bar"
 test -s laps.png
