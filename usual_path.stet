@@ -86,6 +86,12 @@ fn UsualPath.rows_strayed(self, shown: View, own: [Reach], side: Direction) -> L
 
 // Each list has the rows by which a lap strays that way in each column.
 pub fn departures_of(grid: Grid, above: [Int], below: [Int]) -> List<Departure> {
+  // The overlay's claims call this, so it's what ties them to those of `runs_of`.
+  claim result.size == runs_of(above, below).size and every at, run in runs_of(above, below) {
+    Departure { side, start, end, .. } = result[at]
+    identical((side, start, end), (run.side, grid.edges[run.first], grid.edges[run.end]))
+  }
+
   runs_of(above, below).map(run => departure_of(run, grid))
 }
 

@@ -15,3 +15,16 @@ test "the three laps with an incident rank first, and are drawn and described" {
   expect printed.contains("lap 0640\n  below from 234 to 424 m, by 75.4 bar at 295 m\n")
   expect printed.contains("lap 0888\n  above from 1139 to 1452 m, by 14.5 bar at 1220 m\n")
 }
+
+test "among 60 laps, a sensor's offset is the most unusual, but a search finds the incidents" {
+  set_time_limit(120s)
+  (x, y) = (Axis { from: 0.0, to: circuit.length }, Axis { from: -6.0, to: 150.0 })
+  var overlay = Overlay(View { width: 1920, height: 1080, x, y, max_gap: 5.0 })
+  for id in List.filled_by(57, lap => lap) + Incident.all.map(each => each.lap) {
+    (trace, offset) = (circuit.drive(id), F32(if id == 7 { 0.6 } else { 0.0 }))
+    overlay.add(Lap { id, xs: trace.meters, ys: trace.bar.map(bar => bar + offset) })
+  }
+
+  expect overlay.ranking()[0].id == 7
+  expect overlay.strays(Search(3.0, 2)).first_items(3).map(stray => stray.id) == [217, 640, 888]
+}
