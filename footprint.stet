@@ -192,7 +192,7 @@ inline fn Footprint.replace_span(edit self, column: Int, spans: [Span]) {
   @outline.sizes[column] = 0
 }
 
-// Calls `visit` with the column and row of each pixel.
+// Calls `visit` with the column and row of each pixel. A column's come from the bottom up.
 pub inline fn Footprint.each_pixel(self, visit: fn(Int, Int)) {
   for column in 0..band_width {
     for above in 0..Int(@outline.sizes[column]) { visit(column, @outline.rows[column] + above) }

@@ -19,6 +19,7 @@ import ./reach { Reach, laps_beyond, reach_in, rows_outside }
 import ./register { Register }
 import ./searching { is_searched }
 import ./seating { Seat }
+import ./thickening
 import ./usual_path { UsualPath, departures_of }
 import ./view { Grid, band_width }
 
@@ -30,6 +31,7 @@ pub type Lap = line.Lap
 pub type Flaw = line.Flaw
 pub type BadLap = line.BadLap
 pub type Picture = painting.Picture
+pub type Thickness = thickening.Thickness
 pub type Trim = searching.Trim
 pub type Stretch = searching.Stretch
 pub type Search = searching.Search
@@ -393,10 +395,11 @@ fn Overlay.reaches_of(self, seat: Seat) -> List<Reach> {
 }
 
 // A lap to draw on top of the picture. The default is a cyan, which no density is painted in.
-pub data Highlight { id: Int, color: Color = colors.rgb(64, 232, 255) }
+// Each of its pixels becomes a square that's `thickness` across.
+pub data Highlight { id: Int, color: Color = colors.rgb(64, 232, 255), thickness: Thickness = 1 }
 
 // Paints the counters from violet, for the faintest, to white. Later highlights cover earlier ones.
-// With a search, each shows its lap only in the columns of its departures.
+// With a search, each shows only the squares of its lap's pixels in its departures' columns.
 pub fn Overlay.picture(self, highlights: [Highlight] = [], search: Search? = none) -> Picture
     fails UnknownLap {
   claim succeeds == every highlight in highlights { @has(highlight.id) }
@@ -411,7 +414,7 @@ pub fn Overlay.picture(self, highlights: [Highlight] = [], search: Search? = non
       List.filled(@grid.view.width, true)
     }
 
-    painting.highlight(edit painted, @bands, seat, highlight.color, is_shown)
+    painting.highlight(edit painted, @bands, seat, highlight.color, highlight.thickness, is_shown)
   }
 
   painted

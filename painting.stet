@@ -8,6 +8,7 @@ import ./band { Band }
 import ./counters { Counters }
 import ./png
 import ./seating { Seat }
+import ./thickening { Patch, Shape, Thickness }
 import ./view { Side, View, band_width, lanes }
 
 // Three bytes for each pixel (red, green and blue), a row at a time from the top left.
@@ -166,17 +167,45 @@ simd fn paint_strip(
   }
 }
 
-// Paints just the pixels that a lap crosses, so its dropouts stay open here too. `is_shown` says
-// whether to paint each column.
-pub fn highlight(edit picture: Picture, bands: [Band], seat: Seat, color: Color, is_shown: [Bool]) {
+// Paints a square around each pixel that a lap crosses, in the columns where `is_shown` is true.
+pub fn highlight(
+  edit picture: Picture,
+  bands: [Band],
+  seat: Seat,
+  color: Color,
+  thickness: Thickness,
+  is_shown: [Bool],
+) {
+  ink: Rgb = [color.red(), color.green(), color.blue()]
+  if thickness == 1 {
+    each_pixel(bands, seat, (column, row) => {
+      if not is_shown[column] { return }
+      at = ((picture.height - 1 - row) * picture.width + column) * 3
+      picture.rgb[at..at + 3].copy_from(ink)
+    })
+  } else {
+    var shape = Shape(picture.width)
+    each_pixel(bands, seat, (column, row) => shape.add(column, row))
+    inked_line = ink.repeat(thickness)
+    for patch in shape.thickened(thickness, is_shown) { picture.fill(patch, inked_line) }
+  }
+}
+
+// Calls `visit` with the column and row of each of a lap's pixels.
+inline fn each_pixel(bands: [Band], seat: Seat, visit: fn(Int, Int)) {
   for number, band in bands {
     footprint = band.laps.footprint_of(seat) else continue
-    footprint.each_pixel((column, row) => {
-      x = number * band_width + column
-      if not is_shown[x] { return }
-      at = ((picture.height - 1 - row) * picture.width + x) * 3
-      picture.rgb[at..at + 3].copy_from([color.red(), color.green(), color.blue()])
-    })
+    footprint.each_pixel((column, row) => visit(number * band_width + column, row))
+  }
+}
+
+// Paints the part of a patch that's in the picture, from a line that's at least as wide.
+fn Picture.fill(edit self, patch: Patch, inked_line: [u8]) {
+  left = max(patch.left, 0)
+  line = inked_line[..(min(patch.right + 1, @width) - left) * 3]
+  for row in max(patch.bottom, 0)..min(patch.top + 1, @height) {
+    at = ((@height - 1 - row) * @width + left) * 3
+    @rgb[at..at + line.size].copy_from(line)
   }
 }
 

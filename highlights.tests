@@ -1,0 +1,164 @@
+// Thick highlights. The worked examples' columns are 10 wide, and their rows are 2 tall.
+
+import colors { Color }
+import random
+
+import ./laps {
+  Axis, Highlight, Lap, Overlay, Picture, Search, Stretch, Thickness, UnknownLap, View,
+}
+import ./plain
+
+const shown = View {
+  width: 10,
+  height: 20,
+  x: Axis { from: 0.0, to: 100.0 },
+  y: Axis { from: 0.0, to: 40.0 },
+  max_gap: 400.0,
+}
+
+// Its columns are 1 wide, and it has three bands.
+const wide = View { ..shown, width: 400, x: Axis { from: 0.0, to: 400.0 } }
+
+const cyan = colors.rgb(64, 232, 255)
+
+type Sample = (F32, F32)
+
+fn level(y: F32) -> List<Sample> { [(0.0, y), (100.0, y)] }
+
+const bump: List<Sample> = [
+  (0.0, 11.0),
+  (32.0, 11.0),
+  (32.0, 21.0),
+  (45.0, 21.0),
+  (45.0, 25.0),
+  (58.0, 25.0),
+  (58.0, 11.0),
+  (100.0, 11.0),
+]
+
+const four_laps: List<List<Sample>> = [level(9.0), level(11.0), level(13.0), bump]
+
+// Numbers the laps from 1.
+fn overlay_of(all: [List<Sample>], view: View = shown) -> Overlay {
+  var overlay = Overlay(view)
+  for at, samples in all {
+    (xs, ys) = (samples.map(sample => sample.0), samples.map(sample => sample.1))
+    overlay.add(Lap { id: at + 1, xs, ys })
+  }
+
+  overlay
+}
+
+// The first and last of some columns and rows, counted from the left and the bottom.
+data Block { columns: (Int, Int), rows: (Int, Int), color: Color = cyan }
+
+// Expects the picture to have the blocks, and otherwise to be as it is with no highlight.
+fn expect_blocks(overlay: Overlay, picture: Picture, blocks: [Block]) {
+  unlit = overlay.picture()
+  for column in 0..picture.width {
+    for row in 0..picture.height {
+      block = blocks.first_where(each => {
+        each.columns.0 <= column <= each.columns.1 and each.rows.0 <= row <= each.rows.1
+      })
+
+      y = picture.height - 1 - row
+      expect picture.color_at(column, y) == (block?.color else unlit.color_at(column, y))
+    }
+  }
+}
+
+fn across(bottom: Int, top: Int, color: Color = cyan) -> Block {
+  Block { columns: (0, 9), rows: (bottom, top), color }
+}
+
+test "a level lap covers as many rows as its thickness, which is 1 unless it's given" {
+  overlay = overlay_of(four_laps)
+  expect_blocks(overlay, overlay.picture([Highlight { id: 2 }]), [across(5, 5)])
+  (thickness, block) = each((1, across(5, 5)), (3, across(4, 6)), (5, across(3, 7)))
+  expect_blocks(overlay, overlay.picture([Highlight { id: 2, thickness }]), [block])
+}
+
+const thick_bump: List<Block> = [
+  Block { columns: (2, 2), rows: (4, 11) },
+  Block { columns: (3, 6), rows: (4, 13) },
+]
+
+test "each pixel of a steep lap becomes a square" {
+  overlay = overlay_of(four_laps)
+  picture = overlay.picture([Highlight { id: 4, thickness: 3 }])
+  expect_blocks(overlay, picture, thick_bump + [across(4, 6)])
+}
+
+test "with a search, squares are centered in departures, and reach past them and the stretch" {
+  overlay = overlay_of(four_laps)
+  highlights = [Highlight { id: 4, thickness: 3 }, Highlight { id: 2, thickness: 3 }]
+  expect_blocks(overlay, overlay.picture(highlights, Search(2.0, 0)), thick_bump)
+
+  picture = overlay.picture(highlights, Search(2.0, 0, Stretch { from: 40.0, to: 50.0 }))
+  expect_blocks(overlay, picture, [Block { columns: (3, 5), rows: (9, 13) }])
+}
+
+test "a later highlight covers an earlier one" {
+  overlay = overlay_of(four_laps)
+  (red, green) = (colors.rgb(255, 0, 0), colors.rgb(0, 255, 0))
+  low = Highlight { id: 1, color: red, thickness: 3 }
+  high = Highlight { id: 3, color: green, thickness: 3 }
+  expect_blocks(overlay, overlay.picture([low, high]), [across(3, 4, red), across(5, 7, green)])
+  expect_blocks(overlay, overlay.picture([high, low]), [across(3, 5, red), across(6, 7, green)])
+}
+
+test "naming a lap twice gives it an outline" {
+  overlay = overlay_of(four_laps)
+  (black, white) = (colors.rgb(0, 0, 0), colors.rgb(255, 255, 255))
+  twice = [Highlight { id: 2, color: black, thickness: 5 }, Highlight { id: 2, color: white }]
+  outlined = [across(3, 4, black), across(5, 5, white), across(6, 7, black)]
+  expect_blocks(overlay, overlay.picture(twice), outlined)
+}
+
+test "squares are cut off at the picture's edges" {
+  overlay = overlay_of(four_laps + [level(1.0), level(500.0)])
+  expect_blocks(overlay, overlay.picture([Highlight { id: 5, thickness: 15 }]), [across(0, 7)])
+  expect_blocks(overlay, overlay.picture([Highlight { id: 6, thickness: 5 }]), [across(17, 19)])
+
+  tiny = overlay_of(four_laps, View { ..shown, width: 1, height: 1 })
+  expect tiny.picture([Highlight { id: 2, thickness: 15 }]).color_at(0, 0) == cyan
+}
+
+test "squares reach past a lap's ends, even into a band where it has no data" {
+  overlay = overlay_of([[(100.5, 11.0), (159.5, 11.0)]], wide)
+  picture = overlay.picture([Highlight { id: 1, thickness: 5 }])
+  expect_blocks(overlay, picture, [Block { columns: (98, 161), rows: (3, 7) }])
+}
+
+test "a thickness is odd, and from 1 to 15" {
+  usable = List.filled_by(40, at => at - 20).filter(pixels => Thickness.of(pixels) is not none)
+  expect usable == [1, 3, 5, 7, 9, 11, 13, 15]
+}
+
+test "a thick highlight of an unknown lap is refused" {
+  overlay = overlay_of(four_laps)
+  expect overlay.picture([Highlight { id: 9, thickness: 3 }]) fails UnknownLap { id: 9 }
+}
+
+test "a lap with no dropout gets a whole square around each pixel that has its weight" (seed: u32) {
+  set_time_limit(120s)
+  var rng = random.new(seed)
+  (ten, lap) = (Axis { from: 0.0, to: 10.0 }, plain.any_lap(edit rng))
+  (width, height, radius) = (1 + rng.below(200), 1 + rng.below(80), rng.below(8))
+  var overlay = Overlay(View { width, height, x: ten, y: ten, max_gap: F32.infinity() })
+  overlay.add(Lap { id: 1, xs: lap.xs, ys: lap.ys.map(y => if y.is_nan() { 5.0 } else { y }) })
+
+  var expected = copy overlay.picture().rgb
+  for column in 0..width {
+    for row, weight in overlay.column(column) {
+      if weight == 0 { continue }
+      for x in max(column - radius, 0)..=min(column + radius, width - 1) {
+        for y in max(row - radius, 0)..=min(row + radius, height - 1) {
+          expected.chunk((height - 1 - y) * width + x, 3).copy_from([64, 232, 255])
+        }
+      }
+    }
+  }
+
+  expect overlay.picture([Highlight { id: 1, thickness: 2 * radius + 1 }]).rgb == expected
+}
