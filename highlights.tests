@@ -140,6 +140,45 @@ test "a thick highlight of an unknown lap is refused" {
   expect overlay.picture([Highlight { id: 9, thickness: 3 }]) fails UnknownLap { id: 9 }
 }
 
+const lost: Sample = (F32.nan(), F32.nan())
+
+test "a narrow dropout keeps its middle open, and a wider one gets whole squares" {
+  // The dropout starts at column 159, which is the last in its band.
+  (columns, left_end, right_start) =
+    each((1, 158, 160), (2, 158, 161), (3, 159, 161), (4, 159, 162), (5, 160, 162), (9, 160, 166))
+  resumed = 159.5 + F32(columns)
+  overlay = overlay_of([[(100.5, 11.0), (158.5, 11.0), lost, (resumed, 11.0), (200.5, 11.0)]], wide)
+  expect_blocks(overlay, overlay.picture([Highlight { id: 1, thickness: 5 }]), [
+    Block { columns: (98, left_end), rows: (3, 7) },
+    Block { columns: (right_start, 202), rows: (3, 7) },
+  ])
+}
+
+test "the sides of a dropout get whole squares if they're too far apart in height to touch" {
+  overlay = overlay_of([[(0.0, 11.0), (35.0, 11.0), lost, (55.0, 23.0), (100.0, 23.0)]])
+  expect_blocks(overlay, overlay.picture([Highlight { id: 1, thickness: 5 }]), [
+    Block { columns: (0, 5), rows: (3, 7) },
+    Block { columns: (3, 9), rows: (9, 13) },
+  ])
+}
+
+test "a dropout inside a column keeps a row open" {
+  overlay = overlay_of([[(45.0, 5.0), (45.0, 11.0), lost, (46.0, 19.0), (46.0, 25.0)]])
+  expect_blocks(overlay, overlay.picture([Highlight { id: 1, thickness: 5 }]), [
+    Block { columns: (2, 6), rows: (0, 6) },
+    Block { columns: (2, 6), rows: (8, 14) },
+  ])
+}
+
+test "a departure's squares don't reach over a dropout to a piece that the search hides" {
+  broken: List<Sample> = [(0.0, 25.0), (35.0, 25.0), lost, (65.0, 25.0), (100.0, 25.0)]
+  (overlay, search) =
+    (overlay_of([level(1.0), broken]), Search(2.0, 0, Stretch { from: 0.0, to: 40.0 }))
+  (thickness, rows) = each((3, (11, 13)), (7, (9, 15)))
+  picture = overlay.picture([Highlight { id: 2, thickness }], search)
+  expect_blocks(overlay, picture, [Block { columns: (0, 4), rows }])
+}
+
 test "a lap with no dropout gets a whole square around each pixel that has its weight" (seed: u32) {
   set_time_limit(120s)
   var rng = random.new(seed)

@@ -395,7 +395,7 @@ fn Overlay.reaches_of(self, seat: Seat) -> List<Reach> {
 }
 
 // A lap to draw on top of the picture. The default is a cyan, which no density is painted in.
-// Each of its pixels becomes a square that's `thickness` across.
+// Each of its pixels becomes a square that's `thickness` across, but never bridges a dropout.
 pub data Highlight { id: Int, color: Color = colors.rgb(64, 232, 255), thickness: Thickness = 1 }
 
 // Paints the counters from violet, for the faintest, to white. Later highlights cover earlier ones.

@@ -423,6 +423,46 @@ test "a search's highlights cover just the model's pixels in the model's departu
   expect twins.real.picture(highlights, search).rgb == expected
 }
 
+test "thick highlights cover just what the model's do, with a search or without" (seed: u32) {
+  set_time_limit(120s)
+  (width, height) = (band_width + 25, 40)
+  var twins = Twins(width, height, seed)
+  twins.add(3, band_width - 15, samples: 40)
+  twins.add(1, 0, samples: 20)
+  (search, is_whole) = (twins.any_search(), twins.rng.chance(0.5))
+
+  var expected = copy twins.real.picture().rgb, highlights = List<Highlight>()
+  for at, departures in twins.exact.departures(twins.ids, search) {
+    (id, thickness) = (twins.ids[at], 1 + 2 * twins.rng.below(8))
+    highlights.push(Highlight { id, color: colors.rgb(1, 255, u8(id)), thickness })
+    is_shown = List.filled_by(width, column => {
+      is_whole or departures.any(departure => departure.start <= F64(3 * column) < departure.end)
+    })
+
+    for (column, row) in twins.exact.highlighted(id, thickness, is_shown) {
+      expected.chunk((height - 1 - row) * width + column, 3).copy_from([1, 255, u8(id)])
+    }
+  }
+
+  expect twins.real.picture(highlights, if is_whole { none } else { search }).rgb == expected
+}
+
+test "thickening a lap loses none of its pixels, and joins none of its pieces" (seed: u32) {
+  set_time_limit(120s)
+  (width, height, green) = (50, 40, colors.rgb(0, 255, 0))
+  var twins = Twins(width, height, seed)
+  twins.add(1, 0, samples: 50)
+  thickness = 1 + 2 * twins.rng.below(8)
+  picture = twins.real.picture([Highlight { id: 0, color: green, thickness }])
+  lit = List
+    .filled_by(width * height, at => (at / height, at % height))
+    .filter(((column, row)) => picture.color_at(column, height - 1 - row) == green)
+
+  (thin, thick) = (model.pieces_of(twins.exact.pixels_of(0)), model.pieces_of(lit))
+  expect thin.all((pixel, _) => thick.has(pixel))
+  expect Set.of(thin.map((pixel, _) => thick[pixel])).size == Set.of(thin.values()).size
+}
+
 test "each lap's departures are what it's given once it has been removed" (seed: u32, trim: Trim) {
   set_time_limit(120s)
   var rng = random.new(seed)

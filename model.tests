@@ -254,3 +254,61 @@ fn departures_in(side: Direction, distances: [Int?]) -> List<Departure> {
 
   found
 }
+
+// A column and a row.
+pub type Pixel = (Int, Int)
+
+fn steps_between(a: Pixel, b: Pixel) -> Int { max((a.0 - b.0).abs(), (a.1 - b.1).abs()) }
+
+// Numbers the pixels, so that those that are joined, even by corners, have the same number.
+pub fn pieces_of(pixels: [Pixel]) -> Map<Pixel, Int> {
+  var pieces = Map<Pixel, Int>(), unseen = Set.of(pixels)
+  for number, first in pixels {
+    var waiting: List<Pixel> = [first]
+    while waiting.pop() is some((column, row)) {
+      if not unseen.swap_remove((column, row)) { continue }
+      pieces[(column, row)] = number
+      for at in 0..9 { waiting.push((column + at % 3 - 1, row + at / 3 - 1)) }
+    }
+  }
+
+  pieces
+}
+
+// Returns what a lap's highlight covers, if it shows the columns where `is_shown` is true.
+pub fn Overlay.highlighted(self, id: Int, thickness: Int, is_shown: [Bool]) -> Set<Pixel> {
+  (pieces, radius) = (pieces_of(@pixels_of(id)), (thickness - 1) / 2)
+  var covered = Set<Pixel>()
+  for own, piece in pieces {
+    if not is_shown[own.0] { continue }
+    touched = pieces.filter_map((other, its_piece) => {
+      its_radius = if is_shown[other.0] { radius } else { 0 }
+      if its_piece != piece and steps_between(own, other) <= radius + its_radius + 1 {
+        some(other)
+      } else {
+        none
+      }
+    })
+
+    (beside, in_line) = (
+      touched.filter(other => (other.0 - own.0).abs() > 1),
+      touched.filter(other => (other.0 - own.0).abs() <= 1),
+    )
+    for x in max(own.0 - radius, 0)..=min(own.0 + radius, @shown.width - 1) {
+      if not beside.all(other => stops_short(x, own.0, other.0, is_shown[other.0])) { continue }
+      for y in max(own.1 - radius, 0)..=min(own.1 + radius, @shown.height - 1) {
+        if in_line.all(other => stops_short(y, own.1, other.1, is_shown[other.0])) {
+          covered.add((x, y))
+        }
+      }
+    }
+  }
+
+  covered
+}
+
+// Says whether a column or row comes before those that stay open on the way from `own` to `other`.
+fn stops_short(at: Int, own: Int, other: Int, is_other_shown: Bool) -> Bool {
+  if other < own { return stops_short(-at, -own, -other, is_other_shown) }
+  at < if is_other_shown { (own + other).floor_div(2) } else { other - 1 }
+}

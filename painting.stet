@@ -168,6 +168,7 @@ simd fn paint_strip(
 }
 
 // Paints a square around each pixel that a lap crosses, in the columns where `is_shown` is true.
+// Its dropouts stay open here too.
 pub fn highlight(
   edit picture: Picture,
   bands: [Band],

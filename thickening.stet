@@ -1,4 +1,8 @@
-// Works out what a thick highlight covers.
+// Works out what a thick highlight covers. That's a square around each pixel, but whole squares
+// would bridge a narrow dropout, so those are cut short.
+
+import graph { UnionFind }
+import parallel
 
 import ./view { Side }
 
@@ -8,11 +12,13 @@ pub type Thickness = Int where 1 <= it <= 15 and it % 2 == 1
 // A rectangle of pixels, including its edges. It may hang over the picture's.
 pub data Patch { left: Int, right: Int, bottom: Int, top: Int }
 
-// An unbroken run of a lap's pixels in one column.
-data Bar { low: Int, high: Int }
+// An unbroken run of a lap's pixels in one column. Bars that touch, even at a corner, are one piece
+// of its line, so only a dropout parts two pieces.
+data Bar { column: Int, low: Int, high: Int, piece: Size }
 
-// A lap's pixels, as the bars in each column, from the bottom up.
-pub type Shape { columns: List<List<Bar>> }
+// A lap's pixels, as the bars in each column, from the bottom up. Each bar is a piece of its own
+// until they're joined.
+pub type Shape { columns: List<List<Bar>>, bar_count: Size = 0 }
 
 pub fn Shape.new(width: Side) -> Shape { Shape { columns: List.filled(width, List<Bar>()) } }
 
@@ -21,27 +27,107 @@ pub fn Shape.add(edit self, column: Int, row: Int) {
   if edit @columns[column].last() is some(bar) and bar.high == row - 1 {
     bar.high = row
   } else {
-    @columns[column].push(Bar { low: row, high: row })
+    @columns[column].push(Bar { column, low: row, high: row, piece: @bar_count })
+    @bar_count += 1
   }
 }
 
-// Covers a square around each pixel in the columns that are shown.
-pub fn Shape.thickened(self, thickness: Thickness, is_shown: [Bool]) -> List<Patch> {
-  radius = thickness / 2
-  var patches = List<Patch>()
-  for column, bars in @columns {
-    if not is_shown[column] { continue }
-    for bar in bars { patches.push(bar.grown(column, radius)) }
+// Covers the square of each pixel in the columns that are shown.
+pub fn Shape.thickened(take self, thickness: Thickness, is_shown: [Bool]) -> List<Patch> {
+  @join_pieces()
+  by_column = parallel.map(@columns, bars => {
+    var patches = List<Patch>()
+    for bar in bars {
+      if is_shown[bar.column] { patches.append(@patches_of(bar, thickness / 2, is_shown)) }
+    }
+
+    patches
+  })
+
+  by_column.flat_map(patches => patches)
+}
+
+fn Shape.join_pieces(edit self) {
+  var pieces = UnionFind()
+  for bars in @columns {
+    for bar in bars {
+      @each_near(bar, 1, other => { _ = pieces.union(bar.piece, other.piece) })
+    }
+  }
+
+  for edit bars in @columns {
+    for edit bar in bars { bar.piece = pieces.find(bar.piece) }
+  }
+}
+
+// Visits the bars that come within `distance` columns and rows of one.
+inline fn Shape.each_near(self, bar: Bar, distance: Int, visit: fn(Bar)) {
+  for bars in @columns[
+    max(bar.column - distance, 0)..min(bar.column + distance + 1, @columns.size)
+  ] {
+    for other in bars[bars.partition_point(each => each.high < bar.low - distance)..] {
+      if other.low > bar.high + distance { break }
+      visit(other)
+    }
+  }
+}
+
+// A bar of another piece, which a square mustn't touch. If it's shown, nor may their squares touch.
+data Obstacle { column: Int, low: Int, high: Int, is_shown: Bool }
+
+fn Shape.patches_of(self, bar: Bar, radius: Int, is_shown: [Bool]) -> List<Patch> {
+  var obstacles = List<Obstacle>(), patches = List<Patch>()
+  @each_near(bar, 2 * radius + 1, other => {
+    Bar { column, low, high, piece } = other
+    if piece != bar.piece {
+      obstacles.push(Obstacle { column, low, high, is_shown: is_shown[column] })
+    }
+  })
+
+  for row in bar.low..=bar.high {
+    square = square_at(bar.column, row, radius, obstacles)
+
+    // Squares with the same sides are merged, so that a steep line isn't painted over and over.
+    if edit patches.last() is some(below)
+        and (below.left, below.right) == (square.left, square.right) {
+      below.top = square.top
+    } else {
+      patches.push(square)
+    }
   }
 
   patches
 }
 
-fn Bar.grown(self, column: Int, radius: Int) -> Patch {
-  Patch {
+// Returns a pixel's square, cut short on any side where it would bridge a dropout.
+fn square_at(column: Int, row: Int, radius: Int, obstacles: [Obstacle]) -> Patch {
+  var square = Patch {
     left: column - radius,
     right: column + radius,
-    bottom: @low - radius,
-    top: @high + radius,
+    bottom: row - radius,
+    top: row + radius,
   }
+
+  for other in obstacles {
+    (across, up) = (other.column - column, row.clamp(other.low, other.high) - row)
+    if other.room(max(across.abs(), up.abs())) >= radius { continue }
+
+    if across > 1 {
+      square.right = min(square.right, column + other.room(across))
+    } else if across < -1 {
+      square.left = max(square.left, column - other.room(-across))
+    } else if up > 0 {
+      square.top = min(square.top, row + other.room(up))
+    } else {
+      square.bottom = max(square.bottom, row - other.room(-up))
+    }
+  }
+
+  square
+}
+
+// How far a square can reach toward an obstacle that's `distance` from its center. One of the
+// pixels between them stays open, and if both are shown they share the rest.
+fn Obstacle.room(self, distance: Int) -> Int {
+  if @is_shown { (distance - 2) / 2 } else { distance - 2 }
 }
