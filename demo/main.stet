@@ -32,7 +32,8 @@ fn main() {
     )
   }
 
-  oddest = List.filled_by(inks.size, at => Highlight { id: ranking[at].id, color: inks[at] })
+  oddest =
+    List.filled_by(inks.size, at => Highlight { id: ranking[at].id, color: inks[at], thickness: 3 })
   io.save("laps.png", overlay.picture(oddest).png())
   Console.print("Wrote laps.png, with the first three in cyan, green and blue.")
 

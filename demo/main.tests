@@ -14,6 +14,11 @@ test "the three laps with an incident rank first, and are drawn and described" {
   expect printed.contains("path:\nlap 0217\n  above from 2157 to 2300 m, by 142.6 bar at 2235 m\n")
   expect printed.contains("lap 0640\n  below from 234 to 424 m, by 75.4 bar at 295 m\n")
   expect printed.contains("lap 0888\n  above from 1139 to 1452 m, by 14.5 bar at 1220 m\n")
+
+  // Where the last highlight is steepest, a row has just three of its pixels.
+  (dark, blue) = ([u8(4), 4, 12], [u8(110), 150, 255])
+  file = io.read("laps.png")
+  expect [1, 2, 3].filter(pixels => file.contains(concat([dark, blue.repeat(pixels), dark]))) == [3]
 }
 
 test "among 60 laps, a sensor's offset is the most unusual, but a search finds the incidents" {
