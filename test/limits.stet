@@ -8,6 +8,18 @@ fn check(rule: Str, holds: Bool) {
   if not holds { panic("it's not true that {rule}") }
 }
 
+// The lap has to cross every pixel that has any weight.
+fn check_thickest(overlay: Overlay, id: Int) {
+  thickest = Highlight { id, thickness: 15 }
+  picture = overlay.picture([thickest])
+  for column in 0..picture.width {
+    for row, count in overlay.column(column) {
+      is_covered = picture.color_at(column, picture.height - 1 - row) == thickest.color
+      check("a thick highlight covers its lap", count == 0 or is_covered)
+    }
+  }
+}
+
 // Overlays `copies` of a lap that has data in every column.
 fn exercise(width: laps.Side, height: laps.Side, copies: Int, xs: [F32], ys: [F32]) {
   start = Clock.monotonic()
@@ -25,6 +37,7 @@ fn exercise(width: laps.Side, height: laps.Side, copies: Int, xs: [F32], ys: [F3
   ids = overlay.ranking().map(score => score.id)
   check("equal laps rank by id", ids == List.filled_by(copies, id => id))
   check("the file is whole", overlay.picture([Highlight { id: 0 }]).png().size > width * height * 3)
+  check_thickest(overlay, 0)
   check("equal laps don't stray", overlay.strays(Search(0.0, 49)).is_empty())
 
   for id in ids { overlay.remove(id) }
@@ -50,8 +63,11 @@ fn search_among(width: laps.Side, height: laps.Side, count: Int) {
   overlay.add(stray)
   check("it's the same once the lap is added", overlay.departures(0, search) == found)
   check("no other lap strays", overlay.strays(search).map(each => each.largest) == found)
-  highlights = [Highlight { id: 0 }]
-  check("all of it is shown", overlay.picture(highlights, search) == overlay.picture(highlights))
+  for thickness in [1, 15] {
+    highlights = [Highlight { id: 0, thickness }]
+    check("all of it is shown", overlay.picture(highlights, search) == overlay.picture(highlights))
+  }
+
   Console.print("{width} by {height}, {count} searched: {(Clock.monotonic() - start).ms()} ms")
 }
 

@@ -1,7 +1,7 @@
 // Runs 5,000 laps of some 9,000 samples through a 1920 by 1080 overlay, checks its counters, and
 // prints how long each stage took.
 
-import laps { Axis, Lap, Overlay, Search, View, lap_weight }
+import laps { Axis, Highlight, Lap, Overlay, Search, View, lap_weight }
 
 import ../demo/circuit
 
@@ -83,6 +83,9 @@ fn main() {
 
   picture = timed("picture", () => overlay.picture())
   check("the file holds every pixel", timed("png", () => picture.png()).size > picture.rgb.size)
+
+  thickest = List.filled_by(10, id => Highlight { id, thickness: 15 })
+  check("thick highlights show", timed("ten thick", () => overlay.picture(thickest)) != picture)
 
   timed("remove", () => {
     for lap in season { overlay.remove(lap.id) }
