@@ -12,6 +12,26 @@ pub type Thickness = Int where 1 <= it <= 15 and it % 2 == 1
 // A rectangle of pixels, including its edges. It may hang over the picture's.
 pub data Patch { left: Int, right: Int, bottom: Int, top: Int }
 
+spec fn Patch.covers(self, column: Int, row: Int) -> Bool {
+  @left <= column <= @right and @bottom <= row <= @top
+}
+
+// It's inside the whole squares of a column's rows from `low` to `high`.
+spec fn Patch.is_within(self, column: Int, low: Int, high: Int, radius: Int) -> Bool {
+  column - radius <= @left
+    and @right <= column + radius
+    and low - radius <= @bottom
+    and @top <= high + radius
+}
+
+// They overlap, or meet at a side or a corner.
+spec fn Patch.touches(self, other: Patch) -> Bool {
+  @left <= other.right + 1
+    and other.left <= @right + 1
+    and @bottom <= other.top + 1
+    and other.bottom <= @top + 1
+}
+
 // An unbroken run of a lap's pixels in one column. Bars that touch, even at a corner, are one piece
 // of its line, so only a dropout parts two pieces.
 data Bar { column: Int, low: Int, high: Int, piece: Size }
@@ -73,7 +93,17 @@ inline fn Shape.each_near(self, bar: Bar, distance: Int, visit: fn(Bar)) {
 }
 
 // A bar of another piece, which a square mustn't touch. If it's shown, nor may their squares touch.
-data Obstacle { column: Int, low: Int, high: Int, is_shown: Bool }
+pub data Obstacle { column: Int, low: Int, high: Int, is_shown: Bool } where low <= high
+
+// Its distance from a pixel, in columns or in rows, whichever is more.
+spec fn Obstacle.distance_from(self, column: Int, row: Int) -> Int {
+  max(max(@column - column, column - @column), max(@low - row, row - @high))
+}
+
+// A pixel's whole square would touch it, or its own squares if it's shown.
+spec fn Obstacle.is_in_the_way(self, column: Int, row: Int, radius: Int) -> Bool {
+  @distance_from(column, row) <= radius + 1 + (if @is_shown { radius } else { 0 })
+}
 
 fn Shape.patches_of(self, bar: Bar, radius: Int, is_shown: [Bool]) -> List<Patch> {
   var obstacles = List<Obstacle>(), patches = List<Patch>()
@@ -99,8 +129,37 @@ fn Shape.patches_of(self, bar: Bar, radius: Int, is_shown: [Bool]) -> List<Patch
   patches
 }
 
+// A pixel's square stops before halfway to an obstacle that's shown, and doesn't touch any other.
+spec fn Patch.stops_short(self, column: Int, row: Int, other: Obstacle) -> Bool {
+  shares = if other.is_shown { 2 } else { 1 }
+  if (other.column - column).abs() > 1 {
+    shares * (@right - column) < other.column - column - 1
+      or shares * (column - @left) < column - other.column - 1
+  } else {
+    shares * (@top - row) < other.low - row - 1 or shares * (row - @bottom) < row - other.high - 1
+  }
+}
+
 // Returns a pixel's square, cut short on any side where it would bridge a dropout.
 fn square_at(column: Int, row: Int, radius: Int, obstacles: [Obstacle]) -> Patch {
+  require radius >= 0
+
+  claim result.is_within(column, row, row, radius)
+  claim if obstacles.all(other => other.distance_from(column, row) > 1) {
+    result.covers(column, row)
+  }
+
+  claim every other in obstacles {
+    if other.is_in_the_way(column, row, radius) and other.distance_from(column, row) > 1 {
+      result.stops_short(column, row, other)
+    }
+  }
+
+  // No square is cut without a reason.
+  claim if not obstacles.any(other => other.is_in_the_way(column, row, radius)) {
+    result.covers(column - radius, row - radius) and result.covers(column + radius, row + radius)
+  }
+
   var square = Patch {
     left: column - radius,
     right: column + radius,
@@ -130,4 +189,20 @@ fn square_at(column: Int, row: Int, radius: Int, obstacles: [Obstacle]) -> Patch
 // pixels between them stays open, and if both are shown they share the rest.
 fn Obstacle.room(self, distance: Int) -> Int {
   if @is_shown { (distance - 2) / 2 } else { distance - 2 }
+}
+
+// The squares on the two sides of a dropout never touch, whatever else they're cut short by.
+pub proof fn dropout_stays_open(
+  a: (Int, Int),
+  b: (Int, Int),
+  radius: Int,
+  near_a: [Obstacle],
+  near_b: [Obstacle],
+) {
+  require radius >= 0
+  require any other in near_a { other.is_shown and other.distance_from(b.0, b.1) == 0 }
+  require any other in near_b { other.is_shown and other.distance_from(a.0, a.1) == 0 }
+  require every other in near_a { other.distance_from(a.0, a.1) > 1 }
+  require every other in near_b { other.distance_from(b.0, b.1) > 1 }
+  claim not square_at(a.0, a.1, radius, near_a).touches(square_at(b.0, b.1, radius, near_b))
 }
