@@ -26,7 +26,7 @@ fn main() {
 
   oddest = overlay.ranking()[0]
   Console.print("lap {oddest.id} is the most unusual")  // It's lap 3.
-  io.save("laps.png", overlay.picture([Highlight { id: oddest.id }]).png())
+  io.save("laps.png", overlay.picture([Highlight { id: oddest.id, thickness: 3 }]).png())
 
   // Lap 3 braked early, so the first of these is "above from 3 to 105 m, by 70 bar".
   for found in overlay.departures(3, Search(tolerance: 3.0, trim: 0)) {
@@ -52,7 +52,7 @@ The demo draws a thousand made-up laps to laps.png, finds the three that had an 
 | `departures(id, search)` | Lists a lap's departures by start, above before below. Fails with `UnknownLap`. |
 | `check(lap, search)` | Lists them for a lap that hasn't been added. Like `judge`, it fails with `BadLap` or `DuplicateLap`. |
 | `strays(search)` | Lists each lap that has departures, with its `id`, their `count` and its `largest` by area (the first, on a tie). The largest area comes first, and ties go to the lowest id. |
-| `picture(highlights, search)` | Returns a `Picture`, with `rgb` bytes, `color_at(x, y)` and an uncompressed `png()`. Highlights are optional, and each may have its own `color`. With a search, each shows its lap only in its departures' columns. Fails with `UnknownLap`. |
+| `picture(highlights, search)` | Returns a `Picture`, with `rgb` bytes, `color_at(x, y)` and an uncompressed `png()`. Highlights are optional, and each may have its own `color` and `thickness`. With a search, each shows only its lap's departures. Fails with `UnknownLap`. |
 | `column(x)` | Returns a column's counters, from the bottom up. One lap is `lap_weight`, or 55,440. Like `color_at`, it panics outside the view. |
 | `size()`, `has(id)` | Say which laps are there. |
 
@@ -61,6 +61,20 @@ The demo draws a thousand made-up laps to laps.png, finds the three that had an 
 **Unusualness** is about how many columns a lap spent where no other lap went. Each pixel adds the lap's share of its column, divided by 1 + 16n, where the *other* laps have left n laps' weight there. It doesn't measure how far a lap strayed, as a search does, so a long run just outside the pack can outrank a short, wild one. And steep lines leave little weight in each pixel, so a steep path that only a few laps share still scores high, the more so in a taller picture. Leave room on the y axis beyond the usual values, since a value that's off the scale counts as being in the top or bottom row.
 
 **Limits.** The 32-bit counters hold 77,470 laps (`max_laps`), and a view can be up to 55,440 pixels each way. An overlay takes 4 bytes for each pixel, and a little over 2 for each column of each lap. A column where the lap is very steep, or has a dropout, takes 10 more for each piece of line.
+
+## Thick highlights
+A highlight's `thickness` is an odd number of pixels from 1 to 15, and is 1 unless you give it. Any other is ruled out by its type, and panics if the compiler can't see it, so check a user's with `Thickness.of`.
+
+Each of the lap's pixels becomes a square of that size, centered on it, in the highlight's solid color. Squares are cut off at the picture's edges. Later highlights cover earlier ones, so naming a lap twice gives it an outline:
+
+    overlay.picture([
+      Highlight { id: 3, color: colors.rgb(0, 0, 0), thickness: 7 },
+      Highlight { id: 3, thickness: 3 },
+    ])
+
+**With a search,** the squares are centered only on the lap's pixels in its departures' columns. They may reach past a departure's ends, and past the stretch. A lap with no departures shows nothing.
+
+**Dropouts stay open.** Squares reach into a dropout, so it looks narrower than it is. But those that would join its two sides are cut short, to leave a gap of a pixel or two. So any break in a lap at a thickness of 1 is there at every thickness.
 
 ## Finding departures
 In each column, the **usual path** runs from the lowest row that the *other* laps reach there to the highest, once `trim` percent of them have been set aside on each side. A lap strays where it goes above or below that by more than the tolerance, and it can do both in one column. Where no other lap has data, it doesn't stray.
@@ -97,6 +111,8 @@ Each of those calls uses all cores, and gives the same answer on any number of t
 
 On the whole 5 km, `strays` takes about 60 ms, or 90 if the search finds millions of departures. `departures`, `check` and a picture with a search take about 25 ms, since each works out the usual path afresh from all of the laps, whatever the stretch. That takes 640 bytes for each lap on each core. test/season.stet times a search on the demo's track.
 
+A picture with ten highlights of thickness 15 takes about 3 ms on the demo's track, or up to 200 ms if the laps are noise that fills the view. Keeping dropouts open is slow only for a cloud of separate dots: a highlight takes 40 ms if its lap has 100,000 of them, and half a second if it has a million.
+
 ## What's proved, and what's tested
 **Proved,** of the fast code itself, for every view and every lap:
 - Each lap adds exactly one lap's weight to each column where it has data, and nothing to any other, whether it comes by `add` or `add_all`. The pixels that get any of it differ by one unit at most.
@@ -115,12 +131,12 @@ Those claims are in laps.stet, searching.stet, usual_path.stet and runs.stet. pr
 - **Rows.** Which rows a line crosses is only tested, and so is the rule that a dropout narrower than a column stays open. Three parts of that are proved: the code that joins samples is never given a dropout, the formula for a line gives exactly each sample's value at that sample, and merging a column's pieces adds no pixel between them.
 - **Scores.** It's proved that a lap's cost in a band is the same, bit for bit, as it would be with only the other laps in the counters, if fewer than 64 laps have data in that band. A busier band uses price lists, which are only tested. So for a real season, the rule that a lap's own weight doesn't count is only tested. So are the formula, `judge`'s answer, and adding up the bands.
 - **Units.** Turning a departure's pixels into x's and y's units is only tested. So is the distance in y's units that's compared with the tolerance, and which columns a stretch overlaps.
-- **Pictures.** Colors, highlights (with a search or without) and PNGs are only tested.
+- **Pictures.** Colors, highlights (with a search or without) and PNGs are only tested, apart from the shape of one pixel's square (thickening.stet). Given the pieces of line across any dropouts near it, a square is proved to cover its pixel, to stay within its thickness, to be whole unless one of those is in its way, and never to touch their squares. Finding those pieces, and merging and painting the squares, are only tested.
 - **Refusals.** Which failure an overlay's refused call gives, and which lap and sample it names, are only tested.
 - **Panics.** The proofs cover calls that return. Indexes and the counters' overflow are checked at run time.
 
 **Tested** against two slow overlays that call none of the package's code:
-- The model (model.tests) has the rules for drawing and searching in exact integers, for values up to 2^120 either way. It checks counters, scores and departures on views of up to three bands, and with crowds that are tallied and priced. It checks every pixel of a highlight, across bands and after seats have been reused.
+- The model (model.tests) has the rules for drawing and searching in exact integers, for values up to 2^120 either way. It checks counters, scores and departures on views of up to three bands, and with crowds that are tallied and priced. It checks every pixel of a highlight, across bands and after seats have been reused, and at each thickness. It also checks that thickening a lap joins none of its pieces.
 - The plain version (plain.tests) works in floats, so it takes any view and any samples, but it shares the fast code's rounding. Counters have to match exactly. Scores have to match to 14 digits, since their parts are added in another order.
 
-Each lap in a crowd also has to score exactly what `judge` gives it once it has been removed. Pictures and files have to match plain versions that take one pixel or byte at a time (painting.tests and png.tests). departures.tests has worked examples of searches. The scripts in test/ run a season, the limits above, and this page's example in a program of its own.
+Each lap in a crowd also has to score exactly what `judge` gives it once it has been removed. Pictures and files have to match plain versions that take one pixel or byte at a time (painting.tests and png.tests). departures.tests has worked examples of searches, and highlights.tests of thick highlights. The scripts in test/ run a season, the limits above, and this page's example in a program of its own.
