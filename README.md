@@ -117,26 +117,25 @@ A picture with ten highlights of thickness 15 takes about 3 ms on the demo's tra
 **Proved,** of the fast code itself, for every view and every lap:
 - Each lap adds exactly one lap's weight to each column where it has data, and nothing to any other, whether it comes by `add` or `add_all`. The pixels that get any of it differ by one unit at most.
 - The counters are always the sum of the laps that are there. Adding or removing a lap leaves every other lap and its weight alone, so removing one restores the counters exactly.
-- A column that lies inside a dropout gets nothing. A lap has data in a column only if a sample is there, or two neighbors with no dropout between them are on each side of it.
-- `Overlay` succeeds just when the view is valid. `add` and `add_all` succeed just when the laps are valid, their ids are new and different, and there's room. `judge` and `check` succeed just when the lap is valid and new, `Search` just when its tolerance and stretch are valid, and `remove`, `departures` and `picture` just when the overlay has the laps that they name. A call that's refused changes nothing.
-- A ranking lists each lap once. None comes after a lap with a lower score, or with the same score and a higher id.
-- A lap never shapes the path that it's measured against. Its ceiling and floor are those that sorting the other laps gives, and its departures are exactly what `check` gives it once it has been removed.
-- Every searched column where a lap strays is in exactly one of its departures on that side, and no other column is in any. Counted in pixels, each departure is whole, has the right peak and area, and is listed in order.
+- A column that lies wholly inside a dropout gets nothing. A lap has data in a column only if a sample is there, or the line between two joined samples passes through it.
+- `Overlay` succeeds just when the view is valid, and `Search` just when its tolerance and stretch are. `add` and `add_all` succeed just when the laps are valid, their ids are new and different, and there's room. `judge` and `check` succeed just when the lap is valid and new, and `remove`, `departures` and `picture` just when the overlay has the laps that they name. A call that's refused changes nothing.
+- A ranking lists each lap once, highest score first, and ties go to the lowest id.
+- A lap never shapes the usual path that it's measured against. That's the range of rows that the other laps reach, less the trim. So its departures are exactly what `check` gives it once it has been removed.
+- Every searched column where a lap strays is in exactly one of its departures on that side, and no other column is in any. Each departure is a whole run of those columns, and they're listed in order.
 - `strays` lists just the laps that have departures, each once and in order, with its count and its largest.
 
-Those claims are in laps.stet, searching.stet, usual_path.stet and runs.stet. proved.stet restates the first two by what `column` returns, and compares `departures` with `check`. They rest on proofs that two laps never share a seat (register.stet), that a vacant seat is in no band, and that a band's seats, outlines and strokes stay in step (archive.stet). The lemmas are in proofs/.
+Those claims are in laps.stet, searching.stet, usual_path.stet, runs.stet and proved.stet. Their lemmas are in proofs/.
 
 **Where the proofs stop:**
-- **Columns.** The proofs take the columns' edges as given. That they're in order is checked when an overlay is made. That they're in the right places is only tested.
-- **Rows.** Which rows a line crosses is only tested, and so is the rule that a dropout narrower than a column stays open. Three parts of that are proved: the code that joins samples is never given a dropout, the formula for a line gives exactly each sample's value at that sample, and merging a column's pieces adds no pixel between them.
-- **Scores.** It's proved that a lap's cost in a band is the same, bit for bit, as it would be with only the other laps in the counters, if fewer than 64 laps have data in that band. A busier band uses price lists, which are only tested. So for a real season, the rule that a lap's own weight doesn't count is only tested. So are the formula, `judge`'s answer, and adding up the bands.
-- **Units.** Turning a departure's pixels into x's and y's units is only tested. So is the distance in y's units that's compared with the tolerance, and which columns a stretch overlaps.
-- **Pictures.** Colors, highlights (with a search or without) and PNGs are only tested, apart from the shape of one pixel's square (thickening.stet). Given the pieces of line across any dropouts near it, a square is proved to cover its pixel, to stay within its thickness, to be whole unless one of those is in its way, and never to touch their squares. Finding those pieces, and merging and painting the squares, are only tested.
+- **Pixels.** Where the columns' edges are, and which rows a line crosses, are only tested. So are the rules that a steep line's weight reaches all of its pixels, and that no line is drawn across a dropout inside a column.
+- **Scores.** Every unusualness that `ranking` or `judge` gives is only tested, and so is the rule that a lap's own weight doesn't count in it. One step of that rule is proved (band.stet): in a band of 160 columns where fewer than 64 laps have data, that band's part of the score leaves the lap's own weight out.
+- **Searches.** The proofs count in rows and columns. Whether that many rows is more than the tolerance, and which columns a stretch overlaps, are only tested. So are a departure's `peak`, `peak_x` and `area`, though the counts of pixels that they're worked out from are proved.
+- **Pictures.** Colors, PNGs and highlights are only tested, including the rule that a thick highlight keeps dropouts open. One step of thickening is proved (thickening.stet): if the nearby pieces of line were found correctly, each square covers its own pixel, stays within its thickness, and touches no square across a dropout. It's whole unless such a piece is in its way. That it's then cut by no more than NOTES.md says is only tested.
 - **Refusals.** Which failure an overlay's refused call gives, and which lap and sample it names, are only tested.
-- **Panics.** The proofs cover calls that return. Indexes and the counters' overflow are checked at run time.
+- **Panics.** The proofs cover calls that return, and don't rule out a panic. Indexes, the counters' overflow and the order of the columns' edges are checked at run time.
 
 **Tested** against two slow overlays that call none of the package's code:
-- The model (model.tests) has the rules for drawing and searching in exact integers, for values up to 2^120 either way. It checks counters, scores and departures on views of up to three bands, and with crowds that are tallied and priced. It checks every pixel of a highlight, across bands and after seats have been reused, and at each thickness. It also checks that thickening a lap joins none of its pieces.
+- The model (model.tests) has the rules for drawing and searching in exact integers, for values up to 2^120 either way. It checks counters, scores and departures on views of up to three bands, and with enough laps to use the faster code for crowds. It checks every pixel of a highlight, across bands, after laps have been replaced, and at each thickness. It also checks that thickening a lap joins none of its pieces.
 - The plain version (plain.tests) works in floats, so it takes any view and any samples, but it shares the fast code's rounding. Counters have to match exactly. Scores have to match to 14 digits, since their parts are added in another order.
 
 Each lap in a crowd also has to score exactly what `judge` gives it once it has been removed. Pictures and files have to match plain versions that take one pixel or byte at a time (painting.tests and png.tests). departures.tests has worked examples of searches, and highlights.tests of thick highlights. The scripts in test/ run a season, the limits above, and this page's example in a program of its own.
