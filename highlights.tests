@@ -6,6 +6,7 @@ import random
 import ./laps {
   Axis, Highlight, Lap, Overlay, Picture, Search, Stretch, Thickness, UnknownLap, View,
 }
+import ./model { Pixel }
 import ./plain
 
 const shown = View {
@@ -200,4 +201,55 @@ test "a lap with no dropout gets a whole square around each pixel that has its w
   }
 
   expect overlay.picture([Highlight { id: 1, thickness: 2 * radius + 1 }]).rgb == expected
+}
+
+// The pixels that lap 1's highlights change, when it's named once for each thickness.
+fn covered_by(overlay: Overlay, thicknesses: [Thickness]) -> List<Pixel> {
+  highlights = thicknesses.map(thickness => Highlight { id: 1, thickness })
+  (unlit, picture) = (overlay.picture(), overlay.picture(highlights))
+  List
+    .filled_by(picture.width * picture.height, at => (at / picture.height, at % picture.height))
+    .filter(((column, row)) => {
+      y = picture.height - 1 - row
+      picture.color_at(column, y) != unlit.color_at(column, y)
+    })
+}
+
+fn piece_count(pixels: [Pixel]) -> Int { Set.of(model.pieces_of(pixels).values()).size }
+
+const all_thicknesses: List<Thickness> = [1, 3, 5, 7, 9, 11, 13, 15]
+
+test "an outline keeps a dropout open where its sides are at different heights" {
+  overlay =
+    overlay_of([[(0.0, 11.0), (35.0, 11.0), (45.0, F32.nan()), (55.0, 19.0), (100.0, 19.0)]])
+  expect piece_count(covered_by(overlay, [7, 3])) == 2
+  expect covered_by(overlay, [7, 3]) == covered_by(overlay, [7])
+  for first in all_thicknesses {
+    for second in all_thicknesses {
+      expect piece_count(covered_by(overlay, [first, second])) == 2
+    }
+  }
+
+  expect piece_count(covered_by(overlay, all_thicknesses)) == 2
+  expect_blocks(overlay, overlay.picture([Highlight { id: 1, thickness: 3 }]), [
+    Block { columns: (0, 4), rows: (4, 6) },
+    Block { columns: (4, 9), rows: (8, 10) },
+  ])
+}
+
+test "an outlined level line has square ends at a dropout" {
+  overlay =
+    overlay_of([[(0.0, 11.0), (35.0, 11.0), (45.0, F32.nan()), (55.0, 11.0), (100.0, 11.0)]])
+  (black, white) = (colors.rgb(0, 0, 0), colors.rgb(255, 255, 255))
+  picture = overlay.picture([
+    Highlight { id: 1, color: black, thickness: 5 },
+    Highlight { id: 1, color: white, thickness: 3 },
+  ])
+
+  expect_blocks(overlay, picture, [
+    Block { columns: (0, 3), rows: (4, 6), color: white },
+    Block { columns: (5, 9), rows: (4, 6), color: white },
+    Block { columns: (0, 3), rows: (3, 7), color: black },
+    Block { columns: (5, 9), rows: (3, 7), color: black },
+  ])
 }
