@@ -1,7 +1,7 @@
 import random { Rng }
 
 import ./bench/track
-import ./model { Channel, Move, channel_of, small_view }
+import ./model { Channel, Move, Pixel, channel_of, small_view }
 import ./plain
 
 fn lap_of(id: Int, channel: Channel) -> Lap { Lap { id, xs: channel.xs, ys: channel.ys } }
@@ -461,6 +461,51 @@ test "thickening a lap loses none of its pixels, and joins none of its pieces" (
   (thin, thick) = (model.pieces_of(twins.exact.pixels_of(0)), model.pieces_of(lit))
   expect thin.all((pixel, _) => thick.has(pixel))
   expect Set.of(thin.map((pixel, _) => thick[pixel])).size == Set.of(thin.values()).size
+}
+
+// Lap 0 beside one other, and perhaps a search that hides some of it.
+type Scene { real: Overlay, search: Search?, pieces: Map<Pixel, Int>, shown: List<Pixel> }
+
+fn Scene.new(seed: u32) -> Scene {
+  var twins = Twins(40, 40, seed)
+  twins.add(2, 0, samples: 40)
+  (search, pixels) = (twins.any_search(), twins.exact.pixels_of(0))
+  (real, pieces) = (twins.real, model.pieces_of(pixels))
+  if twins.rng.chance(0.5) { return Scene { real, search: none, pieces, shown: pixels } }
+
+  departures = twins.exact.departures([0], search)[0]
+  shown = pixels.filter(((column, _)) => {
+    departures.any(departure => departure.start <= F64(3 * column) < departure.end)
+  })
+
+  Scene { real, search, pieces, shown }
+}
+
+// The pixels that lap 0 covers, when it's named once for each thickness.
+fn Scene.covered(self, thicknesses: [Thickness]) -> Set<Pixel> {
+  color = colors.rgb(0, 255, 0)
+  highlights = thicknesses.map(thickness => Highlight { id: 0, color, thickness })
+  picture = @real.picture(highlights, @search)
+  pixels = List.filled_by(picture.width * picture.height, at => {
+    (at / picture.height, at % picture.height)
+  })
+
+  Set.of(pixels.filter(((x, row)) => picture.color_at(x, picture.height - 1 - row) == color))
+}
+
+test "a lap's highlights, in any number, join none of its pieces, whether shown or hidden" (
+  seed: u32,
+) {
+  set_time_limit(120s)
+  var rng = random.new(seed)
+  scene = Scene(seed)
+  thicknesses = List<Thickness>.filled_by(1 + rng.below(8), _ => 1 + 2 * rng.below(8))
+  painted = model.pieces_of(scene.pieces.keys() + scene.covered(thicknesses).keys())
+
+  // Each piece is inside a patch of paint of its own, and no paint is adrift.
+  count = Set.of(scene.pieces.values()).size
+  expect Set.of(scene.pieces.map((pixel, _) => painted[pixel])).size == count
+  expect Set.of(painted.values()).size == count
 }
 
 test "each lap's departures are what it's given once it has been removed" (seed: u32, trim: Trim) {

@@ -191,18 +191,38 @@ fn Obstacle.room(self, distance: Int) -> Int {
   if @is_shown { (distance - 2) / 2 } else { distance - 2 }
 }
 
-// The squares on the two sides of a dropout never touch, whatever else they're cut short by.
+// The obstacles include this pixel.
+spec fn have(obstacles: [Obstacle], pixel: (Int, Int), is_shown: Bool) -> Bool {
+  any other in obstacles {
+    other.is_shown == is_shown and other.distance_from(pixel.0, pixel.1) == 0
+  }
+}
+
+// The squares on the two sides of a dropout never touch, even if their sizes differ. Each has to
+// know of the other's pixel only if that's as near as `patches_of` looks.
 pub proof fn dropout_stays_open(
   a: (Int, Int),
   b: (Int, Int),
-  radius: Int,
+  radius_a: Int,
+  radius_b: Int,
   near_a: [Obstacle],
   near_b: [Obstacle],
 ) {
-  require radius >= 0
-  require any other in near_a { other.is_shown and other.distance_from(b.0, b.1) == 0 }
-  require any other in near_b { other.is_shown and other.distance_from(a.0, a.1) == 0 }
+  spec distance = max((a.0 - b.0).abs(), (a.1 - b.1).abs())
+
+  require radius_a >= 0, radius_b >= 0, distance > 1
+  require distance > 2 * radius_a + 1 or have(near_a, b, is_shown: true)
+  require distance > 2 * radius_b + 1 or have(near_b, a, is_shown: true)
   require every other in near_a { other.distance_from(a.0, a.1) > 1 }
   require every other in near_b { other.distance_from(b.0, b.1) > 1 }
-  claim not square_at(a.0, a.1, radius, near_a).touches(square_at(b.0, b.1, radius, near_b))
+
+  claim not square_at(a.0, a.1, radius_a, near_a).touches(square_at(b.0, b.1, radius_b, near_b))
+}
+
+// Nor does a square touch a pixel on the other side that a search hides.
+pub proof fn hidden_piece_stays_clear(a: (Int, Int), b: (Int, Int), radius: Int, near: [Obstacle]) {
+  require radius >= 0, have(near, b, is_shown: false)
+  require every other in near { other.distance_from(a.0, a.1) > 1 }
+  claim not square_at(a.0, a.1, radius, near)
+    .touches(Patch { left: b.0, right: b.0, bottom: b.1, top: b.1 })
 }
