@@ -253,3 +253,15 @@ test "an outlined level line has square ends at a dropout" {
     Block { columns: (5, 9), rows: (3, 7), color: black },
   ])
 }
+
+test "a steep lap covers all that it does when it's thinner, beside a dropout too" {
+  (x, y) = (Axis { from: 0.0, to: 40.0 }, Axis { from: 0.0, to: 44.0 })
+  steep: List<Sample> = [(17.5, 1.0), (20.0, 21.0), lost, (20.5, 25.0), (22.5, 41.0)]
+  overlay = overlay_of([steep], View { ..shown, width: 40, height: 44, x, y })
+  expect Set.of(covered_by(overlay, [3])).has_all(Set.of([(19, 24), (19, 25)]))
+  for thickness in all_thicknesses[1..] {
+    covered = covered_by(overlay, [thickness])
+    expect covered_by(overlay, [thickness - 2]).filter(pixel => not covered.has(pixel)) == []
+    expect piece_count(covered) == 2
+  }
+}
