@@ -508,6 +508,44 @@ test "a lap's highlights, in any number, join none of its pieces, whether shown 
   expect Set.of(painted.values()).size == count
 }
 
+// The pixels of the picture that are in any of the whole squares around some centers.
+fn Scene.squares(self, centers: [Pixel], radius: Int) -> Set<Pixel> {
+  var squares = Set<Pixel>()
+  for (column, row) in centers {
+    for x in max(column - radius, 0)..min(column + radius + 1, @real.grid.view.width) {
+      for y in max(row - radius, 0)..min(row + radius + 1, @real.grid.view.height) {
+        squares.add((x, y))
+      }
+    }
+  }
+
+  squares
+}
+
+// The shown pixels whose whole squares would touch no other piece, nor any of its squares.
+fn Scene.unhindered(self, radius: Int) -> List<Pixel> {
+  shown = Set.of(@shown)
+  @shown.filter(own => @pieces.all((other, piece) => {
+    reach = radius + (if shown.has(other) { radius } else { 0 })
+    model.steps_between(own, other) > reach + 1 or piece == @pieces[own]
+  }))
+}
+
+test "a highlight covers every thinner one and each square with room, and only its squares" (
+  seed: u32,
+) {
+  set_time_limit(120s)
+  scene = Scene(seed)
+  var thinner = Set<Pixel>()
+  for radius in 0..8 {
+    covered = scene.covered([2 * radius + 1])
+    expect covered.has_all(thinner)
+    expect covered.has_all(scene.squares(scene.unhindered(radius), radius))
+    expect scene.squares(scene.shown, radius).has_all(covered)
+    thinner = covered
+  }
+}
+
 test "each lap's departures are what it's given once it has been removed" (seed: u32, trim: Trim) {
   set_time_limit(120s)
   var rng = random.new(seed)

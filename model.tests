@@ -258,7 +258,7 @@ fn departures_in(side: Direction, distances: [Int?]) -> List<Departure> {
 // A column and a row.
 pub type Pixel = (Int, Int)
 
-fn steps_between(a: Pixel, b: Pixel) -> Int { max((a.0 - b.0).abs(), (a.1 - b.1).abs()) }
+pub fn steps_between(a: Pixel, b: Pixel) -> Int { max((a.0 - b.0).abs(), (a.1 - b.1).abs()) }
 
 // Numbers the pixels, so that those that are joined, even by corners, have the same number.
 pub fn pieces_of(pixels: [Pixel]) -> Map<Pixel, Int> {

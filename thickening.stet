@@ -24,6 +24,10 @@ spec fn Patch.is_within(self, column: Int, low: Int, high: Int, radius: Int) -> 
     and @top <= high + radius
 }
 
+spec fn Patch.contains(self, other: Patch) -> Bool {
+  @left <= other.left and other.right <= @right and @bottom <= other.bottom and other.top <= @top
+}
+
 // They overlap, or meet at a side or a corner.
 spec fn Patch.touches(self, other: Patch) -> Bool {
   @left <= other.right + 1
@@ -225,4 +229,23 @@ pub proof fn hidden_piece_stays_clear(a: (Int, Int), b: (Int, Int), radius: Int,
   require every other in near { other.distance_from(a.0, a.1) > 1 }
   claim not square_at(a.0, a.1, radius, near)
     .touches(Patch { left: b.0, right: b.0, bottom: b.1, top: b.1 })
+}
+
+// A square covers all that a smaller one does, which needn't know of obstacles out of its way.
+pub proof fn thicker_covers_thinner(
+  column: Int,
+  row: Int,
+  small: Int,
+  large: Int,
+  near_small: [Obstacle],
+  near_large: [Obstacle],
+) {
+  require 0 <= small <= large
+  require every other in near_large { other.distance_from(column, row) > 1 }
+  require every other in near_large {
+    other.distance_from(column, row) > 2 * small + 1 or near_small.has(other)
+  }
+
+  claim square_at(column, row, large, near_large)
+    .contains(square_at(column, row, small, near_small))
 }
