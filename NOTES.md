@@ -1,19 +1,19 @@
 # Notes
 
 ## Open questions
-- May a thick highlight close a dropout? The ticket for thickness makes every pixel a whole square, which would join the two sides of a narrow dropout. It doesn't mention dropouts, so rule 4 is kept, and just the squares that would join them are cut short (see the last lines below). A wider dropout gets whole squares, and so looks narrower than it is.
+None.
 
 ## Rules that must always hold
 1. Every lap adds exactly the same weight to each column where it has data, however steep it is there, and nothing to any other column.
 2. A lap's weight goes only to the pixels that it crosses, and they share it evenly.
 3. Removing a lap leaves the counters exactly as if it had never been added.
-4. A dropout is never bridged by a line, even when it's narrower than a column. Nor does thickening a highlight bridge one.
+4. A dropout is never bridged by a line, even when it's narrower than a column. Nor do a lap's own highlights, in any number, at any thicknesses and in any order, join two of its pieces, or touch another piece that a search hides.
 5. A lap's own weight doesn't count when judging how unusual it is.
 6. A call that's refused changes nothing, and neither does a search.
 7. Every searched column where a lap strays is in exactly one of its departures on that side, and no other column is in any.
 8. A lap never shapes the path that it's measured against: its departures are exactly what it would be given if removed and then checked.
 9. At a thickness of 1, a highlight covers just its lap's pixels, in the columns that it shows.
-10. A thicker highlight covers every pixel that it covers at a thickness of 1, and changes no pixel outside the squares around those.
+10. With the same search, or none, a thicker highlight covers every pixel that a thinner one does, and changes no pixel outside its squares.
 
 ## Other rules
 - A dropout is a sample with a NaN in it, or a step of more than `max_gap`. That has no default, since a wrong guess would bridge real dropouts.
@@ -40,5 +40,5 @@
 - A tolerance, a stretch and a departure's numbers are F64s. The distance that's compared with the tolerance is just the one that's reported, so a tolerance of a departure's own peak hides it. Its start and end, used as a stretch, select just its columns.
 - With a search, a highlight shows all of the lap's pixels in its departures' columns, including those that are inside the usual path.
 - A highlight's thickness is odd, from 1 to 15, and any other is ruled out by its type. Each pixel that it shows becomes a square of that size, which is cut off at the picture's edges, but not at the ends of the lap, a departure or the stretch.
-- A lap's pixels that touch, even at a corner, are one piece, so only a dropout parts two pieces. Pieces never touch at any thickness. A dropout that's too small to part them at a thickness of 1 doesn't show at any other.
-- A square is cut short where it would touch the square of a pixel in another piece. Each stops before the middle one or two of the columns between their pixels, or of the rows if there's no column between. If a search hides the other pixel, the square is cut only if it would touch that pixel itself, and stops one column or row clear of it.
+- A lap's pixels that touch, even at a corner, are one piece, so only a dropout parts two pieces. A dropout that's too small to part them at a thickness of 1 doesn't show at any other.
+- A square is cut short just where it would touch the square of a pixel in another piece. Each stops before the middle one or two of the columns between their pixels, or of the rows if the pixels are more rows apart than columns. That goes for each such pair of pixels, so a square can be cut on several sides, and a cut is in the same place at every thickness. If a search hides the other pixel, the square is cut only if it would touch that pixel itself, and stops one column or row clear of it.

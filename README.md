@@ -65,7 +65,7 @@ The demo draws a thousand made-up laps to laps.png, finds the three that had an 
 ## Thick highlights
 A highlight's `thickness` is an odd number of pixels from 1 to 15, and is 1 unless you give it. Any other is ruled out by its type, and panics if the compiler can't see it, so check a user's with `Thickness.of`.
 
-Each of the lap's pixels becomes a square of that size, centered on it, in the highlight's solid color. Squares are cut off at the picture's edges. Later highlights cover earlier ones, so naming a lap twice gives it an outline:
+Each of the lap's pixels becomes a square of that size, centered on it, in the highlight's solid color. Squares are cut off at the picture's edges. A highlight covers all that a thinner one of its lap does, and later highlights cover earlier ones, so naming a lap twice gives it an outline:
 
     overlay.picture([
       Highlight { id: 3, color: colors.rgb(0, 0, 0), thickness: 7 },
@@ -74,7 +74,9 @@ Each of the lap's pixels becomes a square of that size, centered on it, in the h
 
 **With a search,** the squares are centered only on the lap's pixels in its departures' columns. They may reach past a departure's ends, and past the stretch. A lap with no departures shows nothing.
 
-**Dropouts stay open.** Squares reach into a dropout, so it looks narrower than it is. But those that would join its two sides are cut short, to leave a gap of a pixel or two. So any break in a lap at a thickness of 1 is there at every thickness.
+**Dropouts stay open.** Squares reach into a dropout, so it looks narrower than it is. But those that would join its two sides are cut short, and the rest stay whole. So any break in a lap at a thickness of 1 is still there however often you name the lap, at whatever thicknesses. Another lap's highlight can cover it, though.
+
+Where two pixels on opposite sides have squares that would touch, both stop before the middle one or two of the columns between them, or of the rows if they're more rows apart than columns. So the gap is upright in a level line, level in a steep one, and may slant or step in between. If a search hides one of the pixels, the other's square stops a column or a row clear of it.
 
 ## Finding departures
 In each column, the **usual path** runs from the lowest row that the *other* laps reach there to the highest, once `trim` percent of them have been set aside on each side. A lap strays where it goes above or below that by more than the tolerance, and it can do both in one column. Where no other lap has data, it doesn't stray.
@@ -130,12 +132,12 @@ Those claims are in laps.stet, searching.stet, usual_path.stet, runs.stet and pr
 - **Pixels.** Where the columns' edges are, and which rows a line crosses, are only tested. So are the rules that a steep line's weight reaches all of its pixels, and that no line is drawn across a dropout inside a column.
 - **Scores.** Every unusualness that `ranking` or `judge` gives is only tested, and so is the rule that a lap's own weight doesn't count in it. One step of that rule is proved (band.stet): in a band of 160 columns where fewer than 64 laps have data, that band's part of the score leaves the lap's own weight out.
 - **Searches.** The proofs count in rows and columns. Whether that many rows is more than the tolerance, and which columns a stretch overlaps, are only tested. So are a departure's `peak`, `peak_x` and `area`, though the counts of pixels that they're worked out from are proved.
-- **Pictures.** Colors, PNGs and highlights are only tested, including the rule that a thick highlight keeps dropouts open. One step of thickening is proved (thickening.stet): if the nearby pieces of line were found correctly, each square covers its own pixel, stays within its thickness, and touches no square across a dropout. It's whole unless such a piece is in its way. That it's then cut by no more than NOTES.md says is only tested.
+- **Pictures.** Colors, PNGs and highlights are only tested, including the rules that a lap's highlights keep its dropouts open, and that a thicker one covers a thinner. One step of thickening is proved (thickening.stet): if the nearby pieces of line were found correctly, each square covers its own pixel and any smaller square of it, and stays within its thickness. Across a dropout, it touches no square of any size, and no hidden pixel. It's whole unless another piece is in its way, and is then cut just as described above. Finding the pieces, and merging and painting the squares, are only tested.
 - **Refusals.** Which failure an overlay's refused call gives, and which lap and sample it names, are only tested.
 - **Panics.** The proofs cover calls that return, and don't rule out a panic. Indexes, the counters' overflow and the order of the columns' edges are checked at run time.
 
 **Tested** against two slow overlays that call none of the package's code:
-- The model (model.tests) has the rules for drawing and searching in exact integers, for values up to 2^120 either way. It checks counters, scores and departures on views of up to three bands, and with enough laps to use the faster code for crowds. It checks every pixel of a highlight, across bands, after laps have been replaced, and at each thickness. It also checks that thickening a lap joins none of its pieces.
+- The model (model.tests) has the rules for drawing and searching in exact integers, for values up to 2^120 either way. It checks counters, scores and departures on views of up to three bands, and with enough laps to use the faster code for crowds. It checks every pixel of a highlight, across bands, after laps have been replaced, and at each thickness. It also checks that no mix of thicknesses joins a lap's pieces, with a search or without, and that each thickness covers the one before.
 - The plain version (plain.tests) works in floats, so it takes any view and any samples, but it shares the fast code's rounding. Counters have to match exactly. Scores have to match to 14 digits, since their parts are added in another order.
 
 Each lap in a crowd also has to score exactly what `judge` gives it once it has been removed. Pictures and files have to match plain versions that take one pixel or byte at a time (painting.tests and png.tests). departures.tests has worked examples of searches, and highlights.tests of thick highlights. The scripts in test/ run a season, the limits above, and this page's example in a program of its own.

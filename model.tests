@@ -290,10 +290,8 @@ pub fn Overlay.highlighted(self, id: Int, thickness: Int, is_shown: [Bool]) -> S
       }
     })
 
-    (beside, in_line) = (
-      touched.filter(other => (other.0 - own.0).abs() > 1),
-      touched.filter(other => (other.0 - own.0).abs() <= 1),
-    )
+    beside = touched.filter(other => (other.0 - own.0).abs() >= (other.1 - own.1).abs())
+    in_line = touched.filter(other => (other.0 - own.0).abs() < (other.1 - own.1).abs())
     for x in max(own.0 - radius, 0)..=min(own.0 + radius, @shown.width - 1) {
       if not beside.all(other => stops_short(x, own.0, other.0, is_shown[other.0])) { continue }
       for y in max(own.1 - radius, 0)..=min(own.1 + radius, @shown.height - 1) {

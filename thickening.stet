@@ -133,18 +133,27 @@ fn Shape.patches_of(self, bar: Bar, radius: Int, is_shown: [Bool]) -> List<Patch
   patches
 }
 
-// A pixel's square stops before halfway to an obstacle that's shown, and doesn't touch any other.
-spec fn Patch.stops_short(self, column: Int, row: Int, other: Obstacle) -> Bool {
-  shares = if other.is_shown { 2 } else { 1 }
-  if (other.column - column).abs() > 1 {
-    shares * (@right - column) < other.column - column - 1
-      or shares * (column - @left) < column - other.column - 1
+// A pixel's square stops before halfway to one of an obstacle's pixels if that's shown, and
+// otherwise doesn't touch it. That's counted in columns, unless they're further apart in rows.
+spec fn Patch.stops_short(self, column: Int, row: Int, other: Obstacle, its_row: Int) -> Bool {
+  (across, up, shares) = (other.column - column, its_row - row, if other.is_shown { 2 } else { 1 })
+  if across.abs() >= up.abs() {
+    shares * (if across > 0 { @right - column } else { column - @left }) < across.abs() - 1
   } else {
-    shares * (@top - row) < other.low - row - 1 or shares * (row - @bottom) < row - other.high - 1
+    shares * (if up > 0 { @top - row } else { row - @bottom }) < up.abs() - 1
+  }
+}
+
+spec fn Patch.stops_short_of_all(self, column: Int, row: Int, obstacles: [Obstacle]) -> Bool {
+  every other in obstacles, its_row in other.low..=other.high {
+    @stops_short(column, row, other, its_row)
   }
 }
 
 // Returns a pixel's square, cut short on any side where it would bridge a dropout.
+//
+// Where it's cut depends only on the two pixels, and never on the radius or on the rest of their
+// bars. So both sides of a dropout agree on the gap, and so do all of a lap's highlights.
 fn square_at(column: Int, row: Int, radius: Int, obstacles: [Obstacle]) -> Patch {
   require radius >= 0
 
@@ -153,9 +162,15 @@ fn square_at(column: Int, row: Int, radius: Int, obstacles: [Obstacle]) -> Patch
     result.covers(column, row)
   }
 
-  claim every other in obstacles {
-    if other.is_in_the_way(column, row, radius) and other.distance_from(column, row) > 1 {
-      result.stops_short(column, row, other)
+  claim every other in obstacles, its_row in other.low..=other.high {
+    if other.distance_from(column, row) > 1 { result.stops_short(column, row, other, its_row) }
+  }
+
+  // It's cut by no more than that.
+  claim every patch: Patch {
+    if patch.is_within(column, row, row, radius)
+        and patch.stops_short_of_all(column, row, obstacles) {
+      result.contains(patch)
     }
   }
 
@@ -172,17 +187,39 @@ fn square_at(column: Int, row: Int, radius: Int, obstacles: [Obstacle]) -> Patch
   }
 
   for other in obstacles {
-    (across, up) = (other.column - column, row.clamp(other.low, other.high) - row)
-    if other.room(max(across.abs(), up.abs())) >= radius { continue }
+    invariant every patch: Patch {
+      if patch.is_within(column, row, row, radius)
+          and patch.stops_short_of_all(column, row, obstacles) {
+        square.contains(patch)
+      }
+    }
 
-    if across > 1 {
-      square.right = min(square.right, column + other.room(across))
-    } else if across < -1 {
-      square.left = max(square.left, column - other.room(-across))
-    } else if up > 0 {
-      square.top = min(square.top, row + other.room(up))
-    } else {
-      square.bottom = max(square.bottom, row - other.room(-up))
+    across = (other.column - column).abs()
+    (lowest, highest) = (other.low - row, other.high - row)
+    prove every patch: Patch {
+      if patch.stops_short_of_all(column, row, obstacles) {
+        patch.stops_short(column, row, other, row.clamp(other.low, other.high))
+          and patch.stops_short(column, row, other, (row + across + 1).clamp(other.low, other.high))
+          and patch.stops_short(column, row, other, (row - across - 1).clamp(other.low, other.high))
+      }
+    }
+
+    // Its pixels that are within `across` rows of this one are beside it.
+    if lowest <= across and highest >= -across {
+      if other.column > column {
+        square.right = min(square.right, column + other.room(across))
+      } else {
+        square.left = max(square.left, column - other.room(across))
+      }
+    }
+
+    // The rest are above or below it, and the nearest each way leaves the least room.
+    if highest > across {
+      square.top = min(square.top, row + other.room(max(lowest, across + 1)))
+    }
+
+    if lowest < -across {
+      square.bottom = max(square.bottom, row - other.room(max(-highest, across + 1)))
     }
   }
 
@@ -221,6 +258,11 @@ pub proof fn dropout_stays_open(
   require every other in near_b { other.distance_from(b.0, b.1) > 1 }
 
   claim not square_at(a.0, a.1, radius_a, near_a).touches(square_at(b.0, b.1, radius_b, near_b))
+
+  prove square_at(a.0, a.1, radius_a, near_a)
+    .stops_short(a.0, a.1, Obstacle { column: b.0, low: b.1, high: b.1, is_shown: true }, b.1)
+  prove square_at(b.0, b.1, radius_b, near_b)
+    .stops_short(b.0, b.1, Obstacle { column: a.0, low: a.1, high: a.1, is_shown: true }, a.1)
 }
 
 // Nor does a square touch a pixel on the other side that a search hides.
