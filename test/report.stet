@@ -1,0 +1,37 @@
+// Lists the departures of every stray among the benchmark's 5,000 laps, as a season's report does.
+
+import laps { Axis, Departure, Lap, Overlay, Search, View }
+import parallel
+
+import ../bench/track
+
+fn check(rule: Str, holds: Bool) {
+  if not holds { panic("it's not true that {rule}") }
+}
+
+// The time is judged against that of `strays`, so that a slow machine passes too.
+fn timed_report(overlay: Overlay, search: Search) -> List<List<Departure>> {
+  start = Clock.monotonic()
+  strays = overlay.strays(search)
+  ranked = Clock.monotonic()
+  report = strays.map(stray => overlay.departures(stray.id, search))
+  (ranking, listing) = (ranked - start, Clock.monotonic() - ranked)
+  Console.print("{strays.size} strays: ranked in {ranking.ms()} ms, listed in {listing.ms()} ms")
+  check("listing takes about as long as ranking", listing < ranking * 20)
+  report
+}
+
+fn main() {
+  traces = parallel.filled_by(5000, id => track.drive(id))
+  (x, y) = (Axis { from: 0.0, to: track.length }, Axis { from: -6.0, to: 150.0 })
+  var overlay = Overlay(View { width: 1920, height: 1080, x, y, max_gap: 5.0 })
+  overlay.add_all(List.filled_by(traces.size, id => Lap {
+    id,
+    xs: traces[id].meters,
+    ys: traces[id].bar,
+  }))
+
+  report = timed_report(overlay, Search(3.0, 1))
+  check("1,247 laps stray", report.size == 1247)
+  check("they have 1,908 departures", report.sum(listed => listed.size) == 1908)
+}
