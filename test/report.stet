@@ -1,6 +1,6 @@
 // Lists the departures of every stray among the benchmark's 5,000 laps, as a season's report does.
 
-import laps { Axis, Departure, Lap, Overlay, Search, View }
+import laps { Axis, Departure, Lap, Overlay, Search, Stretch, View }
 import parallel
 
 import ../bench/track
@@ -18,6 +18,11 @@ fn timed_report(overlay: Overlay, search: Search) -> List<List<Departure>> {
   (ranking, listing) = (ranked - start, Clock.monotonic() - ranked)
   Console.print("{strays.size} strays: ranked in {ranking.ms()} ms, listed in {listing.ms()} ms")
   check("listing takes about as long as ranking", listing < ranking * 20)
+  check("each stray has its own list", report.size == strays.size)
+  for at, stray in strays {
+    check("each list is whole", report[at].size == stray.count and report[at].has(stray.largest))
+  }
+
   report
 }
 
@@ -30,6 +35,12 @@ fn main() {
     xs: traces[id].meters,
     ys: traces[id].bar,
   }))
+
+  // It's as quick whether few laps stray or all do. The last search finds the most that any can.
+  corner = Stretch { from: 2200.0, to: 2500.0 }
+  for search in [Search(3.0, 1, corner), Search(3.0, 0), Search(3.0, 5), Search(0.0, 49)] {
+    _ = timed_report(overlay, search)
+  }
 
   report = timed_report(overlay, Search(3.0, 1))
   check("1,247 laps stray", report.size == 1247)
