@@ -14,6 +14,7 @@ None.
 8. A lap never shapes the path that it's measured against: its departures are exactly what it would be given if removed and then checked.
 9. At a thickness of 1, a highlight covers just its lap's pixels, in the columns that it shows.
 10. With the same search, or none, a thicker highlight covers every pixel that a thinner one does, and changes no pixel outside its squares.
+11. A lap's departures are the same, whether they're asked for alone or with every lap's.
 
 ## Other rules
 - A dropout is a sample with a NaN in it, or a step of more than `max_gap`. That has no default, since a wrong guess would bridge real dropouts.

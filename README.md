@@ -52,6 +52,7 @@ The demo draws a thousand made-up laps to laps.png, finds the three that had an 
 | `departures(id, search)` | Lists a lap's departures by start, above before below. Fails with `UnknownLap`. |
 | `check(lap, search)` | Lists them for a lap that hasn't been added. Like `judge`, it fails with `BadLap` or `DuplicateLap`. |
 | `strays(search)` | Lists each lap that has departures, with its `id`, their `count` and its `largest` by area (the first, on a tie). The largest area comes first, and ties go to the lowest id. |
+| `all_departures(search)` | Lists the same laps in the same order, each as a `Listing` with its `id` and all of its `departures`. They're just what `departures` gives it, but far faster than a call for each lap. |
 | `picture(highlights, search)` | Returns a `Picture`, with `rgb` bytes, `color_at(x, y)` and an uncompressed `png()`. Highlights are optional, and each may have its own `color` and `thickness`. With a search, each shows only its lap's departures. Fails with `UnknownLap`. |
 | `column(x)` | Returns a column's counters, from the bottom up. One lap is `lap_weight`, or 55,440. Like `color_at`, it panics outside the view. |
 | `size()`, `has(id)` | Say which laps are there. |
@@ -90,6 +91,12 @@ A `Departure` is a whole run of columns where a lap strays the same way. A colum
 | `peak`, `peak_x` | Its greatest distance from the usual path, in y's units, and the middle of the first column with that distance. |
 | `area` | Its distances added up, times a column's width. The tolerance isn't taken off them. |
 
+For a report on a whole season, get every stray's departures in one call:
+
+    for listing in overlay.all_departures(search) {
+      for found in listing.departures { Console.print("lap {listing.id}: {found.side} at {found.peak_x}") }
+    }
+
 **Choosing a search:**
 - **Tolerance.** Set it a little above the noise and sensor offsets that you don't care about, and to at least one row's height. The demo uses 3 bar. On a steep slope, a small shift in x is a large distance in y, so ordinary laps will still have some short departures. Ranking by area keeps those low.
 - **Trim.** At 0, two laps with the same incident hide each other. So choose one that sets aside as many other laps as might share an incident. It's rounded down: among 60 laps, 1 sets none aside, 2 sets one aside and 6 sets three. Among thousands, start with 1. A larger trim narrows the path, so more ordinary laps stray.
@@ -111,7 +118,7 @@ These times are for one call, on a shared four-core Xeon with AVX-512, where the
 
 Each of those calls uses all cores, and gives the same answer on any number of them. The columns are split into bands that share nothing (band.stet). Many laps cross the same run of pixels in a column, so a ranking prices each short run once, and the laps look theirs up (roster.stet).
 
-On the whole 5 km, `strays` takes about 60 ms, or 90 if the search finds millions of departures. `departures`, `check` and a picture with a search take about 25 ms, since each works out the usual path afresh from all of the laps, whatever the stretch. That takes 640 bytes for each lap on each core. test/season.stet times a search on the demo's track.
+On the whole 5 km, `strays` takes about 60 ms, or 90 if the search finds millions of departures. `all_departures` takes about 130 ms for 1,247 strays, or 250 for those millions, which it has to hold at 48 bytes each. `departures`, `check` and a picture with a search take about 25 ms, since each works out the usual path afresh from all of the laps, whatever the stretch. That takes 640 bytes for each lap on each core. test/season.stet times a search on the demo's track, and test/report.stet times `all_departures`.
 
 A picture with ten highlights of thickness 15 takes about 3 ms on the demo's track, or up to 200 ms if the laps are noise that fills the view. Keeping dropouts open is slow only for a cloud of separate dots: a highlight takes 40 ms if its lap has 100,000 of them, and half a second if it has a million.
 
@@ -125,6 +132,7 @@ A picture with ten highlights of thickness 15 takes about 3 ms on the demo's tra
 - A lap never shapes the usual path that it's measured against. That's the range of rows that the other laps reach, less the trim. So its departures are exactly what `check` gives it once it has been removed.
 - Every searched column where a lap strays is in exactly one of its departures on that side, and no other column is in any. Each departure is a whole run of those columns, and they're listed in order.
 - `strays` lists just the laps that have departures, each once and in order, with its count and its largest.
+- `all_departures` lists the same laps in the same order, each with exactly what `departures` gives it.
 
 Those claims are in laps.stet, searching.stet, usual_path.stet, runs.stet and proved.stet. Their lemmas are in proofs/.
 
@@ -140,4 +148,4 @@ Those claims are in laps.stet, searching.stet, usual_path.stet, runs.stet and pr
 - The model (model.tests) has the rules for drawing and searching in exact integers, for values up to 2^120 either way. It checks counters, scores and departures on views of up to three bands, and with enough laps to use the faster code for crowds. It checks every pixel of a highlight, across bands, after laps have been replaced, and at each thickness. It also checks that no mix of thicknesses joins a lap's pieces, with a search or without, and that each thickness covers the one before.
 - The plain version (plain.tests) works in floats, so it takes any view and any samples, but it shares the fast code's rounding. Counters have to match exactly. Scores have to match to 14 digits, since their parts are added in another order.
 
-Each lap in a crowd also has to score exactly what `judge` gives it once it has been removed. Pictures and files have to match plain versions that take one pixel or byte at a time (painting.tests and png.tests). departures.tests has worked examples of searches, and highlights.tests of thick highlights. The scripts in test/ run a season, the limits above, and this page's example in a program of its own.
+Each lap in a crowd also has to score exactly what `judge` gives it once it has been removed. Pictures and files have to match plain versions that take one pixel or byte at a time (painting.tests and png.tests). departures.tests has worked examples of searches, and highlights.tests of thick highlights. The scripts in test/ run a season, its report, the limits above, and this page's example in a program of its own.

@@ -2,7 +2,9 @@
 
 import colors
 
-import ./laps { Axis, Departure, Highlight, Lap, Overlay, Search, Stray, Stretch, UnknownLap, View }
+import ./laps {
+  Axis, Departure, Highlight, Lap, Listing, Overlay, Search, Stray, Stretch, UnknownLap, View,
+}
 
 const shown = View {
   width: 10,
@@ -146,6 +148,36 @@ test "a stretch cuts departures at the columns that it overlaps" {
   expect overlay.departures(4, between(60.0, 100.0)).is_empty()
   expect overlay.departures(4, between(200.0, 300.0)).is_empty()
   expect overlay.strays(each(between(60.0, 100.0), between(200.0, 300.0))).is_empty()
+}
+
+test "the full listing has each stray's departures, in the order of the ranking" {
+  dips: List<Sample> = [
+    (0.0, 11.0),
+    (12.0, 11.0),
+    (12.0, 1.0),
+    (18.0, 1.0),
+    (18.0, 11.0),
+    (72.0, 11.0),
+    (72.0, 19.0),
+    (88.0, 19.0),
+    (88.0, 11.0),
+    (100.0, 11.0),
+  ]
+
+  overlay = pack_with([bump, dips])
+  dip = below(10.0, 20.0, peak: 8.0, at: 15.0, area: 80.0)
+  expect overlay.all_departures(Search(2.0, 0)) == [
+    Listing { id: 4, departures: [whole_bump] },
+    Listing { id: 5, departures: [dip, above(70.0, 90.0, peak: 6.0, at: 75.0, area: 120.0)] },
+  ]
+
+  expect overlay.all_departures(between(40.0, 75.0)) == [
+    Listing { id: 4, departures: [top_of_bump] },
+    Listing { id: 5, departures: [above(70.0, 80.0, peak: 6.0, at: 75.0, area: 60.0)] },
+  ]
+
+  expect overlay.all_departures(Search(30.0, 0)).is_empty()
+  expect overlay_of([]).all_departures(Search(2.0, 0)).is_empty()
 }
 
 test "nothing strays without another lap to differ from" {

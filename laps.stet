@@ -292,6 +292,7 @@ spec fn Overlay.strayed(self, id: Int, own: [Reach], search: Search, side: Direc
 }
 
 // Lists where a lap leaves the path that the others take, by start, and above before below.
+// Each call works out that path afresh, so for many laps use `all_departures`.
 pub fn Overlay.departures(self, id: Int, search: Search) -> List<Departure> fails UnknownLap {
   claim succeeds == @has(id)
   claim if succeeds {
@@ -382,6 +383,25 @@ fn stray_of(id: Int, departures: [Departure]) -> Stray? {
   }
 
   Stray { id, count: departures.size, largest: try departures.max_by(departure => departure.area) }
+}
+
+// A lap that strays, with all of its departures.
+pub data Listing { id: Int, departures: List<Departure> }
+
+// Lists every stray's departures, in the order of `strays`. It's far faster than asking for each.
+pub fn Overlay.all_departures(self, search: Search) -> List<Listing> {
+  claim result.map(listing => listing.id) == @strays(search).map(stray => stray.id)
+
+  // Each lap has just what it's given when it's asked for alone.
+  claim every listing in result {
+    if @departures(listing.id, search) returns alone { identical(listing.departures, alone) }
+  }
+
+  path = UsualPath(@grid, @bands, search, is_added: true)
+  parallel.map(@strays(search), stray => {
+    departures = path.departures(@grid, @reaches_of(@register.seats[stray.id]))
+    Listing { id: stray.id, departures }
+  })
 }
 
 // Returns a lap's reach in each column.

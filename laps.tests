@@ -370,15 +370,19 @@ fn Twins.any_search(edit self) -> Search {
 }
 
 fn Twins.compare_departures(self, search: Search) {
-  var ranked = List<Stray>()
+  var ranked = List<Stray>(), listed = Map<Int, List<Departure>>()
   for at, expected in @exact.departures(@ids, search) {
     expect @real.departures(@ids[at], search) == expected
     largest = expected.sorted_by(departure => -departure.area).first() else continue
     ranked.push(Stray { id: @ids[at], count: expected.size, largest })
+    listed[@ids[at]] = expected
   }
 
   // The ids are in order, and sorting keeps the order of a tie.
-  expect @real.strays(search) == ranked.sorted_by(stray => -stray.largest.area)
+  ranked.sort_by(stray => -stray.largest.area)
+  expect @real.strays(search) == ranked
+  expect @real.all_departures(search)
+    == ranked.map(stray => Listing { id: stray.id, departures: listed[stray.id] })
 }
 
 test "laps get the model's departures, across bands and as seats are reused" (seed: u32) {

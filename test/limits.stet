@@ -63,6 +63,7 @@ fn search_among(width: laps.Side, height: laps.Side, count: Int) {
   overlay.add(stray)
   check("it's the same once the lap is added", overlay.departures(0, search) == found)
   check("no other lap strays", overlay.strays(search).map(each => each.largest) == found)
+  check("it's listed alone", overlay.all_departures(search).map(each => each.departures) == [found])
   for thickness in [1, 15] {
     highlights = [Highlight { id: 0, thickness }]
     check("all of it is shown", overlay.picture(highlights, search) == overlay.picture(highlights))

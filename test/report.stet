@@ -1,6 +1,6 @@
 // Lists the departures of every stray among the benchmark's 5,000 laps, as a season's report does.
 
-import laps { Axis, Departure, Lap, Overlay, Search, Stretch, View }
+import laps { Axis, Lap, Listing, Overlay, Search, Stretch, View }
 import parallel
 
 import ../bench/track
@@ -10,17 +10,18 @@ fn check(rule: Str, holds: Bool) {
 }
 
 // The time is judged against that of `strays`, so that a slow machine passes too.
-fn timed_report(overlay: Overlay, search: Search) -> List<List<Departure>> {
+fn timed_report(overlay: Overlay, search: Search) -> List<Listing> {
   start = Clock.monotonic()
   strays = overlay.strays(search)
   ranked = Clock.monotonic()
-  report = strays.map(stray => overlay.departures(stray.id, search))
+  report = overlay.all_departures(search)
   (ranking, listing) = (ranked - start, Clock.monotonic() - ranked)
   Console.print("{strays.size} strays: ranked in {ranking.ms()} ms, listed in {listing.ms()} ms")
   check("listing takes about as long as ranking", listing < ranking * 20)
-  check("each stray has its own list", report.size == strays.size)
+  check("each stray has its own list", report.map(each => each.id) == strays.map(each => each.id))
   for at, stray in strays {
-    check("each list is whole", report[at].size == stray.count and report[at].has(stray.largest))
+    listed = report[at].departures
+    check("each list is whole", listed.size == stray.count and listed.has(stray.largest))
   }
 
   report
@@ -44,5 +45,5 @@ fn main() {
 
   report = timed_report(overlay, Search(3.0, 1))
   check("1,247 laps stray", report.size == 1247)
-  check("they have 1,908 departures", report.sum(listed => listed.size) == 1908)
+  check("they have 1,908 departures", report.sum(each => each.departures.size) == 1908)
 }
