@@ -40,11 +40,9 @@ fn main() {
   // The sensor's noise stays within a few bar, and the trim sets nine laps aside each way.
   search = Search(tolerance: 3.0, trim: 1)
   Console.print("\nThe largest departures from the usual path:")
-  for stray in overlay.strays(search).first_items(5) {
-    Console.print("lap {stray.id.zero_pad(4)}")
-    for departure in overlay.departures(stray.id, search) {
-      Console.print("  {described(departure)}")
-    }
+  for listing in overlay.all_departures(search).first_items(5) {
+    Console.print("lap {listing.id.zero_pad(4)}")
+    for departure in listing.departures { Console.print("  {described(departure)}") }
   }
 }
 
