@@ -15,12 +15,12 @@ None.
 9. At a thickness of 1, a highlight covers just its lap's pixels, in the columns that it shows.
 10. With the same search, or none, a thicker highlight covers every pixel that a thinner one does, and changes no pixel outside its squares.
 11. A lap's departures are the same, whether they're asked for alone or with every lap's.
+12. Unusualness is exactly 0 when a lap has no data in the view, and only then.
 
 ## Other rules
 - A dropout is a sample with a NaN in it, or a step of more than `max_gap`. That has no default, since a wrong guess would bridge real dropouts.
 - A value off the scale counts in the edge row. So if the pack runs in that row, neither a score nor a search sees a lap leave the scale there.
 - Unusualness goes by weight, and not by how many laps cross a pixel, so the picture's height can change the ranking.
-- Unusualness is a total, and not an average, so a lap that's mostly missing ranks low.
 - In a column, a line crosses every row from its lowest point to its highest, counting where it meets both of the column's edges.
 - A sample on the edge between two pixels belongs to the one on the right, or above. The view includes its own right and top edges.
 - Where a line meets a column's edge is worked out in F64, from the nearer sample. So a huge value, such as a logger's placeholder, doesn't move its neighbors. But between samples, a line through the very corner of a pixel may be rounded into the row below, and one whose ends are both some 10^15 pixels away can be off by whole rows.
@@ -30,7 +30,6 @@ None.
 - A sample with a dropout on each side is drawn as one pixel.
 - The pieces of line on each side of a dropout share one column's weight, and a pixel that's crossed twice gets one share.
 - Weight that doesn't divide evenly goes to the lowest of the pixels, one unit each.
-- A lap with no data in the view is accepted. It adds nothing, and its unusualness is 0.
 - Laps with the same score are ranked by id, lowest first. A score is good to about 7 digits, so laps on different paths that should tie may be ordered by rounding.
 - Colors are relative to the picture that they're in: its heaviest pixel is white, and any weight at all shows against the background. Nothing is blurred, since that would fill in dropouts.
 - A highlight is opaque, whatever its color's alpha.

@@ -43,10 +43,10 @@ The demo draws a thousand made-up laps to laps.png, finds the three that had an 
 | Call | What it does |
 |-|-|
 | `Overlay(view)` | Makes an empty overlay. Fails with `BadView` if an axis isn't finite and rising, or `max_gap` is negative or NaN. |
-| `add(lap)` | Draws a lap. Fails with `BadLap`, `DuplicateLap` or `Full`. |
+| `add(lap)` | Draws a lap. Fails with `BadLap`, `DuplicateLap` or `Full`, but accepts one that has no data in the view. |
 | `add_all(laps)` | Draws many, much faster, or none if one is refused. |
 | `remove(id)` | Takes away exactly what that lap added. Fails with `UnknownLap`. |
-| `ranking()` | Lists each lap's `id` and `unusualness`, most unusual first. |
+| `ranking()` | Lists each lap's `id` and `unusualness`, most unusual first. A score of exactly 0 means no data in the view, and a lap with little data ranks low too. |
 | `judge(lap)` | Returns the unusualness of a lap that hasn't been added. |
 | `Search(tolerance, trim, stretch)` | Says what counts as a departure. The `Stretch { from, to }` of x is optional. Fails with `BadSearch`, which is `tolerance` if that's negative or not finite, or `stretch` if that isn't finite and rising. A trim outside 0 to 49 panics, so check a user's with `Trim.of`. |
 | `departures(id, search)` | Lists a lap's departures by start, above before below. Fails with `UnknownLap`. |
@@ -60,6 +60,8 @@ The demo draws a thousand made-up laps to laps.png, finds the three that had an 
 **Samples** are F32s, so give distance or time from the start of the lap. They needn't be evenly spaced, but x can't go backward, and neither number can be infinite. A NaN is a dropout, and so is a step in x of more than `max_gap`. Set that well above your usual step. The overlay keeps what it drew, so you needn't keep the samples.
 
 **Unusualness** is about how many columns a lap spent where no other lap went. Each pixel adds the lap's share of its column, divided by 1 + 16n, where the *other* laps have left n laps' weight there. It doesn't measure how far a lap strayed, as a search does, so a long run just outside the pack can outrank a short, wild one. And steep lines leave little weight in each pixel, so a steep path that only a few laps share still scores high, the more so in a taller picture. Leave room on the y axis beyond the usual values, since a value that's off the scale counts as being in the top or bottom row.
+
+**A low score doesn't mean a clean lap.** Unusualness is exactly 0 when a lap has no data in the view, and only then. That happens if it's all dropouts, or wholly left or right of the view, as when a logger's distance wasn't reset. Such a lap is accepted, ranks last and has no departures, so look for a 0 from `ranking` or `judge`. And a score is a total over the columns where a lap has data, so a lap with little data also ranks low, whatever it did there.
 
 **Limits.** The 32-bit counters hold 77,470 laps (`max_laps`), and a view can be up to 55,440 pixels each way. An overlay takes 4 bytes for each pixel, and a little over 2 for each column of each lap. A column where the lap is very steep, or has a dropout, takes 10 more for each piece of line.
 
@@ -138,7 +140,7 @@ Those claims are in laps.stet, searching.stet, usual_path.stet, runs.stet and pr
 
 **Where the proofs stop:**
 - **Pixels.** Where the columns' edges are, and which rows a line crosses, are only tested. So are the rules that a steep line's weight reaches all of its pixels, and that no line is drawn across a dropout inside a column.
-- **Scores.** Every unusualness that `ranking` or `judge` gives is only tested, and so is the rule that a lap's own weight doesn't count in it. One step of that rule is proved (band.stet): in a band of 160 columns where fewer than 64 laps have data, that band's part of the score leaves the lap's own weight out.
+- **Scores.** Every unusualness that `ranking` or `judge` gives is only tested, and so are the rules that it's 0 just for a lap with no data, and that a lap's own weight doesn't count in it. One step of the second rule is proved (band.stet): in a band of 160 columns where fewer than 64 laps have data, that band's part of the score leaves the lap's own weight out.
 - **Searches.** The proofs count in rows and columns. Whether that many rows is more than the tolerance, and which columns a stretch overlaps, are only tested. So are a departure's `peak`, `peak_x` and `area`, though the counts of pixels that they're worked out from are proved.
 - **Pictures.** Colors, PNGs and highlights are only tested, including the rules that a lap's highlights keep its dropouts open, and that a thicker one covers a thinner. One step of thickening is proved (thickening.stet): if the nearby pieces of line were found correctly, each square covers its own pixel and any smaller square of it, and stays within its thickness. Across a dropout, it touches no square of any size, and no hidden pixel. It's whole unless another piece is in its way, and is then cut just as described above. Finding the pieces, and merging and painting the squares, are only tested.
 - **Refusals.** Which failure an overlay's refused call gives, and which lap and sample it names, are only tested.

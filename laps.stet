@@ -144,7 +144,8 @@ pub fn Overlay.column(self, column: Int) -> [u32] {
   @bands[column / band_width].counters.column(column % band_width)
 }
 
-// Draws a lap into the counters. If it's refused, nothing changes.
+// Draws a lap into the counters. If it's refused, nothing changes. A lap with no data in the view
+// is accepted, and draws nothing.
 pub fn Overlay.add(edit self, lap: Lap) fails BadLap | DuplicateLap | Full {
   claim succeeds == (lap.is_valid() and not (old self).has(lap.id) and old @size() < max_laps)
   claim if fails { identical(self, old self) }
@@ -220,7 +221,8 @@ pub fn Overlay.remove(edit self, id: Int) fails UnknownLap {
 
 // `unusualness` is about how many columns the lap spent where no other lap went. Each pixel adds
 // the lap's share of its column, divided by 1 + 16n, where other laps have left n laps' weight
-// there.
+// there. It's exactly 0 when the lap has no data in the view, and only then. A lap with little data
+// scores low too, so a low score doesn't mean a clean lap.
 pub data Score { id: Int, unusualness: F64 }
 
 pub spec fn Score.outranks(self, other: Score) -> Bool {

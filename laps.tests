@@ -91,6 +91,9 @@ test "a full overlay refuses a lap before a counter can overflow" {
   expect overlay.add_all([lap_of(-1, level(1.0))]) fails Full {}
   expect overlay.column(0)[0] == 77_470 * 55_440
 
+  // No lap with data can score less than these do, and only one with none may score 0.
+  expect overlay.ranking().all(score => score.unusualness > 0.0)
+
   overlay.remove(0)
   expect overlay.add(lap_of(-1, level(1.0))) succeeds
 }
@@ -122,6 +125,36 @@ test "a dropout doesn't make a lap unusual" {
   for id in 0..3 { overlay.add(lap_of(id, level(4.0))) }
   overlay.add(lap_of(3, Channel { ..level(4.0), ys: [4.0, 4.0, F32.nan(), 4.0] }))
   expect overlay.ranking().last()?.id == 3
+}
+
+const ten_by_twenty = View {
+  width: 10,
+  height: 20,
+  x: Axis { from: 0.0, to: 100.0 },
+  y: Axis { from: 0.0, to: 40.0 },
+  max_gap: 400.0,
+}
+
+test "a lap outside the view ranks last with 0, and one with a single sample just ahead of it" {
+  var overlay = Overlay(ten_by_twenty)
+  for at, y in [F32(9), 11.0, 13.0] {
+    overlay.add(Lap { id: at + 1, xs: [0.0, 100.0], ys: [y, y] })
+  }
+
+  overlay.add(Lap { id: 4, xs: [5000.0, 5100.0], ys: [35.0, 35.0] })
+  overlay.add(Lap { id: 5, xs: [5.0], ys: [11.0] })
+  ranking = overlay.ranking()
+  expect ranking[4] == Score { id: 4, unusualness: 0.0 }
+  expect ranking[3].id == 5 and ranking[3].unusualness.is_near(1.0 / 17.0, 1e-8)
+  expect overlay.departures(4, Search(0.0, 0)).is_empty()
+}
+
+test "a lap scores exactly 0 just when it has no data in the view" (actions: List<Action>) {
+  (overlay, kept) = after(actions)
+  for Score { id, unusualness } in overlay.ranking() {
+    crossed = List.filled_by(model.columns, column => kept[id].rows_crossed(column))
+    expect (unusualness == 0.0) == crossed.all(rows => rows.is_empty())
+  }
 }
 
 test "each lap's score is the model's, which never looks at its own weight" (
