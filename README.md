@@ -16,7 +16,7 @@ fn main() {
     height: 200,
     x: Axis { from: 0.0, to: 300.0 },  // meters
     y: Axis { from: 0.0, to: 120.0 },  // bar
-    max_gap: 80.0,  // Samples that are further apart than this aren't joined.
+    max_gap: 90.0,  // Samples further apart aren't joined. Use 1.5 times the largest step.
   })
 
   meters: List<F32> = [0.0, 60.0, 120.0, 180.0, 240.0, 300.0]
@@ -57,7 +57,9 @@ The demo draws a thousand made-up laps to laps.png, finds the three that had an 
 | `column(x)` | Returns a column's counters, from the bottom up. One lap is `lap_weight`, or 55,440. Like `color_at`, it panics outside the view. |
 | `size()`, `has(id)` | Say which laps are there. |
 
-**Samples** are F32s, so give distance or time from the start of the lap. They needn't be evenly spaced, but x can't go backward, and neither number can be infinite. A NaN is a dropout, and so is a step in x of more than `max_gap`. Set that well above your usual step. The overlay keeps what it drew, so you needn't keep the samples.
+**Samples** are F32s, so give distance or time from the start of the lap. They needn't be evenly spaced, but x can't go backward, and neither number can be infinite. A NaN is a dropout, and so is a step in x of more than `max_gap`. The overlay keeps what it drew, so you needn't keep the samples.
+
+**Set `max_gap` to 1.5 times the largest step that you mean to join,** and never to the step itself. Stored samples are rounded, so a step can come out larger than intended, and then it's a dropout, with no warning. With a sample every 0.1 from 0 to 100, a `max_gap` of 0.1 leaves 377 of 1,920 columns empty, and 0.15 leaves none. Rounding changes a step by up to one part in 8 million of x, so that margin is safe while x is within 4 million steps of 0, which is 400 km at 0.1 m.
 
 **Unusualness** is about how many columns a lap spent where no other lap went. Each pixel adds the lap's share of its column, divided by 1 + 16n, where the *other* laps have left n laps' weight there. It doesn't measure how far a lap strayed, as a search does, so a long run just outside the pack can outrank a short, wild one. And steep lines leave little weight in each pixel, so a steep path that only a few laps share still scores high, the more so in a taller picture. Leave room on the y axis beyond the usual values, since a value that's off the scale counts as being in the top or bottom row.
 

@@ -10,7 +10,8 @@ pub type Side = Int where 1 <= it <= lap_weight
 // The values from one edge of the picture to the other, including both ends.
 pub data Axis { from: F32, to: F32 }
 
-// Samples that are more than `max_gap` apart along x have a dropout between them.
+// Samples that are more than `max_gap` apart along x have a dropout between them. Samples are
+// rounded to F32s, so a step can come out larger than intended. Use 1.5 times the largest step.
 pub data View { width: Side, height: Side, x: Axis, y: Axis, max_gap: F32 }
 
 pub spec fn View.is_valid(self) -> Bool {
