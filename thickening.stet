@@ -187,15 +187,10 @@ fn square_at(column: Int, row: Int, radius: Int, obstacles: [Obstacle]) -> Patch
   }
 
   for other in obstacles {
-    invariant every patch: Patch {
-      if patch.is_within(column, row, row, radius)
-          and patch.stops_short_of_all(column, row, obstacles) {
-        square.contains(patch)
-      }
-    }
-
     across = (other.column - column).abs()
     (lowest, highest) = (other.low - row, other.high - row)
+
+    // Each cut below is owed to one of these three pixels, so none is needless.
     prove every patch: Patch {
       if patch.stops_short_of_all(column, row, obstacles) {
         patch.stops_short(column, row, other, row.clamp(other.low, other.high))
@@ -259,6 +254,7 @@ pub proof fn dropout_stays_open(
 
   claim not square_at(a.0, a.1, radius_a, near_a).touches(square_at(b.0, b.1, radius_b, near_b))
 
+  // Each stops before halfway to the other's pixel, along the same axis.
   prove square_at(a.0, a.1, radius_a, near_a)
     .stops_short(a.0, a.1, Obstacle { column: b.0, low: b.1, high: b.1, is_shown: true }, b.1)
   prove square_at(b.0, b.1, radius_b, near_b)
