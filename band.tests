@@ -8,7 +8,7 @@ import ./view { Axis }
 test "each pixel gets the model's weight" (moves: List<Move>) {
   (channel, grid) = (channel_of(moves), Grid(small_view))
   var band = Band(small_view, 0), pixels = List<(Int, Int)>()
-  band.add_all(grid, [Line(grid, Lap { id: 0, xs: channel.xs, ys: channel.ys })], [7])
+  band.add_all(grid, [Line(grid, channel.as_lap(0))], [7])
   (band.laps.footprint_of(7) else Footprint {}).each_pixel(
     (column, row) => pixels.push((column, row))
   )
@@ -30,7 +30,7 @@ test "price lists give each lap exactly the cost of its pixels, as laps come and
   var band = Band(shown, 0)
   for seat in 0..200 {
     channel = plain.any_lap(edit rng)
-    band.add_all(grid, [Line(grid, Lap { id: 0, xs: channel.xs, ys: channel.ys })], [u32(seat)])
+    band.add_all(grid, [Line(grid, channel.as_lap(0))], [u32(seat)])
     if seat >= kept { band.remove(u32(seat - kept)) }
     if seat % 50 == 49 {
       expect band.laps.outlines.costs(band.counters) == band.plain_outline_costs()

@@ -1,54 +1,7 @@
-// Worked examples of searches, on a view whose columns are 10 wide and whose rows are 2 tall.
+// Searches for departures. The worked examples' columns are 10 wide, and their rows are 2 tall.
 
-import colors
-
-import ./laps {
-  Axis, Departure, Highlight, Lap, Listing, Overlay, Search, Stray, Stretch, UnknownLap, View,
-}
-
-const shown = View {
-  width: 10,
-  height: 20,
-  x: Axis { from: 0.0, to: 100.0 },
-  y: Axis { from: 0.0, to: 40.0 },
-  max_gap: 100.0,
-}
-
-type Sample = (F32, F32)
-
-fn level(y: F32) -> List<Sample> { [(0.0, y), (100.0, y)] }
-
-const bump: List<Sample> = [
-  (0.0, 11.0),
-  (32.0, 11.0),
-  (32.0, 21.0),
-  (45.0, 21.0),
-  (45.0, 25.0),
-  (58.0, 25.0),
-  (58.0, 11.0),
-  (100.0, 11.0),
-]
-
-// Numbers the laps from 1.
-fn overlay_of(all: [List<Sample>], view: View = shown) -> Overlay {
-  var overlay = Overlay(view)
-  for at, samples in all {
-    (xs, ys) = (samples.map(sample => sample.0), samples.map(sample => sample.1))
-    overlay.add(Lap { id: at + 1, xs, ys })
-  }
-
-  overlay
-}
-
-// Laps 1 to 3 are level, and the others follow.
-fn pack_with(others: [List<Sample>]) -> Overlay {
-  overlay_of([level(9.0), level(11.0), level(13.0)] + others)
-}
-
-fn checked(overlay: Overlay, samples: [Sample], search: Search) -> List<Departure> {
-  (xs, ys) = (samples.map(sample => sample.0), samples.map(sample => sample.1))
-  overlay.check(Lap { id: 0, xs, ys }, search)
-}
+import ./examples { bump, cyan, level, lost, overlay_of, pack_with, ten_by_twenty, through }
+import ./laps { Axis, Departure, Highlight, Listing, Search, Stray, Stretch, UnknownLap, View }
 
 fn above(start: F64, end: F64, peak: F64, at: F64, area: F64) -> Departure {
   Departure { side: :above, start, end, peak, peak_x: at, area }
@@ -68,7 +21,7 @@ test "a lap strays where it's more than the tolerance outside the others" {
   (tolerance, expected) = each((2.0, whole_bump), (8.0, top_of_bump))
   search = Search(tolerance, 0)
   expect overlay.departures(4, search) == [expected]
-  expect checked(pack_with([]), bump, search) == [expected]
+  expect pack_with([]).check(bump.as_lap(0), search) == [expected]
   expect overlay.strays(search) == [once(4, expected)]
   for id in 1..=3 { expect overlay.departures(id, search).is_empty() }
   expect overlay.departures(5, search) fails UnknownLap { id: 5 }
@@ -106,8 +59,7 @@ test "two laps hide each other, until the trim sets one aside" {
 }
 
 test "an empty column ends a departure, and a dropout inside a column doesn't" {
-  lost = (F32.nan(), F32.nan())
-  broken: List<Sample> = [
+  gappy = through([
     (0.0, 25.0),
     (28.0, 25.0),
     lost,
@@ -116,22 +68,16 @@ test "an empty column ends a departure, and a dropout inside a column doesn't" {
     lost,
     (67.0, 25.0),
     (100.0, 25.0),
-  ]
-  expect pack_with([broken]).departures(4, Search(2.0, 0)) == [
+  ])
+  expect pack_with([gappy]).departures(4, Search(2.0, 0)) == [
     above(0.0, 30.0, peak: 12.0, at: 5.0, area: 360.0),
     above(50.0, 100.0, peak: 12.0, at: 55.0, area: 600.0),
   ]
 }
 
 test "a lap can stray both ways in one column, as far as the scale's ends" {
-  spike: List<Sample> = [
-    (0.0, 11.0),
-    (45.0, 11.0),
-    (45.0, 500.0),
-    (45.0, -500.0),
-    (45.0, 11.0),
-    (100.0, 11.0),
-  ]
+  spike =
+    through([(0.0, 11.0), (45.0, 11.0), (45.0, 500.0), (45.0, -500.0), (45.0, 11.0), (100.0, 11.0)])
   expect pack_with([spike]).departures(4, Search(2.0, 0)) == [
     above(40.0, 50.0, peak: 26.0, at: 45.0, area: 260.0),
     below(40.0, 50.0, peak: 8.0, at: 45.0, area: 80.0),
@@ -151,7 +97,7 @@ test "a stretch cuts departures at the columns that it overlaps" {
 }
 
 test "the full listing has each stray's departures, in the order of the ranking" {
-  dips: List<Sample> = [
+  dips = through([
     (0.0, 11.0),
     (12.0, 11.0),
     (12.0, 1.0),
@@ -162,7 +108,7 @@ test "the full listing has each stray's departures, in the order of the ranking"
     (88.0, 19.0),
     (88.0, 11.0),
     (100.0, 11.0),
-  ]
+  ])
 
   overlay = pack_with([bump, dips])
   dip = below(10.0, 20.0, peak: 8.0, at: 15.0, area: 80.0)
@@ -181,16 +127,16 @@ test "the full listing has each stray's departures, in the order of the ranking"
 }
 
 test "nothing strays without another lap to differ from" {
-  zigzag = List.filled_by(21, at => (F32(5 * at), F32(3 + at % 2 * 34)))
+  zigzag = through(List.filled_by(21, at => (F32(5 * at), F32(3 + at % 2 * 34))))
   search = Search(0.0, 0)
   expect overlay_of([]).strays(search).is_empty()
   expect overlay_of([bump]).strays(search).is_empty()
   expect overlay_of(List.filled(10, zigzag)).strays(search).is_empty()
-  expect checked(overlay_of([]), bump, search).is_empty()
+  expect overlay_of([]).check(bump.as_lap(0), search).is_empty()
 }
 
 test "two laps stray from each other just where both have data, and the tie goes by id" {
-  overlay = overlay_of([[(0.0, 9.0), (48.0, 9.0)], level(25.0)])
+  overlay = overlay_of([through([(0.0, 9.0), (48.0, 9.0)]), level(25.0)])
   expect overlay.strays(Search(0.0, 0)) == [
     once(1, below(0.0, 50.0, peak: 16.0, at: 5.0, area: 800.0)),
     once(2, above(0.0, 50.0, peak: 16.0, at: 5.0, area: 800.0)),
@@ -198,14 +144,14 @@ test "two laps stray from each other just where both have data, and the tie goes
 }
 
 test "of departures with the same area, a lap's largest is the first listed" {
-  spikes: List<Sample> = [(5.0, 3.0), (5.0, 19.0), (5.0, 11.0), (95.0, 11.0), (95.0, 19.0)]
+  spikes = through([(5.0, 3.0), (5.0, 19.0), (5.0, 11.0), (95.0, 11.0), (95.0, 19.0)])
   first = above(0.0, 10.0, peak: 6.0, at: 5.0, area: 60.0)
   expect pack_with([spikes]).strays(Search(2.0, 0)) == [Stray { id: 4, count: 3, largest: first }]
 }
 
 test "a distance of just the tolerance isn't more than it, even in tenths" {
   rows = each(1..10)
-  tenths = View { ..shown, height: 10, y: Axis { from: 0.0, to: 1.0 } }
+  tenths = View { ..ten_by_twenty, height: 10, y: Axis { from: 0.0, to: 1.0 } }
   overlay = overlay_of([level(0.05), level(0.05 + F32(rows) / 10.0)], tenths)
   distance = F64(rows) / 10.0
   expect overlay.departures(2, Search(distance, 0)).is_empty()
@@ -217,10 +163,15 @@ test "on any axes, a departure is finite, and a stretch of its ends finds it aga
   ends: (F32, F32),
 ) {
   (from, to) = (min(ends.0, ends.1), max(ends.0, ends.1))
-  view = View { ..shown, x: Axis { from, to }, y: Axis { from, to }, max_gap: F32.infinity() }
-  overlay = overlay_of([[(from, from), (to, from)], [(from, to), (to, to)]], view) catch :x_axis {
-    return
+  shown = View {
+    ..ten_by_twenty,
+    x: Axis { from, to },
+    y: Axis { from, to },
+    max_gap: F32.infinity(),
   }
+
+  edges = [from, to].map(y => through([(from, y), (to, y)]))
+  overlay = overlay_of(edges, shown) catch :x_axis { return }
 
   found = overlay.departures(2, Search(0.0, 0))
   expect found.size == 1
@@ -238,7 +189,7 @@ test "with a search, a highlight covers its lap only in its departures' columns"
   for column in 0..10 {
     for row in 0..20 {
       is_lit = (column, row) is (3, 5..=10) | (4, 10..=12) | (5, 5..=12)
-      expected = if is_lit { colors.rgb(64, 232, 255) } else { unlit.color_at(column, 19 - row) }
+      expected = if is_lit { cyan } else { unlit.color_at(column, 19 - row) }
       expect picture.color_at(column, 19 - row) == expected
     }
   }

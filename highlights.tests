@@ -3,52 +3,15 @@
 import colors { Color }
 import random
 
+import ./examples { broken, bump, cyan, level, lost, overlay_of, pack_with, ten_by_twenty, through }
 import ./laps {
   Axis, Highlight, Lap, Overlay, Picture, Search, Stretch, Thickness, UnknownLap, View,
 }
 import ./model { Pixel }
 import ./plain
 
-const shown = View {
-  width: 10,
-  height: 20,
-  x: Axis { from: 0.0, to: 100.0 },
-  y: Axis { from: 0.0, to: 40.0 },
-  max_gap: 400.0,
-}
-
 // Its columns are 1 wide, and it has three bands.
-const wide = View { ..shown, width: 400, x: Axis { from: 0.0, to: 400.0 } }
-
-const cyan = colors.rgb(64, 232, 255)
-
-type Sample = (F32, F32)
-
-fn level(y: F32) -> List<Sample> { [(0.0, y), (100.0, y)] }
-
-const bump: List<Sample> = [
-  (0.0, 11.0),
-  (32.0, 11.0),
-  (32.0, 21.0),
-  (45.0, 21.0),
-  (45.0, 25.0),
-  (58.0, 25.0),
-  (58.0, 11.0),
-  (100.0, 11.0),
-]
-
-const four_laps: List<List<Sample>> = [level(9.0), level(11.0), level(13.0), bump]
-
-// Numbers the laps from 1.
-fn overlay_of(all: [List<Sample>], view: View = shown) -> Overlay {
-  var overlay = Overlay(view)
-  for at, samples in all {
-    (xs, ys) = (samples.map(sample => sample.0), samples.map(sample => sample.1))
-    overlay.add(Lap { id: at + 1, xs, ys })
-  }
-
-  overlay
-}
+const wide = View { ..ten_by_twenty, width: 400, x: Axis { from: 0.0, to: 400.0 } }
 
 // The first and last of some columns and rows, counted from the left and the bottom.
 data Block { columns: (Int, Int), rows: (Int, Int), color: Color = cyan }
@@ -73,7 +36,7 @@ fn across(bottom: Int, top: Int, color: Color = cyan) -> Block {
 }
 
 test "a level lap covers as many rows as its thickness, which is 1 unless it's given" {
-  overlay = overlay_of(four_laps)
+  overlay = pack_with([bump])
   expect_blocks(overlay, overlay.picture([Highlight { id: 2 }]), [across(5, 5)])
   (thickness, block) = each((1, across(5, 5)), (3, across(4, 6)), (5, across(3, 7)))
   expect_blocks(overlay, overlay.picture([Highlight { id: 2, thickness }]), [block])
@@ -85,13 +48,13 @@ const thick_bump: List<Block> = [
 ]
 
 test "each pixel of a steep lap becomes a square" {
-  overlay = overlay_of(four_laps)
+  overlay = pack_with([bump])
   picture = overlay.picture([Highlight { id: 4, thickness: 3 }])
   expect_blocks(overlay, picture, thick_bump + [across(4, 6)])
 }
 
 test "with a search, squares are centered in departures, and reach past them and the stretch" {
-  overlay = overlay_of(four_laps)
+  overlay = pack_with([bump])
   highlights = [Highlight { id: 4, thickness: 3 }, Highlight { id: 2, thickness: 3 }]
   expect_blocks(overlay, overlay.picture(highlights, Search(2.0, 0)), thick_bump)
 
@@ -100,7 +63,7 @@ test "with a search, squares are centered in departures, and reach past them and
 }
 
 test "a later highlight covers an earlier one" {
-  overlay = overlay_of(four_laps)
+  overlay = pack_with([bump])
   (red, green) = (colors.rgb(255, 0, 0), colors.rgb(0, 255, 0))
   low = Highlight { id: 1, color: red, thickness: 3 }
   high = Highlight { id: 3, color: green, thickness: 3 }
@@ -109,7 +72,7 @@ test "a later highlight covers an earlier one" {
 }
 
 test "naming a lap twice gives it an outline" {
-  overlay = overlay_of(four_laps)
+  overlay = pack_with([bump])
   (black, white) = (colors.rgb(0, 0, 0), colors.rgb(255, 255, 255))
   twice = [Highlight { id: 2, color: black, thickness: 5 }, Highlight { id: 2, color: white }]
   outlined = [across(3, 4, black), across(5, 5, white), across(6, 7, black)]
@@ -117,16 +80,16 @@ test "naming a lap twice gives it an outline" {
 }
 
 test "squares are cut off at the picture's edges" {
-  overlay = overlay_of(four_laps + [level(1.0), level(500.0)])
+  overlay = pack_with([bump, level(1.0), level(500.0)])
   expect_blocks(overlay, overlay.picture([Highlight { id: 5, thickness: 15 }]), [across(0, 7)])
   expect_blocks(overlay, overlay.picture([Highlight { id: 6, thickness: 5 }]), [across(17, 19)])
 
-  tiny = overlay_of(four_laps, View { ..shown, width: 1, height: 1 })
+  tiny = pack_with([bump], View { ..ten_by_twenty, width: 1, height: 1 })
   expect tiny.picture([Highlight { id: 2, thickness: 15 }]).color_at(0, 0) == cyan
 }
 
 test "squares reach past a lap's ends, even into a band where it has no data" {
-  overlay = overlay_of([[(100.5, 11.0), (159.5, 11.0)]], wide)
+  overlay = overlay_of([through([(100.5, 11.0), (159.5, 11.0)])], wide)
   picture = overlay.picture([Highlight { id: 1, thickness: 5 }])
   expect_blocks(overlay, picture, [Block { columns: (98, 161), rows: (3, 7) }])
 }
@@ -137,18 +100,19 @@ test "a thickness is odd, and from 1 to 15" {
 }
 
 test "a thick highlight of an unknown lap is refused" {
-  overlay = overlay_of(four_laps)
+  overlay = pack_with([bump])
   expect overlay.picture([Highlight { id: 9, thickness: 3 }]) fails UnknownLap { id: 9 }
 }
-
-const lost: Sample = (F32.nan(), F32.nan())
 
 test "a narrow dropout keeps its middle open, and a wider one gets whole squares" {
   // The dropout starts at column 159, which is the last in its band.
   (columns, left_end, right_start) =
     each((1, 158, 160), (2, 158, 161), (3, 159, 161), (4, 159, 162), (5, 160, 162), (9, 160, 166))
   resumed = 159.5 + F32(columns)
-  overlay = overlay_of([[(100.5, 11.0), (158.5, 11.0), lost, (resumed, 11.0), (200.5, 11.0)]], wide)
+  overlay = overlay_of(
+    [through([(100.5, 11.0), (158.5, 11.0), lost, (resumed, 11.0), (200.5, 11.0)])],
+    wide,
+  )
   expect_blocks(overlay, overlay.picture([Highlight { id: 1, thickness: 5 }]), [
     Block { columns: (98, left_end), rows: (3, 7) },
     Block { columns: (right_start, 202), rows: (3, 7) },
@@ -156,7 +120,7 @@ test "a narrow dropout keeps its middle open, and a wider one gets whole squares
 }
 
 test "the sides of a dropout get whole squares if they're too far apart in height to touch" {
-  overlay = overlay_of([[(0.0, 11.0), (35.0, 11.0), lost, (55.0, 23.0), (100.0, 23.0)]])
+  overlay = overlay_of([through([(0.0, 11.0), (35.0, 11.0), lost, (55.0, 23.0), (100.0, 23.0)])])
   expect_blocks(overlay, overlay.picture([Highlight { id: 1, thickness: 5 }]), [
     Block { columns: (0, 5), rows: (3, 7) },
     Block { columns: (3, 9), rows: (9, 13) },
@@ -164,7 +128,7 @@ test "the sides of a dropout get whole squares if they're too far apart in heigh
 }
 
 test "a dropout inside a column keeps a row open" {
-  overlay = overlay_of([[(45.0, 5.0), (45.0, 11.0), lost, (46.0, 19.0), (46.0, 25.0)]])
+  overlay = overlay_of([through([(45.0, 5.0), (45.0, 11.0), lost, (46.0, 19.0), (46.0, 25.0)])])
   expect_blocks(overlay, overlay.picture([Highlight { id: 1, thickness: 5 }]), [
     Block { columns: (2, 6), rows: (0, 6) },
     Block { columns: (2, 6), rows: (8, 14) },
@@ -172,9 +136,9 @@ test "a dropout inside a column keeps a row open" {
 }
 
 test "a departure's squares don't reach over a dropout to a piece that the search hides" {
-  broken: List<Sample> = [(0.0, 25.0), (35.0, 25.0), lost, (65.0, 25.0), (100.0, 25.0)]
+  parted = through([(0.0, 25.0), (35.0, 25.0), lost, (65.0, 25.0), (100.0, 25.0)])
   (overlay, search) =
-    (overlay_of([level(1.0), broken]), Search(2.0, 0, Stretch { from: 0.0, to: 40.0 }))
+    (overlay_of([level(1.0), parted]), Search(2.0, 0, Stretch { from: 0.0, to: 40.0 }))
   (thickness, rows) = each((3, (11, 13)), (7, (9, 15)))
   picture = overlay.picture([Highlight { id: 2, thickness }], search)
   expect_blocks(overlay, picture, [Block { columns: (0, 4), rows }])
@@ -219,9 +183,11 @@ fn piece_count(pixels: [Pixel]) -> Int { Set.of(model.pieces_of(pixels).values()
 
 const all_thicknesses: List<Thickness> = [1, 3, 5, 7, 9, 11, 13, 15]
 
+// It has no data in column 4, and resumes four rows higher.
+const stepped = through([(0.0, 11.0), (35.0, 11.0), (45.0, F32.nan()), (55.0, 19.0), (100.0, 19.0)])
+
 test "an outline keeps a dropout open where its sides are at different heights" {
-  overlay =
-    overlay_of([[(0.0, 11.0), (35.0, 11.0), (45.0, F32.nan()), (55.0, 19.0), (100.0, 19.0)]])
+  overlay = overlay_of([stepped])
   expect piece_count(covered_by(overlay, [7, 3])) == 2
   expect covered_by(overlay, [7, 3]) == covered_by(overlay, [7])
   for first in all_thicknesses {
@@ -238,8 +204,7 @@ test "an outline keeps a dropout open where its sides are at different heights" 
 }
 
 test "an outlined level line has square ends at a dropout" {
-  overlay =
-    overlay_of([[(0.0, 11.0), (35.0, 11.0), (45.0, F32.nan()), (55.0, 11.0), (100.0, 11.0)]])
+  overlay = overlay_of([broken])
   (black, white) = (colors.rgb(0, 0, 0), colors.rgb(255, 255, 255))
   picture = overlay.picture([
     Highlight { id: 1, color: black, thickness: 5 },
@@ -256,8 +221,8 @@ test "an outlined level line has square ends at a dropout" {
 
 test "a steep lap covers all that it does when it's thinner, beside a dropout too" {
   (x, y) = (Axis { from: 0.0, to: 40.0 }, Axis { from: 0.0, to: 44.0 })
-  steep: List<Sample> = [(17.5, 1.0), (20.0, 21.0), lost, (20.5, 25.0), (22.5, 41.0)]
-  overlay = overlay_of([steep], View { ..shown, width: 40, height: 44, x, y })
+  steep = through([(17.5, 1.0), (20.0, 21.0), lost, (20.5, 25.0), (22.5, 41.0)])
+  overlay = overlay_of([steep], View { ..ten_by_twenty, width: 40, height: 44, x, y })
   expect Set.of(covered_by(overlay, [3])).has_all(Set.of([(19, 24), (19, 25)]))
   for thickness in all_thicknesses[1..] {
     covered = covered_by(overlay, [thickness])

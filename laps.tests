@@ -1,13 +1,9 @@
 import random { Rng }
 
 import ./bench/track
+import ./examples { background, broken, level, overlay_of, pack_with, ten_by_twenty, through }
 import ./model { Channel, Move, Pixel, channel_of, small_view }
 import ./plain
-
-fn lap_of(id: Int, channel: Channel) -> Lap { Lap { id, xs: channel.xs, ys: channel.ys } }
-
-// A level line right across the small view.
-fn level(y: F32) -> Channel { Channel { xs: [0.0, 6.0, 12.0, 18.0], ys: [y, y, y, y] } }
 
 // With so few ids, steps often name the same lap.
 type Id = Int where 0 <= it <= 4
@@ -21,9 +17,9 @@ fn after(actions: [Action]) -> (Overlay, Map<Int, Channel>) {
       :add(id, moves) => {
         channel = channel_of(moves)
         if kept.has(id) {
-          expect overlay.add(lap_of(id, channel)) fails DuplicateLap { .. }
+          expect overlay.add(channel.as_lap(id)) fails DuplicateLap { .. }
         } else {
-          overlay.add(lap_of(id, channel))
+          overlay.add(channel.as_lap(id))
           kept[id] = channel
         }
       }
@@ -57,8 +53,7 @@ test "any floats at all add one weight to each column with a sample, and come ou
   shown = View { width: 1 + Int(width), height: 1 + Int(height), x: axis, y: axis, max_gap: 9.0 }
   var overlay = Overlay(shown) catch _ { return }
   ordered = samples.sorted_by(sample => sample.0)
-  xs = ordered.map(sample => sample.0)
-  ys = ordered.map(sample => sample.1)
+  Channel { xs, ys } = through(ordered)
   overlay.add(Lap { id: 0, xs, ys }) catch BadLap(bad) {
     expect bad.flaw is :infinite(at) and not (xs[at].is_finite() and ys[at].is_finite())
     return
@@ -77,35 +72,34 @@ test "any floats at all add one weight to each column with a sample, and come ou
 }
 
 test "a lap with a flaw at its very end leaves nothing behind" {
-  var overlay = Overlay(small_view)
-  overlay.add(lap_of(1, level(4.0)))
+  var overlay = overlay_of([level(4.0)])
   before = copy overlay
-  expect overlay.add(Lap { id: 2, xs: [1.0, 7.0, 6.0], ys: [1.0, 1.0, 1.0] }) fails BadLap { .. }
+  expect overlay.add(Lap { id: 2, xs: [5.0, 25.0, 20.0], ys: [1.0, 1.0, 1.0] }) fails BadLap { .. }
   expect overlay == before
 }
 
 test "a full overlay refuses a lap before a counter can overflow" {
-  var overlay = Overlay(View { ..small_view, width: 1, height: 1 })
+  var overlay = Overlay(View { ..ten_by_twenty, width: 1, height: 1 })
   for id in 0..max_laps { overlay.add(Lap { id, xs: [1.0], ys: [1.0] }) }
-  expect overlay.add(lap_of(-1, level(1.0))) fails Full {}
-  expect overlay.add_all([lap_of(-1, level(1.0))]) fails Full {}
+  expect overlay.add(level(1.0).as_lap(-1)) fails Full {}
+  expect overlay.add_all([level(1.0).as_lap(-1)]) fails Full {}
   expect overlay.column(0)[0] == 77_470 * 55_440
 
   // No lap with data can score less than these do, and only one with none may score 0.
   expect overlay.ranking().all(score => score.unusualness > 0.0)
 
   overlay.remove(0)
-  expect overlay.add(lap_of(-1, level(1.0))) succeeds
+  expect overlay.add(level(1.0).as_lap(-1)) succeeds
 }
 
 test "the lap that leaves the usual path ranks first, and ties go by id" {
-  var overlay = Overlay(small_view)
-  for id in [5, 3, 4, 6] { overlay.add(lap_of(id, level(4.0))) }
-  overlay.add(lap_of(9, level(40.0)))
+  var overlay = Overlay(ten_by_twenty)
+  for id in [5, 3, 4, 6] { overlay.add(level(4.0).as_lap(id)) }
+  overlay.add(level(31.0).as_lap(9))
   ranking = overlay.ranking()
   expect ranking.map(score => score.id) == [9, 3, 4, 5, 6]
-  expect ranking[0].unusualness.is_near(6.0, 1e-5)
-  expect ranking[1..].all(score => score.unusualness.is_near(6.0 / 49.0, 1e-5))
+  expect ranking[0].unusualness.is_near(10.0, 1e-5)
+  expect ranking[1..].all(score => score.unusualness.is_near(10.0 / 49.0, 1e-5))
 }
 
 test "a short excursion outranks a steep path that other laps share" {
@@ -115,34 +109,17 @@ test "a short excursion outranks a steep path that other laps share" {
     ys: [0.0, 44.0, 0.0, 44.0, 0.0, 44.0, 0.0],
   }
 
-  for id in 0..10 { overlay.add(lap_of(id, zigzag)) }
+  for id in 0..10 { overlay.add(zigzag.as_lap(id)) }
   overlay.add(Lap { id: 99, xs: [1.0, 2.0], ys: [50.0, 50.0] })
   expect overlay.ranking()[0].id == 99
 }
 
 test "a dropout doesn't make a lap unusual" {
-  var overlay = Overlay(small_view)
-  for id in 0..3 { overlay.add(lap_of(id, level(4.0))) }
-  overlay.add(lap_of(3, Channel { ..level(4.0), ys: [4.0, 4.0, F32.nan(), 4.0] }))
-  expect overlay.ranking().last()?.id == 3
-}
-
-const ten_by_twenty = View {
-  width: 10,
-  height: 20,
-  x: Axis { from: 0.0, to: 100.0 },
-  y: Axis { from: 0.0, to: 40.0 },
-  max_gap: 400.0,
+  expect overlay_of([level(11.0), level(11.0), level(11.0), broken]).ranking().last()?.id == 4
 }
 
 test "a lap outside the view ranks last with 0, and one with a single sample just ahead of it" {
-  var overlay = Overlay(ten_by_twenty)
-  for at, y in [F32(9), 11.0, 13.0] {
-    overlay.add(Lap { id: at + 1, xs: [0.0, 100.0], ys: [y, y] })
-  }
-
-  overlay.add(Lap { id: 4, xs: [5000.0, 5100.0], ys: [35.0, 35.0] })
-  overlay.add(Lap { id: 5, xs: [5.0], ys: [11.0] })
+  overlay = pack_with([through([(5000.0, 35.0), (5100.0, 35.0)]), through([(5.0, 11.0)])])
   ranking = overlay.ranking()
   expect ranking[4] == Score { id: 4, unusualness: 0.0 }
   expect ranking[3].id == 5 and ranking[3].unusualness.is_near(1.0 / 17.0, 1e-8)
@@ -201,13 +178,11 @@ test "a lap scores exactly the same whether or not it has been added" (
 ) {
   var overlay = after(actions).0
   channel = channel_of(moves)
-  before = overlay.judge(lap_of(9, channel))
-  overlay.add(lap_of(9, channel))
+  before = overlay.judge(channel.as_lap(9))
+  overlay.add(channel.as_lap(9))
   expect overlay.ranking().has(Score { id: 9, unusualness: before })
-  expect overlay.judge(lap_of(9, channel)) fails DuplicateLap { id: 9 }
+  expect overlay.judge(channel.as_lap(9)) fails DuplicateLap { id: 9 }
 }
-
-const dark = colors.rgb(4, 4, 12)
 
 test "the picture is lit just where there's weight, with low values at the bottom" (
   actions: List<Action>,
@@ -216,19 +191,20 @@ test "the picture is lit just where there's weight, with low values at the botto
   picture = overlay.picture()
   for column in 0..model.columns {
     for row, count in overlay.column(column) {
-      expect (picture.color_at(column, model.rows - 1 - row) == dark) == (count == 0)
+      expect (picture.color_at(column, model.rows - 1 - row) == background) == (count == 0)
     }
   }
 }
 
 test "a highlight covers its own lap, and leaves its dropout open" {
-  var overlay = Overlay(small_view)
-  overlay.add(lap_of(1, level(1.0)))
-  overlay.add(lap_of(2, Channel { ..level(50.0), ys: [50.0, 50.0, F32.nan(), 50.0] }))
+  overlay = overlay_of([level(1.0), broken])
   green = colors.rgb(0, 255, 0)
   picture = overlay.picture([Highlight { id: 2, color: green }])
-  expect List.filled_by(6, x => picture.color_at(x, 0)) == [green, green, green, dark, dark, green]
-  expect picture.color_at(0, 16) == colors.rgb(255, 253, 226)
+  for x in 0..10 {
+    expect picture.color_at(x, 14) == if x == 4 { background } else { green }
+  }
+
+  expect picture.color_at(0, 19) == colors.rgb(255, 253, 226)
   expect overlay.picture([Highlight { id: 3 }]) fails UnknownLap { id: 3 }
 }
 
@@ -243,7 +219,7 @@ test "a picture's file has its width, its height and its pixels, and a highlight
 test "a batch adds just what its laps do one at a time" (many: List<List<Move>>, width: u8) {
   shown = View { ..small_view, width: 1 + 2 * Int(width) }  // That's up to four bands.
   channels = many.map(moves => channel_of(moves))
-  batch = List.filled_by(channels.size, id => lap_of(id, channels[id]))
+  batch = List.filled_by(channels.size, id => channels[id].as_lap(id))
   var singly = Overlay(shown), at_once = Overlay(shown)
   for lap in batch { singly.add(lap) }
   at_once.add_all(batch)
@@ -251,13 +227,12 @@ test "a batch adds just what its laps do one at a time" (many: List<List<Move>>,
 }
 
 test "a batch with one lap that's refused adds none" {
-  var overlay = Overlay(small_view)
   good = level(4.0)
-  overlay.add(lap_of(1, good))
+  var overlay = overlay_of([good])
   before = copy overlay
-  expect overlay.add_all([lap_of(2, good), lap_of(1, good)]) fails DuplicateLap { id: 1 }
-  expect overlay.add_all([lap_of(2, good), lap_of(2, good)]) fails DuplicateLap { id: 2 }
-  expect overlay.add_all([lap_of(2, good), Lap { id: 3, xs: [1.0], ys: [] }]) fails BadLap { .. }
+  expect overlay.add_all([good.as_lap(2), good.as_lap(1)]) fails DuplicateLap { id: 1 }
+  expect overlay.add_all([good.as_lap(2), good.as_lap(2)]) fails DuplicateLap { id: 2 }
+  expect overlay.add_all([good.as_lap(2), Lap { id: 3, xs: [1.0], ys: [] }]) fails BadLap { .. }
   expect overlay == before
 }
 
@@ -283,7 +258,7 @@ fn Twins.new(width: Side, height: Side, seed: u32) -> Twins {
 // Adds laps that start just left of a column. If there are several, they go in as a batch.
 fn Twins.add(edit self, count: Size, column: Int, samples: Int) {
   channels = List.filled_by(count, _ => model.any_lap(edit @rng, @real.grid.view, column, samples))
-  batch = List.filled_by(count, at => lap_of(@next_id + at, channels[at]))
+  batch = List.filled_by(count, at => channels[at].as_lap(@next_id + at))
   if count == 1 { @real.add(batch[0]) } else { @real.add_all(batch) }
   for channel in channels {
     @exact.add(@next_id, channel)
@@ -367,12 +342,12 @@ test "each lap in a crowd scores exactly what it's judged once it has been remov
     id => model.any_lap(edit rng, shown, band_width - 10, if id < long { 24 } else { 3 }),
   )
   var overlay = Overlay(shown)
-  overlay.add_all(List.filled_by(count, id => lap_of(id, channels[id])))
+  overlay.add_all(List.filled_by(count, id => channels[id].as_lap(id)))
   expect overlay.bands.map(each => each.laps.strokes.size >= band.crowd) == are_priced
   for Score { id, unusualness } in overlay.ranking() {
     overlay.remove(id)
-    expect overlay.judge(lap_of(id, channels[id])) == unusualness
-    overlay.add(lap_of(id, channels[id]))
+    expect overlay.judge(channels[id].as_lap(id)) == unusualness
+    overlay.add(channels[id].as_lap(id))
   }
 }
 
@@ -615,19 +590,18 @@ test "each lap's departures are what it's given once it has been removed" (seed:
   (width, height) = [(1 + rng.below(400), 1 + rng.below(300)), (3, 55_440)][rng.below(2)]
   var overlay = Overlay(View { width, height, x: ten, y: ten, max_gap: 1.0 })
   channels = List.filled_by(1 + rng.below(8), _ => plain.any_lap(edit rng))
-  overlay.add_all(List.filled_by(channels.size, id => lap_of(id, channels[id])))
+  overlay.add_all(List.filled_by(channels.size, id => channels[id].as_lap(id)))
   search = Search([0.0, rng.float()][rng.below(2)], trim)
   for id, channel in channels {
     listed = overlay.departures(id, search)
     overlay.remove(id)
-    expect overlay.check(lap_of(id, channel), search) == listed
-    overlay.add(lap_of(id, channel))
+    expect overlay.check(channel.as_lap(id), search) == listed
+    overlay.add(channel.as_lap(id))
   }
 }
 
 test "a check is refused just as judging is" {
-  var overlay = Overlay(small_view)
-  overlay.add(lap_of(1, level(4.0)))
+  overlay = overlay_of([level(4.0)])
   search = Search(0.0, 0)
   (channel, flaw) = each(
     (Channel { xs: [1.0], ys: [] }, Flaw.sizes_differ),
@@ -635,11 +609,11 @@ test "a check is refused just as judging is" {
     (Channel { xs: [2.0, 1.0], ys: [1.0, 1.0] }, Flaw.goes_backward(1)),
   )
 
-  expect overlay.check(lap_of(2, channel), search) fails BadLap(bad)
+  expect overlay.check(channel.as_lap(2), search) fails BadLap(bad)
     and bad == BadLap { id: 2, flaw }
-  expect overlay.check(lap_of(1, level(4.0)), search) fails DuplicateLap { id: 1 }
-  expect overlay.check(lap_of(1, channel), search) fails DuplicateLap { id: 1 }
-  expect overlay.judge(lap_of(1, channel)) fails DuplicateLap { id: 1 }
+  expect overlay.check(level(4.0).as_lap(1), search) fails DuplicateLap { id: 1 }
+  expect overlay.check(channel.as_lap(1), search) fails DuplicateLap { id: 1 }
+  expect overlay.judge(channel.as_lap(1)) fails DuplicateLap { id: 1 }
 }
 
 // Each pixel's part of a score is exactly the plain version's. They're added up in another order,
@@ -650,10 +624,10 @@ fn is_same_score(fast: F64, slow: F64) -> Bool { fast.is_near(slow, slow * 1e-14
 fn compare_with_plain(shown: View, channels: [Channel]) {
   var fast = Overlay(shown), slow = plain.Overlay(shown)
   half = channels.size / 2
-  fast.add_all(List.filled_by(half, id => lap_of(id, channels[id])))
+  fast.add_all(List.filled_by(half, id => channels[id].as_lap(id)))
   for channel in channels[..half] { slow.draw(channel, 1) }
   for oldest, channel in channels[half..] {
-    lap = lap_of(half + oldest, channel)
+    lap = channel.as_lap(half + oldest)
     judged = fast.judge(lap)
     expect is_same_score(judged, slow.unusualness(channel, is_added: false))
     fast.add(lap)
@@ -707,7 +681,7 @@ test "a batch that's large enough to be tallied adds just what its laps do one a
   (width, height) = each((171, 1), (171, 1080), (7, 48), (3, 5000))
   shown = View { width, height, x: ten, y: ten, max_gap: 1.0 }
   channels = List.filled_by(600, _ => plain.any_lap(edit rng))
-  batch = List.filled_by(channels.size, id => lap_of(id, channels[id]))
+  batch = List.filled_by(channels.size, id => channels[id].as_lap(id))
   var singly = Overlay(shown), at_once = Overlay(shown)
   for lap in batch { singly.add(lap) }
   for half in batch.chunks(300) { at_once.add_all(half) }
@@ -722,7 +696,7 @@ test "any finite floats are drawn as the plain version draws them" (
   axis = Axis { from: min(ends.0, ends.1), to: max(ends.0, ends.1) }
   shown = View { width: 1 + Int(width), height: 70, x: axis, y: axis, max_gap: F32.infinity() }
   _ = Grid(shown) catch _ { return }
-  finite = samples.filter(((x, y)) => x.is_finite() and y.is_finite()).sorted_by(sample => sample.0)
-  channel = Channel { xs: finite.map(sample => sample.0), ys: finite.map(sample => sample.1) }
+  finite = samples.filter(((x, y)) => x.is_finite() and y.is_finite())
+  channel = through(finite.sorted_by(sample => sample.0))
   compare_with_plain(shown, [channel, channel])
 }

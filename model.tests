@@ -4,6 +4,7 @@
 import big
 import random { Rng }
 
+import ./line { Lap }
 import ./reach { Direction }
 import ./searching { Search }
 import ./usual_path { Departure }
@@ -41,6 +42,8 @@ pub type Move = to(Step, Level) | stay(Level) | spike(Step, Sign, Power) | lose_
 
 // A channel holds its own samples, where a Lap borrows them.
 pub data Channel { xs: List<F32>, ys: List<F32> }
+
+pub fn Channel.as_lap(self, id: Int) -> Lap { Lap { id, xs: @xs, ys: @ys } }
 
 pub fn channel_of(moves: [Move]) -> Channel {
   var xs = List<F32>(), ys = List<F32>(), x = -4

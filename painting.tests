@@ -62,7 +62,7 @@ test "generated laps are painted as the plain version paints them" (seed: u32) {
   var bands = List.filled_by(shown.width.ceil_div(band_width), number => Band(shown, number))
   for seat in 0..rng.below(6) {
     channel = plain.any_lap(edit rng)
-    checked = Line(grid, Lap { id: 0, xs: channel.xs, ys: channel.ys })
+    checked = Line(grid, channel.as_lap(0))
     for edit band in bands { band.add_all(grid, [checked], [u32(seat)]) }
   }
 

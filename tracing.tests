@@ -86,7 +86,7 @@ test "a flawed lap is refused, with the sample that's at fault" {
 
 test "the spans cover just the pixels that the model crosses" (moves: List<Move>) {
   channel = channel_of(moves)
-  spans = spans_of(Grid(small_view), Lap { id: 0, xs: channel.xs, ys: channel.ys })
+  spans = spans_of(Grid(small_view), channel.as_lap(0))
   for column in 0..model.columns {
     crossed = channel.rows_crossed(column)
     for row in 0..model.rows {
