@@ -1,9 +1,7 @@
 import random
 
-import ./line { Lap }
 import ./model { Move, channel_of, small_view }
 import ./plain
-import ./view { Axis }
 
 test "each pixel gets the model's weight" (moves: List<Move>) {
   (channel, grid) = (channel_of(moves), Grid(small_view))
@@ -23,9 +21,8 @@ test "each pixel gets the model's weight" (moves: List<Move>) {
 test "price lists give each lap exactly the cost of its pixels, as laps come and go" (seed: u32) {
   set_time_limit(120s)
   var rng = random.new(seed)
-  ten = Axis { from: 0.0, to: 10.0 }
   height = [1, 16, 1 + rng.below(300), 1008, 1080, 5000, 55_440][rng.below(7)]
-  shown = View { width: 1 + rng.below(9), height, x: ten, y: ten, max_gap: 1.0 }
+  shown = plain.view_of(1 + rng.below(9), height)
   (grid, kept) = (Grid(shown), 1 + rng.below(60))
   var band = Band(shown, 0)
   for seat in 0..200 {

@@ -147,9 +147,9 @@ test "a departure's squares don't reach over a dropout to a piece that the searc
 test "a lap with no dropout gets a whole square around each pixel that has its weight" (seed: u32) {
   set_time_limit(120s)
   var rng = random.new(seed)
-  (ten, lap) = (Axis { from: 0.0, to: 10.0 }, plain.any_lap(edit rng))
+  lap = plain.any_lap(edit rng)
   (width, height, radius) = (1 + rng.below(200), 1 + rng.below(80), rng.below(8))
-  var overlay = Overlay(View { width, height, x: ten, y: ten, max_gap: F32.infinity() })
+  var overlay = Overlay(plain.view_of(width, height, max_gap: F32.infinity()))
   overlay.add(Lap { id: 1, xs: lap.xs, ys: lap.ys.map(y => if y.is_nan() { 5.0 } else { y }) })
 
   var expected = copy overlay.picture().rgb

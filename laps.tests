@@ -586,9 +586,8 @@ test "a highlight covers every thinner one and each square with room, and only i
 test "each lap's departures are what it's given once it has been removed" (seed: u32, trim: Trim) {
   set_time_limit(120s)
   var rng = random.new(seed)
-  ten = Axis { from: 0.0, to: 10.0 }
   (width, height) = [(1 + rng.below(400), 1 + rng.below(300)), (3, 55_440)][rng.below(2)]
-  var overlay = Overlay(View { width, height, x: ten, y: ten, max_gap: 1.0 })
+  var overlay = Overlay(plain.view_of(width, height))
   channels = List.filled_by(1 + rng.below(8), _ => plain.any_lap(edit rng))
   overlay.add_all(List.filled_by(channels.size, id => channels[id].as_lap(id)))
   search = Search([0.0, rng.float()][rng.below(2)], trim)
@@ -651,11 +650,10 @@ fn compare_with_plain(shown: View, channels: [Channel]) {
 test "generated laps get the plain version's counters and scores" (seed: u32) {
   set_time_limit(120s)
   var rng = random.new(seed)
-  ten = Axis { from: 0.0, to: 10.0 }
   height = [1, 40, 1 + rng.below(300), 1080, 5000][rng.below(5)]
   width = 1 + rng.below(min(400, 200_000 / height))
   channels = List.filled_by(2 + rng.below(8), _ => plain.any_lap(edit rng))
-  compare_with_plain(View { width, height, x: ten, y: ten, max_gap: 1.0 }, channels)
+  compare_with_plain(plain.view_of(width, height), channels)
 }
 
 test "so do braking traces, on the whole lap and zoomed in" {
@@ -669,17 +667,15 @@ test "so do braking traces, on the whole lap and zoomed in" {
 test "and so does a crowd, which is ranked by price lists" {
   set_time_limit(120s)
   var rng = random.new(1)
-  ten = Axis { from: 0.0, to: 10.0 }
   channels = List.filled_by(500, _ => plain.any_lap(edit rng))
-  compare_with_plain(View { width: 171, height: 300, x: ten, y: ten, max_gap: 1.0 }, channels)
+  compare_with_plain(plain.view_of(171, 300), channels)
 }
 
 test "a batch that's large enough to be tallied adds just what its laps do one at a time" {
   set_time_limit(120s)
   var rng = random.new(2)
-  ten = Axis { from: 0.0, to: 10.0 }
   (width, height) = each((171, 1), (171, 1080), (7, 48), (3, 5000))
-  shown = View { width, height, x: ten, y: ten, max_gap: 1.0 }
+  shown = plain.view_of(width, height)
   channels = List.filled_by(600, _ => plain.any_lap(edit rng))
   batch = List.filled_by(channels.size, id => channels[id].as_lap(id))
   var singly = Overlay(shown), at_once = Overlay(shown)

@@ -1,8 +1,8 @@
 import random
 
-import ./line { Lap, Line }
+import ./line { Line }
 import ./plain
-import ./view { Axis, Grid }
+import ./view { Grid }
 
 fn brightness(color: Rgb) -> Int { 2 * Int(color[0]) + 7 * Int(color[1]) + Int(color[2]) }
 
@@ -49,14 +49,7 @@ fn plain_paint(shown: View, bands: [Band]) -> Picture {
 test "generated laps are painted as the plain version paints them" (seed: u32) {
   set_time_limit(120s)
   var rng = random.new(seed)
-  ten = Axis { from: 0.0, to: 10.0 }
-  shown = View {
-    width: 1 + rng.below(300),
-    height: 1 + rng.below(150),
-    x: ten,
-    y: ten,
-    max_gap: 1.0,
-  }
+  shown = plain.view_of(1 + rng.below(300), 1 + rng.below(150))
 
   grid = Grid(shown)
   var bands = List.filled_by(shown.width.ceil_div(band_width), number => Band(shown, number))

@@ -5,7 +5,7 @@
 import random { Rng }
 
 import ./model { Channel }
-import ./view { View }
+import ./view { Axis, Side, View }
 
 const lap_weight = 55_440
 
@@ -116,6 +116,12 @@ pub fn Overlay.unusualness(self, lap: Channel, is_added: Bool) -> F64 {
   }
 
   total * 3465.0 / F64(lap_weight)
+}
+
+// Returns a view of the area that `any_lap` wanders over.
+pub fn view_of(width: Side, height: Side, max_gap: F32 = 1.0) -> View {
+  ten = Axis { from: 0.0, to: 10.0 }
+  View { width, height, x: ten, y: ten, max_gap }
 }
 
 // Makes up a lap that wanders over 0 to 10 each way. Its samples may be dense or sparse, its line

@@ -5,7 +5,6 @@ import ./model { Channel, Move, Power, channel_of, small_view }
 import ./plain
 import ./view { Axis, View }
 
-const ten = Axis { from: 0.0, to: 10.0 }
 const nan = F32.nan()
 
 // Returns the spans of every band from left to right, with their columns in the whole view.
@@ -28,7 +27,7 @@ fn spans_of(grid: Grid, lap: Lap) -> List<Span> {
 
 // Traces a lap on ten columns and ten rows, and writes each span as "column:low-high".
 fn traced(xs: [F32], ys: [F32], max_gap: F32 = F32.infinity()) -> Text {
-  grid = Grid(View { width: 10, height: 10, x: ten, y: ten, max_gap })
+  grid = Grid(plain.view_of(10, 10, max_gap))
   spans_of(grid, Lap { id: 7, xs, ys }).map(s => "{s.column}:{s.low}-{s.high}").join(" ")
 }
 
@@ -117,7 +116,7 @@ test "long lines are traced as the plain version traces them" (seed: u32, width:
     ys.push(F32(5.0 + 3.0 * rng.normal()))
   }
 
-  grid = Grid(View { width: 60 + Int(width), height: 1000, x: ten, y: ten, max_gap: 1.0 })
+  grid = Grid(plain.view_of(60 + Int(width), 1000))
   var fast = List.filled(grid.view.width, List<Int>())
   for span in spans_of(grid, Lap { id: 0, xs, ys }) {
     for row in span.low..=span.high { fast[span.column].push(row) }
@@ -131,7 +130,7 @@ test "and so are lines with hundreds of samples in a column" (seed: u32) {
   count = 1 + rng.below(4000)
   xs = List.filled_by(count, at => F32(11 * at) / F32(count) - 0.5)
   ys = List.filled_by(count, _ => F32(5.0 + rng.normal()))
-  grid = Grid(View { width: 1 + rng.below(40), height: 1000, x: ten, y: ten, max_gap: 20.0 })
+  grid = Grid(plain.view_of(1 + rng.below(40), 1000, max_gap: 20.0))
   expect spans_of(grid, Lap { id: 0, xs, ys }).map(span => (Int(span.low), Int(span.high)))
     == plain.pixels_of(grid.view, Channel { xs, ys })
       .filter_map(pixels => { ((try pixels.first()).0, (try pixels.last()).0) })

@@ -2,11 +2,9 @@
 
 import laps { Axis, Highlight, Lap, Overlay, Search, View, lap_weight, max_laps }
 
-const unit = Axis { from: 0.0, to: 1.0 }
+import ./checking { check }
 
-fn check(rule: Str, holds: Bool) {
-  if not holds { panic("it's not true that {rule}") }
-}
+const unit = Axis { from: 0.0, to: 1.0 }
 
 // The lap has to cross every pixel that has any weight.
 fn check_thickest(overlay: Overlay, id: Int) {

@@ -4,10 +4,7 @@ import laps { Axis, Lap, Listing, Overlay, Search, Stretch, View }
 import parallel
 
 import ../bench/track
-
-fn check(rule: Str, holds: Bool) {
-  if not holds { panic("it's not true that {rule}") }
-}
+import ./checking { check }
 
 // The time is judged against that of `strays`, so that a slow machine passes too.
 fn timed_report(overlay: Overlay, search: Search) -> List<Listing> {

@@ -4,6 +4,7 @@
 import laps { Axis, Highlight, Lap, Overlay, Search, View, lap_weight }
 
 import ../demo/circuit
+import ./checking { check }
 
 const lap_count = 5000
 
@@ -20,10 +21,6 @@ fn timed<T, E>(stage: Str, work: fn() -> T fails E) -> T fails E {
   outcome = work()
   Console.print("{stage.pad_end(10)} {(Clock.monotonic() - start).ms()} ms")
   outcome
-}
-
-fn check(rule: Str, holds: Bool) {
-  if not holds { panic("it's not true that {rule}") }
 }
 
 fn totals(overlay: Overlay) -> List<Int> {
