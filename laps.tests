@@ -1,38 +1,10 @@
-import random { Rng }
+import random
 
-import ./bench/track
+import ./actions { Action, after }
 import ./examples { background, broken, level, overlay_of, pack_with, ten_by_twenty, through }
 import ./model { Channel, Move, Pixel, channel_of, small_view }
 import ./plain
-
-// With so few ids, steps often name the same lap.
-type Id = Int where 0 <= it <= 4
-type Action = add(Id, List<Move>) | remove(Id)
-
-// Takes each action in an overlay and in a plain Map, and returns both.
-fn after(actions: [Action]) -> (Overlay, Map<Int, Channel>) {
-  var overlay = Overlay(small_view), kept = Map<Int, Channel>()
-  for action in actions {
-    match action {
-      :add(id, moves) => {
-        channel = channel_of(moves)
-        if kept.has(id) {
-          expect overlay.add(channel.as_lap(id)) fails DuplicateLap { .. }
-        } else {
-          overlay.add(channel.as_lap(id))
-          kept[id] = channel
-        }
-      }
-      :remove(id) => if kept.swap_remove(id) is none {
-        expect overlay.remove(id) fails UnknownLap { .. }
-      } else {
-        overlay.remove(id)
-      }
-    }
-  }
-
-  (overlay, kept)
-}
+import ./twins { Twins }
 
 test "the counters are the sum of the laps that are left" (actions: List<Action>) {
   (overlay, kept) = after(actions)
@@ -247,54 +219,6 @@ test "a failure's message names the lap and the sample" {
   expect "{BadView.max_gap}" == "max_gap has to be zero or more"
 }
 
-// An overlay beside the exact model of it, on a view of any size.
-type Twins { real: Overlay, exact: model.Overlay, ids: List<Int> = [], next_id: Int = 0, rng: Rng }
-
-fn Twins.new(width: Side, height: Side, seed: u32) -> Twins {
-  shown = model.view_of(width, height)
-  Twins { real: Overlay(shown), exact: model.Overlay(shown), rng: random.new(seed) }
-}
-
-// Adds laps that start just left of a column. If there are several, they go in as a batch.
-fn Twins.add(edit self, count: Size, column: Int, samples: Int) {
-  channels = List.filled_by(count, _ => model.any_lap(edit @rng, @real.grid.view, column, samples))
-  batch = List.filled_by(count, at => channels[at].as_lap(@next_id + at))
-  if count == 1 { @real.add(batch[0]) } else { @real.add_all(batch) }
-  for channel in channels {
-    @exact.add(@next_id, channel)
-    @ids.push(@next_id)
-    @next_id += 1
-  }
-}
-
-fn Twins.remove_any(edit self, count: Size) {
-  for _ in 0..count {
-    id = @ids.remove(@rng.below(@ids.size))
-    @real.remove(id)
-    @exact.remove(id)
-  }
-}
-
-// Laps of all lengths come and go, so a seat often passes to a lap that's in other bands.
-fn Twins.churn(edit self, steps: Int) {
-  for _ in 0..steps {
-    column = @rng.below(@real.bands.size) * band_width
-    @add(1 + @rng.below(2), column, samples: [3, 12, 150][@rng.below(3)])
-    @remove_any(min(@rng.below(3), @ids.size))
-  }
-}
-
-fn Twins.compare(self) {
-  for column, weights in @exact.weights() { expect @real.column(column) == weights }
-  (ranking, scores) = (@real.ranking(), @exact.scores())
-  expect ranking.map(score => score.id).sorted() == @ids
-  expect ranking.is_sorted_by(score => (-score.unusualness, score.id))
-  for Score { id, unusualness } in ranking {
-    exact = scores.get(id) else 0.0
-    expect unusualness.is_near(exact, exact * 1e-6)  // Each pixel's cost is an F32.
-  }
-}
-
 test "laps that cross the edges of bands get the model's counters and scores" (seed: u32) {
   set_time_limit(120s)
   var rng = random.new(seed)
@@ -392,32 +316,6 @@ test "a lap that takes over a seat gets nothing of the last one's, even in a ban
   expect reused.column(1) == [0, 0, 0, 0] and reused.column(shown.width - 1) == [0, 0, 0, 55_440]
 }
 
-// Its tolerance is often a whole number of rows, and its stretch often ends on a column's edge.
-fn Twins.any_search(edit self) -> Search {
-  length = 3 * @real.grid.view.width
-  from = @rng.below(length + 12) - 6
-  stretch = Stretch { from: F64(from), to: F64(from + 1 + @rng.below(length)) }
-  tolerance = [0.0, 0.0, 2.9, 3.0, F64(@rng.below(30))][@rng.below(5)]
-  trim = [0, 49, @rng.below(50)][@rng.below(3)]
-  Search(tolerance, trim, if @rng.chance(0.3) { stretch } else { none })
-}
-
-fn Twins.compare_departures(self, search: Search) {
-  var ranked = List<Stray>(), listed = Map<Int, List<Departure>>()
-  for at, expected in @exact.departures(@ids, search) {
-    expect @real.departures(@ids[at], search) == expected
-    largest = expected.sorted_by(departure => -departure.area).first() else continue
-    ranked.push(Stray { id: @ids[at], count: expected.size, largest })
-    listed[@ids[at]] = expected
-  }
-
-  // The ids are in order, and sorting keeps the order of a tie.
-  ranked.sort_by(stray => -stray.largest.area)
-  expect @real.strays(search) == ranked
-  expect @real.all_departures(search)
-    == ranked.map(stray => Listing { id: stray.id, departures: listed[stray.id] })
-}
-
 test "laps get the model's departures, across bands and as seats are reused" (seed: u32) {
   set_time_limit(120s)
   var rng = random.new(seed)
@@ -500,11 +398,13 @@ test "thickening a lap loses none of its pixels, and joins none of its pieces" (
   expect Set.of(thin.map((pixel, _) => thick[pixel])).size == Set.of(thin.values()).size
 }
 
+const scene_size = 40
+
 // Lap 0 beside one other, and perhaps a search that hides some of it.
 type Scene { real: Overlay, search: Search?, pieces: Map<Pixel, Int>, shown: List<Pixel> }
 
 fn Scene.new(seed: u32) -> Scene {
-  var twins = Twins(40, 40, seed)
+  var twins = Twins(scene_size, scene_size, seed)
   twins.add(2, 0, samples: 40)
   (search, pixels) = (twins.any_search(), twins.exact.pixels_of(0))
   (real, pieces) = (twins.real, model.pieces_of(pixels))
@@ -549,10 +449,8 @@ test "a lap's highlights, in any number, join none of its pieces, whether shown 
 fn Scene.squares(self, centers: [Pixel], radius: Int) -> Set<Pixel> {
   var squares = Set<Pixel>()
   for (column, row) in centers {
-    for x in max(column - radius, 0)..min(column + radius + 1, @real.grid.view.width) {
-      for y in max(row - radius, 0)..min(row + radius + 1, @real.grid.view.height) {
-        squares.add((x, y))
-      }
+    for x in max(column - radius, 0)..min(column + radius + 1, scene_size) {
+      for y in max(row - radius, 0)..min(row + radius + 1, scene_size) { squares.add((x, y)) }
     }
   }
 
@@ -615,62 +513,6 @@ test "a check is refused just as judging is" {
   expect overlay.judge(channel.as_lap(1)) fails DuplicateLap { id: 1 }
 }
 
-// Each pixel's part of a score is exactly the plain version's. They're added up in another order,
-// so the last bits of the F64 could differ, but one F32 that was rounded differently would show.
-fn is_same_score(fast: F64, slow: F64) -> Bool { fast.is_near(slow, slow * 1e-14) }
-
-// Adds half of the laps in a batch, and then replaces the oldest with each of the others.
-fn compare_with_plain(shown: View, channels: [Channel]) {
-  var fast = Overlay(shown), slow = plain.Overlay(shown)
-  half = channels.size / 2
-  fast.add_all(List.filled_by(half, id => channels[id].as_lap(id)))
-  for channel in channels[..half] { slow.draw(channel, 1) }
-  for oldest, channel in channels[half..] {
-    lap = channel.as_lap(half + oldest)
-    judged = fast.judge(lap)
-    expect is_same_score(judged, slow.unusualness(channel, is_added: false))
-    fast.add(lap)
-    slow.draw(channel, 1)
-    if oldest == 0 {
-      expect fast.ranking().has(Score { id: lap.id, unusualness: judged })
-    }
-
-    fast.remove(oldest)
-    slow.draw(channels[oldest], -1)
-  }
-
-  for column in 0..shown.width { expect fast.column(column) == slow.columns[column] }
-  ranking = fast.ranking()
-  expect ranking.size == half
-  for Score { id, unusualness } in ranking {
-    expect is_same_score(unusualness, slow.unusualness(channels[id], is_added: true))
-  }
-}
-
-test "generated laps get the plain version's counters and scores" (seed: u32) {
-  set_time_limit(120s)
-  var rng = random.new(seed)
-  height = [1, 40, 1 + rng.below(300), 1080, 5000][rng.below(5)]
-  width = 1 + rng.below(min(400, 200_000 / height))
-  channels = List.filled_by(2 + rng.below(8), _ => plain.any_lap(edit rng))
-  compare_with_plain(plain.view_of(width, height), channels)
-}
-
-test "so do braking traces, on the whole lap and zoomed in" {
-  set_time_limit(120s)
-  x = each(Axis { from: 0.0, to: track.length }, Axis { from: 2200.0, to: 2500.0 })
-  shown = View { width: 1920, height: 1080, x, y: Axis { from: -6.0, to: 150.0 }, max_gap: 5.0 }
-  traces = List.filled_by(12, id => track.drive(id))
-  compare_with_plain(shown, traces.map(trace => Channel { xs: trace.meters, ys: trace.bar }))
-}
-
-test "and so does a crowd, which is ranked by price lists" {
-  set_time_limit(120s)
-  var rng = random.new(1)
-  channels = List.filled_by(500, _ => plain.any_lap(edit rng))
-  compare_with_plain(plain.view_of(171, 300), channels)
-}
-
 test "a batch that's large enough to be tallied adds just what its laps do one at a time" {
   set_time_limit(120s)
   var rng = random.new(2)
@@ -682,17 +524,4 @@ test "a batch that's large enough to be tallied adds just what its laps do one a
   for lap in batch { singly.add(lap) }
   for half in batch.chunks(300) { at_once.add_all(half) }
   expect at_once == singly
-}
-
-test "any finite floats are drawn as the plain version draws them" (
-  samples: List<(F32, F32)>,
-  ends: (F32, F32),
-  width: u8,
-) {
-  axis = Axis { from: min(ends.0, ends.1), to: max(ends.0, ends.1) }
-  shown = View { width: 1 + Int(width), height: 70, x: axis, y: axis, max_gap: F32.infinity() }
-  _ = Grid(shown) catch _ { return }
-  finite = samples.filter(((x, y)) => x.is_finite() and y.is_finite())
-  channel = through(finite.sorted_by(sample => sample.0))
-  compare_with_plain(shown, [channel, channel])
 }
