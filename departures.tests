@@ -1,7 +1,17 @@
 // Searches for departures. The worked examples' columns are 10 wide, and their rows are 2 tall.
 
-import ./examples { bump, cyan, level, lost, overlay_of, pack_with, ten_by_twenty, through }
-import ./laps { Axis, Departure, Highlight, Listing, Search, Stray, Stretch, UnknownLap, View }
+import random
+
+import ./band
+import ./examples { bump, level, lost, overlay_of, pack_with, ten_by_twenty, through }
+import ./laps {
+  Axis, BadLap, Departure, DuplicateLap, Flaw, Listing, Overlay, Search, Stray, Stretch, Trim,
+  UnknownLap, View,
+}
+import ./model { Channel }
+import ./plain
+import ./twins { Twins }
+import ./view { band_width }
 
 fn above(start: F64, end: F64, peak: F64, at: F64, area: F64) -> Departure {
   Departure { side: :above, start, end, peak, peak_x: at, area }
@@ -159,6 +169,22 @@ test "a distance of just the tolerance isn't more than it, even in tenths" {
     == [distance]
 }
 
+test "a check is refused just as judging is" {
+  overlay = overlay_of([level(4.0)])
+  search = Search(0.0, 0)
+  (channel, flaw) = each(
+    (Channel { xs: [1.0], ys: [] }, Flaw.sizes_differ),
+    (Channel { xs: [1.0], ys: [F32.infinity()] }, Flaw.infinite(0)),
+    (Channel { xs: [2.0, 1.0], ys: [1.0, 1.0] }, Flaw.goes_backward(1)),
+  )
+
+  expect overlay.check(channel.as_lap(2), search) fails BadLap(bad)
+    and bad == BadLap { id: 2, flaw }
+  expect overlay.check(level(4.0).as_lap(1), search) fails DuplicateLap { id: 1 }
+  expect overlay.check(channel.as_lap(1), search) fails DuplicateLap { id: 1 }
+  expect overlay.judge(channel.as_lap(1)) fails DuplicateLap { id: 1 }
+}
+
 test "on any axes, a departure is finite, and a stretch of its ends finds it again" (
   ends: (F32, F32),
 ) {
@@ -182,17 +208,38 @@ test "on any axes, a departure is finite, and a stretch of its ends finds it aga
   expect overlay.departures(2, Search(0.0, 0, Stretch { from: start, to: end })) == found
 }
 
-test "with a search, a highlight covers its lap only in its departures' columns" {
-  (overlay, search) = (pack_with([bump]), Search(2.0, 0))
-  unlit = overlay.picture()
-  picture = overlay.picture([Highlight { id: 4 }, Highlight { id: 2 }], search)
-  for column in 0..10 {
-    for row in 0..20 {
-      is_lit = (column, row) is (3, 5..=10) | (4, 10..=12) | (5, 5..=12)
-      expected = if is_lit { cyan } else { unlit.color_at(column, 19 - row) }
-      expect picture.color_at(column, 19 - row) == expected
-    }
+test "each lap's departures are what it's given once it has been removed" (seed: u32, trim: Trim) {
+  set_time_limit(120s)
+  var rng = random.new(seed)
+  (width, height) = [(1 + rng.below(400), 1 + rng.below(300)), (3, 55_440)][rng.below(2)]
+  var overlay = Overlay(plain.view_of(width, height))
+  channels = List.filled_by(1 + rng.below(8), _ => plain.any_lap(edit rng))
+  overlay.add_all(List.filled_by(channels.size, id => channels[id].as_lap(id)))
+  search = Search([0.0, rng.float()][rng.below(2)], trim)
+  for id, channel in channels {
+    listed = overlay.departures(id, search)
+    overlay.remove(id)
+    expect overlay.check(channel.as_lap(id), search) == listed
+    overlay.add(channel.as_lap(id))
   }
+}
 
-  expect overlay.picture([Highlight { id: 5 }], search) fails UnknownLap { id: 5 }
+test "laps get the model's departures, across bands and as seats are reused" (seed: u32) {
+  set_time_limit(120s)
+  var rng = random.new(seed)
+  width = (1 + rng.below(2)) * band_width + [-1, 0, 1, 2, 17][rng.below(5)]
+  var twins = Twins(width, [1, 17, 70][rng.below(3)], seed)
+  twins.add(rng.below(6), band_width, samples: 20)
+  twins.add(rng.below(3), 0, samples: 300)
+  twins.churn(3)
+  search = twins.any_search()
+  twins.compare_departures(search)
+}
+
+test "so does a crowd, with any trim" {
+  set_time_limit(120s)
+  var twins = Twins(5, 70, seed: 1)
+  twins.add(band.large_batch * 3 / 2, 4, samples: 10)
+  twins.remove_any(twins.ids.size - 110)
+  for trim in [0, 1, 2, 10, 25, 49] { twins.compare_departures(Search(0.0, trim)) }
 }

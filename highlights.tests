@@ -1,14 +1,19 @@
-// Thick highlights. The worked examples' columns are 10 wide, and their rows are 2 tall.
+// Highlights, in worked examples and then on generated laps. The worked examples' columns are 10
+// wide, and their rows are 2 tall.
 
 import colors { Color }
 import random
 
-import ./examples { broken, bump, cyan, level, lost, overlay_of, pack_with, ten_by_twenty, through }
+import ./examples {
+  background, broken, bump, cyan, level, lost, overlay_of, pack_with, ten_by_twenty, through,
+}
 import ./laps {
   Axis, Highlight, Lap, Overlay, Picture, Search, Stretch, Thickness, UnknownLap, View,
 }
 import ./model { Pixel }
 import ./plain
+import ./twins { Twins }
+import ./view { band_width }
 
 // Its columns are 1 wide, and it has three bands.
 const wide = View { ..ten_by_twenty, width: 400, x: Axis { from: 0.0, to: 400.0 } }
@@ -35,6 +40,18 @@ fn across(bottom: Int, top: Int, color: Color = cyan) -> Block {
   Block { columns: (0, 9), rows: (bottom, top), color }
 }
 
+test "a highlight covers its own lap, and leaves its dropout open" {
+  overlay = overlay_of([level(1.0), broken])
+  green = colors.rgb(0, 255, 0)
+  picture = overlay.picture([Highlight { id: 2, color: green }])
+  for x in 0..10 {
+    expect picture.color_at(x, 14) == if x == 4 { background } else { green }
+  }
+
+  expect picture.color_at(0, 19) == colors.rgb(255, 253, 226)
+  expect overlay.picture([Highlight { id: 3 }]) fails UnknownLap { id: 3 }
+}
+
 test "a level lap covers as many rows as its thickness, which is 1 unless it's given" {
   overlay = pack_with([bump])
   expect_blocks(overlay, overlay.picture([Highlight { id: 2 }]), [across(5, 5)])
@@ -51,6 +68,21 @@ test "each pixel of a steep lap becomes a square" {
   overlay = pack_with([bump])
   picture = overlay.picture([Highlight { id: 4, thickness: 3 }])
   expect_blocks(overlay, picture, thick_bump + [across(4, 6)])
+}
+
+test "with a search, a highlight covers its lap only in its departures' columns" {
+  (overlay, search) = (pack_with([bump]), Search(2.0, 0))
+  unlit = overlay.picture()
+  picture = overlay.picture([Highlight { id: 4 }, Highlight { id: 2 }], search)
+  for column in 0..10 {
+    for row in 0..20 {
+      is_lit = (column, row) is (3, 5..=10) | (4, 10..=12) | (5, 5..=12)
+      expected = if is_lit { cyan } else { unlit.color_at(column, 19 - row) }
+      expect picture.color_at(column, 19 - row) == expected
+    }
+  }
+
+  expect overlay.picture([Highlight { id: 5 }], search) fails UnknownLap { id: 5 }
 }
 
 test "with a search, squares are centered in departures, and reach past them and the stretch" {
@@ -144,29 +176,6 @@ test "a departure's squares don't reach over a dropout to a piece that the searc
   expect_blocks(overlay, picture, [Block { columns: (0, 4), rows }])
 }
 
-test "a lap with no dropout gets a whole square around each pixel that has its weight" (seed: u32) {
-  set_time_limit(120s)
-  var rng = random.new(seed)
-  lap = plain.any_lap(edit rng)
-  (width, height, radius) = (1 + rng.below(200), 1 + rng.below(80), rng.below(8))
-  var overlay = Overlay(plain.view_of(width, height, max_gap: F32.infinity()))
-  overlay.add(Lap { id: 1, xs: lap.xs, ys: lap.ys.map(y => if y.is_nan() { 5.0 } else { y }) })
-
-  var expected = copy overlay.picture().rgb
-  for column in 0..width {
-    for row, weight in overlay.column(column) {
-      if weight == 0 { continue }
-      for x in max(column - radius, 0)..=min(column + radius, width - 1) {
-        for y in max(row - radius, 0)..=min(row + radius, height - 1) {
-          expected.chunk((height - 1 - y) * width + x, 3).copy_from([64, 232, 255])
-        }
-      }
-    }
-  }
-
-  expect overlay.picture([Highlight { id: 1, thickness: 2 * radius + 1 }]).rgb == expected
-}
-
 // The pixels that lap 1's highlights change, when it's named once for each thickness.
 fn covered_by(overlay: Overlay, thicknesses: [Thickness]) -> List<Pixel> {
   highlights = thicknesses.map(thickness => Highlight { id: 1, thickness })
@@ -228,5 +237,192 @@ test "a steep lap covers all that it does when it's thinner, beside a dropout to
     covered = covered_by(overlay, [thickness])
     expect covered_by(overlay, [thickness - 2]).filter(pixel => not covered.has(pixel)) == []
     expect piece_count(covered) == 2
+  }
+}
+
+test "a lap with no dropout gets a whole square around each pixel that has its weight" (seed: u32) {
+  set_time_limit(120s)
+  var rng = random.new(seed)
+  lap = plain.any_lap(edit rng)
+  (width, height, radius) = (1 + rng.below(200), 1 + rng.below(80), rng.below(8))
+  var overlay = Overlay(plain.view_of(width, height, max_gap: F32.infinity()))
+  overlay.add(Lap { id: 1, xs: lap.xs, ys: lap.ys.map(y => if y.is_nan() { 5.0 } else { y }) })
+
+  var expected = copy overlay.picture().rgb
+  for column in 0..width {
+    for row, weight in overlay.column(column) {
+      if weight == 0 { continue }
+      for x in max(column - radius, 0)..=min(column + radius, width - 1) {
+        for y in max(row - radius, 0)..=min(row + radius, height - 1) {
+          expected.chunk((height - 1 - y) * width + x, 3).copy_from([64, 232, 255])
+        }
+      }
+    }
+  }
+
+  expect overlay.picture([Highlight { id: 1, thickness: 2 * radius + 1 }]).rgb == expected
+}
+
+test "highlights cover just the model's pixels, across bands and as seats are reused" (seed: u32) {
+  set_time_limit(120s)
+  (width, height) = (2 * band_width + 5, 70)
+  var twins = Twins(width, height, seed)
+  twins.churn(8)
+  twins.add(1, 0, samples: 300)
+
+  // The newest lap goes underneath, so that the order isn't that of the ids.
+  highlights = twins.ids.reversed().map(id => Highlight { id, color: colors.rgb(1, 255, u8(id)) })
+  var expected = copy twins.real.picture().rgb
+  for Highlight { id, .. } in highlights {
+    for (column, row) in twins.exact.pixels_of(id) {
+      expected.chunk((height - 1 - row) * width + column, 3).copy_from([1, 255, u8(id)])
+    }
+  }
+
+  expect twins.real.picture(highlights).rgb == expected
+}
+
+test "a search's highlights cover just the model's pixels in the model's departures" (seed: u32) {
+  set_time_limit(120s)
+  (width, height) = (band_width + 25, 70)
+  var twins = Twins(width, height, seed)
+  twins.add(3, 0, samples: 200)
+  twins.churn(2)
+  search = twins.any_search()
+
+  ids = twins.ids.reversed()
+  var expected = copy twins.real.picture().rgb
+  for at, departures in twins.exact.departures(ids, search) {
+    for (column, row) in twins.exact.pixels_of(ids[at]) {
+      if departures.any(departure => departure.start <= F64(3 * column) < departure.end) {
+        expected.chunk((height - 1 - row) * width + column, 3).copy_from([1, 255, u8(ids[at])])
+      }
+    }
+  }
+
+  highlights = ids.map(id => Highlight { id, color: colors.rgb(1, 255, u8(id)) })
+  expect twins.real.picture(highlights, search).rgb == expected
+}
+
+test "thick highlights cover just what the model's do, with a search or without" (seed: u32) {
+  set_time_limit(120s)
+  (width, height) = (band_width + 25, 40)
+  var twins = Twins(width, height, seed)
+  twins.add(3, band_width - 15, samples: 40)
+  twins.add(1, 0, samples: 20)
+  (search, is_whole) = (twins.any_search(), twins.rng.chance(0.5))
+
+  var expected = copy twins.real.picture().rgb, highlights = List<Highlight>()
+  for at, departures in twins.exact.departures(twins.ids, search) {
+    (id, thickness) = (twins.ids[at], 1 + 2 * twins.rng.below(8))
+    highlights.push(Highlight { id, color: colors.rgb(1, 255, u8(id)), thickness })
+    is_shown = List.filled_by(width, column => {
+      is_whole or departures.any(departure => departure.start <= F64(3 * column) < departure.end)
+    })
+
+    for (column, row) in twins.exact.highlighted(id, thickness, is_shown) {
+      expected.chunk((height - 1 - row) * width + column, 3).copy_from([1, 255, u8(id)])
+    }
+  }
+
+  expect twins.real.picture(highlights, if is_whole { none } else { search }).rgb == expected
+}
+
+test "thickening a lap loses none of its pixels, and joins none of its pieces" (seed: u32) {
+  set_time_limit(120s)
+  (width, height, green) = (50, 40, colors.rgb(0, 255, 0))
+  var twins = Twins(width, height, seed)
+  twins.add(1, 0, samples: 50)
+  thickness = 1 + 2 * twins.rng.below(8)
+  picture = twins.real.picture([Highlight { id: 0, color: green, thickness }])
+  lit = List
+    .filled_by(width * height, at => (at / height, at % height))
+    .filter(((column, row)) => picture.color_at(column, height - 1 - row) == green)
+
+  (thin, thick) = (model.pieces_of(twins.exact.pixels_of(0)), model.pieces_of(lit))
+  expect thin.all((pixel, _) => thick.has(pixel))
+  expect Set.of(thin.map((pixel, _) => thick[pixel])).size == Set.of(thin.values()).size
+}
+
+const scene_size = 40
+
+// Lap 0 beside one other, and perhaps a search that hides some of it.
+type Scene { real: Overlay, search: Search?, pieces: Map<Pixel, Int>, shown: List<Pixel> }
+
+fn Scene.new(seed: u32) -> Scene {
+  var twins = Twins(scene_size, scene_size, seed)
+  twins.add(2, 0, samples: 40)
+  (search, pixels) = (twins.any_search(), twins.exact.pixels_of(0))
+  (real, pieces) = (twins.real, model.pieces_of(pixels))
+  if twins.rng.chance(0.5) { return Scene { real, search: none, pieces, shown: pixels } }
+
+  departures = twins.exact.departures([0], search)[0]
+  shown = pixels.filter(((column, _)) => {
+    departures.any(departure => departure.start <= F64(3 * column) < departure.end)
+  })
+
+  Scene { real, search, pieces, shown }
+}
+
+// The pixels that lap 0 covers, when it's named once for each thickness.
+fn Scene.covered(self, thicknesses: [Thickness]) -> Set<Pixel> {
+  color = colors.rgb(0, 255, 0)
+  highlights = thicknesses.map(thickness => Highlight { id: 0, color, thickness })
+  picture = @real.picture(highlights, @search)
+  pixels = List.filled_by(picture.width * picture.height, at => {
+    (at / picture.height, at % picture.height)
+  })
+
+  Set.of(pixels.filter(((x, row)) => picture.color_at(x, picture.height - 1 - row) == color))
+}
+
+test "a lap's highlights, in any number, join none of its pieces, whether shown or hidden" (
+  seed: u32,
+) {
+  set_time_limit(120s)
+  var rng = random.new(seed)
+  scene = Scene(seed)
+  thicknesses = List<Thickness>.filled_by(1 + rng.below(8), _ => 1 + 2 * rng.below(8))
+  painted = model.pieces_of(scene.pieces.keys() + scene.covered(thicknesses).keys())
+
+  // Each piece is inside a patch of paint of its own, and no paint is adrift.
+  count = Set.of(scene.pieces.values()).size
+  expect Set.of(scene.pieces.map((pixel, _) => painted[pixel])).size == count
+  expect Set.of(painted.values()).size == count
+}
+
+// The pixels of the picture that are in any of the whole squares around some centers.
+fn Scene.squares(self, centers: [Pixel], radius: Int) -> Set<Pixel> {
+  var squares = Set<Pixel>()
+  for (column, row) in centers {
+    for x in max(column - radius, 0)..min(column + radius + 1, scene_size) {
+      for y in max(row - radius, 0)..min(row + radius + 1, scene_size) { squares.add((x, y)) }
+    }
+  }
+
+  squares
+}
+
+// The shown pixels whose whole squares would touch no other piece, nor any of its squares.
+fn Scene.unhindered(self, radius: Int) -> List<Pixel> {
+  shown = Set.of(@shown)
+  @shown.filter(own => @pieces.all((other, piece) => {
+    reach = radius + (if shown.has(other) { radius } else { 0 })
+    model.steps_between(own, other) > reach + 1 or piece == @pieces[own]
+  }))
+}
+
+test "a highlight covers every thinner one and each square with room, and only its squares" (
+  seed: u32,
+) {
+  set_time_limit(120s)
+  scene = Scene(seed)
+  var thinner = Set<Pixel>()
+  for radius in 0..8 {
+    covered = scene.covered([2 * radius + 1])
+    expect covered.has_all(thinner)
+    expect covered.has_all(scene.squares(scene.unhindered(radius), radius))
+    expect scene.squares(scene.shown, radius).has_all(covered)
+    thinner = covered
   }
 }

@@ -168,18 +168,6 @@ test "the picture is lit just where there's weight, with low values at the botto
   }
 }
 
-test "a highlight covers its own lap, and leaves its dropout open" {
-  overlay = overlay_of([level(1.0), broken])
-  green = colors.rgb(0, 255, 0)
-  picture = overlay.picture([Highlight { id: 2, color: green }])
-  for x in 0..10 {
-    expect picture.color_at(x, 14) == if x == 4 { background } else { green }
-  }
-
-  expect picture.color_at(0, 19) == colors.rgb(255, 253, 226)
-  expect overlay.picture([Highlight { id: 3 }]) fails UnknownLap { id: 3 }
-}
-
 test "a picture's file has its width, its height and its pixels, and a highlight is cyan" {
   var overlay = Overlay(model.view_of(2, 1))
   overlay.add(Lap { id: 1, xs: [4.0], ys: [1.0] })
@@ -275,25 +263,6 @@ test "each lap in a crowd scores exactly what it's judged once it has been remov
   }
 }
 
-test "highlights cover just the model's pixels, across bands and as seats are reused" (seed: u32) {
-  set_time_limit(120s)
-  (width, height) = (2 * band_width + 5, 70)
-  var twins = Twins(width, height, seed)
-  twins.churn(8)
-  twins.add(1, 0, samples: 300)
-
-  // The newest lap goes underneath, so that the order isn't that of the ids.
-  highlights = twins.ids.reversed().map(id => Highlight { id, color: colors.rgb(1, 255, u8(id)) })
-  var expected = copy twins.real.picture().rgb
-  for Highlight { id, .. } in highlights {
-    for (column, row) in twins.exact.pixels_of(id) {
-      expected.chunk((height - 1 - row) * width + column, 3).copy_from([1, 255, u8(id)])
-    }
-  }
-
-  expect twins.real.picture(highlights).rgb == expected
-}
-
 test "a lap that takes over a seat gets nothing of the last one's, even in a band that it misses" {
   shown = model.view_of(2 * band_width, 4)
   (end, low, high) = (shown.x.to, F32(1), F32(10))
@@ -314,203 +283,6 @@ test "a lap that takes over a seat gets nothing of the last one's, even in a ban
 
   reused.remove(3)
   expect reused.column(1) == [0, 0, 0, 0] and reused.column(shown.width - 1) == [0, 0, 0, 55_440]
-}
-
-test "laps get the model's departures, across bands and as seats are reused" (seed: u32) {
-  set_time_limit(120s)
-  var rng = random.new(seed)
-  width = (1 + rng.below(2)) * band_width + [-1, 0, 1, 2, 17][rng.below(5)]
-  var twins = Twins(width, [1, 17, 70][rng.below(3)], seed)
-  twins.add(rng.below(6), band_width, samples: 20)
-  twins.add(rng.below(3), 0, samples: 300)
-  twins.churn(3)
-  search = twins.any_search()
-  twins.compare_departures(search)
-}
-
-test "so does a crowd, with any trim" {
-  set_time_limit(120s)
-  var twins = Twins(5, 70, seed: 1)
-  twins.add(band.large_batch * 3 / 2, 4, samples: 10)
-  twins.remove_any(twins.ids.size - 110)
-  for trim in [0, 1, 2, 10, 25, 49] { twins.compare_departures(Search(0.0, trim)) }
-}
-
-test "a search's highlights cover just the model's pixels in the model's departures" (seed: u32) {
-  set_time_limit(120s)
-  (width, height) = (band_width + 25, 70)
-  var twins = Twins(width, height, seed)
-  twins.add(3, 0, samples: 200)
-  twins.churn(2)
-  search = twins.any_search()
-
-  ids = twins.ids.reversed()
-  var expected = copy twins.real.picture().rgb
-  for at, departures in twins.exact.departures(ids, search) {
-    for (column, row) in twins.exact.pixels_of(ids[at]) {
-      if departures.any(departure => departure.start <= F64(3 * column) < departure.end) {
-        expected.chunk((height - 1 - row) * width + column, 3).copy_from([1, 255, u8(ids[at])])
-      }
-    }
-  }
-
-  highlights = ids.map(id => Highlight { id, color: colors.rgb(1, 255, u8(id)) })
-  expect twins.real.picture(highlights, search).rgb == expected
-}
-
-test "thick highlights cover just what the model's do, with a search or without" (seed: u32) {
-  set_time_limit(120s)
-  (width, height) = (band_width + 25, 40)
-  var twins = Twins(width, height, seed)
-  twins.add(3, band_width - 15, samples: 40)
-  twins.add(1, 0, samples: 20)
-  (search, is_whole) = (twins.any_search(), twins.rng.chance(0.5))
-
-  var expected = copy twins.real.picture().rgb, highlights = List<Highlight>()
-  for at, departures in twins.exact.departures(twins.ids, search) {
-    (id, thickness) = (twins.ids[at], 1 + 2 * twins.rng.below(8))
-    highlights.push(Highlight { id, color: colors.rgb(1, 255, u8(id)), thickness })
-    is_shown = List.filled_by(width, column => {
-      is_whole or departures.any(departure => departure.start <= F64(3 * column) < departure.end)
-    })
-
-    for (column, row) in twins.exact.highlighted(id, thickness, is_shown) {
-      expected.chunk((height - 1 - row) * width + column, 3).copy_from([1, 255, u8(id)])
-    }
-  }
-
-  expect twins.real.picture(highlights, if is_whole { none } else { search }).rgb == expected
-}
-
-test "thickening a lap loses none of its pixels, and joins none of its pieces" (seed: u32) {
-  set_time_limit(120s)
-  (width, height, green) = (50, 40, colors.rgb(0, 255, 0))
-  var twins = Twins(width, height, seed)
-  twins.add(1, 0, samples: 50)
-  thickness = 1 + 2 * twins.rng.below(8)
-  picture = twins.real.picture([Highlight { id: 0, color: green, thickness }])
-  lit = List
-    .filled_by(width * height, at => (at / height, at % height))
-    .filter(((column, row)) => picture.color_at(column, height - 1 - row) == green)
-
-  (thin, thick) = (model.pieces_of(twins.exact.pixels_of(0)), model.pieces_of(lit))
-  expect thin.all((pixel, _) => thick.has(pixel))
-  expect Set.of(thin.map((pixel, _) => thick[pixel])).size == Set.of(thin.values()).size
-}
-
-const scene_size = 40
-
-// Lap 0 beside one other, and perhaps a search that hides some of it.
-type Scene { real: Overlay, search: Search?, pieces: Map<Pixel, Int>, shown: List<Pixel> }
-
-fn Scene.new(seed: u32) -> Scene {
-  var twins = Twins(scene_size, scene_size, seed)
-  twins.add(2, 0, samples: 40)
-  (search, pixels) = (twins.any_search(), twins.exact.pixels_of(0))
-  (real, pieces) = (twins.real, model.pieces_of(pixels))
-  if twins.rng.chance(0.5) { return Scene { real, search: none, pieces, shown: pixels } }
-
-  departures = twins.exact.departures([0], search)[0]
-  shown = pixels.filter(((column, _)) => {
-    departures.any(departure => departure.start <= F64(3 * column) < departure.end)
-  })
-
-  Scene { real, search, pieces, shown }
-}
-
-// The pixels that lap 0 covers, when it's named once for each thickness.
-fn Scene.covered(self, thicknesses: [Thickness]) -> Set<Pixel> {
-  color = colors.rgb(0, 255, 0)
-  highlights = thicknesses.map(thickness => Highlight { id: 0, color, thickness })
-  picture = @real.picture(highlights, @search)
-  pixels = List.filled_by(picture.width * picture.height, at => {
-    (at / picture.height, at % picture.height)
-  })
-
-  Set.of(pixels.filter(((x, row)) => picture.color_at(x, picture.height - 1 - row) == color))
-}
-
-test "a lap's highlights, in any number, join none of its pieces, whether shown or hidden" (
-  seed: u32,
-) {
-  set_time_limit(120s)
-  var rng = random.new(seed)
-  scene = Scene(seed)
-  thicknesses = List<Thickness>.filled_by(1 + rng.below(8), _ => 1 + 2 * rng.below(8))
-  painted = model.pieces_of(scene.pieces.keys() + scene.covered(thicknesses).keys())
-
-  // Each piece is inside a patch of paint of its own, and no paint is adrift.
-  count = Set.of(scene.pieces.values()).size
-  expect Set.of(scene.pieces.map((pixel, _) => painted[pixel])).size == count
-  expect Set.of(painted.values()).size == count
-}
-
-// The pixels of the picture that are in any of the whole squares around some centers.
-fn Scene.squares(self, centers: [Pixel], radius: Int) -> Set<Pixel> {
-  var squares = Set<Pixel>()
-  for (column, row) in centers {
-    for x in max(column - radius, 0)..min(column + radius + 1, scene_size) {
-      for y in max(row - radius, 0)..min(row + radius + 1, scene_size) { squares.add((x, y)) }
-    }
-  }
-
-  squares
-}
-
-// The shown pixels whose whole squares would touch no other piece, nor any of its squares.
-fn Scene.unhindered(self, radius: Int) -> List<Pixel> {
-  shown = Set.of(@shown)
-  @shown.filter(own => @pieces.all((other, piece) => {
-    reach = radius + (if shown.has(other) { radius } else { 0 })
-    model.steps_between(own, other) > reach + 1 or piece == @pieces[own]
-  }))
-}
-
-test "a highlight covers every thinner one and each square with room, and only its squares" (
-  seed: u32,
-) {
-  set_time_limit(120s)
-  scene = Scene(seed)
-  var thinner = Set<Pixel>()
-  for radius in 0..8 {
-    covered = scene.covered([2 * radius + 1])
-    expect covered.has_all(thinner)
-    expect covered.has_all(scene.squares(scene.unhindered(radius), radius))
-    expect scene.squares(scene.shown, radius).has_all(covered)
-    thinner = covered
-  }
-}
-
-test "each lap's departures are what it's given once it has been removed" (seed: u32, trim: Trim) {
-  set_time_limit(120s)
-  var rng = random.new(seed)
-  (width, height) = [(1 + rng.below(400), 1 + rng.below(300)), (3, 55_440)][rng.below(2)]
-  var overlay = Overlay(plain.view_of(width, height))
-  channels = List.filled_by(1 + rng.below(8), _ => plain.any_lap(edit rng))
-  overlay.add_all(List.filled_by(channels.size, id => channels[id].as_lap(id)))
-  search = Search([0.0, rng.float()][rng.below(2)], trim)
-  for id, channel in channels {
-    listed = overlay.departures(id, search)
-    overlay.remove(id)
-    expect overlay.check(channel.as_lap(id), search) == listed
-    overlay.add(channel.as_lap(id))
-  }
-}
-
-test "a check is refused just as judging is" {
-  overlay = overlay_of([level(4.0)])
-  search = Search(0.0, 0)
-  (channel, flaw) = each(
-    (Channel { xs: [1.0], ys: [] }, Flaw.sizes_differ),
-    (Channel { xs: [1.0], ys: [F32.infinity()] }, Flaw.infinite(0)),
-    (Channel { xs: [2.0, 1.0], ys: [1.0, 1.0] }, Flaw.goes_backward(1)),
-  )
-
-  expect overlay.check(channel.as_lap(2), search) fails BadLap(bad)
-    and bad == BadLap { id: 2, flaw }
-  expect overlay.check(level(4.0).as_lap(1), search) fails DuplicateLap { id: 1 }
-  expect overlay.check(channel.as_lap(1), search) fails DuplicateLap { id: 1 }
-  expect overlay.judge(channel.as_lap(1)) fails DuplicateLap { id: 1 }
 }
 
 test "a batch that's large enough to be tallied adds just what its laps do one at a time" {
