@@ -1,10 +1,14 @@
+// An overlay as a whole. Scores, departures, highlights and dropouts have their own files.
+
 import random
 
 import ./actions { Action, after }
-import ./examples { background, broken, level, overlay_of, pack_with, ten_by_twenty, through }
-import ./model { Channel, Move, Pixel, channel_of, small_view }
+import ./examples { background, level, overlay_of, ten_by_twenty, through }
+import ./model { Channel, Move, channel_of, small_view }
 import ./plain
 import ./twins { Twins }
+
+// Adding and removing.
 
 test "the counters are the sum of the laps that are left" (actions: List<Action>) {
   (overlay, kept) = after(actions)
@@ -43,10 +47,67 @@ test "any floats at all add one weight to each column with a sample, and come ou
   for column in 0..shown.width { expect overlay.column(column).all(count => count == 0) }
 }
 
+test "a batch adds just what its laps do one at a time" (many: List<List<Move>>, width: u8) {
+  shown = View { ..small_view, width: 1 + 2 * Int(width) }  // That's up to four bands.
+  channels = many.map(moves => channel_of(moves))
+  batch = List.filled_by(channels.size, id => channels[id].as_lap(id))
+  var singly = Overlay(shown), at_once = Overlay(shown)
+  for lap in batch { singly.add(lap) }
+  at_once.add_all(batch)
+  expect at_once == singly
+}
+
+test "a batch that's large enough to be tallied adds just what its laps do one at a time" {
+  set_time_limit(120s)
+  var rng = random.new(2)
+  (width, height) = each((171, 1), (171, 1080), (7, 48), (3, 5000))
+  shown = plain.view_of(width, height)
+  channels = List.filled_by(600, _ => plain.any_lap(edit rng))
+  batch = List.filled_by(channels.size, id => channels[id].as_lap(id))
+  var singly = Overlay(shown), at_once = Overlay(shown)
+  for lap in batch { singly.add(lap) }
+  for half in batch.chunks(300) { at_once.add_all(half) }
+  expect at_once == singly
+}
+
+test "a lap that takes over a seat gets nothing of the last one's, even in a band that it misses" {
+  shown = model.view_of(2 * band_width, 4)
+  (end, low, high) = (shown.x.to, F32(1), F32(10))
+  stayer = Lap { id: 2, xs: [1.0, end], ys: [high, high] }
+  newcomer = Lap { id: 3, xs: [4.0], ys: [low] }
+  var reused = Overlay(shown), fresh = Overlay(shown)
+  reused.add_all([Lap { id: 1, xs: [1.0, end], ys: [low, low] }, stayer])
+  seat = reused.register.seats[1]
+  reused.remove(1)
+  reused.add(newcomer)
+  expect reused.register.seats[3] == seat
+  expect reused.picture([Highlight { id: 1 }]) fails UnknownLap { id: 1 }
+
+  fresh.add_all([stayer, newcomer])
+  highlights = [Highlight { id: each(2, 3) }]
+  expect reused.picture(highlights) == fresh.picture(highlights)
+  expect reused.ranking() == fresh.ranking()
+
+  reused.remove(3)
+  expect reused.column(1) == [0, 0, 0, 0] and reused.column(shown.width - 1) == [0, 0, 0, 55_440]
+}
+
+// Refusals.
+
 test "a lap with a flaw at its very end leaves nothing behind" {
   var overlay = overlay_of([level(4.0)])
   before = copy overlay
   expect overlay.add(Lap { id: 2, xs: [5.0, 25.0, 20.0], ys: [1.0, 1.0, 1.0] }) fails BadLap { .. }
+  expect overlay == before
+}
+
+test "a batch with one lap that's refused adds none" {
+  good = level(4.0)
+  var overlay = overlay_of([good])
+  before = copy overlay
+  expect overlay.add_all([good.as_lap(2), good.as_lap(1)]) fails DuplicateLap { id: 1 }
+  expect overlay.add_all([good.as_lap(2), good.as_lap(2)]) fails DuplicateLap { id: 2 }
+  expect overlay.add_all([good.as_lap(2), Lap { id: 3, xs: [1.0], ys: [] }]) fails BadLap { .. }
   expect overlay == before
 }
 
@@ -64,97 +125,18 @@ test "a full overlay refuses a lap before a counter can overflow" {
   expect overlay.add(level(1.0).as_lap(-1)) succeeds
 }
 
-test "the lap that leaves the usual path ranks first, and ties go by id" {
-  var overlay = Overlay(ten_by_twenty)
-  for id in [5, 3, 4, 6] { overlay.add(level(4.0).as_lap(id)) }
-  overlay.add(level(31.0).as_lap(9))
-  ranking = overlay.ranking()
-  expect ranking.map(score => score.id) == [9, 3, 4, 5, 6]
-  expect ranking[0].unusualness.is_near(10.0, 1e-5)
-  expect ranking[1..].all(score => score.unusualness.is_near(10.0 / 49.0, 1e-5))
+test "a failure's message names the lap and the sample" {
+  expect "{BadLap { id: 4, flaw: :infinite(9) }}" == "sample 9 of lap 4 is infinite"
+  expect "{BadLap { id: 4, flaw: :sizes_differ }}" == "lap 4 doesn't have one y for each x"
+  expect "{BadLap { id: 4, flaw: :goes_backward(9) }}"
+    == "sample 9 of lap 4 has a smaller x than an earlier one"
+  expect "{DuplicateLap { id: 4 }}" == "there's already a lap 4"
+  expect "{UnknownLap { id: 4 }}" == "there's no lap 4"
+  expect "{Full {}}" == "an overlay can't hold more than 77470 laps"
+  expect "{BadView.max_gap}" == "max_gap has to be zero or more"
 }
 
-test "a short excursion outranks a steep path that other laps share" {
-  var overlay = Overlay(small_view)
-  zigzag = Channel {
-    xs: [0.0, 3.0, 6.0, 9.0, 12.0, 15.0, 18.0],
-    ys: [0.0, 44.0, 0.0, 44.0, 0.0, 44.0, 0.0],
-  }
-
-  for id in 0..10 { overlay.add(zigzag.as_lap(id)) }
-  overlay.add(Lap { id: 99, xs: [1.0, 2.0], ys: [50.0, 50.0] })
-  expect overlay.ranking()[0].id == 99
-}
-
-test "a dropout doesn't make a lap unusual" {
-  expect overlay_of([level(11.0), level(11.0), level(11.0), broken]).ranking().last()?.id == 4
-}
-
-test "a lap outside the view ranks last with 0, and one with a single sample just ahead of it" {
-  overlay = pack_with([through([(5000.0, 35.0), (5100.0, 35.0)]), through([(5.0, 11.0)])])
-  ranking = overlay.ranking()
-  expect ranking[4] == Score { id: 4, unusualness: 0.0 }
-  expect ranking[3].id == 5 and ranking[3].unusualness.is_near(1.0 / 17.0, 1e-8)
-  expect overlay.departures(4, Search(0.0, 0)).is_empty()
-}
-
-test "a lap scores exactly 0 just when it has no data in the view" (actions: List<Action>) {
-  (overlay, kept) = after(actions)
-  for Score { id, unusualness } in overlay.ranking() {
-    crossed = List.filled_by(model.columns, column => kept[id].rows_crossed(column))
-    expect (unusualness == 0.0) == crossed.all(rows => rows.is_empty())
-  }
-}
-
-// Counts the columns that a level lap misses, in a view that runs from its first sample to its
-// last.
-fn empty_columns(xs: [F32], max_gap: F32) -> Int {
-  x = Axis { from: xs[0], to: xs[xs.size - 1] }
-  var overlay = Overlay(View { ..ten_by_twenty, width: 1920, x, max_gap })
-  overlay.add(Lap { id: 1, xs, ys: List.filled(xs.size, F32(11)) })
-  List.filled_by(1920, column => overlay.column(column).sum()).count(total => total == 0)
-}
-
-test "a max_gap of just the step loses the steps that round up" {
-  xs = List.filled_by(1001, at => F32(at) / 10.0)
-  expect empty_columns(xs, max_gap: 0.1) == 377
-  expect empty_columns(xs, max_gap: 0.15) == 0
-}
-
-test "one of 1.5 steps joins every step and no missing sample, out to 4 million steps" (seed: u32) {
-  var rng = random.new(seed)
-  step = F64(10).pow(6.0 * rng.float() - 4.0)
-  last = [100, 100 + rng.below(3_999_900), 4_000_000][rng.below(3)]
-  var xs = List.filled_by(101, at => F32(F64(last - 100 + at) * step))
-  expect empty_columns(xs, max_gap: F32(1.5 * step)) == 0
-  _ = xs.remove(1 + rng.below(99))
-  expect empty_columns(xs, max_gap: F32(1.5 * step)) > 0
-}
-
-test "each lap's score is the model's, which never looks at its own weight" (
-  actions: List<Action>,
-) {
-  (overlay, kept) = after(actions)
-  ranking = overlay.ranking()
-  expect ranking.map(score => score.id).sorted() == kept.keys().sorted()
-  expect ranking.is_sorted_by(score => -score.unusualness)
-  for score in ranking {
-    others = kept.filter((id, _) => id != score.id).values()
-    expect score.unusualness.is_near(kept[score.id].unusualness(others), 1e-5)
-  }
-}
-
-test "a lap scores exactly the same whether or not it has been added" (
-  actions: List<Action>,
-  moves: List<Move>,
-) {
-  var overlay = after(actions).0
-  channel = channel_of(moves)
-  before = overlay.judge(channel.as_lap(9))
-  overlay.add(channel.as_lap(9))
-  expect overlay.ranking().has(Score { id: 9, unusualness: before })
-  expect overlay.judge(channel.as_lap(9)) fails DuplicateLap { id: 9 }
-}
+// Pictures.
 
 test "the picture is lit just where there's weight, with low values at the bottom" (
   actions: List<Action>,
@@ -176,36 +158,7 @@ test "a picture's file has its width, its height and its pixels, and a highlight
   expect file.contains([0, 4, 4, 12, 64, 232, 255])
 }
 
-test "a batch adds just what its laps do one at a time" (many: List<List<Move>>, width: u8) {
-  shown = View { ..small_view, width: 1 + 2 * Int(width) }  // That's up to four bands.
-  channels = many.map(moves => channel_of(moves))
-  batch = List.filled_by(channels.size, id => channels[id].as_lap(id))
-  var singly = Overlay(shown), at_once = Overlay(shown)
-  for lap in batch { singly.add(lap) }
-  at_once.add_all(batch)
-  expect at_once == singly
-}
-
-test "a batch with one lap that's refused adds none" {
-  good = level(4.0)
-  var overlay = overlay_of([good])
-  before = copy overlay
-  expect overlay.add_all([good.as_lap(2), good.as_lap(1)]) fails DuplicateLap { id: 1 }
-  expect overlay.add_all([good.as_lap(2), good.as_lap(2)]) fails DuplicateLap { id: 2 }
-  expect overlay.add_all([good.as_lap(2), Lap { id: 3, xs: [1.0], ys: [] }]) fails BadLap { .. }
-  expect overlay == before
-}
-
-test "a failure's message names the lap and the sample" {
-  expect "{BadLap { id: 4, flaw: :infinite(9) }}" == "sample 9 of lap 4 is infinite"
-  expect "{BadLap { id: 4, flaw: :sizes_differ }}" == "lap 4 doesn't have one y for each x"
-  expect "{BadLap { id: 4, flaw: :goes_backward(9) }}"
-    == "sample 9 of lap 4 has a smaller x than an earlier one"
-  expect "{DuplicateLap { id: 4 }}" == "there's already a lap 4"
-  expect "{UnknownLap { id: 4 }}" == "there's no lap 4"
-  expect "{Full {}}" == "an overlay can't hold more than 77470 laps"
-  expect "{BadView.max_gap}" == "max_gap has to be zero or more"
-}
+// Bands and crowds. The last two look inside the bands, to be sure of reaching the faster code.
 
 test "laps that cross the edges of bands get the model's counters and scores" (seed: u32) {
   set_time_limit(120s)
@@ -261,39 +214,4 @@ test "each lap in a crowd scores exactly what it's judged once it has been remov
     expect overlay.judge(channels[id].as_lap(id)) == unusualness
     overlay.add(channels[id].as_lap(id))
   }
-}
-
-test "a lap that takes over a seat gets nothing of the last one's, even in a band that it misses" {
-  shown = model.view_of(2 * band_width, 4)
-  (end, low, high) = (shown.x.to, F32(1), F32(10))
-  stayer = Lap { id: 2, xs: [1.0, end], ys: [high, high] }
-  newcomer = Lap { id: 3, xs: [4.0], ys: [low] }
-  var reused = Overlay(shown), fresh = Overlay(shown)
-  reused.add_all([Lap { id: 1, xs: [1.0, end], ys: [low, low] }, stayer])
-  seat = reused.register.seats[1]
-  reused.remove(1)
-  reused.add(newcomer)
-  expect reused.register.seats[3] == seat
-  expect reused.picture([Highlight { id: 1 }]) fails UnknownLap { id: 1 }
-
-  fresh.add_all([stayer, newcomer])
-  highlights = [Highlight { id: each(2, 3) }]
-  expect reused.picture(highlights) == fresh.picture(highlights)
-  expect reused.ranking() == fresh.ranking()
-
-  reused.remove(3)
-  expect reused.column(1) == [0, 0, 0, 0] and reused.column(shown.width - 1) == [0, 0, 0, 55_440]
-}
-
-test "a batch that's large enough to be tallied adds just what its laps do one at a time" {
-  set_time_limit(120s)
-  var rng = random.new(2)
-  (width, height) = each((171, 1), (171, 1080), (7, 48), (3, 5000))
-  shown = plain.view_of(width, height)
-  channels = List.filled_by(600, _ => plain.any_lap(edit rng))
-  batch = List.filled_by(channels.size, id => channels[id].as_lap(id))
-  var singly = Overlay(shown), at_once = Overlay(shown)
-  for lap in batch { singly.add(lap) }
-  for half in batch.chunks(300) { at_once.add_all(half) }
-  expect at_once == singly
 }
