@@ -50,7 +50,7 @@ test "generated laps get the plain version's counters and scores" (seed: u32) {
   compare_with_plain(plain.view_of(width, height), channels)
 }
 
-test "so do braking traces, on the whole lap and zoomed in" {
+test "braking traces get the plain version's counters and scores, whole and zoomed in" {
   set_time_limit(120s)
   x = each(Axis { from: 0.0, to: track.length }, Axis { from: 2200.0, to: 2500.0 })
   shown = View { width: 1920, height: 1080, x, y: Axis { from: -6.0, to: 150.0 }, max_gap: 5.0 }
@@ -58,7 +58,7 @@ test "so do braking traces, on the whole lap and zoomed in" {
   compare_with_plain(shown, traces.map(trace => Channel { xs: trace.meters, ys: trace.bar }))
 }
 
-test "and so does a crowd, which is ranked by price lists" {
+test "a crowd that's ranked by price lists gets the plain version's counters and scores" {
   set_time_limit(120s)
   var rng = random.new(1)
   channels = List.filled_by(500, _ => plain.any_lap(edit rng))

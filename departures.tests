@@ -236,7 +236,7 @@ test "laps get the model's departures, across bands and as seats are reused" (se
   twins.compare_departures(search)
 }
 
-test "so does a crowd, with any trim" {
+test "a crowd gets the model's departures, with any trim" {
   set_time_limit(120s)
   var twins = Twins(5, 70, seed: 1)
   twins.add(band.large_batch * 3 / 2, 4, samples: 10)

@@ -20,7 +20,9 @@ test "a max_gap of just the step loses the steps that round up" {
   expect empty_columns(xs, max_gap: 0.15) == 0
 }
 
-test "one of 1.5 steps joins every step and no missing sample, out to 4 million steps" (seed: u32) {
+test "a max_gap of 1.5 steps joins every step and no missing sample, out to 4 million steps" (
+  seed: u32,
+) {
   var rng = random.new(seed)
   step = F64(10).pow(6.0 * rng.float() - 4.0)
   last = [100, 100 + rng.below(3_999_900), 4_000_000][rng.below(3)]

@@ -171,7 +171,7 @@ test "laps that cross the edges of bands get the model's counters and scores" (s
   }
 }
 
-test "so does a crowd that's tallied and priced, as it thins out and its seats are filled again" {
+test "a tallied and priced crowd gets the model's counters and scores, as it thins and refills" {
   set_time_limit(120s)
 
   // In the tallest of these, only spans of up to 31 pixels have codes.

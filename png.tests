@@ -2,7 +2,7 @@ import codec
 
 // The expected bytes and checksums in these tests came from Python's zlib.
 
-test "a red pixel above a blue one" {
+test "a red pixel above a blue one is written with the bytes that zlib gives" {
   expect codec.hex(encode(1, 2, [255, 0, 0, 0, 0, 255]))
     == [
       "89504e470d0a1a0a",
@@ -88,7 +88,7 @@ test "small pictures are written as the plain version writes them" (width: u8, h
   expect matches_plain(1 + Int(width), 1 + Int(height))
 }
 
-test "so are those whose lines or checksum end at the edge of a block, a piece or a chunk" {
+test "a file is the plain version's if a line or checksum ends a block, a piece or a chunk" {
   set_time_limit(120s)
   for (width, height) in [
     (28, 771),

@@ -59,7 +59,7 @@ test "a logger's huge placeholder doesn't drag the line past the next sample" {
   expect traced([0.5, 1.0], [F32.max_value(), 5.0]) == "0:5-9 1:5-5"
 }
 
-test "nor does a negative one keep the line from reaching it" {
+test "a huge negative placeholder doesn't keep the line from reaching the next sample" {
   expect traced([0.5, 1.0, 1.5], [-F32.max_value(), 5.0, 5.0]) == "0:0-5 1:5-5"
   expect traced([-1.0, 0.0, 0.5], [-F32.max_value(), 5.0, 5.0]) == "0:5-5"
 }
@@ -125,7 +125,7 @@ test "long lines are traced as the plain version traces them" (seed: u32, width:
   expect fast == plain.pixels_of(grid.view, Channel { xs, ys }).map(pixels => pixels.map(p => p.0))
 }
 
-test "and so are lines with hundreds of samples in a column" (seed: u32) {
+test "lines with hundreds of samples in a column are traced as in the plain version" (seed: u32) {
   var rng = random.new(seed)
   count = 1 + rng.below(4000)
   xs = List.filled_by(count, at => F32(11 * at) / F32(count) - 0.5)
