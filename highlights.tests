@@ -176,19 +176,33 @@ test "a departure's squares don't reach over a dropout to a piece that the searc
   expect_blocks(overlay, picture, [Block { columns: (0, 4), rows }])
 }
 
-// The pixels that lap 1's highlights change, when it's named once for each thickness.
-fn covered_by(overlay: Overlay, thicknesses: [Thickness]) -> List<Pixel> {
-  highlights = thicknesses.map(thickness => Highlight { id: 1, thickness })
-  (unlit, picture) = (overlay.picture(), overlay.picture(highlights))
-  List
-    .filled_by(picture.width * picture.height, at => (at / picture.height, at % picture.height))
-    .filter(((column, row)) => {
+// The pixels that a lap's highlights cover, when it's named once for each thickness. Any other has
+// to be as it is with no highlight.
+fn covered_by(
+  overlay: Overlay,
+  id: Int,
+  thicknesses: [Thickness],
+  search: Search? = none,
+) -> Set<Pixel> {
+  highlights = thicknesses.map(thickness => Highlight { id, thickness })
+  (unlit, picture) = (overlay.picture(), overlay.picture(highlights, search))
+  var covered = Set<Pixel>()
+  for column in 0..picture.width {
+    for row in 0..picture.height {
       y = picture.height - 1 - row
-      picture.color_at(column, y) != unlit.color_at(column, y)
-    })
+      color = picture.color_at(column, y)
+      if color == cyan {
+        covered.add((column, row))
+      } else {
+        expect color == unlit.color_at(column, y)
+      }
+    }
+  }
+
+  covered
 }
 
-fn piece_count(pixels: [Pixel]) -> Int { Set.of(model.pieces_of(pixels).values()).size }
+fn piece_count(pixels: Set<Pixel>) -> Int { Set.of(model.pieces_of(pixels.keys()).values()).size }
 
 const all_thicknesses: List<Thickness> = [1, 3, 5, 7, 9, 11, 13, 15]
 
@@ -197,15 +211,15 @@ const stepped = through([(0.0, 11.0), (35.0, 11.0), (45.0, F32.nan()), (55.0, 19
 
 test "an outline keeps a dropout open where its sides are at different heights" {
   overlay = overlay_of([stepped])
-  expect piece_count(covered_by(overlay, [7, 3])) == 2
-  expect covered_by(overlay, [7, 3]) == covered_by(overlay, [7])
+  expect piece_count(covered_by(overlay, 1, [7, 3])) == 2
+  expect covered_by(overlay, 1, [7, 3]) == covered_by(overlay, 1, [7])
   for first in all_thicknesses {
     for second in all_thicknesses {
-      expect piece_count(covered_by(overlay, [first, second])) == 2
+      expect piece_count(covered_by(overlay, 1, [first, second])) == 2
     }
   }
 
-  expect piece_count(covered_by(overlay, all_thicknesses)) == 2
+  expect piece_count(covered_by(overlay, 1, all_thicknesses)) == 2
   expect_blocks(overlay, overlay.picture([Highlight { id: 1, thickness: 3 }]), [
     Block { columns: (0, 4), rows: (4, 6) },
     Block { columns: (4, 9), rows: (8, 10) },
@@ -232,10 +246,10 @@ test "a steep lap covers all that it does when it's thinner, beside a dropout to
   (x, y) = (Axis { from: 0.0, to: 40.0 }, Axis { from: 0.0, to: 44.0 })
   steep = through([(17.5, 1.0), (20.0, 21.0), lost, (20.5, 25.0), (22.5, 41.0)])
   overlay = overlay_of([steep], View { ..ten_by_twenty, width: 40, height: 44, x, y })
-  expect Set.of(covered_by(overlay, [3])).has_all(Set.of([(19, 24), (19, 25)]))
+  expect covered_by(overlay, 1, [3]).has_all(Set.of([(19, 24), (19, 25)]))
   for thickness in all_thicknesses[1..] {
-    covered = covered_by(overlay, [thickness])
-    expect covered_by(overlay, [thickness - 2]).filter(pixel => not covered.has(pixel)) == []
+    covered = covered_by(overlay, 1, [thickness])
+    expect covered.has_all(covered_by(overlay, 1, [thickness - 2]))
     expect piece_count(covered) == 2
   }
 }
@@ -263,69 +277,38 @@ test "a lap with no dropout gets a whole square around each pixel that has its w
   expect overlay.picture([Highlight { id: 1, thickness: 2 * radius + 1 }]).rgb == expected
 }
 
+// Each lap gets its own color.
+fn highlight_of(id: Int, thickness: Thickness = 1) -> Highlight {
+  Highlight { id, color: colors.rgb(1, 255, u8(id)), thickness }
+}
+
 test "highlights cover just the model's pixels, across bands and as seats are reused" (seed: u32) {
   set_time_limit(120s)
-  (width, height) = (2 * band_width + 5, 70)
-  var twins = Twins(width, height, seed)
+  var twins = Twins(2 * band_width + 5, 70, seed)
   twins.churn(8)
   twins.add(1, 0, samples: 300)
 
   // The newest lap goes underneath, so that the order isn't that of the ids.
-  highlights = twins.ids.reversed().map(id => Highlight { id, color: colors.rgb(1, 255, u8(id)) })
-  var expected = copy twins.real.picture().rgb
-  for Highlight { id, .. } in highlights {
-    for (column, row) in twins.exact.pixels_of(id) {
-      expected.chunk((height - 1 - row) * width + column, 3).copy_from([1, 255, u8(id)])
-    }
-  }
-
-  expect twins.real.picture(highlights).rgb == expected
+  twins.compare_highlights(twins.ids.reversed().map(id => highlight_of(id)))
 }
 
 test "a search's highlights cover just the model's pixels in the model's departures" (seed: u32) {
   set_time_limit(120s)
-  (width, height) = (band_width + 25, 70)
-  var twins = Twins(width, height, seed)
+  var twins = Twins(band_width + 25, 70, seed)
   twins.add(3, 0, samples: 200)
   twins.churn(2)
   search = twins.any_search()
-
-  ids = twins.ids.reversed()
-  var expected = copy twins.real.picture().rgb
-  for at, departures in twins.exact.departures(ids, search) {
-    for (column, row) in twins.exact.pixels_of(ids[at]) {
-      if departures.any(departure => departure.start <= F64(3 * column) < departure.end) {
-        expected.chunk((height - 1 - row) * width + column, 3).copy_from([1, 255, u8(ids[at])])
-      }
-    }
-  }
-
-  highlights = ids.map(id => Highlight { id, color: colors.rgb(1, 255, u8(id)) })
-  expect twins.real.picture(highlights, search).rgb == expected
+  twins.compare_highlights(twins.ids.reversed().map(id => highlight_of(id)), search)
 }
 
 test "thick highlights cover just what the model's do, with a search or without" (seed: u32) {
   set_time_limit(120s)
-  (width, height) = (band_width + 25, 40)
-  var twins = Twins(width, height, seed)
+  var twins = Twins(band_width + 25, 40, seed)
   twins.add(3, band_width - 15, samples: 40)
   twins.add(1, 0, samples: 20)
   (search, is_whole) = (twins.any_search(), twins.rng.chance(0.5))
-
-  var expected = copy twins.real.picture().rgb, highlights = List<Highlight>()
-  for at, departures in twins.exact.departures(twins.ids, search) {
-    (id, thickness) = (twins.ids[at], 1 + 2 * twins.rng.below(8))
-    highlights.push(Highlight { id, color: colors.rgb(1, 255, u8(id)), thickness })
-    is_shown = List.filled_by(width, column => {
-      is_whole or departures.any(departure => departure.start <= F64(3 * column) < departure.end)
-    })
-
-    for (column, row) in twins.exact.highlighted(id, thickness, is_shown) {
-      expected.chunk((height - 1 - row) * width + column, 3).copy_from([1, 255, u8(id)])
-    }
-  }
-
-  expect twins.real.picture(highlights, if is_whole { none } else { search }).rgb == expected
+  highlights = twins.ids.map(id => highlight_of(id, 1 + 2 * twins.rng.below(8)))
+  twins.compare_highlights(highlights, if is_whole { none } else { search })
 }
 
 test "thickening a lap loses none of its pixels, and joins none of its pieces" (seed: u32) {
@@ -352,28 +335,11 @@ type Scene { real: Overlay, search: Search?, pieces: Map<Pixel, Int>, shown: Lis
 fn Scene.new(seed: u32) -> Scene {
   var twins = Twins(scene_size, scene_size, seed)
   twins.add(2, 0, samples: 40)
-  (search, pixels) = (twins.any_search(), twins.exact.pixels_of(0))
-  (real, pieces) = (twins.real, model.pieces_of(pixels))
-  if twins.rng.chance(0.5) { return Scene { real, search: none, pieces, shown: pixels } }
-
-  departures = twins.exact.departures([0], search)[0]
-  shown = pixels.filter(((column, _)) => {
-    departures.any(departure => departure.start <= F64(3 * column) < departure.end)
-  })
-
-  Scene { real, search, pieces, shown }
-}
-
-// The pixels that lap 0 covers, when it's named once for each thickness.
-fn Scene.covered(self, thicknesses: [Thickness]) -> Set<Pixel> {
-  color = colors.rgb(0, 255, 0)
-  highlights = thicknesses.map(thickness => Highlight { id: 0, color, thickness })
-  picture = @real.picture(highlights, @search)
-  pixels = List.filled_by(picture.width * picture.height, at => {
-    (at / picture.height, at % picture.height)
-  })
-
-  Set.of(pixels.filter(((x, row)) => picture.color_at(x, picture.height - 1 - row) == color))
+  (any_search, is_whole) = (twins.any_search(), twins.rng.chance(0.5))
+  search = if is_whole { none } else { some(any_search) }
+  (pixels, is_shown) = (twins.exact.pixels_of(0), twins.shown_columns(0, search))
+  shown = pixels.filter(((column, _)) => is_shown[column])
+  Scene { real: twins.real, search, pieces: model.pieces_of(pixels), shown }
 }
 
 test "a lap's highlights, in any number, join none of its pieces, whether shown or hidden" (
@@ -383,7 +349,9 @@ test "a lap's highlights, in any number, join none of its pieces, whether shown 
   var rng = random.new(seed)
   scene = Scene(seed)
   thicknesses = List<Thickness>.filled_by(1 + rng.below(8), _ => 1 + 2 * rng.below(8))
-  painted = model.pieces_of(scene.pieces.keys() + scene.covered(thicknesses).keys())
+  painted = model.pieces_of(
+    scene.pieces.keys() + covered_by(scene.real, 0, thicknesses, scene.search).keys()
+  )
 
   // Each piece is inside a patch of paint of its own, and no paint is adrift.
   count = Set.of(scene.pieces.values()).size
@@ -419,7 +387,7 @@ test "a highlight covers every thinner one and each square with room, and only i
   scene = Scene(seed)
   var thinner = Set<Pixel>()
   for radius in 0..8 {
-    covered = scene.covered([2 * radius + 1])
+    covered = covered_by(scene.real, 0, [2 * radius + 1], scene.search)
     expect covered.has_all(thinner)
     expect covered.has_all(scene.squares(scene.unhindered(radius), radius))
     expect scene.squares(scene.shown, radius).has_all(covered)

@@ -2,7 +2,7 @@
 
 import random { Rng }
 
-import ./laps { Departure, Listing, Overlay, Score, Search, Stray, Stretch }
+import ./laps { Departure, Highlight, Listing, Overlay, Score, Search, Stray, Stretch }
 import ./model
 import ./view { Side, View, band_width }
 
@@ -84,4 +84,33 @@ pub fn Twins.compare_departures(self, search: Search) {
   expect @real.strays(search) == ranked
   expect @real.all_departures(search)
     == ranked.map(stray => Listing { id: stray.id, departures: listed[stray.id] })
+}
+
+// Says whether each column is in one of the model's departures for a lap. With no search, all are.
+pub fn Twins.shown_columns(self, id: Int, search: Search?) -> List<Bool> {
+  given = search else return List.filled(@shown.width, true)
+  departures = @exact.departures([id], given)[0]
+  List.filled_by(@shown.width, column => {
+    departures.any(departure => departure.start <= F64(3 * column) < departure.end)
+  })
+}
+
+// Expects each highlight in turn to paint the model's pixels, and nothing else to change.
+pub fn Twins.compare_highlights(self, highlights: [Highlight], search: Search? = none) {
+  var expected = copy @real.picture().rgb
+  for Highlight { id, color, thickness } in highlights {
+    is_shown = @shown_columns(id, search)
+    pixels = if thickness == 1 {
+      @exact.pixels_of(id).filter(((column, _)) => is_shown[column])
+    } else {
+      @exact.highlighted(id, thickness, is_shown).keys()
+    }
+
+    for (column, row) in pixels {
+      at = (@shown.height - 1 - row) * @shown.width + column
+      expected.chunk(at, 3).copy_from([color.red(), color.green(), color.blue()])
+    }
+  }
+
+  expect @real.picture(highlights, search).rgb == expected
 }
