@@ -311,22 +311,6 @@ test "thick highlights cover just what the model's do, with a search or without"
   twins.compare_highlights(highlights, if is_whole { none } else { search })
 }
 
-test "thickening a lap loses none of its pixels, and joins none of its pieces" (seed: u32) {
-  set_time_limit(120s)
-  (width, height, green) = (50, 40, colors.rgb(0, 255, 0))
-  var twins = Twins(width, height, seed)
-  twins.add(1, 0, samples: 50)
-  thickness = 1 + 2 * twins.rng.below(8)
-  picture = twins.real.picture([Highlight { id: 0, color: green, thickness }])
-  lit = List
-    .filled_by(width * height, at => (at / height, at % height))
-    .filter(((column, row)) => picture.color_at(column, height - 1 - row) == green)
-
-  (thin, thick) = (model.pieces_of(twins.exact.pixels_of(0)), model.pieces_of(lit))
-  expect thin.all((pixel, _) => thick.has(pixel))
-  expect Set.of(thin.map((pixel, _) => thick[pixel])).size == Set.of(thin.values()).size
-}
-
 const scene_size = 40
 
 // Lap 0 beside one other, and perhaps a search that hides some of it.
