@@ -3,7 +3,7 @@
 import random
 
 import ./band
-import ./examples { bump, level, lost, overlay_of, pack_with, ten_by_twenty, through }
+import ./examples { broken, bump, level, lost, overlay_of, pack_with, ten_by_twenty, through }
 import ./laps {
   Axis, BadLap, Departure, DuplicateLap, Flaw, Listing, Overlay, Search, Stray, Stretch, Trim,
   UnknownLap, View,
@@ -66,6 +66,18 @@ test "two laps hide each other, until the trim sets one aside" {
   expect overlay.departures(4, Search(2.0, 0)) == [whole_bump]
   expect overlay.departures(4, Search(8.0, 0)) == [top_of_bump]
   expect overlay.strays(Search(2.0, 0)) == [once(4, whole_bump)]
+}
+
+test "one lap's dropout splits another's departure, since each column's trim is rounded down" {
+  (four, search) = ([level(31.0), level(31.0), level(11.0), level(11.0)], Search(2.0, 25))
+  whole = above(0.0, 100.0, peak: 20.0, at: 5.0, area: 2000.0)
+  expect overlay_of(four + [level(11.0)]).all_departures(search)
+    == [1, 2].map(id => Listing { id, departures: [whole] })
+
+  before = above(0.0, 40.0, peak: 20.0, at: 5.0, area: 800.0)
+  after = above(50.0, 100.0, peak: 20.0, at: 55.0, area: 1000.0)
+  expect overlay_of(four + [broken]).all_departures(search)
+    == [1, 2].map(id => Listing { id, departures: [before, after] })
 }
 
 test "an empty column ends a departure, and a dropout inside a column doesn't" {

@@ -2,8 +2,37 @@
 
 import random
 
-import ./examples { ten_by_twenty }
+import ./examples { level, overlay_of, ten_by_twenty, through }
 import ./laps { Axis, Lap, Overlay, View }
+
+// Expects each column to have one lap's weight in row 5 and nothing else, unless it's listed.
+fn expect_level(overlay: Overlay, empty: [Int]) {
+  for column in 0..10 {
+    expect overlay.column(column)
+      == List.filled_by(20, row => u32(if row == 5 and not empty.has(column) { 55_440 } else { 0 }))
+  }
+}
+
+test "a dropout that leaves data in every column doesn't show in a level line" {
+  narrow = through([(0.0, 11.0), (41.0, 11.0), (50.0, F32.nan()), (59.0, 11.0), (100.0, 11.0)])
+  expect_level(overlay_of([narrow]), empty: [])
+  expect_level(overlay_of([level(11.0)]), empty: [])
+}
+
+test "a sample with a NaN is never refused, even if it's infinite or goes backward" {
+  (nan, infinity) = (F32.nan(), F32.infinity())
+  lap = through([
+    (0.0, 11.0),
+    (35.0, 11.0),
+    (-5.0, nan),
+    (infinity, nan),
+    (nan, infinity),
+    (55.0, 11.0),
+    (100.0, 11.0),
+  ])
+
+  expect_level(overlay_of([lap]), empty: [4])
+}
 
 // Counts the columns that a level lap misses, in a view that runs from its first sample to its
 // last.

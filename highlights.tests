@@ -209,6 +209,16 @@ const all_thicknesses: List<Thickness> = [1, 3, 5, 7, 9, 11, 13, 15]
 // It has no data in column 4, and resumes four rows higher.
 const stepped = through([(0.0, 11.0), (35.0, 11.0), (45.0, F32.nan()), (55.0, 19.0), (100.0, 19.0)])
 
+test "the gap in a thick highlight can step" {
+  overlay = overlay_of([stepped])
+  expect_blocks(overlay, overlay.picture([Highlight { id: 1, thickness: 7 }]), [
+    Block { columns: (4, 9), rows: (8, 12) },
+    Block { columns: (6, 9), rows: (6, 7) },
+    Block { columns: (0, 2), rows: (7, 8) },
+    Block { columns: (0, 4), rows: (2, 6) },
+  ])
+}
+
 test "an outline keeps a dropout open where its sides are at different heights" {
   overlay = overlay_of([stepped])
   expect piece_count(covered_by(overlay, 1, [7, 3])) == 2
@@ -239,6 +249,21 @@ test "an outlined level line has square ends at a dropout" {
     Block { columns: (5, 9), rows: (4, 6), color: white },
     Block { columns: (0, 3), rows: (3, 7), color: black },
     Block { columns: (5, 9), rows: (3, 7), color: black },
+  ])
+}
+
+test "another lap's highlight can cover a dropout, and is opaque" {
+  overlay = overlay_of([broken, level(13.0)])
+  (red, green) = (colors.rgb(255, 0, 0), colors.rgb(0, 255, 0))
+  picture = overlay.picture([
+    Highlight { id: 1, color: red, thickness: 3 },
+    Highlight { id: 2, color: each(green, green.with_alpha(0)), thickness: 3 },
+  ])
+
+  expect_blocks(overlay, picture, [
+    across(5, 7, green),
+    Block { columns: (4, 4), rows: (4, 4), color: background },
+    across(4, 4, red),
   ])
 }
 

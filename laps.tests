@@ -47,6 +47,13 @@ test "any floats at all add one weight to each column with a sample, and come ou
   for column in 0..shown.width { expect overlay.column(column).all(count => count == 0) }
 }
 
+test "an overlay may be empty" {
+  var overlay = Overlay(ten_by_twenty)
+  expect overlay.add_all([]) succeeds
+  expect overlay.ranking().is_empty()
+  expect overlay.picture().rgb == [u8(4), 4, 12].repeat(200)
+}
+
 test "a batch adds just what its laps do one at a time" (many: List<List<Move>>, width: u8) {
   shown = View { ..small_view, width: 1 + 2 * Int(width) }  // That's up to four bands.
   channels = many.map(moves => channel_of(moves))

@@ -39,6 +39,23 @@ test "a lap outside the view ranks last with 0, and one with a single sample jus
   expect overlay.departures(4, Search(0.0, 0)).is_empty()
 }
 
+test "a lap between two packs ranks first, but has no departure" {
+  overlay = overlay_of([level(1.0), level(1.0), level(39.0), level(39.0), level(21.0)])
+  ranking = overlay.ranking()
+  expect ranking.map(score => score.id) == [5, 1, 2, 3, 4]
+  expect ranking[0].unusualness == 10.0
+  expect ranking[1..].all(score => score.unusualness.is_near(10.0 / 17.0, 1e-7))
+  expect overlay.strays(Search(0.0, 0)).is_empty()
+}
+
+test "a value off the scale hides in a pack that's in the edge row" {
+  overlay = overlay_of([level(0.0), level(0.0), level(-9999.0)])
+  ranking = overlay.ranking()
+  expect ranking.map(score => score.id) == [1, 2, 3]
+  expect ranking.all(score => score.unusualness.is_near(10.0 / 33.0, 1e-7))
+  expect overlay.strays(Search(0.0, 0)).is_empty()
+}
+
 test "a lap scores exactly 0 just when it has no data in the view" (actions: List<Action>) {
   (overlay, kept) = after(actions)
   for Score { id, unusualness } in overlay.ranking() {
