@@ -3,8 +3,8 @@
 
 part proofs/archive
 
-import ./counters { Counters, max_outline_size }
-import ./footprint { Footprint, Stroke, are_fair, outline_weight, strokes_fit, strokes_weight }
+import ./counters { Counters, max_ribbon_size }
+import ./footprint { Footprint, Stroke, are_fair, ribbon_weight, strokes_fit, strokes_weight }
 import ./reach { Direction, Reach, is_limit, reach_in, usual_reach }
 import ./roster { Roster }
 import ./searching { Trim }
@@ -16,15 +16,15 @@ pub type Archive {
   pub readonly height: Side,
   // A lap has the same place in all three of these.
   pub readonly seating: Seating = Seating(),
-  pub readonly outlines: Roster,
+  pub readonly ribbons: Roster,
   pub readonly strokes: List<List<Stroke>> = [],
 }
-  claim @seating.seats.size == @strokes.size and @outlines.size() == @strokes.size
-  claim @outlines.columns() >= @width and @outlines.rows() >= @height
-  claim @outlines.tallest == roster.tallest_for(@height)
-  claim every place, strokes in @strokes { is_sound(@outlines, place, strokes, @width, @height) }
+  claim @seating.seats.size == @strokes.size and @ribbons.size() == @strokes.size
+  claim @ribbons.columns() >= @width and @ribbons.rows() >= @height
+  claim @ribbons.tallest == roster.tallest_for(@height)
+  claim every place, strokes in @strokes { is_sound(@ribbons, place, strokes, @width, @height) }
   claim every method {
-    @width == old @width and @height == old @height and @outlines.tallest == old @outlines.tallest
+    @width == old @width and @height == old @height and @ribbons.tallest == old @ribbons.tallest
   }
 
 pub spec fn Archive.has(self, seat: Seat) -> Bool { @seating.seats.has(seat) }
@@ -57,7 +57,7 @@ pub spec fn Archive.reaches_in(self, column: Int, side: Direction) -> List<Int> 
 
 spec fn Archive.weight_at(self, place: Int, column: Int, row: Int) -> Int {
   strokes = @strokes.get(place) else return 0
-  @outlines.weight_at(place, column, row) + strokes_weight(strokes, column, row)
+  @ribbons.weight_at(place, column, row) + strokes_weight(strokes, column, row)
 }
 
 // The weight that all of the laps have in a pixel.
@@ -80,7 +80,7 @@ pub spec fn Archive.keeps(self, seat: Seat, earlier: Archive) -> Bool {
 pub spec fn Archive.holds(self, seat: Seat, footprint: Footprint) -> Bool {
   footprint.is_fair()
     and footprint.fits(@width, @height)
-    and footprint.outline.is_within(max_outline_size)
+    and footprint.ribbon.is_within(max_ribbon_size)
     and every column: Int, row: Int {
       @weight_of(seat, column, row) == footprint.weight_at(column, row)
     }
@@ -89,19 +89,19 @@ pub spec fn Archive.holds(self, seat: Seat, footprint: Footprint) -> Bool {
 pub fn Archive.new(width: Size, height: Side) -> Archive {
   claim result.width == width and result.height == height and result.seating.seats.is_empty()
 
-  Archive { width, height, outlines: Roster(width, height) }
+  Archive { width, height, ribbons: Roster(width, height) }
 }
 
 pub fn Archive.reserve(edit self, more: Size) {
   claim self == old self
 
-  @outlines.reserve(more)
+  @ribbons.reserve(more)
 }
 
-// Unless the footprint's outline has been drawn, `draw_last` has to follow.
+// Unless the footprint's ribbon has been drawn, `draw_last` has to follow.
 pub fn Archive.push(edit self, seat: Seat, take footprint: Footprint, is_drawn: Bool) {
   proved require not @has(seat), footprint.is_fair(), footprint.fits(@width, @height)
-  proved require footprint.outline.is_within(@outlines.tallest)
+  proved require footprint.ribbon.is_within(@ribbons.tallest)
   claim @holds(seat, footprint) and @strokes.size == old @strokes.size + 1
   claim every other: Seat { other == seat or @keeps(other, old self) }
   claim every x: Int, y: Int {
@@ -109,16 +109,12 @@ pub fn Archive.push(edit self, seat: Seat, take footprint: Footprint, is_drawn: 
   }
 
   claim every first in 0..@strokes.size, x: Int, y: Int {
-    @outlines.weight_from(first, x, y)
-      == (old @outlines).weight_from(first, x, y) + outline_weight(footprint.outline, x, y)
+    @ribbons.weight_from(first, x, y)
+      == (old @ribbons).weight_from(first, x, y) + ribbon_weight(footprint.ribbon, x, y)
   }
 
   spec given = footprint
-  if is_drawn {
-    @outlines.push(footprint.outline)
-  } else {
-    @outlines.push_undrawn(footprint.outline)
-  }
+  if is_drawn { @ribbons.push(footprint.ribbon) } else { @ribbons.push_undrawn(footprint.ribbon) }
 
   @strokes.push(footprint.strokes)
   @seating.push(seat)
@@ -126,7 +122,7 @@ pub fn Archive.push(edit self, seat: Seat, take footprint: Footprint, is_drawn: 
   proof pushing_keeps_the_rest(old self, self, seat, given)
 }
 
-// Adds the last `count` outlines to the counters.
+// Adds the last `count` ribbons to the counters.
 pub fn Archive.draw_last(edit self, count: Size, edit counters: Counters) {
   proved require count <= @strokes.size, counters.width == @width, counters.height == @height
   claim counters.width == @width and counters.height == @height
@@ -134,10 +130,10 @@ pub fn Archive.draw_last(edit self, count: Size, edit counters: Counters) {
   claim every x: Int, y: Int { @total(x, y) == (old self).total(x, y) }
   claim every x: Int, y: Int {
     counters.count(x, y)
-      == (old counters).count(x, y) + (old @outlines).weight_from(@strokes.size - count, x, y)
+      == (old counters).count(x, y) + (old @ribbons).weight_from(@strokes.size - count, x, y)
   }
 
-  @outlines.draw_last(count, edit counters)
+  @ribbons.draw_last(count, edit counters)
 }
 
 // Returns the footprint that the lap had, if it had data here.
@@ -155,15 +151,12 @@ pub fn Archive.remove(edit self, seat: Seat) -> Footprint? {
   }
 
   place = try @seating.place_of(seat)
-  footprint = Footprint {
-    outline: @outlines.outline_at(place),
-    strokes: @strokes.swap_remove(place),
-  }
+  footprint = Footprint { ribbon: @ribbons.ribbon_at(place), strokes: @strokes.swap_remove(place) }
 
-  @outlines.swap_remove(place)
+  @ribbons.swap_remove(place)
   @seating.swap_remove(place)
   prove every other in 0..@strokes.size {
-    is_sound(@outlines, other, @strokes[other], @width, @height)
+    is_sound(@ribbons, other, @strokes[other], @width, @height)
   }
 
   proof place_has_the_footprint(old self, place, footprint)
@@ -175,7 +168,7 @@ pub fn Archive.footprint_of(self, seat: Seat) -> Footprint? {
   claim if result is some(footprint) { @holds(seat, footprint) } else { not @has(seat) }
 
   place = try @seating.place_of(seat)
-  footprint = Footprint { outline: @outlines.outline_at(place), strokes: @strokes[place] }
+  footprint = Footprint { ribbon: @ribbons.ribbon_at(place), strokes: @strokes[place] }
   footprint
 }
 

@@ -3,13 +3,13 @@
 part proofs/band
 
 import ./archive { Archive }
-import ./counters { Counters, max_outline_size }
+import ./counters { Counters, max_ribbon_size }
 import ./footprint { Footprint, Stroke, column_is_shared, fits_by_its_pixels, is_shared }
 import ./line { Line, Section, has_data, lookahead, prefetch }
 import ./reach { Direction, Reach }
 import ./roster
 import ./seating { Seat }
-import ./tracing { Outline }
+import ./tracing { Ribbon }
 import ./view { Grid, View, band_width }
 
 pub type Band {
@@ -76,16 +76,16 @@ fn traced(grid: Grid, band: Size, section: Section, tallest: u16) -> Footprint {
 
   proved require section.suits(grid, band)
   claim result.is_fair() and result.fits(width, grid.view.height)
-  claim result.outline.is_within(tallest)
+  claim result.ribbon.is_within(tallest)
   claim every column in 0..width {
     result.has_column(column) == has_data(grid, section.xs, section.ys, band * band_width + column)
   }
 
   var footprint = Footprint {}
-  earlier = tracing.trace_section(grid, band, section, edit footprint.outline)
-  spec last = footprint.outline
+  earlier = tracing.trace_section(grid, band, section, edit footprint.ribbon)
+  spec last = footprint.ribbon
   footprint.share_with(earlier)
-  footprint.limit_outline(tallest)
+  footprint.limit_ribbon(tallest)
 
   // It has just the pixels that were traced.
   prove every column: Int, row: Int {
@@ -102,7 +102,7 @@ pub fn Band.add(edit self, grid: Grid, line: Line, seat: Seat) {
   claim has_drawn(@laps, @number, grid, line, seat)
   claim every other: Seat { other == seat or @laps.keeps(other, old @laps) }
 
-  footprint = traced(grid, @number, line.section(grid, @number) else return, @laps.outlines.tallest)
+  footprint = traced(grid, @number, line.section(grid, @number) else return, @laps.ribbons.tallest)
   spec drawn = footprint
   @counters.add(footprint)
   @laps.push(seat, footprint, is_drawn: true)
@@ -144,13 +144,13 @@ pub fn Band.add_all(edit self, grid: Grid, lines: [Line], seats: [Seat]) {
 
     invariant has_drawn_all(@laps, @number, grid, lines[..at], seats)
 
-    // The counters lack just the new outlines.
+    // The counters lack just the new ribbons.
     invariant every x: Int, y: Int {
-      @counters.count(x, y) + @laps.outlines.weight_from(first, x, y) == @laps.total(x, y)
+      @counters.count(x, y) + @laps.ribbons.weight_from(first, x, y) == @laps.total(x, y)
     }
 
     if sections.get(at + 1) is some(some(next)) { prefetch(next.xs, next.ys, 0, lookahead) }
-    footprint = traced(grid, @number, section else continue, @laps.outlines.tallest)
+    footprint = traced(grid, @number, section else continue, @laps.ribbons.tallest)
     spec (drawn, before) = (footprint, @laps)
     @counters.add_strokes(footprint.strokes)
     @laps.push(seats[at], footprint, is_drawn: false)
@@ -175,8 +175,8 @@ pub fn Band.cost_of(self, grid: Grid, line: Line) -> F64 {
   proved require @is_part_of(grid.view), line.suits(grid)
 
   footprint =
-    traced(grid, @number, line.section(grid, @number) else return 0.0, @laps.outlines.tallest)
-  roster.total_of(@counters.column_costs(footprint.outline, is_added: false))
+    traced(grid, @number, line.section(grid, @number) else return 0.0, @laps.ribbons.tallest)
+  roster.total_of(@counters.column_costs(footprint.ribbon, is_added: false))
     + @counters.cost_of(footprint.strokes, is_added: false)
 }
 
@@ -200,30 +200,30 @@ pub fn Band.costs(self) -> List<F64> {
   claim every place, seat in @laps.seating.seats, others: Counters {
     if result.size < crowd
         and @lacks(others, seat)
-        and @laps.outlines.outline_at(place) returns outline {
-      identical(result[place], cost_among(others, outline, @laps.strokes[place]))
+        and @laps.ribbons.ribbon_at(place) returns ribbon {
+      identical(result[place], cost_among(others, ribbon, @laps.strokes[place]))
     }
   }
 
   var totals = if @laps.strokes.size >= crowd {
-    @laps.outlines.costs(@counters)
+    @laps.ribbons.costs(@counters)
   } else {
-    @plain_outline_costs()
+    @plain_ribbon_costs()
   }
 
   @add_stroke_costs(edit totals)
-  prove every place, seat in @laps.seating.seats, others: Counters, outline: Outline {
+  prove every place, seat in @laps.seating.seats, others: Counters, ribbon: Ribbon {
     if @lacks(others, seat)
-        and @laps.outlines.holds(place, outline)
-        and outline.is_within(max_outline_size) {
-      identical(@counters.outline_costs(outline, true), others.outline_costs(outline, false))
+        and @laps.ribbons.holds(place, ribbon)
+        and ribbon.is_within(max_ribbon_size) {
+      identical(@counters.ribbon_costs(ribbon, true), others.ribbon_costs(ribbon, false))
         and identical(
           @counters.strokes_cost(@laps.strokes[place], true),
           others.strokes_cost(@laps.strokes[place], false),
         )
     }
   } by {
-    footprint = Footprint { outline, strokes: @laps.strokes[place] }
+    footprint = Footprint { ribbon, strokes: @laps.strokes[place] }
     archive.place_has_the_footprint(@laps, place, footprint)
     counters.own_weight_is_ignored(@counters, others, footprint)
   }
@@ -239,21 +239,21 @@ pub spec fn Band.lacks(self, others: Counters, seat: Seat) -> Bool {
 }
 
 // The cost of a lap that isn't in the counters.
-pub spec fn cost_among(others: Counters, outline: Outline, strokes: [Stroke]) -> F64 {
-  spans = roster.total_of_pairs(others.outline_costs(outline, is_added: false), band_width / 2)
+pub spec fn cost_among(others: Counters, ribbon: Ribbon, strokes: [Stroke]) -> F64 {
+  spans = roster.total_of_pairs(others.ribbon_costs(ribbon, is_added: false), band_width / 2)
   if strokes.is_empty() { spans } else { spans + others.strokes_cost(strokes, is_added: false) }
 }
 
-fn Band.plain_outline_costs(self) -> List<F64> {
+fn Band.plain_ribbon_costs(self) -> List<F64> {
   claim result.size == @laps.strokes.size
   claim every place, cost in result {
-    if @laps.outlines.outline_at(place) returns outline {
-      identical(cost, roster.total_of_pairs(@counters.outline_costs(outline, true), band_width / 2))
+    if @laps.ribbons.ribbon_at(place) returns ribbon {
+      identical(cost, roster.total_of_pairs(@counters.ribbon_costs(ribbon, true), band_width / 2))
     }
   }
 
   List.filled_by(@laps.strokes.size, place => {
-    roster.total_of(@counters.column_costs(@laps.outlines.outline_at(place), is_added: true))
+    roster.total_of(@counters.column_costs(@laps.ribbons.ribbon_at(place), is_added: true))
   })
 }
 

@@ -30,7 +30,7 @@ test "price lists give each lap exactly the cost of its pixels, as laps come and
     band.add_all(grid, [Line(grid, channel.as_lap(0))], [u32(seat)])
     if seat >= kept { band.remove(u32(seat - kept)) }
     if seat % 50 == 49 {
-      expect band.laps.outlines.costs(band.counters) == band.plain_outline_costs()
+      expect band.laps.ribbons.costs(band.counters) == band.plain_ribbon_costs()
     }
   }
 }

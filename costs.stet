@@ -23,9 +23,9 @@ pub spec fn Counters.exceed(self, others: Counters, footprint: Footprint) -> Boo
 }
 
 // What `column_costs` and `cost_of` return.
-pub spec fn Counters.outline_costs(self, outline: Outline, is_added: Bool) -> List<F64> {
+pub spec fn Counters.ribbon_costs(self, ribbon: Ribbon, is_added: Bool) -> List<F64> {
   range_list(0, band_width)
-    .map(column => cost_of_pixels(span_pixels(self, outline, column, is_added)))
+    .map(column => cost_of_pixels(span_pixels(self, ribbon, column, is_added)))
 }
 
 pub spec fn Counters.strokes_cost(self, strokes: [Stroke], is_added: Bool) -> F64 {
@@ -34,16 +34,16 @@ pub spec fn Counters.strokes_cost(self, strokes: [Stroke], is_added: Bool) -> F6
 
 // Costing a lap pixel by pixel gives the very same answer with the lap in the counters as without.
 pub proof fn own_weight_is_ignored(all: Counters, others: Counters, footprint: Footprint) {
-  spec outline = footprint.outline
+  spec ribbon = footprint.ribbon
   spec strokes = footprint.strokes
 
   require all.exceed(others, footprint), footprint.is_fair()
 
-  claim identical(all.outline_costs(outline, true), others.outline_costs(outline, false))
+  claim identical(all.ribbon_costs(ribbon, true), others.ribbon_costs(ribbon, false))
   claim identical(all.strokes_cost(strokes, true), others.strokes_cost(strokes, false))
 
   prove every column in 0..band_width {
-    span_pixels(all, outline, column, true) == span_pixels(others, outline, column, false)
+    span_pixels(all, ribbon, column, true) == span_pixels(others, ribbon, column, false)
   } by {
     span_meets_the_same(all, others, footprint, column)
   }
@@ -51,19 +51,19 @@ pub proof fn own_weight_is_ignored(all: Counters, others: Counters, footprint: F
   strokes_meet_the_same(all, others, footprint, strokes.size)
 }
 
-// Returns the cost of each column of an outline.
-pub simd fn Counters.column_costs(self, outline: Outline, is_added: Bool) -> [F64; band_width] {
-  proved require outline.fits(@width, @height), outline.is_within(max_outline_size)
-  claim identical(result, @outline_costs(outline, is_added))
+// Returns the cost of each column of a ribbon.
+pub simd fn Counters.column_costs(self, ribbon: Ribbon, is_added: Bool) -> [F64; band_width] {
+  proved require ribbon.fits(@width, @height), ribbon.is_within(max_ribbon_size)
+  claim identical(result, @ribbon_costs(ribbon, is_added))
 
   var costs = [0.0; band_width]
   for column in 0..band_width {
     invariant every done in 0..column {
-      identical(costs[done], cost_of_pixels(span_pixels(self, outline, done, is_added)))
+      identical(costs[done], cost_of_pixels(span_pixels(self, ribbon, done, is_added)))
     }
 
-    spec pixels = span_pixels(self, outline, column, is_added)
-    (row, size) = (Int(outline.rows[column]), Int(outline.sizes[column]))
+    spec pixels = span_pixels(self, ribbon, column, is_added)
+    (row, size) = (Int(ribbon.rows[column]), Int(ribbon.sizes[column]))
     var totals = [0.0; lanes], done: Size = 0
     while done < size {
       invariant done % lanes == 0 and done <= pixels.size and have_costs(totals, pixels[..done])
@@ -162,13 +162,13 @@ inline fn sum_of(totals: [F64; lanes]) -> F64 {
 pub const max_priced_rows = 256
 
 // Item `lanes + n` is the cost of pixels 0 to n, and the items before those are zeros.
-type Sums = [F64; lanes + max_priced_rows + max_outline_size]
+type Sums = [F64; lanes + max_priced_rows + max_ribbon_size]
 
 // Scratch space for `price_spans`, with sums for each of the two weights that a span has.
 pub type RunningSums { light: Sums, heavy: Sums }
 
 pub fn RunningSums.new() -> RunningSums {
-  zeros: Sums = [0.0; lanes + max_priced_rows + max_outline_size]
+  zeros: Sums = [0.0; lanes + max_priced_rows + max_ribbon_size]
   RunningSums { light: zeros, heavy: zeros }
 }
 
@@ -182,7 +182,7 @@ pub inline fn Counters.price_spans(
   edit sums: RunningSums,
   edit prices: [F64],
 ) {
-  require 1 <= size <= max_outline_size, prices.size <= max_priced_rows
+  require 1 <= size <= max_ribbon_size, prices.size <= max_priced_rows
 
   counts = @counts.chunk(column, @stride)[first_row..]
   (weight, heavy) = shares(size)
@@ -205,7 +205,7 @@ inline fn between(sums: Sums, start: Int, end: Int) -> F64 {
 
 // Writes the running costs of at least `pixels` pixels, or as many as the column has left.
 inline fn add_up(counts: [u32], pixels: Int, weight: u32, edit sums: Sums) {
-  require 0 <= pixels <= max_priced_rows + max_outline_size
+  require 0 <= pixels <= max_priced_rows + max_ribbon_size
 
   var before = [0.0; 8]
   for number in 0..min(pixels.ceil_div(lanes), counts.size / lanes) {

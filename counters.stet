@@ -3,16 +3,16 @@
 part costs, steps, proofs/costs, proofs/counters
 
 import ./footprint {
-  Footprint, Stroke, outline_weight, pixel_has_one_share, span_share, strokes_fit, strokes_weight,
+  Footprint, Stroke, ribbon_weight, pixel_has_one_share, span_share, strokes_fit, strokes_weight,
 }
-import ./tracing { Outline }
+import ./tracing { Ribbon }
 import ./view { Side, band_width, lanes, lap_weight }
 
 // This many laps can put all of their weight in one pixel without overflowing its counter.
 pub const max_laps = Int(u32.max_value()) / lap_weight
 
-// No span in a footprint's outline has more pixels than this.
-pub const max_outline_size = 64
+// No span in a footprint's ribbon has more pixels than this.
+pub const max_ribbon_size = 64
 
 type Vector = [u32; lanes]
 type Columns = Int where 1 <= it <= band_width
@@ -84,16 +84,16 @@ pub fn Counters.prefetch_vector(self, column: Size, row: Int) {
 }
 
 pub simd fn Counters.add(edit self, footprint: Footprint) {
-  proved require footprint.fits(@width, @height), footprint.outline.is_within(max_outline_size)
+  proved require footprint.fits(@width, @height), footprint.ribbon.is_within(max_ribbon_size)
   claim every column: Int, row: Int {
     @count(column, row) == (old self).count(column, row) + footprint.weight_at(column, row)
   }
 
   for column in 0..band_width {
-    @note_reach(column, footprint.outline.rows[column], footprint.outline.sizes[column])
+    @note_reach(column, footprint.ribbon.rows[column], footprint.ribbon.sizes[column])
   }
 
-  draw_outline(edit @counts, @stride, footprint.outline, :add)
+  draw_ribbon(edit @counts, @stride, footprint.ribbon, :add)
   @add_strokes(footprint.strokes)
 }
 
@@ -116,12 +116,12 @@ inline fn Counters.note_reach(edit self, column: Int, row: u16, size: u16) {
 
 // The footprint has to be one that was added.
 pub simd fn Counters.remove(edit self, footprint: Footprint) {
-  proved require footprint.fits(@width, @height), footprint.outline.is_within(max_outline_size)
+  proved require footprint.fits(@width, @height), footprint.ribbon.is_within(max_ribbon_size)
   claim every column: Int, row: Int {
     @count(column, row) == (old self).count(column, row) - footprint.weight_at(column, row)
   }
 
-  draw_outline(edit @counts, @stride, footprint.outline, :erase)
+  draw_ribbon(edit @counts, @stride, footprint.ribbon, :erase)
   spec before = self
   for done, stroke in footprint.strokes {
     invariant every column: Int, row: Int {
@@ -139,20 +139,20 @@ spec fn Ink.signed(self, weight: Int) -> Int {
   if self is :add { weight } else { -weight }
 }
 
-inline fn draw_outline(edit counts: [u32], stride: Stride, outline: Outline, ink: Ink) {
-  proved require outline.fits(band_width, stride - lanes), outline.is_within(max_outline_size)
+inline fn draw_ribbon(edit counts: [u32], stride: Stride, ribbon: Ribbon, ink: Ink) {
+  proved require ribbon.fits(band_width, stride - lanes), ribbon.is_within(max_ribbon_size)
   claim every x: Int, y: Int {
     count_in(counts, stride, x, y)
-      == count_in(old counts, stride, x, y) + ink.signed(outline_weight(outline, x, y))
+      == count_in(old counts, stride, x, y) + ink.signed(ribbon_weight(ribbon, x, y))
   }
 
   for column in 0..band_width {
     invariant every x: Int, y: Int {
-      drawn = if x < column { outline_weight(outline, x, y) } else { 0 }
+      drawn = if x < column { ribbon_weight(ribbon, x, y) } else { 0 }
       count_in(counts, stride, x, y) == count_in(old counts, stride, x, y) + ink.signed(drawn)
     }
 
-    (row, size) = (Int(outline.rows[column]), Int(outline.sizes[column]))
+    (row, size) = (Int(ribbon.rows[column]), Int(ribbon.sizes[column]))
     spec before = counts
     var done: Size = 0
     while done < size {
@@ -236,16 +236,16 @@ fn shares(size: Side) -> (Size, Size) {
 
 // The weight of each pixel of such a span, for each size.
 type SpanWeights { listed: List<u32> }
-  claim @listed.size == (max_outline_size + 1) * max_outline_size
+  claim @listed.size == (max_ribbon_size + 1) * max_ribbon_size
   claim every at, weight in @listed {
-    weight == span_share(at / max_outline_size, at % max_outline_size)
+    weight == span_share(at / max_ribbon_size, at % max_ribbon_size)
   }
 
 const span_weights = SpanWeights()
 
 fn SpanWeights.new() -> SpanWeights {
-  listed = List.filled_by((max_outline_size + 1) * max_outline_size, at => {
-    (size, pixel) = (at / max_outline_size, at % max_outline_size)
+  listed = List.filled_by((max_ribbon_size + 1) * max_ribbon_size, at => {
+    (size, pixel) = (at / max_ribbon_size, at % max_ribbon_size)
     if pixel >= size { return u32(0) }
     (weight, heavy) = shares(size)
     u32(weight + Int(pixel < heavy))
@@ -256,10 +256,10 @@ fn SpanWeights.new() -> SpanWeights {
 
 // Returns the weights of a span's pixels from `first` up, with zeros past its end.
 inline fn span_vector(size: Size, first: Size) -> Vector {
-  proved require size <= max_outline_size, first + lanes <= max_outline_size
+  proved require size <= max_ribbon_size, first + lanes <= max_ribbon_size
   claim every k in 0..lanes { result[k] == span_share(size, first + k) }
 
-  listed = span_weights.listed[size * max_outline_size + first..][..lanes]
+  listed = span_weights.listed[size * max_ribbon_size + first..][..lanes]
   var weights: Vector = [0; lanes]
   for k in 0..lanes { weights[k] = listed[k] }
   weights

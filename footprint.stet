@@ -4,7 +4,7 @@ part proofs/footprint
 
 import masks
 
-import ./tracing { Outline, Span }
+import ./tracing { Ribbon, Span }
 import ./view { band_width, lap_weight }
 
 // Gives `weight` to each of `size` pixels in one of a band's columns, from `row` upward, and one
@@ -42,40 +42,40 @@ pub spec fn span_share(size: Int, pixel: Int) -> Int {
   if 0 <= pixel < size { lap_weight / size + Int(pixel < lap_weight % size) } else { 0 }
 }
 
-pub spec fn outline_weight(outline: Outline, column: Int, row: Int) -> Int {
+pub spec fn ribbon_weight(ribbon: Ribbon, column: Int, row: Int) -> Int {
   if 0 <= column < band_width {
-    span_share(outline.sizes[column], row - outline.rows[column])
+    span_share(ribbon.sizes[column], row - ribbon.rows[column])
   } else {
     0
   }
 }
 
-// All that one lap adds to a band's counters. A column with just one short span is in the outline,
+// All that one lap adds to a band's counters. A column with just one short span is in the ribbon,
 // and any other is in the strokes.
-pub data Footprint { outline: Outline = Outline {}, strokes: List<Stroke> = [] }
+pub data Footprint { ribbon: Ribbon = Ribbon {}, strokes: List<Stroke> = [] }
 
 pub spec fn Footprint.weight_at(self, column: Int, row: Int) -> Int {
-  outline_weight(@outline, column, row) + strokes_weight(@strokes, column, row)
+  ribbon_weight(@ribbon, column, row) + strokes_weight(@strokes, column, row)
 }
 
 pub spec fn Footprint.covers(self, column: Int, row: Int) -> Bool {
-  @outline.covers(column, row) or any stroke in @strokes { stroke.covers(column, row) }
+  @ribbon.covers(column, row) or any stroke in @strokes { stroke.covers(column, row) }
 }
 
 pub spec fn Footprint.has_column(self, column: Int) -> Bool {
-  (0 <= column < band_width and @outline.sizes[column] > 0)
+  (0 <= column < band_width and @ribbon.sizes[column] > 0)
     or any stroke in @strokes { stroke.column == column }
 }
 
 pub spec fn Footprint.fits(self, width: Int, height: Int) -> Bool {
-  @outline.fits(width, height) and strokes_fit(@strokes, width, height)
+  @ribbon.fits(width, height) and strokes_fit(@strokes, width, height)
 }
 
 // No pixel is there twice, and each column has one lap's weight.
 pub spec fn Footprint.is_fair(self) -> Bool {
-  @outline.fits(band_width, lap_weight)
+  @ribbon.fits(band_width, lap_weight)
     and are_fair(@strokes)
-    and every stroke in @strokes { @outline.sizes[stroke.column] == 0 }
+    and every stroke in @strokes { @ribbon.sizes[stroke.column] == 0 }
 }
 
 pub spec fn are_fair(strokes: [Stroke]) -> Bool {
@@ -115,7 +115,7 @@ pub spec fn is_shared(weights: [Int], has_data: Bool) -> Bool {
 
 // Turns each column that has `earlier` spans into strokes.
 pub fn Footprint.share_with(edit self, earlier: [Span]) {
-  proved require @is_fair(), @outline.follows(earlier, lap_weight)
+  proved require @is_fair(), @ribbon.follows(earlier, lap_weight)
   claim @is_fair()
   claim every column: Int { @has_column(column) == (old self).has_column(column) }
 
@@ -127,13 +127,13 @@ pub fn Footprint.share_with(edit self, earlier: [Span]) {
   var start: Size = 0
   while start < earlier.size {
     invariant start <= earlier.size and @is_fair()
-    invariant every at in start..earlier.size { @outline.sizes[earlier[at].column] > 0 }
+    invariant every at in start..earlier.size { @ribbon.sizes[earlier[at].column] > 0 }
 
     decreases earlier.size - start
 
     (column, rest) = (earlier[start].column, earlier[start..])
     end = start + (rest.find_where(span => span.column != column) else rest.size)
-    spans = earlier[start..end] + [@outline.span(column)]
+    spans = earlier[start..end] + [@ribbon.span(column)]
 
     @replace_span(column, merged(spans))
     start = end
@@ -141,28 +141,28 @@ pub fn Footprint.share_with(edit self, earlier: [Span]) {
 }
 
 // Turns each span of more than `tallest` pixels into a stroke.
-pub simd fn Footprint.limit_outline(edit self, tallest: u16) {
+pub simd fn Footprint.limit_ribbon(edit self, tallest: u16) {
   proved require @is_fair()
   claim @is_fair() and @has_pixels_of(old self)
-  claim @outline.is_within(tallest)
+  claim @ribbon.is_within(tallest)
 
   for group in 0..band_width / 32 {
-    invariant every done in 0..group * 32 { @outline.sizes[done] <= tallest }
+    invariant every done in 0..group * 32 { @ribbon.sizes[done] <= tallest }
 
     first = group * 32
-    var tall: u64 = masks.bitmask_x32(k => @outline.sizes[first + k] > tallest)
+    var tall: u64 = masks.bitmask_x32(k => @ribbon.sizes[first + k] > tallest)
     @strokes.reserve_exact(tall.count_ones())
     while tall != 0 {
       invariant @is_fair() and @has_pixels_of(old self)
       invariant every k in 32..64 { not has_bit(tall, k) }
       invariant every each in 0..first + 32 {
-        (@outline.sizes[each] > tallest) == has_bit(tall, each - first)
+        (@ribbon.sizes[each] > tallest) == has_bit(tall, each - first)
       }
 
       decreases tall
 
       column = first + masks.first_set_bit(tall)
-      @replace_span(column, [@outline.span(column)])
+      @replace_span(column, [@ribbon.span(column)])
       tall = masks.clear_first_set_bit(tall)
     }
   }
@@ -175,13 +175,13 @@ pub spec fn Footprint.has_pixels_of(self, other: Footprint) -> Bool {
   }
 }
 
-// Takes a column out of the outline, and gives it a stroke for each of the spans.
+// Takes a column out of the ribbon, and gives it a stroke for each of the spans.
 inline fn Footprint.replace_span(edit self, column: Int, spans: [Span]) {
   proved require @is_fair(), are_stacked(spans, column), spans.size > 0
-  proved require 0 <= column < band_width, @outline.sizes[column] > 0
+  proved require 0 <= column < band_width, @ribbon.sizes[column] > 0
   claim @is_fair()
-  claim @outline.rows == old @outline.rows
-    and @outline.sizes == (old @outline.sizes).with_item_at(column, 0)
+  claim @ribbon.rows == old @ribbon.rows
+    and @ribbon.sizes == (old @ribbon.sizes).with_item_at(column, 0)
   claim every each: Int { @has_column(each) == (old self).has_column(each) }
   claim every each: Int, row: Int {
     @covers(each, row)
@@ -189,13 +189,13 @@ inline fn Footprint.replace_span(edit self, column: Int, spans: [Span]) {
   }
 
   spread(spans, edit @strokes)
-  @outline.sizes[column] = 0
+  @ribbon.sizes[column] = 0
 }
 
 // Calls `visit` with the column and row of each pixel. A column's come from the bottom up.
 pub inline fn Footprint.each_pixel(self, visit: fn(Int, Int)) {
   for column in 0..band_width {
-    for above in 0..Int(@outline.sizes[column]) { visit(column, @outline.rows[column] + above) }
+    for above in 0..Int(@ribbon.sizes[column]) { visit(column, @ribbon.rows[column] + above) }
   }
 
   for stroke in @strokes {

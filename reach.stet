@@ -83,7 +83,7 @@ pub fn reaches_of(footprint: Footprint, height: Side) -> [Reach; band_width] {
 
   var reaches = [Reach {}; band_width]
   for column in 0..band_width {
-    reaches[column].widen(footprint.outline.rows[column], footprint.outline.sizes[column], height)
+    reaches[column].widen(footprint.ribbon.rows[column], footprint.ribbon.sizes[column], height)
   }
 
   for done, stroke in footprint.strokes {

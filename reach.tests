@@ -1,14 +1,14 @@
 import ./footprint { Stroke }
 
-test "a lap's reach takes in its outline, and all of a column's strokes" {
+test "a lap's reach takes in its ribbon, and all of a column's strokes" {
   strokes = [
     Stroke { column: 2, row: 1, size: 2, weight: 18_480, heavy: 0 },
     Stroke { column: 2, row: 7, size: 1, weight: 18_480, heavy: 0 },
   ]
 
   var drawn = Footprint { strokes: copy strokes[..] }
-  (drawn.outline.rows[0], drawn.outline.sizes[0]) = (0, 10)
-  drawn.outline.rows[1] = 4  // A span with no size is no data, whatever its row.
+  (drawn.ribbon.rows[0], drawn.ribbon.sizes[0]) = (0, 10)
+  drawn.ribbon.rows[1] = 4  // A span with no size is no data, whatever its row.
   expect reaches_of(drawn, 10)[..3]
     == [Reach { above: 10, below: 10 }, Reach {}, Reach { above: 8, below: 9 }]
 }

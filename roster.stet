@@ -1,4 +1,4 @@
-// The outlines of all of a band's laps, in two bytes for each column.
+// The ribbons of all of a band's laps, in two bytes for each column.
 //
 // A span's cost depends only on its column, its size and its row, and thousands of laps share far
 // fewer spans. So to rank them, the roster prices the spans that are in use, and then each lap
@@ -8,9 +8,9 @@ part proofs/roster
 
 import masks
 
-import ./counters { Counters, RunningSums, Steps, copies_weight, max_outline_size, max_priced_rows }
+import ./counters { Counters, RunningSums, Steps, copies_weight, max_ribbon_size, max_priced_rows }
 import ./footprint { span_share }
-import ./tracing { Outline }
+import ./tracing { Ribbon }
 import ./view { Side, band_width, lanes }
 
 // A code stands for a span. Codes come in pages, each for one size at `lanes` rows in a row, in
@@ -34,7 +34,7 @@ pub type Roster {
   gone_since_marking: Size = 0,
 }
   claim 0 < @pairs.size <= band_width / 2 and every codes in @pairs { codes.size == @pairs[0].size }
-  claim @tallest <= max_outline_size
+  claim @tallest <= max_ribbon_size
   claim every codes in @pairs, pair in codes, side in 0..2 {
     size_of(code_in(pair, side), @pages_per_size) <= @tallest
   }
@@ -64,8 +64,8 @@ spec fn row_of(code: Int, pages_per_size: Int) -> Int {
 pub spec fn Roster.columns(self) -> Int { 2 * @pairs.size }
 pub spec fn Roster.rows(self) -> Int { @pages_per_size * lanes }
 
-pub spec fn Roster.has_codes_for(self, outline: Outline) -> Bool {
-  outline.fits(@columns(), @rows()) and outline.is_within(@tallest)
+pub spec fn Roster.has_codes_for(self, ribbon: Ribbon) -> Bool {
+  ribbon.fits(@columns(), @rows()) and ribbon.is_within(@tallest)
 }
 
 spec fn Roster.code_at(self, place: Int, column: Int) -> Int {
@@ -76,7 +76,7 @@ spec fn Roster.code_at(self, place: Int, column: Int) -> Int {
   }
 }
 
-// The size and the lowest row of one outline's span in one column.
+// The size and the lowest row of one ribbon's span in one column.
 pub spec fn Roster.size_at(self, place: Int, column: Int) -> Int {
   size_of(@code_at(place, column), @pages_per_size)
 }
@@ -89,19 +89,19 @@ pub spec fn Roster.weight_at(self, place: Int, column: Int, row: Int) -> Int {
   span_share(@size_at(place, column), row - @row_at(place, column))
 }
 
-// The weight of all of the outlines from a place on.
+// The weight of all of the ribbons from a place on.
 pub spec fn Roster.weight_from(self, first: Int, column: Int, row: Int) -> Int {
   range_list(first, @size()).sum(place => @weight_at(place, column, row))
 }
 
-pub spec fn Roster.holds(self, place: Int, outline: Outline) -> Bool {
+pub spec fn Roster.holds(self, place: Int, ribbon: Ribbon) -> Bool {
   every column in 0..band_width {
-    outline.sizes[column] == @size_at(place, column)
-      and (outline.sizes[column] == 0 or outline.rows[column] == @row_at(place, column))
+    ribbon.sizes[column] == @size_at(place, column)
+      and (ribbon.sizes[column] == 0 or ribbon.rows[column] == @row_at(place, column))
   }
 }
 
-// The outline at `place` is the one that `earlier` has at `its_place`.
+// The ribbon at `place` is the one that `earlier` has at `its_place`.
 pub spec fn Roster.keeps(self, place: Int, earlier: Roster, its_place: Int) -> Bool {
   @pages_per_size == earlier.pages_per_size and every column: Int {
     @code_at(place, column) == earlier.code_at(its_place, column)
@@ -117,7 +117,7 @@ pub spec fn Roster.fits(self, place: Int, width: Int, height: Int) -> Bool {
 
 // The largest size that has codes, in a view of this height.
 pub fn tallest_for(height: Side) -> u16 {
-  u16(min((page_count - 1) / height.ceil_div(lanes), max_outline_size))
+  u16(min((page_count - 1) / height.ceil_div(lanes), max_ribbon_size))
 }
 
 pub fn Roster.new(width: Size, height: Side) -> Roster {
@@ -145,30 +145,30 @@ pub fn Roster.reserve(edit self, more: Size) {
 // The pairs are most of an overlay's memory, so they grow by an eighth at most, and don't double.
 fn room_for(laps: Size) -> Int { laps.round_up(1 << max(laps.bit_width() - 4, 4)) }
 
-pub fn Roster.push(edit self, outline: Outline) {
-  proved require @has_codes_for(outline)
-  claim @size() == old @size() + 1 and @holds(old @size(), outline)
+pub fn Roster.push(edit self, ribbon: Ribbon) {
+  proved require @has_codes_for(ribbon)
+  claim @size() == old @size() + 1 and @holds(old @size(), ribbon)
   claim every place in 0..old @size() { @keeps(place, old self, place) }
 
-  codes = @push_undrawn(outline)
+  codes = @push_undrawn(ribbon)
   for column in 0..2 * @pairs.size { mark(edit @marks.chunk(column, mark_words), codes[column]) }
 }
 
-// Adds an outline that's left for `draw_last` to mark and draw, and returns its codes.
-pub simd fn Roster.push_undrawn(edit self, outline: Outline) -> ignorable [Code; band_width] {
-  proved require @has_codes_for(outline)
-  claim @size() == old @size() + 1 and @holds(old @size(), outline)
+// Adds a ribbon that's left for `draw_last` to mark and draw, and returns its codes.
+pub simd fn Roster.push_undrawn(edit self, ribbon: Ribbon) -> ignorable [Code; band_width] {
+  proved require @has_codes_for(ribbon)
+  claim @size() == old @size() + 1 and @holds(old @size(), ribbon)
   claim every place in 0..old @size() { @keeps(place, old self, place) }
 
   var codes: [Code; band_width] = [0; band_width]
   codes_per_size = u32(@pages_per_size * lanes)
   for column in 0..band_width {
     invariant every done in 0..column {
-      is_code_for(codes[done], @pages_per_size, outline.sizes[done], outline.rows[done])
+      is_code_for(codes[done], @pages_per_size, ribbon.sizes[done], ribbon.rows[done])
     }
 
-    proof code_reads_back(outline.sizes[column], outline.rows[column], @pages_per_size)
-    (size, row) = (u32(outline.sizes[column]), u32(outline.rows[column]))
+    proof code_reads_back(ribbon.sizes[column], ribbon.rows[column], @pages_per_size)
+    (size, row) = (u32(ribbon.sizes[column]), u32(ribbon.rows[column]))
     codes[column] = u16(if size == 0 { 0 } else { lanes + (size - 1) * codes_per_size + row })
   }
 
@@ -178,7 +178,7 @@ pub simd fn Roster.push_undrawn(edit self, outline: Outline) -> ignorable [Code;
   codes
 }
 
-// Marks the last `count` outlines, and adds them to the counters. It tallies each column's codes,
+// Marks the last `count` ribbons, and adds them to the counters. It tallies each column's codes,
 // so that a span is drawn once however many laps have it.
 pub simd fn Roster.draw_last(edit self, count: Size, edit counters: Counters) {
   spec first = old @size() - count
@@ -328,9 +328,9 @@ inline fn code_in(pair: u32, side: Int) -> Code {
   u16(if side == 0 { pair & 0xffff } else { pair >> 16 })
 }
 
-pub simd fn Roster.outline_at(self, place: Size) -> Outline {
+pub simd fn Roster.ribbon_at(self, place: Size) -> Ribbon {
   require place < @size()
-  claim @holds(place, result) and result.is_within(max_outline_size)
+  claim @holds(place, result) and result.is_within(max_ribbon_size)
 
   var pairs = [u32(0); band_width / 2], codes: [Code; band_width] = [0; band_width]
   for at, pair in @pairs { pairs[at] = pair[place] }
@@ -356,24 +356,24 @@ pub simd fn Roster.outline_at(self, place: Size) -> Outline {
     (rows[column], sizes[column]) = (u16.wrap(number -% size *% codes_per_size), u16(size))
   }
 
-  Outline { rows, sizes }
+  Ribbon { rows, sizes }
 }
 
 // Vectors can't divide integers, so this multiplies by a reciprocal, which a loop works out once.
 inline fn quotient(number: u32, divisor: u32) -> u32 {
   proved require number < 2 * page_count, 1 <= divisor < page_count
-  proved require number / divisor <= max_outline_size
+  proved require number / divisor <= max_ribbon_size
   claim result == number / divisor
 
   reciprocal = u32(1 << 25) / divisor + 1
   prove number * (1 << 25) <= number * reciprocal * divisor < (number + 1) * (1 << 25)
 
   // It never wraps, but a guard would keep the loop out of vectors.
-  prove number * reciprocal < (max_outline_size + 1) << 25
+  prove number * reciprocal < (max_ribbon_size + 1) << 25
   (number *% reciprocal) >> 25
 }
 
-// Moves the last outline into the gap.
+// Moves the last ribbon into the gap.
 pub fn Roster.swap_remove(edit self, place: Size) {
   require place < @size()
   claim @size() == old @size() - 1
@@ -394,7 +394,7 @@ pub fn Roster.swap_remove(edit self, place: Size) {
   }
 }
 
-// Returns the cost of each outline, given counters that include them all.
+// Returns the cost of each ribbon, given counters that include them all.
 pub fn Roster.costs(self, counters: Counters) -> List<F64> {
   claim result.size == @size()
 

@@ -24,14 +24,14 @@ pub spec fn copies_weight(copies: [u32], size: Int, row: Int) -> Int {
 pub fn Steps.new(height: Side) -> Steps {
   claim every row: Int { result.weight_at(row) == 0 }
 
-  rises = List.filled(height + lanes + max_outline_size, 0)
+  rises = List.filled(height + lanes + max_ribbon_size, 0)
   prove every row: Int { level(rises, row) == 0 } by { zeros_are_level(rises, row) }
   Steps { rises, start: height }
 }
 
 // Adds `copies[n]` spans of `size` pixels from row `first_row + n` up.
 pub inline fn Steps.add_spans(edit self, size: Size, first_row: Size, copies: [u32]) {
-  require 1 <= size <= max_outline_size
+  require 1 <= size <= max_ribbon_size
   proved require copies.size % lanes == 0
   claim every row: Int {
     @weight_at(row) == (old self).weight_at(row) + copies_weight(copies, size, row - first_row)

@@ -19,31 +19,31 @@ pub spec fn cover(spans: [Span], column: Int, row: Int) -> Bool {
 
 // One span for each of a band's columns, as its lowest row and its size. A size of 0 means none.
 // There's room after the last column for a vector to hang over.
-pub data Outline {
+pub data Ribbon {
   rows: [u16; band_width + lanes] = [0; band_width + lanes],
   sizes: [u16; band_width + lanes] = [0; band_width + lanes],
 }
 
-pub fn Outline.span(self, column: Int) -> Span {
+pub fn Ribbon.span(self, column: Int) -> Span {
   Span { column: u16(column), low: @rows[column], high: @rows[column] + @sizes[column] - 1 }
 }
 
-pub spec fn Outline.covers(self, column: Int, row: Int) -> Bool {
+pub spec fn Ribbon.covers(self, column: Int, row: Int) -> Bool {
   0 <= column < band_width and @rows[column] <= row < @rows[column] + @sizes[column]
 }
 
-pub spec fn Outline.fits(self, width: Int, height: Int) -> Bool {
+pub spec fn Ribbon.fits(self, width: Int, height: Int) -> Bool {
   every column in 0..band_width {
     @sizes[column] == 0 or (column < width and @rows[column] + @sizes[column] <= height)
   }
 }
 
-pub spec fn Outline.is_within(self, tallest: Int) -> Bool {
+pub spec fn Ribbon.is_within(self, tallest: Int) -> Bool {
   every column in 0..band_width { @sizes[column] <= tallest }
 }
 
-// The spans are in order of their columns, and the outline has one more in each of those.
-pub spec fn Outline.follows(self, spans: [Span], height: Int) -> Bool {
+// The spans are in order of their columns, and the ribbon has one more in each of those.
+pub spec fn Ribbon.follows(self, spans: [Span], height: Int) -> Bool {
   every at, span in spans {
     span.column < band_width
       and @sizes[span.column] > 0
@@ -52,22 +52,17 @@ pub spec fn Outline.follows(self, spans: [Span], height: Int) -> Bool {
   }
 }
 
-// Draws a section into an empty outline. A column has several spans if there's a dropout inside it.
-// The outline then gets the last, and the earlier ones are returned, from left to right.
-pub fn trace_section(
-  grid: Grid,
-  band: Size,
-  section: Section,
-  edit outline: Outline,
-) -> List<Span> {
+// Draws a section into an empty ribbon. A column has several spans if there's a dropout inside it.
+// The ribbon then gets the last, and the earlier ones are returned, from left to right.
+pub fn trace_section(grid: Grid, band: Size, section: Section, edit ribbon: Ribbon) -> List<Span> {
   spec width = grid.view.width_of(band)
 
-  proved require section.suits(grid, band), every size in outline.sizes { size == 0 }
-  claim outline.fits(width, grid.view.height) and outline.follows(result, grid.view.height)
+  proved require section.suits(grid, band), every size in ribbon.sizes { size == 0 }
+  claim ribbon.fits(width, grid.view.height) and ribbon.follows(result, grid.view.height)
 
   // No column is skipped, and none inside a dropout is drawn.
   claim every column in 0..width {
-    (outline.sizes[column] > 0)
+    (ribbon.sizes[column] > 0)
       == line.has_data(grid, section.xs, section.ys, band * band_width + column)
   }
 
@@ -78,14 +73,14 @@ pub fn trace_section(
   spec var reached = 0
   while at < xs.size {
     invariant at <= xs.size and 0 <= reached < width
-    invariant outline.fits(reached + 1, grid.view.height)
-      and outline.follows(earlier, grid.view.height)
+    invariant ribbon.fits(reached + 1, grid.view.height)
+      and ribbon.follows(earlier, grid.view.height)
     invariant reached == 0 or every later in at..xs.size {
       line.is_lost(xs, ys, later) or grid.starts[left + reached] <= xs[later]
     }
 
     invariant every column in 0..width {
-      (outline.sizes[column] > 0)
+      (ribbon.sizes[column] > 0)
         == any done in 0..at { line.touches(grid, xs, ys, done, left + column) }
     }
 
@@ -111,8 +106,8 @@ pub fn trace_section(
       line.piece_touches(grid, xs, ys, at, next, column)
     }
 
-    if outline.sizes[first - left] > 0 { earlier.push(outline.span(first - left)) }
-    trace_piece(grid, xs[at..next], ys[at..next], first, end, edit outline)
+    if ribbon.sizes[first - left] > 0 { earlier.push(ribbon.span(first - left)) }
+    trace_piece(grid, xs[at..next], ys[at..next], first, end, edit ribbon)
     spec reached = end - 1 - left
     at = next
   }
@@ -128,14 +123,7 @@ type Window = [F32; window]
 
 // Draws an unbroken piece in the columns `first..end`, which are all in one band. Only its first
 // sample may be left of them.
-simd fn trace_piece(
-  grid: Grid,
-  xs: [F32],
-  ys: [F32],
-  first: Size,
-  end: Size,
-  edit outline: Outline,
-) {
+simd fn trace_piece(grid: Grid, xs: [F32], ys: [F32], first: Size, end: Size, edit ribbon: Ribbon) {
   spec start = first % band_width
   spec stop = start + end - first
 
@@ -143,12 +131,12 @@ simd fn trace_piece(
 
   // This is the only code that joins samples with a line, and it's never given a dropout.
   proved require line.is_unbroken(xs, ys, 0, xs.size, grid.view.max_gap)
-  proved require start < stop <= band_width, outline.fits(stop, grid.view.height)
-  claim outline.fits(stop, grid.view.height)
-  claim every column in start..stop { outline.sizes[column] > 0 }
+  proved require start < stop <= band_width, ribbon.fits(stop, grid.view.height)
+  claim ribbon.fits(stop, grid.view.height)
+  claim every column in start..stop { ribbon.sizes[column] > 0 }
   claim every column in 0..start {
-    outline.sizes[column] == old outline.sizes[column]
-      and outline.rows[column] == old outline.rows[column]
+    ribbon.sizes[column] == old ribbon.sizes[column]
+      and ribbon.rows[column] == old ribbon.rows[column]
   }
 
   shown = grid.view
@@ -165,13 +153,13 @@ simd fn trace_piece(
   var ends = [u32(comes_in); lanes], at: Size = 0
   for column in first..end by lanes {
     invariant every done in start..start + column - first {
-      outline.sizes[done] > 0 and outline.rows[done] + outline.sizes[done] <= shown.height
+      ribbon.sizes[done] > 0 and ribbon.rows[done] + ribbon.sizes[done] <= shown.height
     }
 
     invariant every other in 0..band_width {
       start <= other < start + column - first
-        or (outline.sizes[other] == old outline.sizes[other]
-          and outline.rows[other] == old outline.rows[other])
+        or (ribbon.sizes[other] == old ribbon.sizes[other]
+          and ribbon.rows[other] == old ribbon.rows[other])
     }
 
     limits = loaded<lanes>(grid.starts, column + 1)
@@ -233,11 +221,11 @@ simd fn trace_piece(
     }
 
     place = column % band_width
-    for k in 0..lanes { outline.rows[place + k] = low_rows[k] }
-    for k in 0..lanes { outline.sizes[place + k] = high_rows[k] - low_rows[k] + 1 }
+    for k in 0..lanes { ribbon.rows[place + k] = low_rows[k] }
+    for k in 0..lanes { ribbon.sizes[place + k] = high_rows[k] - low_rows[k] + 1 }
   }
 
-  outline.sizes[(end - 1) % band_width + 1..][..lanes].fill(0)
+  ribbon.sizes[(end - 1) % band_width + 1..][..lanes].fill(0)
 }
 
 // Returns the lowest and highest y of some of the first samples, and how many those were. It stops

@@ -12,11 +12,11 @@ fn spans_of(grid: Grid, lap: Lap) -> List<Span> {
   checked = Line(grid, lap)
   var all = List<Span>()
   for band in 0..grid.view.width.ceil_div(band_width) {
-    var outline = Outline {}
-    var spans = trace_section(grid, band, checked.section(grid, band) else continue, edit outline)
+    var ribbon = Ribbon {}
+    var spans = trace_section(grid, band, checked.section(grid, band) else continue, edit ribbon)
     expect spans.is_sorted_by(span => span.column)
-    for column, size in outline.sizes {
-      if size > 0 { spans.push(outline.span(column)) }
+    for column, size in ribbon.sizes {
+      if size > 0 { spans.push(ribbon.span(column)) }
     }
 
     all.append(spans.map(span => Span { ..span, column: u16(band * band_width + span.column) }))

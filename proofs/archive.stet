@@ -1,13 +1,13 @@
-// Lemmas that a lap's seat, outline and strokes stay together.
+// Lemmas that a lap's seat, ribbon and strokes stay together.
 
 part of archive
 
 // The lap at a place is inside the band, and has no pixel twice.
-spec fn is_sound(outlines: Roster, place: Int, strokes: [Stroke], width: Int, height: Int) -> Bool {
-  outlines.fits(place, width, height)
+spec fn is_sound(ribbons: Roster, place: Int, strokes: [Stroke], width: Int, height: Int) -> Bool {
+  ribbons.fits(place, width, height)
     and strokes_fit(strokes, width, height)
     and are_fair(strokes)
-    and every stroke in strokes { outlines.size_at(place, stroke.column) == 0 }
+    and every stroke in strokes { ribbons.size_at(place, stroke.column) == 0 }
 }
 
 // The lap at `place` is the one that `earlier` has at `its_place`.
@@ -16,7 +16,7 @@ spec fn Archive.has_moved(self, place: Int, earlier: Archive, its_place: Int) ->
     and 0 <= its_place < earlier.strokes.size
     and @seating.seats[place] == earlier.seating.seats[its_place]
     and @strokes[place] == earlier.strokes[its_place]
-    and @outlines.keeps(place, earlier.outlines, its_place)
+    and @ribbons.keeps(place, earlier.ribbons, its_place)
 }
 
 proof fn lap_moves(before: Archive, from: Int, after: Archive, to: Int) {
@@ -26,9 +26,9 @@ proof fn lap_moves(before: Archive, from: Int, after: Archive, to: Int) {
 
 pub proof fn place_has_the_footprint(archive: Archive, place: Int, footprint: Footprint) {
   require 0 <= place < archive.strokes.size
-  require archive.outlines.holds(place, footprint.outline),
+  require archive.ribbons.holds(place, footprint.ribbon),
     archive.strokes[place] == footprint.strokes
-  require footprint.outline.is_within(max_outline_size)
+  require footprint.ribbon.is_within(max_ribbon_size)
   claim archive.holds(archive.seating.seats[place], footprint)
 }
 
@@ -37,8 +37,8 @@ proof fn pushing_keeps_the_rest(before: Archive, after: Archive, seat: Seat, foo
 
   require after.seating.seats == before.seating.seats + [seat]
   require every place in 0..last { after.has_moved(place, before, place) }
-  require after.outlines.holds(last, footprint.outline), after.strokes[last] == footprint.strokes
-  require footprint.outline.is_within(max_outline_size)
+  require after.ribbons.holds(last, footprint.ribbon), after.strokes[last] == footprint.strokes
+  require footprint.ribbon.is_within(max_ribbon_size)
 
   claim after.holds(seat, footprint)
   claim every other: Seat { other == seat or after.keeps(other, before) }
@@ -47,8 +47,8 @@ proof fn pushing_keeps_the_rest(before: Archive, after: Archive, seat: Seat, foo
   }
 
   claim every first in 0..=last, x: Int, y: Int {
-    after.outlines.weight_from(first, x, y)
-      == before.outlines.weight_from(first, x, y) + outline_weight(footprint.outline, x, y)
+    after.ribbons.weight_from(first, x, y)
+      == before.ribbons.weight_from(first, x, y) + ribbon_weight(footprint.ribbon, x, y)
   }
 
   place_has_the_footprint(after, last, footprint)

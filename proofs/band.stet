@@ -17,7 +17,7 @@ proof fn footprint_is_drawn(
 
   require line.suits(grid), laps.height == grid.view.height
   require line.section(grid, band) is some(section)
-    and traced(grid, band, section, laps.outlines.tallest) == drawn
+    and traced(grid, band, section, laps.ribbons.tallest) == drawn
 
   claim has_drawn(laps, band, grid, line, seat)
 

@@ -27,10 +27,10 @@ proof fn zero_stays_zero(divisor: F32) {
 }
 
 // These three list pixels in whole vectors.
-spec fn span_pixels(all: Counters, outline: Outline, column: Int, is_added: Bool) -> List<Pixel> {
+spec fn span_pixels(all: Counters, ribbon: Ribbon, column: Int, is_added: Bool) -> List<Pixel> {
   require 0 <= column < band_width
 
-  (row, size) = (Int(outline.rows[column]), Int(outline.sizes[column]))
+  (row, size) = (Int(ribbon.rows[column]), Int(ribbon.sizes[column]))
   range_list(0, (size + lanes - 1) / lanes * lanes)
     .map(above => pixel_of(span_share(size, above), all.count(column, row + above), is_added))
 }
@@ -77,12 +77,12 @@ proof fn lanes_add_up(totals: [F64; lanes], pixels: [Pixel]) {
 
 proof fn span_meets_the_same(all: Counters, others: Counters, footprint: Footprint, column: Int) {
   require all.exceed(others, footprint), footprint.is_fair(), 0 <= column < band_width
-  claim span_pixels(all, footprint.outline, column, true)
-    == span_pixels(others, footprint.outline, column, false)
+  claim span_pixels(all, footprint.ribbon, column, true)
+    == span_pixels(others, footprint.ribbon, column, false)
 
   prove every row: Int {
-    if footprint.outline.covers(column, row) {
-      footprint.weight_at(column, row) == outline_weight(footprint.outline, column, row)
+    if footprint.ribbon.covers(column, row) {
+      footprint.weight_at(column, row) == ribbon_weight(footprint.ribbon, column, row)
     }
   }
 }

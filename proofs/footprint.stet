@@ -34,7 +34,7 @@ pub proof fn fits_by_its_pixels(footprint: Footprint, width: Int, height: Int) {
 
   claim footprint.fits(width, height)
 
-  Outline { rows, sizes } = footprint.outline
+  Ribbon { rows, sizes } = footprint.ribbon
   prove every column in 0..band_width {
     sizes[column] == 0 or footprint.covers(column, rows[column] + sizes[column] - 1)
   }
@@ -65,11 +65,11 @@ proof fn column_has_one_weight(footprint: Footprint, width: Int, height: Int, co
     == if footprint.has_column(column) { lap_weight } else { 0 }
 
   strokes_add_up(footprint.strokes, width, height, column)
-  span_adds_up(footprint.outline.sizes[column], footprint.outline.rows[column], height)
+  span_adds_up(footprint.ribbon.sizes[column], footprint.ribbon.rows[column], height)
   prove range_list(0, height).sum(row => footprint.weight_at(column, row))
-    == range_list(0, height).sum(
-      row => span_share(footprint.outline.sizes[column], row - footprint.outline.rows[column])
-    ) + range_list(0, height).sum(row => strokes_weight(footprint.strokes, column, row))
+    == range_list(0, height)
+        .sum(row => span_share(footprint.ribbon.sizes[column], row - footprint.ribbon.rows[column]))
+      + range_list(0, height).sum(row => strokes_weight(footprint.strokes, column, row))
 }
 
 spec fn run_share(size: Int, weight: Int, heavy: Int, pixel: Int) -> Int {
@@ -139,8 +139,8 @@ pub proof fn pixel_has_one_share(footprint: Footprint, column: Int, row: Int) {
     if stroke.covers(column, row) { weight == stroke.weight_at(column, row) }
   }
 
-  claim if footprint.outline.covers(column, row) {
-    weight == outline_weight(footprint.outline, column, row)
+  claim if footprint.ribbon.covers(column, row) {
+    weight == ribbon_weight(footprint.ribbon, column, row)
   }
 
   claim if footprint.covers(column, row) { weight > 0 } else { weight == 0 }

@@ -12,7 +12,7 @@ proof fn code_reads_back(size: Int, row: Int, pages_per_size: Int) {
   }
 }
 
-// How `outline_at` reads a code, with no special case for 0.
+// How `ribbon_at` reads a code, with no special case for 0.
 proof fn code_divides(code: Int, pages_per_size: Int) {
   spec codes_per_size = pages_per_size * lanes
   spec number = code + codes_per_size - lanes
