@@ -90,7 +90,7 @@ pub simd fn Counters.add(edit self, footprint: Footprint) {
   }
 
   for column in 0..band_width {
-    @note_reach(column, footprint.ribbon.rows[column], footprint.ribbon.sizes[column])
+    @note_rows(column, footprint.ribbon.rows[column], footprint.ribbon.sizes[column])
   }
 
   draw_ribbon(edit @counts, @stride, footprint.ribbon, :add)
@@ -104,12 +104,12 @@ pub simd fn Counters.add_strokes(edit self, strokes: [Stroke]) {
   }
 
   for stroke in strokes {
-    @note_reach(stroke.column, stroke.row, stroke.size)
+    @note_rows(stroke.column, stroke.row, stroke.size)
     draw_stroke(edit @counts, @stride, stroke, :add)
   }
 }
 
-inline fn Counters.note_reach(edit self, column: Int, row: u16, size: u16) {
+inline fn Counters.note_rows(edit self, column: Int, row: u16, size: u16) {
   @bottoms[column] = min(@bottoms[column], if size > 0 { row } else { u16.max_value() })
   @tops[column] = max(@tops[column], if size > 0 { row + size } else { 0 })
 }

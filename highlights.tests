@@ -339,19 +339,19 @@ test "thick highlights cover just what the model's do, with a search or without"
 const scene_size = 40
 
 // Lap 0 beside one other, and perhaps a search that hides some of it.
-type Scene { real: Overlay, search: Search?, pieces: Map<Pixel, Int>, shown: List<Pixel> }
+type Scene { real: Overlay, search: Search?, pieces: Map<Pixel, Int>, visible: List<Pixel> }
 
 fn Scene.new(seed: u32) -> Scene {
   var twins = Twins(scene_size, scene_size, seed)
   twins.add(2, 0, samples: 40)
   (any_search, is_whole) = (twins.any_search(), twins.rng.chance(0.5))
   search = if is_whole { none } else { some(any_search) }
-  (pixels, is_shown) = (twins.exact.pixels_of(0), twins.shown_columns(0, search))
-  shown = pixels.filter(((column, _)) => is_shown[column])
-  Scene { real: twins.real, search, pieces: model.pieces_of(pixels), shown }
+  (pixels, is_visible) = (twins.exact.pixels_of(0), twins.visible_columns(0, search))
+  visible = pixels.filter(((column, _)) => is_visible[column])
+  Scene { real: twins.real, search, pieces: model.pieces_of(pixels), visible }
 }
 
-test "a lap's highlights, in any number, join none of its pieces, whether shown or hidden" (
+test "a lap's highlights, in any number, join none of its pieces, whether visible or hidden" (
   seed: u32,
 ) {
   set_time_limit(120s)
@@ -380,11 +380,11 @@ fn Scene.squares(self, centers: [Pixel], radius: Int) -> Set<Pixel> {
   squares
 }
 
-// The shown pixels whose whole squares would touch no other piece, nor any of its squares.
+// The visible pixels whose whole squares would touch no other piece, nor any of its squares.
 fn Scene.unhindered(self, radius: Int) -> List<Pixel> {
-  shown = Set.of(@shown)
-  @shown.filter(own => @pieces.all((other, piece) => {
-    reach = radius + (if shown.has(other) { radius } else { 0 })
+  visible = Set.of(@visible)
+  @visible.filter(own => @pieces.all((other, piece) => {
+    reach = radius + (if visible.has(other) { radius } else { 0 })
     model.steps_between(own, other) > reach + 1 or piece == @pieces[own]
   }))
 }
@@ -399,7 +399,7 @@ test "a highlight covers every thinner one and each square with room, and only i
     covered = covered_by(scene.real, 0, [2 * radius + 1], scene.search)
     expect covered.has_all(thinner)
     expect covered.has_all(scene.squares(scene.unhindered(radius), radius))
-    expect scene.squares(scene.shown, radius).has_all(covered)
+    expect scene.squares(scene.visible, radius).has_all(covered)
     thinner = covered
   }
 }

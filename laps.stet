@@ -430,13 +430,13 @@ pub fn Overlay.picture(self, highlights: [Highlight] = [], search: Search? = non
   var painted = painting.paint(@grid.view, @bands)
   for highlight in highlights {
     seat = @register.seats.get(highlight.id) else fail UnknownLap { id: highlight.id }
-    is_shown = if usual is some(path) {
+    is_visible = if usual is some(path) {
       path.strayed_columns(@grid.view, @reaches_of(seat))
     } else {
       List.filled(@grid.view.width, true)
     }
 
-    painting.highlight(edit painted, @bands, seat, highlight.color, highlight.thickness, is_shown)
+    painting.highlight(edit painted, @bands, seat, highlight.color, highlight.thickness, is_visible)
   }
 
   painted

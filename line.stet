@@ -288,7 +288,7 @@ pub inline fn prefetch(xs: [F32], ys: [F32], start: Size, count: Size) {
 pub fn is_dropout(x: F32, y: F32) -> Bool { x.is_nan() or y.is_nan() }
 
 // Samples are checked this many at a time.
-const stretch = 64
+const block_size = 64
 
 // Counts the samples before the first dropout or flaw. The first sample has to be good.
 simd fn unbroken_size(xs: [F32], ys: [F32], max_gap: F32) -> Size {
@@ -300,17 +300,17 @@ simd fn unbroken_size(xs: [F32], ys: [F32], max_gap: F32) -> Size {
 
   claim not is_joined(xs, ys, result, max_gap)
 
-  // After a finite step, x is finite too. A stretch with any other step is left to the second loop.
+  // After a finite step, x is finite too. A block with any other step is left to the second loop.
   finite_gap = min(max_gap, F32.max_value())
   var good: Size = 1
-  while good + stretch <= xs.size {
+  while good + block_size <= xs.size {
     invariant if is_sample(xs, ys, 0) {
       every at in 1..good { is_joined(xs, ys, at, max_gap) }
     }
 
-    prefetch(xs, ys, good + 4 * lookahead, stretch)
+    prefetch(xs, ys, good + 4 * lookahead, block_size)
     var doubts = [u32(0); lanes]
-    for part in 0..stretch / lanes {
+    for part in 0..block_size / lanes {
       invariant every n in good..good + part * lanes {
         doubts[(n - good) % lanes] != 0 or is_short_step(xs, ys, n, finite_gap)
       }
@@ -325,10 +325,10 @@ simd fn unbroken_size(xs: [F32], ys: [F32], max_gap: F32) -> Size {
 
     if masks.bitmask_x16(k => doubts[k] != 0) != 0 { break }
     proof if is_sample(xs, ys, 0) {
-      short_steps_are_joined(xs, ys, good, good + stretch, max_gap)
+      short_steps_are_joined(xs, ys, good, good + block_size, max_gap)
     }
 
-    good += stretch
+    good += block_size
   }
 
   for at in good..xs.size {

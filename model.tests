@@ -278,14 +278,14 @@ pub fn pieces_of(pixels: [Pixel]) -> Map<Pixel, Int> {
   pieces
 }
 
-// Returns what a lap's highlight covers, if it shows the columns where `is_shown` is true.
-pub fn Overlay.highlighted(self, id: Int, thickness: Int, is_shown: [Bool]) -> Set<Pixel> {
+// Returns what a lap's highlight covers, if it shows the columns where `is_visible` is true.
+pub fn Overlay.highlighted(self, id: Int, thickness: Int, is_visible: [Bool]) -> Set<Pixel> {
   (pieces, radius) = (pieces_of(@pixels_of(id)), (thickness - 1) / 2)
   var covered = Set<Pixel>()
   for own, piece in pieces {
-    if not is_shown[own.0] { continue }
+    if not is_visible[own.0] { continue }
     touched = pieces.filter_map((other, its_piece) => {
-      its_radius = if is_shown[other.0] { radius } else { 0 }
+      its_radius = if is_visible[other.0] { radius } else { 0 }
       if its_piece != piece and steps_between(own, other) <= radius + its_radius + 1 {
         some(other)
       } else {
@@ -296,9 +296,9 @@ pub fn Overlay.highlighted(self, id: Int, thickness: Int, is_shown: [Bool]) -> S
     beside = touched.filter(other => (other.0 - own.0).abs() >= (other.1 - own.1).abs())
     in_line = touched.filter(other => (other.0 - own.0).abs() < (other.1 - own.1).abs())
     for x in max(own.0 - radius, 0)..=min(own.0 + radius, @shown.width - 1) {
-      if not beside.all(other => stops_short(x, own.0, other.0, is_shown[other.0])) { continue }
+      if not beside.all(other => stops_short(x, own.0, other.0, is_visible[other.0])) { continue }
       for y in max(own.1 - radius, 0)..=min(own.1 + radius, @shown.height - 1) {
-        if in_line.all(other => stops_short(y, own.1, other.1, is_shown[other.0])) {
+        if in_line.all(other => stops_short(y, own.1, other.1, is_visible[other.0])) {
           covered.add((x, y))
         }
       }
@@ -309,7 +309,7 @@ pub fn Overlay.highlighted(self, id: Int, thickness: Int, is_shown: [Bool]) -> S
 }
 
 // Says whether a column or row comes before those that stay open on the way from `own` to `other`.
-fn stops_short(at: Int, own: Int, other: Int, is_other_shown: Bool) -> Bool {
-  if other < own { return stops_short(-at, -own, -other, is_other_shown) }
-  at < if is_other_shown { (own + other).floor_div(2) } else { other - 1 }
+fn stops_short(at: Int, own: Int, other: Int, is_other_visible: Bool) -> Bool {
+  if other < own { return stops_short(-at, -own, -other, is_other_visible) }
+  at < if is_other_visible { (own + other).floor_div(2) } else { other - 1 }
 }

@@ -167,7 +167,7 @@ simd fn paint_strip(
   }
 }
 
-// Paints a square around each pixel that a lap crosses, in the columns where `is_shown` is true.
+// Paints a square around each pixel that a lap crosses, in the columns where `is_visible` is true.
 // Its dropouts stay open here too.
 pub fn highlight(
   edit picture: Picture,
@@ -175,12 +175,12 @@ pub fn highlight(
   seat: Seat,
   color: Color,
   thickness: Thickness,
-  is_shown: [Bool],
+  is_visible: [Bool],
 ) {
   ink: Rgb = [color.red(), color.green(), color.blue()]
   if thickness == 1 {
     each_pixel(bands, seat, (column, row) => {
-      if not is_shown[column] { return }
+      if not is_visible[column] { return }
       at = ((picture.height - 1 - row) * picture.width + column) * 3
       picture.rgb[at..at + 3].copy_from(ink)
     })
@@ -188,7 +188,7 @@ pub fn highlight(
     var shape = Shape(picture.width)
     each_pixel(bands, seat, (column, row) => shape.add(column, row))
     inked_line = ink.repeat(thickness)
-    for patch in shape.thickened(thickness, is_shown) { picture.fill(patch, inked_line) }
+    for patch in shape.thickened(thickness, is_visible) { picture.fill(patch, inked_line) }
   }
 }
 

@@ -35,8 +35,8 @@ pub type Roster {
 }
   claim 0 < @pairs.size <= band_width / 2 and every codes in @pairs { codes.size == @pairs[0].size }
   claim @tallest <= max_ribbon_size
-  claim every codes in @pairs, pair in codes, side in 0..2 {
-    size_of(code_in(pair, side), @pages_per_size) <= @tallest
+  claim every codes in @pairs, pair in codes, half in 0..2 {
+    size_of(code_in(pair, half), @pages_per_size) <= @tallest
   }
   claim every method {
     @pages_per_size == old @pages_per_size
@@ -203,11 +203,11 @@ pub simd fn Roster.draw_last(edit self, count: Size, edit counters: Counters) {
     latest = @pairs[column / 2].last_items(count)
     tally(latest, column % 2, edit tallies, edit fresh)
     for word, marked in fresh { @marks[column * mark_words + word] |= marked }
-    drain(edit tallies, fresh, @pages_per_size, edit steps, proof_only(side_of(latest, column % 2)))
+    drain(edit tallies, fresh, @pages_per_size, edit steps, proof_only(half_of(latest, column % 2)))
     prove every y: Int {
       steps.weight_at(y) == (old self).weight_from(first, column, y)
     } by {
-      side_has_the_weight(old self, first, column, y)
+      half_has_the_weight(old self, first, column, y)
     }
 
     prove every y: Int {
@@ -224,9 +224,9 @@ pub simd fn Roster.draw_last(edit self, count: Size, edit counters: Counters) {
   }
 }
 
-// Counts one side's codes, and sets `marks` to just their pages.
-inline fn tally(pairs: [u32], side: Int, edit tallies: [u32], edit marks: [u64]) {
-  spec codes = side_of(pairs, side)
+// Counts the codes in one half of each pair, and sets `marks` to just their pages.
+inline fn tally(pairs: [u32], half: Int, edit tallies: [u32], edit marks: [u64]) {
+  spec codes = half_of(pairs, half)
 
   require tallies.size == code_count, marks.size == page_count / 64
   proved require is_clear(tallies)
@@ -236,7 +236,7 @@ inline fn tally(pairs: [u32], side: Int, edit tallies: [u32], edit marks: [u64])
   for done, pair in pairs {
     invariant every at in 0..done { is_used[codes[at] / lanes] != 0 }
 
-    code = code_in(pair, side)
+    code = code_in(pair, half)
     tallies[code] += 1
     is_used[code / lanes] = 1
   }
@@ -283,25 +283,32 @@ inline fn drain(
         code < next or code >= (word + 1) * 64 * lanes or has_bit(left, code / lanes - word * 64)
       }
 
-      // Runs come in the order of their codes, so the steps have all of those below `next`.
+      // Ranges come in the order of their codes, so the steps have all of those below `next`.
       invariant every row: Int {
         steps.weight_at(row) == weight_below(codes, next, pages_per_size, row)
       }
 
       decreases left
 
-      run = take_run(edit left, word, pages_per_size)
-      spec end = run.first_code + run.codes
+      range = take_range(edit left, word, pages_per_size)
+      spec end = range.first_code + range.codes
       prove every row: Int {
         weight_below(codes, end, pages_per_size, row)
           == weight_below(codes, next, pages_per_size, row)
-            + copies_weight(tallies[run.first_code..end], run.size, row - run.first_row)
+            + copies_weight(tallies[range.first_code..end], range.size, row - range.first_row)
       } by {
-        run_has_the_weight(codes, next, run, tallies[run.first_code..end], pages_per_size, row)
+        range_has_the_weight(
+          codes,
+          next,
+          range,
+          tallies[range.first_code..end],
+          pages_per_size,
+          row,
+        )
       }
 
-      edit copies = tallies[run.first_code..run.first_code + run.codes]
-      steps.add_spans(run.size, run.first_row, copies)
+      edit copies = tallies[range.first_code..range.first_code + range.codes]
+      steps.add_spans(range.size, range.first_row, copies)
       copies.fill(0)
       spec next = end
     }
@@ -324,8 +331,8 @@ inline fn pair_of(left: Code, right: Code) -> u32 {
   u32(left) | (u32(right) << 16)
 }
 
-inline fn code_in(pair: u32, side: Int) -> Code {
-  u16(if side == 0 { pair & 0xffff } else { pair >> 16 })
+inline fn code_in(pair: u32, half: Int) -> Code {
+  u16(if half == 0 { pair & 0xffff } else { pair >> 16 })
 }
 
 pub simd fn Roster.ribbon_at(self, place: Size) -> Ribbon {
@@ -402,11 +409,11 @@ pub fn Roster.costs(self, counters: Counters) -> List<F64> {
   var sums = RunningSums()
   for at, codes in @pairs {
     for ahead in 0..lookahead by lanes { codes.prefetch(ahead) }
-    for side in 0..2 {
-      column = 2 * at + side
+    for half in 0..2 {
+      column = 2 * at + half
       counters.prefetch(column + 1)
       for word in 0..mark_words by 8 { @marks.prefetch((column + 1) * mark_words + word) }
-      @price(counters, column, edit sums, edit prices.chunk(side, code_count))
+      @price(counters, column, edit sums, edit prices.chunk(half, code_count))
     }
 
     charge(codes, prices, edit totals)
@@ -447,9 +454,9 @@ simd fn Roster.price(
     while left != 0 {
       decreases left
 
-      run = take_run(edit left, word, @pages_per_size)
-      edit part = prices[run.first_code..][..run.codes]
-      counters.price_spans(column, run.size, run.first_row, edit sums, edit part)
+      range = take_range(edit left, word, @pages_per_size)
+      edit part = prices[range.first_code..][..range.codes]
+      counters.price_spans(column, range.size, range.first_row, edit sums, edit part)
     }
   }
 }
@@ -465,10 +472,10 @@ inline fn pages_with_spans(marks: [u64], word: Size) -> u64 {
 }
 
 // Codes in a row, for spans of one size from `first_row` up.
-data Run { first_code: Size, codes: Size, size: Size, first_row: Size }
+data CodeRange { first_code: Size, codes: Size, size: Size, first_row: Size }
 
-// Takes the first run out of what's left of a word of marks.
-inline fn take_run(edit left: u64, word: Size, pages_per_size: Int) -> Run {
+// Takes the first range out of what's left of a word of marks.
+inline fn take_range(edit left: u64, word: Size, pages_per_size: Int) -> CodeRange {
   require pages_per_size > 0
   proved require left != 0, word > 0 or not has_bit(left, 0)
   claim result.first_code % lanes == 0 and result.codes % lanes == 0 and result.codes > 0
@@ -485,7 +492,7 @@ inline fn take_run(edit left: u64, word: Size, pages_per_size: Int) -> Run {
   prove pages > 0 and bit + pages <= 64 and every k in 0..pages { has_bit(left, bit + k) }
 
   left = without_bits(left, bit, pages)
-  Run { first_code: page * lanes, codes: pages * lanes, size, first_row: in_size * lanes }
+  CodeRange { first_code: page * lanes, codes: pages * lanes, size, first_row: in_size * lanes }
 }
 
 inline fn without_bits(word: u64, first: Size, count: Size) -> u64 {

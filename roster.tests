@@ -20,7 +20,7 @@ test "the lowest and highest span of each size come back from their codes" (heig
   }
 }
 
-test "spans are priced in runs of pages that cross from one size, or one word, to the next" {
+test "spans are priced in ranges of pages that cross from one size, or one word, to the next" {
   height = each(48, 600)
   var roster = Roster(1, height), counters = Counters(1, height), ribbons = List<Ribbon>()
   for size in [1, 2, 13, 47, 48] {
@@ -38,7 +38,7 @@ test "spans are priced in runs of pages that cross from one size, or one word, t
 
 // A price is the difference of two running sums. Here those are as large as they can be, and the
 // last price is as small as it can be.
-test "a nearly full pixel is priced exactly at the end of a run of lonely ones" {
+test "a nearly full pixel is priced exactly at the end of a range of lonely ones" {
   var roster = Roster(1, max_priced_rows), counters = Counters(1, max_priced_rows)
   ribbons = List.filled_by(max_priced_rows, row => ribbon_of(row, 1))
   for ribbon in ribbons {

@@ -51,7 +51,7 @@ pub inline fn Steps.add_spans(edit self, size: Size, first_row: Size, copies: [u
   prove every row: Int {
     0 <= row - first_row < copies.size + size or copies_weight(copies, size, row - first_row) == 0
   } by {
-    copies_stay_in_reach(copies, size, row - first_row)
+    copies_stay_in_their_rows(copies, size, row - first_row)
   }
 
   (@start, @end) = (min(@start, first_row), max(@end, first_row + copies.size + size))
@@ -93,7 +93,7 @@ pub fn Counters.add_steps(edit self, column: Size, edit steps: Steps) {
     weight += replace(edit steps.rises[row], 0)
     if weight == 0 { continue }
     draw_pixel(edit @counts, @stride, column, row, u32(weight))
-    @note_reach(column, u16(row), 1)
+    @note_rows(column, u16(row), 1)
   }
 
   prove every row: Int { level(steps.rises, row) == 0 }

@@ -56,13 +56,13 @@ pub fn Shape.add(edit self, column: Int, row: Int) {
   }
 }
 
-// Covers the square of each pixel in the columns that are shown.
-pub fn Shape.thickened(take self, thickness: Thickness, is_shown: [Bool]) -> List<Patch> {
+// Covers the square of each pixel in the columns that are visible.
+pub fn Shape.thickened(take self, thickness: Thickness, is_visible: [Bool]) -> List<Patch> {
   @join_pieces()
   by_column = parallel.map(@columns, bars => {
     var patches = List<Patch>()
     for bar in bars {
-      if is_shown[bar.column] { patches.append(@patches_of(bar, thickness / 2, is_shown)) }
+      if is_visible[bar.column] { patches.append(@patches_of(bar, thickness / 2, is_visible)) }
     }
 
     patches
@@ -96,25 +96,26 @@ inline fn Shape.each_near(self, bar: Bar, distance: Int, visit: fn(Bar)) {
   }
 }
 
-// A bar of another piece, which a square mustn't touch. If it's shown, nor may their squares touch.
-pub data Obstacle { column: Int, low: Int, high: Int, is_shown: Bool } where low <= high
+// A bar of another piece, which a square mustn't touch. If it's visible, nor may their squares
+// touch.
+pub data Obstacle { column: Int, low: Int, high: Int, is_visible: Bool } where low <= high
 
 // Its distance from a pixel, in columns or in rows, whichever is more.
 spec fn Obstacle.distance_from(self, column: Int, row: Int) -> Int {
   max(max(@column - column, column - @column), max(@low - row, row - @high))
 }
 
-// A pixel's whole square would touch it, or its own squares if it's shown.
+// A pixel's whole square would touch it, or its own squares if it's visible.
 spec fn Obstacle.is_in_the_way(self, column: Int, row: Int, radius: Int) -> Bool {
-  @distance_from(column, row) <= radius + 1 + (if @is_shown { radius } else { 0 })
+  @distance_from(column, row) <= radius + 1 + (if @is_visible { radius } else { 0 })
 }
 
-fn Shape.patches_of(self, bar: Bar, radius: Int, is_shown: [Bool]) -> List<Patch> {
+fn Shape.patches_of(self, bar: Bar, radius: Int, is_visible: [Bool]) -> List<Patch> {
   var obstacles = List<Obstacle>(), patches = List<Patch>()
   @each_near(bar, 2 * radius + 1, other => {
     Bar { column, low, high, piece } = other
     if piece != bar.piece {
-      obstacles.push(Obstacle { column, low, high, is_shown: is_shown[column] })
+      obstacles.push(Obstacle { column, low, high, is_visible: is_visible[column] })
     }
   })
 
@@ -133,10 +134,11 @@ fn Shape.patches_of(self, bar: Bar, radius: Int, is_shown: [Bool]) -> List<Patch
   patches
 }
 
-// A pixel's square stops before halfway to one of an obstacle's pixels if that's shown, and
+// A pixel's square stops before halfway to one of an obstacle's pixels if that's visible, and
 // otherwise doesn't touch it. That's counted in columns, unless they're further apart in rows.
 spec fn Patch.stops_short(self, column: Int, row: Int, other: Obstacle, its_row: Int) -> Bool {
-  (across, up, shares) = (other.column - column, its_row - row, if other.is_shown { 2 } else { 1 })
+  (across, up, shares) =
+    (other.column - column, its_row - row, if other.is_visible { 2 } else { 1 })
   if across.abs() >= up.abs() {
     shares * (if across > 0 { @right - column } else { column - @left }) < across.abs() - 1
   } else {
@@ -222,15 +224,15 @@ fn square_at(column: Int, row: Int, radius: Int, obstacles: [Obstacle]) -> Patch
 }
 
 // How far a square can reach toward an obstacle that's `distance` from its center. One of the
-// pixels between them stays open, and if both are shown they share the rest.
+// pixels between them stays open, and if both are visible they share the rest.
 fn Obstacle.room(self, distance: Int) -> Int {
-  if @is_shown { (distance - 2) / 2 } else { distance - 2 }
+  if @is_visible { (distance - 2) / 2 } else { distance - 2 }
 }
 
 // The obstacles include this pixel.
-spec fn have(obstacles: [Obstacle], pixel: (Int, Int), is_shown: Bool) -> Bool {
+spec fn have(obstacles: [Obstacle], pixel: (Int, Int), is_visible: Bool) -> Bool {
   any other in obstacles {
-    other.is_shown == is_shown and other.distance_from(pixel.0, pixel.1) == 0
+    other.is_visible == is_visible and other.distance_from(pixel.0, pixel.1) == 0
   }
 }
 
@@ -247,8 +249,8 @@ pub proof fn dropout_stays_open(
   spec distance = max((a.0 - b.0).abs(), (a.1 - b.1).abs())
 
   require radius_a >= 0, radius_b >= 0, distance > 1
-  require distance > 2 * radius_a + 1 or have(near_a, b, is_shown: true)
-  require distance > 2 * radius_b + 1 or have(near_b, a, is_shown: true)
+  require distance > 2 * radius_a + 1 or have(near_a, b, is_visible: true)
+  require distance > 2 * radius_b + 1 or have(near_b, a, is_visible: true)
   require every other in near_a { other.distance_from(a.0, a.1) > 1 }
   require every other in near_b { other.distance_from(b.0, b.1) > 1 }
 
@@ -256,14 +258,14 @@ pub proof fn dropout_stays_open(
 
   // Each stops before halfway to the other's pixel, along the same axis.
   prove square_at(a.0, a.1, radius_a, near_a)
-    .stops_short(a.0, a.1, Obstacle { column: b.0, low: b.1, high: b.1, is_shown: true }, b.1)
+    .stops_short(a.0, a.1, Obstacle { column: b.0, low: b.1, high: b.1, is_visible: true }, b.1)
   prove square_at(b.0, b.1, radius_b, near_b)
-    .stops_short(b.0, b.1, Obstacle { column: a.0, low: a.1, high: a.1, is_shown: true }, a.1)
+    .stops_short(b.0, b.1, Obstacle { column: a.0, low: a.1, high: a.1, is_visible: true }, a.1)
 }
 
 // Nor does a square touch a pixel on the other side that a search hides.
 pub proof fn hidden_piece_stays_clear(a: (Int, Int), b: (Int, Int), radius: Int, near: [Obstacle]) {
-  require radius >= 0, have(near, b, is_shown: false)
+  require radius >= 0, have(near, b, is_visible: false)
   require every other in near { other.distance_from(a.0, a.1) > 1 }
   claim not square_at(a.0, a.1, radius, near)
     .touches(Patch { left: b.0, right: b.0, bottom: b.1, top: b.1 })

@@ -87,7 +87,7 @@ pub fn Twins.compare_departures(self, search: Search) {
 }
 
 // Says whether each column is in one of the model's departures for a lap. With no search, all are.
-pub fn Twins.shown_columns(self, id: Int, search: Search?) -> List<Bool> {
+pub fn Twins.visible_columns(self, id: Int, search: Search?) -> List<Bool> {
   given = search else return List.filled(@shown.width, true)
   departures = @exact.departures([id], given)[0]
   List.filled_by(@shown.width, column => {
@@ -99,11 +99,11 @@ pub fn Twins.shown_columns(self, id: Int, search: Search?) -> List<Bool> {
 pub fn Twins.compare_highlights(self, highlights: [Highlight], search: Search? = none) {
   var expected = copy @real.picture().rgb
   for Highlight { id, color, thickness } in highlights {
-    is_shown = @shown_columns(id, search)
+    is_visible = @visible_columns(id, search)
     pixels = if thickness == 1 {
-      @exact.pixels_of(id).filter(((column, _)) => is_shown[column])
+      @exact.pixels_of(id).filter(((column, _)) => is_visible[column])
     } else {
-      @exact.highlighted(id, thickness, is_shown).keys()
+      @exact.highlighted(id, thickness, is_visible).keys()
     }
 
     for (column, row) in pixels {

@@ -25,7 +25,7 @@ spec fn copies_rise(copies: [u32], size: Int, row: Int) -> Int {
     + times(copies, row - size, -weight)
 }
 
-proof fn copies_stay_in_reach(copies: [u32], size: Int, row: Int) {
+proof fn copies_stay_in_their_rows(copies: [u32], size: Int, row: Int) {
   claim 0 <= row < copies.size + size or copies_weight(copies, size, row) == 0
 }
 

@@ -27,7 +27,7 @@ proof fn code_divides(code: Int, pages_per_size: Int) {
   )
 }
 
-spec fn side_of(pairs: [u32], side: Int) -> List<Code> { pairs.map(pair => code_in(pair, side)) }
+spec fn half_of(pairs: [u32], half: Int) -> List<Code> { pairs.map(pair => code_in(pair, half)) }
 
 // The first page's tallies are never read.
 spec fn is_clear(tallies: [u32]) -> Bool {
@@ -55,7 +55,7 @@ spec fn weight_below(codes: [Code], limit: Int, pages_per_size: Int, row: Int) -
   codes.sum(code => if code < limit { code_weight(code, pages_per_size, row) } else { 0 })
 }
 
-spec fn Run.has_its_codes(self, count: Int, pages_per_size: Int) -> Bool {
+spec fn CodeRange.has_its_codes(self, count: Int, pages_per_size: Int) -> Bool {
   every n in 0..count {
     is_code_for(@first_code + n, pages_per_size, @size, @first_row + n)
   }
@@ -74,30 +74,33 @@ proof fn ones_are_counted(word: u64, first: Int) {
   claim every k in 0..64 { has_bit(~(word >> first), k) == not has_bit(word, first + k) }
 }
 
-// Drawing each of a run's codes as often as it was tallied draws every lap that has one.
-proof fn run_has_the_weight(
+// Drawing each of a range's codes as often as it was tallied draws every lap that has one.
+proof fn range_has_the_weight(
   codes: [Code],
   next: Int,
-  run: Run,
+  range: CodeRange,
   copies: [u32],
   pages_per_size: Int,
   row: Int,
 ) {
-  require next <= run.first_code, every code in codes { code < next or code >= run.first_code }
-  require run.has_its_codes(copies.size, pages_per_size)
-  require every n, tallied in copies { tallied == codes.count(each => each == run.first_code + n) }
+  require next <= range.first_code, every code in codes { code < next or code >= range.first_code }
+  require range.has_its_codes(copies.size, pages_per_size)
+  require every n, tallied in copies {
+    tallied == codes.count(each => each == range.first_code + n)
+  }
+
   decreases copies.size
-  claim weight_below(codes, run.first_code + copies.size, pages_per_size, row)
+  claim weight_below(codes, range.first_code + copies.size, pages_per_size, row)
     == weight_below(codes, next, pages_per_size, row)
-      + copies_weight(copies, run.size, row - run.first_row)
+      + copies_weight(copies, range.size, row - range.first_row)
 
   if copies.size > 0 {
     last = copies.size - 1
-    run_has_the_weight(codes, next, run, copies[..last], pages_per_size, row)
-    one_more_code(codes, run.first_code + last, pages_per_size, row)
-    prove copies_weight(copies, run.size, row - run.first_row)
-      == copies_weight(copies[..last], run.size, row - run.first_row)
-        + copies[last] * span_share(run.size, row - run.first_row - last)
+    range_has_the_weight(codes, next, range, copies[..last], pages_per_size, row)
+    one_more_code(codes, range.first_code + last, pages_per_size, row)
+    prove copies_weight(copies, range.size, row - range.first_row)
+      == copies_weight(copies[..last], range.size, row - range.first_row)
+        + copies[last] * span_share(range.size, row - range.first_row - last)
   }
 }
 
@@ -111,10 +114,10 @@ proof fn one_more_code(codes: [Code], code: Int, pages_per_size: Int, row: Int) 
   }
 }
 
-proof fn side_has_the_weight(roster: Roster, first: Int, column: Int, row: Int) {
+proof fn half_has_the_weight(roster: Roster, first: Int, column: Int, row: Int) {
   require 0 <= first <= roster.size(), 0 <= column < roster.columns()
   claim weight_below(
-    side_of(roster.pairs[column / 2][first..], column % 2),
+    half_of(roster.pairs[column / 2][first..], column % 2),
     code_count,
     roster.pages_per_size,
     row,
