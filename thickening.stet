@@ -1,6 +1,8 @@
 // Works out what a thick highlight covers. That's a square around each pixel, but whole squares
 // would bridge a narrow dropout, so those are cut short.
 
+part proofs/thickening
+
 import graph { UnionFind }
 import parallel
 
@@ -26,14 +28,6 @@ spec fn Patch.is_within(self, column: Int, low: Int, high: Int, radius: Int) -> 
 
 spec fn Patch.contains(self, other: Patch) -> Bool {
   @left <= other.left and other.right <= @right and @bottom <= other.bottom and other.top <= @top
-}
-
-// They overlap, or meet at a side or a corner.
-spec fn Patch.touches(self, other: Patch) -> Bool {
-  @left <= other.right + 1
-    and other.left <= @right + 1
-    and @bottom <= other.top + 1
-    and other.bottom <= @top + 1
 }
 
 // An unbroken run of a lap's pixels in one column. Bars that touch, even at a corner, are one piece
@@ -105,11 +99,6 @@ spec fn Obstacle.distance_from(self, column: Int, row: Int) -> Int {
   max(max(@column - column, column - @column), max(@low - row, row - @high))
 }
 
-// A pixel's whole square would touch it, or its own squares if it's visible.
-spec fn Obstacle.is_in_the_way(self, column: Int, row: Int, radius: Int) -> Bool {
-  @distance_from(column, row) <= radius + 1 + (if @is_visible { radius } else { 0 })
-}
-
 fn Shape.patches_of(self, bar: Bar, radius: Int, is_visible: [Bool]) -> List<Patch> {
   var obstacles = List<Obstacle>(), patches = List<Patch>()
   @each_near(bar, 2 * radius + 1, other => {
@@ -176,11 +165,6 @@ fn square_at(column: Int, row: Int, radius: Int, obstacles: [Obstacle]) -> Patch
     }
   }
 
-  // No square is cut without a reason.
-  claim if not obstacles.any(other => other.is_in_the_way(column, row, radius)) {
-    result.covers(column - radius, row - radius) and result.covers(column + radius, row + radius)
-  }
-
   var square = Patch {
     left: column - radius,
     right: column + radius,
@@ -227,65 +211,4 @@ fn square_at(column: Int, row: Int, radius: Int, obstacles: [Obstacle]) -> Patch
 // pixels between them stays open, and if both are visible they share the rest.
 fn Obstacle.room(self, distance: Int) -> Int {
   if @is_visible { (distance - 2) / 2 } else { distance - 2 }
-}
-
-// The obstacles include this pixel.
-spec fn have(obstacles: [Obstacle], pixel: (Int, Int), is_visible: Bool) -> Bool {
-  any other in obstacles {
-    other.is_visible == is_visible and other.distance_from(pixel.0, pixel.1) == 0
-  }
-}
-
-// The squares on the two sides of a dropout never touch, even if their sizes differ. Each has to
-// know of the other's pixel only if that's as near as `patches_of` looks.
-pub proof fn dropout_stays_open(
-  a: (Int, Int),
-  b: (Int, Int),
-  radius_a: Int,
-  radius_b: Int,
-  near_a: [Obstacle],
-  near_b: [Obstacle],
-) {
-  spec distance = max((a.0 - b.0).abs(), (a.1 - b.1).abs())
-
-  require radius_a >= 0, radius_b >= 0, distance > 1
-  require distance > 2 * radius_a + 1 or have(near_a, b, is_visible: true)
-  require distance > 2 * radius_b + 1 or have(near_b, a, is_visible: true)
-  require every other in near_a { other.distance_from(a.0, a.1) > 1 }
-  require every other in near_b { other.distance_from(b.0, b.1) > 1 }
-
-  claim not square_at(a.0, a.1, radius_a, near_a).touches(square_at(b.0, b.1, radius_b, near_b))
-
-  // Each stops before halfway to the other's pixel, along the same axis.
-  prove square_at(a.0, a.1, radius_a, near_a)
-    .stops_short(a.0, a.1, Obstacle { column: b.0, low: b.1, high: b.1, is_visible: true }, b.1)
-  prove square_at(b.0, b.1, radius_b, near_b)
-    .stops_short(b.0, b.1, Obstacle { column: a.0, low: a.1, high: a.1, is_visible: true }, a.1)
-}
-
-// Nor does a square touch a pixel on the other side that a search hides.
-pub proof fn hidden_piece_stays_clear(a: (Int, Int), b: (Int, Int), radius: Int, near: [Obstacle]) {
-  require radius >= 0, have(near, b, is_visible: false)
-  require every other in near { other.distance_from(a.0, a.1) > 1 }
-  claim not square_at(a.0, a.1, radius, near)
-    .touches(Patch { left: b.0, right: b.0, bottom: b.1, top: b.1 })
-}
-
-// A square covers all that a smaller one does, which needn't know of obstacles out of its way.
-pub proof fn thicker_covers_thinner(
-  column: Int,
-  row: Int,
-  small: Int,
-  large: Int,
-  near_small: [Obstacle],
-  near_large: [Obstacle],
-) {
-  require 0 <= small <= large
-  require every other in near_large { other.distance_from(column, row) > 1 }
-  require every other in near_large {
-    other.distance_from(column, row) > 2 * small + 1 or near_small.has(other)
-  }
-
-  claim square_at(column, row, large, near_large)
-    .contains(square_at(column, row, small, near_small))
 }
