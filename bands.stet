@@ -1,10 +1,11 @@
-// Makes a change to all of an overlay's bands, on all cores.
+// Works on all of an overlay's bands at once. Changes are made on all cores.
 //
 // Each change has a loop of its own. When `add` shared one with `add_all`, it was three times
 // slower.
 
 import ./band { Band, has_drawn, has_drawn_all }
 import ./line { Line }
+import ./reach { Reach }
 import ./seating { Seat }
 import ./view { Grid, View }
 
@@ -49,4 +50,9 @@ pub fn remove(edit bands: [Band], seat: Seat) {
   claim every other: Seat { other == seat or keep(bands, other, old bands) }
 
   bands.parallel_each((_, edit each) => each.remove(seat))
+}
+
+// Returns the reach, in each of the view's columns, of the lap that has a seat.
+pub fn seated_reaches(bands: [Band], shown: View, seat: Seat) -> List<Reach> {
+  reach.joined(bands.map(each => each.laps.reaches_of(seat)), shown.width)
 }

@@ -5,7 +5,6 @@ pub module
 
 part proofs/laps
 
-import colors { Color }
 import parallel
 
 import ./archive { Archive }
@@ -13,13 +12,13 @@ import ./band { Band }
 import ./bands
 import ./counters
 import ./footprint { is_shared }
+import ./highlighting
 import ./line { Line, has_data }
 import ./painting
 import ./reach { Reach, laps_beyond, reach_in, rows_outside }
 import ./register { Register }
 import ./searching { is_searched }
 import ./seating { Seat }
-import ./thickening
 import ./usual_path { UsualPath, departures_of }
 import ./view { Grid, band_width }
 
@@ -31,7 +30,8 @@ pub type Lap = line.Lap
 pub type Flaw = line.Flaw
 pub type BadLap = line.BadLap
 pub type Picture = painting.Picture
-pub type Thickness = thickening.Thickness
+pub type Highlight = highlighting.Highlight
+pub type Thickness = highlighting.Thickness
 pub type Trim = searching.Trim
 pub type Stretch = searching.Stretch
 pub type Search = searching.Search
@@ -413,12 +413,8 @@ fn Overlay.reaches_of(self, seat: Seat) -> List<Reach> {
   }
 
   proof bands_have_the_reaches(self)
-  reach.joined(@bands.map(each => each.laps.reaches_of(seat)), @grid.view.width)
+  bands.seated_reaches(@bands, @grid.view, seat)
 }
-
-// A lap to draw on top of the picture. The default is a cyan, which no density is painted in.
-// Each of its pixels becomes a square that's `thickness` across, but never bridges a dropout.
-pub data Highlight { id: Int, color: Color = colors.rgb(64, 232, 255), thickness: Thickness = 1 }
 
 // Paints the counters from violet, for the faintest, to white. Later highlights cover earlier ones.
 // With a search, each shows only the squares of its lap's pixels in its departures' columns.
@@ -430,13 +426,7 @@ pub fn Overlay.picture(self, highlights: [Highlight] = [], search: Search? = non
   var painted = painting.paint(@grid.view, @bands)
   for highlight in highlights {
     seat = @register.seats.get(highlight.id) else fail UnknownLap { id: highlight.id }
-    is_visible = if usual is some(path) {
-      path.strayed_columns(@grid.view, @reaches_of(seat))
-    } else {
-      List.filled(@grid.view.width, true)
-    }
-
-    painting.highlight(edit painted, @bands, seat, highlight.color, highlight.thickness, is_visible)
+    highlighting.draw(edit painted, @grid.view, @bands, seat, highlight, usual)
   }
 
   painted

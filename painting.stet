@@ -7,8 +7,6 @@ import parallel
 import ./band { Band }
 import ./counters { Counters }
 import ./png
-import ./seating { Seat }
-import ./thickening { Patch, Shape, Thickness }
 import ./view { Side, View, band_width, lanes }
 
 // Three bytes for each pixel (red, green and blue), a row at a time from the top left.
@@ -167,54 +165,19 @@ simd fn paint_strip(
   }
 }
 
-// Paints a square around each pixel that a lap crosses, in the columns where `is_visible` is true.
-// Its dropouts stay open here too.
-pub fn highlight(
-  edit picture: Picture,
-  bands: [Band],
-  seat: Seat,
-  color: Color,
-  thickness: Thickness,
-  is_visible: [Bool],
-) {
-  ink: Rgb = [color.red(), color.green(), color.blue()]
-  if thickness == 1 {
-    each_pixel(bands, seat, (column, row) => {
-      if not is_visible[column] { return }
-      at = ((picture.height - 1 - row) * picture.width + column) * 3
-      picture.rgb[at..at + 3].copy_from(ink)
-    })
-  } else {
-    var shape = Shape(picture.width)
-    each_pixel(bands, seat, (column, row) => shape.add(column, row))
-    inked_line = ink.repeat(thickness)
-    for patch in shape.thickened(thickness, is_visible) { picture.fill(patch, inked_line) }
-  }
+// Paints over pixels, from one of them rightward. Its row is counted from the bottom.
+internal inline fn Picture.put(edit self, column: Int, row: Int, rgb: [u8]) {
+  at = @offset_of(column, @height - 1 - row)
+  @rgb[at..at + rgb.size].copy_from(rgb)
 }
 
-// Calls `visit` with the column and row of each of a lap's pixels.
-inline fn each_pixel(bands: [Band], seat: Seat, visit: fn(Int, Int)) {
-  for number, band in bands {
-    footprint = band.laps.footprint_of(seat) else continue
-    footprint.each_pixel((column, row) => visit(number * band_width + column, row))
-  }
-}
-
-// Paints the part of a patch that's in the picture, from a line that's at least as wide.
-fn Picture.fill(edit self, patch: Patch, inked_line: [u8]) {
-  left = max(patch.left, 0)
-  line = inked_line[..(min(patch.right + 1, @width) - left) * 3]
-  for row in max(patch.bottom, 0)..min(patch.top + 1, @height) {
-    at = ((@height - 1 - row) * @width + left) * 3
-    @rgb[at..at + line.size].copy_from(line)
-  }
-}
+inline fn Picture.offset_of(self, x: Int, y: Int) -> Int { (y * @width + x) * 3 }
 
 // y is counted from the top.
 pub fn Picture.color_at(self, x: Int, y: Int) -> Color {
   require 0 <= x < @width, 0 <= y < @height
 
-  at = (y * @width + x) * 3
+  at = @offset_of(x, y)
   colors.rgb(@rgb[at], @rgb[at + 1], @rgb[at + 2])
 }
 

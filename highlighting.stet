@@ -1,15 +1,75 @@
-// Works out what a thick highlight covers. That's a square around each pixel, but whole squares
-// would bridge a narrow dropout, so those are cut short.
+// Draws a lap on top of a picture. Each of its pixels becomes a square, but whole squares would
+// bridge a narrow dropout, so those are cut short.
 
-part proofs/thickening
+part proofs/highlighting
 
+import colors { Color }
 import graph { UnionFind }
 import parallel
 
-import ./view { Side }
+import ./band { Band }
+import ./bands { seated_reaches }
+import ./painting { Picture }
+import ./seating { Seat }
+import ./usual_path { UsualPath }
+import ./view { Side, View, band_width }
 
 // In pixels. It's odd, so that a square can be centered on one.
 pub type Thickness = Int where 1 <= it <= 15 and it % 2 == 1
+
+// A lap to draw on top of the picture. The default is a cyan, which no density is painted in.
+// Each of its pixels becomes a square that's `thickness` across, but never bridges a dropout.
+pub data Highlight { id: Int, color: Color = colors.rgb(64, 232, 255), thickness: Thickness = 1 }
+
+// With a path, it hides the columns where the lap doesn't stray from it.
+pub fn draw(
+  edit picture: Picture,
+  shown: View,
+  bands: [Band],
+  seat: Seat,
+  highlight: Highlight,
+  usual: UsualPath?,
+) {
+  is_visible = if usual is some(path) {
+    path.strayed_columns(shown, seated_reaches(bands, shown, seat))
+  } else {
+    List.filled(shown.width, true)
+  }
+
+  Highlight { color, thickness, .. } = highlight
+  ink = [color.red(), color.green(), color.blue()]
+
+  // A square of one pixel is never cut, and finding the pieces would take far longer than painting.
+  if thickness == 1 {
+    each_pixel(bands, seat, (column, row) => {
+      if is_visible[column] { picture.put(column, row, ink) }
+    })
+
+    return
+  }
+
+  var shape = Shape(shown.width)
+  each_pixel(bands, seat, (column, row) => shape.add(column, row))
+  inked_line = ink.repeat(thickness)
+  for patch in shape.thickened(thickness, is_visible) { fill(edit picture, patch, inked_line) }
+}
+
+// Calls `visit` with the column and row of each of a lap's pixels.
+inline fn each_pixel(bands: [Band], seat: Seat, visit: fn(Int, Int)) {
+  for number, band in bands {
+    footprint = band.laps.footprint_of(seat) else continue
+    footprint.each_pixel((column, row) => visit(number * band_width + column, row))
+  }
+}
+
+// Paints the part of a patch that's in the picture, from a line that's at least as wide.
+fn fill(edit picture: Picture, patch: Patch, inked_line: [u8]) {
+  left = max(patch.left, 0)
+  line = inked_line[..(min(patch.right + 1, picture.width) - left) * 3]
+  for row in max(patch.bottom, 0)..min(patch.top + 1, picture.height) {
+    picture.put(left, row, line)
+  }
+}
 
 // A rectangle of pixels, including its edges. It may hang over the picture's.
 pub data Patch { left: Int, right: Int, bottom: Int, top: Int }
@@ -36,12 +96,12 @@ data Bar { column: Int, low: Int, high: Int, piece: Size }
 
 // A lap's pixels, as the bars in each column, from the bottom up. Each bar is a piece of its own
 // until they're joined.
-pub type Shape { columns: List<List<Bar>>, bar_count: Size = 0 }
+type Shape { columns: List<List<Bar>>, bar_count: Size = 0 }
 
-pub fn Shape.new(width: Side) -> Shape { Shape { columns: List.filled(width, List<Bar>()) } }
+fn Shape.new(width: Side) -> Shape { Shape { columns: List.filled(width, List<Bar>()) } }
 
 // Each column's pixels have to come from the bottom up.
-pub fn Shape.add(edit self, column: Int, row: Int) {
+fn Shape.add(edit self, column: Int, row: Int) {
   if edit @columns[column].last() is some(bar) and bar.high == row - 1 {
     bar.high = row
   } else {
@@ -51,7 +111,7 @@ pub fn Shape.add(edit self, column: Int, row: Int) {
 }
 
 // Covers the square of each pixel in the columns that are visible.
-pub fn Shape.thickened(take self, thickness: Thickness, is_visible: [Bool]) -> List<Patch> {
+fn Shape.thickened(take self, thickness: Thickness, is_visible: [Bool]) -> List<Patch> {
   @join_pieces()
   by_column = parallel.map(@columns, bars => {
     var patches = List<Patch>()

@@ -1,6 +1,6 @@
 // Lemmas that carry the claims of `square_at` over to a highlight's rules.
 
-part of thickening
+part of highlighting
 
 // They overlap, or meet at a side or a corner.
 spec fn Patch.touches(self, other: Patch) -> Bool {
