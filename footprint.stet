@@ -192,14 +192,14 @@ inline fn Footprint.replace_span(edit self, column: Int, spans: [Span]) {
   @ribbon.sizes[column] = 0
 }
 
-// Calls `visit` with the column and row of each pixel. A column's come from the bottom up.
-pub inline fn Footprint.each_pixel(self, visit: fn(Int, Int)) {
+// Visits the spans that make up its pixels. A column's come from the bottom up, and don't overlap.
+pub inline fn Footprint.each_span(self, visit: fn(Span)) {
   for column in 0..band_width {
-    for above in 0..Int(@ribbon.sizes[column]) { visit(column, @ribbon.rows[column] + above) }
+    if @ribbon.sizes[column] > 0 { visit(@ribbon.span(column)) }
   }
 
-  for stroke in @strokes {
-    for above in 0..Int(stroke.size) { visit(stroke.column, stroke.row + above) }
+  for Stroke { column, row, size, .. } in @strokes {
+    visit(Span { column, low: row, high: row + size - 1 })
   }
 }
 

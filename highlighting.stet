@@ -41,33 +41,44 @@ pub fn draw(
 
   // A square of one pixel is never cut, and finding the pieces would take far longer than painting.
   if thickness == 1 {
-    each_pixel(bands, seat, (column, row) => {
-      if is_visible[column] { picture.put(column, row, ink) }
+    each_bar(bands, seat, is_visible, bar => {
+      if bar.is_visible { paint_bar(edit picture, bar, ink) }
     })
 
     return
   }
 
   var shape = Shape(shown.width)
-  each_pixel(bands, seat, (column, row) => shape.add(column, row))
+  each_bar(bands, seat, is_visible, bar => shape.add(bar))
   inked_line = ink.repeat(thickness)
-  for patch in shape.thickened(thickness, is_visible) { fill(edit picture, patch, inked_line) }
+  for patch in shape.thickened(thickness) { paint_patch(edit picture, patch, inked_line) }
 }
 
-// Calls `visit` with the column and row of each of a lap's pixels.
-inline fn each_pixel(bands: [Band], seat: Seat, visit: fn(Int, Int)) {
+// Some of a lap's pixels, in the rows from `low` to `high` of one column. Bars that touch, even at
+// a corner, are one piece of its line, so only a dropout parts two pieces. A Shape numbers those.
+pub data Bar { column: Int, low: Int, high: Int, is_visible: Bool, piece: u32 = 0 }
+  where low <= high
+
+// Visits a lap's bars. A column's come from the bottom up.
+inline fn each_bar(bands: [Band], seat: Seat, is_visible: [Bool], visit: fn(Bar)) {
   for number, band in bands {
     footprint = band.laps.footprint_of(seat) else continue
-    footprint.each_pixel((column, row) => visit(number * band_width + column, row))
+    footprint.each_span(span => {
+      column = number * band_width + span.column
+      visit(Bar { column, low: span.low, high: span.high, is_visible: is_visible[column] })
+    })
   }
 }
 
-// Paints the part of a patch that's in the picture, from a line that's at least as wide.
-fn fill(edit picture: Picture, patch: Patch, inked_line: [u8]) {
-  left = max(patch.left, 0)
-  line = inked_line[..(min(patch.right + 1, picture.width) - left) * 3]
-  for row in max(patch.bottom, 0)..min(patch.top + 1, picture.height) {
-    picture.put(left, row, line)
+// Most bars are only a pixel or two tall, and a `for` takes longer to start than to paint those.
+inline fn paint_bar(edit picture: Picture, bar: Bar, ink: [u8; 3]) {
+  var row = bar.low
+  loop {
+    decreases bar.high - row
+
+    picture.put(bar.column, row, ink)
+    if row == bar.high { break }
+    row += 1
   }
 }
 
@@ -90,33 +101,39 @@ spec fn Patch.contains(self, other: Patch) -> Bool {
   @left <= other.left and other.right <= @right and @bottom <= other.bottom and other.top <= @top
 }
 
-// An unbroken run of a lap's pixels in one column. Bars that touch, even at a corner, are one piece
-// of its line, so only a dropout parts two pieces.
-data Bar { column: Int, low: Int, high: Int, piece: Size }
+// Paints the part of a patch that's in the picture, from a line that's at least as wide.
+fn paint_patch(edit picture: Picture, patch: Patch, inked_line: [u8]) {
+  left = max(patch.left, 0)
+  line = inked_line[..(min(patch.right + 1, picture.width) - left) * 3]
+  for row in max(patch.bottom, 0)..min(patch.top + 1, picture.height) {
+    picture.put(left, row, line)
+  }
+}
 
 // A lap's pixels, as the bars in each column, from the bottom up. Each bar is a piece of its own
 // until they're joined.
-type Shape { columns: List<List<Bar>>, bar_count: Size = 0 }
+type Shape { columns: List<List<Bar>>, bar_count: u32 = 0 }
 
 fn Shape.new(width: Side) -> Shape { Shape { columns: List.filled(width, List<Bar>()) } }
 
-// Each column's pixels have to come from the bottom up.
-fn Shape.add(edit self, column: Int, row: Int) {
-  if edit @columns[column].last() is some(bar) and bar.high == row - 1 {
-    bar.high = row
+// Each column's bars have to come from the bottom up.
+fn Shape.add(edit self, bar: Bar) {
+  // Dots that are stacked become one bar, which leaves far fewer obstacles in a dense cloud.
+  if edit @columns[bar.column].last() is some(below) and below.high == bar.low - 1 {
+    below.high = bar.high
   } else {
-    @columns[column].push(Bar { column, low: row, high: row, piece: @bar_count })
+    @columns[bar.column].push(Bar { ..bar, piece: @bar_count })
     @bar_count += 1
   }
 }
 
-// Covers the square of each pixel in the columns that are visible.
-fn Shape.thickened(take self, thickness: Thickness, is_visible: [Bool]) -> List<Patch> {
+// Covers the square of each pixel that's visible.
+fn Shape.thickened(take self, thickness: Thickness) -> List<Patch> {
   @join_pieces()
   by_column = parallel.map(@columns, bars => {
     var patches = List<Patch>()
     for bar in bars {
-      if is_visible[bar.column] { patches.append(@patches_of(bar, thickness / 2, is_visible)) }
+      if bar.is_visible { patches.append(@patches_of(bar, thickness / 2)) }
     }
 
     patches
@@ -134,7 +151,7 @@ fn Shape.join_pieces(edit self) {
   }
 
   for edit bars in @columns {
-    for edit bar in bars { bar.piece = pieces.find(bar.piece) }
+    for edit bar in bars { bar.piece = u32(pieces.find(bar.piece)) }
   }
 }
 
@@ -150,22 +167,12 @@ inline fn Shape.each_near(self, bar: Bar, distance: Int, visit: fn(Bar)) {
   }
 }
 
-// A bar of another piece, which a square mustn't touch. If it's visible, nor may their squares
-// touch.
-pub data Obstacle { column: Int, low: Int, high: Int, is_visible: Bool } where low <= high
-
-// Its distance from a pixel, in columns or in rows, whichever is more.
-spec fn Obstacle.distance_from(self, column: Int, row: Int) -> Int {
-  max(max(@column - column, column - @column), max(@low - row, row - @high))
-}
-
-fn Shape.patches_of(self, bar: Bar, radius: Int, is_visible: [Bool]) -> List<Patch> {
-  var obstacles = List<Obstacle>(), patches = List<Patch>()
+// A bar of another piece is an obstacle, which a square mustn't touch. If it's visible, nor may
+// their squares touch.
+fn Shape.patches_of(self, bar: Bar, radius: Int) -> List<Patch> {
+  var obstacles = List<Bar>(), patches = List<Patch>()
   @each_near(bar, 2 * radius + 1, other => {
-    Bar { column, low, high, piece } = other
-    if piece != bar.piece {
-      obstacles.push(Obstacle { column, low, high, is_visible: is_visible[column] })
-    }
+    if other.piece != bar.piece { obstacles.push(other) }
   })
 
   for row in bar.low..=bar.high {
@@ -183,9 +190,14 @@ fn Shape.patches_of(self, bar: Bar, radius: Int, is_visible: [Bool]) -> List<Pat
   patches
 }
 
+// Its distance from a pixel, in columns or in rows, whichever is more.
+spec fn Bar.distance_from(self, column: Int, row: Int) -> Int {
+  max(max(@column - column, column - @column), max(@low - row, row - @high))
+}
+
 // A pixel's square stops before halfway to one of an obstacle's pixels if that's visible, and
 // otherwise doesn't touch it. That's counted in columns, unless they're further apart in rows.
-spec fn Patch.stops_short(self, column: Int, row: Int, other: Obstacle, its_row: Int) -> Bool {
+spec fn Patch.stops_short(self, column: Int, row: Int, other: Bar, its_row: Int) -> Bool {
   (across, up, shares) =
     (other.column - column, its_row - row, if other.is_visible { 2 } else { 1 })
   if across.abs() >= up.abs() {
@@ -195,7 +207,7 @@ spec fn Patch.stops_short(self, column: Int, row: Int, other: Obstacle, its_row:
   }
 }
 
-spec fn Patch.stops_short_of_all(self, column: Int, row: Int, obstacles: [Obstacle]) -> Bool {
+spec fn Patch.stops_short_of_all(self, column: Int, row: Int, obstacles: [Bar]) -> Bool {
   every other in obstacles, its_row in other.low..=other.high {
     @stops_short(column, row, other, its_row)
   }
@@ -205,7 +217,7 @@ spec fn Patch.stops_short_of_all(self, column: Int, row: Int, obstacles: [Obstac
 //
 // Where it's cut depends only on the two pixels, and never on the radius or on the rest of their
 // bars. So both sides of a dropout agree on the gap, and so do all of a lap's highlights.
-fn square_at(column: Int, row: Int, radius: Int, obstacles: [Obstacle]) -> Patch {
+fn square_at(column: Int, row: Int, radius: Int, obstacles: [Bar]) -> Patch {
   require radius >= 0
 
   claim result.is_within(column, row, row, radius)
@@ -269,6 +281,6 @@ fn square_at(column: Int, row: Int, radius: Int, obstacles: [Obstacle]) -> Patch
 
 // How far a square can reach toward an obstacle that's `distance` from its center. One of the
 // pixels between them stays open, and if both are visible they share the rest.
-fn Obstacle.room(self, distance: Int) -> Int {
+fn Bar.room(self, distance: Int) -> Int {
   if @is_visible { (distance - 2) / 2 } else { distance - 2 }
 }

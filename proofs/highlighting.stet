@@ -11,7 +11,7 @@ spec fn Patch.touches(self, other: Patch) -> Bool {
 }
 
 // The obstacles include this pixel.
-spec fn have(obstacles: [Obstacle], pixel: (Int, Int), is_visible: Bool) -> Bool {
+spec fn have(obstacles: [Bar], pixel: (Int, Int), is_visible: Bool) -> Bool {
   any other in obstacles {
     other.is_visible == is_visible and other.distance_from(pixel.0, pixel.1) == 0
   }
@@ -24,8 +24,8 @@ pub proof fn dropout_stays_open(
   b: (Int, Int),
   radius_a: Int,
   radius_b: Int,
-  near_a: [Obstacle],
-  near_b: [Obstacle],
+  near_a: [Bar],
+  near_b: [Bar],
 ) {
   spec distance = max((a.0 - b.0).abs(), (a.1 - b.1).abs())
 
@@ -39,13 +39,13 @@ pub proof fn dropout_stays_open(
 
   // Each stops before halfway to the other's pixel, along the same axis.
   prove square_at(a.0, a.1, radius_a, near_a)
-    .stops_short(a.0, a.1, Obstacle { column: b.0, low: b.1, high: b.1, is_visible: true }, b.1)
+    .stops_short(a.0, a.1, Bar { column: b.0, low: b.1, high: b.1, is_visible: true }, b.1)
   prove square_at(b.0, b.1, radius_b, near_b)
-    .stops_short(b.0, b.1, Obstacle { column: a.0, low: a.1, high: a.1, is_visible: true }, a.1)
+    .stops_short(b.0, b.1, Bar { column: a.0, low: a.1, high: a.1, is_visible: true }, a.1)
 }
 
 // Nor does a square touch a pixel on the other side that a search hides.
-pub proof fn hidden_piece_stays_clear(a: (Int, Int), b: (Int, Int), radius: Int, near: [Obstacle]) {
+pub proof fn hidden_piece_stays_clear(a: (Int, Int), b: (Int, Int), radius: Int, near: [Bar]) {
   require radius >= 0, have(near, b, is_visible: false)
   require every other in near { other.distance_from(a.0, a.1) > 1 }
   claim not square_at(a.0, a.1, radius, near)
@@ -58,8 +58,8 @@ pub proof fn thicker_covers_thinner(
   row: Int,
   small: Int,
   large: Int,
-  near_small: [Obstacle],
-  near_large: [Obstacle],
+  near_small: [Bar],
+  near_large: [Bar],
 ) {
   require 0 <= small <= large
   require every other in near_large { other.distance_from(column, row) > 1 }
@@ -72,12 +72,12 @@ pub proof fn thicker_covers_thinner(
 }
 
 // A pixel's whole square would touch it, or its own squares if it's visible.
-spec fn Obstacle.is_in_the_way(self, column: Int, row: Int, radius: Int) -> Bool {
+spec fn Bar.is_in_the_way(self, column: Int, row: Int, radius: Int) -> Bool {
   @distance_from(column, row) <= radius + 1 + (if @is_visible { radius } else { 0 })
 }
 
 // No square is cut without a reason.
-pub proof fn square_with_room_is_whole(column: Int, row: Int, radius: Int, near: [Obstacle]) {
+pub proof fn square_with_room_is_whole(column: Int, row: Int, radius: Int, near: [Bar]) {
   require radius >= 0, not near.any(other => other.is_in_the_way(column, row, radius))
 
   // Otherwise `square_at` panics.
