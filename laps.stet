@@ -3,7 +3,7 @@
 
 pub module
 
-part proofs/laps
+part terms, proofs/laps
 
 import parallel
 
@@ -70,48 +70,6 @@ pub type Overlay { grid: Grid, bands: List<Band>, register: Register }
   claim every seat: Seat {
     if bands.have(@bands, seat) { @register.seats.values().has(seat) }
   }
-
-pub spec fn Overlay.shown(self) -> View { @grid.view }
-
-// A sample is in the column, or two that are joined by a line are on each side of it.
-pub spec fn Overlay.has_data(self, lap: Lap, column: Int) -> Bool {
-  has_data(@grid, lap.xs, lap.ys, column)
-}
-
-// The weight that a lap has in a pixel.
-pub spec fn Overlay.weight_of(self, id: Int, column: Int, row: Int) -> Int {
-  opaque
-  seat = @register.seats.get(id) else return 0
-  own = @bands.get(column / band_width) else return 0
-  own.laps.weight_of(seat, column % band_width, row)
-}
-
-// The weight that all of the laps have in a pixel.
-pub spec fn Overlay.total(self, column: Int, row: Int) -> Int {
-  @register.seats.keys().sum(id => @weight_of(id, column, row))
-}
-
-// The lap has one weight in each column where it has data, and none in any other.
-pub spec fn Overlay.has_drawn(self, lap: Lap) -> Bool {
-  opaque
-  @has_traced(lap) and every column in 0..@grid.view.width {
-    weights = range_list(0, @grid.view.height).map(row => @weight_of(lap.id, column, row))
-    is_shared(weights, @has_data(lap, column))
-  }
-}
-
-// The lap has the tops and bottoms that `check` would give it.
-spec fn Overlay.has_traced(self, lap: Lap) -> Bool {
-  opaque
-  if traced_reaches(@grid, lap) returns own { own == @reaches(lap.id) }
-}
-
-// The lap is just as it was, or is still absent.
-pub spec fn Overlay.keeps(self, id: Int, earlier: Overlay) -> Bool {
-  @has(id) == earlier.has(id) and every column: Int, row: Int {
-    @weight_of(id, column, row) == earlier.weight_of(id, column, row)
-  }
-}
 
 pub fn Overlay.new(shown: View) -> Overlay fails BadView {
   claim succeeds == shown.is_valid()
@@ -225,10 +183,6 @@ pub fn Overlay.remove(edit self, id: Int) fails UnknownLap {
 // scores low too, so a low score doesn't mean a clean lap.
 pub data Score { id: Int, unusualness: F64 }
 
-pub spec fn Score.outranks(self, other: Score) -> Bool {
-  @unusualness > other.unusualness or (@unusualness == other.unusualness and @id < other.id)
-}
-
 // Judges each lap against all of the others, and lists the most unusual first. Ties go by id.
 pub fn Overlay.ranking(self) -> List<Score> {
   // Each lap is listed once.
@@ -265,48 +219,21 @@ pub fn Overlay.judge(self, lap: Lap) -> F64 fails BadLap | DuplicateLap {
   counters.unusualness(costs.sum())
 }
 
-// A lap's top and bottom in a column are the highest and lowest rows where it has weight.
-spec fn Overlay.reach_of(self, id: Int, column: Int) -> Reach {
-  opaque
-  weights = range_list(0, @grid.view.height).map(row => @weight_of(id, column, row))
-  Reach { above: u16(reach_in(weights, :above)), below: u16(reach_in(weights, :below)) }
-}
-
-spec fn Overlay.reaches(self, id: Int) -> List<Reach> {
-  range_list(0, @grid.view.width).map(column => @reach_of(id, column))
-}
-
-// The reaches in a column of all of the laps but one.
-spec fn Overlay.others(self, id: Int, column: Int, side: Direction) -> List<Int> {
-  @register.seats.keys()
-    .filter(other => other != id)
-    .map(other => Int(@reach_of(other, column).on(side)))
-}
-
-// The rows by which a lap with these reaches strays in each column, or 0 where it doesn't.
-spec fn Overlay.strayed(self, id: Int, own: [Reach], search: Search, side: Direction) -> List<Int> {
-  opaque
-  range_list(0, min(own.size, @grid.view.width)).map(column => {
-    rows = rows_outside(own[column].on(side), @others(id, column, side), search.trim)
-    is_far = @grid.view.height_of(rows) > search.tolerance
-    if is_far and is_searched(search, @grid, column) { rows } else { 0 }
-  })
-}
-
 // Lists where a lap leaves the path that the others take, by start, and above before below.
 // Each call works out that path afresh, so for many laps use `all_departures`.
 pub fn Overlay.departures(self, id: Int, search: Search) -> List<Departure> fails UnknownLap {
   claim succeeds == @has(id)
   claim if succeeds {
-    own = @reaches(id)
-    (above, below) = (@strayed(id, own, search, :above), @strayed(id, own, search, :below))
+    own = @lap_reaches(id)
+    (above, below) =
+      (@rows_off_path(id, own, search, :above), @rows_off_path(id, own, search, :below))
     identical(result, departures_of(@grid, above, below))
   }
 
   seat = @register.seats.get(id) else fail UnknownLap { id }
   path = UsualPath(@grid, @bands, search, is_added: true)
-  proof path_leaves_the_lap_out(self, id, @reaches(id), search, path)
-  path.departures(@grid, @reaches_of(seat))
+  proof path_leaves_the_lap_out(self, id, @lap_reaches(id), search, path)
+  path.departures(@grid, @stored_reaches(seat))
 }
 
 // Lists the departures that a lap would have if it were added now. It's refused just as by `judge`.
@@ -314,40 +241,21 @@ pub fn Overlay.check(self, lap: Lap, search: Search) -> List<Departure>
     fails BadLap | DuplicateLap {
   claim succeeds == (lap.is_valid() and not @has(lap.id))
   claim if succeeds {
-    own = traced_reaches(@grid, lap)
-    (above, below) = (@strayed(lap.id, own, search, :above), @strayed(lap.id, own, search, :below))
+    own = reaches_if_added(@grid, lap)
+    (above, below) =
+      (@rows_off_path(lap.id, own, search, :above), @rows_off_path(lap.id, own, search, :below))
     identical(result, departures_of(@grid, above, below))
   }
 
   if @has(lap.id) { fail DuplicateLap { id: lap.id } }
-  own = traced_reaches(@grid, lap)
+  own = reaches_if_added(@grid, lap)
   path = UsualPath(@grid, @bands, search, is_added: false)
   proof path_leaves_the_lap_out(self, lap.id, own, search, path)
   path.departures(@grid, own)
 }
 
-// Returns the reach, in each column, of a lap that hasn't been added.
-fn traced_reaches(grid: Grid, lap: Lap) -> List<Reach> fails BadLap {
-  (checked, width) = (Line(grid, lap), grid.view.width)
-  parts =
-    List.filled_by(width.ceil_div(band_width), number => band.traced_reaches(grid, number, checked))
-  reach.joined(parts, width)
-}
-
 // A lap that has `count` departures. `largest` is the first of those with the most area.
 pub data Stray { id: Int, count: Int, largest: Departure }
-
-pub spec fn Stray.sums_up(self, listed: [Departure]) -> Bool {
-  @count == listed.size and any at, departure in listed {
-    identical(@largest, departure) and every place, other in listed {
-      not (other.area > departure.area or (other.area == departure.area and place < at))
-    }
-  }
-}
-
-pub spec fn Stray.outranks(self, other: Stray) -> Bool {
-  @largest.area > other.largest.area or (@largest.area == other.largest.area and @id < other.id)
-}
 
 // Lists the laps that have departures, by their largest one's area, most first. Ties go by id.
 pub fn Overlay.strays(self, search: Search) -> List<Stray> {
@@ -368,23 +276,13 @@ pub fn Overlay.strays(self, search: Search) -> List<Stray> {
 
   path = UsualPath(@grid, @bands, search, is_added: true)
   found = parallel.map(@register.seats.keys(), id => {
-    stray_of(id, path.departures(@grid, @reaches_of(@register.seats[id])))
+    stray_of(id, path.departures(@grid, @stored_reaches(@register.seats[id])))
   })
 
   proof strays_are_distinct(@register.seats.keys(), found)
   var strays = found.filter_map(stray => stray)
   strays.sort_by(stray => (-stray.largest.area, stray.id))
   strays
-}
-
-fn stray_of(id: Int, departures: [Departure]) -> Stray? {
-  claim if result is some(stray) {
-    stray.id == id and stray.sums_up(departures)
-  } else {
-    departures.is_empty()
-  }
-
-  Stray { id, count: departures.size, largest: try departures.max_by(departure => departure.area) }
 }
 
 // A lap that strays, with all of its departures.
@@ -401,19 +299,9 @@ pub fn Overlay.all_departures(self, search: Search) -> List<Listing> {
 
   path = UsualPath(@grid, @bands, search, is_added: true)
   parallel.map(@strays(search), stray => {
-    departures = path.departures(@grid, @reaches_of(@register.seats[stray.id]))
+    departures = path.departures(@grid, @stored_reaches(@register.seats[stray.id]))
     Listing { id: stray.id, departures }
   })
-}
-
-// Returns a lap's reach in each column.
-fn Overlay.reaches_of(self, seat: Seat) -> List<Reach> {
-  claim every id, its_seat in @register.seats {
-    if its_seat == seat { result == @reaches(id) }
-  }
-
-  proof bands_have_the_reaches(self)
-  bands.seated_reaches(@bands, @grid.view, seat)
 }
 
 // Paints the counters from violet, for the faintest, to white. Later highlights cover earlier ones.
@@ -430,4 +318,34 @@ pub fn Overlay.picture(self, highlights: [Highlight] = [], search: Search? = non
   }
 
   painted
+}
+
+// The rest of this file is private.
+
+// Returns a lap's reach in each column.
+fn Overlay.stored_reaches(self, seat: Seat) -> List<Reach> {
+  claim every id, its_seat in @register.seats {
+    if its_seat == seat { result == @lap_reaches(id) }
+  }
+
+  proof bands_have_the_reaches(self)
+  bands.seated_reaches(@bands, @grid.view, seat)
+}
+
+// Returns the reach, in each column, of a lap that hasn't been added.
+fn reaches_if_added(grid: Grid, lap: Lap) -> List<Reach> fails BadLap {
+  (checked, width) = (Line(grid, lap), grid.view.width)
+  parts =
+    List.filled_by(width.ceil_div(band_width), number => band.traced_reaches(grid, number, checked))
+  reach.joined(parts, width)
+}
+
+fn stray_of(id: Int, departures: [Departure]) -> Stray? {
+  claim if result is some(stray) {
+    stray.id == id and stray.sums_up(departures)
+  } else {
+    departures.is_empty()
+  }
+
+  Stray { id, count: departures.size, largest: try departures.max_by(departure => departure.area) }
 }

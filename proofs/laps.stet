@@ -157,7 +157,7 @@ proof fn shares_are_gained(before: [u32], after: [u32], weights: [Int], is_cross
 
 proof fn bands_have_the_reaches(overlay: Overlay) {
   claim every id, seat in overlay.register.seats, column in 0..overlay.grid.view.width, side: Direction {
-    overlay.reach_of(id, column).on(side)
+    overlay.column_reach(id, column).on(side)
       == overlay.bands[column / band_width].laps.reach_of(seat, column % band_width, side)
   } by {
     prove overlay.bands[column / band_width].laps.column_of(seat, column % band_width)
@@ -173,21 +173,21 @@ proof fn path_leaves_the_lap_out(
   path: UsualPath,
 ) {
   require path.is_of(overlay.grid, overlay.bands, search, is_added: overlay.has(id))
-  require own.size == overlay.grid.view.width, not overlay.has(id) or own == overlay.reaches(id)
+  require own.size == overlay.grid.view.width, not overlay.has(id) or own == overlay.lap_reaches(id)
   claim every side: Direction {
-    path.strayed(overlay.grid.view, own, side) == overlay.strayed(id, own, search, side)
+    path.strayed(overlay.grid.view, own, side) == overlay.rows_off_path(id, own, search, side)
   }
 
   prove every column, its in own, side: Direction {
     if is_searched(search, overlay.grid, column) {
       its.rows_beyond(path.limits[column], side)
-        == rows_outside(its.on(side), overlay.others(id, column, side), search.trim)
+        == rows_outside(its.on(side), overlay.others_reaches(id, column, side), search.trim)
     }
   } by {
     all = overlay.bands[column / band_width].laps.reaches_in(column % band_width, side)
     prove every row in 0..=u16.max_value() {
       laps_beyond(all, row)
-        == laps_beyond(overlay.others(id, column, side), row)
+        == laps_beyond(overlay.others_reaches(id, column, side), row)
           + Int(overlay.has(id) and its.on(side) > row)
     } by {
       band_has_the_others(overlay, id, column, side, row)
@@ -195,7 +195,7 @@ proof fn path_leaves_the_lap_out(
 
     reach.own_reach_is_ignored(
       its.on(side),
-      overlay.others(id, column, side),
+      overlay.others_reaches(id, column, side),
       all,
       path.limits[column].on(side),
       search.trim,
@@ -210,24 +210,24 @@ proof fn band_has_the_others(overlay: Overlay, id: Int, column: Int, side: Direc
   require 0 <= column < overlay.grid.view.width, row >= 0
 
   claim laps_beyond(own.reaches_in(column % band_width, side), row)
-    == laps_beyond(overlay.others(id, column, side), row)
-      + Int(overlay.has(id) and overlay.reach_of(id, column).on(side) > row)
+    == laps_beyond(overlay.others_reaches(id, column, side), row)
+      + Int(overlay.has(id) and overlay.column_reach(id, column).on(side) > row)
 
   (ids, all) = (overlay.register.seats.keys(), overlay.register.seats.values())
   bands_have_the_reaches(overlay)
   absent_seats_reach_nowhere(own, own.seating.seats, all, column % band_width, side, row)
   prove all.map(seat => own.reach_of(seat, column % band_width, side))
-    == ids.map(each => Int(overlay.reach_of(each, column).on(side)))
+    == ids.map(each => Int(overlay.column_reach(each, column).on(side)))
   prove laps_beyond(own.reaches_in(column % band_width, side), row)
-    == ids.count(each => overlay.reach_of(each, column).on(side) > row)
-  prove laps_beyond(overlay.others(id, column, side), row)
-    == ids.count(each => each != id and overlay.reach_of(each, column).on(side) > row)
+    == ids.count(each => overlay.column_reach(each, column).on(side) > row)
+  prove laps_beyond(overlay.others_reaches(id, column, side), row)
+    == ids.count(each => each != id and overlay.column_reach(each, column).on(side) > row)
   if ids.find(id) is some(at) {
     count_differs_at(
       ids,
       at,
-      each => overlay.reach_of(each, column).on(side) > row,
-      each => each != id and overlay.reach_of(each, column).on(side) > row,
+      each => overlay.column_reach(each, column).on(side) > row,
+      each => each != id and overlay.column_reach(each, column).on(side) > row,
     )
   }
 }
@@ -266,8 +266,9 @@ pub proof fn removal_changes_no_straying(
   require identical(after.grid, before.grid)
   require every other: Int { other == lap.id or after.keeps(other, before) }
   claim every side: Direction {
-    own = before.reaches(lap.id)
-    after.strayed(lap.id, own, search, side) == before.strayed(lap.id, own, search, side)
+    own = before.lap_reaches(lap.id)
+    after.rows_off_path(lap.id, own, search, side)
+      == before.rows_off_path(lap.id, own, search, side)
   }
 
   earlier = before.register.seats.keys().filter(other => other != lap.id)
@@ -275,21 +276,21 @@ pub proof fn removal_changes_no_straying(
   prove every other: Int { earlier.has(other) == later.has(other) }
   same_ids_are_a_permutation(earlier, later)
   prove every column: Int, side: Direction, own: u16 {
-    rows_outside(own, after.others(lap.id, column, side), search.trim)
-      == rows_outside(own, before.others(lap.id, column, side), search.trim)
+    rows_outside(own, after.others_reaches(lap.id, column, side), search.trim)
+      == rows_outside(own, before.others_reaches(lap.id, column, side), search.trim)
   } by {
     prove every other in later {
-      after.reach_of(other, column) == before.reach_of(other, column)
+      after.column_reach(other, column) == before.column_reach(other, column)
     } by {
       kept_lap_keeps_its_reach(before, after, other)
     }
 
-    prove after.others(lap.id, column, side)
-      == later.map(other => Int(before.reach_of(other, column).on(side)))
+    prove after.others_reaches(lap.id, column, side)
+      == later.map(other => Int(before.column_reach(other, column).on(side)))
     reach.order_is_ignored(
       own,
-      after.others(lap.id, column, side),
-      before.others(lap.id, column, side),
+      after.others_reaches(lap.id, column, side),
+      before.others_reaches(lap.id, column, side),
       search.trim,
     )
   }
@@ -297,8 +298,11 @@ pub proof fn removal_changes_no_straying(
 
 pub proof fn kept_lap_keeps_its_reach(before: Overlay, after: Overlay, id: Int) {
   require identical(after.grid, before.grid), after.keeps(id, before)
-  claim every column: Int { after.reach_of(id, column) == before.reach_of(id, column) }
-  claim after.reaches(id) == before.reaches(id)
+  claim every column: Int {
+    after.column_reach(id, column) == before.column_reach(id, column)
+  }
+
+  claim after.lap_reaches(id) == before.lap_reaches(id)
 }
 
 proof fn strays_are_distinct(ids: [Int], found: [Stray?]) {
