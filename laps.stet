@@ -274,15 +274,7 @@ pub fn Overlay.strays(self, search: Search) -> List<Stray> {
     every earlier in result[..at] { not stray.outranks(earlier) }
   }
 
-  path = UsualPath(@grid, @bands, search, is_added: true)
-  found = parallel.map(@register.seats.keys(), id => {
-    stray_of(id, path.departures(@grid, @stored_reaches(@register.seats[id])))
-  })
-
-  proof strays_are_distinct(@register.seats.keys(), found)
-  var strays = found.filter_map(stray => stray)
-  strays.sort_by(stray => (-stray.largest.area, stray.id))
-  strays
+  @strays_from(UsualPath(@grid, @bands, search, is_added: true))
 }
 
 // A lap that strays, with all of its departures.
@@ -297,8 +289,10 @@ pub fn Overlay.all_departures(self, search: Search) -> List<Listing> {
     if @departures(listing.id, search) returns alone { identical(listing.departures, alone) }
   }
 
+  // Ranking keeps just each lap's largest departure, so the strays are measured again. That takes
+  // at most as long as the ranking, and leaves one function that decides the order.
   path = UsualPath(@grid, @bands, search, is_added: true)
-  parallel.map(@strays(search), stray => {
+  parallel.map(@strays_from(path), stray => {
     departures = path.departures(@grid, @stored_reaches(@register.seats[stray.id]))
     Listing { id: stray.id, departures }
   })
@@ -338,6 +332,18 @@ fn reaches_if_added(grid: Grid, lap: Lap) -> List<Reach> fails BadLap {
   parts =
     List.filled_by(width.ceil_div(band_width), number => band.traced_reaches(grid, number, checked))
   reach.joined(parts, width)
+}
+
+// Measures every lap against the path, and ranks those that leave it.
+fn Overlay.strays_from(self, path: UsualPath) -> List<Stray> {
+  found = parallel.map(@register.seats.keys(), id => {
+    stray_of(id, path.departures(@grid, @stored_reaches(@register.seats[id])))
+  })
+
+  proof strays_are_distinct(@register.seats.keys(), found)
+  var strays = found.filter_map(stray => stray)
+  strays.sort_by(stray => (-stray.largest.area, stray.id))
+  strays
 }
 
 fn stray_of(id: Int, departures: [Departure]) -> Stray? {
