@@ -4,9 +4,9 @@ part proofs/band
 
 import ./archive { Archive }
 import ./counters { Counters, max_ribbon_size }
-import ./footprint { Footprint, Stroke, column_is_shared, fits_by_its_pixels, is_shared }
-import ./line { Line, Section, has_data, lookahead, prefetch }
-import ./reach { Direction, Reach }
+import ./footprint { Footprint, Stroke, column_is_shared, is_shared, traced }
+import ./line { Line, has_data, lookahead, prefetch }
+import ./reach { Direction, Reach, traced_reaches }
 import ./roster
 import ./seating { Seat }
 import ./tracing { Ribbon }
@@ -69,32 +69,6 @@ pub fn Band.new(shown: View, number: Size) -> Band {
 
   width = min(band_width, shown.width - number * band_width)
   Band { number, counters: Counters(width, shown.height), laps: Archive(width, shown.height) }
-}
-
-fn traced(grid: Grid, band: Size, section: Section, tallest: u16) -> Footprint {
-  spec width = grid.view.width_of(band)
-
-  proved require section.suits(grid, band)
-  claim result.is_fair() and result.fits(width, grid.view.height)
-  claim result.ribbon.is_within(tallest)
-  claim every column in 0..width {
-    result.has_column(column) == has_data(grid, section.xs, section.ys, band * band_width + column)
-  }
-
-  var footprint = Footprint {}
-  earlier = tracing.trace_section(grid, band, section, edit footprint.ribbon)
-  spec last = footprint.ribbon
-  footprint.share_with(earlier)
-  footprint.limit_ribbon(tallest)
-
-  // It has just the pixels that were traced.
-  prove every column: Int, row: Int {
-    footprint.covers(column, row)
-      == (last.covers(column, row) or tracing.cover(earlier, column, row))
-  }
-
-  proof fits_by_its_pixels(footprint, width, grid.view.height)
-  footprint
 }
 
 pub fn Band.add(edit self, grid: Grid, line: Line, seat: Seat) {
@@ -178,15 +152,6 @@ pub fn Band.cost_of(self, grid: Grid, line: Line) -> F64 {
     traced(grid, @number, line.section(grid, @number) else return 0.0, @laps.ribbons.tallest)
   roster.total_of(@counters.column_costs(footprint.ribbon, is_added: false))
     + @counters.cost_of(footprint.strokes, is_added: false)
-}
-
-// Returns the reach, in each column, of a lap that hasn't been added.
-pub fn traced_reaches(grid: Grid, band: Size, line: Line) -> [Reach; band_width] {
-  proved require line.suits(grid)
-
-  height = grid.view.height
-  section = line.section(grid, band) else return [Reach {}; band_width]
-  reach.reaches_of(traced(grid, band, section, roster.tallest_for(height)), height)
 }
 
 // With fewer laps than this, it's quicker to visit their pixels than to make price lists.

@@ -4,8 +4,9 @@ part proofs/footprint
 
 import masks
 
+import ./line { Section }
 import ./tracing { Ribbon, Span }
-import ./view { band_width, lap_weight }
+import ./view { Grid, band_width, lap_weight }
 
 // Gives `weight` to each of `size` pixels in one of a band's columns, from `row` upward, and one
 // unit more to the lowest `heavy` of them.
@@ -113,8 +114,36 @@ pub spec fn is_shared(weights: [Int], has_data: Bool) -> Bool {
     }
 }
 
+// Returns a section's footprint. No span in its ribbon has more than `tallest` pixels.
+pub fn traced(grid: Grid, band: Size, section: Section, tallest: u16) -> Footprint {
+  spec width = grid.view.width_of(band)
+
+  proved require section.suits(grid, band)
+  claim result.is_fair() and result.fits(width, grid.view.height)
+  claim result.ribbon.is_within(tallest)
+  claim every column in 0..width {
+    result.has_column(column)
+      == line.has_data(grid, section.xs, section.ys, band * band_width + column)
+  }
+
+  var footprint = Footprint {}
+  earlier = tracing.trace_section(grid, band, section, edit footprint.ribbon)
+  spec last = footprint.ribbon
+  footprint.share_with(earlier)
+  footprint.limit_ribbon(tallest)
+
+  // It has just the pixels that were traced.
+  prove every column: Int, row: Int {
+    footprint.covers(column, row)
+      == (last.covers(column, row) or tracing.cover(earlier, column, row))
+  }
+
+  proof fits_by_its_pixels(footprint, width, grid.view.height)
+  footprint
+}
+
 // Turns each column that has `earlier` spans into strokes.
-pub fn Footprint.share_with(edit self, earlier: [Span]) {
+fn Footprint.share_with(edit self, earlier: [Span]) {
   proved require @is_fair(), @ribbon.follows(earlier, lap_weight)
   claim @is_fair()
   claim every column: Int { @has_column(column) == (old self).has_column(column) }
@@ -141,7 +170,7 @@ pub fn Footprint.share_with(edit self, earlier: [Span]) {
 }
 
 // Turns each span of more than `tallest` pixels into a stroke.
-pub simd fn Footprint.limit_ribbon(edit self, tallest: u16) {
+simd fn Footprint.limit_ribbon(edit self, tallest: u16) {
   proved require @is_fair()
   claim @is_fair() and @has_pixels_of(old self)
   claim @ribbon.is_within(tallest)

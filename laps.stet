@@ -329,8 +329,10 @@ fn Overlay.stored_reaches(self, seat: Seat) -> List<Reach> {
 // Returns the reach, in each column, of a lap that hasn't been added.
 fn reaches_if_added(grid: Grid, lap: Lap) -> List<Reach> fails BadLap {
   (checked, width) = (Line(grid, lap), grid.view.width)
-  parts =
-    List.filled_by(width.ceil_div(band_width), number => band.traced_reaches(grid, number, checked))
+  parts = List.filled_by(
+    width.ceil_div(band_width),
+    number => reach.traced_reaches(grid, number, checked),
+  )
   reach.joined(parts, width)
 }
 

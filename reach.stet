@@ -2,9 +2,11 @@
 
 part proofs/reach
 
-import ./footprint { Footprint }
+import ./footprint { Footprint, traced }
+import ./line { Line }
+import ./roster
 import ./searching { Trim }
-import ./view { Side, band_width }
+import ./view { Grid, Side, band_width }
 
 pub type Direction = above | below
 
@@ -102,6 +104,15 @@ inline fn Reach.widen(edit self, row: u16, size: u16, height: Side) {
   if size == 0 { return }
   @above = max(@above, row + size)
   @below = max(@below, u16(height) - row)
+}
+
+// Returns the reach, in each of a band's columns, of a lap that hasn't been added.
+pub fn traced_reaches(grid: Grid, band: Size, line: Line) -> [Reach; band_width] {
+  proved require line.suits(grid)
+
+  height = grid.view.height
+  section = line.section(grid, band) else return [Reach {}; band_width]
+  reaches_of(traced(grid, band, section, roster.tallest_for(height)), height)
 }
 
 // Puts a lap's reaches in each band side by side.
