@@ -142,7 +142,7 @@ Those claims are in laps.stet, searching.stet, usual_path.stet, runs.stet and pr
 
 **Where the proofs stop:**
 - **Pixels.** Where the columns' edges are, and which rows a line crosses, are only tested. So are the rules that a steep line's weight reaches all of its pixels, and that no line is drawn across a dropout inside a column.
-- **Scores.** Every unusualness that `ranking` or `judge` gives is only tested, and so are the rules that it's 0 just for a lap with no data, and that a lap's own weight doesn't count in it. One step of the second rule is proved (band.stet): in a band of 160 columns where fewer than 64 laps have data, that band's part of the score leaves the lap's own weight out.
+- **Scores.** Every unusualness that `ranking` or `judge` gives is only tested, and so are the rules that it's 0 just for a lap with no data, and that a lap's own weight doesn't count in it. One step of the second rule is proved (band_costs.stet): in a band of 160 columns where fewer than 64 laps have data, that band's part of the score leaves the lap's own weight out.
 - **Searches.** The proofs count in rows and columns. Whether that many rows is more than the tolerance, and which columns a stretch overlaps, are only tested. So are a departure's `peak`, `peak_x` and `area`, though the counts of pixels that they're worked out from are proved.
 - **Pictures.** Colors, PNGs and highlights are only tested, including the rules that a lap's highlights keep its dropouts open, and that a thicker one covers a thinner. One step of thickening is proved (highlighting.stet): if the nearby pieces of line were found correctly, each square covers its own pixel and any smaller square of it, and stays within its thickness. Across a dropout, it touches no square of any size, and no hidden pixel. It's whole unless another piece is in its way, and is then cut just as described above. Finding the pieces, and merging and painting the squares, are only tested.
 - **Refusals.** Which failure an overlay's refused call gives, and which lap and sample it names, are only tested.

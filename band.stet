@@ -1,15 +1,14 @@
-// One band of an overlay's columns. Bands share nothing, so each can go to its own core.
+// One band of an overlay's columns, and how laps are added to it and removed. Bands share nothing,
+// so each can go to its own core.
 
 part proofs/band
 
 import ./archive { Archive }
-import ./counters { Counters, max_ribbon_size }
-import ./footprint { Footprint, Stroke, column_is_shared, is_shared, traced }
+import ./counters { Counters }
+import ./footprint { Footprint, column_is_shared, is_shared, traced }
 import ./line { Line, has_data, lookahead, prefetch }
 import ./reach { Direction, Reach, traced_reaches }
-import ./roster
 import ./seating { Seat }
-import ./tracing { Ribbon }
 import ./view { Grid, View, band_width }
 
 pub type Band {
@@ -142,122 +141,4 @@ pub fn Band.remove(edit self, seat: Seat) {
   claim every other: Seat { other == seat or @laps.keeps(other, old @laps) }
 
   @counters.remove(@laps.remove(seat) else return)
-}
-
-// Returns the cost here of a lap that hasn't been added.
-pub fn Band.cost_of(self, grid: Grid, line: Line) -> F64 {
-  proved require @is_part_of(grid.view), line.suits(grid)
-
-  footprint =
-    traced(grid, @number, line.section(grid, @number) else return 0.0, @laps.ribbons.tallest)
-  roster.total_of(@counters.column_costs(footprint.ribbon, is_added: false))
-    + @counters.cost_of(footprint.strokes, is_added: false)
-}
-
-// With fewer laps than this, it's quicker to visit their pixels than to make price lists.
-pub const crowd = 64
-
-// Returns the cost of each lap that has data here. They're in the order of its seating.
-pub fn Band.costs(self) -> List<F64> {
-  claim result.size == @laps.strokes.size
-
-  // A lap's own weight doesn't count. A crowd's price lists are only tested.
-  claim every place, seat in @laps.seating.seats, others: Counters {
-    if result.size < crowd
-        and @lacks(others, seat)
-        and @laps.ribbons.ribbon_at(place) returns ribbon {
-      identical(result[place], cost_among(others, ribbon, @laps.strokes[place]))
-    }
-  }
-
-  var totals = if @laps.strokes.size >= crowd {
-    @laps.ribbons.costs(@counters)
-  } else {
-    @plain_ribbon_costs()
-  }
-
-  @add_stroke_costs(edit totals)
-  prove every place, seat in @laps.seating.seats, others: Counters, ribbon: Ribbon {
-    if @lacks(others, seat)
-        and @laps.ribbons.holds(place, ribbon)
-        and ribbon.is_within(max_ribbon_size) {
-      identical(@counters.ribbon_costs(ribbon, true), others.ribbon_costs(ribbon, false))
-        and identical(
-          @counters.strokes_cost(@laps.strokes[place], true),
-          others.strokes_cost(@laps.strokes[place], false),
-        )
-    }
-  } by {
-    footprint = Footprint { ribbon, strokes: @laps.strokes[place] }
-    archive.place_has_the_footprint(@laps, place, footprint)
-    counters.own_weight_is_ignored(@counters, others, footprint)
-  }
-
-  totals
-}
-
-// `others` has the weight of all of the band's laps but this one.
-pub spec fn Band.lacks(self, others: Counters, seat: Seat) -> Bool {
-  every column: Int, row: Int {
-    others.count(column, row) == @laps.total(column, row) - @laps.weight_of(seat, column, row)
-  }
-}
-
-// The cost of a lap that isn't in the counters.
-pub spec fn cost_among(others: Counters, ribbon: Ribbon, strokes: [Stroke]) -> F64 {
-  spans = roster.total_of_pairs(others.ribbon_costs(ribbon, is_added: false), band_width / 2)
-  if strokes.is_empty() { spans } else { spans + others.strokes_cost(strokes, is_added: false) }
-}
-
-fn Band.plain_ribbon_costs(self) -> List<F64> {
-  claim result.size == @laps.strokes.size
-  claim every place, cost in result {
-    if @laps.ribbons.ribbon_at(place) returns ribbon {
-      identical(cost, roster.total_of_pairs(@counters.ribbon_costs(ribbon, true), band_width / 2))
-    }
-  }
-
-  List.filled_by(@laps.strokes.size, place => {
-    roster.total_of(@counters.column_costs(@laps.ribbons.ribbon_at(place), is_added: true))
-  })
-}
-
-// `after` is `before` plus the cost of the strokes at a place.
-spec fn Band.has_charged(self, place: Int, before: F64, after: F64) -> Bool {
-  opaque
-  strokes = @laps.strokes.get(place) else return false
-  identical(
-    after,
-    if strokes.is_empty() { before } else { before + @counters.strokes_cost(strokes, true) },
-  )
-}
-
-// Strokes gather in a few bands, so idle cores help with them.
-fn Band.add_stroke_costs(self, edit totals: [F64]) {
-  claim every place, total in totals { @has_charged(place, (old totals)[place], total) }
-
-  totals.parallel_chunks(128, (start, edit part) => {
-    invariant every place, total in totals {
-      if place < start {
-        @has_charged(place, (old totals)[place], total)
-      } else {
-        identical(total, (old totals)[place])
-      }
-    }
-
-    @charge_strokes(start, edit part)
-  })
-}
-
-fn Band.charge_strokes(self, start: Size, edit totals: [F64]) {
-  claim every at, total in totals { @has_charged(start + at, (old totals)[at], total) }
-
-  for at, edit total in totals {
-    if @laps.strokes.get(start + at + 4) is some(later) {
-      for ahead in 0..later.size by 4 { later.prefetch(ahead) }
-    }
-
-    strokes = @laps.strokes[start + at]
-    if not strokes.is_empty() { total += @counters.cost_of(strokes, is_added: true) }
-  }
 }

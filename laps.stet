@@ -9,6 +9,7 @@ import parallel
 
 import ./archive { Archive }
 import ./band { Band }
+import ./band_costs
 import ./bands
 import ./counters
 import ./footprint { is_shared }
@@ -194,7 +195,7 @@ pub fn Overlay.ranking(self) -> List<Score> {
   }
 
   var totals = List.filled(@register.seat_count(), 0.0)
-  for number, costs in parallel.map(@bands, each => each.costs()) {
+  for number, costs in parallel.map(@bands, each => band_costs.of_each_lap(each)) {
     for place, seat in @bands[number].laps.seating.seats { totals[seat] += costs[place] }
   }
 
@@ -215,7 +216,10 @@ pub fn Overlay.judge(self, lap: Lap) -> F64 fails BadLap | DuplicateLap {
   if @has(lap.id) { fail DuplicateLap { id: lap.id } }
   checked = Line(@grid, lap)
   var costs = List.filled(@bands.size, 0.0)
-  costs.parallel_each((number, edit cost) => { cost = @bands[number].cost_of(@grid, checked) })
+  costs.parallel_each((number, edit cost) => {
+    cost = band_costs.of_new_lap(@bands[number], @grid, checked)
+  })
+
   counters.unusualness(costs.sum())
 }
 

@@ -191,9 +191,9 @@ test "a tallied and priced crowd gets the model's counters and scores, as it thi
     }
 
     twins.compare()
-    twins.remove_any(twins.ids.size - band.crowd * 3 / 2)
+    twins.remove_any(twins.ids.size - band_costs.crowd * 3 / 2)
     twins.add(1, band_width, samples: 10)
-    expect twins.real.bands.all(each => each.laps.seating.seats.size >= band.crowd)
+    expect twins.real.bands.all(each => each.laps.seating.seats.size >= band_costs.crowd)
     twins.compare()
   }
 
@@ -207,15 +207,16 @@ test "each lap in a crowd scores exactly what it's judged once it has been remov
   shown = model.view_of(band_width + 9, 70)
 
   // The short laps stay in the first band, so the second may have too few for price lists.
-  (long, are_priced) = each((band.crowd - 1, [true, false]), (2 * band.crowd, [true, true]))
-  count = 3 * band.crowd
+  (long, are_priced) =
+    each((band_costs.crowd - 1, [true, false]), (2 * band_costs.crowd, [true, true]))
+  count = 3 * band_costs.crowd
   channels = List.filled_by(
     count,
     id => model.any_lap(edit rng, shown, band_width - 10, if id < long { 24 } else { 3 }),
   )
   var overlay = Overlay(shown)
   overlay.add_all(List.filled_by(count, id => channels[id].as_lap(id)))
-  expect overlay.bands.map(each => each.laps.strokes.size >= band.crowd) == are_priced
+  expect overlay.bands.map(each => each.laps.strokes.size >= band_costs.crowd) == are_priced
   for Score { id, unusualness } in overlay.ranking() {
     overlay.remove(id)
     expect overlay.judge(channels[id].as_lap(id)) == unusualness
