@@ -1,15 +1,18 @@
 // The footprint of each lap that has data in a band. It's kept so that removing the lap takes away
 // just what it added.
 
-part proofs/archive
+part tallying, proofs/archive
 
 import ./counters { Counters, max_ribbon_size }
-import ./footprint { Footprint, Stroke, are_fair, ribbon_weight, strokes_fit, strokes_weight }
+import ./footprint {
+  Footprint, Stroke, are_fair, ribbon_weight, strokes_fit, strokes_weight, traced,
+}
+import ./line { Section, lookahead, prefetch }
 import ./reach { Direction, Reach, is_limit, reach_in, usual_reach }
 import ./roster { Roster }
 import ./searching { Trim }
 import ./seating { Seat, Seating }
-import ./view { Side, band_width }
+import ./view { Grid, Side, band_width }
 
 pub type Archive {
   pub readonly width: Size,
@@ -98,8 +101,7 @@ pub fn Archive.reserve(edit self, more: Size) {
   @ribbons.reserve(more)
 }
 
-// Unless the footprint's ribbon has been drawn, `draw_last` has to follow.
-pub fn Archive.push(edit self, seat: Seat, take footprint: Footprint, is_drawn: Bool) {
+pub fn Archive.push(edit self, seat: Seat, take footprint: Footprint) {
   proved require not @has(seat), footprint.is_fair(), footprint.fits(@width, @height)
   proved require footprint.ribbon.is_within(@ribbons.tallest)
   claim @holds(seat, footprint) and @strokes.size == old @strokes.size + 1
@@ -108,32 +110,12 @@ pub fn Archive.push(edit self, seat: Seat, take footprint: Footprint, is_drawn: 
     @total(x, y) == (old self).total(x, y) + footprint.weight_at(x, y)
   }
 
-  claim every first in 0..@strokes.size, x: Int, y: Int {
-    @ribbons.weight_from(first, x, y)
-      == (old @ribbons).weight_from(first, x, y) + ribbon_weight(footprint.ribbon, x, y)
-  }
-
   spec given = footprint
-  if is_drawn { @ribbons.push(footprint.ribbon) } else { @ribbons.push_undrawn(footprint.ribbon) }
-
+  @ribbons.push(footprint.ribbon)
   @strokes.push(footprint.strokes)
   @seating.push(seat)
 
   proof pushing_keeps_the_rest(old self, self, seat, given)
-}
-
-// Adds the last `count` ribbons to the counters.
-pub fn Archive.draw_last(edit self, count: Size, edit counters: Counters) {
-  proved require count <= @strokes.size, counters.width == @width, counters.height == @height
-  claim counters.width == @width and counters.height == @height
-  claim every seat: Seat { @keeps(seat, old self) }
-  claim every x: Int, y: Int { @total(x, y) == (old self).total(x, y) }
-  claim every x: Int, y: Int {
-    counters.count(x, y)
-      == (old counters).count(x, y) + (old @ribbons).weight_from(@strokes.size - count, x, y)
-  }
-
-  @ribbons.draw_last(count, edit counters)
 }
 
 // Returns the footprint that the lap had, if it had data here.

@@ -6,7 +6,7 @@ part proofs/band
 import ./archive { Archive }
 import ./counters { Counters }
 import ./footprint { Footprint, column_is_shared, is_shared, traced }
-import ./line { Line, has_data, lookahead, prefetch }
+import ./line { Line, has_data }
 import ./reach { Direction, Reach, traced_reaches }
 import ./seating { Seat }
 import ./view { Grid, View, band_width }
@@ -78,7 +78,7 @@ pub fn Band.add(edit self, grid: Grid, line: Line, seat: Seat) {
   footprint = traced(grid, @number, line.section(grid, @number) else return, @laps.ribbons.tallest)
   spec drawn = footprint
   @counters.add(footprint)
-  @laps.push(seat, footprint, is_drawn: true)
+  @laps.push(seat, footprint)
   proof footprint_is_drawn(@laps, @number, grid, line, seat, drawn)
 }
 
@@ -96,44 +96,29 @@ pub fn Band.add_all(edit self, grid: Grid, lines: [Line], seats: [Seat]) {
   count = sections.count(section => section is not none)
   @laps.reserve(count)
   if count < large_batch {
-    for at, line in lines {
-      invariant @number == old @number and @is_part_of(grid.view)
-      invariant every other: Seat { seats[..at].has(other) or @laps.keeps(other, old @laps) }
-      invariant has_drawn_all(@laps, @number, grid, lines[..at], seats)
-
-      spec before = @laps
-      @add(grid, line, seats[at])
-      proof kept_laps_stay_drawn(before, @laps, @number, grid, lines[..at], seats)
-    }
-
-    return
+    @add_singly(grid, lines, seats)
+  } else {
+    @laps.push_and_draw(grid, @number, sections, seats, edit @counters)
+    proof sections_are_drawn(@laps, @number, grid, lines, seats)
   }
+}
 
-  spec first = @laps.strokes.size
-  for at, section in sections {
-    invariant @counters.width == @laps.width and @counters.height == @laps.height
+fn Band.add_singly(edit self, grid: Grid, lines: [Line], seats: [Seat]) {
+  proved require @is_part_of(grid.view), every line in lines { line.suits(grid) }
+  proved require seats.size == lines.size, seats.all_distinct(seat => seat)
+  proved require every seat in seats { not @laps.has(seat) }
+  claim has_drawn_all(@laps, @number, grid, lines, seats)
+  claim every other: Seat { seats.has(other) or @laps.keeps(other, old @laps) }
+
+  for at, line in lines {
+    invariant @number == old @number and @is_part_of(grid.view)
     invariant every other: Seat { seats[..at].has(other) or @laps.keeps(other, old @laps) }
-    invariant @laps.strokes.size == first + sections[..at].count(each => each is not none)
-
     invariant has_drawn_all(@laps, @number, grid, lines[..at], seats)
 
-    // The counters lack just the new ribbons.
-    invariant every x: Int, y: Int {
-      @counters.count(x, y) + @laps.ribbons.weight_from(first, x, y) == @laps.total(x, y)
-    }
-
-    if sections.get(at + 1) is some(some(next)) { prefetch(next.xs, next.ys, 0, lookahead) }
-    footprint = traced(grid, @number, section else continue, @laps.ribbons.tallest)
-    spec (drawn, before) = (footprint, @laps)
-    @counters.add_strokes(footprint.strokes)
-    @laps.push(seats[at], footprint, is_drawn: false)
-    proof footprint_is_drawn(@laps, @number, grid, lines[at], seats[at], drawn)
+    spec before = @laps
+    @add(grid, line, seats[at])
     proof kept_laps_stay_drawn(before, @laps, @number, grid, lines[..at], seats)
   }
-
-  spec undrawn = @laps
-  @laps.draw_last(count, edit @counters)
-  proof kept_laps_stay_drawn(undrawn, @laps, @number, grid, lines, seats)
 }
 
 pub fn Band.remove(edit self, seat: Seat) {

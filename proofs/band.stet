@@ -53,3 +53,30 @@ proof fn kept_laps_stay_drawn(
 
   prove every at, line in lines { has_traced(after, band, grid, line, seats[at]) }
 }
+
+proof fn sections_are_drawn(laps: Archive, band: Size, grid: Grid, lines: [Line], seats: [Seat]) {
+  require laps.width == grid.view.width_of(band),
+    laps.height == grid.view.height,
+    lines.size <= seats.size
+  require every at, line in lines {
+    line.suits(grid) and laps.has_section(seats[at], grid, band, line.section(grid, band))
+  }
+
+  decreases lines.size
+  claim has_drawn_all(laps, band, grid, lines, seats)
+
+  if lines.last() is some(line) {
+    last = lines.size - 1
+    sections_are_drawn(laps, band, grid, lines[..last], seats)
+    if line.section(grid, band) is some(section) {
+      footprint_is_drawn(
+        laps,
+        band,
+        grid,
+        line,
+        seats[last],
+        traced(grid, band, section, laps.ribbons.tallest),
+      )
+    }
+  }
+}
