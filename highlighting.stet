@@ -42,7 +42,7 @@ pub fn draw(
   // A square of one pixel is never cut, and finding the pieces would take far longer than painting.
   if thickness == 1 {
     each_bar(bands, seat, is_visible, bar => {
-      if bar.is_visible { paint_bar(edit picture, bar, ink) }
+      if bar.is_visible { picture.put_column(bar.column, bar.low, bar.high, ink) }
     })
 
     return
@@ -70,18 +70,6 @@ inline fn each_bar(bands: [Band], seat: Seat, is_visible: [Bool], visit: fn(Bar)
   }
 }
 
-// Most bars are only a pixel or two tall, and a `for` takes longer to start than to paint those.
-inline fn paint_bar(edit picture: Picture, bar: Bar, ink: [u8; 3]) {
-  var row = bar.low
-  loop {
-    decreases bar.high - row
-
-    picture.put(bar.column, row, ink)
-    if row == bar.high { break }
-    row += 1
-  }
-}
-
 // A rectangle of pixels, including its edges. It may hang over the picture's.
 pub data Patch { left: Int, right: Int, bottom: Int, top: Int }
 
@@ -106,7 +94,7 @@ fn paint_patch(edit picture: Picture, patch: Patch, inked_line: [u8]) {
   left = max(patch.left, 0)
   line = inked_line[..(min(patch.right + 1, picture.width) - left) * 3]
   for row in max(patch.bottom, 0)..min(patch.top + 1, picture.height) {
-    picture.put(left, row, line)
+    picture.put_line(left, row, line)
   }
 }
 

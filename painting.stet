@@ -166,9 +166,19 @@ simd fn paint_strip(
 }
 
 // Paints over pixels, from one of them rightward. Its row is counted from the bottom.
-internal inline fn Picture.put(edit self, column: Int, row: Int, rgb: [u8]) {
+internal inline fn Picture.put_line(edit self, column: Int, row: Int, rgb: [u8]) {
   at = @offset_of(column, @height - 1 - row)
   @rgb[at..at + rgb.size].copy_from(rgb)
+}
+
+// Paints over a column's rows from `low` to `high`. That's usually a pixel or two, and a loop that
+// steps the offset is much cheaper to start than one that calls `put_line`.
+internal inline fn Picture.put_column(edit self, column: Int, low: Int, high: Int, ink: [u8; 3]) {
+  var at = @offset_of(column, @height - 1 - low)
+  for _ in low..=high {
+    @rgb[at..at + 3].copy_from(ink)
+    at -= @width * 3
+  }
 }
 
 inline fn Picture.offset_of(self, x: Int, y: Int) -> Int { (y * @width + x) * 3 }
