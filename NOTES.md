@@ -28,7 +28,7 @@ These are the ones that neither SPEC.md nor README.md gives.
 
 **Scores and searches**
 - A score is good to about 7 digits, so laps on different paths that should tie may be ordered by rounding. Areas are added up in whole pixels, so equal ones always tie.
-- If a search's tolerance and stretch are both bad, its failure names the tolerance.
+- If a search's tolerance and stretch are both bad, its failure names the tolerance. A stretch that's outside the view is accepted, and finds nothing.
 - A tolerance, a stretch and a departure's numbers are F64s. The distance that's compared with the tolerance is just the one that's reported, so a tolerance of a departure's own peak hides it. Its start and end, used as a stretch, select just its columns.
 
 **Pictures**
