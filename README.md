@@ -158,3 +158,26 @@ Each call that takes a search spends about 25 ms working out the usual path, wha
 The tests compare the package with two slow overlays that call none of its code. The model (model.tests) works in exact integers, and checks counters, scores, departures and every pixel of a highlight. The plain version (plain.tests) takes any floats, but shares the package's rounding. Its counters have to match exactly, and its scores to 14 digits. Pictures and files have plain versions too. The scripts in test/ run a season, its report, the limits above and this page's example.
 
 To check it all, run `stet prove` and then `stet test --scripts`. NOTES.md has the remaining small rules.
+
+## A map of the code
+laps.stet has the public calls and their claims. terms.stet defines the words that those claims use, proved.stet has the rules that span several calls, and the lemmas are in proofs/.
+
+An overlay cuts its columns into bands of 160. They share nothing, so each can go to its own core, and bands.stet makes a change to all of them at once. These parts hold the laps:
+
+    Overlay         laps.stet
+      Register      register.stet   gives each lap's id a seat, a small number that all bands use
+      Band          band.stet       there's one for each 160 columns
+        Counters    counters.stet   holds the weight in each pixel
+        Archive     archive.stet    keeps each lap's footprint, so that it can be taken away again
+          Seating   seating.stet    finds a seat's place in the next two lists
+          Roster    roster.stet     packs each lap's ribbon into two bytes for each column
+          strokes                   hold the columns that are too steep or broken for a ribbon
+
+A footprint is all that one lap adds to one band, and its ribbon has one short span of rows for each column.
+
+- **To add a lap,** line.stet checks it, tracing.stet finds its pixels, and footprint.stet shares out its weight. A large batch is drawn by tallying.stet.
+- **To score one,** band_costs.stet adds up the prices that costs.stet puts on its pixels.
+- **To search,** reach.stet finds each lap's top and bottom, usual_path.stet compares them, and runs.stet gathers the columns into departures.
+- **To make a picture,** painting.stet colors the counters, highlighting.stet draws laps on top, and png.stet writes the file.
+
+The tests share the laps in examples.tests, and the rigs in actions.tests and twins.tests.

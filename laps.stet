@@ -1,5 +1,5 @@
 // Overlays thousands of telemetry traces as a density picture, and finds the laps that leave the
-// usual path.
+// usual path. README.md ends with a map of the files behind this one.
 
 pub module
 
