@@ -111,8 +111,9 @@ fn Band.add_singly(edit self, grid: Grid, lines: [Line], seats: [Seat]) {
   claim every other: Seat { seats.has(other) or @laps.keeps(other, old @laps) }
 
   for at, line in lines {
-    invariant @number == old @number and @is_part_of(grid.view)
     invariant every other: Seat { seats[..at].has(other) or @laps.keeps(other, old @laps) }
+
+    // Adding a lap leaves the earlier ones drawn.
     invariant has_drawn_all(@laps, @number, grid, lines[..at], seats)
 
     spec before = @laps

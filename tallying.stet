@@ -45,7 +45,6 @@ pub fn Archive.push_and_draw(
   for at, section in sections {
     invariant every done in 0..at { @has_section(seats[done], grid, band, sections[done]) }
     invariant every other: Seat { seats[..at].has(other) or @keeps(other, old self) }
-    invariant first <= @strokes.size
 
     // The counters lack just the new ribbons.
     invariant every x: Int, y: Int {

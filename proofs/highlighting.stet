@@ -40,6 +40,8 @@ pub proof fn dropout_stays_open(
   // Each stops before halfway to the other's pixel, along the same axis.
   prove square_at(a.0, a.1, radius_a, near_a)
     .stops_short(a.0, a.1, Bar { column: b.0, low: b.1, high: b.1, is_visible: true }, b.1)
+
+  // The same goes for the square on the other side.
   prove square_at(b.0, b.1, radius_b, near_b)
     .stops_short(b.0, b.1, Bar { column: a.0, low: a.1, high: a.1, is_visible: true }, a.1)
 }
